@@ -1,4 +1,88 @@
-// Milk, skim and cream, counted in whole grams.
+// Milk, skim and cream, counted in whole grams. Dividing some rounds one part and leaves the rest
+// to the other, so rounding never makes or loses a gram.
+
+// A thousand tonnes, which is more than any tank or tanker holds.
+pub const max_grams = 1_000_000_000
+
+pub type Grams = Int where 0 <= it <= max_grams
 
 // A share of a mass, to a thousandth of a percent.
 pub type Percent = Decimal(3) where 0 <= it <= 100
+
+// The `units` of 100%.
+pub const whole_units = 100_000
+
+// What the laboratory finds in a sample.
+pub data Analysis { fat_percent: Percent, protein_percent: Percent }
+  where fat_percent + protein_percent <= 100, "has more than 100% of fat and protein"
+
+// Some milk, skim or cream. `grams` is its whole mass, with the fat and the protein.
+pub data Milk { grams: Grams, fat: Grams, protein: Grams } where fat + protein <= grams
+
+pub const no_milk = Milk { grams: 0, fat: 0, protein: 0 }
+
+// `grams` times the fraction `part / whole`, to the nearest gram. A half rounds up.
+fn share(grams: Grams, part: Grams, whole: Grams) -> Grams {
+  require part <= whole
+  claim result <= grams
+  claim 2 * (result * whole - grams * part).abs() <= whole
+  claim if grams <= whole { result <= part and grams - result <= whole - part }
+
+  if whole == 0 { 0 } else { (2 * grams * part + whole) / (2 * whole) }
+}
+
+pub fn percent_of(grams: Grams, percent: Percent) -> Grams {
+  claim result <= grams
+  claim 2 * (result * 100_000 - grams * percent.units).abs() <= 100_000
+
+  share(grams, percent.units, whole_units)
+}
+
+pub fn Analysis.of_mass(self, grams: Grams) -> Milk {
+  claim result.grams == grams and result.fat == percent_of(grams, @fat_percent)
+
+  fat = percent_of(grams, @fat_percent)
+
+  // If the two make up the whole mass, they can't both round up.
+  Milk { grams, fat, protein: min(percent_of(grams, @protein_percent), grams - fat) }
+}
+
+// Whether `whole` is exactly `a` and `b` together.
+pub spec fn is_sum(whole: Milk, a: Milk, b: Milk) -> Bool {
+  whole.grams == a.grams + b.grams
+    and whole.fat == a.fat + b.fat
+    and whole.protein == a.protein + b.protein
+}
+
+pub fn Milk.plus(self, other: Milk) -> Milk {
+  require @grams + other.grams <= max_grams
+  claim is_sum(result, self, other)
+
+  Milk { grams: @grams + other.grams, fat: @fat + other.fat, protein: @protein + other.protein }
+}
+
+// Takes out a part with this mass and fat, and returns it and the rest. Protein is in the watery
+// phase, so it's divided as the mass that isn't fat is.
+fn Milk.divide(self, grams: Grams, fat: Grams) -> (Milk, Milk) {
+  require fat <= @fat, 0 <= grams - fat <= @grams - @fat
+  claim is_sum(self, result.0, result.1)
+  claim result.0.grams == grams and result.0.fat == fat
+
+  protein = share(grams - fat, @protein, @grams - @fat)
+  rest = Milk { grams: @grams - grams, fat: @fat - fat, protein: @protein - protein }
+  (Milk { grams, fat, protein }, rest)
+}
+
+// Whether `part` is as rich as `whole`, to the nearest gram of fat.
+pub spec fn is_as_rich(part: Milk, whole: Milk) -> Bool {
+  2 * (part.fat * whole.grams - part.grams * whole.fat).abs() <= whole.grams
+}
+
+// Returns some of this milk, well stirred, and the rest.
+pub fn Milk.draw(self, grams: Grams) -> (Milk, Milk) {
+  require grams <= @grams
+  claim is_sum(self, result.0, result.1)
+  claim result.0.grams == grams and is_as_rich(result.0, self)
+
+  @divide(grams, share(grams, @fat, @grams))
+}
