@@ -61,3 +61,16 @@ pub Products is row_ids.Table {
 pub fn products_for(_manager: Staff<Text>) -> sql.Writable<Products, sql.Everyone> {
   Products.rows()
 }
+
+pub fn products() -> sql.Rows<Products> { Products.rows().read_only() }
+
+pub type Tanks {}
+Tanks is tables.Shared { name = "tank" }
+
+pub Tanks is row_ids.Table {
+  Key = Int
+  fn column() -> row_ids.Column { Tanks.whole().ids_in("id") }
+}
+
+pub fn tanks() -> sql.Rows<Tanks> { Tanks.rows().read_only() }
+pub fn tanks_for(_manager: Staff<Text>) -> sql.Writable<Tanks, sql.Everyone> { Tanks.rows() }

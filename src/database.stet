@@ -33,5 +33,20 @@ pub Migrations is db.Schema {
           fat_percent numeric(6, 3) not null check (fat_percent between 0 and 100))
         """,
     ),
+    db.step(
+      "create_tank",
+      """
+        create table tank (
+          id bigserial primary key,
+          name text not null unique,
+          kind text not null,
+          capacity bigint not null check (capacity > 0),
+          grams bigint not null default 0,
+          fat bigint not null default 0,
+          protein bigint not null default 0,
+          constraint contents_are_real check (fat >= 0 and protein >= 0 and fat + protein <= grams),
+          constraint contents_fit check (grams <= capacity))
+        """,
+    ),
   ]
 }

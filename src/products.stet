@@ -2,25 +2,40 @@
 import error
 import json { Json }
 import sql { Row }
-import server/db { Tx }
-import server/http { Created, Staff }
+import server/db { Page, Tx }
+import server/http { Created, SignedIn, Staff }
 import server/row_ids { Id }
 import server/verbs { Verbs }
 import ./access { Products }
 import ./core/milk { Percent }
-import ./wire { Name }
+import ./wire { Name, Paging }
 
-pub fn add_routes(edit router: http.Router<Text>) { router.change("POST /products", add_product) }
+pub fn add_routes(edit router: http.Router<Text>) {
+  router.read("GET /products", list_products)
+  router.change("POST /products", add_product)
+  router.change("PUT /products/:id", replace_product)
+}
 
 pub data Product is Json, Row { id: Id<Products>, name: Text, fat_percent: Percent }
-data NewProduct is Json { name: Name, fat_percent: Percent }
+data Recipe is Json { name: Name, fat_percent: Percent }
 
-fn add_product(manager: Staff<Text>, edit tx: Tx, new: NewProduct) -> Created<Product> {
+fn list_products(_: SignedIn<Text>, paging: Paging) -> Page<Product> {
+  db.page<Product>(access.products(), "id", paging.page())
+}
+
+fn add_product(manager: Staff<Text>, edit tx: Tx, recipe: Recipe) -> Created<Product> {
   Created(
     tx.execute_one<Product>("""
       insert into {access.products_for(manager)} (name, fat_percent)
-      values ({new.name}, {new.fat_percent}) on conflict (name) do nothing returning *
+      values ({recipe.name}, {recipe.fat_percent}) on conflict (name) do nothing returning *
       """)
       else fail error.conflict("Another product has that name.", code: "name_taken")
   )
+}
+
+fn replace_product(manager: Staff<Text>, edit tx: Tx, id: Int, recipe: Recipe) -> Product {
+  error.found(tx.execute_one<Product>("""
+    update {access.products_for(manager)}
+    set name = {recipe.name}, fat_percent = {recipe.fat_percent} where id = {id} returning *
+    """))
 }

@@ -15,3 +15,14 @@ test "the manager adds a product, under a name of its own" {
     expect manager().post("/products", `{"name":"Odd","fat_percent":100.001}`).status() == 400
   })
 }
+
+test "the manager changes a product, and anyone who works here sees it" {
+  with_server(() => {
+    _ = manager().post("/products", `{"name":"Whole milk","fat_percent":35}`)
+    (mended, lab) = (`{"name":"Whole milk","fat_percent":3.5}`, hire("lab"))
+    expect lab.put("/products/1", mended).status() == 403
+    expect manager().put("/products/2", mended).status() == 404
+    expect manager().put("/products/1", mended).status() == 200
+    expect lab.get("/products").json_at("items.0.fat_percent") == "3.500"
+  })
+}

@@ -28,3 +28,9 @@ pub fn hire(role: Str, name: Str = "someone") -> TestClient {
   id = manager().post("/accounts", body).int_at("id")
   with_token("{role} {id}", manager().post("/accounts/{id}/token", "").text_at("token"))
 }
+
+pub fn new_tank(kind: Str, capacity_kg: Int) -> Int {
+  name = "Tank {manager().get("/tanks").int_at("items.size") + 1}"
+  body = json.object().text("name", name).text("kind", kind).int("capacity_kg", capacity_kg)
+  manager().post("/tanks", body.finish()).int_at("id")
+}

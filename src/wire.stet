@@ -1,3 +1,31 @@
-// Values as callers send and see them.
+// Values as callers send and see them. A mass is in kilograms, and fat and protein are in grams.
+import server/owned
+import ./core/milk { Grams, Milk, Percent }
 
 pub type Name = Text where 1 <= it.char_count() <= 100
+
+// Reads a list's `after` and `limit` from the query string.
+pub type Paging = owned.Wanted<100>
+
+pub type Kg = Decimal(3) where 0 <= it <= 1_000_000
+pub type PositiveKg = Kg where it > 0
+
+pub fn kg(grams: Grams) -> Kg { Kg.units(grams) }
+
+pub data Contents {
+  kg: Kg,
+  fat_grams: Int,
+  protein_grams: Int,
+  fat_percent: Percent?,  // None if it's empty.
+  protein_percent: Percent?,
+}
+
+pub fn contents(of: Milk) -> Contents {
+  Contents {
+    kg: kg(of.grams),
+    fat_grams: of.fat,
+    protein_grams: of.protein,
+    fat_percent: milk.as_percent(of.fat, of.grams),
+    protein_percent: milk.as_percent(of.protein, of.grams),
+  }
+}

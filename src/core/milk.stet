@@ -1,5 +1,6 @@
 // Milk, skim and cream, counted in whole grams. Dividing some rounds one part and leaves the rest
 // to the other, so rounding never makes or loses a gram.
+import sql { Row }
 
 // A thousand tonnes, which is more than any tank or tanker holds.
 pub const max_grams = 1_000_000_000
@@ -19,6 +20,8 @@ pub data Analysis { fat_percent: Percent, protein_percent: Percent }
 // Some milk, skim or cream. `grams` is its whole mass, with the fat and the protein.
 pub data Milk { grams: Grams, fat: Grams, protein: Grams } where fat + protein <= grams
 
+pub Milk is Row
+
 pub const no_milk = Milk { grams: 0, fat: 0, protein: 0 }
 
 // `grams` times the fraction `part / whole`, to the nearest gram. A half rounds up.
@@ -36,6 +39,13 @@ pub fn percent_of(grams: Grams, percent: Percent) -> Grams {
   claim 2 * (result * 100_000 - grams * percent.units).abs() <= 100_000
 
   share(grams, percent.units, whole_units)
+}
+
+// Returns none if `whole` is nothing.
+pub fn as_percent(part: Grams, whole: Grams) -> Percent? {
+  require part <= whole
+
+  if whole == 0 { none } else { Percent.units(share(whole_units, part, whole)) }
 }
 
 pub fn Analysis.of_mass(self, grams: Grams) -> Milk {

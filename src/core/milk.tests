@@ -5,6 +5,8 @@ expect Analysis { fat_percent: 4.1, protein_percent: 3.3 }.of_mass(1_000_000) ==
 expect Analysis { fat_percent: 50, protein_percent: 50 }.of_mass(1)
   == Milk { grams: 1, fat: 1, protein: 0 }
 
+expect as_percent(2, 3) == 66.667 and as_percent(0, 0) is none
+
 expect tonne.draw(250_000).0 == Milk { grams: 250_000, fat: 10_250, protein: 8_250 }
 expect tonne.draw(1_000_000) == (tonne, no_milk)
 expect no_milk.draw(0) == (no_milk, no_milk)
