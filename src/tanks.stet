@@ -8,8 +8,9 @@ import server/row
 import server/row_ids { Id }
 import server/verbs { Verbs }
 import ./access { Tanks }
+import ./core/milk { Kg, kg }
 import ./core/tank { Kind, Tank }
-import ./wire { Contents, Kg, Name, PositiveKg }
+import ./wire { Contents, Name, PositiveKg }
 
 // A plan looks at every tank many times over.
 const max_tanks = 200
@@ -29,7 +30,7 @@ fn NamedTank.view(self) -> TankView {
     id: Id<Tanks>(@tank.id),
     name: @name,
     kind: @tank.kind,
-    capacity_kg: wire.kg(@tank.capacity),
+    capacity_kg: kg(@tank.capacity),
     contents: wire.contents(@tank.contents),
   }
 }
@@ -66,7 +67,7 @@ fn replace_tank(manager: Staff<Text>, edit tx: Tx, id: Int, setup: Setup) -> Tan
   tanks = access.tanks_for(manager)
   held = error.found(tx.find_for_update<Tank>(tanks, id)).contents.grams
   if setup.capacity_kg.units < held {
-    fail error.conflict("The tank holds {wire.kg(held)} kg.", code: "no_room")
+    fail error.conflict("The tank holds {kg(held)} kg.", code: "no_room")
   }
 
   row.required(tx.execute_one<NamedTank>("""

@@ -1,16 +1,13 @@
 // Values as callers send and see them. A mass is in kilograms, and fat and protein are in grams.
 import server/owned
-import ./core/milk { Grams, Milk, Percent }
+import ./core/milk { Kg, Milk, Percent, kg }
 
 pub type Name = Text where 1 <= it.char_count() <= 100
 
 // Reads a list's `after` and `limit` from the query string.
 pub type Paging = owned.Wanted<100>
 
-pub type Kg = Decimal(3) where 0 <= it <= 1_000_000
 pub type PositiveKg = Kg where it > 0
-
-pub fn kg(grams: Grams) -> Kg { Kg.units(grams) }
 
 pub data Contents {
   kg: Kg,

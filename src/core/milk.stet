@@ -1,11 +1,18 @@
 // Milk, skim and cream, counted in whole grams. Dividing some rounds one part and leaves the rest
 // to the other, so rounding never makes or loses a gram.
+must only panic explicitly
+
 import sql { Row }
 
 // A thousand tonnes, which is more than any tank or tanker holds.
 pub const max_grams = 1_000_000_000
 
 pub type Grams = Int where 0 <= it <= max_grams
+
+// A mass as people write it. Its `units` are grams.
+pub type Kg = Decimal(3) where 0 <= it <= 1_000_000
+
+pub fn kg(grams: Grams) -> Kg { Kg.units(grams) }
 
 // A share of a mass, to a thousandth of a percent.
 pub type Percent = Decimal(3) where 0 <= it <= 100

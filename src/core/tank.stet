@@ -1,4 +1,6 @@
 // A tank, and what's in it.
+must only panic explicitly
+
 import json { Json }
 import sql { Row }
 import ./milk { Grams, Milk }
@@ -12,3 +14,5 @@ pub data Tank { id: Int, kind: Kind, capacity: Grams, contents: Milk }
   where contents.grams <= capacity
 
 pub Tank is Row
+
+pub fn Tank.room(self) -> Grams { @capacity - @contents.grams }

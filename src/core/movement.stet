@@ -1,0 +1,128 @@
+// Everything that can happen to milk in the dairy. Only this module can make a Movement, and the
+// books accept nothing else.
+must only panic explicitly
+
+import error
+import sql { Row }
+import ./milk { Grams, Milk, kg }
+import ./tank { Tank }
+
+// A change in mass, fat and protein. Any of them may be negative.
+pub data Amount { grams: Int, fat: Int, protein: Int }
+pub Amount is Row
+
+pub const nothing = Amount { grams: 0, fat: 0, protein: 0 }
+
+fn amount(of: Milk) -> Amount { Amount { grams: of.grams, fat: of.fat, protein: of.protein } }
+
+fn difference(to: Milk, from: Milk) -> Amount {
+  Amount {
+    grams: to.grams - from.grams,
+    fat: to.fat - from.fat,
+    protein: to.protein - from.protein,
+  }
+}
+
+// A tank as it was, and what it holds afterward.
+pub data Change { tank: Tank, after: Milk } where after.grams <= tank.capacity
+
+pub fn Change.amount(self) -> Amount { difference(@after, @tank.contents) }
+
+pub type Movement {
+  pub readonly changes: List<Change>,
+  pub readonly received: Amount = nothing,
+  pub readonly made: Amount = nothing,
+  pub readonly lost: Amount = nothing,
+}
+  // What came in, and what the tanks held, is now in products, in those tanks or in the loss.
+  claim @received.fat + @changes.sum(change => change.tank.contents.fat)
+    == @made.fat + @changes.sum(change => change.after.fat) + @lost.fat
+  claim @received.protein + @changes.sum(change => change.tank.contents.protein)
+    == @made.protein + @changes.sum(change => change.after.protein) + @lost.protein
+  claim @received.grams + @changes.sum(change => change.tank.contents.grams)
+    == @made.grams + @changes.sum(change => change.after.grams) + @lost.grams
+
+  // No tank is counted twice.
+  claim every i in 0..@changes.size, j in 0..i { @changes[i].tank.id != @changes[j].tank.id }
+
+fn check_holds(tank: Tank, grams: Grams) {
+  held = tank.contents.grams
+  if grams > held {
+    fail error.conflict(
+      "Tank {tank.id} holds {kg(held)} kg, which is {kg(grams - held)} kg too little.",
+      code: "overdrawn",
+    )
+  }
+}
+
+fn check_room(tank: Tank, grams: Grams) {
+  if grams > tank.room() {
+    fail error.conflict("Tank {tank.id} only has room for {kg(tank.room())} kg.", code: "no_room")
+  }
+}
+
+fn into(tank: Tank, added: Milk) -> Change {
+  check_room(tank, added.grams)
+  Change { tank, after: tank.contents.plus(added) }
+}
+
+// A tanker is emptied into a tank.
+pub fn unload(load: Milk, tank: Tank) -> Movement {
+  claim fails == (load.grams + tank.contents.grams > tank.capacity)
+  claim if succeeds { result.received == amount(load) and result.lost == nothing }
+
+  Movement { changes: [into(tank, load)], received: amount(load) }
+}
+
+// A spill, a rinse, or milk that's thrown away.
+pub fn discard(tank: Tank, grams: Grams) -> Movement {
+  claim fails == (grams > tank.contents.grams)
+  claim if succeeds {
+    result.lost.grams == grams and is_fair_loss(result.lost, tank.contents)
+  }
+
+  check_holds(tank, grams)
+  (spilled, after) = tank.contents.draw(grams)
+  Movement { changes: [Change { tank, after }], lost: amount(spilled) }
+}
+
+// Whether a loss has just the fat that its mass of `source` holds, so that none is hidden in it.
+spec fn is_fair_loss(lost: Amount, source: Milk) -> Bool {
+  2 * (lost.fat * source.grams - lost.grams * source.fat).abs() <= source.grams
+}
+
+fn check_apart(a: Tank, b: Tank) {
+  if a.id == b.id {
+    fail error.bad_request("Tank {a.id} is named twice.", code: "same_tank")
+  }
+}
+
+// Draws `sent` from a tank, and returns the part that `arrived` and the part that didn't.
+fn pump(tank: Tank, sent: Grams, arrived: Int) -> (Change, Milk, Milk) {
+  require arrived >= 0
+
+  if arrived > sent {
+    fail error.bad_request(
+      "More came out than the {kg(sent)} kg that went in.",
+      code: "too_much_out",
+    )
+  }
+
+  check_holds(tank, sent)
+  (lost, rest) = tank.contents.draw(sent - arrived)
+  (delivered, after) = rest.draw(arrived)
+  (Change { tank, after }, delivered, lost)
+}
+
+// What was sent and didn't arrive is lost.
+pub fn transfer(from: Tank, to: Tank, sent: Grams, arrived: Grams) -> Movement {
+  claim succeeds
+    == (from.id != to.id and arrived <= sent <= from.contents.grams and arrived <= to.room())
+  claim if succeeds {
+    result.lost.grams == sent - arrived and is_fair_loss(result.lost, from.contents)
+  }
+
+  check_apart(from, to)
+  (source, delivered, lost) = pump(from, sent, arrived)
+  Movement { changes: [source, into(to, delivered)], lost: amount(lost) }
+}
