@@ -1,13 +1,15 @@
 // Who is calling, and which rows they may reach. A statement takes each table from one of these
 // functions, and those that allow a write ask for a caller who may make it.
 
+import error
 import json { Json }
 import keys
 import sql { Row }
 import server/auth
-import server/http { Staff }
+import server/http { SignedIn, Staff }
 import server/row_ids
 import server/tables
+import server/verbs
 
 // ## Callers
 
@@ -35,6 +37,46 @@ pub fn sign_in(request: http.SignInRequest, admin_token: keys.Key) -> auth.SignI
     owner = Accounts.whole().find_by_token<TokenOwner>("token_hash", hash) else return :unknown
     :found("{owner.id}", Int(owner.role))
   })
+}
+
+// The account of someone who may make the record at hand.
+pub check Author { pub readonly id: Int }
+
+fn author(caller: SignedIn<Text>) -> Author {
+  Author { id: caller.id.to_int() else panic("sign_in gives an account's id") }
+}
+
+// The manager can stand in for anyone.
+fn can_act_as(caller: SignedIn<Text>, role: Role) -> Bool {
+  caller.role == Int(role) or caller.role == Int(Role.manager)
+}
+
+fn acting_as(caller: SignedIn<Text>, role: Role) -> Author {
+  if not can_act_as(caller, role) { fail error.forbidden("That takes the role {role}.") }
+  author(caller)
+}
+
+pub check Driver { pub readonly author: Author }
+
+pub Driver is verbs.Caller<Text> {
+  checks = ["driver"]
+  fn admit(take by: SignedIn<Text>, _given: (), edit _tx: verbs.NoDatabase) -> Driver {
+    Driver { author: acting_as(by, :driver) }
+  }
+}
+
+pub check Lab { pub readonly author: Author }
+
+pub Lab is verbs.Caller<Text> {
+  checks = ["lab"]
+  fn admit(take by: SignedIn<Text>, _given: (), edit _tx: verbs.NoDatabase) -> Lab {
+    Lab { author: acting_as(by, :lab) }
+  }
+}
+
+// A collection can be canceled by the driver who recorded it, or by the laboratory.
+pub fn may_cancel(caller: SignedIn<Text>, driver_id: Int) -> Author {
+  if author(caller).id == driver_id { author(caller) } else { acting_as(caller, :lab) }
 }
 
 // ## Tables
@@ -74,3 +116,18 @@ pub Tanks is row_ids.Table {
 
 pub fn tanks() -> sql.Rows<Tanks> { Tanks.rows().read_only() }
 pub fn tanks_for(_manager: Staff<Text>) -> sql.Writable<Tanks, sql.Everyone> { Tanks.rows() }
+
+pub type Collections {}
+
+Collections is tables.Shared {
+  name = "collection"
+  fixed = ["farm", "kg", "driver_id"]
+}
+
+pub Collections is row_ids.Table {
+  Key = Int
+  fn column() -> row_ids.Column { Collections.whole().ids_in("id") }
+}
+
+pub fn collections() -> sql.Rows<Collections> { Collections.rows().read_only() }
+pub fn collections_for(_: Author) -> sql.Writable<Collections, sql.Everyone> { Collections.rows() }

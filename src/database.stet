@@ -48,5 +48,21 @@ pub Migrations is db.Schema {
           constraint contents_fit check (grams <= capacity))
         """,
     ),
+    db.step(
+      "create_collection",
+      """
+        create table collection (
+          id bigserial primary key,
+          farm text not null,
+          kg numeric(10, 3) not null check (kg > 0),
+          status text not null,
+          driver_id bigint not null references account,
+          recorded_at timestamptz not null default now(),
+          fat_percent numeric(6, 3),
+          protein_percent numeric(6, 3),
+          tested_by bigint references account);
+        create index collection_by_status on collection (status, id)
+        """,
+    ),
   ]
 }

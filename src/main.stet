@@ -11,6 +11,7 @@ import server/db { Db, Tx }
 import server/http
 import ./access { Role }
 import ./accounts
+import ./collections
 import ./database
 import ./products
 import ./tanks
@@ -19,6 +20,7 @@ fn add_routes(edit router: http.Router<Text>) {
   accounts.add_routes(edit router)
   products.add_routes(edit router)
   tanks.add_routes(edit router)
+  collections.add_routes(edit router)
   router.health("/healthz", () => true)
 }
 

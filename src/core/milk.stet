@@ -2,6 +2,7 @@
 // to the other, so rounding never makes or loses a gram.
 must only panic explicitly
 
+import json { Json }
 import sql { Row }
 
 // A thousand tonnes, which is more than any tank or tanker holds.
@@ -23,6 +24,8 @@ pub const whole_units = 100_000
 // What the laboratory finds in a sample.
 pub data Analysis { fat_percent: Percent, protein_percent: Percent }
   where fat_percent + protein_percent <= 100, "has more than 100% of fat and protein"
+
+pub Analysis is Json
 
 // Some milk, skim or cream. `grams` is its whole mass, with the fat and the protein.
 pub data Milk { grams: Grams, fat: Grams, protein: Grams } where fat + protein <= grams

@@ -1,0 +1,90 @@
+// Milk on its way in. A driver records a collection, and the laboratory tests it.
+import error
+import json { Json }
+import sql { Row }
+import server/db { Page, Tx }
+import server/http { Created, SignedIn }
+import server/row
+import server/row_ids { Id }
+import server/verbs { Verbs }
+import ./access { Collections, Driver, Lab }
+import ./core/milk { Analysis, Kg, Percent }
+import ./wire { Name, Paging, PositiveKg }
+
+pub fn add_routes(edit router: http.Router<Text>) {
+  router.read("GET /collections", list_collections)
+  router.read("GET /collections/:id", show_collection)
+  router.change("POST /collections", collect)
+  router.change("POST /collections/:id/test", enter_test)
+  router.change("POST /collections/:id/cancel", cancel)
+}
+
+type Status = collected | tested | unloaded | canceled
+Status is Json
+Status is Row
+
+data Collection is Json, Row {
+  id: Id<Collections>,
+  farm: Text,
+  kg: Kg,
+  status: Status,
+  driver_id: Int,
+  recorded_at: Moment,
+  fat_percent: Percent?,
+  protein_percent: Percent?,
+  tested_by: Int?,
+}
+
+data Filter is http.Query { status: Status? = none }
+
+fn list_collections(_: SignedIn<Text>, filter: Filter, paging: Paging) -> Page<Collection> {
+  var rows = access.collections()
+  if filter.status is some(status) { rows = rows.where("status = {status}") }
+  db.page<Collection>(rows, "id desc", paging.page())
+}
+
+fn show_collection(_: SignedIn<Text>, id: Int) -> Collection {
+  error.found(db.find<Collection>(access.collections(), id))
+}
+
+data NewCollection is Json { farm: Name, kg: PositiveKg }
+
+fn collect(driver: Driver, edit tx: Tx, new: NewCollection) -> Created<Collection> {
+  Created(row.required(tx.execute_one<Collection>("""
+    insert into {access.collections_for(driver.author)} (farm, kg, status, driver_id)
+    values ({new.farm}, {new.kg}, {Status.collected}, {driver.author.id}) returning *
+    """)))
+}
+
+// Finds a collection that's still in the tanker.
+fn find_waiting(edit tx: Tx, id: Int) -> Collection {
+  collection = error.found(tx.find<Collection>(access.collections(), id))
+  match collection.status {
+    :collected | :tested => collection
+    :unloaded => fail error.conflict("That collection has been unloaded.", code: "unloaded")
+    :canceled => fail error.conflict("That collection has been canceled.", code: "canceled")
+  }
+}
+
+// A second test replaces the first.
+fn enter_test(lab: Lab, edit tx: Tx, id: Int, found: Analysis) -> Collection {
+  before = find_waiting(edit tx, id)
+  after = Collection {
+    ..before,
+    status: :tested,
+    fat_percent: found.fat_percent,
+    protein_percent: found.protein_percent,
+    tested_by: lab.author.id,
+  }
+
+  tx.save(access.collections_for(lab.author), before, after)
+  after
+}
+
+// For a collection that was entered by mistake, or that the laboratory turns away.
+fn cancel(caller: SignedIn<Text>, edit tx: Tx, id: Int) -> Collection {
+  before = find_waiting(edit tx, id)
+  after = Collection { ..before, status: :canceled }
+  tx.save(access.collections_for(access.may_cancel(caller, before.driver_id)), before, after)
+  after
+}
