@@ -74,6 +74,15 @@ pub Lab is verbs.Caller<Text> {
   }
 }
 
+pub check Operator { pub readonly author: Author }
+
+pub Operator is verbs.Caller<Text> {
+  checks = ["operator"]
+  fn admit(take by: SignedIn<Text>, _given: (), edit _tx: verbs.NoDatabase) -> Operator {
+    Operator { author: acting_as(by, :operator) }
+  }
+}
+
 // A collection can be canceled by the driver who recorded it, or by the laboratory.
 pub fn may_cancel(caller: SignedIn<Text>, driver_id: Int) -> Author {
   if author(caller).id == driver_id { author(caller) } else { acting_as(caller, :lab) }
@@ -131,3 +140,22 @@ pub Collections is row_ids.Table {
 
 pub fn collections() -> sql.Rows<Collections> { Collections.rows().read_only() }
 pub fn collections_for(_: Author) -> sql.Writable<Collections, sql.Everyone> { Collections.rows() }
+
+pub type Movements {}
+Movements is tables.Shared { name = "movement" }
+
+pub Movements is row_ids.Table {
+  Key = Int
+  fn column() -> row_ids.Column { Movements.whole().ids_in("id") }
+}
+
+pub type Entries {}
+Entries is tables.Shared { name = "entry" }
+
+pub fn movements() -> sql.Rows<Movements> { Movements.rows().read_only() }
+pub fn entries() -> sql.Rows<Entries> { Entries.rows().read_only() }
+
+// package.stet lets only books.stet call these.
+pub fn movements_for(_: Author) -> sql.Writable<Movements, sql.Everyone> { Movements.rows() }
+pub fn entries_for(_: Author) -> sql.Writable<Entries, sql.Everyone> { Entries.rows() }
+pub fn tanks_to_fill(_: Author) -> sql.Writable<Tanks, sql.Everyone> { Tanks.rows() }

@@ -1,4 +1,5 @@
-// Milk on its way in. A driver records a collection, and the laboratory tests it.
+// Milk on its way in. A driver records a collection, the laboratory tests it, and an operator
+// unloads it into a tank.
 import error
 import json { Json }
 import sql { Row }
@@ -7,8 +8,10 @@ import server/http { Created, SignedIn }
 import server/row
 import server/row_ids { Id }
 import server/verbs { Verbs }
-import ./access { Collections, Driver, Lab }
+import ./access { Collections, Driver, Lab, Operator }
+import ./books { About, Posted }
 import ./core/milk { Analysis, Kg, Percent }
+import ./core/movement
 import ./wire { Name, Paging, PositiveKg }
 
 pub fn add_routes(edit router: http.Router<Text>) {
@@ -17,6 +20,7 @@ pub fn add_routes(edit router: http.Router<Text>) {
   router.change("POST /collections", collect)
   router.change("POST /collections/:id/test", enter_test)
   router.change("POST /collections/:id/cancel", cancel)
+  router.change("POST /collections/:id/unload", unload)
 }
 
 type Status = collected | tested | unloaded | canceled
@@ -87,4 +91,22 @@ fn cancel(caller: SignedIn<Text>, edit tx: Tx, id: Int) -> Collection {
   after = Collection { ..before, status: :canceled }
   tx.save(access.collections_for(access.may_cancel(caller, before.driver_id)), before, after)
   after
+}
+
+data Unloading is Json { tank_id: Int }
+
+fn unload(operator: Operator, edit tx: Tx, id: Int, into: Unloading) -> Created<Posted> {
+  collection = find_waiting(edit tx, id)
+  (some(fat_percent), some(protein_percent)) = (collection.fat_percent, collection.protein_percent)
+    else fail error.conflict("The laboratory hasn't tested that collection.", code: "untested")
+
+  load = Analysis { fat_percent, protein_percent }.of_mass(collection.kg.units)
+  moved = movement.unload(load, books.find_tank(edit tx, into.tank_id))
+  tx.save(access.collections_for(operator.author), collection, Collection {
+    ..collection,
+    status: :unloaded,
+  })
+
+  about = About { kind: :unloading, tank_id: into.tank_id, collection_id: id }
+  Created(books.post(edit tx, operator.author, about, moved))
 }

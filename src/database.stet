@@ -1,5 +1,6 @@
 // The tables. `stet test` checks every statement in the program against them.
 import server/db
+import server/db_rules
 import server/idempotency_sql
 
 pub type Migrations {}
@@ -64,5 +65,62 @@ pub Migrations is db.Schema {
         create index collection_by_status on collection (status, id)
         """,
     ),
+    db.step(
+      "create_books",
+      """
+        create table movement (
+          id bigserial primary key,
+          day date not null,
+          recorded_at timestamptz not null,
+          author_id bigint not null references account,
+          kind text not null,
+          tank_id bigint references tank,
+          collection_id bigint references collection);
+        create index movement_by_day on movement (day, id);
+        create index movement_by_collection on movement (collection_id);
+        create table entry (
+          id bigserial primary key,
+          movement_id bigint not null references movement,
+          account text not null check (account in ('intake', 'tank', 'products', 'loss')),
+          tank_id bigint references tank,
+          grams bigint not null,
+          fat bigint not null,
+          protein bigint not null,
+          check ((account = 'tank') = (tank_id is not null)));
+        create index entry_by_movement on entry (movement_id);
+        create index entry_by_tank on entry (tank_id, movement_id) include (grams, fat, protein)
+        """,
+    ),
+    db_rules.always(
+      "movement_balances",
+      "movement",
+      """
+        (select coalesce(sum(grams) = 0 and sum(fat) = 0 and sum(protein) = 0, true)
+         from entry where movement_id = movement.id)
+        """,
+    ),
+    db_rules.always(
+      "tank_holds_its_entries",
+      "tank",
+      """
+        (select coalesce(sum(entry.grams), 0) = tank.grams
+            and coalesce(sum(entry.fat), 0) = tank.fat
+            and coalesce(sum(entry.protein), 0) = tank.protein
+         from entry where entry.tank_id = tank.id)
+        """,
+    ),
+    db_rules.always(
+      "collection_is_unloaded_once",
+      "collection",
+      """
+        (select -coalesce(sum(entry.grams), 0)
+         from movement join entry on entry.movement_id = movement.id
+         where movement.collection_id = collection.id and entry.account = 'intake')
+        = case when status = 'unloaded' then kg * 1000 else 0 end
+        """,
+    ),
+    db_rules.on_update("movement_is_final", "movement", "false"),
+    db_rules.on_update("entry_is_final", "entry", "false"),
+    db_rules.on_delete("entry_is_kept", "entry", "false"),
   ]
 }

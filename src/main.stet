@@ -11,6 +11,8 @@ import server/db { Db, Tx }
 import server/http
 import ./access { Role }
 import ./accounts
+import ./books
+import ./calendar
 import ./collections
 import ./database
 import ./products
@@ -21,6 +23,7 @@ fn add_routes(edit router: http.Router<Text>) {
   products.add_routes(edit router)
   tanks.add_routes(edit router)
   collections.add_routes(edit router)
+  books.add_routes(edit router)
   router.health("/healthz", () => true)
 }
 
@@ -34,6 +37,7 @@ pub fn main() {
     fail config.invalid("ADMIN_TOKEN", "it's under 16 bytes, so it could be guessed")
   }
 
+  time_zone = calendar.zone_from_settings()
   http_config = http.Config { max_body: 65_536, staff_role: Int(Role.manager) }
 
   // Check the settings first, since a migration can't be undone.
@@ -48,7 +52,7 @@ pub fn main() {
   // connections. Each has its own copy of anything that's created inside this call
   // (`stet doc SERVICE.cores`).
   cores.each(config.core_count(port), _ => {
-    with Db = opened {
+    with Db = opened, settings.Given = settings.give(time_zone) {
       http.serve(
         host,
         port,

@@ -3,7 +3,7 @@
 import json
 import keys { FakeKeys }
 import server/db { Schema }
-import server/scenarios { TestClient, as_user }
+import server/scenarios { Reply, TestClient, as_user }
 import server/test_db
 import ./database
 import ./main
@@ -33,4 +33,30 @@ pub fn new_tank(kind: Str, capacity_kg: Int) -> Int {
   name = "Tank {manager().get("/tanks").int_at("items.size") + 1}"
   body = json.object().text("name", name).text("kind", kind).int("capacity_kg", capacity_kg)
   manager().post("/tanks", body.finish()).int_at("id")
+}
+
+// Returns the id of a collection with this much fat, and 3.3% of protein.
+pub fn tested_collection(kg: Int, fat_percent: Str) -> Int {
+  id = manager()
+    .post("/collections", json.object().text("farm", "Hill Farm").int("kg", kg).finish())
+    .int_at("id")
+  analysis = `{"protein_percent":3.3,"fat_percent":` + fat_percent + "}"
+  expect manager().post("/collections/{id}/test", analysis).status() == 200
+  id
+}
+
+pub fn unload_into(client: TestClient, collection_id: Int, tank_id: Int) -> Reply {
+  client.post("/collections/{collection_id}/unload", json.object().int("tank_id", tank_id).finish())
+}
+
+pub fn fill(tank_id: Int, kg: Int, fat_percent: Str) -> Reply {
+  reply = unload_into(manager(), tested_collection(kg, fat_percent), tank_id)
+  expect reply.status() == 201
+  reply
+}
+
+// A tank's kilograms, and its grams of fat.
+pub fn held(tank_id: Int) -> (Text, Int) {
+  reply = manager().get("/tanks/{tank_id}")
+  (reply.json_at("contents.kg"), reply.int_at("contents.fat_grams"))
 }

@@ -1,12 +1,14 @@
 // Values as callers send and see them. A mass is in kilograms, and fat and protein are in grams.
 import server/owned
 import ./core/milk { Kg, Milk, Percent, kg }
+import ./core/movement { Amount }
 
 pub type Name = Text where 1 <= it.char_count() <= 100
 
 // Reads a list's `after` and `limit` from the query string.
 pub type Paging = owned.Wanted<100>
 
+pub type SignedKg = Decimal(3)
 pub type PositiveKg = Kg where it > 0
 
 pub data Contents {
@@ -25,4 +27,11 @@ pub fn contents(of: Milk) -> Contents {
     fat_percent: milk.as_percent(of.fat, of.grams),
     protein_percent: milk.as_percent(of.protein, of.grams),
   }
+}
+
+// An amount in the books, which may be negative.
+pub data Figures { kg: SignedKg, fat_grams: Int, protein_grams: Int }
+
+pub fn figures(of: Amount) -> Figures {
+  Figures { kg: SignedKg.units(of.grams), fat_grams: of.fat, protein_grams: of.protein }
 }

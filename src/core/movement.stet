@@ -3,12 +3,15 @@
 must only panic explicitly
 
 import error
+import json { Json }
 import sql { Row }
-import ./milk { Grams, Milk, kg }
+import ./milk { Grams, Milk, kg, max_grams }
 import ./tank { Tank }
 
-// A change in mass, fat and protein. Any of them may be negative.
-pub data Amount { grams: Int, fat: Int, protein: Int }
+pub type SignedGrams = Int where -max_grams <= it <= max_grams
+
+// A change in mass, fat and protein.
+pub data Amount { grams: SignedGrams, fat: SignedGrams, protein: SignedGrams }
 pub Amount is Row
 
 pub const nothing = Amount { grams: 0, fat: 0, protein: 0 }
@@ -26,7 +29,7 @@ fn difference(to: Milk, from: Milk) -> Amount {
 // A tank as it was, and what it holds afterward.
 pub data Change { tank: Tank, after: Milk } where after.grams <= tank.capacity
 
-pub fn Change.amount(self) -> Amount { difference(@after, @tank.contents) }
+fn Change.amount(self) -> Amount { difference(@after, @tank.contents) }
 
 pub type Movement {
   pub readonly changes: List<Change>,
@@ -44,6 +47,36 @@ pub type Movement {
 
   // No tank is counted twice.
   claim every i in 0..@changes.size, j in 0..i { @changes[i].tank.id != @changes[j].tank.id }
+
+// Milk comes from `intake`, so an entry there is negative.
+pub type Account = intake | tank | products | loss
+pub Account is Json
+pub Account is Row
+
+pub data Entry { account: Account, tank_id: Int? = none, amount: Amount }
+pub Entry is Row
+
+fn Amount.negated(self) -> Amount { Amount { grams: -@grams, fat: -@fat, protein: -@protein } }
+
+pub fn Movement.entries(self) -> List<Entry> {
+  claim result.sum(entry => entry.amount.fat) == 0
+  claim result.sum(entry => entry.amount.protein) == 0
+  claim result.sum(entry => entry.amount.grams) == 0
+
+  var entries = @changes.map(change => Entry {
+    account: :tank,
+    tank_id: change.tank.id,
+    amount: change.amount(),
+  })
+
+  if @received != nothing {
+    entries.push(Entry { account: :intake, amount: @received.negated() })
+  }
+
+  if @made != nothing { entries.push(Entry { account: :products, amount: @made }) }
+  if @lost != nothing { entries.push(Entry { account: :loss, amount: @lost }) }
+  entries
+}
 
 fn check_holds(tank: Tank, grams: Grams) {
   held = tank.contents.grams
