@@ -21,12 +21,12 @@ pub fn add_routes(edit router: http.Router<Text>) {
   router.query("GET /movements/:id", show_movement)
 }
 
-pub type Kind = unloading
+pub type Kind = unloading | transfer | discard
 pub Kind is Json
 pub Kind is Row
 
 // What a movement was. A loss is put down to its `tank_id`.
-pub data About { kind: Kind, tank_id: Int? = none, collection_id: Int? = none }
+pub data About { kind: Kind, tank_id: Int? = none, collection_id: Int? = none, note: Text? = none }
 
 data Heading is Row {
   id: Id<Movements>,
@@ -50,6 +50,7 @@ pub data Posted {
 }
 
 pub Posted is Json
+pub Posted is row_ids.Searchable { skip about }
 
 fn Heading.with_entries(self, entries: [Entry]) -> Posted {
   Posted {
@@ -82,8 +83,10 @@ pub fn post(edit tx: Tx, author: Author, about: About, movement: Movement) -> Po
   // This is read after the tanks were, so each tank's movements are dated in their order.
   now = Clock.now()
   heading = row.required(tx.execute_one<Heading>("""
-    insert into {access.movements_for(author)} (day, recorded_at, author_id, kind, tank_id, collection_id)
-    values ({calendar.day_of(now)}, {now}, {author.id}, {about.kind}, {about.tank_id}, {about.collection_id})
+    insert into {access.movements_for(author)}
+      (day, recorded_at, author_id, kind, tank_id, collection_id, note)
+    values ({calendar.day_of(now)}, {now}, {author.id}, {about.kind}, {about.tank_id},
+      {about.collection_id}, {about.note})
     returning *
     """))
 

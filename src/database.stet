@@ -122,5 +122,6 @@ pub Migrations is db.Schema {
     db_rules.on_update("movement_is_final", "movement", "false"),
     db_rules.on_update("entry_is_final", "entry", "false"),
     db_rules.on_delete("entry_is_kept", "entry", "false"),
+    db.step("add_movement_note", "alter table movement add column note text"),
   ]
 }

@@ -15,6 +15,7 @@ import ./books
 import ./calendar
 import ./collections
 import ./database
+import ./operations
 import ./products
 import ./tanks
 
@@ -24,6 +25,7 @@ fn add_routes(edit router: http.Router<Text>) {
   tanks.add_routes(edit router)
   collections.add_routes(edit router)
   books.add_routes(edit router)
+  operations.add_routes(edit router)
   router.health("/healthz", () => true)
 }
 

@@ -4,6 +4,7 @@ import ./core/milk { Kg, Milk, Percent, kg }
 import ./core/movement { Amount }
 
 pub type Name = Text where 1 <= it.char_count() <= 100
+pub type Note = Text where 1 <= it.char_count() <= 1_000
 
 // Reads a list's `after` and `limit` from the query string.
 pub type Paging = owned.Wanted<100>
