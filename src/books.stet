@@ -21,7 +21,7 @@ pub fn add_routes(edit router: http.Router<Text>) {
   router.query("GET /movements/:id", show_movement)
 }
 
-pub type Kind = unloading | transfer | discard
+pub type Kind = unloading | transfer | discard | separation
 pub Kind is Json
 pub Kind is Row
 

@@ -70,3 +70,48 @@ test "a retry doesn't move the milk twice, even if a reply is lost" {
     expect held(1) == ("900.000", 36_000) and held(2) == ("100.000", 4_000)
   })
 }
+
+fn separation(
+  skim_kg: Kg,
+  cream_kg: Kg,
+  skim_fat_percent: Percent = 0.05,
+  cream_tank_id: Int = 3,
+) -> Text {
+  json.encode(Separation {
+    from_tank_id: 1,
+    kg: 800,
+    skim_tank_id: 2,
+    skim_kg,
+    skim_fat_percent,
+    cream_tank_id,
+    cream_kg,
+  })
+}
+
+test "the cream has the fat that isn't in the skim or lost" {
+  with_tanks(() => {
+    expect hire("lab").post("/separations", separation(720, 78)).status() == 403
+    expect hire("operator").post("/separations", separation(720, 78)).int_at("entries.3.fat_grams")
+      == 80
+    expect held(1) == ("200.000", 8_000)
+    expect held(2) == ("720.000", 360) and held(3) == ("78.000", 31_560)
+  })
+}
+
+test "a separation that can't have happened changes nothing" {
+  with_tanks(() => {
+    operator = hire("operator")
+    for (body, code) in [
+      (separation(720, 81), "too_much_out"),
+      (separation(599, 201), "no_room"),
+      (separation(780, 20), "impossible_split"),
+      (separation(720, 80, 4.1), "impossible_split"),
+      (separation(720, 80, cream_tank_id: 1), "same_tank"),
+      (separation(720, 80, cream_tank_id: 2), "same_tank"),
+    ] {
+      expect operator.post("/separations", body).text_at("code") == code
+    }
+
+    expect held(1) == ("1000.000", 40_000)
+  })
+}

@@ -106,3 +106,20 @@ pub fn Milk.draw(self, grams: Grams) -> (Milk, Milk) {
 
   @divide(grams, share(grams, @fat, @grams))
 }
+
+// Takes out skim of this mass and richness, and returns it and the cream. The cream has the rest
+// of the fat. Returns none if the skim would be richer than this milk, or the cream would have
+// more fat than mass.
+pub fn Milk.separate(self, skim_grams: Grams, skim_percent: Percent) -> (Milk, Milk)? {
+  require skim_grams <= @grams
+  claim if result is some((skim, cream)) {
+    is_sum(self, skim, cream)
+      and skim.grams == skim_grams
+      and skim.fat == skim_grams * skim_percent.units / 100_000
+  }
+
+  // Rounding down means that skim is never richer, and cream never leaner, than was asked for.
+  fat = skim_grams * skim_percent.units / whole_units
+  if fat > share(skim_grams, @fat, @grams) or skim_grams - fat > @grams - @fat { return none }
+  @divide(skim_grams, fat)
+}

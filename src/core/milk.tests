@@ -25,3 +25,14 @@ test "a tank that's drained a little at a time stays as rich as it was" {
   // Each draw rounds the same way, by less than half a gram.
   expect (left.fat - percent_of(left.grams, 4.1)).abs() <= 50
 }
+
+test "separating leaves the protein with the water" {
+  expect tonne.separate(900_000, 0.05)
+    == (
+      Milk { grams: 900_000, fat: 450, protein: 30_954 },
+      Milk { grams: 100_000, fat: 40_550, protein: 2_046 },
+    )
+
+  expect tonne.separate(900_000, 4.2) is none
+  expect tonne.separate(960_000, 0) is none
+}

@@ -5,7 +5,7 @@ must only panic explicitly
 import error
 import json { Json }
 import sql { Row }
-import ./milk { Grams, Milk, kg, max_grams }
+import ./milk { Grams, Milk, Percent, kg, max_grams }
 import ./tank { Tank }
 
 pub type SignedGrams = Int where -max_grams <= it <= max_grams
@@ -158,4 +158,24 @@ pub fn transfer(from: Tank, to: Tank, sent: Grams, arrived: Grams) -> Movement {
   check_apart(from, to)
   (source, delivered, lost) = pump(from, sent, arrived)
   Movement { changes: [source, into(to, delivered)], lost: amount(lost) }
+}
+
+// A tank, and how much goes into it or comes out of it.
+pub data Flow { tank: Tank, grams: Grams }
+
+// What was fed in and didn't come out as skim or cream is lost as whole milk.
+pub fn separate(feed: Flow, skim: Flow, cream: Flow, skim_percent: Percent) -> Movement {
+  claim if succeeds {
+    result.lost.grams == feed.grams - skim.grams - cream.grams
+      and is_fair_loss(result.lost, feed.tank.contents)
+  }
+
+  check_apart(feed.tank, skim.tank)
+  check_apart(feed.tank, cream.tank)
+  check_apart(skim.tank, cream.tank)
+  (source, delivered, lost) = pump(feed.tank, feed.grams, skim.grams + cream.grams)
+  (lean, rich) = delivered.separate(skim.grams, skim_percent)
+    else fail error.conflict("That milk can't give such skim and cream.", code: "impossible_split")
+
+  Movement { changes: [source, into(skim.tank, lean), into(cream.tank, rich)], lost: amount(lost) }
 }
