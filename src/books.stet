@@ -12,6 +12,7 @@ import server/row_ids { Id }
 import server/verbs { Verbs }
 import ./access { Author, Movements }
 import ./calendar
+import ./core/milk { Percent }
 import ./core/movement { Account, Entry, Movement }
 import ./core/tank { Tank }
 import ./wire { Figures, Paging }
@@ -21,12 +22,19 @@ pub fn add_routes(edit router: http.Router<Text>) {
   router.query("GET /movements/:id", show_movement)
 }
 
-pub type Kind = unloading | transfer | discard | separation
+pub type Kind = unloading | transfer | discard | separation | batch
 pub Kind is Json
 pub Kind is Row
 
-// What a movement was. A loss is put down to its `tank_id`.
-pub data About { kind: Kind, tank_id: Int? = none, collection_id: Int? = none, note: Text? = none }
+// What a movement was. A loss is put down to its `tank_id` or its `product_id`.
+pub data About {
+  kind: Kind,
+  tank_id: Int? = none,
+  collection_id: Int? = none,
+  product_id: Int? = none,
+  target_fat_percent: Percent? = none,
+  note: Text? = none,
+}
 
 data Heading is Row {
   id: Id<Movements>,
@@ -84,9 +92,9 @@ pub fn post(edit tx: Tx, author: Author, about: About, movement: Movement) -> Po
   now = Clock.now()
   heading = row.required(tx.execute_one<Heading>("""
     insert into {access.movements_for(author)}
-      (day, recorded_at, author_id, kind, tank_id, collection_id, note)
+      (day, recorded_at, author_id, kind, tank_id, collection_id, product_id, target_fat_percent, note)
     values ({calendar.day_of(now)}, {now}, {author.id}, {about.kind}, {about.tank_id},
-      {about.collection_id}, {about.note})
+      {about.collection_id}, {about.product_id}, {about.target_fat_percent}, {about.note})
     returning *
     """))
 

@@ -123,5 +123,13 @@ pub Migrations is db.Schema {
     db_rules.on_update("entry_is_final", "entry", "false"),
     db_rules.on_delete("entry_is_kept", "entry", "false"),
     db.step("add_movement_note", "alter table movement add column note text"),
+    db.step(
+      "add_batches",
+      """
+        alter table movement
+          add column product_id bigint references product,
+          add column target_fat_percent numeric(6, 3)
+        """,
+    ),
   ]
 }

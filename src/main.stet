@@ -11,6 +11,7 @@ import server/db { Db, Tx }
 import server/http
 import ./access { Role }
 import ./accounts
+import ./batches
 import ./books
 import ./calendar
 import ./collections
@@ -26,6 +27,7 @@ fn add_routes(edit router: http.Router<Text>) {
   collections.add_routes(edit router)
   books.add_routes(edit router)
   operations.add_routes(edit router)
+  batches.add_routes(edit router)
   router.health("/healthz", () => true)
 }
 

@@ -19,6 +19,10 @@ pub fn add_routes(edit router: http.Router<Text>) {
 pub data Product is Json, Row { id: Id<Products>, name: Text, fat_percent: Percent }
 data Recipe is Json { name: Name, fat_percent: Percent }
 
+pub fn find(edit tx: Tx, id: Int) -> Product {
+  tx.find<Product>(access.products(), id) else fail error.not_found("There's no product {id}.")
+}
+
 fn list_products(_: SignedIn<Text>, paging: Paging) -> Page<Product> {
   db.page<Product>(access.products(), "id", paging.page())
 }

@@ -35,6 +35,11 @@ pub fn new_tank(kind: Str, capacity_kg: Int) -> Int {
   manager().post("/tanks", body.finish()).int_at("id")
 }
 
+pub fn new_product(fat_percent: Str) -> Int {
+  body = `{"name":"Milk at ` + fat_percent + `%","fat_percent":` + fat_percent + "}"
+  manager().post("/products", body).int_at("id")
+}
+
 // Returns the id of a collection with this much fat, and 3.3% of protein.
 pub fn tested_collection(kg: Int, fat_percent: Str) -> Int {
   id = manager()

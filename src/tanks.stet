@@ -13,7 +13,7 @@ import ./core/tank { Kind, Tank }
 import ./wire { Contents, Name, PositiveKg }
 
 // A plan looks at every tank many times over.
-const max_tanks = 200
+pub const max_tanks = 200
 
 pub fn add_routes(edit router: http.Router<Text>) {
   router.read("GET /tanks", list_tanks)

@@ -5,7 +5,7 @@ must only panic explicitly
 import error
 import json { Json }
 import sql { Row }
-import ./milk { Grams, Milk, Percent, kg, max_grams }
+import ./milk { Grams, Milk, Percent, kg, max_grams, no_milk }
 import ./tank { Tank }
 
 pub type SignedGrams = Int where -max_grams <= it <= max_grams
@@ -130,17 +130,20 @@ fn check_apart(a: Tank, b: Tank) {
   }
 }
 
-// Draws `sent` from a tank, and returns the part that `arrived` and the part that didn't.
-fn pump(tank: Tank, sent: Grams, arrived: Int) -> (Change, Milk, Milk) {
-  require arrived >= 0
-
+fn check_yield(sent: Grams, arrived: Int) {
   if arrived > sent {
     fail error.bad_request(
       "More came out than the {kg(sent)} kg that went in.",
       code: "too_much_out",
     )
   }
+}
 
+// Draws `sent` from a tank, and returns the part that `arrived` and the part that didn't.
+fn pump(tank: Tank, sent: Grams, arrived: Int) -> (Change, Milk, Milk) {
+  require arrived >= 0
+
+  check_yield(sent, arrived)
   check_holds(tank, sent)
   (lost, rest) = tank.contents.draw(sent - arrived)
   (delivered, after) = rest.draw(arrived)
@@ -178,4 +181,31 @@ pub fn separate(feed: Flow, skim: Flow, cream: Flow, skim_percent: Percent) -> M
     else fail error.conflict("That milk can't give such skim and cream.", code: "impossible_split")
 
   Movement { changes: [source, into(skim.tank, lean), into(cream.tank, rich)], lost: amount(lost) }
+}
+
+// Blends the draws into a product. What isn't `packed` is lost, and none means that all of it was.
+pub fn pack(draws: [Flow], packed: Grams?) -> Movement {
+  claim if succeeds {
+    result.received == nothing
+      and result.made.grams == (packed else draws.sum(draw => draw.grams))
+      and result.made.grams + result.lost.grams == draws.sum(draw => draw.grams)
+  }
+
+  var changes = List<Change>(), blend = no_milk
+  for draw in draws {
+    for earlier in changes { check_apart(earlier.tank, draw.tank) }
+    check_holds(draw.tank, draw.grams)
+    if blend.grams + draw.grams > max_grams {
+      fail error.bad_request("A batch can't be over {kg(max_grams)} kg.", code: "too_large")
+    }
+
+    (drawn, after) = draw.tank.contents.draw(draw.grams)
+    changes.push(Change { tank: draw.tank, after })
+    blend = blend.plus(drawn)
+  }
+
+  grams = packed else blend.grams
+  check_yield(blend.grams, grams)
+  (made, lost) = blend.draw(grams)
+  Movement { changes, made: amount(made), lost: amount(lost) }
 }

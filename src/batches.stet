@@ -1,0 +1,111 @@
+// A batch is a product that's been blended from the tanks and packed. Its id is that of the
+// movement that made it.
+import error
+import json { Json }
+import sql { Row }
+import time { Date }
+import server/db { Page, Tx }
+import server/http { Created, SignedIn }
+import server/verbs { Verbs }
+import ./access { Operator }
+import ./books { About, Posted }
+import ./core/milk { Milk, Percent }
+import ./core/movement { Flow }
+import ./products
+import ./tanks { max_tanks }
+import ./wire { Contents, Paging, PositiveKg }
+
+pub fn add_routes(edit router: http.Router<Text>) {
+  router.read("GET /batches", list_batches)
+  router.read("GET /batches/:id", show_batch)
+  router.change("POST /batches", make_batch)
+}
+
+pub data Batch {
+  id: Int,
+  day: Date,
+  product_id: Int,
+  target_fat_percent: Percent,
+  contents: Milk,
+  surplus_fat: Int,  // Over the target, so it's negative in a batch that's too lean.
+}
+
+pub Batch is Row
+
+pub fn all() -> sql.Rows<Batch> {
+  """
+    select made.id, made.day, made.product_id, made.target_fat_percent,
+      packed.grams, packed.fat, packed.protein,
+      packed.fat - round(packed.grams * made.target_fat_percent / 100)::bigint as surplus_fat
+    from (select * from {access.movements()} where kind = 'batch') made,
+      lateral (
+        select coalesce(sum(entry.grams), 0)::bigint as grams,
+          coalesce(sum(entry.fat), 0)::bigint as fat,
+          coalesce(sum(entry.protein), 0)::bigint as protein
+        from {access.entries()}
+        where entry.account = 'products' and entry.movement_id = made.id) packed
+    where made.product_id is not null and made.target_fat_percent is not null
+    """
+}
+
+data BatchView is Json {
+  id: Int,
+  day: Date,
+  product_id: Int,
+  target_fat_percent: Percent,
+  contents: Contents,
+  surplus_fat_grams: Int,
+}
+
+fn Batch.view(self) -> BatchView {
+  BatchView {
+    id: @id,
+    day: @day,
+    product_id: @product_id,
+    target_fat_percent: @target_fat_percent,
+    contents: wire.contents(@contents),
+    surplus_fat_grams: @surplus_fat,
+  }
+}
+
+data Filter is http.Query { day: Date? = none }
+
+fn list_batches(_: SignedIn<Text>, filter: Filter, paging: Paging) -> Page<BatchView> {
+  var rows = all()
+  if filter.day is some(day) { rows = rows.where("day = {day}") }
+  page = db.page<Batch>(rows, "id desc", paging.page())
+  Page { items: page.items.map(batch => batch.view()), next: page.next }
+}
+
+fn show_batch(_: SignedIn<Text>, id: Int) -> BatchView {
+  error.found(db.find<Batch>(all(), id)).view()
+}
+
+pub data Draw { tank_id: Int, kg: PositiveKg }
+pub type Draws = List<Draw> where 1 <= it.size <= max_tanks
+
+pub data NewBatch {
+  product_id: Int,
+  draws: Draws,
+  packed_kg: PositiveKg? = none,  // All that was drawn, if this is left out.
+}
+
+pub NewBatch is Json
+
+// A batch that misses its target is still recorded, since it was still made.
+fn make_batch(operator: Operator, edit tx: Tx, done: NewBatch) -> Created<Posted> {
+  product = products.find(edit tx, done.product_id)
+  draws = done.draws.map(draw => Flow {
+    tank: books.find_tank(edit tx, draw.tank_id),
+    grams: draw.kg.units,
+  })
+
+  moved = movement.pack(draws, done.packed_kg?.units)
+  about = About {
+    kind: :batch,
+    product_id: done.product_id,
+    target_fat_percent: product.fat_percent,
+  }
+
+  Created(books.post(edit tx, operator.author, about, moved))
+}
