@@ -32,6 +32,7 @@ pub data Batch {
 
 pub Batch is Row
 
+// A batch holds what was packed, as corrected by any later movements.
 pub fn all() -> sql.Rows<Batch> {
   """
     select made.id, made.day, made.product_id, made.target_fat_percent,
@@ -42,8 +43,9 @@ pub fn all() -> sql.Rows<Batch> {
         select coalesce(sum(entry.grams), 0)::bigint as grams,
           coalesce(sum(entry.fat), 0)::bigint as fat,
           coalesce(sum(entry.protein), 0)::bigint as protein
-        from {access.entries()}
-        where entry.account = 'products' and entry.movement_id = made.id) packed
+        from {access.movements()} join {access.entries()} on entry.movement_id = movement.id
+        where entry.account = 'products' and (movement.id = made.id or movement.batch_id = made.id)
+      ) packed
     where made.product_id is not null and made.target_fat_percent is not null
     """
 }

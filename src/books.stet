@@ -22,7 +22,16 @@ pub fn add_routes(edit router: http.Router<Text>) {
   router.query("GET /movements/:id", show_movement)
 }
 
-pub type Kind = unloading | transfer | discard | separation | batch
+pub type Kind =
+  | unloading
+  | transfer
+  | discard
+  | separation
+  | batch
+  | reading
+  | tank_test
+  | batch_test
+
 pub Kind is Json
 pub Kind is Row
 
@@ -33,6 +42,7 @@ pub data About {
   collection_id: Int? = none,
   product_id: Int? = none,
   target_fat_percent: Percent? = none,
+  batch_id: Int? = none,  // The batch that this corrects.
   note: Text? = none,
 }
 
@@ -92,9 +102,11 @@ pub fn post(edit tx: Tx, author: Author, about: About, movement: Movement) -> Po
   now = Clock.now()
   heading = row.required(tx.execute_one<Heading>("""
     insert into {access.movements_for(author)}
-      (day, recorded_at, author_id, kind, tank_id, collection_id, product_id, target_fat_percent, note)
+      (day, recorded_at, author_id, kind, tank_id, collection_id, product_id, target_fat_percent,
+       batch_id, note)
     values ({calendar.day_of(now)}, {now}, {author.id}, {about.kind}, {about.tank_id},
-      {about.collection_id}, {about.product_id}, {about.target_fat_percent}, {about.note})
+      {about.collection_id}, {about.product_id}, {about.target_fat_percent}, {about.batch_id},
+      {about.note})
     returning *
     """))
 

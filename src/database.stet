@@ -131,5 +131,12 @@ pub Migrations is db.Schema {
           add column target_fat_percent numeric(6, 3)
         """,
     ),
+    db.step(
+      "add_batch_tests",
+      """
+        alter table movement add column batch_id bigint references movement;
+        create index movement_by_batch on movement (batch_id)
+        """,
+    ),
   ]
 }

@@ -16,6 +16,7 @@ import ./books
 import ./calendar
 import ./collections
 import ./database
+import ./measurements
 import ./operations
 import ./products
 import ./tanks
@@ -28,6 +29,7 @@ fn add_routes(edit router: http.Router<Text>) {
   books.add_routes(edit router)
   operations.add_routes(edit router)
   batches.add_routes(edit router)
+  measurements.add_routes(edit router)
   router.health("/healthz", () => true)
 }
 

@@ -107,6 +107,14 @@ pub fn Milk.draw(self, grams: Grams) -> (Milk, Milk) {
   @divide(grams, share(grams, @fat, @grams))
 }
 
+// Another mass of the same milk, which may be more than there is.
+pub fn Milk.scaled_to(self, grams: Grams) -> Milk {
+  claim result.grams == grams and is_as_rich(result, self)
+
+  fat = share(grams, @fat, @grams)
+  Milk { grams, fat, protein: share(grams - fat, @protein, @grams - @fat) }
+}
+
 // Takes out skim of this mass and richness, and returns it and the cream. The cream has the rest
 // of the fat. Returns none if the skim would be richer than this milk, or the cream would have
 // more fat than mass.

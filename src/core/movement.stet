@@ -5,7 +5,7 @@ must only panic explicitly
 import error
 import json { Json }
 import sql { Row }
-import ./milk { Grams, Milk, Percent, kg, max_grams, no_milk }
+import ./milk { Analysis, Grams, Milk, Percent, kg, max_grams, no_milk }
 import ./tank { Tank }
 
 pub type SignedGrams = Int where -max_grams <= it <= max_grams
@@ -208,4 +208,40 @@ pub fn pack(draws: [Flow], packed: Grams?) -> Movement {
   check_yield(blend.grams, grams)
   (made, lost) = blend.draw(grams)
   Movement { changes, made: amount(made), lost: amount(lost) }
+}
+
+fn corrected(tank: Tank, found: Milk) -> Movement {
+  require found.grams <= tank.capacity
+
+  Movement { changes: [Change { tank, after: found }], lost: difference(tank.contents, found) }
+}
+
+fn check_not_empty(tank: Tank) {
+  if tank.contents.grams == 0 {
+    fail error.conflict("The books have nothing in tank {tank.id}.", code: "empty_tank")
+  }
+}
+
+// The tank turns out to hold this mass, which is taken to be as rich as the books said.
+pub fn read_gauge(tank: Tank, grams: Grams) -> Movement {
+  claim if succeeds {
+    result.lost.grams == tank.contents.grams - grams and is_fair_loss(result.lost, tank.contents)
+  }
+
+  if grams > tank.contents.grams {
+    check_not_empty(tank)
+    check_room(tank, grams - tank.contents.grams)
+  }
+
+  corrected(tank, tank.contents.scaled_to(grams))
+}
+
+pub fn test_tank(tank: Tank, found: Analysis) -> Movement {
+  check_not_empty(tank)
+  corrected(tank, found.of_mass(tank.contents.grams))
+}
+
+pub fn test_batch(booked: Milk, found: Analysis) -> Movement {
+  tested = found.of_mass(booked.grams)
+  Movement { changes: [], made: difference(tested, booked), lost: difference(booked, tested) }
 }
