@@ -88,6 +88,10 @@ pub fn may_cancel(caller: SignedIn<Text>, driver_id: Int) -> Author {
   if author(caller).id == driver_id { author(caller) } else { acting_as(caller, :lab) }
 }
 
+pub fn may_undo(caller: SignedIn<Text>, author_id: Int) -> Author {
+  if author(caller).id == author_id { author(caller) } else { acting_as(caller, :manager) }
+}
+
 // ## Tables
 
 pub type Accounts {}

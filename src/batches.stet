@@ -32,13 +32,14 @@ pub data Batch {
 
 pub Batch is Row
 
-// A batch holds what was packed, as corrected by any later movements.
+// A batch holds what was packed, as corrected by any later movements. One that's been undone holds
+// nothing, and is left out.
 pub fn all() -> sql.Rows<Batch> {
   """
     select made.id, made.day, made.product_id, made.target_fat_percent,
       packed.grams, packed.fat, packed.protein,
       packed.fat - round(packed.grams * made.target_fat_percent / 100)::bigint as surplus_fat
-    from (select * from {access.movements()} where kind = 'batch') made,
+    from (select * from {access.movements()} where kind = 'batch' and undoes_id is null) made,
       lateral (
         select coalesce(sum(entry.grams), 0)::bigint as grams,
           coalesce(sum(entry.fat), 0)::bigint as fat,
@@ -46,7 +47,7 @@ pub fn all() -> sql.Rows<Batch> {
         from {access.movements()} join {access.entries()} on entry.movement_id = movement.id
         where entry.account = 'products' and (movement.id = made.id or movement.batch_id = made.id)
       ) packed
-    where made.product_id is not null and made.target_fat_percent is not null
+    where packed.grams > 0 and made.product_id is not null and made.target_fat_percent is not null
     """
 }
 

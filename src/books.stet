@@ -43,10 +43,11 @@ pub data About {
   product_id: Int? = none,
   target_fat_percent: Percent? = none,
   batch_id: Int? = none,  // The batch that this corrects.
+  undoes_id: Int? = none,
   note: Text? = none,
 }
 
-data Heading is Row {
+pub data Heading is Row {
   id: Id<Movements>,
   day: Date,
   recorded_at: Moment,
@@ -89,6 +90,10 @@ pub fn find_tank(edit tx: Tx, id: Int) -> Tank {
   tx.find<Tank>(access.tanks(), id) else fail error.not_found("There's no tank {id}.")
 }
 
+pub fn find_heading(edit tx: Tx, id: Int) -> Heading {
+  error.found(tx.find<Heading>(access.movements(), id))
+}
+
 // The movement's tanks have to have been read through `tx`.
 pub fn post(edit tx: Tx, author: Author, about: About, movement: Movement) -> Posted {
   for change in movement.changes {
@@ -103,10 +108,10 @@ pub fn post(edit tx: Tx, author: Author, about: About, movement: Movement) -> Po
   heading = row.required(tx.execute_one<Heading>("""
     insert into {access.movements_for(author)}
       (day, recorded_at, author_id, kind, tank_id, collection_id, product_id, target_fat_percent,
-       batch_id, note)
+       batch_id, undoes_id, note)
     values ({calendar.day_of(now)}, {now}, {author.id}, {about.kind}, {about.tank_id},
       {about.collection_id}, {about.product_id}, {about.target_fat_percent}, {about.batch_id},
-      {about.note})
+      {about.undoes_id}, {about.note})
     returning *
     """))
 
@@ -144,5 +149,5 @@ fn list_movements(_: SignedIn<Text>, edit tx: Tx, filter: Filter, paging: Paging
 }
 
 fn show_movement(_: SignedIn<Text>, edit tx: Tx, id: Int) -> Posted {
-  with_entries(edit tx, [error.found(tx.find<Heading>(access.movements(), id))])[0]
+  with_entries(edit tx, [find_heading(edit tx, id)])[0]
 }

@@ -8,7 +8,7 @@ import server/http { Created, SignedIn }
 import server/row
 import server/row_ids { Id }
 import server/verbs { Verbs }
-import ./access { Collections, Driver, Lab, Operator }
+import ./access { Author, Collections, Driver, Lab, Operator }
 import ./books { About, Posted }
 import ./core/milk { Analysis, Kg, Percent }
 import ./core/movement
@@ -109,4 +109,11 @@ fn unload(operator: Operator, edit tx: Tx, id: Int, into: Unloading) -> Created<
 
   about = About { kind: :unloading, tank_id: into.tank_id, collection_id: id }
   Created(books.post(edit tx, operator.author, about, moved))
+}
+
+// For when its unloading is undone.
+pub fn put_back(edit tx: Tx, author: Author, id: Int) {
+  tx.must_change(
+    "update {access.collections_for(author)} set status = {Status.tested} where id = {id}"
+  )
 }

@@ -138,5 +138,9 @@ pub Migrations is db.Schema {
         create index movement_by_batch on movement (batch_id)
         """,
     ),
+    db.step(
+      "add_undo",
+      "alter table movement add column undoes_id bigint unique references movement",
+    ),
   ]
 }

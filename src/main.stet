@@ -20,6 +20,7 @@ import ./measurements
 import ./operations
 import ./products
 import ./tanks
+import ./undo
 
 fn add_routes(edit router: http.Router<Text>) {
   accounts.add_routes(edit router)
@@ -30,6 +31,7 @@ fn add_routes(edit router: http.Router<Text>) {
   operations.add_routes(edit router)
   batches.add_routes(edit router)
   measurements.add_routes(edit router)
+  undo.add_routes(edit router)
   router.health("/healthz", () => true)
 }
 

@@ -245,3 +245,38 @@ pub fn test_batch(booked: Milk, found: Analysis) -> Movement {
   tested = found.of_mass(booked.grams)
   Movement { changes: [], made: difference(tested, booked), lost: difference(booked, tested) }
 }
+
+// A tank as it is now, and what an earlier movement added to it.
+pub data Booked { tank: Tank, amount: Amount }
+
+fn taken_back(booked: Booked) -> Milk {
+  Booked { tank, amount } = booked
+  grams = tank.contents.grams - amount.grams
+  fat = tank.contents.fat - amount.fat
+  protein = tank.contents.protein - amount.protein
+  if grams > tank.contents.grams { check_room(tank, -amount.grams) }
+  if fat < 0 or protein < 0 or fat + protein > grams {
+    panic("the tank is as the movement left it")
+  }
+
+  Milk { grams, fat, protein }
+}
+
+// The opposite of the movement that had these entries. Its tanks have to be as it left them.
+pub fn undo(in_tanks: [Booked], intake: Amount, products: Amount, loss: Amount) -> Movement {
+  require in_tanks.sum(each => each.amount.grams) + intake.grams + products.grams + loss.grams == 0
+  require in_tanks.sum(each => each.amount.fat) + intake.fat + products.fat + loss.fat == 0
+  require in_tanks.sum(each => each.amount.protein)
+      + intake.protein
+      + products.protein
+      + loss.protein
+    == 0
+
+  var changes = List<Change>()
+  for booked in in_tanks {
+    for earlier in changes { check_apart(earlier.tank, booked.tank) }
+    changes.push(Change { tank: booked.tank, after: taken_back(booked) })
+  }
+
+  Movement { changes, received: intake, made: products.negated(), lost: loss.negated() }
+}
