@@ -19,6 +19,7 @@ import ./database
 import ./measurements
 import ./operations
 import ./products
+import ./report
 import ./tanks
 import ./undo
 
@@ -32,6 +33,7 @@ fn add_routes(edit router: http.Router<Text>) {
   batches.add_routes(edit router)
   measurements.add_routes(edit router)
   undo.add_routes(edit router)
+  report.add_routes(edit router)
   router.health("/healthz", () => true)
 }
 

@@ -1,4 +1,5 @@
 // Values as callers send and see them. A mass is in kilograms, and fat and protein are in grams.
+import sql { Row }
 import server/owned
 import ./core/milk { Kg, Milk, Percent, kg }
 import ./core/movement { Amount }
@@ -32,6 +33,7 @@ pub fn contents(of: Milk) -> Contents {
 
 // An amount in the books, which may be negative.
 pub data Figures { kg: SignedKg, fat_grams: Int, protein_grams: Int }
+pub Figures is Row
 
 pub fn figures(of: Amount) -> Figures {
   Figures { kg: SignedKg.units(of.grams), fat_grams: of.fat, protein_grams: of.protein }
