@@ -1,0 +1,108 @@
+// Finds the draws that make one product.
+//
+// Picture all of the milk laid out in a line, from the leanest tank to the richest. A blend is one
+// unbroken stretch of that line, which is slid along until it has the right fat. That takes the
+// milk that's nearest to the target, and saves the leanest and the richest. So serving one order
+// never spoils a later one that some other blend would have left within reach.
+import ./milk { Grams, Milk, Percent, max_grams, no_milk, percent_of }
+import ./search { turning_point }
+import ./tank { Tank }
+
+pub data Order { product_id: Int, grams: Grams, fat_percent: Percent }
+
+pub fn Order.fat(self) -> Grams { percent_of(@grams, @fat_percent) }
+
+pub data Draw { tank_id: Int, grams: Grams }
+pub data Blend { order: Order, draws: List<Draw>, milk: Milk }
+
+// Each draw's fat is rounded, so a blend may be off by a gram for each.
+fn Blend.is_on_target(self) -> Bool {
+  @milk.grams == @order.grams and (@milk.fat - @order.fat()).abs() <= @draws.size
+}
+
+// The draws add up to the order, and the fat is right to a gram for each draw, and half a gram.
+pub spec fn Blend.fills_its_order(self) -> Bool {
+  @draws.sum(draw => draw.grams) == @order.grams
+    and @milk.grams == @order.grams
+    and (@milk.fat * 100_000 - @order.grams * @order.fat_percent.units).abs()
+      <= @draws.size * 100_000 + 50_000
+}
+
+pub spec fn held(tanks: [Tank], id: Int) -> Int {
+  tanks.sum(tank => if tank.id == id { tank.contents.grams } else { 0 })
+}
+
+pub spec fn drawn(draws: [Draw], id: Int) -> Int {
+  draws.sum(draw => if draw.tank_id == id { draw.grams } else { 0 })
+}
+
+// A blend, and the tanks after it's been drawn.
+pub data Mix { blend: Blend, left: List<Tank> }
+
+pub spec fn Mix.comes_from(self, tanks: [Tank]) -> Bool {
+  (every id: Int { held(@left, id) == held(tanks, id) - drawn(@blend.draws, id) })
+    and @blend.milk.grams == @blend.draws.sum(draw => draw.grams)
+    and @blend.milk.fat + @left.sum(tank => tank.contents.fat)
+      == tanks.sum(tank => tank.contents.fat)
+}
+
+// Draws the stretch that begins `start` grams along the line. It's short if the line ends first.
+fn stretch(line: [Tank], order: Order, start: Int) -> Mix {
+  claim result.comes_from(line) and result.blend.order == order
+
+  var left = List<Tank>(), draws = List<Draw>(), blended = no_milk, ahead = start
+  for tank in line {
+    var after = tank
+    wanted = min(tank.contents.grams - max(ahead, 0), order.grams - blended.grams)
+    if wanted > 0 {
+      blended = blended.plus(after.draw(wanted))
+      draws.push(Draw { tank_id: tank.id, grams: wanted })
+    }
+
+    ahead -= tank.contents.grams
+    left.push(after)
+  }
+
+  Mix { blend: Blend { order, draws, milk: blended }, left }
+}
+
+// In billionths.
+pub fn richness(of: Milk) -> Int {
+  if of.grams == 0 { 0 } else { of.fat * max_grams / of.grams }
+}
+
+fn leanest_first(tanks: [Tank]) -> List<Tank> { tanks.sorted_by(tank => richness(tank.contents)) }
+
+fn total_grams(tanks: [Tank]) -> Int { tanks.sum(tank => tank.contents.grams) }
+
+// Returns the start of the stretch that comes nearest to the target.
+fn best_start(line: [Tank], order: Order) -> Int {
+  // If one tank will do, don't send an operator to another for a few grams.
+  var start = 0
+  for tank in line {
+    if order.grams <= tank.contents.grams
+        and tank.contents.scaled_to(order.grams).fat == order.fat() {
+      return start
+    }
+
+    start += tank.contents.grams
+  }
+
+  last = total_grams(line) - order.grams
+  if last <= 0 or stretch(line, order, 0).blend.milk.fat >= order.fat() { return 0 }
+  if stretch(line, order, last).blend.milk.fat <= order.fat() { return last }
+
+  // Sliding by a gram adds at most a gram of fat, so this is exact.
+  turning_point(0, last, at => stretch(line, order, at).blend.milk.fat >= order.fat())
+}
+
+// Returns none if these tanks can't make all of the order.
+pub fn find_blend(tanks: [Tank], order: Order) -> Mix? {
+  claim if result is some(mix) {
+    mix.comes_from(tanks) and mix.blend.order == order and mix.blend.fills_its_order()
+  }
+
+  line = leanest_first(tanks)
+  mix = stretch(line, order, best_start(line, order))
+  if mix.blend.is_on_target() { mix } else { none }
+}

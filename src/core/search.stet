@@ -1,0 +1,14 @@
+// Finds where `holds` turns true, given that it's false at `low` and true at `high`. Neither of
+// those is tried. If it turns more than once, any of those places may be returned.
+pub fn turning_point(low: Int, high: Int, holds: fn(Int) -> Bool) -> Int {
+  require low < high
+  claim low < result <= high
+
+  var below = low, above = high
+  while above - below > 1 {
+    middle = below + (above - below) / 2
+    if holds(middle) { above = middle } else { below = middle }
+  }
+
+  above
+}
