@@ -28,3 +28,12 @@ pub fn Tank.draw(edit self, grams: Grams) -> Milk {
   @contents = left
   drawn
 }
+
+pub fn Tank.fill(edit self, added: Milk) {
+  require added.grams <= @room()
+  proved require added.grams <= @room()
+  claim self == Tank { ..old self, contents: @contents }
+  claim is_sum(@contents, old @contents, added)
+
+  @contents = @contents.plus(added)
+}
