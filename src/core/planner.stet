@@ -1,0 +1,176 @@
+// Works out how much to separate and blend for some orders.
+//
+// A round separates as little as it can, and then blends what it can of each order in turn. One
+// round is usually enough. More are needed if the blends have to make room for the separator.
+import ./blend { Mix, Order, find_blend, richness }
+import ./milk { Grams, Percent }
+import ./schedule { Schedule, Separator, Step }
+import ./search { turning_point }
+import ./tank { Tank }
+
+// Nobody would fill and empty the separator's tanks more often than this in a day.
+const max_rounds = 20
+
+// Fresh cream is mixed with what's in its tank, and so is skim. So separating more doesn't always
+// help, and this many amounts are tried before the search narrows.
+const amounts_tried = 16
+
+// `unmet` has what's left of each order that the schedule doesn't fill.
+pub data Plan { schedule: Schedule, unmet: List<Order> }
+
+fn Plan.unmet_grams(self) -> Int { @unmet.sum(order => order.grams) }
+
+spec fn grams_for(order: Order, product_id: Int, fat: Percent) -> Int {
+  if order.product_id == product_id and order.fat_percent == fat { order.grams } else { 0 }
+}
+
+spec fn ordered(orders: [Order], product_id: Int, fat: Percent) -> Int {
+  orders.sum(order => grams_for(order, product_id, fat))
+}
+
+spec fn blended(steps: [Step], product_id: Int, fat: Percent) -> Int {
+  steps.sum(step => if step is :blend(made) { grams_for(made.order, product_id, fat) } else { 0 })
+}
+
+// Whether this plan starts from the same tanks as the other, and is for the same orders.
+spec fn Plan.continues(self, other: Plan) -> Bool {
+  @schedule.start == other.schedule.start and every id: Int, fat: Percent {
+    blended(@schedule.steps, id, fat) + ordered(@unmet, id, fat)
+      == blended(other.schedule.steps, id, fat) + ordered(other.unmet, id, fat)
+  }
+}
+
+// Leaves as little mass unmet as it can. Where orders compete for the same milk, earlier ones are
+// served first. With no separator, the plan only blends.
+pub fn make_plan(tanks: [Tank], orders: [Order], separator: Separator?) -> Plan {
+  claim result.schedule.start == tanks
+
+  // Every gram that's ordered is either blended, for its own fat content, or reported as unmet.
+  claim every id: Int, fat: Percent {
+    blended(result.schedule.steps, id, fat) + ordered(result.unmet, id, fat)
+      == ordered(orders, id, fat)
+  }
+
+  empty = Plan { schedule: Schedule(tanks), unmet: copy orders }
+  settings = separator else return serve(empty)
+  first_kg = kg_to_separate(empty, settings)
+  plan = in_rounds(empty, settings, first_kg)
+  if plan.unmet.is_empty() or first_kg == 0 { return plan }
+
+  // The separator may have spoiled what an order needed, such as cream that's richer than its own.
+  blends_first = in_rounds(empty, settings, 0)
+  if blends_first.unmet_grams() < plan.unmet_grams() { blends_first } else { plan }
+}
+
+fn in_rounds(empty: Plan, separator: Separator, first_kg: Int) -> Plan {
+  claim result.continues(empty)
+
+  var plan = round(empty, separator, first_kg)
+  for _ in 1..max_rounds {
+    kg = kg_to_separate(plan, separator)
+    if kg == 0 { break }
+    plan = round(plan, separator, kg)
+  }
+
+  plan
+}
+
+fn round(take plan: Plan, separator: Separator, kg: Int) -> Plan {
+  claim result.continues(old plan)
+
+  serve(separated(plan, separator, kg))
+}
+
+// The least that leaves as little unmet as any amount does.
+fn kg_to_separate(plan: Plan, separator: Separator) -> Int {
+  most = milk_tanks(plan.schedule.tanks, separator).sum(tank => tank.contents.grams).ceil_div(1_000)
+  var least_unmet = round(copy plan, separator, 0).unmet_grams(), too_little = 0, enough = 0
+  for step in 1..=amounts_tried {
+    if least_unmet == 0 { break }
+    kg = most * step / amounts_tried
+    unmet = round(copy plan, separator, kg).unmet_grams()
+    if unmet < least_unmet {
+      least_unmet = unmet
+      too_little = most * (step - 1) / amounts_tried
+      enough = kg
+    }
+  }
+
+  if enough == 0 { return 0 }
+  turning_point(
+    too_little,
+    enough,
+    kg => round(copy plan, separator, kg).unmet_grams() <= least_unmet,
+  )
+}
+
+// The tanks that can feed the separator, richest first, since those give the most cream.
+pub fn milk_tanks(tanks: [Tank], separator: Separator) -> List<Tank> {
+  tanks
+    .filter(
+      tank => tank.kind == :milk
+        and tank.contents.grams > 0
+        and separator.split(tank.contents) is not none
+    )
+    .sorted_by(tank => (-richness(tank.contents), tank.id))
+}
+
+// Separates this much milk, or as much as there is, or as much as the outlets have room for.
+fn separated(take plan: Plan, separator: Separator, kg: Int) -> Plan {
+  claim result.continues(old plan)
+
+  var left = kg * 1_000
+  for tank in milk_tanks(plan.schedule.tanks, separator) {
+    if left <= 0 { break }
+    grams = min(left, tank.contents.grams)
+    if not plan.schedule.add_run(separator, tank.id, grams) {
+      fitting = most_kg(grams, part => plan.schedule.can_run(separator, tank.id, part))
+      if fitting > 0 { _ = plan.schedule.add_run(separator, tank.id, fitting) }
+      break
+    }
+
+    left -= grams
+  }
+
+  plan
+}
+
+// Blends what it can of each unmet order.
+fn serve(plan: Plan) -> Plan {
+  claim result.continues(plan)
+
+  var schedule = plan.schedule, unmet = List<Order>()
+  for order in plan.unmet {
+    var left = order.grams
+    if largest_blend(schedule.tanks, order) is some(mix) {
+      left -= mix.blend.order.grams
+      schedule.add_blend(mix)
+    }
+
+    if left > 0 { unmet.push(Order { ..order, grams: left }) }
+  }
+
+  Plan { schedule, unmet }
+}
+
+fn largest_blend(tanks: [Tank], order: Order) -> Mix? {
+  claim if result is some(mix) {
+    mix.comes_from(tanks)
+      and mix.blend.fills_its_order()
+      and mix.blend.order.grams <= order.grams
+      and mix.blend.order == Order { ..order, grams: mix.blend.order.grams }
+  }
+
+  if find_blend(tanks, order) is some(mix) { return mix }
+  grams =
+    most_kg(order.grams, part => find_blend(tanks, Order { ..order, grams: part }) is not none)
+  if grams == 0 { none } else { find_blend(tanks, Order { ..order, grams }) }
+}
+
+// The most grams, in whole kilograms and fewer than `too_many`, that `works` accepts, or else 0.
+fn most_kg(too_many: Grams, works: fn(Grams) -> Bool) -> Grams {
+  claim result <= too_many
+
+  if too_many <= 1_000 or not works(1_000) { return 0 }
+  (turning_point(1, too_many.ceil_div(1_000), kg => not works(kg * 1_000)) - 1) * 1_000
+}

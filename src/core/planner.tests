@@ -1,0 +1,147 @@
+import ./milk { Analysis }
+import ./movement { Flow, Movement }
+import ./tank { Kind }
+
+const usual = Separator {
+  skim_tank_id: 2,
+  skim_fat_percent: 0.05,
+  cream_tank_id: 3,
+  cream_fat_percent: 40,
+}
+
+fn tank_of(
+  id: Int,
+  kind: Kind,
+  kg: Int,
+  fat_percent: Percent,
+  capacity_kg: Int = 1_000_000,
+) -> Tank {
+  contents = Analysis { fat_percent, protein_percent: 0 }.of_mass(kg * 1_000)
+  Tank { id, kind, capacity: capacity_kg * 1_000, contents }
+}
+
+fn order_of(kg: Int, fat_percent: Percent) -> Order {
+  Order { product_id: fat_percent.units, grams: kg * 1_000, fat_percent }
+}
+
+fn runs_in_kg(plan: Plan) -> List<Int> {
+  plan.schedule.steps.filter_map(step => if step is :separate(run) {
+    some(run.grams / 1_000)
+  } else {
+    none
+  })
+}
+
+// A kilogram of this milk gives 100 g of cream and 900 g of skim.
+const silo = tank_of(1, :milk, 10_000, 4.045)
+const no_skim = tank_of(2, :skim, 0, 0)
+const no_cream = tank_of(3, :cream, 0, 0)
+
+test "no more is separated than the orders need" {
+  tanks = [silo, no_skim, no_cream]
+  expect runs_in_kg(make_plan(tanks, [order_of(5_000, 4.045)], usual)).is_empty()
+  expect runs_in_kg(make_plan(tanks, [order_of(200, 40)], usual)) == [2_000]
+  expect runs_in_kg(make_plan(tanks, [order_of(200, 40), order_of(2_700, 0.05)], usual)) == [3_000]
+
+  stocked = [silo, no_skim, tank_of(3, :cream, 200, 40)]
+  expect runs_in_kg(make_plan(stocked, [order_of(200, 40)], usual)).is_empty()
+}
+
+test "what can't be reached is left unmet" {
+  tanks = [silo, no_skim, no_cream]
+  expect make_plan(tanks, [order_of(1_200, 40)], usual).unmet == [order_of(200, 40)]
+  expect make_plan(tanks, [order_of(100, 45)], usual).unmet == [order_of(100, 45)]
+  expect make_plan(tanks, [order_of(100, 40)], none).unmet == [order_of(100, 40)]
+  expect make_plan(tanks, [order_of(9_000, 4.045), order_of(200, 40)], usual).unmet
+    == [order_of(100, 40)]
+  expect make_plan([], [order_of(1, 3.5)], usual).unmet == [order_of(1, 3.5)]
+}
+
+test "a small skim tank is filled and emptied several times" {
+  plan = make_plan(
+    [silo, tank_of(2, :skim, 0, 0, capacity_kg: 900), no_cream],
+    [order_of(2_250, 0.05)],
+    usual,
+  )
+  expect plan.unmet.is_empty() and runs_in_kg(plan) == [1_000, 1_000, 500]
+}
+
+test "rich cream is packed before the separator can thin it" {
+  orders = [order_of(900, 0.05), order_of(100, 48)]
+  expect make_plan([silo, no_skim, tank_of(3, :cream, 100, 48)], orders, usual).unmet.is_empty()
+}
+
+fn book(edit tanks: Map<Int, Tank>, moved: Movement) {
+  expect moved.lost == movement.nothing
+  for change in moved.changes {
+    tanks[change.tank.id] = Tank { ..change.tank, contents: change.after }
+  }
+}
+
+fn flow(tanks: Map<Int, Tank>, id: Int, grams: Grams) -> Flow {
+  Flow { tank: tanks.get(id) else panic("a step names a real tank"), grams }
+}
+
+type SomeKg = Int where 0 <= it <= 5_000
+type Hundredths = Int where 0 <= it <= 5_000
+
+test "an operator can log every step of a plan, and gets just what it promised" (
+  stock: [(SomeKg, Hundredths, SomeKg); 4],
+  wanted: [(SomeKg, Hundredths); 3],
+) {
+  kinds: [Kind; 4] = [:milk, :skim, :cream, :milk]
+  start = List.filled_by(4, i => {
+    (kg, fat, room) = stock[i]
+    tank_of(
+      i + 1,
+      kinds[i],
+      kg,
+      Percent.units(fat * if kinds[i] == :cream { 10 } else { 1 }),
+      kg + room,
+    )
+  })
+
+  plan = make_plan(start, wanted.map(((kg, fat)) => order_of(kg, Percent.units(fat * 3))), usual)
+  var tanks = Map.of(start, tank => (tank.id, tank))
+  for step in plan.schedule.steps {
+    match step {
+      :separate(run) => {
+        (skim, cream) = (flow(tanks, 2, run.skim_grams), flow(tanks, 3, run.cream_grams))
+        book(
+          edit tanks,
+          movement.separate(flow(tanks, run.from_tank_id, run.grams), skim, cream, 0.05),
+        )
+      }
+      :blend(made) => {
+        moved = movement.pack(made.draws.map(draw => flow(tanks, draw.tank_id, draw.grams)), none)
+        expect moved.made.fat == made.milk.fat and moved.made.grams == made.order.grams
+        book(edit tanks, moved)
+      }
+    }
+  }
+
+  expect tanks == Map.of(plan.schedule.tanks, tank => (tank.id, tank))
+}
+
+type MilkFat = Int where 2_000 <= it <= 7_000
+type Target = Int where 5 <= it <= 4_000
+
+// Once all of it is separated, milk is so much 40% cream and so much 0.05% skim, and so is any
+// product. That says whether the orders can be met, without planning anything.
+test "orders are met if the milk has the cream and the skim for them, and not otherwise" (
+  silos: [(SomeKg, MilkFat); 3],
+  wanted: [(SomeKg, Target); 3],
+) {
+  tanks = [no_skim, no_cream]
+    + List.filled_by(3, i => tank_of(i + 4, :milk, silos[i].0 * 4, Percent.units(silos[i].1)))
+  orders = wanted.map(((kg, fat)) => order_of(kg, Percent.units(fat * 10)))
+  spare_cream =
+    silos.sum(((kg, fat)) => kg * 4 * (fat - 50)) - wanted.sum(((kg, fat)) => kg * (fat * 10 - 50))
+  spare_skim = silos.sum(((kg, fat)) => kg * 4 * (40_000 - fat))
+    - wanted.sum(((kg, fat)) => kg * (40_000 - fat * 10))
+
+  // These are in 39,950ths of a kilogram, and 50 g of cream covers the rounding of every draw.
+  is_met = make_plan(tanks, orders, usual).unmet.is_empty()
+  if min(spare_cream, spare_skim) >= 2_000 { expect is_met }
+  if min(spare_cream, spare_skim) <= -2_000 { expect not is_met }
+}
