@@ -73,7 +73,7 @@ pub fn richness(of: Milk) -> Int {
 
 fn leanest_first(tanks: [Tank]) -> List<Tank> { tanks.sorted_by(tank => richness(tank.contents)) }
 
-fn total_grams(tanks: [Tank]) -> Int { tanks.sum(tank => tank.contents.grams) }
+pub fn total_grams(tanks: [Tank]) -> Int { tanks.sum(tank => tank.contents.grams) }
 
 // Returns the start of the stretch that comes nearest to the target.
 fn best_start(line: [Tank], order: Order) -> Int {
@@ -105,4 +105,11 @@ pub fn find_blend(tanks: [Tank], order: Order) -> Mix? {
   line = leanest_first(tanks)
   mix = stretch(line, order, best_start(line, order))
   if mix.blend.is_on_target() { mix } else { none }
+}
+
+// The least and the most fat that the order's mass could have, or all there is if that's less.
+pub fn fat_range(tanks: [Tank], order: Order) -> (Grams, Grams) {
+  line = leanest_first(tanks)
+  last = max(total_grams(line) - order.grams, 0)
+  (stretch(line, order, 0).blend.milk.fat, stretch(line, order, last).blend.milk.fat)
 }

@@ -105,7 +105,7 @@ fn kg_to_separate(plan: Plan, separator: Separator) -> Int {
 }
 
 // The tanks that can feed the separator, richest first, since those give the most cream.
-pub fn milk_tanks(tanks: [Tank], separator: Separator) -> List<Tank> {
+fn milk_tanks(tanks: [Tank], separator: Separator) -> List<Tank> {
   tanks
     .filter(
       tank => tank.kind == :milk

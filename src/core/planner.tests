@@ -1,28 +1,6 @@
-import ./milk { Analysis }
 import ./movement { Flow, Movement }
+import ./samples { no_cream, no_skim, order_of, silo, tank_of, usual }
 import ./tank { Kind }
-
-const usual = Separator {
-  skim_tank_id: 2,
-  skim_fat_percent: 0.05,
-  cream_tank_id: 3,
-  cream_fat_percent: 40,
-}
-
-fn tank_of(
-  id: Int,
-  kind: Kind,
-  kg: Int,
-  fat_percent: Percent,
-  capacity_kg: Int = 1_000_000,
-) -> Tank {
-  contents = Analysis { fat_percent, protein_percent: 0 }.of_mass(kg * 1_000)
-  Tank { id, kind, capacity: capacity_kg * 1_000, contents }
-}
-
-fn order_of(kg: Int, fat_percent: Percent) -> Order {
-  Order { product_id: fat_percent.units, grams: kg * 1_000, fat_percent }
-}
 
 fn runs_in_kg(plan: Plan) -> List<Int> {
   plan.schedule.steps.filter_map(step => if step is :separate(run) {
@@ -31,11 +9,6 @@ fn runs_in_kg(plan: Plan) -> List<Int> {
     none
   })
 }
-
-// A kilogram of this milk gives 100 g of cream and 900 g of skim.
-const silo = tank_of(1, :milk, 10_000, 4.045)
-const no_skim = tank_of(2, :skim, 0, 0)
-const no_cream = tank_of(3, :cream, 0, 0)
 
 test "no more is separated than the orders need" {
   tanks = [silo, no_skim, no_cream]

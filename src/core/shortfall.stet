@@ -1,0 +1,65 @@
+// Says why a plan leaves an order unmet, and by how much.
+import json { Json }
+import ./blend { Order, fat_range, find_blend, total_grams }
+import ./milk { Milk, whole_units }
+import ./planner { Plan }
+import ./schedule { Separator }
+import ./tank { Tank }
+
+// `room` means that the milk would do, if the separator's tanks were larger or empty.
+pub type Lack = milk | fat | skim | room
+pub Lack is Json
+
+// The figures compare the unmet part of the order with all that the plan leaves over, as if every
+// drop of milk had been separated.
+pub data Shortfall {
+  unmet: Order,
+  lacks: Lack,
+  missing_grams: Int,
+  missing_fat: Int,  // What even the richest blend lacks.
+  excess_fat: Int,   // What even the leanest blend has too much of.
+}
+
+pub fn shortfalls(plan: Plan, separator: Separator?) -> List<Shortfall> {
+  claim result.map(shortfall => shortfall.unmet) == plan.unmet
+
+  left = plan.schedule.tanks
+  at_best = if separator is some(settings) { all_separated(left, settings) } else { left }
+  plan.unmet.map(order => shortfall(order, left, at_best))
+}
+
+fn shortfall(unmet: Order, left: [Tank], at_best: [Tank]) -> Shortfall {
+  (leanest, richest) = fat_range(at_best, unmet)
+  missing_grams = max(unmet.grams - total_grams(at_best), 0)
+  excess_fat = max(leanest - unmet.fat(), 0)
+  lacks: Lack = if missing_grams > 0 {
+    :milk
+  } else if find_blend(at_best, unmet) is not none and find_blend(left, unmet) is none {
+    :room
+  } else if excess_fat > 0 or at_best.all(tank => is_empty_or_too_rich(tank.contents, unmet)) {
+    :skim
+  } else {
+    :fat
+  }
+
+  Shortfall { unmet, lacks, missing_grams, missing_fat: max(unmet.fat() - richest, 0), excess_fat }
+}
+
+fn is_empty_or_too_rich(contents: Milk, order: Order) -> Bool {
+  contents.grams == 0 or contents.fat * whole_units > contents.grams * order.fat_percent.units
+}
+
+// Imagines each tank of milk as one of skim and one of cream.
+fn all_separated(tanks: [Tank], separator: Separator) -> List<Tank> {
+  var parts = List<Tank>()
+  for tank in tanks {
+    if tank.kind == :milk and separator.split(tank.contents) is some((skim, cream)) {
+      parts.push(Tank { ..tank, contents: skim })
+      parts.push(Tank { ..tank, contents: cream })
+    } else {
+      parts.push(tank)
+    }
+  }
+
+  parts
+}
