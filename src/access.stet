@@ -163,3 +163,18 @@ pub fn entries() -> sql.Rows<Entries> { Entries.rows().read_only() }
 pub fn movements_for(_: Author) -> sql.Writable<Movements, sql.Everyone> { Movements.rows() }
 pub fn entries_for(_: Author) -> sql.Writable<Entries, sql.Everyone> { Entries.rows() }
 pub fn tanks_to_fill(_: Author) -> sql.Writable<Tanks, sql.Everyone> { Tanks.rows() }
+
+pub type Orders {}
+Orders is tables.Shared { name = "plan_order" }
+
+pub type Separators {}
+Separators is tables.Shared { name = "plan_separator" }
+
+pub fn orders() -> sql.Rows<Orders> { Orders.rows().read_only() }
+pub fn orders_for(_manager: Staff<Text>) -> sql.Writable<Orders, sql.Everyone> { Orders.rows() }
+
+pub fn separators() -> sql.Rows<Separators> { Separators.rows().read_only() }
+
+pub fn separators_for(_manager: Staff<Text>) -> sql.Writable<Separators, sql.Everyone> {
+  Separators.rows()
+}

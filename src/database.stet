@@ -142,5 +142,23 @@ pub Migrations is db.Schema {
       "add_undo",
       "alter table movement add column undoes_id bigint unique references movement",
     ),
+    db.step(
+      "create_plans",
+      """
+        create table plan_order (
+          day date not null,
+          position integer not null,
+          product_id bigint not null references product,
+          grams bigint not null check (grams > 0),
+          primary key (day, product_id));
+        create table plan_separator (
+          day date primary key,
+          skim_tank_id bigint not null references tank,
+          skim_fat_percent numeric(6, 3) not null,
+          cream_tank_id bigint not null references tank,
+          cream_fat_percent numeric(6, 3) not null,
+          check (skim_fat_percent < cream_fat_percent))
+        """,
+    ),
   ]
 }

@@ -18,6 +18,7 @@ import ./collections
 import ./database
 import ./measurements
 import ./operations
+import ./plans
 import ./products
 import ./report
 import ./tanks
@@ -34,6 +35,7 @@ fn add_routes(edit router: http.Router<Text>) {
   measurements.add_routes(edit router)
   undo.add_routes(edit router)
   report.add_routes(edit router)
+  plans.add_routes(edit router)
   router.health("/healthz", () => true)
 }
 

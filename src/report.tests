@@ -1,7 +1,7 @@
 import keys
 import tasks
-import server/scenarios { day, kill, start, wait }
-import ./scene { fill, held, hire, manager, new_product, new_tank, with_server }
+import server/scenarios
+import ./scene { fill, held, hire, manager, new_product, new_tank, next_day, with_server }
 
 with scenarios
 with keys.Keys, KeyChecks = scene.test_keys()
@@ -10,12 +10,6 @@ fn record(path: Str, body: Str) -> Int {
   reply = manager().post(path, body)
   expect reply.status() == 201
   reply.int_at("id")
-}
-
-fn next_day() {
-  kill()
-  wait(day)
-  start([])
 }
 
 // Returns the grams of fat that were in stock, received, made, left and lost, which have to

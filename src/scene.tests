@@ -3,7 +3,7 @@
 import json
 import keys { FakeKeys }
 import server/db { Schema }
-import server/scenarios { Reply, TestClient, as_user }
+import server/scenarios { Reply, TestClient, as_user, day, kill, start, wait }
 import server/test_db
 import ./database
 import ./main
@@ -64,4 +64,11 @@ pub fn fill(tank_id: Int, kg: Int, fat_percent: Str) -> Reply {
 pub fn held(tank_id: Int) -> (Text, Int) {
   reply = manager().get("/tanks/{tank_id}")
   (reply.json_at("contents.kg"), reply.int_at("contents.fat_grams"))
+}
+
+// Time passes quickest while the server is off.
+pub fn next_day() {
+  kill()
+  wait(day)
+  start([])
 }

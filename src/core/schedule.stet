@@ -1,6 +1,7 @@
 // The steps of a plan. Only this module can add one, so whatever the planner tries, no step draws
 // more than its tank holds by then.
 import json { Json }
+import sql { Row }
 import ./blend { Blend, Mix, drawn, held }
 import ./milk { Grams, Milk, Percent, whole_units }
 import ./tank { Tank }
@@ -14,6 +15,7 @@ pub data Separator {
 } where skim_fat_percent < cream_fat_percent, "has to make cream that's richer than its skim"
 
 pub Separator is Json
+pub Separator is Row
 
 // Returns the skim and the cream, or none if the feed isn't between the two in richness.
 pub fn Separator.split(self, feed: Milk) -> (Milk, Milk)? {

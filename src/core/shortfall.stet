@@ -1,7 +1,7 @@
 // Says why a plan leaves an order unmet, and by how much.
 import json { Json }
 import ./blend { Order, fat_range, find_blend, total_grams }
-import ./milk { Milk, whole_units }
+import ./milk { Grams, Milk, whole_units }
 import ./planner { Plan }
 import ./schedule { Separator }
 import ./tank { Tank }
@@ -15,7 +15,7 @@ pub Lack is Json
 pub data Shortfall {
   unmet: Order,
   lacks: Lack,
-  missing_grams: Int,
+  missing_grams: Grams,
   missing_fat: Int,  // What even the richest blend lacks.
   excess_fat: Int,   // What even the leanest blend has too much of.
 }

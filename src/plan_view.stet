@@ -1,0 +1,95 @@
+// A plan as callers see it. Each step has the very request that an operator sends to log it.
+import json { Json }
+import sql { Row }
+import time { Date }
+import ./batches { Draw, NewBatch }
+import ./core/blend { Order }
+import ./core/milk { Grams, Kg, Percent, kg }
+import ./core/planner { Plan }
+import ./core/schedule { Separator, Step }
+import ./core/shortfall { Lack, Shortfall }
+import ./operations { Separation }
+import ./wire { SignedKg }
+
+// An order, and how much of its product has been packed that day.
+pub data Progress { product_id: Int, fat_percent: Percent, grams: Grams, made_grams: Int }
+pub Progress is Row
+
+pub fn Progress.left_to_make(self) -> Order? {
+  if @made_grams >= @grams { return none }
+  Order { product_id: @product_id, grams: @grams - @made_grams, fat_percent: @fat_percent }
+}
+
+pub data OrderView { product_id: Int, fat_percent: Percent, kg: Kg, made_kg: SignedKg }
+pub type StepView = separation(Separation) | batch(NewBatch)
+
+pub data ShortfallView {
+  product_id: Int,
+  short_kg: Kg,
+  lacks: Lack,
+  missing_kg: Kg,
+  missing_fat_grams: Int,
+  excess_fat_grams: Int,
+}
+
+pub ShortfallView is Json
+
+pub data PlanView {
+  day: Date,
+  orders: List<OrderView>,
+  separator: Separator?,
+  steps: List<StepView>,
+  shortfalls: List<ShortfallView>,
+}
+
+pub PlanView is Json
+
+pub fn of(day: Date, orders: [Progress], separator: Separator?, plan: Plan) -> PlanView {
+  claim result.shortfalls.size == plan.unmet.size
+
+  PlanView {
+    day,
+    orders: orders.map(order => order_view(order)),
+    separator,
+    steps: plan.schedule.steps.map(step => step_view(step)),
+    shortfalls: shortfall.shortfalls(plan, separator).map(each => shortfall_view(each)),
+  }
+}
+
+fn order_view(order: Progress) -> OrderView {
+  OrderView {
+    product_id: order.product_id,
+    fat_percent: order.fat_percent,
+    kg: kg(order.grams),
+    made_kg: SignedKg.units(order.made_grams),
+  }
+}
+
+fn step_view(step: Step) -> StepView {
+  match step {
+    :separate(run) => :separation(Separation {
+      from_tank_id: run.from_tank_id,
+      kg: kg(run.grams),
+      skim_tank_id: run.separator.skim_tank_id,
+      skim_kg: kg(run.skim_grams),
+      skim_fat_percent: run.separator.skim_fat_percent,
+      cream_tank_id: run.separator.cream_tank_id,
+      cream_kg: kg(run.cream_grams),
+    })
+    :blend(made) => :batch(NewBatch {
+      product_id: made.order.product_id,
+      draws: made.draws.map(draw => Draw { tank_id: draw.tank_id, kg: kg(draw.grams) }),
+    })
+  }
+}
+
+fn shortfall_view(found: Shortfall) -> ShortfallView {
+  ShortfallView {
+    product_id: found.unmet.product_id,
+    short_kg: kg(found.unmet.grams),
+    lacks: found.lacks,
+    missing_kg: kg(found.missing_grams),
+    missing_fat_grams: found.missing_fat,
+    excess_fat_grams: found.excess_fat,
+  }
+}
