@@ -2,18 +2,26 @@
 import json { Json }
 import sql { Row }
 import server/auth
-import server/db { Tx }
+import server/db { Page, Tx }
 import server/http { Created, Staff }
 import server/row
 import server/verbs { Verbs }
 import ./access { Role }
-import ./wire { Name }
+import ./wire { Name, Paging }
 
 pub fn add_routes(edit router: http.Router<Text>) {
+  router.read("GET /accounts", list_accounts)
   router.change("POST /accounts", add_account)
 
   // A token is never stored, so a retry can't be sent the same one. It gets a new one.
   router.change("POST /accounts/:id/token", replace_token, key: :ignored)
+  router.change("DELETE /accounts/:id/token", revoke_token)
+}
+
+data Account is Json, Row { id: Int, name: Text, role: Role }
+
+fn list_accounts(manager: Staff<Text>, paging: Paging) -> Page<Account> {
+  db.page<Account>(access.accounts_for(manager), "id", paging.page())
 }
 
 data NewAccount is Json { name: Name, role: Role }
@@ -33,4 +41,9 @@ fn replace_token(manager: Staff<Text>, edit tx: Tx, id: Int) -> http.Response {
     "update {access.accounts_for(manager)} set token_hash = {token.hash} where id = {id}"
   )
   http.json_with_token(201, "token", token)
+}
+
+// The account itself stays, since the books name it.
+fn revoke_token(manager: Staff<Text>, edit tx: Tx, id: Int) {
+  tx.must_change("update {access.accounts_for(manager)} set token_hash = null where id = {id}")
 }

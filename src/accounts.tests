@@ -13,3 +13,14 @@ test "only a manager hands out tokens, and a new token ends the last one" {
     expect operator.post("/accounts/2/token", "").status() == 401
   })
 }
+
+test "the manager sees who works here, and shuts out someone who leaves" {
+  with_server(() => {
+    driver = hire("driver", "Ann")
+    expect driver.get("/accounts").status() == 403
+    expect manager().get("/accounts").json_at("items.1") == `{"id":2,"name":"Ann","role":"driver"}`
+    expect driver.delete("/accounts/1/token").status() == 403
+    expect manager().delete("/accounts/2/token").status() == 204
+    expect driver.get("/tanks").status() == 401
+  })
+}
