@@ -20,64 +20,53 @@ import ./wire { PositiveKg }
 
 const max_orders = 100
 
+// The largest plan takes seconds to work out, so that's done outside any transaction.
 pub fn add_routes(edit router: http.Router<Text>) {
-  router.with(http.Options { cpu: 10s }, group => {
-    group.query("GET /plans/:day", show_plan)
-    group.change("PUT /plans/:day", set_plan, key: :ignored)
+  router.with(http.Options { cpu: 30s }, group => {
+    group.read("GET /plans/:day", show_plan)
+    group.write("PUT /plans/:day", set_plan)
   })
 
   router.change("DELETE /plans/:day", drop_plan)
 }
 
-data NewOrder { product_id: Int, kg: PositiveKg }
-type NewOrders = List<NewOrder> where 1 <= it.size <= max_orders
+data OrderLine is Row { product_id: Int, kg: PositiveKg }
+type NewOrders = List<OrderLine> where 1 <= it.size <= max_orders
 data NewPlan is Json { orders: NewOrders, separator: Separator? = none }
+data Wanted { orders: List<OrderLine>, separator: Separator? }
 
-data SavedOrder is Row { day: Date, position: Int, product_id: Int, grams: Int }
-data SavedSeparator is Row { day: Date, separator: Separator }
+// If the plan is refused, the day keeps any that it had.
+fn set_plan(manager: Staff<Text>, request: http.Request, day: Date, new: NewPlan) -> http.Response {
+  claim before save(_, _, _, _) {
+    last work_out(_, _) returned worked and worked.shortfalls.is_empty()
+  }
 
-// A refusal is rolled back, so the day keeps any plan that it had.
-fn set_plan(manager: Staff<Text>, edit tx: Tx, day: Date, new: NewPlan) -> http.Response {
-  today = calendar.day_of(Clock.now())
-  check_day(day, today)
   if Set.of(new.orders.map(order => order.product_id)).size < new.orders.size {
     fail error.bad_request("A product is ordered twice.", code: "same_product")
   }
 
-  for order in new.orders { _ = products.find(edit tx, order.product_id) }
-  _ = clear(manager, edit tx, day)
-  saved = List.filled_by(new.orders.size, position => {
-    order = new.orders[position]
-    SavedOrder { day, position, product_id: order.product_id, grams: order.kg.units }
+  facts = db.snapshot(tx => {
+    if new.separator is some(separator) {
+      check_outlet(edit tx, separator.skim_tank_id, :skim)
+      check_outlet(edit tx, separator.cream_tank_id, :cream)
+    }
+
+    gather(edit tx, day, Wanted { orders: new.orders, separator: new.separator })
   })
 
-  _ = tx.insert_all(access.orders_for(manager), saved)
-  if new.separator is some(separator) {
-    check_outlet(edit tx, separator.skim_tank_id, :skim)
-    check_outlet(edit tx, separator.cream_tank_id, :cream)
-    tx.insert(access.separators_for(manager), SavedSeparator { day, separator })
-  }
-
-  reply_to_new_plan(work_out(edit tx, day, today))
+  plan = work_out(request, facts)
+  if not plan.shortfalls.is_empty() { return refusal(plan) }
+  db.transaction(tx => save(manager, edit tx, day, new))
+  http.json(200, json.encode(plan))
 }
 
-fn reply_to_new_plan(plan: PlanView) -> http.Response {
-  claim (result.status == 200) == plan.shortfalls.is_empty()
-
-  if plan.shortfalls.is_empty() { return http.json(200, json.encode(plan)) }
-  refusal = json.object()
+fn refusal(plan: PlanView) -> http.Response {
+  body = json.object()
     .text("error", "The milk, skim and cream can't fill every order.")
     .text("code", "shortfall")
     .put("shortfalls", plan.shortfalls)
 
-  http.json(409, refusal.finish())
-}
-
-// The milk for any later day isn't in the tanks yet.
-fn check_day(day: Date, today: Date) {
-  if not 0 <= time.days_between(today, day) <= 1 {
-    fail error.conflict("A plan is for today or tomorrow.", code: "wrong_day")
-  }
+  http.json(409, body.finish())
 }
 
 fn check_outlet(edit tx: Tx, tank_id: Int, kind: Kind) {
@@ -86,52 +75,99 @@ fn check_outlet(edit tx: Tx, tank_id: Int, kind: Kind) {
   }
 }
 
-// Returns false if the day had no plan.
-fn clear(manager: Staff<Text>, edit tx: Tx, day: Date) -> Bool {
-  tx.execute("delete from {access.separators_for(manager)} where day = {day}")
-  tx.execute_and_count("delete from {access.orders_for(manager)} where day = {day}") > 0
+fn show_plan(_: SignedIn<Text>, request: http.Request, day: Date) -> PlanView {
+  facts = db.snapshot(tx => gather(edit tx, day, load(edit tx, day)))
+  if facts.work.orders.is_empty() { fail error.not_found("That day has no plan.") }
+  work_out(request, facts)
 }
 
 fn drop_plan(manager: Staff<Text>, edit tx: Tx, day: Date) {
   if not clear(manager, edit tx, day) { fail error.not_found() }
 }
 
-fn show_plan(_: SignedIn<Text>, edit tx: Tx, day: Date) -> PlanView {
-  today = calendar.day_of(Clock.now())
-  check_day(day, today)
-  plan = work_out(edit tx, day, today)
-  if plan.orders.is_empty() { fail error.not_found("That day has no plan.") }
-  plan
-}
+// ## Working a plan out
 
-// Tomorrow gets what today's plan will leave, so that no milk is promised twice.
-fn work_out(edit tx: Tx, day: Date, today: Date) -> PlanView {
-  var tanks = tx.all<Tank>("select * from {access.tanks()} order by id")
-  if day > today { tanks = load(edit tx, today).plan(tanks).schedule.tanks }
-  wanted = load(edit tx, day)
-  plan_view.of(day, wanted.orders, wanted.separator, wanted.plan(tanks))
-}
+// A day's orders, and how far they've come.
+data Work { day: Date, orders: List<Progress>, separator: Separator? }
 
-data Wanted { orders: List<Progress>, separator: Separator? }
-
-fn Wanted.plan(self, tanks: [Tank]) -> Plan {
+fn Work.plan(self, tanks: [Tank]) -> Plan {
   planner.make_plan(tanks, @orders.filter_map(order => order.left_to_make()), @separator)
 }
 
-fn load(edit tx: Tx, day: Date) -> Wanted {
-  orders = tx.all<Progress>("""
-    select plan_order.product_id, product.fat_percent, plan_order.grams,
-      coalesce(made.grams, 0)::bigint as made_grams
-    from {access.orders()} join {access.products()} on product.id = plan_order.product_id
-      left join (
-        select product_id, sum(grams) as grams from (select * from {batches.all()}) batch
-        where day = {day} group by product_id
-      ) made on made.product_id = plan_order.product_id
-    where plan_order.day = {day} order by plan_order.position
+// `earlier` is today's work, if `work` is tomorrow's.
+data Facts { tanks: List<Tank>, earlier: Work?, work: Work }
+
+// Tomorrow gets what today's plan will leave, so that no milk is promised twice.
+fn work_out(request: http.Request, facts: Facts) -> PlanView {
+  request.compute(() => {
+    Facts { tanks, earlier, work } = facts
+    left = if earlier is some(today) { today.plan(tanks).schedule.tanks } else { tanks }
+    plan_view.of(work.day, work.orders, work.separator, work.plan(left))
+  })
+}
+
+fn gather(edit tx: Tx, day: Date, wanted: Wanted) -> Facts {
+  // The milk for any later day isn't in the tanks yet.
+  today = calendar.day_of(Clock.now())
+  if not 0 <= time.days_between(today, day) <= 1 {
+    fail error.conflict("A plan is for today or tomorrow.", code: "wrong_day")
+  }
+
+  Facts {
+    tanks: tx.all<Tank>("select * from {access.tanks()} order by id"),
+    earlier: if day > today { some(work_on(edit tx, today, load(edit tx, today))) } else { none },
+    work: work_on(edit tx, day, wanted),
+  }
+}
+
+data Made is Row { product_id: Int, grams: Int }
+
+fn work_on(edit tx: Tx, day: Date, wanted: Wanted) -> Work {
+  made = tx.all<Made>("""
+    select product_id, sum(grams)::bigint as grams from (select * from {batches.all()}) batch
+    where day = {day} group by product_id
     """)
 
+  orders = wanted.orders.map(order => Progress {
+    product_id: order.product_id,
+    fat_percent: products.find(edit tx, order.product_id).fat_percent,
+    grams: order.kg.units,
+    made_grams: made.first_where(each => each.product_id == order.product_id)?.grams else 0,
+  })
+
+  Work { day, orders, separator: wanted.separator }
+}
+
+// ## Saved orders
+
+data SavedOrder is Row { day: Date, position: Int, product_id: Int, grams: Int }
+data SavedSeparator is Row { day: Date, separator: Separator }
+
+// It has no orders if the day has no plan.
+fn load(edit tx: Tx, day: Date) -> Wanted {
   Wanted {
-    orders,
+    orders: tx.all<OrderLine>("""
+      select product_id, grams * 0.001 as kg from {access.orders()} where day = {day} order by position
+      """),
     separator: tx.one<Separator>("select * from {access.separators()} where day = {day}"),
   }
+}
+
+fn save(manager: Staff<Text>, edit tx: Tx, day: Date, new: NewPlan) {
+  _ = clear(manager, edit tx, day)
+  saved = List.filled_by(new.orders.size, position => {
+    order = new.orders[position]
+    SavedOrder { day, position, product_id: order.product_id, grams: order.kg.units }
+  })
+
+  _ = tx.insert_all(access.orders_for(manager), saved)
+  if new.separator is some(separator) {
+    tx.insert(access.separators_for(manager), SavedSeparator { day, separator })
+  }
+}
+
+// Returns false if the day had no plan.
+fn clear(manager: Staff<Text>, edit tx: Tx, day: Date) -> Bool {
+  tx.execute("delete from {access.separators_for(manager)} where day = {day}")
+  tx.execute_and_count("delete from {access.orders_for(manager)} where day = {day}") > 0
 }

@@ -1,4 +1,5 @@
 import keys
+import tasks
 import server/scenarios
 import ./core/milk { Kg }
 import ./scene { fill, hire, manager, new_product, new_tank, next_day, with_server }
@@ -28,7 +29,7 @@ fn with_dairy(scene: fn()) {
 
 fn plan_of(orders: [(Int, Int)], separator: Separator? = usual) -> Text {
   json.encode(NewPlan {
-    orders: orders.map(((product_id, kg)) => NewOrder { product_id, kg: Kg.units(kg * 1_000) }),
+    orders: orders.map(((product_id, kg)) => OrderLine { product_id, kg: Kg.units(kg * 1_000) }),
     separator,
   })
 }
@@ -116,5 +117,15 @@ test "a plan names real products and tanks, and a day that's at hand" {
     }
 
     expect manager().get(tomorrow).status() == 404
+  })
+}
+
+test "when two plans are set at once, one of them stands whole" {
+  with_dairy(() => {
+    bodies = [plan_of([(1, 100), (2, 100)]), plan_of([(3, 100), (1, 200)])]
+    managers = [manager(), hire("manager")]
+    replies = tasks.map_index(2, i => managers[i].put(tomorrow, bodies[i]))
+    expect replies.all(reply => reply.status() == 200)
+    expect replies.map(reply => reply.body).has(manager().get(tomorrow).body)
   })
 }

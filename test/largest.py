@@ -1,0 +1,133 @@
+#!/usr/bin/env python3
+"""Runs the built server with as many tanks and orders as it allows, and several operators at once."""
+import collections, concurrent.futures, datetime, json, os, random, subprocess, time
+import urllib.error, urllib.request
+from decimal import Decimal
+
+TOKEN = "a token for the test script"
+TANKS, ORDERS = 200, 100
+rng = random.Random(1)
+
+
+def call(method, path, body=None):
+    # A Decimal of up to ten digits is written exactly as a float.
+    data = None if body is None else json.dumps(body, default=float).encode()
+    headers = {"authorization": f"Bearer {TOKEN}", "content-type": "application/json"}
+    request = urllib.request.Request(os.environ["URL"] + path, data, headers, method=method)
+    try:
+        reply = urllib.request.urlopen(request, timeout=60)
+    except urllib.error.HTTPError as refusal:
+        reply = refusal
+    return reply.status, json.loads(reply.read(), parse_float=Decimal)
+
+
+def ok(method, path, body=None):
+    status, reply = call(method, path, body)
+    assert status in (200, 201), (method, path, status, reply)
+    return reply
+
+
+def wait_until_up():
+    for _ in range(600):
+        try:
+            return urllib.request.urlopen(os.environ["URL"] + "/healthz", timeout=5)
+        except OSError:
+            time.sleep(0.1)
+    raise SystemExit("the server didn't start")
+
+
+def add_tank(name, kind, capacity_kg):
+    return ok("POST", "/tanks", {"name": name, "kind": kind, "capacity_kg": capacity_kg})["id"]
+
+
+def fill(tank, kg):
+    collection = ok("POST", "/collections", {"farm": "Hill Farm", "kg": kg})["id"]
+    analysis = {"fat_percent": rng.randint(3000, 6000) / 1000, "protein_percent": 3.3}
+    ok("POST", f"/collections/{collection}/test", analysis)
+    ok("POST", f"/collections/{collection}/unload", {"tank_id": tank})
+
+
+def timed_plan(title, day, orders, separator):
+    began = time.monotonic()
+    status, reply = call("PUT", f"/plans/{day}", {"orders": orders, "separator": separator})
+    print(f"{title}: {status} in {time.monotonic() - began:.2f} s")
+    return status, reply
+
+
+def move_at_once(silos):
+    """Eight operators share three tanks."""
+    def transfer(i):
+        body = {"from_tank_id": silos[i % 3], "to_tank_id": silos[(i + 1) % 3], "kg": 10.001, "arrived_kg": 10}
+        return call("POST", "/transfers", body)[0]
+
+    with concurrent.futures.ThreadPoolExecutor(8) as pool:
+        statuses = collections.Counter(pool.map(transfer, range(240)))
+    assert statuses == {201: 240}, statuses
+
+
+def follow(plan):
+    for step in plan["steps"]:
+        if "separation" in step:
+            ok("POST", "/separations", step["separation"])
+        else:
+            batch = ok("GET", f"/batches/{ok('POST', '/batches', step['batch'])['id']}")
+            assert abs(batch["surplus_fat_grams"]) <= len(step["batch"]["draws"]), batch
+
+
+def check_balance(first_day):
+    report = ok("GET", f"/report?from={first_day}")
+    lines, tanks = report["balance"], ok("GET", "/tanks")["items"]
+    for figure in ("kg", "fat_grams", "protein_grams"):
+        came = lines["opening"][figure] + lines["received"][figure]
+        assert came == sum(lines[line][figure] for line in ("products", "closing", "losses")), lines
+        assert lines["closing"][figure] == sum(tank["contents"][figure] for tank in tanks), lines
+    return report
+
+
+def run():
+    wait_until_up()
+    today = ok("GET", "/report")["to"]
+    tomorrow = datetime.date.fromisoformat(today) + datetime.timedelta(days=1)
+
+    skim, cream = add_tank("Skim", "skim", 1_000_000), add_tank("Cream", "cream", 1_000_000)
+    silos = [add_tank(f"Silo {i}", "milk", 1_000_000) for i in range(TANKS - 2)]
+    assert call("POST", "/tanks", {"name": "Extra", "kind": "milk", "capacity_kg": 1})[0] == 409
+    for silo in silos:
+        fill(silo, rng.randint(100_000, 900_000))
+    move_at_once(silos)
+
+    products = [
+        ok("POST", "/products", {"name": f"Product {i}", "fat_percent": round(0.05 + i * i / 250, 3)})["id"]
+        for i in range(ORDERS)
+    ]
+    separator = {"skim_tank_id": skim, "skim_fat_percent": 0.05, "cream_tank_id": cream, "cream_fat_percent": 40}
+
+    # The search does the most work when it fills the separator's tanks in every round, and fails.
+    orders = [{"product_id": product, "kg": 1_000_000} for product in products]
+    status, refusal = timed_plan("The largest plan", tomorrow, orders, separator)
+    assert status == 409 and refusal["shortfalls"], refusal
+
+    orders = [{"product_id": product, "kg": 5_000} for product in products]
+    status, plan = timed_plan("A plan within reach", tomorrow, orders, separator)
+    assert status == 200, plan
+    follow(plan)
+
+    everything = ok("POST", "/batches", {"product_id": products[0], "draws": [
+        {"tank_id": tank["id"], "kg": min(tank["contents"]["kg"], 5_000)}
+        for tank in ok("GET", "/tanks")["items"] if tank["contents"]["kg"] > 0
+    ]})
+    ok("POST", f"/movements/{everything['id']}/undo", {"note": "x" * 1_000})
+
+    report = check_balance(today)
+    assert report["balance"]["products"]["kg"] == 5_000 * ORDERS, report["balance"]
+    assert report["balance"]["losses"]["kg"] == Decimal("0.240"), report["balance"]
+
+
+# At noon, so that the day can't change during the run. Etc/GMT+1 is an hour behind UTC.
+zone = f"Etc/GMT{time.gmtime().tm_hour - 12:+d}"
+server = subprocess.Popen([os.environ["PROGRAM"]], env={**os.environ, "ADMIN_TOKEN": TOKEN, "TIME_ZONE": zone})
+try:
+    run()
+finally:
+    server.terminate()
+    server.wait()
