@@ -78,6 +78,9 @@ pub fn Movement.entries(self) -> List<Entry> {
   entries
 }
 
+// Whether any fat that the tanks gain or lose between them shows in the loss.
+spec fn Movement.stays_in_tanks(self) -> Bool { @received == nothing and @made == nothing }
+
 fn check_holds(tank: Tank, grams: Grams) {
   held = tank.contents.grams
   if grams > held {
@@ -102,13 +105,16 @@ fn into(tank: Tank, added: Milk) -> Change {
 // A tanker is emptied into a tank.
 pub fn unload(load: Milk, tank: Tank) -> Movement {
   claim fails == (load.grams + tank.contents.grams > tank.capacity)
-  claim if succeeds { result.received == amount(load) and result.lost == nothing }
+  claim if succeeds {
+    result.received == amount(load) and result.made == nothing and result.lost == nothing
+  }
 
   Movement { changes: [into(tank, load)], received: amount(load) }
 }
 
 // A spill, a rinse, or milk that's thrown away.
 pub fn discard(tank: Tank, grams: Grams) -> Movement {
+  claim if succeeds { result.stays_in_tanks() }
   claim fails == (grams > tank.contents.grams)
   claim if succeeds {
     result.lost.grams == grams and is_fair_loss(result.lost, tank.contents)
@@ -152,6 +158,7 @@ fn pump(tank: Tank, sent: Grams, arrived: Int) -> (Change, Milk, Milk) {
 
 // What was sent and didn't arrive is lost.
 pub fn transfer(from: Tank, to: Tank, sent: Grams, arrived: Grams) -> Movement {
+  claim if succeeds { result.stays_in_tanks() }
   claim succeeds
     == (from.id != to.id and arrived <= sent <= from.contents.grams and arrived <= to.room())
   claim if succeeds {
@@ -168,6 +175,7 @@ pub data Flow { tank: Tank, grams: Grams }
 
 // What was fed in and didn't come out as skim or cream is lost as whole milk.
 pub fn separate(feed: Flow, skim: Flow, cream: Flow, skim_percent: Percent) -> Movement {
+  claim if succeeds { result.stays_in_tanks() }
   claim if succeeds {
     result.lost.grams == feed.grams - skim.grams - cream.grams
       and is_fair_loss(result.lost, feed.tank.contents)
@@ -224,6 +232,7 @@ fn check_not_empty(tank: Tank) {
 
 // The tank turns out to hold this mass, which is taken to be as rich as the books said.
 pub fn read_gauge(tank: Tank, grams: Grams) -> Movement {
+  claim if succeeds { result.stays_in_tanks() }
   claim if succeeds {
     result.lost.grams == tank.contents.grams - grams and is_fair_loss(result.lost, tank.contents)
   }
@@ -237,11 +246,15 @@ pub fn read_gauge(tank: Tank, grams: Grams) -> Movement {
 }
 
 pub fn test_tank(tank: Tank, found: Analysis) -> Movement {
+  claim if succeeds { result.stays_in_tanks() }
+
   check_not_empty(tank)
   corrected(tank, found.of_mass(tank.contents.grams))
 }
 
 pub fn test_batch(booked: Milk, found: Analysis) -> Movement {
+  claim result.received == nothing and result.changes.is_empty()
+
   tested = found.of_mass(booked.grams)
   Movement { changes: [], made: difference(tested, booked), lost: difference(booked, tested) }
 }
