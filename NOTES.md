@@ -3,6 +3,9 @@
 ## Open questions
 - **May milk go into a tank before the laboratory has tested it?** Here it may not, since its fat would be unknown.
 - **Do products have a protein target?** The brief only gives one for fat. Protein is carried and reported, and no plan aims at it.
+- **May work be logged for an earlier time?** Here a movement belongs to the day on which it's entered, and a test or a reading applies to what the tank holds at that moment. So a tank's sample has to be entered before more is added to it.
+- **Do drivers measure in litres?** Here everything is by mass.
+- **Should a plan allow for losses, or for milk that's still to come?** Here it counts on neither, nor on milk that's still in a tanker.
 
 ## Rules that must always hold
 1. Every gram of fat that enters a day's production is in a product, in a tank or in a reported loss. So is every gram of protein and of milk.
@@ -10,4 +13,24 @@
 3. A plan never draws more than a tank holds.
 4. Each blend of a plan has its product's fat content. A target that the milk, skim and cream can't reach is refused, with the shortfall stated.
 5. What's been booked is never changed. A mistake is put right by a new entry.
-6. People only record the work of their own role, and only the manager plans production and sees the losses.
+6. People only record the work of their own role, though the manager can stand in for anyone. Only the manager sets plans and reads the report.
+
+## Other rules
+The books:
+- Opening stock and bought-in cream are entered as collections.
+- A collection can be tested again, or canceled, until it's unloaded.
+- A tank is taken to be well stirred. Any tank can take any milk, whatever its kind.
+- In a separation, the cream gets the fat that isn't in the skim or lost. Protein is divided as the mass that isn't fat is.
+- A measurement that finds more than the books had is a negative loss. A tank that's empty in the books can't be tested, or read as holding anything.
+- A batch that misses its target is still recorded. It keeps the target that its product had when it was made.
+- A movement can only be undone once every later one on its tanks or its batch has been. An undo can't be undone. Undoing an unloading puts the collection back in its tanker.
+- An undo or a batch's test is booked on the day that it's entered, so a past day's balance stands. But a day's giveaway goes by its batches' latest tests, and leaves out any that were undone.
+
+Plans:
+- Tomorrow's plan starts from what today's will leave. Batches count toward the plan of the day on which they're logged.
+- If the milk changes after a plan was accepted, reading it gives the steps that can still be taken, and its shortfalls.
+- A plan only separates tanks of the kind `milk`, richest first, and only into the skim tank and the cream tank that it names. With no `separator` it only blends.
+- A plan doesn't discard milk or move it between tanks. It may separate and blend by turns to make room, for up to 20 rounds.
+- The planner's search isn't exhaustive if those two tanks are short of room, or a product is richer than the separator's cream or leaner than its skim. It may then refuse orders that some other sequence could fill.
+- If not every order can be filled, it leaves the fewest kilograms unmade that it can. Where orders compete for the same milk, earlier ones come first.
+- A dairy can have 200 tanks, and a plan 100 orders, one for each product. No tank, collection, batch or order is over 1,000 tonnes.

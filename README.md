@@ -1,3 +1,97 @@
 # Following the Butterfat
 
-An HTTP service on Postgres that follows fat and protein through a small dairy, and plans its production.
+An HTTP service on Postgres for a small dairy. Drivers record collections, the laboratory enters tests, and operators log what they move, separate and pack. The service carries fat and protein through every tank, works out how much to separate and blend for tomorrow's products, and shows the manager where fat is lost or given away.
+
+## Running it
+
+`stet build` writes the program to tmp/main. It needs Postgres 14 or later, and makes its own tables.
+
+    export ADMIN_TOKEN=$(openssl rand -hex 16)   # the first manager's token
+    DATABASE_URL=postgres://dairy@localhost/dairy TIME_ZONE=Europe/Dublin tmp/main
+
+It listens on 127.0.0.1:8080, unless `HOST` or `PORT` is set. `HOSTS` lists any domain names that it answers to. `TIME_ZONE` decides when a day ends, and is UTC by default.
+
+## A day at the dairy
+
+The manager can do anyone's job, so one token will do here.
+
+```sh
+api() { curl -s -X "$1" "127.0.0.1:8080$2" -H "Authorization: Bearer $ADMIN_TOKEN" ${3:+--json "$3"}; echo; }
+
+api POST /tanks '{"name": "Silo", "kind": "milk", "capacity_kg": 12000}'
+api POST /tanks '{"name": "Skim", "kind": "skim", "capacity_kg": 5000}'
+api POST /tanks '{"name": "Cream", "kind": "cream", "capacity_kg": 800}'
+api POST /products '{"name": "Semi-skimmed", "fat_percent": 1.7}'
+
+api POST /collections '{"farm": "Hill Farm", "kg": 5000}'
+api POST /collections/1/test '{"fat_percent": 4.2, "protein_percent": 3.4}'
+api POST /collections/1/unload '{"tank_id": 1}'
+
+# The first plan is refused, with its shortfall. The second says what to separate and blend.
+tomorrow=$(TZ=Europe/Dublin date -d tomorrow +%F)
+separator='{"skim_tank_id": 2, "skim_fat_percent": 0.05, "cream_tank_id": 3, "cream_fat_percent": 40}'
+api PUT /plans/$tomorrow '{"orders": [{"product_id": 1, "kg": 4900}], "separator": '"$separator}"
+api PUT /plans/$tomorrow '{"orders": [{"product_id": 1, "kg": 3000}], "separator": '"$separator}"
+
+# An operator separates, spills a little, and blends too rich. The report shows both.
+api POST /separations '{"from_tank_id": 1, "kg": 2020, "skim_tank_id": 2, "skim_kg": 1808,
+  "skim_fat_percent": 0.05, "cream_tank_id": 3, "cream_kg": 209}'
+api POST /batches '{"product_id": 1, "draws": [{"tank_id": 2, "kg": 1750}, {"tank_id": 1, "kg": 1250}]}'
+api GET /report
+```
+
+## Routes
+
+Masses are kilograms and richness is percent by mass, each with up to three decimal places. Fat and protein are whole grams. A field marked ? may be left out.
+
+| Who | Route | Body |
+|-|-|-|
+| Driver | `POST /collections` | `farm`, `kg` |
+| Lab | `POST /collections/:id/test`, `/tanks/:id/test`, `/batches/:id/test` | `fat_percent`, `protein_percent` |
+| Lab, or its driver | `POST /collections/:id/cancel` | |
+| Operator | `POST /collections/:id/unload` | `tank_id` |
+| Operator | `POST /transfers` | `from_tank_id`, `to_tank_id`, `kg`, `arrived_kg`? |
+| Operator | `POST /separations` | `from_tank_id`, `kg`, `skim_tank_id`, `skim_kg`, `skim_fat_percent`, `cream_tank_id`, `cream_kg` |
+| Operator | `POST /batches` | `product_id`, `draws` (each a `tank_id` and `kg`), `packed_kg`? |
+| Operator | `POST /discards` | `tank_id`, `kg`, `note` |
+| Operator | `POST /tanks/:id/reading` | `kg`, as the gauge shows it |
+| Its author | `POST /movements/:id/undo` | `note` |
+| Manager | `POST /tanks`, `PUT /tanks/:id` | `name`, `kind` (`milk`, `skim` or `cream`), `capacity_kg` |
+| Manager | `POST /products`, `PUT /products/:id` | `name`, `fat_percent` |
+| Manager | `PUT /plans/:day`, `DELETE /plans/:day` | To put one: `orders` (each a `product_id` and `kg`), `separator`? |
+| Manager | `GET /report?from=&to=` | `to` is today by default, and `from` is `to` |
+| Manager | `GET /accounts`, `POST /accounts` | To add one: `name`, `role` (`driver`, `lab`, `operator` or `manager`) |
+| Manager | `POST /accounts/:id/token`, `DELETE /accounts/:id/token` | |
+| Any account | `GET /tanks`, `/collections?status=`, `/batches?day=`, `/movements?day=&tank_id=`, and each by `/:id` | |
+| Any account | `GET /products`, `GET /plans/:day` | |
+
+A long list has a `next`, to pass back as `after`. Send an `Idempotency-Key` header with a POST that you may retry, and it's booked only once.
+
+**A movement** is the reply to anything that changes the books. Its `entries` add up to zero across the accounts `intake`, `tank`, `products` and `loss`. Whatever went in and didn't come out is a loss, and so is any difference that a gauge or a test finds. A batch has the id of the movement that made it.
+
+**A plan** is for today or tomorrow. Each of its `steps` is a `separation` or a `batch`, and holds the body that logs it. The steps are worked out at each read, from what the tanks hold then and what's left to make.
+
+**A plan that's out of reach** gets 409, with `shortfalls`. Each gives the `short_kg` of a product that can't be made, and what it `lacks`:
+
+| `lacks` | Meaning | How much |
+|-|-|-|
+| `milk` | There isn't enough of anything | `missing_kg` |
+| `fat` | The richest blend is too lean | `missing_fat_grams` |
+| `skim` | The leanest blend is too rich | `excess_fat_grams` |
+| `room` | The milk would do, if the separator's tanks were larger or empty | |
+
+**The report** has a `balance`, in which opening + received = products + closing + losses. Its `losses` are by step and by tank or product, and its `giveaway` is by product, each with the most fat first.
+
+## What's proved
+
+- Every movement accounts for each gram of fat, protein and milk, and leaves each tank between empty and full. For an undo, that rests on checks of the old entries, which run on every call.
+- Milk that's lost in a transfer, a separation, a discard or a gauge reading is booked with just its share of the fat, to the nearest gram.
+- No step of a plan draws more than its tank holds by then.
+- A plan only has blends whose fat, as the planner worked it out, is within a gram of the target for each tank drawn on, plus half a gram. The planner checks each one, and reports an order as short if it can't meet that.
+- Every gram that the planner is asked for is either blended or reported as short, and a plan with a shortfall isn't saved.
+
+Those are about the arithmetic, for the tanks and orders that it's given. Reading those from the database, saving movements and writing replies are only tested.
+
+**Postgres checks at each commit** that a movement's entries add up to zero, that a tank holds the sum of its entries and no more than its capacity, that a collection is unloaded once, and that no entry is changed or deleted.
+
+**Only tested:** that the planner finds a plan when there is one and separates no more than it needs, that logging its steps gives the fat that it worked out, a shortfall's figures, the report's sums, who may do what, and people working at once or through crashes and lost replies. NOTES.md has the planner's limits.
