@@ -1,12 +1,5 @@
 # Notes
 
-## Open questions
-- **May milk go into a tank before the laboratory has tested it?** Here it may not, since its fat would be unknown.
-- **Do products have a protein target?** The brief only gives one for fat. Protein is carried and reported, and no plan aims at it.
-- **May work be logged for an earlier time?** Here a movement belongs to the day on which it's entered, and a test or a reading applies to what the tank holds at that moment. So a tank's sample has to be entered before more is added to it.
-- **Do drivers measure in litres?** Here everything is by mass.
-- **Should a plan allow for losses, or for milk that's still to come?** Here it counts on neither, nor on milk that's still in a tanker.
-
 ## Rules that must always hold
 1. Every gram of fat that enters a day's production is in a product, in a tank or in a reported loss. So is every gram of protein and of milk.
 2. No tank gives more than it holds or takes more than it has room for, and no collection is unloaded twice.
@@ -17,6 +10,9 @@
 
 ## Other rules
 The books:
+- Everything is measured by mass.
+- Milk can't go into a tank until the laboratory has tested it, since its fat would be unknown.
+- A movement belongs to the day on which it's entered, and a test or a reading applies to what the tank holds at that moment. So a tank's sample has to be entered before more is added to it.
 - Opening stock and bought-in cream are entered as collections.
 - A collection can be tested again, or canceled, until it's unloaded.
 - A tank is taken to be well stirred. Any tank can take any milk, whatever its kind.
@@ -27,6 +23,8 @@ The books:
 - An undo or a batch's test is booked on the day that it's entered, so a past day's balance stands. But a day's giveaway goes by its batches' latest tests, and leaves out any that were undone.
 
 Plans:
+- A product has no protein target. Protein is carried and reported, and no plan aims at it.
+- A plan allows for no losses, and doesn't count on milk that's still to come or still in a tanker.
 - Tomorrow's plan starts from what today's will leave. Batches count toward the plan of the day on which they're logged.
 - If the milk changes after a plan was accepted, reading it gives the steps that can still be taken, and its shortfalls.
 - A plan only separates tanks of the kind `milk`, richest first, and only into the skim tank and the cream tank that it names. With no `separator` it only blends.
