@@ -1,7 +1,9 @@
 import keys
 import tasks
-import server/scenarios
+import server/scenarios { Reply }
+import ./batches { NewBatch }
 import ./core/milk { Kg }
+import ./operations { Separation }
 import ./scene { fill, hire, manager, new_product, new_tank, next_day, with_server }
 
 with scenarios
@@ -127,5 +129,89 @@ test "when two plans are set at once, one of them stands whole" {
     replies = tasks.map_index(2, i => managers[i].put(tomorrow, bodies[i]))
     expect replies.all(reply => reply.status() == 200)
     expect replies.map(reply => reply.body).has(manager().get(tomorrow).body)
+  })
+}
+
+// ## Targets that are just out of reach
+
+// The JSON of a plan's only shortfall.
+fn short(product_id: Int, kg: Int, lacks: Str, missing_fat: Int = 0, excess_fat: Int = 0) -> Text {
+  "[\{\"product_id\":{product_id},\"short_kg\":{kg}.000,\"lacks\":\"{lacks}\",\"missing_kg\":0.000,"
+    + "\"missing_fat_grams\":{missing_fat},\"excess_fat_grams\":{excess_fat}}]"
+}
+
+fn refusal_of(product_id: Int, kg: Int) -> Text {
+  reply = manager().put(this_day, plan_of([(product_id, kg)]))
+  expect reply.status() == 409
+  reply.json_at("shortfalls")
+}
+
+// Sets today's plan, separates two tonnes, and reads the plan again.
+fn after_separating(orders: [(Int, Int)], cream_kg: Kg) -> Reply {
+  expect manager().put(this_day, plan_of(orders)).status() == 200
+  run = Separation {
+    from_tank_id: 1,
+    kg: 2_000,
+    skim_tank_id: 2,
+    skim_kg: Kg.units(2_000_000 - cream_kg.units),
+    skim_fat_percent: 0.05,
+    cream_tank_id: 3,
+    cream_kg,
+  }
+
+  expect manager().post("/separations", json.encode(run)).status() == 201
+  manager().get(this_day)
+}
+
+test "cream that comes out as planned is packed in one batch" {
+  with_dairy(() => {
+    plan = after_separating([(3, 200)], 200)
+    expect plan.json_at("steps")
+      == `[{"batch":{"product_id":3,"draws":[{"tank_id":3,"kg":200.000}]}}]`
+    expect plan.json_at("shortfalls") == "[]"
+  })
+}
+
+test "cream that comes out thin is short in full, and no more is separated" {
+  with_dairy(() => {
+    plan = after_separating([(3, 200)], 201)
+    expect plan.json_at("steps") == "[]" and plan.json_at("shortfalls") == short(3, 200, "room")
+  })
+}
+
+test "cream that comes out thin doesn't hold up another order" {
+  with_dairy(() => {
+    plan = after_separating([(2, 3_000), (3, 200)], 201)
+    expect plan.int_at("steps.size") == 1 and plan.json_at("shortfalls") == short(3, 200, "room")
+    batch = json.decode<NewBatch>(plan.json_at("steps.0.batch"))
+    expect batch.product_id == 2 and batch.draws.map(draw => draw.tank_id) == [2, 1]
+    expect batch.draws.sum(draw => draw.kg.units) == 3_000_000
+  })
+}
+
+test "a target just past the separator's skim or cream is refused in full" {
+  with_dairy(() => {
+    expect refusal_of(new_product("0.04"), 100) == short(4, 100, "skim", excess_fat: 10)
+    expect refusal_of(new_product("40.1"), 100) == short(5, 100, "fat", missing_fat: 100)
+  })
+}
+
+test "thin cream in the separator's tank is a lack of room" {
+  with_dairy(() => {
+    _ = fill(3, 300, "39.9")
+    expect refusal_of(3, 20) == short(3, 20, "room")
+  })
+}
+
+test "an order that's larger than the skim tank is made in rounds" {
+  with_dairy(() => {
+    smaller = `{"name":"Tank 2","kind":"skim","capacity_kg":900}`
+    expect manager().put("/tanks/2", smaller).status() == 200
+    plan = manager().put(this_day, plan_of([(new_product("0.05"), 2_250)]))
+    expect plan.status() == 200 and plan.int_at("steps.size") == 6
+    for at, (separated, packed) in [(1_000, 900), (1_000, 900), (500, 450)] {
+      expect plan.json_at("steps.{2 * at}.separation.kg") == "{separated}.000"
+      expect plan.json_at("steps.{2 * at + 1}.batch.draws.0.kg") == "{packed}.000"
+    }
   })
 }
