@@ -118,3 +118,75 @@ test "orders are met if the milk has the cream and the skim for them, and not ot
   if min(spare_cream, spare_skim) >= 2_000 { expect is_met }
   if min(spare_cream, spare_skim) <= -2_000 { expect not is_met }
 }
+
+// ## Targets that are just out of reach
+
+type Thousandths = Int where 0 <= it <= 50
+type FarOff = Int where 0 <= it <= 500
+type LeftoverKg = Int where 0 <= it <= 400
+type OrderKg = Int where 1 <= it <= 2_000
+
+// One of the separator's two ends. `outward` is the direction in which it can go no further.
+table End | tank_id: Int | kind: Kind | setting: Int | outward: Int {
+  lean    | 2            | :skim      | 50           | -1
+  rich    | 3            | :cream     | 40_000       | 1
+}
+
+// The fat content that's this many thousandths of a percent past the separator's setting.
+fn End.past(self, by: Int) -> Percent { Percent.units(@setting + @outward * by) }
+
+// A dairy whose milk is all on one side of an order's target, however much is separated.
+data NearMiss {
+  end: End,
+  target_past: Thousandths,
+  order_kg: OrderKg,
+  leftover_kg: LeftoverKg,  // In that end's tank.
+  leftover_off: FarOff,     // How far that falls short of the setting, in thousandths.
+  room_kg: SomeKg,
+  silos: [(SomeKg, MilkFat); 3],
+}
+  // Rounding could make up a few grams.
+  where target_past > 0 or leftover_kg * leftover_off >= 600
+
+fn NearMiss.order(self) -> Order { order_of(@order_kg, @end.past(@target_past)) }
+
+fn NearMiss.plan(self) -> Plan {
+  outlet = tank_of(
+    @end.tank_id,
+    @end.kind,
+    @leftover_kg,
+    @end.past(-@leftover_off),
+    @leftover_kg + @room_kg,
+  )
+  tanks = [outlet, if @end == :lean { no_cream } else { no_skim }]
+    + List.filled_by(3, i => tank_of(i + 4, :milk, @silos[i].0, Percent.units(@silos[i].1)))
+  make_plan(tanks, [@order()], usual)
+}
+
+test "an order that no milk can reach is one batch within its rounding, or has no steps" (
+  near: NearMiss,
+) {
+  plan = near.plan()
+  if plan.unmet.is_empty() {
+    expect plan.schedule.steps.count(step => step is :blend(_)) == 1
+  } else {
+    expect plan.schedule.steps.is_empty() and plan.unmet == [near.order()]
+  }
+}
+
+type OneToFive = Int where 1 <= it <= 5
+
+test "stock that's past the separator's setting goes as far as Pearson's square says" (
+  end: End,
+  stock_hundreds_kg: OneToFive,
+  a: OneToFive,
+  b: OneToFive,
+) {
+  (target_past, stock_past) = (10 * min(a, b), 10 * max(a, b))
+  stock = tank_of(4, end.kind, 100 * stock_hundreds_kg, end.past(stock_past))
+  tanks = [tank_of(1, :milk, 50_000, 4.045), no_skim, no_cream, stock]
+  plan = make_plan(tanks, [order_of(4_000, end.past(target_past))], usual)
+  made = 4_000_000 - plan.unmet_grams()
+  expect (made - stock.contents.grams * stock_past / target_past).abs() < 1_000
+  expect plan.schedule.steps.count(step => step is :blend(_)) == 1
+}
