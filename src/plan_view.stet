@@ -17,7 +17,12 @@ pub Progress is Row
 
 pub fn Progress.left_to_make(self) -> Order? {
   if @made_grams >= @grams { return none }
-  Order { product_id: @product_id, grams: @grams - @made_grams, fat_percent: @fat_percent }
+  Order {
+    product_id: @product_id,
+    grams: @grams - @made_grams,
+    fat_percent: @fat_percent,
+    is_part: @made_grams > 0,
+  }
 }
 
 pub data OrderView { product_id: Int, fat_percent: Percent, kg: Kg, made_kg: SignedKg }

@@ -215,3 +215,14 @@ test "an order that's larger than the skim tank is made in rounds" {
     }
   })
 }
+
+test "packing most of an order off its target doesn't bring the rest within reach" {
+  with_dairy(() => {
+    expect manager().put(this_day, plan_of([(3, 200)])).status() == 200
+    _ = fill(3, 300, "39.99")
+    batch = `{"product_id":3,"draws":[{"tank_id":3,"kg":197}]}`
+    expect manager().post("/batches", batch).status() == 201
+    plan = manager().get(this_day)
+    expect plan.json_at("steps") == "[]" and plan.json_at("shortfalls") == short(3, 3, "room")
+  })
+}

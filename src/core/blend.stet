@@ -8,7 +8,8 @@ import ./milk { Grams, Milk, Percent, max_grams, no_milk, percent_of }
 import ./search { turning_point }
 import ./tank { Tank }
 
-pub data Order { product_id: Int, grams: Grams, fat_percent: Percent }
+// `is_part` means that some of the order is already in other batches, packed or planned.
+pub data Order { product_id: Int, grams: Grams, fat_percent: Percent, is_part: Bool = false }
 
 pub fn Order.fat(self) -> Grams { percent_of(@grams, @fat_percent) }
 

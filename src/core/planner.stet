@@ -4,6 +4,7 @@
 // round is usually enough. More are needed if the blends have to make room for the separator.
 import ./blend { Mix, Order, find_blend, richness }
 import ./milk { Grams, Percent }
+import ./reach { Reach }
 import ./schedule { Schedule, Separator, Step }
 import ./search { turning_point }
 import ./tank { Tank }
@@ -52,7 +53,7 @@ pub fn make_plan(tanks: [Tank], orders: [Order], separator: Separator?) -> Plan 
   }
 
   empty = Plan { schedule: Schedule(tanks), unmet: copy orders }
-  settings = separator else return serve(empty)
+  settings = separator else return serve(empty, none)
   first_kg = kg_to_separate(empty, settings)
   plan = in_rounds(empty, settings, first_kg)
   if plan.unmet.is_empty() or first_kg == 0 { return plan }
@@ -68,8 +69,8 @@ fn in_rounds(empty: Plan, separator: Separator, first_kg: Int) -> Plan {
   var plan = round(empty, separator, first_kg)
   for _ in 1..max_rounds {
     kg = kg_to_separate(plan, separator)
-    if kg == 0 { break }
     plan = round(plan, separator, kg)
+    if kg == 0 { break }
   }
 
   plan
@@ -78,7 +79,7 @@ fn in_rounds(empty: Plan, separator: Separator, first_kg: Int) -> Plan {
 fn round(take plan: Plan, separator: Separator, kg: Int) -> Plan {
   claim result.continues(old plan)
 
-  serve(separated(plan, separator, kg))
+  serve(separated(plan, separator, kg), separator)
 }
 
 // The least that leaves as little unmet as any amount does.
@@ -136,24 +137,28 @@ fn separated(take plan: Plan, separator: Separator, kg: Int) -> Plan {
 }
 
 // Blends what it can of each unmet order.
-fn serve(plan: Plan) -> Plan {
+fn serve(plan: Plan, separator: Separator?) -> Plan {
   claim result.continues(plan)
 
+  runs = plan.schedule.runs()
   var schedule = plan.schedule, unmet = List<Order>()
   for order in plan.unmet {
     var left = order.grams
-    if largest_blend(schedule.tanks, order) is some(mix) {
+    reach = Reach(schedule.tanks, order, separator, runs)
+    if largest_blend(schedule.tanks, order, reach) is some(mix) {
       left -= mix.blend.order.grams
       schedule.add_blend(mix)
     }
 
-    if left > 0 { unmet.push(Order { ..order, grams: left }) }
+    if left > 0 {
+      unmet.push(Order { ..order, grams: left, is_part: order.is_part or left < order.grams })
+    }
   }
 
   Plan { schedule, unmet }
 }
 
-fn largest_blend(tanks: [Tank], order: Order) -> Mix? {
+fn largest_blend(tanks: [Tank], order: Order, reach: Reach) -> Mix? {
   claim if result is some(mix) {
     mix.comes_from(tanks)
       and mix.blend.fills_its_order()
@@ -161,10 +166,19 @@ fn largest_blend(tanks: [Tank], order: Order) -> Mix? {
       and mix.blend.order == Order { ..order, grams: mix.blend.order.grams }
   }
 
-  if find_blend(tanks, order) is some(mix) { return mix }
-  grams =
-    most_kg(order.grams, part => find_blend(tanks, Order { ..order, grams: part }) is not none)
-  if grams == 0 { none } else { find_blend(tanks, Order { ..order, grams }) }
+  if reach.allows_all() and find_blend(tanks, order) is some(mix) { return mix }
+  grams = most_kg(
+    order.grams,
+    part => reach.allows_part(part)
+      and find_blend(tanks, Order { ..order, grams: part }) is not none,
+  )
+
+  if grams == 0 { return none }
+  mix = try find_blend(tanks, Order { ..order, grams })
+
+  // A small part may round to its target without the milk that put it within reach. That milk would
+  // still be there to allow another, each time that the plan was read.
+  if reach.is_spanned_by(mix.blend.draws) { mix } else { none }
 }
 
 // The most grams, in whole kilograms and fewer than `too_many`, that `works` accepts, or else 0.

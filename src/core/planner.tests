@@ -1,5 +1,5 @@
 import ./movement { Flow, Movement }
-import ./samples { no_cream, no_skim, order_of, silo, tank_of, usual }
+import ./samples { no_cream, no_skim, order_of, part_of, silo, tank_of, usual }
 import ./tank { Kind }
 
 fn runs_in_kg(plan: Plan) -> List<Int> {
@@ -22,11 +22,11 @@ test "no more is separated than the orders need" {
 
 test "what can't be reached is left unmet" {
   tanks = [silo, no_skim, no_cream]
-  expect make_plan(tanks, [order_of(1_200, 40)], usual).unmet == [order_of(200, 40)]
+  expect make_plan(tanks, [order_of(1_200, 40)], usual).unmet == [part_of(200, 40)]
   expect make_plan(tanks, [order_of(100, 45)], usual).unmet == [order_of(100, 45)]
   expect make_plan(tanks, [order_of(100, 40)], none).unmet == [order_of(100, 40)]
   expect make_plan(tanks, [order_of(9_000, 4.045), order_of(200, 40)], usual).unmet
-    == [order_of(100, 40)]
+    == [part_of(100, 40)]
   expect make_plan([], [order_of(1, 3.5)], usual).unmet == [order_of(1, 3.5)]
 }
 
@@ -189,4 +189,34 @@ test "stock that's past the separator's setting goes as far as Pearson's square 
   made = 4_000_000 - plan.unmet_grams()
   expect (made - stock.contents.grams * stock_past / target_past).abs() < 1_000
   expect plan.schedule.steps.count(step => step is :blend(_)) == 1
+}
+
+test "a whole order may be off by its rounding, but the rest of a larger one may not" {
+  tanks = [silo, no_skim, no_cream]
+  expect make_plan(tanks, [order_of(20, 4.05)], none).unmet.is_empty()
+  expect make_plan(tanks, [order_of(10, 0.04)], usual).unmet.is_empty()
+  expect make_plan(tanks, [part_of(20, 4.05)], none).schedule.steps.is_empty()
+  expect make_plan(tanks, [part_of(10, 0.04)], usual).schedule.steps.is_empty()
+}
+
+test "a drop of richer cream is no reason to pack scraps of the separator's" {
+  drop = tank_of(4, :cream, each(3, 4), each(40, 40.01, 40.025))
+  plan =
+    make_plan([silo, no_skim, tank_of(3, :cream, 200, 40), drop], [order_of(100, 40.01)], usual)
+  expect plan.schedule.steps.all(
+    step => step is :blend(made) and made.draws.any(draw => draw.tank_id == 4)
+  )
+  expect plan.schedule.steps.size
+    <= if drop.contents.fat > drop.contents.grams * 2 / 5 { 1 } else { 0 }
+}
+
+test "the last of an order is blended even if it needs no more separation" {
+  tanks = [
+    tank_of(1, :milk, 17_092, 3.674),
+    tank_of(2, :skim, 0, 0, capacity_kg: 20),
+    tank_of(3, :cream, 2, 40),
+    tank_of(4, :milk, 4_861, 4.173),
+    tank_of(5, :milk, 37, 4.273),
+  ]
+  expect make_plan(tanks, [Order { ..order_of(0, 3.5), grams: 1_643_070 }], usual).unmet.is_empty()
 }

@@ -26,6 +26,11 @@ pub fn order_of(kg: Int, fat_percent: Percent) -> Order {
   Order { product_id: fat_percent.units, grams: kg * 1_000, fat_percent }
 }
 
+// What's left of an order that's been started.
+pub fn part_of(kg: Int, fat_percent: Percent) -> Order {
+  Order { ..order_of(kg, fat_percent), is_part: true }
+}
+
 // A kilogram of this milk gives 100 g of cream and 900 g of skim.
 pub const silo = tank_of(1, :milk, 10_000, 4.045)
 pub const no_skim = tank_of(2, :skim, 0, 0)

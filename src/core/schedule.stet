@@ -85,6 +85,8 @@ pub fn Schedule.new(tanks: [Tank]) -> Schedule {
   Schedule { start: copy tanks, steps: [], tanks: copy tanks }
 }
 
+pub fn Schedule.runs(self) -> Int { @steps.count(step => step is :separate(_)) }
+
 pub fn Schedule.add_blend(edit self, take mix: Mix) {
   proved require mix.comes_from(@tanks) and mix.blend.fills_its_order()
   claim @start == old @start and @steps == old @steps + [Step.blend(old mix.blend)]

@@ -1,8 +1,9 @@
 // Says why a plan leaves an order unmet, and by how much.
 import json { Json }
 import ./blend { Order, fat_range, find_blend, total_grams }
-import ./milk { Grams, Milk, whole_units }
+import ./milk { Grams }
 import ./planner { Plan }
+import ./reach { Reach }
 import ./schedule { Separator }
 import ./tank { Tank }
 
@@ -25,28 +26,38 @@ pub fn shortfalls(plan: Plan, separator: Separator?) -> List<Shortfall> {
 
   left = plan.schedule.tanks
   at_best = if separator is some(settings) { all_separated(left, settings) } else { left }
-  plan.unmet.map(order => shortfall(order, left, at_best))
+  runs = plan.schedule.runs()
+  plan.unmet.map(order => shortfall(order, left, at_best, separator, runs))
 }
 
-fn shortfall(unmet: Order, left: [Tank], at_best: [Tank]) -> Shortfall {
+fn shortfall(
+  unmet: Order,
+  left: [Tank],
+  at_best: [Tank],
+  separator: Separator?,
+  runs: Int,
+) -> Shortfall {
   (leanest, richest) = fat_range(at_best, unmet)
   missing_grams = max(unmet.grams - total_grams(at_best), 0)
+  missing_fat = max(unmet.fat() - richest, 0)
   excess_fat = max(leanest - unmet.fat(), 0)
   lacks: Lack = if missing_grams > 0 {
     :milk
-  } else if find_blend(at_best, unmet) is not none and find_blend(left, unmet) is none {
+  } else if can_make(at_best, unmet, separator, runs)
+      and not can_make(left, unmet, separator, runs) {
     :room
-  } else if excess_fat > 0 or at_best.all(tank => is_empty_or_too_rich(tank.contents, unmet)) {
+  } else if excess_fat > 0
+      or (missing_fat == 0 and Reach(at_best, unmet, separator, runs).is_too_rich()) {
     :skim
   } else {
     :fat
   }
 
-  Shortfall { unmet, lacks, missing_grams, missing_fat: max(unmet.fat() - richest, 0), excess_fat }
+  Shortfall { unmet, lacks, missing_grams, missing_fat, excess_fat }
 }
 
-fn is_empty_or_too_rich(contents: Milk, order: Order) -> Bool {
-  contents.grams == 0 or contents.fat * whole_units > contents.grams * order.fat_percent.units
+fn can_make(tanks: [Tank], order: Order, separator: Separator?, runs: Int) -> Bool {
+  Reach(tanks, order, separator, runs).allows_all() and find_blend(tanks, order) is not none
 }
 
 // Imagines each tank of milk as one of skim and one of cream.
