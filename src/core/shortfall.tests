@@ -1,6 +1,6 @@
 import ./milk { Percent }
 import ./planner
-import ./samples { no_cream, no_skim, order_of, silo, tank_of, usual }
+import ./samples { no_cream, no_skim, order_of, part_of, silo, tank_of, usual }
 
 // Returns the unmet kilograms, what's lacking, the missing mass and fat, and the excess fat.
 fn why(
@@ -33,4 +33,14 @@ test "a full cream tank isn't blamed on the milk" {
 test "a miss of under a gram still has its direction" {
   expect why([silo], 17, 4.035, none).1 == :skim
   expect why([silo], 18, 4.055, none).1 == :fat
+}
+
+test "a miss of under a gram is stated as one gram" {
+  for (rest, expected) in [
+    (part_of(2, 4.05), (Lack.fat, 1, 0)),
+    (part_of(2, 4.04), (Lack.skim, 0, 1)),
+  ] {
+    found = shortfalls(planner.make_plan([silo], [rest], none), none)
+    expect found.map(each => (each.lacks, each.missing_fat, each.excess_fat)) == [expected]
+  }
 }
