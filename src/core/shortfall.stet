@@ -13,13 +13,20 @@ pub Lack is Json
 
 // The figures compare the unmet part of the order with all that the plan leaves over, as if every
 // drop of milk had been separated.
-pub data Shortfall {
-  unmet: Order,
-  lacks: Lack,
-  missing_grams: Grams,
-  missing_fat: Int,  // What even the richest blend lacks.
-  excess_fat: Int,   // What even the leanest blend has too much of.
+pub type Shortfall {
+  pub readonly unmet: Order,
+  pub readonly lacks: Lack,
+  pub readonly missing_grams: Grams,
+  pub readonly missing_fat: Int,  // What even the richest blend lacks.
+  pub readonly excess_fat: Int,   // What even the leanest blend has too much of.
 }
+  // There's an amount for whatever is lacking.
+  claim match @lacks {
+    :milk => @missing_grams > 0
+    :fat => @missing_fat > 0
+    :skim => @excess_fat > 0
+    :room => true
+  }
 
 pub fn shortfalls(plan: Plan, separator: Separator?) -> List<Shortfall> {
   claim result.map(shortfall => shortfall.unmet) == plan.unmet
