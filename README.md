@@ -80,6 +80,8 @@ A long list has a `next`, to pass back as `after`. Send an `Idempotency-Key` hea
 | `skim` | The leanest blend is too rich | `excess_fat_grams` |
 | `room` | The milk would do, if the separator's tanks were larger or empty | |
 
+The amount for what's lacking is never zero. If it's less than a gram, it's given as one.
+
 **The report** has a `balance`, in which opening + received = products + closing + losses. Its `losses` are by step and by tank or product, and its `giveaway` is by product, each with the most fat first.
 
 ## What's proved
@@ -89,9 +91,10 @@ A long list has a `next`, to pass back as `after`. Send an `Idempotency-Key` hea
 - No step of a plan draws more than its tank holds by then.
 - A plan only has blends whose fat, as the planner worked it out, is within a gram of the target for each tank drawn on, plus half a gram. The planner checks each one, and reports an order as short if it can't meet that.
 - Every gram that the planner is asked for is either blended or reported as short, and a plan with a shortfall isn't saved.
+- A shortfall that lacks milk, fat or skim has an amount above zero for it.
 
 Those are about the arithmetic, for the tanks and orders that it's given. Reading those from the database, saving movements and writing replies are only tested.
 
 **Postgres checks at each commit** that a movement's entries add up to zero, that a tank holds the sum of its entries and no more than its capacity, that a collection is unloaded once, and that no entry is changed or deleted.
 
-**Only tested:** that the planner finds a plan when there is one and separates no more than it needs, that logging its steps gives the fat that it worked out, a shortfall's figures, the report's sums, who may do what, and people working at once or through crashes and lost replies. NOTES.md has the planner's limits.
+**Only tested:** that the planner finds a plan when there is one and separates no more than it needs, that logging its steps gives the fat that it worked out, that a shortfall's figures are the right ones, the report's sums, who may do what, and people working at once or through crashes and lost replies. NOTES.md has the planner's limits.

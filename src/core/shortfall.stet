@@ -60,7 +60,14 @@ fn shortfall(
     :fat
   }
 
-  Shortfall { unmet, lacks, missing_grams, missing_fat, excess_fat }
+  // What's lacking may be less than a gram, and is then stated as one.
+  Shortfall {
+    unmet,
+    lacks,
+    missing_grams,
+    missing_fat: if lacks == :fat { max(missing_fat, 1) } else { missing_fat },
+    excess_fat: if lacks == :skim { max(excess_fat, 1) } else { excess_fat },
+  }
 }
 
 fn can_make(tanks: [Tank], order: Order, separator: Separator?, runs: Int) -> Bool {
