@@ -220,3 +220,11 @@ test "the last of an order is blended even if it needs no more separation" {
   ]
   expect make_plan(tanks, [Order { ..order_of(0, 3.5), grams: 1_643_070 }], usual).unmet.is_empty()
 }
+
+test "thin cream isn't topped up until its miss rounds away" {
+  (held_kg, fat_percent, order_kg) =
+    each((201, Percent.units(39_801), 3), (200, Percent.units(39_997), 200))
+  tanks = [silo, no_skim, tank_of(3, :cream, held_kg, fat_percent)]
+  plan = make_plan(tanks, [order_of(order_kg, 40)], usual)
+  expect runs_in_kg(plan) == [] and plan.unmet == [order_of(order_kg, 40)]
+}
