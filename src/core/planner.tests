@@ -228,3 +228,11 @@ test "thin cream isn't topped up until its miss rounds away" {
   plan = make_plan(tanks, [order_of(order_kg, 40)], usual)
   expect runs_in_kg(plan) == [] and plan.unmet == [order_of(order_kg, 40)]
 }
+
+test "milk is only separated for an order that the separator's own output would do for" (
+  near: NearMiss,
+) {
+  // Both are in 100ths of a gram of fat.
+  (miss, leftover_miss) = (near.order_kg * near.target_past, near.leftover_kg * near.leftover_off)
+  if miss > 200 or leftover_miss >= 600 { expect runs_in_kg(near.plan()).is_empty() }
+}
