@@ -3,7 +3,7 @@
 ## Rules that must always hold
 1. Every gram of fat that enters a day's production is in a product, in a tank or in a reported loss. So is every gram of protein and of milk.
 2. No tank gives more than it holds or takes more than it has room for, and no collection is unloaded twice.
-3. A plan never draws more than a tank holds.
+3. A plan never draws more than a tank holds, and never separates milk for something that it can't make.
 4. Each blend of a plan has its product's fat content. A target that the milk, skim and cream can't reach is refused, and all that can't be made is stated as short. Cutting an order into smaller batches never brings any of it within reach.
 5. What's been booked is never changed. A mistake is put right by a new entry.
 6. People only record the work of their own role, though the manager can stand in for anyone. Only the manager sets plans and reads the report.
@@ -31,6 +31,7 @@ Plans:
 - A plan doesn't discard milk or move it between tanks. It may separate and blend by turns to make room, for up to 20 rounds.
 - The planner's search isn't exhaustive if those two tanks are short of room, or a product is richer than the separator's cream or leaner than its skim. It may then refuse orders that some other sequence could fill.
 - An order that's made in one batch may be off its target by that batch's rounding. A part of an order, including what's left after a batch has been logged, is only planned as far as the tanks' own richness allows, to the nearest kilogram.
-- For that, a tank that's within a gram or so of the target, or of one of the separator's settings, counts as being on it.
+- If the separator's skim tank or cream tank holds something that misses an order's target, a plan doesn't top it up to bring the miss within a batch's rounding. The order lacks `room`.
+- For those two rules, a tank that's within a gram or so of the target, or of one of the separator's settings, counts as being on it.
 - If not every order can be filled, it leaves the fewest kilograms unmade that it can. Where orders compete for the same milk, earlier ones come first.
 - A dairy can have 200 tanks, and a plan 100 orders, one for each product. No tank, collection, batch or order is over 1,000 tonnes.

@@ -3,7 +3,7 @@
 // A round separates as little as it can, and then blends what it can of each order in turn. One
 // round is usually enough. More are needed if the blends have to make room for the separator.
 import ./blend { Mix, Order, find_blend, richness }
-import ./milk { Grams, Percent }
+import ./milk { Grams, Percent, percent_of }
 import ./reach { Reach }
 import ./schedule { Schedule, Separator, Step }
 import ./search { turning_point }
@@ -82,14 +82,37 @@ fn round(take plan: Plan, separator: Separator, kg: Int) -> Plan {
   serve(separated(plan, separator, kg), separator)
 }
 
-// The least that leaves as little unmet as any amount does.
+// A whole order's rounding may save some separation, but is never a reason for more. Otherwise the
+// plan would top up a tank that misses the target, until a batch's share of the miss rounded away.
 fn kg_to_separate(plan: Plan, separator: Separator) -> Int {
   most = milk_tanks(plan.schedule.tanks, separator).sum(tank => tank.contents.grams).ceil_div(1_000)
-  var least_unmet = round(copy plan, separator, 0).unmet_grams(), too_little = 0, enough = 0
+  kg = least_kg(plan, separator, most)
+  if kg == 0 { return 0 }
+
+  strict = Plan { ..plan, unmet: plan.unmet.map(order => without_rounding(order, separator)) }
+  if unmet_after(strict, separator, kg) <= unmet_after(plan, separator, kg) { return kg }
+  least_kg(plan, separator, least_kg(strict, separator, most))
+}
+
+// The order, to be judged as a part is. If the separator's own skim or cream would do for the whole
+// of it, then that's what it has to reach.
+fn without_rounding(order: Order, separator: Separator) -> Order {
+  nearest = min(max(order.fat_percent, separator.skim_fat_percent), separator.cream_fat_percent)
+  would_do = not order.is_part and (percent_of(order.grams, nearest) - order.fat()).abs() <= 1
+  Order { ..order, fat_percent: if would_do { nearest } else { order.fat_percent }, is_part: true }
+}
+
+fn unmet_after(plan: Plan, separator: Separator, kg: Int) -> Int {
+  round(copy plan, separator, kg).unmet_grams()
+}
+
+// The least that leaves as little unmet as any amount up to `most` does.
+fn least_kg(plan: Plan, separator: Separator, most: Int) -> Int {
+  var least_unmet = unmet_after(plan, separator, 0), too_little = 0, enough = 0
   for step in 1..=amounts_tried {
     if least_unmet == 0 { break }
     kg = most * step / amounts_tried
-    unmet = round(copy plan, separator, kg).unmet_grams()
+    unmet = unmet_after(plan, separator, kg)
     if unmet < least_unmet {
       least_unmet = unmet
       too_little = most * (step - 1) / amounts_tried
@@ -98,11 +121,7 @@ fn kg_to_separate(plan: Plan, separator: Separator) -> Int {
   }
 
   if enough == 0 { return 0 }
-  turning_point(
-    too_little,
-    enough,
-    kg => round(copy plan, separator, kg).unmet_grams() <= least_unmet,
-  )
+  turning_point(too_little, enough, kg => unmet_after(plan, separator, kg) <= least_unmet)
 }
 
 // The tanks that can feed the separator, richest first, since those give the most cream.
