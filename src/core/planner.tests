@@ -55,6 +55,24 @@ fn flow(tanks: Map<Int, Tank>, id: Int, grams: Grams) -> Flow {
   Flow { tank: tanks.get(id) else panic("a step names a real tank"), grams }
 }
 
+// Books a step as an operator's request would be.
+fn log(edit tanks: Map<Int, Tank>, step: Step) {
+  match step {
+    :separate(run) => {
+      (skim, cream) = (flow(tanks, 2, run.skim_grams), flow(tanks, 3, run.cream_grams))
+      book(
+        edit tanks,
+        movement.separate(flow(tanks, run.from_tank_id, run.grams), skim, cream, 0.05),
+      )
+    }
+    :blend(made) => {
+      moved = movement.pack(made.draws.map(draw => flow(tanks, draw.tank_id, draw.grams)), none)
+      expect moved.made.fat == made.milk.fat and moved.made.grams == made.order.grams
+      book(edit tanks, moved)
+    }
+  }
+}
+
 type SomeKg = Int where 0 <= it <= 5_000
 type Hundredths = Int where 0 <= it <= 5_000
 
@@ -76,23 +94,7 @@ test "an operator can log every step of a plan, and gets just what it promised" 
 
   plan = make_plan(start, wanted.map(((kg, fat)) => order_of(kg, Percent.units(fat * 3))), usual)
   var tanks = Map.of(start, tank => (tank.id, tank))
-  for step in plan.schedule.steps {
-    match step {
-      :separate(run) => {
-        (skim, cream) = (flow(tanks, 2, run.skim_grams), flow(tanks, 3, run.cream_grams))
-        book(
-          edit tanks,
-          movement.separate(flow(tanks, run.from_tank_id, run.grams), skim, cream, 0.05),
-        )
-      }
-      :blend(made) => {
-        moved = movement.pack(made.draws.map(draw => flow(tanks, draw.tank_id, draw.grams)), none)
-        expect moved.made.fat == made.milk.fat and moved.made.grams == made.order.grams
-        book(edit tanks, moved)
-      }
-    }
-  }
-
+  for step in plan.schedule.steps { log(edit tanks, step) }
   expect tanks == Map.of(plan.schedule.tanks, tank => (tank.id, tank))
 }
 
@@ -235,4 +237,41 @@ test "milk is only separated for an order that the separator's own output would 
   // Both are in 100ths of a gram of fat.
   (miss, leftover_miss) = (near.order_kg * near.target_past, near.leftover_kg * near.leftover_off)
   if miss > 200 or leftover_miss >= 600 { expect runs_in_kg(near.plan()).is_empty() }
+}
+
+// ## Reading a plan again
+
+// What's left of each order once these steps have been taken.
+fn left_after(orders: [Order], steps: [Step]) -> List<Order> {
+  orders.filter_map(order => {
+    made = steps.sum(
+      step => if step is :blend(batch) and batch.order.product_id == order.product_id {
+        batch.order.grams
+      } else {
+        0
+      }
+    )
+    if made == order.grams { return none }
+    some(Order { ..order, grams: order.grams - made, is_part: made > 0 })
+  })
+}
+
+// Logs each of the plan's steps, and expects that a plan made after it has no shortfall.
+fn follow(plan: Plan, orders: [Order]) {
+  var tanks = Map.of(plan.schedule.start, tank => (tank.id, tank))
+  for at, step in plan.schedule.steps {
+    log(edit tanks, step)
+    left = left_after(orders, plan.schedule.steps[..at + 1])
+    expect make_plan(tanks.values(), left, usual).unmet == []
+  }
+}
+
+test "a plan that's read between two runs of the separator stays good" {
+  // The first run empties a tank of 100.5 kg. Making 435 kg of skim would fill the cream tank.
+  heel = Tank { ..silo, id: 4, contents: tank_of(4, :milk, 1, 5).contents.scaled_to(100_500) }
+  tanks = [silo, no_skim, tank_of(3, :cream, 0, 0, capacity_kg: 51), heel]
+  orders = [order_of(each(434, 435), 0.05)]
+  plan = make_plan(tanks, orders, usual)
+  if orders[0].grams == 434_000 { expect plan.unmet.is_empty() }
+  if plan.unmet.is_empty() { follow(plan, orders) }
 }
