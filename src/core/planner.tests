@@ -275,3 +275,42 @@ test "a plan that's read between two runs of the separator stays good" {
   if orders[0].grams == 434_000 { expect plan.unmet.is_empty() }
   if plan.unmet.is_empty() { follow(plan, orders) }
 }
+
+type HeelGrams = Int where 0 <= it <= 300_000
+type SmallKg = Int where 20 <= it <= 200
+const usual_fats: [Percent] = [0.05, 0.1, 1.7, 3.5, 4.045, 35, 40]
+type WhichFat = Int where 0 <= it < 7
+
+// The orders are cut down to what can be made, since a plan with room to spare hides a slip.
+test "a plan that's followed exactly stays good to its last step" (
+  heels: [(HeelGrams, MilkFat); 2],
+  skim_room_kg: SmallKg,
+  cream_room_kg: SmallKg,
+  wanted: [(OrderKg, WhichFat); 2],
+) {
+  tanks = [
+    silo,
+    tank_of(2, :skim, 0, 0, 10 * skim_room_kg),
+    tank_of(3, :cream, 0, 0, cream_room_kg),
+  ]
+    + List.filled_by(2, i => {
+      heel = tank_of(i + 4, :milk, 100, Percent.units(heels[i].1))
+      Tank { ..heel, contents: heel.contents.scaled_to(heels[i].0) }
+    })
+
+  asked = List.filled_by(2, i => Order {
+    ..order_of(wanted[i].0, usual_fats[wanted[i].1]),
+    product_id: i,
+  })
+
+  short = make_plan(tanks, asked, usual).unmet
+  orders = asked
+    .map(order => Order {
+      ..order,
+      grams: order.grams
+        - short.sum(each => if each.product_id == order.product_id { each.grams } else { 0 }),
+    })
+    .filter(order => order.grams > 0)
+  plan = make_plan(tanks, orders, usual)
+  if plan.unmet.is_empty() { follow(plan, orders) }
+}
