@@ -5,8 +5,9 @@
 2. No tank gives more than it holds or takes more than it has room for, and no collection is unloaded twice.
 3. A plan never draws more than a tank holds, and never separates milk for something that it can't make.
 4. Each blend of a plan has its product's fat content. A target that the milk, skim and cream can't reach is refused, and all that can't be made is stated as short. Cutting an order into smaller batches never brings any of it within reach.
-5. What's been booked is never changed. A mistake is put right by a new entry.
-6. People only record the work of their own role, though the manager can stand in for anyone. Only the manager sets plans and reads the report.
+5. A plan that's followed exactly stays good to its last step, however often it's read.
+6. What's been booked is never changed. A mistake is put right by a new entry.
+7. People only record the work of their own role, though the manager can stand in for anyone. Only the manager sets plans and reads the report.
 
 ## Other rules
 The books:
@@ -28,6 +29,7 @@ Plans:
 - Tomorrow's plan starts from what today's will leave. Batches count toward the plan of the day on which they're logged.
 - If the milk changes after a plan was accepted, reading it gives the steps that can still be taken, and its shortfalls.
 - A plan only separates tanks of the kind `milk`, richest first, and only into the skim tank and the cream tank that it names. With no `separator` it only blends.
+- If the separator's two tanks couldn't take all of the milk, each run is whole kilograms or empties its tank.
 - A plan doesn't discard milk or move it between tanks. It may separate and blend by turns to make room, for up to 20 rounds.
 - The planner's search isn't exhaustive if those two tanks are short of room, or a product is richer than the separator's cream or leaner than its skim. It may then refuse orders that some other sequence could fill.
 - An order that's made in one batch may be off its target by that batch's rounding. A part of an order, including what's left after a batch has been logged, is only planned as far as the tanks' own richness allows, to the nearest kilogram.

@@ -72,7 +72,10 @@ pub fn richness(of: Milk) -> Int {
   if of.grams == 0 { 0 } else { of.fat * max_grams / of.grams }
 }
 
-fn leanest_first(tanks: [Tank]) -> List<Tank> { tanks.sorted_by(tank => richness(tank.contents)) }
+// Ties go by id, so that a plan which is read again halfway draws on the same tanks.
+fn leanest_first(tanks: [Tank]) -> List<Tank> {
+  tanks.sorted_by(tank => (richness(tank.contents), tank.id))
+}
 
 pub fn total_grams(tanks: [Tank]) -> Int { tanks.sum(tank => tank.contents.grams) }
 

@@ -85,7 +85,7 @@ fn round(take plan: Plan, separator: Separator, kg: Int) -> Plan {
 // A whole order's rounding may save some separation, but is never a reason for more. Otherwise the
 // plan would top up a tank that misses the target, until a batch's share of the miss rounded away.
 fn kg_to_separate(plan: Plan, separator: Separator) -> Int {
-  most = milk_tanks(plan.schedule.tanks, separator).sum(tank => tank.contents.grams).ceil_div(1_000)
+  most = milk_tanks(plan.schedule.tanks, separator).sum(tank => tank.contents.grams.ceil_div(1_000))
   kg = least_kg(plan, separator, most)
   if kg == 0 { return 0 }
 
@@ -135,12 +135,29 @@ fn milk_tanks(tanks: [Tank], separator: Separator) -> List<Tank> {
     .sorted_by(tank => (-richness(tank.contents), tank.id))
 }
 
+// Whether the separator's two tanks could take all that this feed would give.
+fn has_room_for(tanks: [Tank], feed: [Tank], separator: Separator) -> Bool {
+  parts = feed.filter_map(tank => separator.split(tank.contents))
+  tanks.any(
+    tank => tank.id == separator.skim_tank_id
+      and parts.sum(((skim, _)) => skim.grams) <= tank.room()
+  )
+    and tanks.any(
+      tank => tank.id == separator.cream_tank_id
+        and parts.sum(((_, cream)) => cream.grams) <= tank.room()
+    )
+}
+
 // Separates this much milk, or as much as there is, or as much as the outlets have room for.
 fn separated(take plan: Plan, separator: Separator, kg: Int) -> Plan {
   claim result.continues(old plan)
 
+  // A plan that's read between two runs starts again in whole kilograms. If room is short, that has
+  // to give the very same runs, so a tank that's emptied counts as whole kilograms too.
+  feed = milk_tanks(plan.schedule.tanks, separator)
+  unit = if has_room_for(plan.schedule.tanks, feed, separator) { 1 } else { 1_000 }
   var left = kg * 1_000
-  for tank in milk_tanks(plan.schedule.tanks, separator) {
+  for tank in feed {
     if left <= 0 { break }
     grams = min(left, tank.contents.grams)
     if not plan.schedule.add_run(separator, tank.id, grams) {
@@ -149,7 +166,7 @@ fn separated(take plan: Plan, separator: Separator, kg: Int) -> Plan {
       break
     }
 
-    left -= grams
+    left -= grams.round_up(unit)
   }
 
   plan

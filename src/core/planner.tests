@@ -276,6 +276,20 @@ test "a plan that's read between two runs of the separator stays good" {
   if plan.unmet.is_empty() { follow(plan, orders) }
 }
 
+test "a plan stays good when two tanks come to be equally lean" {
+  drop = Tank { ..silo, id: 4, contents: silo.contents.scaled_to(1) }
+  tanks = [
+    silo,
+    tank_of(2, :skim, 0, 0, capacity_kg: 360),
+    tank_of(3, :cream, 0, 0, capacity_kg: 87),
+    drop,
+  ]
+  orders = [order_of(each(1_332, 1_333), 1.7), order_of(5, 3.5)]
+  plan = make_plan(tanks, orders, usual)
+  if orders[0].grams == 1_332_000 { expect plan.unmet.is_empty() }
+  if plan.unmet.is_empty() { follow(plan, orders) }
+}
+
 type HeelGrams = Int where 0 <= it <= 300_000
 type SmallKg = Int where 20 <= it <= 200
 const usual_fats: [Percent] = [0.05, 0.1, 1.7, 3.5, 4.045, 35, 40]
