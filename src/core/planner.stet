@@ -138,14 +138,10 @@ fn milk_tanks(tanks: [Tank], separator: Separator) -> List<Tank> {
 // Whether the separator's two tanks could take all that this feed would give.
 fn has_room_for(tanks: [Tank], feed: [Tank], separator: Separator) -> Bool {
   parts = feed.filter_map(tank => separator.split(tank.contents))
-  tanks.any(
-    tank => tank.id == separator.skim_tank_id
-      and parts.sum(((skim, _)) => skim.grams) <= tank.room()
-  )
-    and tanks.any(
-      tank => tank.id == separator.cream_tank_id
-        and parts.sum(((_, cream)) => cream.grams) <= tank.room()
-    )
+  skim = parts.sum(part => part.0.grams)
+  cream = parts.sum(part => part.1.grams)
+  tanks.any(tank => tank.id == separator.skim_tank_id and skim <= tank.room())
+    and tanks.any(tank => tank.id == separator.cream_tank_id and cream <= tank.room())
 }
 
 // Separates this much milk, or as much as there is, or as much as the outlets have room for.
