@@ -71,7 +71,7 @@ A long list has a `next`, to pass back as `after`. Send an `Idempotency-Key` hea
 
 **A plan** is for today or tomorrow. Each of its `steps` is a `separation` or a `batch`, and holds the body that logs it. The steps are worked out at each read, from what the tanks hold then and what's left to make.
 
-**A plan that's out of reach** gets 409, with `shortfalls`. Each gives the `short_kg` of a product that can't be made, and what it `lacks`:
+**A plan that's out of reach** gets 409, with `shortfalls`. A batch may be off its target by a gram of fat for each tank drawn on, plus half a gram, but cutting an order into smaller batches never brings it within reach. Each shortfall gives the `short_kg` of a product that can't be made, and what it `lacks`:
 
 | `lacks` | Meaning | How much |
 |-|-|-|
@@ -97,4 +97,4 @@ Those are about the arithmetic, for the tanks and orders that it's given. Readin
 
 **Postgres checks at each commit** that a movement's entries add up to zero, that a tank holds the sum of its entries and no more than its capacity, that a collection is unloaded once, and that no entry is changed or deleted.
 
-**Only tested:** that the planner finds a plan when there is one and separates no more than it needs, that logging its steps gives the fat that it worked out, that a shortfall's figures are the right ones, the report's sums, who may do what, and people working at once or through crashes and lost replies. NOTES.md has the planner's limits.
+**Only tested:** that the planner finds a plan when there is one and separates no more than it needs, that it plans no part of an order that the milk can't really give and separates nothing for one, that a plan stays good while it's followed, that logging its steps gives the fat that it worked out, that a shortfall's figures are the right ones, the report's sums, who may do what, and people working at once or through crashes and lost replies. NOTES.md has the planner's limits.
