@@ -1,6 +1,6 @@
 #!/usr/bin/env python3
 """Runs the built server with as many tanks and orders as it allows, and several operators at once."""
-import collections, concurrent.futures, datetime, json, os, random, subprocess, time
+import collections, concurrent.futures, datetime, json, os, random, subprocess, sys, tempfile, time
 import urllib.error, urllib.request
 from decimal import Decimal
 
@@ -55,9 +55,10 @@ def timed_plan(title, day, orders, separator):
 
 
 def move_at_once(silos):
-    """Eight operators share three tanks."""
+    """Eight operators share three tanks, and move milk both ways between each two of them."""
     def transfer(i):
-        body = {"from_tank_id": silos[i % 3], "to_tank_id": silos[(i + 1) % 3], "kg": 10.001, "arrived_kg": 10}
+        source, target = silos[i % 3], silos[(i + 1 + i % 2) % 3]
+        body = {"from_tank_id": source, "to_tank_id": target, "kg": 10.001, "arrived_kg": 10}
         return call("POST", "/transfers", body)[0]
 
     with concurrent.futures.ThreadPoolExecutor(8) as pool:
@@ -125,9 +126,18 @@ def run():
 
 # At noon, so that the day can't change during the run. Etc/GMT+1 is an hour behind UTC.
 zone = f"Etc/GMT{time.gmtime().tm_hour - 12:+d}"
-server = subprocess.Popen([os.environ["PROGRAM"]], env={**os.environ, "ADMIN_TOKEN": TOKEN, "TIME_ZONE": zone})
-try:
-    run()
-finally:
-    server.terminate()
-    server.wait()
+environment = {**os.environ, "ADMIN_TOKEN": TOKEN, "TIME_ZONE": zone}
+with tempfile.TemporaryFile("w+") as log:
+    server = subprocess.Popen([os.environ["PROGRAM"]], env=environment, stdout=log, stderr=log)
+    try:
+        run()
+    finally:
+        server.terminate()
+        server.wait()
+        log.seek(0)
+        lines = log.readlines()
+        sys.stderr.writelines(lines)
+
+# A request that loses a deadlock is tried again, so its status seldom shows it.
+deadlocks = [line for line in lines if "40P01" in line]
+assert not deadlocks, f"{len(deadlocks)} deadlocks, the first: {deadlocks[0]}"
