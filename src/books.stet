@@ -96,7 +96,8 @@ pub fn find_heading(edit tx: Tx, id: Int) -> Heading {
 
 // The movement's tanks have to have been read through `tx`.
 pub fn post(edit tx: Tx, author: Author, about: About, movement: Movement) -> Posted {
-  for change in movement.changes {
+  // Every movement locks its tanks in the same order, so that no two can deadlock.
+  for change in movement.changes.sorted_by(change => change.tank.id) {
     tx.save(access.tanks_to_fill(author), change.tank, Tank {
       ..change.tank,
       contents: change.after,
