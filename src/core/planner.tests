@@ -1,3 +1,4 @@
+import ./model { Lot }
 import ./movement { Flow, Movement }
 import ./samples { no_cream, no_skim, order_of, part_of, silo, tank_of, usual }
 import ./tank { Kind }
@@ -119,6 +120,66 @@ test "orders are met if the milk has the cream and the skim for them, and not ot
   is_met = make_plan(tanks, orders, usual).unmet.is_empty()
   if min(spare_cream, spare_skim) >= 2_000 { expect is_met }
   if min(spare_cream, spare_skim) <= -2_000 { expect not is_met }
+}
+
+// ## Yesterday's skim and cream
+
+type SkimFat = Int where 0 <= it <= 500
+type CreamFat = Int where 3_000 <= it <= 5_000
+
+// The fat of a leftover is none if it's on the separator's setting.
+data Morning {
+  skim: (SomeKg, SkimFat?),
+  cream: (LeftoverKg, CreamFat?),
+  silos: [(SomeKg, MilkFat); 2],
+}
+
+fn Morning.tanks(self) -> List<Tank> {
+  [
+    tank_of(2, :skim, @skim.0, Percent.units(@skim.1 else 50)),
+    tank_of(3, :cream, @cream.0, Percent.units(10 * (@cream.1 else 4_000))),
+  ] + List.filled_by(2, i => tank_of(i + 4, :milk, @silos[i].0, Percent.units(@silos[i].1)))
+}
+
+// The most kilograms of the last order that one of these stocks can fill along with the others.
+fn most_of_last(stocks: [List<Lot>], orders: [Order], allowed_miss: F64) -> Int? {
+  var most: Int? = none, low = 0, high = 20_000
+  while low <= high {
+    kg = (low + high) / 2
+    lots = with_last_at(orders, kg).map(order => model.lot_for(order))
+    if stocks.any(stock => model.miss(stock, lots) <= allowed_miss) {
+      (most, low) = (kg, kg + 1)
+    } else {
+      high = kg - 1
+    }
+  }
+
+  most
+}
+
+fn with_last_at(orders: [Order], kg: Int) -> List<Order> {
+  var changed = copy orders
+  changed[orders.size - 1].grams = kg * 1_000
+  changed
+}
+
+test "with yesterday's skim and cream, orders are met as far as the milk allows, and no further" (
+  morning: Morning,
+  wanted: [(LeftoverKg, Target); 3],
+) {
+  tanks = morning.tanks()
+  orders = wanted.map(((kg, fat)) => order_of(kg, Percent.units(fat * 10)))
+  milk_kg = morning.silos.sum(((kg, _)) => kg)
+  stocks = List.filled_by(41, i => model.after_separating(tanks, usual, milk_kg * i / 40 * 1_000))
+
+  // A kilogram more of each order covers the rounding.
+  generous = orders.map(order => Order { ..order, grams: order.grams + 1_000 })
+  if most_of_last(stocks, generous, 0.000_001) is some(kg) and kg > 0 {
+    expect make_plan(tanks, with_last_at(orders, kg - 1), usual).unmet == []
+  }
+
+  too_much = (most_of_last([model.at_best(tanks, usual)], orders, 20.0) else 0) + 1
+  expect make_plan(tanks, with_last_at(orders, too_much), usual).unmet != []
 }
 
 // ## Targets that are just out of reach
