@@ -61,7 +61,11 @@ pub fn at_best(tanks: [Tank], separator: Separator) -> List<Lot> {
 
 fn mixed(a: Lot, b: Lot) -> Lot {
   grams = a.grams + b.grams
-  if grams == 0.0 { a } else { Lot { grams, fat: (a.grams * a.fat + b.grams * b.fat) / grams } }
+  if grams == 0.0 {
+    a
+  } else {
+    Lot { grams, fat: (a.grams * a.fat + b.grams * b.fat) / grams }
+  }
 }
 
 // What the tanks hold once this many grams, richest first, have been separated into the two that

@@ -33,8 +33,16 @@ spec fn blended(steps: [Step], product_id: Int, fat: Percent) -> Int {
   steps.sum(step => if step is :blend(made) { grams_for(made.order, product_id, fat) } else { 0 })
 }
 
+// The plan starts from these tanks. Every gram that's ordered is either blended, for its own fat
+// content, or reported as unmet.
+pub spec fn Plan.is_for(self, tanks: [Tank], orders: [Order]) -> Bool {
+  @schedule.start == tanks and every id: Int, fat: Percent {
+    blended(@schedule.steps, id, fat) + ordered(@unmet, id, fat) == ordered(orders, id, fat)
+  }
+}
+
 // Whether this plan starts from the same tanks as the other, and is for the same orders.
-spec fn Plan.continues(self, other: Plan) -> Bool {
+pub spec fn Plan.continues(self, other: Plan) -> Bool {
   @schedule.start == other.schedule.start and every id: Int, fat: Percent {
     blended(@schedule.steps, id, fat) + ordered(@unmet, id, fat)
       == blended(other.schedule.steps, id, fat) + ordered(other.unmet, id, fat)
@@ -44,13 +52,7 @@ spec fn Plan.continues(self, other: Plan) -> Bool {
 // Leaves as little mass unmet as it can. Where orders compete for the same milk, earlier ones are
 // served first. With no separator, the plan only blends.
 pub fn make_plan(tanks: [Tank], orders: [Order], separator: Separator?) -> Plan {
-  claim result.schedule.start == tanks
-
-  // Every gram that's ordered is either blended, for its own fat content, or reported as unmet.
-  claim every id: Int, fat: Percent {
-    blended(result.schedule.steps, id, fat) + ordered(result.unmet, id, fat)
-      == ordered(orders, id, fat)
-  }
+  claim result.is_for(tanks, orders)
 
   empty = Plan { schedule: Schedule(tanks), unmet: copy orders }
   settings = separator else return serve(empty, none)

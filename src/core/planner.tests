@@ -1,6 +1,8 @@
 import ./model { Lot }
-import ./movement { Flow, Movement }
-import ./samples { no_cream, no_skim, order_of, part_of, silo, tank_of, usual }
+import ./samples { LeftoverKg, MilkFat, Morning, OrderKg, SmallKg, SomeKg, WhichFat }
+import ./samples {
+  cut_down, left_after, log, no_cream, no_skim, order_of, part_of, silo, tank_of, usual, usual_fats,
+}
 import ./tank { Kind }
 
 fn runs_in_kg(plan: Plan) -> List<Int> {
@@ -45,36 +47,6 @@ test "rich cream is packed before the separator can thin it" {
   expect make_plan([silo, no_skim, tank_of(3, :cream, 100, 48)], orders, usual).unmet.is_empty()
 }
 
-fn book(edit tanks: Map<Int, Tank>, moved: Movement) {
-  expect moved.lost == movement.nothing
-  for change in moved.changes {
-    tanks[change.tank.id] = Tank { ..change.tank, contents: change.after }
-  }
-}
-
-fn flow(tanks: Map<Int, Tank>, id: Int, grams: Grams) -> Flow {
-  Flow { tank: tanks.get(id) else panic("a step names a real tank"), grams }
-}
-
-// Books a step as an operator's request would be.
-fn log(edit tanks: Map<Int, Tank>, step: Step) {
-  match step {
-    :separate(run) => {
-      (skim, cream) = (flow(tanks, 2, run.skim_grams), flow(tanks, 3, run.cream_grams))
-      book(
-        edit tanks,
-        movement.separate(flow(tanks, run.from_tank_id, run.grams), skim, cream, 0.05),
-      )
-    }
-    :blend(made) => {
-      moved = movement.pack(made.draws.map(draw => flow(tanks, draw.tank_id, draw.grams)), none)
-      expect moved.made.fat == made.milk.fat and moved.made.grams == made.order.grams
-      book(edit tanks, moved)
-    }
-  }
-}
-
-type SomeKg = Int where 0 <= it <= 5_000
 type Hundredths = Int where 0 <= it <= 5_000
 
 test "an operator can log every step of a plan, and gets just what it promised" (
@@ -99,7 +71,6 @@ test "an operator can log every step of a plan, and gets just what it promised" 
   expect tanks == Map.of(plan.schedule.tanks, tank => (tank.id, tank))
 }
 
-type MilkFat = Int where 2_000 <= it <= 7_000
 type Target = Int where 5 <= it <= 4_000
 
 // Once all of it is separated, milk is so much 40% cream and so much 0.05% skim, and so is any
@@ -123,23 +94,6 @@ test "orders are met if the milk has the cream and the skim for them, and not ot
 }
 
 // ## Yesterday's skim and cream
-
-type SkimFat = Int where 0 <= it <= 500
-type CreamFat = Int where 3_000 <= it <= 5_000
-
-// The fat of a leftover is none if it's on the separator's setting.
-data Morning {
-  skim: (SomeKg, SkimFat?),
-  cream: (LeftoverKg, CreamFat?),
-  silos: [(SomeKg, MilkFat); 2],
-}
-
-fn Morning.tanks(self) -> List<Tank> {
-  [
-    tank_of(2, :skim, @skim.0, Percent.units(@skim.1 else 50)),
-    tank_of(3, :cream, @cream.0, Percent.units(10 * (@cream.1 else 4_000))),
-  ] + List.filled_by(2, i => tank_of(i + 4, :milk, @silos[i].0, Percent.units(@silos[i].1)))
-}
 
 // The most kilograms of the last order that one of these stocks can fill along with the others.
 fn most_of_last(stocks: [List<Lot>], orders: [Order], allowed_miss: F64) -> Int? {
@@ -186,8 +140,6 @@ test "with yesterday's skim and cream, orders are met as far as the milk allows,
 
 type Thousandths = Int where 0 <= it <= 50
 type FarOff = Int where 0 <= it <= 500
-type LeftoverKg = Int where 0 <= it <= 400
-type OrderKg = Int where 1 <= it <= 2_000
 
 // One of the separator's two ends. `outward` is the direction in which it can go no further.
 table End | tank_id: Int | kind: Kind | setting: Int | outward: Int {
@@ -302,21 +254,6 @@ test "milk is only separated for an order that the separator's own output would 
 
 // ## Reading a plan again
 
-// What's left of each order once these steps have been taken.
-fn left_after(orders: [Order], steps: [Step]) -> List<Order> {
-  orders.filter_map(order => {
-    made = steps.sum(
-      step => if step is :blend(batch) and batch.order.product_id == order.product_id {
-        batch.order.grams
-      } else {
-        0
-      }
-    )
-    if made == order.grams { return none }
-    some(Order { ..order, grams: order.grams - made, is_part: made > 0 })
-  })
-}
-
 // Logs each of the plan's steps, and expects that a plan made after it has no shortfall.
 fn follow(plan: Plan, orders: [Order]) {
   var tanks = Map.of(plan.schedule.start, tank => (tank.id, tank))
@@ -352,9 +289,6 @@ test "a plan stays good when two tanks come to be equally lean" {
 }
 
 type HeelGrams = Int where 0 <= it <= 300_000
-type SmallKg = Int where 20 <= it <= 200
-const usual_fats: [Percent] = [0.05, 0.1, 1.7, 3.5, 4.045, 35, 40]
-type WhichFat = Int where 0 <= it < 7
 
 // The orders are cut down to what can be made, since a plan with room to spare hides a slip.
 test "a plan that's followed exactly stays good to its last step" (
@@ -378,14 +312,7 @@ test "a plan that's followed exactly stays good to its last step" (
     product_id: i,
   })
 
-  short = make_plan(tanks, asked, usual).unmet
-  orders = asked
-    .map(order => Order {
-      ..order,
-      grams: order.grams
-        - short.sum(each => if each.product_id == order.product_id { each.grams } else { 0 }),
-    })
-    .filter(order => order.grams > 0)
+  orders = cut_down(tanks, asked)
   plan = make_plan(tanks, orders, usual)
   if plan.unmet.is_empty() { follow(plan, orders) }
 }

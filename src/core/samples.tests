@@ -1,7 +1,9 @@
-// Tanks and orders for the tests of planning.
+// Tanks, orders and an operator for the tests of planning.
 import ./blend { Order }
-import ./milk { Analysis, Percent }
-import ./schedule { Separator }
+import ./milk { Analysis, Grams, Percent }
+import ./movement { Flow, Movement }
+import ./planner
+import ./schedule { Separator, Step }
 import ./tank { Kind, Tank }
 
 pub const usual = Separator {
@@ -35,3 +37,87 @@ pub fn part_of(kg: Int, fat_percent: Percent) -> Order {
 pub const silo = tank_of(1, :milk, 10_000, 4.045)
 pub const no_skim = tank_of(2, :skim, 0, 0)
 pub const no_cream = tank_of(3, :cream, 0, 0)
+
+// ## Drawn dairies
+
+pub type SomeKg = Int where 0 <= it <= 5_000
+pub type MilkFat = Int where 2_000 <= it <= 7_000
+pub type LeftoverKg = Int where 0 <= it <= 400
+pub type OrderKg = Int where 1 <= it <= 2_000
+pub type SmallKg = Int where 20 <= it <= 200
+pub const usual_fats: [Percent] = [0.05, 0.1, 1.7, 3.5, 4.045, 35, 40]
+pub type WhichFat = Int where 0 <= it < 7
+pub type SkimFat = Int where 0 <= it <= 500
+pub type CreamFat = Int where 3_000 <= it <= 5_000
+
+// The fat of a leftover is none if it's on the separator's setting.
+pub data Morning {
+  skim: (SomeKg, SkimFat?),
+  cream: (LeftoverKg, CreamFat?),
+  silos: [(SomeKg, MilkFat); 2],
+}
+
+pub fn Morning.tanks(self) -> List<Tank> {
+  [
+    tank_of(2, :skim, @skim.0, Percent.units(@skim.1 else 50)),
+    tank_of(3, :cream, @cream.0, Percent.units(10 * (@cream.1 else 4_000))),
+  ] + List.filled_by(2, i => tank_of(i + 4, :milk, @silos[i].0, Percent.units(@silos[i].1)))
+}
+
+// As much of each order as can be made, which is what a manager asks for after a refusal.
+pub fn cut_down(tanks: [Tank], asked: [Order]) -> List<Order> {
+  short = planner.make_plan(tanks, asked, usual).unmet
+  asked
+    .map(order => Order {
+      ..order,
+      grams: order.grams
+        - short.sum(each => if each.product_id == order.product_id { each.grams } else { 0 }),
+    })
+    .filter(order => order.grams > 0)
+}
+
+// ## Following a plan
+
+fn book(edit tanks: Map<Int, Tank>, moved: Movement) {
+  expect moved.lost == movement.nothing
+  for change in moved.changes {
+    tanks[change.tank.id] = Tank { ..change.tank, contents: change.after }
+  }
+}
+
+fn flow(tanks: Map<Int, Tank>, id: Int, grams: Grams) -> Flow {
+  Flow { tank: tanks.get(id) else panic("a step names a real tank"), grams }
+}
+
+// Books a step as an operator's request would be.
+pub fn log(edit tanks: Map<Int, Tank>, step: Step) {
+  match step {
+    :separate(run) => {
+      (skim, cream) = (flow(tanks, 2, run.skim_grams), flow(tanks, 3, run.cream_grams))
+      book(
+        edit tanks,
+        movement.separate(flow(tanks, run.from_tank_id, run.grams), skim, cream, 0.05),
+      )
+    }
+    :blend(made) => {
+      moved = movement.pack(made.draws.map(draw => flow(tanks, draw.tank_id, draw.grams)), none)
+      expect moved.made.fat == made.milk.fat and moved.made.grams == made.order.grams
+      book(edit tanks, moved)
+    }
+  }
+}
+
+// What's left of each order once these steps have been taken.
+pub fn left_after(orders: [Order], steps: [Step]) -> List<Order> {
+  orders.filter_map(order => {
+    made = steps.sum(
+      step => if step is :blend(batch) and batch.order.product_id == order.product_id {
+        batch.order.grams
+      } else {
+        0
+      }
+    )
+    if made == order.grams { return none }
+    some(Order { ..order, grams: order.grams - made, is_part: made > 0 })
+  })
+}

@@ -1,0 +1,69 @@
+import ./milk { Percent }
+import ./planner { make_plan }
+import ./samples { Morning, OrderKg, SmallKg, WhichFat }
+import ./samples {
+  cut_down, left_after, log, no_cream, no_skim, order_of, silo, tank_of, usual, usual_fats,
+}
+
+// Logs each step of the plan, and expects that it's then read as the very steps that are left.
+fn follow(plan: Plan, orders: [Order]) {
+  accepted = json.decode<Accepted>(json.encode(Accepted(plan, orders, usual)))
+  steps = plan.schedule.steps
+  var tanks = Map.of(plan.schedule.start, tank => (tank.id, tank))
+  for at, step in steps {
+    rest = accepted.resume(tanks.values(), left_after(orders, steps[..at]), usual)
+    expect rest is some(again) and again.schedule.steps == steps[at..]
+    log(edit tanks, step)
+  }
+}
+
+fn numbered(wanted: [(Int, Percent)]) -> List<Order> {
+  List.filled_by(wanted.size, i => Order { ..order_of(wanted[i].0, wanted[i].1), product_id: i })
+}
+
+test "a plan that starts with yesterday's skim and cream stays good to its last step" (
+  morning: Morning,
+  room_kg: (SmallKg, SmallKg)?,
+  wanted: [(OrderKg, WhichFat); 3],
+) {
+  var tanks = morning.tanks()
+  if room_kg is some((skim, cream)) {
+    tanks[0].capacity = tanks[0].contents.grams + skim * 10_000
+    tanks[1].capacity = tanks[1].contents.grams + cream * 1_000
+  }
+
+  orders = cut_down(tanks, numbered(wanted.map(((kg, fat)) => (Int(kg), usual_fats[fat]))))
+  plan = make_plan(tanks, orders, usual)
+  if plan.unmet.is_empty() { follow(plan, orders) }
+}
+
+// A new search, partway through each of these, comes out short by 5 kg, 55 kg and 1 kg.
+test "a plan with no milk to spare stays good" {
+  (morning, orders) = each(
+    (
+      Morning { skim: (5, 0), cream: (0, none), silos: [(3, 3_984), (0, 2_000)] },
+      numbered([(3, 4.045), (5, 0.05)]),
+    ),
+    (
+      Morning { skim: (7, 143), cream: (10, none), silos: [(198, 3_068), (22, 3_359)] },
+      numbered([(21, 40), (55, 0.05), (57, 4.045)]),
+    ),
+    (
+      Morning { skim: (98, 143), cream: (51, none), silos: [(2_133, 3_559), (699, 3_798)] },
+      numbered([(251, 35), (1_692, 1.7), (147, 4.045)]),
+    ),
+  )
+
+  plan = make_plan(morning.tanks(), orders, usual)
+  expect plan.unmet.is_empty()
+  follow(plan, orders)
+}
+
+test "a plan isn't resumed once the milk, the orders or the separator have changed" {
+  (tanks, orders) = ([silo, no_skim, no_cream], [order_of(200, 40)])
+  accepted = Accepted(make_plan(tanks, orders, usual), orders, usual)
+  expect accepted.resume(tanks.reversed(), orders, usual) is not none
+  expect accepted.resume([silo, no_skim, tank_of(3, :cream, 1, 40)], orders, usual) is none
+  expect accepted.resume(tanks, [Order { ..orders[0], fat_percent: 39 }], usual) is none
+  expect accepted.resume(tanks, orders, Separator { ..usual, cream_fat_percent: 41 }) is none
+}
