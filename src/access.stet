@@ -178,3 +178,9 @@ pub fn separators() -> sql.Rows<Separators> { Separators.rows().read_only() }
 pub fn separators_for(_manager: Staff<Text>) -> sql.Writable<Separators, sql.Everyone> {
   Separators.rows()
 }
+
+pub type Steps {}
+Steps is tables.Shared { name = "plan_steps" }
+
+pub fn steps() -> sql.Rows<Steps> { Steps.rows().read_only() }
+pub fn steps_for(_manager: Staff<Text>) -> sql.Writable<Steps, sql.Everyone> { Steps.rows() }

@@ -160,5 +160,9 @@ pub Migrations is db.Schema {
           check (skim_fat_percent < cream_fat_percent))
         """,
     ),
+    db.step(
+      "create_plan_steps",
+      "create table plan_steps (day date primary key, accepted jsonb not null)",
+    ),
   ]
 }

@@ -27,6 +27,7 @@ pub fn Progress.left_to_make(self) -> Order? {
 
 pub data OrderView { product_id: Int, fat_percent: Percent, kg: Kg, made_kg: SignedKg }
 pub type StepView = separation(Separation) | batch(NewBatch)
+pub StepView is Json
 
 pub data ShortfallView {
   product_id: Int,

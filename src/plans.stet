@@ -1,5 +1,6 @@
-// The production plan for today or tomorrow. Only its orders are saved. Its steps are worked out
-// whenever it's read, from what the tanks hold then, so they're never out of date.
+// The production plan for today or tomorrow. Its steps are worked out whenever it's read, from what
+// the tanks hold then, so they're never out of date. While it's followed exactly, they're the ones
+// that were accepted.
 import error
 import json { Json }
 import sql { Row }
@@ -11,6 +12,8 @@ import ./access
 import ./batches
 import ./books
 import ./calendar
+import ./core/accepted { Accepted }
+import ./core/blend { Order }
 import ./core/planner { Plan }
 import ./core/schedule { Separator }
 import ./core/tank { Kind, Tank }
@@ -37,8 +40,8 @@ data Wanted { orders: List<OrderLine>, separator: Separator? }
 
 // If the plan is refused, the day keeps any that it had.
 fn set_plan(manager: Staff<Text>, request: http.Request, day: Date, new: NewPlan) -> http.Response {
-  claim before save(_, _, _, _) {
-    last work_out(_, _) returned worked and worked.shortfalls.is_empty()
+  claim before save(_, _, _, _, _) {
+    last work_out(_, _) returned worked and worked.view.shortfalls.is_empty()
   }
 
   if Set.of(new.orders.map(order => order.product_id)).size < new.orders.size {
@@ -54,10 +57,10 @@ fn set_plan(manager: Staff<Text>, request: http.Request, day: Date, new: NewPlan
     gather(edit tx, day, Wanted { orders: new.orders, separator: new.separator })
   })
 
-  plan = work_out(request, facts)
-  if not plan.shortfalls.is_empty() { return refusal(plan) }
-  db.transaction(tx => save(manager, edit tx, day, new))
-  http.json(200, json.encode(plan))
+  Worked { view, record } = work_out(request, facts)
+  if not view.shortfalls.is_empty() { return refusal(view) }
+  db.transaction(tx => save(manager, edit tx, day, new, record))
+  http.json(200, json.encode(view))
 }
 
 fn refusal(plan: PlanView) -> http.Response {
@@ -78,7 +81,7 @@ fn check_outlet(edit tx: Tx, tank_id: Int, kind: Kind) {
 fn show_plan(_: SignedIn<Text>, request: http.Request, day: Date) -> PlanView {
   facts = db.snapshot(tx => gather(edit tx, day, load(edit tx, day)))
   if facts.work.orders.is_empty() { fail error.not_found("That day has no plan.") }
-  work_out(request, facts)
+  work_out(request, facts).view
 }
 
 fn drop_plan(manager: Staff<Text>, edit tx: Tx, day: Date) {
@@ -88,21 +91,35 @@ fn drop_plan(manager: Staff<Text>, edit tx: Tx, day: Date) {
 // ## Working a plan out
 
 // A day's orders, and how far they've come.
-data Work { day: Date, orders: List<Progress>, separator: Separator? }
+data Work { day: Date, orders: List<Progress>, separator: Separator?, accepted: Accepted? }
+
+fn Work.left_to_make(self) -> List<Order> { @orders.filter_map(order => order.left_to_make()) }
 
 fn Work.plan(self, tanks: [Tank]) -> Plan {
-  planner.make_plan(tanks, @orders.filter_map(order => order.left_to_make()), @separator)
+  orders = @left_to_make()
+  if @accepted is some(record) and record.resume(tanks, orders, @separator) is some(rest) {
+    return rest
+  }
+
+  planner.make_plan(tanks, orders, @separator)
 }
 
 // `earlier` is today's work, if `work` is tomorrow's.
 data Facts { tanks: List<Tank>, earlier: Work?, work: Work }
 
+// `record` is what to save if the plan is accepted.
+data Worked { view: PlanView, record: Accepted }
+
 // Tomorrow gets what today's plan will leave, so that no milk is promised twice.
-fn work_out(request: http.Request, facts: Facts) -> PlanView {
+fn work_out(request: http.Request, facts: Facts) -> Worked {
   request.compute(() => {
     Facts { tanks, earlier, work } = facts
     left = if earlier is some(today) { today.plan(tanks).schedule.tanks } else { tanks }
-    plan_view.of(work.day, work.orders, work.separator, work.plan(left))
+    plan = work.plan(left)
+    Worked {
+      view: plan_view.of(work.day, work.orders, work.separator, plan),
+      record: Accepted(plan, work.left_to_make(), work.separator),
+    }
   })
 }
 
@@ -135,13 +152,15 @@ fn work_on(edit tx: Tx, day: Date, wanted: Wanted) -> Work {
     made_grams: made.first_where(each => each.product_id == order.product_id)?.grams else 0,
   })
 
-  Work { day, orders, separator: wanted.separator }
+  saved = tx.one<SavedSteps>("select * from {access.steps()} where day = {day}")
+  Work { day, orders, separator: wanted.separator, accepted: saved?.accepted.value }
 }
 
 // ## Saved orders
 
 data SavedOrder is Row { day: Date, position: Int, product_id: Int, grams: Int }
 data SavedSeparator is Row { day: Date, separator: Separator }
+data SavedSteps is Row { day: Date, accepted: json.AsText<Accepted> }
 
 // It has no orders if the day has no plan.
 fn load(edit tx: Tx, day: Date) -> Wanted {
@@ -153,7 +172,7 @@ fn load(edit tx: Tx, day: Date) -> Wanted {
   }
 }
 
-fn save(manager: Staff<Text>, edit tx: Tx, day: Date, new: NewPlan) {
+fn save(manager: Staff<Text>, edit tx: Tx, day: Date, new: NewPlan, record: Accepted) {
   _ = clear(manager, edit tx, day)
   saved = List.filled_by(new.orders.size, position => {
     order = new.orders[position]
@@ -161,6 +180,7 @@ fn save(manager: Staff<Text>, edit tx: Tx, day: Date, new: NewPlan) {
   })
 
   _ = tx.insert_all(access.orders_for(manager), saved)
+  tx.insert(access.steps_for(manager), SavedSteps { day, accepted: json.AsText(record) })
   if new.separator is some(separator) {
     tx.insert(access.separators_for(manager), SavedSeparator { day, separator })
   }
@@ -168,6 +188,7 @@ fn save(manager: Staff<Text>, edit tx: Tx, day: Date, new: NewPlan) {
 
 // Returns false if the day had no plan.
 fn clear(manager: Staff<Text>, edit tx: Tx, day: Date) -> Bool {
+  tx.execute("delete from {access.steps_for(manager)} where day = {day}")
   tx.execute("delete from {access.separators_for(manager)} where day = {day}")
   tx.execute_and_count("delete from {access.orders_for(manager)} where day = {day}") > 0
 }

@@ -4,6 +4,7 @@ import server/scenarios { Reply }
 import ./batches { NewBatch }
 import ./core/milk { Kg }
 import ./operations { Separation }
+import ./plan_view { StepView }
 import ./scene { fill, hire, manager, new_product, new_tank, next_day, with_server }
 
 with scenarios
@@ -36,6 +37,15 @@ fn plan_of(orders: [(Int, Int)], separator: Separator? = usual) -> Text {
   })
 }
 
+fn log_step(step: Str) {
+  reply = match json.decode<StepView>(step) {
+    :separation(run) => manager().post("/separations", json.encode(run))
+    :batch(batch) => manager().post("/batches", json.encode(batch))
+  }
+
+  expect reply.status() == 201
+}
+
 test "an operator who follows the plan gives no fat away" {
   with_dairy(() => {
     (operator, orders) = (hire("operator"), plan_of([(1, 4_000), (2, 3_000), (3, 200)]))
@@ -62,6 +72,32 @@ test "an operator who follows the plan gives no fat away" {
       expect report.int_at("giveaway.{at}.given_away_fat_grams") == 0
       expect report.int_at("giveaway.{at}.missing_fat_grams") == 0
     }
+  })
+}
+
+// A new search, after the first run of the separator, finds no way to make the 55 kg of skim.
+test "a plan with no milk to spare shows the same steps to the end, even after a restart" {
+  with_server(() => {
+    for (kind, kg, fat) in [
+      ("milk", 198, "3.068"),
+      ("skim", 7, "0.143"),
+      ("cream", 10, "40"),
+      ("milk", 22, "3.359"),
+    ] {
+      _ = fill(new_tank(kind, 1_000), kg, fat)
+    }
+
+    _ = ["40", "0.05", "4.045"].map(fat => new_product(fat))
+    accepted = manager().put(tomorrow, plan_of([(1, 21), (2, 55), (3, 57)]))
+    next_day()
+    for done in 0..accepted.int_at("steps.size") {
+      plan = manager().get(tomorrow)
+      expect plan.json_at("shortfalls") == "[]"
+      expect plan.json_at("steps.0") == accepted.json_at("steps.{done}")
+      log_step(plan.json_at("steps.0"))
+    }
+
+    expect manager().get(tomorrow).json_at("steps") == "[]"
   })
 }
 
