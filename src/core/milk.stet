@@ -58,8 +58,15 @@ pub fn as_percent(part: Grams, whole: Grams) -> Percent? {
   if whole == 0 { none } else { Percent.units(share(whole_units, part, whole)) }
 }
 
+// Whether this milk has the fat and the protein that were found, each to the nearest gram.
+pub spec fn Analysis.describes(self, milk: Milk) -> Bool {
+  2 * (milk.fat * 100_000 - milk.grams * @fat_percent.units).abs() <= 100_000
+    and 2 * (milk.protein * 100_000 - milk.grams * @protein_percent.units).abs() <= 100_000
+}
+
 pub fn Analysis.of_mass(self, grams: Grams) -> Milk {
   claim result.grams == grams and result.fat == percent_of(grams, @fat_percent)
+  claim @describes(result)
 
   fat = percent_of(grams, @fat_percent)
 
@@ -81,12 +88,19 @@ pub fn Milk.plus(self, other: Milk) -> Milk {
   Milk { grams: @grams + other.grams, fat: @fat + other.fat, protein: @protein + other.protein }
 }
 
+// Whether `part` has as much protein as `whole` for its mass that isn't fat, to the nearest gram.
+pub spec fn shares_protein(part: Milk, whole: Milk) -> Bool {
+  watery = whole.grams - whole.fat
+  2 * (part.protein * watery - (part.grams - part.fat) * whole.protein).abs() <= watery
+}
+
 // Takes out a part with this mass and fat, and returns it and the rest. Protein is in the watery
 // phase, so it's divided as the mass that isn't fat is.
 fn Milk.divide(self, grams: Grams, fat: Grams) -> (Milk, Milk) {
   require fat <= @fat, 0 <= grams - fat <= @grams - @fat
   claim is_sum(self, result.0, result.1)
   claim result.0.grams == grams and result.0.fat == fat
+  claim shares_protein(result.0, self) and shares_protein(result.1, self)
 
   protein = share(grams - fat, @protein, @grams - @fat)
   rest = Milk { grams: @grams - grams, fat: @fat - fat, protein: @protein - protein }
@@ -98,18 +112,23 @@ pub spec fn is_as_rich(part: Milk, whole: Milk) -> Bool {
   2 * (part.fat * whole.grams - part.grams * whole.fat).abs() <= whole.grams
 }
 
+// Whether `part` is the same milk as `whole`, in both fat and protein.
+pub spec fn is_like(part: Milk, whole: Milk) -> Bool {
+  is_as_rich(part, whole) and shares_protein(part, whole)
+}
+
 // Returns some of this milk, well stirred, and the rest.
 pub fn Milk.draw(self, grams: Grams) -> (Milk, Milk) {
   require grams <= @grams
   claim is_sum(self, result.0, result.1)
-  claim result.0.grams == grams and is_as_rich(result.0, self)
+  claim result.0.grams == grams and is_like(result.0, self) and is_like(result.1, self)
 
   @divide(grams, share(grams, @fat, @grams))
 }
 
 // Another mass of the same milk, which may be more than there is.
 pub fn Milk.scaled_to(self, grams: Grams) -> Milk {
-  claim result.grams == grams and is_as_rich(result, self)
+  claim result.grams == grams and is_like(result, self)
 
   fat = share(grams, @fat, @grams)
   Milk { grams, fat, protein: share(grams - fat, @protein, @grams - @fat) }
@@ -124,6 +143,15 @@ pub fn Milk.separate(self, skim_grams: Grams, skim_percent: Percent) -> (Milk, M
     is_sum(self, skim, cream)
       and skim.grams == skim_grams
       and skim.fat == skim_grams * skim_percent.units / 100_000
+      and shares_protein(skim, self)
+      and shares_protein(cream, self)
+  }
+
+  // It's allowed if the skim is no richer than this milk, and the cream can hold the rest of the
+  // fat.
+  claim if skim_percent.units * @grams <= @fat * 100_000
+      and @fat - skim_grams * skim_percent.units / 100_000 <= @grams - skim_grams {
+    result is not none
   }
 
   // Rounding down means that skim is never richer, and cream never leaner, than was asked for.

@@ -5,7 +5,9 @@ must only panic explicitly
 import error
 import json { Json }
 import sql { Row }
-import ./milk { Analysis, Grams, Milk, Percent, kg, max_grams, no_milk }
+import ./milk {
+  Analysis, Grams, Milk, Percent, is_as_rich, is_like, kg, shares_protein, max_grams, no_milk,
+}
 import ./tank { Tank }
 
 pub type SignedGrams = Int where -max_grams <= it <= max_grams
@@ -81,6 +83,35 @@ pub fn Movement.entries(self) -> List<Entry> {
 // Whether any fat that the tanks gain or lose between them shows in the loss.
 spec fn Movement.stays_in_tanks(self) -> Bool { @received == nothing and @made == nothing }
 
+// Whether `part` has the fat that its mass of `source` holds, give or take this many half grams.
+spec fn has_fat_of(part: Amount, source: Milk, halves: Int) -> Bool {
+  2 * (part.fat * source.grams - part.grams * source.fat).abs() <= halves * source.grams
+}
+
+// The same for protein, which goes with the mass that isn't fat.
+spec fn has_protein_of(part: Amount, source: Milk, halves: Int) -> Bool {
+  watery = source.grams - source.fat
+  2 * (part.protein * watery - (part.grams - part.fat) * source.protein).abs() <= halves * watery
+}
+
+// Whether a loss has just the fat and protein of its mass of `source`, so that none is hidden in
+// it.
+spec fn is_fair_loss(lost: Amount, source: Milk) -> Bool {
+  has_fat_of(lost, source, 1) and has_protein_of(lost, source, 1)
+}
+
+// Whether this tank gives this mass, with its share of fat and protein to within a gram.
+spec fn Change.gives(self, tank: Tank, grams: Grams) -> Bool {
+  @tank == tank
+    and @amount().grams == -grams
+    and has_fat_of(@amount(), tank.contents, 2)
+    and has_protein_of(@amount(), tank.contents, 2)
+}
+
+spec fn Change.takes(self, tank: Tank, grams: Grams) -> Bool {
+  @tank == tank and @amount().grams == grams
+}
+
 fn check_holds(tank: Tank, grams: Grams) {
   held = tank.contents.grams
   if grams > held {
@@ -109,6 +140,10 @@ pub fn unload(load: Milk, tank: Tank) -> Movement {
     result.received == amount(load) and result.made == nothing and result.lost == nothing
   }
 
+  claim if succeeds {
+    result.changes is [only] and only.tank == tank and only.amount() == amount(load)
+  }
+
   Movement { changes: [into(tank, load)], received: amount(load) }
 }
 
@@ -120,14 +155,11 @@ pub fn discard(tank: Tank, grams: Grams) -> Movement {
     result.lost.grams == grams and is_fair_loss(result.lost, tank.contents)
   }
 
+  claim if succeeds { result.changes is [only] and only.gives(tank, grams) }
+
   check_holds(tank, grams)
   (spilled, after) = tank.contents.draw(grams)
   Movement { changes: [Change { tank, after }], lost: amount(spilled) }
-}
-
-// Whether a loss has just the fat that its mass of `source` holds, so that none is hidden in it.
-spec fn is_fair_loss(lost: Amount, source: Milk) -> Bool {
-  2 * (lost.fat * source.grams - lost.grams * source.fat).abs() <= source.grams
 }
 
 fn check_apart(a: Tank, b: Tank) {
@@ -148,11 +180,23 @@ fn check_yield(sent: Grams, arrived: Int) {
 // Draws `sent` from a tank, and returns the part that `arrived` and the part that didn't.
 fn pump(tank: Tank, sent: Grams, arrived: Int) -> (Change, Milk, Milk) {
   require arrived >= 0
+  claim succeeds == (arrived <= sent <= tank.contents.grams)
+  claim if succeeds {
+    (source, delivered, lost) = result
+    source.gives(tank, sent)
+      and difference(tank.contents, source.after) == amount(delivered.plus(lost))
+      and delivered.grams == arrived
+      and has_fat_of(amount(delivered), tank.contents, 2)
+      and has_protein_of(amount(delivered), tank.contents, 2)
+      and is_fair_loss(amount(lost), tank.contents)
+  }
 
   check_yield(sent, arrived)
   check_holds(tank, sent)
   (lost, rest) = tank.contents.draw(sent - arrived)
   (delivered, after) = rest.draw(arrived)
+  proof rounds_again(delivered, rest, tank.contents, 1)
+  proof rounds_again(after, rest, tank.contents, 1)
   (Change { tank, after }, delivered, lost)
 }
 
@@ -163,6 +207,15 @@ pub fn transfer(from: Tank, to: Tank, sent: Grams, arrived: Grams) -> Movement {
     == (from.id != to.id and arrived <= sent <= from.contents.grams and arrived <= to.room())
   claim if succeeds {
     result.lost.grams == sent - arrived and is_fair_loss(result.lost, from.contents)
+  }
+
+  // What arrives is the first tank's milk, to within a gram of fat and of protein.
+  claim if succeeds {
+    result.changes is [source, target]
+      and source.gives(from, sent)
+      and target.takes(to, arrived)
+      and has_fat_of(target.amount(), from.contents, 2)
+      and has_protein_of(target.amount(), from.contents, 2)
   }
 
   check_apart(from, to)
@@ -181,6 +234,18 @@ pub fn separate(feed: Flow, skim: Flow, cream: Flow, skim_percent: Percent) -> M
       and is_fair_loss(result.lost, feed.tank.contents)
   }
 
+  // The skim has its stated fat, rounded down, so the cream has the rest. Each has its share of the
+  // protein, to within a gram and a half.
+  claim if succeeds {
+    result.changes is [source, lean, rich]
+      and source.gives(feed.tank, feed.grams)
+      and lean.takes(skim.tank, skim.grams)
+      and rich.takes(cream.tank, cream.grams)
+      and lean.amount().fat == skim.grams * skim_percent.units / 100_000
+      and has_protein_of(lean.amount(), feed.tank.contents, 3)
+      and has_protein_of(rich.amount(), feed.tank.contents, 3)
+  }
+
   check_apart(feed.tank, skim.tank)
   check_apart(feed.tank, cream.tank)
   check_apart(skim.tank, cream.tank)
@@ -188,6 +253,8 @@ pub fn separate(feed: Flow, skim: Flow, cream: Flow, skim_percent: Percent) -> M
   (lean, rich) = delivered.separate(skim.grams, skim_percent)
     else fail error.conflict("That milk can't give such skim and cream.", code: "impossible_split")
 
+  proof rounds_again(lean, delivered, feed.tank.contents, 2)
+  proof rounds_again(rich, delivered, feed.tank.contents, 2)
   Movement { changes: [source, into(skim.tank, lean), into(cream.tank, rich)], lost: amount(lost) }
 }
 
@@ -292,4 +359,46 @@ pub fn undo(in_tanks: [Booked], intake: Amount, products: Amount, loss: Amount) 
   }
 
   Movement { changes, received: intake, made: products.negated(), lost: loss.negated() }
+}
+
+// ## Lemmas
+
+// A part of a part is off its share by at most half a gram more.
+proof fn rounds_again(part: Milk, middle: Milk, source: Milk, halves: Int) {
+  require halves >= 0, part.grams <= middle.grams
+  require part.grams - part.fat <= middle.grams - middle.fat
+  claim if is_as_rich(part, middle) and has_fat_of(amount(middle), source, halves) {
+    has_fat_of(amount(part), source, halves + 1)
+  }
+
+  claim if shares_protein(part, middle) and has_protein_of(amount(middle), source, halves) {
+    has_protein_of(amount(part), source, halves + 1)
+  }
+
+  share_of_share(part.fat, part.grams, middle.fat, middle.grams, source.fat, source.grams, halves)
+  share_of_share(
+    part.protein,
+    part.grams - part.fat,
+    middle.protein,
+    middle.grams - middle.fat,
+    source.protein,
+    source.grams - source.fat,
+    halves,
+  )
+}
+
+// The fraction x / a is near y / b, which is near z / c.
+proof fn share_of_share(x: Int, a: Int, y: Int, b: Int, z: Int, c: Int, halves: Int) {
+  require 0 <= x <= a <= b, c >= 0, halves >= 0
+  claim if 2 * (x * b - a * y).abs() <= b and 2 * (y * c - b * z).abs() <= halves * c {
+    2 * (x * c - a * z).abs() <= (halves + 1) * c
+  }
+
+  if b > 0 and 2 * (x * b - a * y).abs() <= b and 2 * (y * c - b * z).abs() <= halves * c {
+    prove b * (x * c - a * z) == c * (x * b - a * y) + a * (y * c - b * z)
+    prove -b * c <= 2 * c * (x * b - a * y) <= b * c
+    prove -a * halves * c <= 2 * a * (y * c - b * z) <= a * halves * c
+    prove a * halves * c <= b * halves * c
+    prove -b * (halves + 1) * c <= 2 * b * (x * c - a * z) <= b * (halves + 1) * c
+  }
 }
