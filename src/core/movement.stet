@@ -100,12 +100,12 @@ spec fn is_fair_loss(lost: Amount, source: Milk) -> Bool {
   has_fat_of(lost, source, 1) and has_protein_of(lost, source, 1)
 }
 
-// Whether this tank gives this mass, with its share of fat and protein to within a gram.
-spec fn Change.gives(self, tank: Tank, grams: Grams) -> Bool {
+// Whether this tank gives this mass, with its share of fat and protein.
+spec fn Change.gives(self, tank: Tank, grams: Grams, halves: Int) -> Bool {
   @tank == tank
     and @amount().grams == -grams
-    and has_fat_of(@amount(), tank.contents, 2)
-    and has_protein_of(@amount(), tank.contents, 2)
+    and has_fat_of(@amount(), tank.contents, halves)
+    and has_protein_of(@amount(), tank.contents, halves)
 }
 
 spec fn Change.takes(self, tank: Tank, grams: Grams) -> Bool {
@@ -155,7 +155,7 @@ pub fn discard(tank: Tank, grams: Grams) -> Movement {
     result.lost.grams == grams and is_fair_loss(result.lost, tank.contents)
   }
 
-  claim if succeeds { result.changes is [only] and only.gives(tank, grams) }
+  claim if succeeds { result.changes is [only] and only.gives(tank, grams, 1) }
 
   check_holds(tank, grams)
   (spilled, after) = tank.contents.draw(grams)
@@ -183,7 +183,7 @@ fn pump(tank: Tank, sent: Grams, arrived: Int) -> (Change, Milk, Milk) {
   claim succeeds == (arrived <= sent <= tank.contents.grams)
   claim if succeeds {
     (source, delivered, lost) = result
-    source.gives(tank, sent)
+    source.gives(tank, sent, 2)
       and difference(tank.contents, source.after) == amount(delivered.plus(lost))
       and delivered.grams == arrived
       and has_fat_of(amount(delivered), tank.contents, 2)
@@ -212,7 +212,7 @@ pub fn transfer(from: Tank, to: Tank, sent: Grams, arrived: Grams) -> Movement {
   // What arrives is the first tank's milk, to within a gram of fat and of protein.
   claim if succeeds {
     result.changes is [source, target]
-      and source.gives(from, sent)
+      and source.gives(from, sent, 2)
       and target.takes(to, arrived)
       and has_fat_of(target.amount(), from.contents, 2)
       and has_protein_of(target.amount(), from.contents, 2)
@@ -238,7 +238,7 @@ pub fn separate(feed: Flow, skim: Flow, cream: Flow, skim_percent: Percent) -> M
   // protein, to within a gram and a half.
   claim if succeeds {
     result.changes is [source, lean, rich]
-      and source.gives(feed.tank, feed.grams)
+      and source.gives(feed.tank, feed.grams, 2)
       and lean.takes(skim.tank, skim.grams)
       and rich.takes(cream.tank, cream.grams)
       and lean.amount().fat == skim.grams * skim_percent.units / 100_000
@@ -258,6 +258,23 @@ pub fn separate(feed: Flow, skim: Flow, cream: Flow, skim_percent: Percent) -> M
   Movement { changes: [source, into(skim.tank, lean), into(cream.tank, rich)], lost: amount(lost) }
 }
 
+// No tank is named twice, or gives more than it holds.
+pub spec fn can_draw(draws: [Flow]) -> Bool {
+  (every draw in draws { draw.grams <= draw.tank.contents.grams })
+    and every i in 0..draws.size, j in 0..i { draws[i].tank.id != draws[j].tank.id }
+}
+
+// Whether this is what `Milk.draw` leaves of the flow's tank.
+spec fn Change.draws(self, flow: Flow) -> Bool {
+  @gives(flow.tank, flow.grams, 1) and @after == flow.tank.contents.draw(flow.grams).1
+}
+
+spec fn is_split(whole: Milk, a: Amount, b: Amount) -> Bool {
+  whole.grams == a.grams + b.grams
+    and whole.fat == a.fat + b.fat
+    and whole.protein == a.protein + b.protein
+}
+
 // Blends the draws into a product. What isn't `packed` is lost, and none means that all of it was.
 pub fn pack(draws: [Flow], packed: Grams?) -> Movement {
   claim if succeeds {
@@ -266,8 +283,33 @@ pub fn pack(draws: [Flow], packed: Grams?) -> Movement {
       and result.made.grams + result.lost.grams == draws.sum(draw => draw.grams)
   }
 
+  claim succeeds
+    == (can_draw(draws) and (packed else 0) <= draws.sum(draw => draw.grams) <= max_grams)
+
+  // Each tank gives its own milk, to the nearest gram of fat and of protein.
+  claim if succeeds {
+    result.changes.size == draws.size and every i, draw in draws { result.changes[i].draws(draw) }
+  }
+
+  // What's packed and what's lost are the same blend.
+  claim if succeeds {
+    any blend: Milk {
+      is_split(blend, result.made, result.lost) and is_fair_loss(result.lost, blend)
+    }
+  }
+
   var changes = List<Change>(), blend = no_milk
-  for draw in draws {
+  for at, draw in draws {
+    invariant changes.size == at and can_draw(draws[..at])
+    invariant every i in 0..at { changes[i].draws(draws[i]) }
+    invariant blend.grams == draws[..at].sum(each => each.grams)
+    invariant blend.grams
+      == changes.sum(each => each.tank.contents.grams) - changes.sum(each => each.after.grams)
+    invariant blend.fat
+      == changes.sum(each => each.tank.contents.fat) - changes.sum(each => each.after.fat)
+    invariant blend.protein
+      == changes.sum(each => each.tank.contents.protein) - changes.sum(each => each.after.protein)
+
     for earlier in changes { check_apart(earlier.tank, draw.tank) }
     check_holds(draw.tank, draw.grams)
     if blend.grams + draw.grams > max_grams {
@@ -304,6 +346,14 @@ pub fn read_gauge(tank: Tank, grams: Grams) -> Movement {
     result.lost.grams == tank.contents.grams - grams and is_fair_loss(result.lost, tank.contents)
   }
 
+  claim succeeds == (grams <= tank.capacity and (grams == 0 or tank.contents.grams > 0))
+  claim if succeeds {
+    result.changes is [only]
+      and only.tank == tank
+      and only.after.grams == grams
+      and is_like(only.after, tank.contents)
+  }
+
   if grams > tank.contents.grams {
     check_not_empty(tank)
     check_room(tank, grams - tank.contents.grams)
@@ -314,6 +364,10 @@ pub fn read_gauge(tank: Tank, grams: Grams) -> Movement {
 
 pub fn test_tank(tank: Tank, found: Analysis) -> Movement {
   claim if succeeds { result.stays_in_tanks() }
+  claim succeeds == (tank.contents.grams > 0)
+  claim if succeeds {
+    result.changes is [only] and only.takes(tank, 0) and found.describes(only.after)
+  }
 
   check_not_empty(tank)
   corrected(tank, found.of_mass(tank.contents.grams))
@@ -321,6 +375,11 @@ pub fn test_tank(tank: Tank, found: Analysis) -> Movement {
 
 pub fn test_batch(booked: Milk, found: Analysis) -> Movement {
   claim result.received == nothing and result.changes.is_empty()
+
+  // With this correction, the batch has what was found.
+  claim result.made.grams == 0 and any now: Milk {
+    is_split(now, amount(booked), result.made) and found.describes(now)
+  }
 
   tested = found.of_mass(booked.grams)
   Movement { changes: [], made: difference(tested, booked), lost: difference(booked, tested) }
