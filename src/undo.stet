@@ -7,7 +7,7 @@ import server/verbs { Verbs }
 import ./access
 import ./books { About, Posted }
 import ./collections
-import ./core/movement { Account, Amount, Booked, Entry }
+import ./core/movement { Booked, Entry, amount_in }
 import ./wire { Note }
 
 pub fn add_routes(edit router: http.Router<Text>) {
@@ -48,11 +48,6 @@ fn undo(caller: SignedIn<Text>, edit tx: Tx, id: Int, reason: Reason) -> Created
   if was.collection_id is some(collection) { collections.put_back(edit tx, author, collection) }
   about = About { ..was, batch_id, undoes_id: id, note: reason.note }
   Created(books.post(edit tx, author, about, moved))
-}
-
-// A movement has at most one entry in each account but the tanks'.
-fn amount_in(entries: [Entry], account: Account) -> Amount {
-  entries.first_where(entry => entry.account == account)?.amount else movement.nothing
 }
 
 // Finds a later movement of these tanks or this batch that still stands. Its fat was worked out

@@ -65,6 +65,21 @@ pub fn Movement.entries(self) -> List<Entry> {
   claim result.sum(entry => entry.amount.protein) == 0
   claim result.sum(entry => entry.amount.grams) == 0
 
+  // Each amount is in its own account, and each tank has its own change.
+  claim amount_in(result, :intake) == @received.negated()
+  claim amount_in(result, :products) == @made and amount_in(result, :loss) == @lost
+  claim result.size >= @changes.size and every i, entry in result {
+    if i < @changes.size {
+      entry == Entry { account: :tank, tank_id: @changes[i].tank.id, amount: @changes[i].amount() }
+    } else {
+      entry.account != :tank and entry.tank_id is none
+    }
+  }
+
+  claim every i in @changes.size..result.size, j in @changes.size..i {
+    result[i].account != result[j].account
+  }
+
   var entries = @changes.map(change => Entry {
     account: :tank,
     tank_id: change.tank.id,
@@ -78,6 +93,11 @@ pub fn Movement.entries(self) -> List<Entry> {
   if @made != nothing { entries.push(Entry { account: :products, amount: @made }) }
   if @lost != nothing { entries.push(Entry { account: :loss, amount: @lost }) }
   entries
+}
+
+// A movement has at most one entry in each account but the tanks'.
+pub fn amount_in(entries: [Entry], account: Account) -> Amount {
+  entries.first_where(entry => entry.account == account)?.amount else nothing
 }
 
 // Whether any fat that the tanks gain or lose between them shows in the loss.
@@ -401,6 +421,16 @@ fn taken_back(booked: Booked) -> Milk {
   Milk { grams, fat, protein }
 }
 
+spec fn Change.takes_back(self, booked: Booked) -> Bool {
+  @tank == booked.tank and @amount() == booked.amount.negated()
+}
+
+// No tank is named twice, and each has room for what it gave.
+spec fn can_take_back(in_tanks: [Booked]) -> Bool {
+  (every booked in in_tanks { -booked.amount.grams <= booked.tank.room() })
+    and every i in 0..in_tanks.size, j in 0..i { in_tanks[i].tank.id != in_tanks[j].tank.id }
+}
+
 // The opposite of the movement that had these entries. Its tanks have to be as it left them.
 pub fn undo(in_tanks: [Booked], intake: Amount, products: Amount, loss: Amount) -> Movement {
   require in_tanks.sum(each => each.amount.grams) + intake.grams + products.grams + loss.grams == 0
@@ -410,14 +440,58 @@ pub fn undo(in_tanks: [Booked], intake: Amount, products: Amount, loss: Amount) 
       + products.protein
       + loss.protein
     == 0
+  claim if succeeds {
+    result.received == intake
+      and result.made == products.negated()
+      and result.lost == loss.negated()
+  }
+
+  claim if succeeds {
+    result.changes.size == in_tanks.size
+      and every i, booked in in_tanks { result.changes[i].takes_back(booked) }
+  }
+
+  claim succeeds == can_take_back(in_tanks)
 
   var changes = List<Change>()
-  for booked in in_tanks {
+  for at, booked in in_tanks {
+    invariant changes.size == at and can_take_back(in_tanks[..at])
+    invariant every i in 0..at { changes[i].takes_back(in_tanks[i]) }
+    invariant changes.sum(each => each.tank.contents.grams) - changes.sum(each => each.after.grams)
+      == in_tanks[..at].sum(each => each.amount.grams)
+    invariant changes.sum(each => each.tank.contents.fat) - changes.sum(each => each.after.fat)
+      == in_tanks[..at].sum(each => each.amount.fat)
+    invariant changes.sum(each => each.tank.contents.protein)
+        - changes.sum(each => each.after.protein)
+      == in_tanks[..at].sum(each => each.amount.protein)
+
     for earlier in changes { check_apart(earlier.tank, booked.tank) }
     changes.push(Change { tank: booked.tank, after: taken_back(booked) })
   }
 
   Movement { changes, received: intake, made: products.negated(), lost: loss.negated() }
+}
+
+// Undoing a movement from its entries puts every tank back as it was, and cancels the other
+// accounts. `in_tanks` has its tanks as it left them.
+pub proof fn undo_restores(moved: Movement, in_tanks: [Booked]) {
+  require in_tanks.size == moved.changes.size
+  require every i, change in moved.changes {
+    in_tanks[i].tank.contents == change.after and in_tanks[i].amount == change.amount()
+  }
+
+  claim if moved.entries() returns entries
+      and undo(
+        in_tanks,
+        amount_in(entries, :intake),
+        amount_in(entries, :products),
+        amount_in(entries, :loss),
+      ) returns back {
+    back.received == moved.received.negated()
+      and back.made == moved.made.negated()
+      and back.lost == moved.lost.negated()
+      and every i, change in moved.changes { back.changes[i].after == change.tank.contents }
+  }
 }
 
 // ## Lemmas
