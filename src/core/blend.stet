@@ -6,7 +6,7 @@
 // never spoils a later one that some other blend would have left within reach.
 import ./milk { Grams, Milk, Percent, max_grams, no_milk, percent_of }
 import ./search { turning_point }
-import ./tank { Tank }
+import ./tank { Tank, finds_each, have_own_ids, order_is_ignored, tank_in }
 
 // `is_part` means that some of the order is already in other batches, packed or planned.
 pub data Order { product_id: Int, grams: Grams, fat_percent: Percent, is_part: Bool = false }
@@ -37,6 +37,23 @@ pub spec fn drawn(draws: [Draw], id: Int) -> Int {
   draws.sum(draw => if draw.tank_id == id { draw.grams } else { 0 })
 }
 
+pub spec fn Draw.milk(self, tanks: [Tank]) -> Milk { tank_in(tanks, @tank_id).divided(@grams).0 }
+
+// Whether the blend is just what its draws take from the first tanks, and the second are just what
+// they leave.
+pub spec fn Blend.leads(self, before: [Tank], after: [Tank]) -> Bool {
+  (every draw in @draws {
+    0 < draw.grams <= tank_in(before, draw.tank_id).contents.grams
+  })
+    and (every i in 0..@draws.size, j in 0..i { @draws[i].tank_id != @draws[j].tank_id })
+    and @milk.fat == @draws.sum(draw => draw.milk(before).fat)
+    and @milk.protein == @draws.sum(draw => draw.milk(before).protein)
+    and have_own_ids(after)
+    and every id: Int {
+      tank_in(after, id) == tank_in(before, id).less(drawn(@draws, id))
+    }
+}
+
 // A blend, and the tanks after it's been drawn.
 pub data Mix { blend: Blend, left: List<Tank> }
 
@@ -50,9 +67,44 @@ pub spec fn Mix.comes_from(self, tanks: [Tank]) -> Bool {
 // Draws the stretch that begins `start` grams along the line. It's short if the line ends first.
 fn stretch(line: [Tank], order: Order, start: Int) -> Mix {
   claim result.comes_from(line) and result.blend.order == order
+  claim if have_own_ids(line) { result.blend.leads(line, result.left) }
+
+  spec is_dairy = have_own_ids(line)
+  prove if is_dairy {
+    every each in line { tank_in(line, each.id) == each }
+  } by {
+    finds_each(line)
+  }
 
   var left = List<Tank>(), draws = List<Draw>(), blended = no_milk, ahead = start
-  for tank in line {
+  for at, tank in line {
+    invariant left.size == at
+    invariant every id: Int { held(left, id) == held(line[..at], id) - drawn(draws, id) }
+    invariant blended.grams == draws.sum(draw => draw.grams)
+    invariant blended.fat + left.sum(each => each.contents.fat)
+      == line[..at].sum(each => each.contents.fat)
+    invariant if is_dairy {
+      every i in at..line.size, draw in draws { draw.tank_id != line[i].id }
+    }
+
+    invariant if is_dairy {
+      every i in 0..at { left[i] == line[i].less(drawn(draws, line[i].id)) }
+    }
+
+    invariant if is_dairy {
+      every draw in draws { 0 < draw.grams <= tank_in(line, draw.tank_id).contents.grams }
+    }
+
+    invariant if is_dairy {
+      every i in 0..draws.size, j in 0..i { draws[i].tank_id != draws[j].tank_id }
+    }
+
+    invariant if is_dairy { blended.fat == draws.sum(draw => draw.milk(line).fat) }
+    invariant if is_dairy {
+      blended.protein == draws.sum(draw => draw.milk(line).protein)
+    }
+
+    prove if is_dairy { drawn(draws, tank.id) == 0 }
     var after = tank
     wanted = min(tank.contents.grams - max(ahead, 0), order.grams - blended.grams)
     if wanted > 0 {
@@ -62,6 +114,16 @@ fn stretch(line: [Tank], order: Order, start: Int) -> Mix {
 
     ahead -= tank.contents.grams
     left.push(after)
+  }
+
+  prove if is_dairy {
+    every i in 0..line.size { left[i].id == line[i].id }
+  }
+
+  prove if is_dairy {
+    every id: Int {
+      tank_in(left, id) == tank_in(line, id).less(drawn(draws, id))
+    }
   }
 
   Mix { blend: Blend { order, draws, milk: blended }, left }
@@ -106,7 +168,15 @@ pub fn find_blend(tanks: [Tank], order: Order) -> Mix? {
     mix.comes_from(tanks) and mix.blend.order == order and mix.blend.fills_its_order()
   }
 
+  claim if result is some(mix) and have_own_ids(tanks) { mix.blend.leads(tanks, mix.left) }
+
   line = leanest_first(tanks)
+  prove if have_own_ids(tanks) {
+    have_own_ids(line) and every id: Int { tank_in(line, id) == tank_in(tanks, id) }
+  } by {
+    order_is_ignored(line, tanks)
+  }
+
   mix = stretch(line, order, best_start(line, order))
   if mix.blend.is_on_target() { mix } else { none }
 }

@@ -278,6 +278,8 @@ pub fn separate(feed: Flow, skim: Flow, cream: Flow, skim_percent: Percent) -> M
   Movement { changes: [source, into(skim.tank, lean), into(cream.tank, rich)], lost: amount(lost) }
 }
 
+pub spec fn Flow.milk(self) -> Milk { @tank.divided(@grams).0 }
+
 // No tank is named twice, or gives more than it holds.
 pub spec fn can_draw(draws: [Flow]) -> Bool {
   (every draw in draws { draw.grams <= draw.tank.contents.grams })
@@ -286,7 +288,7 @@ pub spec fn can_draw(draws: [Flow]) -> Bool {
 
 // Whether this is what `Milk.draw` leaves of the flow's tank.
 spec fn Change.draws(self, flow: Flow) -> Bool {
-  @gives(flow.tank, flow.grams, 1) and @after == flow.tank.contents.draw(flow.grams).1
+  @gives(flow.tank, flow.grams, 1) and @after == flow.tank.divided(flow.grams).1
 }
 
 spec fn is_split(whole: Milk, a: Amount, b: Amount) -> Bool {
@@ -311,7 +313,13 @@ pub fn pack(draws: [Flow], packed: Grams?) -> Movement {
     result.changes.size == draws.size and every i, draw in draws { result.changes[i].draws(draw) }
   }
 
-  // What's packed and what's lost are the same blend.
+  // What's packed and what's lost are the same blend, which is all that the tanks gave.
+  claim if succeeds {
+    result.made.fat + result.lost.fat == draws.sum(draw => draw.milk().fat)
+      and result.made.protein + result.lost.protein == draws.sum(draw => draw.milk().protein)
+  }
+
+  claim if succeeds and packed is none { result.lost == nothing }
   claim if succeeds {
     any blend: Milk {
       is_split(blend, result.made, result.lost) and is_fair_loss(result.lost, blend)
@@ -323,6 +331,8 @@ pub fn pack(draws: [Flow], packed: Grams?) -> Movement {
     invariant changes.size == at and can_draw(draws[..at])
     invariant every i in 0..at { changes[i].draws(draws[i]) }
     invariant blend.grams == draws[..at].sum(each => each.grams)
+    invariant blend.fat == draws[..at].sum(each => each.milk().fat)
+    invariant blend.protein == draws[..at].sum(each => each.milk().protein)
     invariant blend.grams
       == changes.sum(each => each.tank.contents.grams) - changes.sum(each => each.after.grams)
     invariant blend.fat

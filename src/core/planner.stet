@@ -7,7 +7,7 @@ import ./milk { Grams, Percent, percent_of }
 import ./reach { Reach }
 import ./schedule { Schedule, Separator, Step }
 import ./search { turning_point }
-import ./tank { Tank }
+import ./tank { Tank, have_own_ids }
 
 // Nobody would fill and empty the separator's tanks more often than this in a day.
 const max_rounds = 20
@@ -199,6 +199,8 @@ fn largest_blend(tanks: [Tank], order: Order, reach: Reach) -> Mix? {
       and mix.blend.order.grams <= order.grams
       and mix.blend.order == Order { ..order, grams: mix.blend.order.grams }
   }
+
+  claim if result is some(mix) and have_own_ids(tanks) { mix.blend.leads(tanks, mix.left) }
 
   if reach.allows_all() and find_blend(tanks, order) is some(mix) { return mix }
   grams = most_kg(

@@ -4,7 +4,7 @@ import json { Json }
 import sql { Row }
 import ./blend { Blend, Mix, drawn, held }
 import ./milk { Grams, Milk, Percent, whole_units }
-import ./tank { Tank }
+import ./tank { Tank, finds_each, have_own_ids, tank_in }
 
 // How the separator is set, and where its two outlets lead.
 pub data Separator {
@@ -34,6 +34,27 @@ pub data Run {
   cream_grams: Grams,
 }
 
+// Whether the run fits the first tanks, and the second are just what it leaves.
+pub spec fn Run.leads(self, before: [Tank], after: [Tank]) -> Bool {
+  from = tank_in(before, @from_tank_id)
+  lean = tank_in(before, @separator.skim_tank_id)
+  rich = tank_in(before, @separator.cream_tank_id)
+  from.id != lean.id
+    and from.id != rich.id
+    and lean.id != rich.id
+    and @skim_grams + @cream_grams == @grams
+    and @grams <= from.contents.grams
+    and from.contents.draw(@grams).0.separate(@skim_grams, @separator.skim_fat_percent)
+      is some((skim, cream))
+    and have_own_ids(after)
+    and tank_in(after, from.id) == from.less(@grams)
+    and tank_in(after, lean.id).is_filled(lean, skim)
+    and tank_in(after, rich.id).is_filled(rich, cream)
+    and every id: Int {
+      id == from.id or id == lean.id or id == rich.id or tank_in(after, id) == tank_in(before, id)
+    }
+}
+
 pub type Step = separate(Run) | blend(Blend)
 
 pub spec fn Step.takes_from(self, id: Int) -> Int {
@@ -49,6 +70,14 @@ pub spec fn Step.adds_to(self, id: Int) -> Int {
     + (if run.separator.cream_tank_id == id { run.cream_grams } else { 0 })
 }
 
+pub spec fn Step.leads(self, before: [Tank], after: [Tank]) -> Bool {
+  opaque
+  match self {
+    :separate(run) => run.leads(before, after)
+    :blend(made) => made.leads(before, after)
+  }
+}
+
 // What a tank holds once these steps have been taken.
 pub spec fn level(start: [Tank], steps: [Step], id: Int) -> Int {
   held(start, id) + steps.sum(step => step.adds_to(id) - step.takes_from(id))
@@ -57,8 +86,15 @@ pub spec fn level(start: [Tank], steps: [Step], id: Int) -> Int {
 pub type Schedule {
   pub readonly start: List<Tank>,
   pub readonly steps: List<Step>,
-  pub readonly tanks: List<Tank>,  // As the steps leave them.
+  pub readonly tanks: List<Tank>,                    // As the steps leave them.
+  pub readonly stages: ProofOnly<List<List<Tank>>>,  // Before each step, and after the last.
 }
+  // Each step starts from the very fat and protein that the one before it leaves in each tank.
+  claim @stages.size == @steps.size + 1 and @stages[0] == @start and @stages[@steps.size] == @tanks
+  claim if have_own_ids(@start) and @stages.size == @steps.size + 1 {
+    have_own_ids(@tanks) and every at, step in @steps { step.leads(@stages[at], @stages[at + 1]) }
+  }
+
   // No step draws more than a tank holds by then.
   claim every at in 0..@steps.size, id: Int {
     @steps[at].takes_from(id) <= level(@start, @steps[..at], id)
@@ -82,17 +118,19 @@ pub type Schedule {
 pub fn Schedule.new(tanks: [Tank]) -> Schedule {
   claim result.start == tanks and result.steps.is_empty()
 
-  Schedule { start: copy tanks, steps: [], tanks: copy tanks }
+  Schedule { start: copy tanks, steps: [], tanks: copy tanks, stages: proof_only([copy tanks]) }
 }
 
 pub fn Schedule.runs(self) -> Int { @steps.count(step => step is :separate(_)) }
 
 pub fn Schedule.add_blend(edit self, take mix: Mix) {
   proved require mix.comes_from(@tanks) and mix.blend.fills_its_order()
+  proved require if have_own_ids(@tanks) { mix.blend.leads(@tanks, mix.left) }
   claim @start == old @start and @steps == old @steps + [Step.blend(old mix.blend)]
 
   @steps.push(:blend(mix.blend))
   @tanks = mix.left
+  @stages = proof_only(@stages + [@tanks])
 }
 
 // A run that fits, with the positions of its tanks.
@@ -118,20 +156,22 @@ pub fn Schedule.can_run(self, separator: Separator, from_tank_id: Int, grams: Gr
 pub fn Schedule.add_run(edit self, separator: Separator, from_tank_id: Int, grams: Grams) -> Bool {
   claim @start == old @start
   claim @steps == old @steps
-    or (@steps.last() is some(:separate(run)) and @steps == old @steps + [Step.separate(run)])
+    or (@steps.last() is some(:separate(added)) and @steps == old @steps + [Step.separate(added)])
 
   Fit { from, skim_at, cream_at, skim, cream } =
     fit(@tanks, separator, from_tank_id, grams) else return false
   _ = @tanks[from].draw(grams)
   @tanks[skim_at].fill(skim)
   @tanks[cream_at].fill(cream)
-  @steps.push(:separate(Run {
-    from_tank_id,
-    grams,
-    separator,
-    skim_grams: skim.grams,
-    cream_grams: cream.grams,
-  }))
+  run = Run { from_tank_id, grams, separator, skim_grams: skim.grams, cream_grams: cream.grams }
+  prove if have_own_ids(old @tanks) { run.leads(old @tanks, @tanks) } by {
+    prove every i in 0..@tanks.size { @tanks[i].id == (old @tanks)[i].id }
+    finds_each(old @tanks)
+    finds_each(@tanks)
+  }
+
+  @steps.push(:separate(run))
+  @stages = proof_only(@stages + [@tanks])
 
   true
 }
