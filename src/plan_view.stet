@@ -16,6 +16,15 @@ pub data Progress { product_id: Int, fat_percent: Percent, grams: Grams, made_gr
 pub Progress is Row
 
 pub fn Progress.left_to_make(self) -> Order? {
+  claim match result {
+    some(left) => left.product_id == @product_id
+      and left.fat_percent == @fat_percent
+      and left.grams > 0
+      and left.grams + @made_grams == @grams
+      and left.is_part == (left.grams < @grams)
+    none => @made_grams >= @grams
+  }
+
   if @made_grams >= @grams { return none }
   Order {
     product_id: @product_id,
@@ -50,8 +59,36 @@ pub data PlanView {
 
 pub PlanView is Json
 
+// Whether this request, read as its route reads it, is for just that step.
+spec fn StepView.logs(self, step: Step) -> Bool {
+  match (self, step) {
+    (:separation(body), :separate(run)) => body.from_tank_id == run.from_tank_id
+      and body.kg.units == run.grams
+      and body.skim_tank_id == run.separator.skim_tank_id
+      and body.skim_kg.units == run.skim_grams
+      and body.skim_fat_percent == run.separator.skim_fat_percent
+      and body.cream_tank_id == run.separator.cream_tank_id
+      and body.cream_kg.units == run.cream_grams
+    (:batch(body), :blend(made)) => body.product_id == made.order.product_id
+      and body.packed_kg is none
+      and body.draws.map(draw => (draw.tank_id, draw.kg.units))
+        == made.draws.map(draw => (draw.tank_id, Int(draw.grams)))
+    else => false
+  }
+}
+
+// Whether this has every step of the plan in order, and every order that it leaves unmet.
+pub spec fn PlanView.shows(self, plan: Plan) -> Bool {
+  @steps.size == plan.schedule.steps.size
+    and (every i, step in plan.schedule.steps { @steps[i].logs(step) })
+    and @shortfalls.size == plan.unmet.size
+    and every i, order in plan.unmet {
+      @shortfalls[i].product_id == order.product_id and @shortfalls[i].short_kg.units == order.grams
+    }
+}
+
 pub fn of(day: Date, orders: [Progress], separator: Separator?, plan: Plan) -> PlanView {
-  claim result.shortfalls.size == plan.unmet.size
+  claim result.shows(plan)
 
   PlanView {
     day,
@@ -72,6 +109,8 @@ fn order_view(order: Progress) -> OrderView {
 }
 
 fn step_view(step: Step) -> StepView {
+  claim result.logs(step)
+
   match step {
     :separate(run) => :separation(Separation {
       from_tank_id: run.from_tank_id,

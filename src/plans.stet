@@ -40,8 +40,10 @@ data Wanted { orders: List<OrderLine>, separator: Separator? }
 
 // If the plan is refused, the day keeps any that it had.
 fn set_plan(manager: Staff<Text>, request: http.Request, day: Date, new: NewPlan) -> http.Response {
-  claim before save(_, _, _, _, _) {
-    last work_out(_, _) returned worked and worked.view.shortfalls.is_empty()
+  claim before save(_, _, _, _, saved) {
+    last work_out(_, _) returned worked
+      and worked.view.shortfalls.is_empty()
+      and saved == worked.record
   }
 
   if Set.of(new.orders.map(order => order.product_id)).size < new.orders.size {
@@ -96,6 +98,8 @@ data Work { day: Date, orders: List<Progress>, separator: Separator?, accepted: 
 fn Work.left_to_make(self) -> List<Order> { @orders.filter_map(order => order.left_to_make()) }
 
 fn Work.plan(self, tanks: [Tank]) -> Plan {
+  claim result.is_for(tanks, @left_to_make())
+
   orders = @left_to_make()
   if @accepted is some(record) and record.resume(tanks, orders, @separator) is some(rest) {
     return rest
@@ -111,11 +115,21 @@ data Facts { tanks: List<Tank>, earlier: Work?, work: Work }
 data Worked { view: PlanView, record: Accepted }
 
 // Tomorrow gets what today's plan will leave, so that no milk is promised twice.
+fn Facts.plan(self) -> Plan {
+  claim if @earlier is some(today) {
+    result.is_for(today.plan(@tanks).schedule.tanks, @work.left_to_make())
+  } else {
+    result.is_for(@tanks, @work.left_to_make())
+  }
+
+  @work.plan(if @earlier is some(today) { today.plan(@tanks).schedule.tanks } else { @tanks })
+}
+
 fn work_out(request: http.Request, facts: Facts) -> Worked {
+  claim if succeeds { result.view.shows(facts.plan()) }
+
   request.compute(() => {
-    Facts { tanks, earlier, work } = facts
-    left = if earlier is some(today) { today.plan(tanks).schedule.tanks } else { tanks }
-    plan = work.plan(left)
+    (work, plan) = (facts.work, facts.plan())
     Worked {
       view: plan_view.of(work.day, work.orders, work.separator, plan),
       record: Accepted(plan, work.left_to_make(), work.separator),
