@@ -77,6 +77,13 @@ spec fn StepView.logs(self, step: Step) -> Bool {
   }
 }
 
+spec fn ShortfallView.states(self, found: Shortfall) -> Bool {
+  @lacks == found.lacks
+    and @missing_kg.units == found.missing_grams
+    and @missing_fat_grams == found.missing_fat
+    and @excess_fat_grams == found.excess_fat
+}
+
 // Whether this has every step of the plan in order, and every order that it leaves unmet.
 pub spec fn PlanView.shows(self, plan: Plan) -> Bool {
   @steps.size == plan.schedule.steps.size
@@ -89,6 +96,9 @@ pub spec fn PlanView.shows(self, plan: Plan) -> Bool {
 
 pub fn of(day: Date, orders: [Progress], separator: Separator?, plan: Plan) -> PlanView {
   claim result.shows(plan)
+  claim every i, found in shortfall.shortfalls(plan, separator) {
+    result.shortfalls[i].states(found)
+  }
 
   PlanView {
     day,
@@ -129,6 +139,8 @@ fn step_view(step: Step) -> StepView {
 }
 
 fn shortfall_view(found: Shortfall) -> ShortfallView {
+  claim result.states(found)
+
   ShortfallView {
     product_id: found.unmet.product_id,
     short_kg: kg(found.unmet.grams),

@@ -4,6 +4,7 @@
 // unbroken stretch of that line, which is slid along until it has the right fat. That takes the
 // milk that's nearest to the target, and saves the leanest and the richest. So serving one order
 // never spoils a later one that some other blend would have left within reach.
+import ./extremes { fat_up_to, is_lined_up, least_fat, mass_of, most_fat, rounds }
 import ./milk { Grams, Milk, Percent, max_grams, no_milk, percent_of }
 import ./search { turning_point }
 import ./tank { Tank, finds_each, have_own_ids, order_is_ignored, tank_in }
@@ -68,6 +69,13 @@ pub spec fn Mix.comes_from(self, tanks: [Tank]) -> Bool {
 fn stretch(line: [Tank], order: Order, start: Int) -> Mix {
   claim result.comes_from(line) and result.blend.order == order
   claim if have_own_ids(line) { result.blend.leads(line, result.left) }
+  claim if start >= 0 {
+    rounds(
+      result.blend.milk.fat,
+      fat_up_to(line, start + order.grams) - fat_up_to(line, start),
+      line.size + 2,
+    )
+  }
 
   spec is_dairy = have_own_ids(line)
   prove if is_dairy {
@@ -79,6 +87,13 @@ fn stretch(line: [Tank], order: Order, start: Int) -> Mix {
   var left = List<Tank>(), draws = List<Draw>(), blended = no_milk, ahead = start
   for at, tank in line {
     invariant left.size == at
+    invariant ahead == start - mass_of(line[..at])
+    invariant if start >= 0 { blended.grams == min(max(-ahead, 0), order.grams) }
+    invariant if start >= 0 {
+      exact = fat_up_to(line[..at], start + order.grams) - fat_up_to(line[..at], start)
+      -at * 500_000_000 <= blended.fat * 1_000_000_000 - exact <= at * 500_000_000 + blended.grams
+    }
+
     invariant every id: Int { held(left, id) == held(line[..at], id) - drawn(draws, id) }
     invariant blended.grams == draws.sum(draw => draw.grams)
     invariant blended.fat + left.sum(each => each.contents.fat)
@@ -107,7 +122,15 @@ fn stretch(line: [Tank], order: Order, start: Int) -> Mix {
     prove if is_dairy { drawn(draws, tank.id) == 0 }
     var after = tank
     wanted = min(tank.contents.grams - max(ahead, 0), order.grams - blended.grams)
+    prove if start >= 0 {
+      fat_up_to(line[..at + 1], start + order.grams) - fat_up_to(line[..at + 1], start)
+        == fat_up_to(line[..at], start + order.grams)
+          - fat_up_to(line[..at], start)
+          + max(wanted, 0) * richness(tank.contents)
+    }
+
     if wanted > 0 {
+      proof draw_is_near_richness(tank.contents, wanted)
       blended = blended.plus(after.draw(wanted))
       draws.push(Draw { tank_id: tank.id, grams: wanted })
     }
@@ -131,11 +154,15 @@ fn stretch(line: [Tank], order: Order, start: Int) -> Mix {
 
 // In billionths.
 pub fn richness(of: Milk) -> Int {
+  claim of.grams == 0 or result * of.grams <= of.fat * 1_000_000_000 < (result + 1) * of.grams
+
   if of.grams == 0 { 0 } else { of.fat * max_grams / of.grams }
 }
 
 // Ties go by id, so that a plan which is read again halfway draws on the same tanks.
-fn leanest_first(tanks: [Tank]) -> List<Tank> {
+pub fn leanest_first(tanks: [Tank]) -> List<Tank> {
+  claim is_permutation(result, tanks) and is_lined_up(result)
+
   tanks.sorted_by(tank => (richness(tank.contents), tank.id))
 }
 
@@ -183,7 +210,26 @@ pub fn find_blend(tanks: [Tank], order: Order) -> Mix? {
 
 // The least and the most fat that the order's mass could have, or all there is if that's less.
 pub fn fat_range(tanks: [Tank], order: Order) -> (Grams, Grams) {
+  claim rounds(result.0, least_fat(tanks, order.grams), tanks.size + 2)
+  claim rounds(result.1, most_fat(tanks, order.grams), tanks.size + 2)
+
   line = leanest_first(tanks)
   last = max(total_grams(line) - order.grams, 0)
+  prove mass_of(line) == mass_of(tanks) and line.size == tanks.size
+  prove fat_up_to(line, last + order.grams) - fat_up_to(line, last) == most_fat(tanks, order.grams)
   (stretch(line, order, 0).blend.milk.fat, stretch(line, order, last).blend.milk.fat)
+}
+
+proof fn draw_is_near_richness(of: Milk, grams: Grams) {
+  require 0 < grams <= of.grams
+  claim -500_000_000
+    <= of.draw(grams).0.fat * 1_000_000_000 - grams * richness(of)
+    <= 500_000_000 + grams
+
+  off = of.draw(grams).0.fat * 1_000_000_000 - grams * richness(of)
+  prove off * of.grams
+    == 1_000_000_000 * (of.draw(grams).0.fat * of.grams - grams * of.fat)
+      + grams * (of.fat * 1_000_000_000 - richness(of) * of.grams)
+  prove 0 <= grams * (of.fat * 1_000_000_000 - richness(of) * of.grams) <= grams * of.grams
+  prove -500_000_000 * of.grams <= off * of.grams <= (500_000_000 + grams) * of.grams
 }

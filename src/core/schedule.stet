@@ -3,7 +3,7 @@
 import json { Json }
 import sql { Row }
 import ./blend { Blend, Mix, drawn, held }
-import ./milk { Grams, Milk, Percent, whole_units }
+import ./milk { Grams, Milk, Percent, is_sum, whole_units }
 import ./tank { Tank, finds_each, have_own_ids, tank_in }
 
 // How the separator is set, and where its two outlets lead.
@@ -19,6 +19,13 @@ pub Separator is Row
 
 // Returns the skim and the cream, or none if the feed isn't between the two in richness.
 pub fn Separator.split(self, feed: Milk) -> (Milk, Milk)? {
+  // The skim is under its setting by less than a gram of fat, and the cream over by less than two.
+  claim if result is some((skim, cream)) {
+    is_sum(feed, skim, cream)
+      and 0 <= skim.grams * @skim_fat_percent.units - skim.fat * 100_000 < 100_000
+      and 0 <= cream.fat * 100_000 - cream.grams * @cream_fat_percent.units < 200_000
+  }
+
   above_skim = feed.fat * whole_units - feed.grams * @skim_fat_percent.units
   cream_grams = above_skim / (@cream_fat_percent.units - @skim_fat_percent.units)
   if above_skim < 0 or cream_grams > feed.grams { return none }

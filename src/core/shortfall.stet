@@ -1,6 +1,7 @@
 // Says why a plan leaves an order unmet, and by how much.
 import json { Json }
 import ./blend { Order, fat_range, find_blend, total_grams }
+import ./extremes { least_fat, mass_of, most_fat, rounds }
 import ./milk { Grams }
 import ./planner { Plan }
 import ./reach { Reach }
@@ -28,8 +29,27 @@ pub type Shortfall {
     :room => true
   }
 
+// Whether the missing mass is exact, and the fat is right for the best that these tanks could do,
+// to within half a gram for each tank and two and a half more.
+spec fn Shortfall.is_right_for(self, tanks: [Tank]) -> Bool {
+  wanted = @unmet.grams * @unmet.fat_percent.units * 10_000
+  @missing_grams == max(@unmet.grams - mass_of(tanks), 0)
+    and (@lacks == :milk) == (@unmet.grams > mass_of(tanks))
+    and rounds(@missing_fat, max(wanted - most_fat(tanks, @unmet.grams), 0), tanks.size + 5)
+    and rounds(@excess_fat, max(least_fat(tanks, @unmet.grams) - wanted, 0), tanks.size + 5)
+}
+
 pub fn shortfalls(plan: Plan, separator: Separator?) -> List<Shortfall> {
   claim result.map(shortfall => shortfall.unmet) == plan.unmet
+  claim every each in result {
+    each.is_right_for(
+      if separator is some(settings) {
+        all_separated(plan.schedule.tanks, settings)
+      } else {
+        plan.schedule.tanks
+      }
+    )
+  }
 
   left = plan.schedule.tanks
   at_best = if separator is some(settings) { all_separated(left, settings) } else { left }
@@ -44,6 +64,8 @@ fn shortfall(
   separator: Separator?,
   runs: Int,
 ) -> Shortfall {
+  claim result.unmet == unmet and result.is_right_for(at_best)
+
   (leanest, richest) = fat_range(at_best, unmet)
   missing_grams = max(unmet.grams - total_grams(at_best), 0)
   missing_fat = max(unmet.fat() - richest, 0)
@@ -74,8 +96,22 @@ fn can_make(tanks: [Tank], order: Order, separator: Separator?, runs: Int) -> Bo
   Reach(tanks, order, separator, runs).allows_all() and find_blend(tanks, order) is not none
 }
 
+spec fn separated(tank: Tank, separator: Separator) -> [Tank] {
+  match (tank.kind, separator.split(tank.contents)) {
+    (:milk, some((skim, cream))) => [
+      Tank { ..tank, contents: skim },
+      Tank { ..tank, contents: cream },
+    ]
+    else => [tank]
+  }
+}
+
 // Imagines each tank of milk as one of skim and one of cream.
 fn all_separated(tanks: [Tank], separator: Separator) -> List<Tank> {
+  claim result == tanks.flat_map(tank => separated(tank, separator))
+  claim mass_of(result) == mass_of(tanks)
+  claim result.sum(tank => tank.contents.fat) == tanks.sum(tank => tank.contents.fat)
+
   var parts = List<Tank>()
   for tank in tanks {
     if tank.kind == :milk and separator.split(tank.contents) is some((skim, cream)) {
