@@ -26,12 +26,7 @@ test "a plan that starts with yesterday's skim and cream stays good to its last 
   room_kg: (SmallKg, SmallKg)?,
   wanted: [(OrderKg, WhichFat); 3],
 ) {
-  var tanks = morning.tanks()
-  if room_kg is some((skim, cream)) {
-    tanks[0].capacity = tanks[0].contents.grams + skim * 10_000
-    tanks[1].capacity = tanks[1].contents.grams + cream * 1_000
-  }
-
+  tanks = morning.tanks(room_kg)
   orders = cut_down(tanks, numbered(wanted.map(((kg, fat)) => (Int(kg), usual_fats[fat]))))
   plan = make_plan(tanks, orders, usual)
   if plan.unmet.is_empty() { follow(plan, orders) }

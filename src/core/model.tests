@@ -85,3 +85,14 @@ pub fn after_separating(tanks: [Tank], separator: Separator, grams: Int) -> List
 
   lots.values()
 }
+
+// The grams of fat in the first grams of these lots, or in all of them if that's less.
+pub fn fat_in_first(lots: [Lot], grams: F64) -> F64 {
+  var left = grams, fat = 0.0
+  for lot in lots {
+    fat += min(left, lot.grams) * lot.fat
+    left -= min(left, lot.grams)
+  }
+
+  fat
+}

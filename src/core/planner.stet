@@ -98,7 +98,7 @@ fn kg_to_separate(plan: Plan, separator: Separator) -> Int {
 
 // The order, to be judged as a part is. If the separator's own skim or cream would do for the whole
 // of it, then that's what it has to reach.
-fn without_rounding(order: Order, separator: Separator) -> Order {
+pub fn without_rounding(order: Order, separator: Separator) -> Order {
   nearest = min(max(order.fat_percent, separator.skim_fat_percent), separator.cream_fat_percent)
   would_do = not order.is_part and (percent_of(order.grams, nearest) - order.fat()).abs() <= 1
   Order { ..order, fat_percent: if would_do { nearest } else { order.fat_percent }, is_part: true }

@@ -57,10 +57,12 @@ pub data Morning {
   silos: [(SomeKg, MilkFat); 2],
 }
 
-pub fn Morning.tanks(self) -> List<Tank> {
+// `room` is what's free in the skim tank, in tens of kilograms, and in the cream tank.
+pub fn Morning.tanks(self, room: (SmallKg, SmallKg)? = none) -> List<Tank> {
+  (skim_room, cream_room) = if room is some((a, b)) { (Int(a), Int(b)) } else { (10_000, 100_000) }
   [
-    tank_of(2, :skim, @skim.0, Percent.units(@skim.1 else 50)),
-    tank_of(3, :cream, @cream.0, Percent.units(10 * (@cream.1 else 4_000))),
+    tank_of(2, :skim, @skim.0, Percent.units(@skim.1 else 50), @skim.0 + 10 * skim_room),
+    tank_of(3, :cream, @cream.0, Percent.units(10 * (@cream.1 else 4_000)), @cream.0 + cream_room),
   ] + List.filled_by(2, i => tank_of(i + 4, :milk, @silos[i].0, Percent.units(@silos[i].1)))
 }
 

@@ -3,7 +3,7 @@ import json { Json }
 import ./blend { Order, fat_range, find_blend, total_grams }
 import ./extremes { least_fat, mass_of, most_fat, rounds }
 import ./milk { Grams }
-import ./planner { Plan }
+import ./planner { Plan, without_rounding }
 import ./reach { Reach }
 import ./schedule { Separator }
 import ./tank { Tank }
@@ -72,7 +72,7 @@ fn shortfall(
   excess_fat = max(leanest - unmet.fat(), 0)
   lacks: Lack = if missing_grams > 0 {
     :milk
-  } else if can_make(at_best, unmet, separator, runs)
+  } else if would_do(at_best, unmet, separator, runs)
       and not can_make(left, unmet, separator, runs) {
     :room
   } else if excess_fat > 0
@@ -90,6 +90,14 @@ fn shortfall(
     missing_fat: if lacks == :fat { max(missing_fat, 1) } else { missing_fat },
     excess_fat: if lacks == :skim { max(excess_fat, 1) } else { excess_fat },
   }
+}
+
+// Each imagined tank adds to a batch's rounding, which mustn't be what brings the order within
+// reach.
+fn would_do(at_best: [Tank], order: Order, separator: Separator?, runs: Int) -> Bool {
+  settings = separator else return false
+  can_make(at_best, order, settings, runs)
+    and Reach(at_best, without_rounding(order, settings), settings, runs).allows_all()
 }
 
 fn can_make(tanks: [Tank], order: Order, separator: Separator?, runs: Int) -> Bool {

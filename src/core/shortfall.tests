@@ -1,5 +1,7 @@
 import ./milk { Percent }
+import ./model
 import ./planner
+import ./samples { Morning, OrderKg, SmallKg }
 import ./samples { no_cream, no_skim, order_of, part_of, silo, tank_of, usual }
 
 // Returns the unmet kilograms, what's lacking, the missing mass and fat, and the excess fat.
@@ -30,6 +32,14 @@ test "a full cream tank isn't blamed on the milk" {
   expect why(tanks, 900, 0.05) == (450, :room, 0, 0, 0)
 }
 
+test "the rounding of many small tanks doesn't pass a miss off as a lack of room" {
+  heels = List.filled_by(2, i => tank_of(i + 4, :milk, 6, 2))
+  expect why([tank_of(2, :skim, 62, 0.05), no_cream] + heels, 54, 0.04).1 == :skim
+
+  // The separator's own skim would do for this much.
+  expect why([silo, tank_of(2, :skim, 0, 0, capacity_kg: 0), no_cream], 10, 0.04).1 == :room
+}
+
 test "a miss of under a gram still has its direction" {
   expect why([silo], 17, 4.035, none).1 == :skim
   expect why([silo], 18, 4.055, none).1 == :fat
@@ -42,5 +52,34 @@ test "a miss of under a gram is stated as one gram" {
   ] {
     found = shortfalls(planner.make_plan([silo], [rest], none), none)
     expect found.map(each => (each.lacks, each.missing_fat, each.excess_fat)) == [expected]
+  }
+}
+
+type AnyTarget = Int where 0 <= it <= 5_000
+
+test "a shortfall agrees with a plain model on what's lacking, and how much" (
+  morning: Morning,
+  room_kg: (SmallKg, SmallKg)?,
+  wanted: [(OrderKg, AnyTarget); 3],
+) {
+  orders = wanted.map(((kg, fat)) => order_of(3 * kg, Percent.units(10 * fat)))
+  plan = planner.make_plan(morning.tanks(room_kg), orders, usual)
+  stock = model.at_best(plan.schedule.tanks, usual).sorted_by(lot => lot.fat)
+  for found in shortfalls(plan, usual) {
+    order = model.lot_for(found.unmet)
+    missing = order.grams * order.fat - model.fat_in_first(stock.reversed(), order.grams)
+    excess = model.fat_in_first(stock, order.grams) - order.grams * order.fat
+    expect (F64(found.missing_fat) - max(missing, 0.0)).abs() <= 5.0
+    expect (F64(found.excess_fat) - max(excess, 0.0)).abs() <= 5.0
+
+    if found.unmet.grams > plan.schedule.tanks.sum(tank => tank.contents.grams) {
+      expect found.lacks == :milk
+    } else if missing > 5.0 {
+      expect found.lacks == :fat
+    } else if excess > 5.0 {
+      expect found.lacks == :skim
+    } else if max(missing, excess) < -5.0 {
+      expect found.lacks == :room
+    }
   }
 }
