@@ -3,8 +3,9 @@ import tasks
 import server/scenarios { Reply }
 import ./batches { NewBatch }
 import ./core/milk { Kg }
+import ./core/samples { LeftoverKg, Morning, OrderKg, SmallKg }
 import ./operations { Separation }
-import ./plan_view { StepView }
+import ./plan_view { ShortfallView, StepView }
 import ./scene { fill, hire, manager, new_product, new_tank, next_day, with_server }
 
 with scenarios
@@ -165,6 +166,88 @@ test "when two plans are set at once, one of them stands whole" {
     replies = tasks.map_index(2, i => managers[i].put(tomorrow, bodies[i]))
     expect replies.all(reply => reply.status() == 200)
     expect replies.map(reply => reply.body).has(manager().get(tomorrow).body)
+  })
+}
+
+// ## Two drawn days
+
+type Wish = (OrderKg, OrderKg, LeftoverKg)
+
+// Puts the plan, cut down by its shortfalls until it's accepted. Returns the orders and the plan.
+fn put_what_can_be_made(path: Str, wish: Wish) -> (List<(Int, Int)>, Reply)? {
+  var orders: List<(Int, Int)> = [(1, wish.0), (2, wish.1), (3, wish.2)]
+  loop {
+    orders.retain(order => order.1 > 0)
+    if orders.is_empty() { return none }
+    reply = manager().put(path, plan_of(orders))
+    if reply.status() == 200 { return (orders, reply) }
+    for found in json.decode<List<ShortfallView>>(reply.json_at("shortfalls")) {
+      for edit order in orders {
+        if order.0 == found.product_id { order.1 -= found.short_kg.units.ceil_div(1_000) }
+      }
+    }
+  }
+}
+
+// Logs the plan's steps. Before each, it has to show just those that are left, and `meanwhile`
+// runs.
+fn follow(path: Str, orders: [(Int, Int)], accepted: Reply, meanwhile: fn()) {
+  steps = json.decode<List<StepView>>(accepted.json_at("steps"))
+  for done in 0..=steps.size {
+    plan = manager().get(path)
+    expect plan.json_at("shortfalls") == "[]"
+    expect json.decode<List<StepView>>(plan.json_at("steps")) == steps[done..]
+    meanwhile()
+    if done < steps.size { log_step(plan.json_at("steps.0")) }
+  }
+
+  // Each order was made in full, within its batches' rounding, and nothing was lost.
+  report = manager().get("/report")
+  expect report.json_at("losses") == "[]" and report.int_at("giveaway.size") == orders.size
+  for at in 0..orders.size {
+    id = report.int_at("giveaway.{at}.product_id")
+    draws = steps.sum(step => if step is :batch(batch) and batch.product_id == id {
+      batch.draws.size
+    } else {
+      0
+    })
+
+    expect orders.any(
+      order => order.0 == id and report.json_at("giveaway.{at}.kg") == "{order.1}.000"
+    )
+    expect report.int_at("giveaway.{at}.given_away_fat_grams")
+        + report.int_at("giveaway.{at}.missing_fat_grams")
+      <= draws
+  }
+}
+
+test "today's plan and tomorrow's can both be followed, and make just what was ordered" (
+  morning: Morning,
+  room_kg: (SmallKg, SmallKg)?,
+  wishes: (Wish, Wish),
+) {
+  set_time_limit(5m)
+  with_server(() => {
+    for tank in [samples.tank_of(1, :milk, 1_500, 3.917)] + morning.tanks(room_kg) {
+      id = new_tank(tank.kind.name, tank.capacity / 1_000)
+      if milk.as_percent(tank.contents.fat, tank.contents.grams) is some(fat) {
+        _ = fill(id, tank.contents.grams / 1_000, "{fat}")
+      }
+    }
+
+    _ = ["3.5", "0.1", "38"].map(fat => new_product(fat))
+    first = put_what_can_be_made(this_day, wishes.0)
+    second = put_what_can_be_made(tomorrow, wishes.1)
+    if first is some((orders, accepted)) {
+      follow(this_day, orders, accepted, () => {
+        if second is some((_, promised)) { expect manager().get(tomorrow).body == promised.body }
+      })
+    }
+
+    next_day()
+    if second is some((orders, accepted)) {
+      follow(tomorrow, orders, accepted, () => {})
+    }
   })
 }
 
