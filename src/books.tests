@@ -4,7 +4,7 @@ import server/scenarios { kill, start }
 import server/test_db
 import ./database
 import ./main
-import ./scene { fill, held, manager, new_tank, with_server }
+import ./scene { fill, held, manager, new_product, new_tank, with_server }
 
 with scenarios
 with keys.Keys, KeyChecks = scene.test_keys()
@@ -51,6 +51,23 @@ test "the database refuses any write that would put the books wrong" {
       expect db.execute("""
         insert into entry (movement_id, account, grams, fat, protein) values (1, 'loss', 0, 1, 0)
         """) fails error.Error { .. }
+    }
+  })
+}
+
+// A batch's test touches no tank, and has no entries if it finds what the books had. So no other
+// rule would miss one.
+test "the database refuses to delete what's been booked" {
+  with_server(() => {
+    _ = (new_product("4"), fill(new_tank("milk", 5_000), 1_000, "4"))
+    _ = manager().post("/batches", `{"product_id":1,"draws":[{"tank_id":1,"kg":1000}]}`)
+    lean = `{"fat_percent":3.9,"protein_percent":3.3}`
+    expect [2, 0].all(
+      size => manager().post("/batches/2/test", lean).int_at("entries.size") == size
+    )
+    with db.Pool = db.new_pool(), db.Db = test_db.of_scene() {
+      expect db.execute("delete from entry where movement_id = 3") fails error.Error { .. }
+      expect db.execute("delete from movement where id = 4") fails error.Error { .. }
     }
   })
 }

@@ -164,5 +164,6 @@ pub Migrations is db.Schema {
       "create_plan_steps",
       "create table plan_steps (day date primary key, accepted jsonb not null)",
     ),
+    db_rules.on_delete("movement_is_kept", "movement", "false"),
   ]
 }
