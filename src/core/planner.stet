@@ -131,6 +131,8 @@ fn milk_tanks(tanks: [Tank], separator: Separator) -> List<Tank> {
   tanks
     .filter(
       tank => tank.kind == :milk
+        and tank.id != separator.skim_tank_id
+        and tank.id != separator.cream_tank_id
         and tank.contents.grams > 0
         and separator.split(tank.contents) is not none
     )

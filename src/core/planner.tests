@@ -42,6 +42,12 @@ test "a small skim tank is filled and emptied several times" {
   expect plan.unmet.is_empty() and runs_in_kg(plan) == [1_000, 1_000, 500]
 }
 
+test "an outlet that's been relabeled as a milk tank doesn't stop the separator" {
+  tanks = [silo, no_skim, tank_of(3, :milk, 100, 40)]
+  plan = make_plan(tanks, [order_of(900, 0.05)], usual)
+  expect plan.unmet.is_empty() and runs_in_kg(plan) == [1_000]
+}
+
 test "rich cream is packed before the separator can thin it" {
   orders = [order_of(900, 0.05), order_of(100, 48)]
   expect make_plan([silo, no_skim, tank_of(3, :cream, 100, 48)], orders, usual).unmet.is_empty()
