@@ -111,6 +111,7 @@ def run():
     orders = [{"product_id": product, "kg": 5_000} for product in products]
     status, plan = timed_plan("A plan within reach", tomorrow, orders, separator)
     assert status == 200, plan
+    assert ok("GET", f"/plans/{tomorrow}") == plan
     follow(plan)
 
     everything = ok("POST", "/batches", {"product_id": products[0], "draws": [
