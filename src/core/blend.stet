@@ -215,21 +215,16 @@ pub fn fat_range(tanks: [Tank], order: Order) -> (Grams, Grams) {
 
   line = leanest_first(tanks)
   last = max(total_grams(line) - order.grams, 0)
-  prove mass_of(line) == mass_of(tanks) and line.size == tanks.size
   prove fat_up_to(line, last + order.grams) - fat_up_to(line, last) == most_fat(tanks, order.grams)
   (stretch(line, order, 0).blend.milk.fat, stretch(line, order, last).blend.milk.fat)
 }
 
+// A draw's fat is rounded to the gram, and `richness` is rounded down to the billionth.
 proof fn draw_is_near_richness(of: Milk, grams: Grams) {
   require 0 < grams <= of.grams
   claim -500_000_000
     <= of.draw(grams).0.fat * 1_000_000_000 - grams * richness(of)
     <= 500_000_000 + grams
 
-  off = of.draw(grams).0.fat * 1_000_000_000 - grams * richness(of)
-  prove off * of.grams
-    == 1_000_000_000 * (of.draw(grams).0.fat * of.grams - grams * of.fat)
-      + grams * (of.fat * 1_000_000_000 - richness(of) * of.grams)
   prove 0 <= grams * (of.fat * 1_000_000_000 - richness(of) * of.grams) <= grams * of.grams
-  prove -500_000_000 * of.grams <= off * of.grams <= (500_000_000 + grams) * of.grams
 }

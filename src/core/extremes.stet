@@ -50,10 +50,11 @@ pub proof fn no_blend_does_better(tanks: [Tank], draws: [Flow]) {
   grams = draws.sum(draw => draw.grams)
   line = leanest_first(tanks)
   prove 0 <= grams <= mass_of(tanks) and mass_of(line) == mass_of(tanks)
-  prove is_lined_up(line)
   low = mark_at(line, grams)
   high = mark_at(line, mass_of(tanks) - grams)
   leanest_meets_the_mark(line, grams)
+
+  // Draws are richest when what they leave is leanest.
   leanest_meets_the_mark(line, mass_of(tanks) - grams)
   prove under(line, low) == under(tanks, low) and under(line, high) == under(tanks, high)
   no_draws_beat_a_mark(draws, low)

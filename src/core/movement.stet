@@ -538,10 +538,9 @@ proof fn share_of_share(x: Int, a: Int, y: Int, b: Int, z: Int, c: Int, halves: 
   }
 
   if b > 0 and 2 * (x * b - a * y).abs() <= b and 2 * (y * c - b * z).abs() <= halves * c {
+    // The whole error is the second rounding, and a fraction of the first.
     prove b * (x * c - a * z) == c * (x * b - a * y) + a * (y * c - b * z)
     prove -b * c <= 2 * c * (x * b - a * y) <= b * c
     prove -a * halves * c <= 2 * a * (y * c - b * z) <= a * halves * c
-    prove a * halves * c <= b * halves * c
-    prove -b * (halves + 1) * c <= 2 * b * (x * c - a * z) <= b * (halves + 1) * c
   }
 }

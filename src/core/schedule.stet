@@ -171,11 +171,7 @@ pub fn Schedule.add_run(edit self, separator: Separator, from_tank_id: Int, gram
   @tanks[skim_at].fill(skim)
   @tanks[cream_at].fill(cream)
   run = Run { from_tank_id, grams, separator, skim_grams: skim.grams, cream_grams: cream.grams }
-  prove if have_own_ids(old @tanks) { run.leads(old @tanks, @tanks) } by {
-    prove every i in 0..@tanks.size { @tanks[i].id == (old @tanks)[i].id }
-    finds_each(old @tanks)
-    finds_each(@tanks)
-  }
+  prove if have_own_ids(old @tanks) { run.leads(old @tanks, @tanks) } by { finds_each(@tanks) }
 
   @steps.push(:separate(run))
   @stages = proof_only(@stages + [@tanks])

@@ -76,13 +76,4 @@ pub proof fn finds_each(tanks: [Tank]) {
 pub proof fn order_is_ignored(a: [Tank], b: [Tank]) {
   require is_permutation(a, b), have_own_ids(b)
   claim have_own_ids(a) and every id: Int { tank_in(a, id) == tank_in(b, id) }
-
-  prove have_own_ids(a)
-
-  finds_each(a)
-  finds_each(b)
-  prove every id: Int { tank_in(a, id) == tank_in(b, id) } by {
-    if a.find_where(tank => tank.id == id) is some(at) { prove b.has(a[at]) }
-    if b.find_where(tank => tank.id == id) is some(at) { prove a.has(b[at]) }
-  }
 }
