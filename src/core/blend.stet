@@ -70,15 +70,10 @@ fn stretch(line: [Tank], order: Order, start: Int) -> Mix {
   claim result.comes_from(line) and result.blend.order == order
   claim if have_own_ids(line) { result.blend.leads(line, result.left) }
   claim if start >= 0 {
-    rounds(
-      result.blend.milk.fat,
-      fat_up_to(line, start + order.grams) - fat_up_to(line, start),
-      line.size + 2,
-    )
+    rounds(result.blend.milk.fat, fat_along(line, start, order.grams), line.size + 2)
   }
 
-  spec is_dairy = have_own_ids(line)
-  prove if is_dairy {
+  prove if have_own_ids(line) {
     every each in line { tank_in(line, each.id) == each }
   } by {
     finds_each(line)
@@ -86,47 +81,24 @@ fn stretch(line: [Tank], order: Order, start: Int) -> Mix {
 
   var left = List<Tank>(), draws = List<Draw>(), blended = no_milk, ahead = start
   for at, tank in line {
-    invariant left.size == at
-    invariant ahead == start - mass_of(line[..at])
-    invariant if start >= 0 { blended.grams == min(max(-ahead, 0), order.grams) }
-    invariant if start >= 0 {
-      exact = fat_up_to(line[..at], start + order.grams) - fat_up_to(line[..at], start)
-      -at * 500_000_000 <= blended.fat * 1_000_000_000 - exact <= at * 500_000_000 + blended.grams
-    }
-
+    invariant left.size == at and ahead == start - mass_of(line[..at])
     invariant every id: Int { held(left, id) == held(line[..at], id) - drawn(draws, id) }
     invariant blended.grams == draws.sum(draw => draw.grams)
     invariant blended.fat + left.sum(each => each.contents.fat)
       == line[..at].sum(each => each.contents.fat)
-    invariant if is_dairy {
-      every i in at..line.size, draw in draws { draw.tank_id != line[i].id }
+    invariant if have_own_ids(line) { is_drawn_so_far(line, left, draws, blended) }
+    invariant if start >= 0 {
+      off = blended.fat * 1_000_000_000 - fat_along(line[..at], start, order.grams)
+      blended.grams == min(max(-ahead, 0), order.grams)
+        and -at * 500_000_000 <= off <= at * 500_000_000 + blended.grams
     }
 
-    invariant if is_dairy {
-      every i in 0..at { left[i] == line[i].less(drawn(draws, line[i].id)) }
-    }
-
-    invariant if is_dairy {
-      every draw in draws { 0 < draw.grams <= tank_in(line, draw.tank_id).contents.grams }
-    }
-
-    invariant if is_dairy {
-      every i in 0..draws.size, j in 0..i { draws[i].tank_id != draws[j].tank_id }
-    }
-
-    invariant if is_dairy { blended.fat == draws.sum(draw => draw.milk(line).fat) }
-    invariant if is_dairy {
-      blended.protein == draws.sum(draw => draw.milk(line).protein)
-    }
-
-    prove if is_dairy { drawn(draws, tank.id) == 0 }
     var after = tank
     wanted = min(tank.contents.grams - max(ahead, 0), order.grams - blended.grams)
+    prove if have_own_ids(line) { drawn(draws, tank.id) == 0 }
     prove if start >= 0 {
-      fat_up_to(line[..at + 1], start + order.grams) - fat_up_to(line[..at + 1], start)
-        == fat_up_to(line[..at], start + order.grams)
-          - fat_up_to(line[..at], start)
-          + max(wanted, 0) * richness(tank.contents)
+      fat_along(line[..at + 1], start, order.grams)
+        == fat_along(line[..at], start, order.grams) + max(wanted, 0) * richness(tank.contents)
     }
 
     if wanted > 0 {
@@ -139,11 +111,11 @@ fn stretch(line: [Tank], order: Order, start: Int) -> Mix {
     left.push(after)
   }
 
-  prove if is_dairy {
+  prove if have_own_ids(line) {
     every i in 0..line.size { left[i].id == line[i].id }
   }
 
-  prove if is_dairy {
+  prove if have_own_ids(line) {
     every id: Int {
       tank_in(left, id) == tank_in(line, id).less(drawn(draws, id))
     }
@@ -215,8 +187,25 @@ pub fn fat_range(tanks: [Tank], order: Order) -> (Grams, Grams) {
 
   line = leanest_first(tanks)
   last = max(total_grams(line) - order.grams, 0)
-  prove fat_up_to(line, last + order.grams) - fat_up_to(line, last) == most_fat(tanks, order.grams)
+  prove fat_along(line, last, order.grams) == most_fat(tanks, order.grams)
   (stretch(line, order, 0).blend.milk.fat, stretch(line, order, last).blend.milk.fat)
+}
+
+// ## For the proof of `stretch`
+
+spec fn fat_along(line: [Tank], start: Int, grams: Int) -> Int {
+  fat_up_to(line, start + grams) - fat_up_to(line, start)
+}
+
+// `left` has the first tanks of the line as the draws leave them, and the others are untouched.
+spec fn is_drawn_so_far(line: [Tank], left: [Tank], draws: [Draw], blended: Milk) -> Bool {
+  left.size <= line.size
+    and (every i in 0..left.size { left[i] == line[i].less(drawn(draws, line[i].id)) })
+    and (every i in left.size..line.size, draw in draws { draw.tank_id != line[i].id })
+    and (every draw in draws { 0 < draw.grams <= tank_in(line, draw.tank_id).contents.grams })
+    and (every i in 0..draws.size, j in 0..i { draws[i].tank_id != draws[j].tank_id })
+    and blended.fat == draws.sum(draw => draw.milk(line).fat)
+    and blended.protein == draws.sum(draw => draw.milk(line).protein)
 }
 
 // A draw's fat is rounded to the gram, and `richness` is rounded down to the billionth.
