@@ -1,5 +1,8 @@
 # Notes
 
+## Open question
+Should reading a plan save the steps that it shows? Rule 5 is kept by saving them when the plan is accepted. If the tanks, the orders or a target change after that, each read searches again and saves nothing. A plan that then has no milk to spare can be read as good, and as short a few steps later. That happened to about one in 5,000 drawn plans that were cut to the last kilogram. For now, the manager can put the plan again, which saves its new steps.
+
 ## Rules that must always hold
 1. Every gram of fat that enters a day's production is in a product, in a tank or in a reported loss. So is every gram of protein and of milk.
 2. No tank gives more than it holds or takes more than it has room for, and no collection is unloaded twice.
@@ -27,13 +30,15 @@ Plans:
 - A product has no protein target. Protein is carried and reported, and no plan aims at it.
 - A plan allows for no losses, and doesn't count on milk that's still to come or still in a tanker.
 - Tomorrow's plan starts from what today's will leave. Batches count toward the plan of the day on which they're logged.
+- While every tank and order is just as a plan's accepted steps leave it, reading the plan gives the rest of those steps.
 - If the milk changes after a plan was accepted, reading it gives the steps that can still be taken, and its shortfalls.
-- A plan only separates tanks of the kind `milk`, richest first, and only into the skim tank and the cream tank that it names. With no `separator` it only blends.
+- A plan only separates tanks of the kind `milk`, richest first, and only into the skim tank and the cream tank that it names, which it never separates. With no `separator` it only blends.
 - If the separator's two tanks couldn't take all of the milk, each run is whole kilograms or empties its tank.
 - A plan doesn't discard milk or move it between tanks. It may separate and blend by turns to make room, for up to 20 rounds.
 - The planner's search isn't exhaustive if those two tanks are short of room, or a product is richer than the separator's cream or leaner than its skim. It may then refuse orders that some other sequence could fill.
 - An order that's made in one batch may be off its target by that batch's rounding. A part of an order, including what's left after a batch has been logged, is only planned as far as the tanks' own richness allows, to the nearest kilogram.
 - If the separator's skim tank or cream tank holds something that misses an order's target, a plan doesn't top it up to bring the miss within a batch's rounding. The order lacks `room`.
 - For those two rules, a tank that's within a gram or so of the target, or of one of the separator's settings, counts as being on it.
+- An order only lacks `room` if the milk's own richness would do for it, or the separator's skim or cream would within one batch's rounding.
 - If not every order can be filled, it leaves the fewest kilograms unmade that it can. Where orders compete for the same milk, earlier ones come first.
 - A dairy can have 200 tanks, and a plan 100 orders, one for each product. No tank, collection, batch or order is over 1,000 tonnes.

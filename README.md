@@ -80,21 +80,47 @@ A long list has a `next`, to pass back as `after`. Send an `Idempotency-Key` hea
 | `skim` | The leanest blend is too rich | `excess_fat_grams` |
 | `room` | The milk would do, if the separator's tanks were larger or empty | |
 
-The amount for what's lacking is never zero. If it's less than a gram, it's given as one.
+Each shortfall is measured by itself against all that the plan leaves over, so two of them can't be added up. The amount for what's lacking is never zero. If it's less than a gram, it's given as one.
 
 **The report** has a `balance`, in which opening + received = products + closing + losses. Its `losses` are by step and by tank or product, and its `giveaway` is by product, each with the most fat first.
 
 ## What's proved
 
-- Every movement accounts for each gram of fat, protein and milk, and leaves each tank between empty and full. For an undo, that rests on checks of the old entries, which run on every call.
-- Milk that's lost in a transfer, a separation, a discard or a gauge reading is booked with just its share of the fat, to the nearest gram.
+**The books**
+- Every movement accounts for each gram of fat, protein and milk, and leaves each tank between empty and full. Its entries put each amount in its own account and its own tank.
+- An unloading adds just the load to its tank.
+- In a transfer, a discard, a separation or a batch, each tank gives or takes the mass that was logged. What a tank gives has its share of that tank's fat and protein, to within a gram, and so has what arrives in a transfer. A batch and its loss are together just what its tanks gave.
+- Skim has its stated fat, rounded down to the gram, and the cream has the rest. Each has its share of the protein, to within a gram and a half.
+- Milk that's lost in any of those, or at a gauge reading, is booked with just its share of the fat and the protein, to the nearest gram.
+- A test sets a tank or a batch to what was found, to the nearest gram. A reading sets a tank to the mass that was found, and keeps its richness.
+- An undo puts each tank back as it was, and cancels the other entries. That the old entries balance, and can be taken out of the tanks, is checked on every call.
+- A movement that fits its tanks is accepted. For a separation, that's only proved of a plan's own steps.
+
+**Plans**
 - No step of a plan draws more than its tank holds by then.
-- A plan only has blends whose fat, as the planner worked it out, is within a gram of the target for each tank drawn on, plus half a gram. The planner checks each one, and reports an order as short if it can't meet that.
-- Every gram that the planner is asked for is either blended or reported as short, and a plan with a shortfall isn't saved.
+- The books accept each step in turn, and lose nothing by it. It gives the very fat and protein that the planner worked out, in the batch and in every tank.
+- A plan only has blends whose fat is within a gram of the target for each tank drawn on, plus half a gram. The planner checks each one, and reports an order as short if it can't meet that.
+- Every gram that's left to make is either blended or reported as short, and a plan with a shortfall isn't saved.
+- The steps and shortfalls that a plan shows are those, in order. Tomorrow's plan starts from the tanks as today's leaves them.
+- A shortfall's `missing_kg` is exact, and it lacks `milk` just when that's above zero. Its missing or excess fat is that of the richest or leanest blend of what the plan leaves over, once all of the milk is separated. That's to within 2.5 g, plus half a gram for each tank, or a gram for each that would be separated.
 - A shortfall that lacks milk, fat or skim has an amount above zero for it.
 
-Those are about the arithmetic, for the tanks and orders that it's given. Reading those from the database, saving movements and writing replies are only tested.
+The proofs are about the tanks, orders and entries that they're given. Reading those from the database, telling today from tomorrow, passing a request's fields to the arithmetic, saving and writing JSON are only tested.
 
-**Postgres checks at each commit** that a movement's entries add up to zero, that a tank holds the sum of its entries and no more than its capacity, that a collection is unloaded once, and that no entry is changed or deleted.
+**Postgres checks at each commit** that a movement's entries add up to zero, that a tank holds the sum of its entries and no more than its capacity, that a collection is unloaded once, and that no movement or entry is changed or deleted.
 
-**Only tested:** that the planner finds a plan when there is one and separates no more than it needs, that it plans no part of an order that the milk can't really give and separates nothing for one, that a plan stays good while it's followed, that logging its steps gives the fat that it worked out, that a shortfall's figures are the right ones, the report's sums, who may do what, and people working at once or through crashes and lost replies. NOTES.md has the planner's limits.
+## What's only tested
+
+With generated cases, against a plain model:
+- The report's sums for every period, the tanks after each request, and which movements can be undone.
+- That orders are met if one round of separating and blending could meet them, with or without yesterday's skim and cream, and are refused if no blend could.
+- Whether a shortfall lacks `fat`, `skim` or `room`.
+
+With generated cases:
+- That an accepted plan shows the same steps to its end, and that tomorrow's doesn't change while today's is followed.
+- That the planner plans no part of an order that the milk can't really give, and separates nothing for one.
+- Who may do what. Every role is also tried on every job.
+
+With examples: that the planner separates no more than it needs, and that people can work at once or through crashes and lost replies.
+
+NOTES.md has the planner's limits, and one case in which a plan may not stay good.
