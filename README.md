@@ -102,7 +102,7 @@ Each shortfall is measured by itself against all that the plan leaves over, so t
 - A plan only has blends whose fat is within a gram of the target for each tank drawn on, plus half a gram. The planner checks each one, and reports an order as short if it can't meet that.
 - Every gram that's left to make is either blended or reported as short, and a plan with a shortfall isn't saved.
 - The steps and shortfalls that a plan shows are those, in order. Tomorrow's plan starts from the tanks as today's leaves them.
-- A shortfall's `missing_kg` is exact, and it lacks `milk` just when that's above zero. Its missing or excess fat is that of the richest or leanest blend of what the plan leaves over, once all of the milk is separated. That's to within 2.5 g, plus half a gram for each tank, or a gram for each that would be separated.
+- A shortfall's `missing_kg` is exact, and it lacks `milk` just when that's above zero. Its missing or excess fat is that of the richest or leanest blend of what the plan leaves over, once each `milk` tank that the separator can split has been separated. That's to within 2.5 g, plus half a gram for each tank, or a gram for each that would be separated.
 - A shortfall that lacks milk, fat or skim has an amount above zero for it.
 
 The proofs are about the tanks, orders and entries that they're given. Reading those from the database, telling today from tomorrow, passing a request's fields to the arithmetic, saving and writing JSON are only tested.

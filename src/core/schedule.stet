@@ -26,6 +26,16 @@ pub fn Separator.split(self, feed: Milk) -> (Milk, Milk)? {
       and 0 <= cream.fat * 100_000 - cream.grams * @cream_fat_percent.units < 200_000
   }
 
+  // A feed that's between the settings is split, unless rounding could leave its cream all fat.
+  claim {
+    (lean, rich) = (@skim_fat_percent.units, @cream_fat_percent.units)
+    cream = (feed.fat * 100_000 - feed.grams * lean) / (rich - lean)
+    if feed.grams * lean <= feed.fat * 100_000 <= feed.grams * rich
+        and cream * (100_000 - rich) >= 200_000 {
+      result is not none
+    }
+  }
+
   above_skim = feed.fat * whole_units - feed.grams * @skim_fat_percent.units
   cream_grams = above_skim / (@cream_fat_percent.units - @skim_fat_percent.units)
   if above_skim < 0 or cream_grams > feed.grams { return none }
