@@ -102,6 +102,22 @@ test "a plan with no milk to spare shows the same steps to the end, even after a
   })
 }
 
+// A new search would separate the richer milk, and fill the cream tank before it had enough skim.
+test "a plan stays good when the morning's milk goes into another tank" {
+  with_dairy(() => {
+    smaller = `{"name":"Tank 3","kind":"cream","capacity_kg":500}`
+    expect manager().put("/tanks/3", smaller).status() == 200
+    (other, orders) = (new_tank("milk", 20_000), [(new_product("0.05"), 4_400)])
+    accepted = manager().put(tomorrow, plan_of(orders))
+
+    next_day()
+    _ = fill(other, 5_000, "5.5")
+    expect manager().get(tomorrow).body == accepted.body
+    expect manager().put(tomorrow, plan_of(orders)).body == accepted.body
+    follow(tomorrow, orders, accepted, () => {})
+  })
+}
+
 test "a plan that's out of reach is refused with its shortfall, and the last one stands" {
   with_dairy(() => {
     accepted = manager().put(tomorrow, plan_of([(3, 1_000)]))
