@@ -1,6 +1,7 @@
 import ./milk { Percent }
 import ./planner { make_plan }
-import ./samples { Morning, OrderKg, SmallKg, WhichFat }
+import ./samples { Morning, OrderKg, SmallKg, SomeKg, WhichFat }
+import ./schedule { Step }
 import ./samples {
   cut_down, left_after, log, no_cream, no_skim, order_of, silo, tank_of, usual, usual_fats,
 }
@@ -30,6 +31,58 @@ test "a plan that starts with yesterday's skim and cream stays good to its last 
   orders = cut_down(tanks, numbered(wanted.map(((kg, fat)) => (Int(kg), usual_fats[fat]))))
   plan = make_plan(tanks, orders, usual)
   if plan.unmet.is_empty() { follow(plan, orders) }
+}
+
+// What other work puts in a tank. Its fat is in hundredths of a percent.
+type OtherMilk = (SomeKg, Hundredths)
+type Hundredths = Int where 0 <= it <= 5_000
+
+fn draws_on(step: Step, id: Int) -> Bool {
+  match step {
+    :separate(run) => run.from_tank_id == id
+    :blend(made) => made.draws.any(draw => draw.tank_id == id)
+  }
+}
+
+// A step as an operator is shown it.
+fn shown(step: Step) -> Text {
+  match step {
+    :separate(run) => "{run}"
+    :blend(made) => "{made.order} {made.draws}"
+  }
+}
+
+test "a plan keeps its steps through any work that leaves them their milk and their room" (
+  morning: Morning,
+  room_kg: (SmallKg, SmallKg)?,
+  wanted: [(OrderKg, WhichFat); 3],
+  others: [OtherMilk?; 7],
+) {
+  orders = cut_down(
+    morning.tanks(room_kg),
+    numbered(wanted.map(((kg, fat)) => (Int(kg), usual_fats[fat]))),
+  )
+  plan = make_plan(morning.tanks(room_kg), orders, usual)
+  if not plan.unmet.is_empty() { return }
+
+  (accepted, steps) = (Accepted(plan, orders, usual), plan.schedule.steps)
+  var tanks = Map.of(plan.schedule.start, tank => (tank.id, tank))
+  for at, step in steps {
+    // Tanks 6 and 7 are new to the dairy.
+    for id in 2..=7 {
+      (kg, fat) = others[(id + 3 * at) % others.size] else continue
+      if not steps[at..].any(later => draws_on(later, id)) {
+        tanks[id] = tank_of(id, tanks.get(id)?.kind else :milk, kg, Percent.units(10 * fat))
+      } else if edit tanks.get(id) is some(tank) {
+        tank.capacity = min(tank.capacity + kg, milk.max_grams)
+        tank.contents.protein = min(kg, tank.contents.grams - tank.contents.fat)
+      }
+    }
+
+    rest = accepted.resume(tanks.values(), left_after(orders, steps[..at]), usual)
+    expect rest?.schedule.steps.map(each => shown(each)) == steps[at..].map(each => shown(each))
+    log(edit tanks, step)
+  }
 }
 
 // A new search, partway through each of these, comes out short by 5 kg, 55 kg and 1 kg.
