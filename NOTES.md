@@ -1,7 +1,7 @@
 # Notes
 
 ## Open question
-Should reading a plan save the steps that it shows? Rule 5 is kept by saving them when the plan is accepted. If the tanks, the orders or a target change after that, each read searches again and saves nothing. A plan that then has no milk to spare can be read as good, and as short a few steps later. That happened to about one in 5,000 drawn plans that were cut to the last kilogram. For now, the manager can put the plan again, which saves its new steps.
+Should reading a plan save the steps that it shows? Rule 5 is kept by saving them when the plan is accepted. If the orders, a target or the milk that those steps draw on change after that, each read searches again and saves nothing. A plan that then has no milk to spare can be read as good, and as short a few steps later. That happened to about one in 5,000 drawn plans that were cut to the last kilogram. For now, the manager can put the plan again, which saves its new steps.
 
 ## Rules that must always hold
 1. Every gram of fat that enters a day's production is in a product, in a tank or in a reported loss. So is every gram of protein and of milk.
@@ -30,8 +30,9 @@ Plans:
 - A product has no protein target. Protein is carried and reported, and no plan aims at it.
 - A plan allows for no losses, and doesn't count on milk that's still to come or still in a tanker.
 - Tomorrow's plan starts from what today's will leave. Batches count toward the plan of the day on which they're logged.
-- While every tank and order is just as a plan's accepted steps leave it, reading the plan gives the rest of those steps.
-- If the milk changes after a plan was accepted, reading it gives the steps that can still be taken, and its shortfalls.
+- Reading a plan gives the rest of its accepted steps while the orders, and the kind, mass and fat of each tank that those steps draw on, are as its earlier steps leave them, and the separator has room. Work on other tanks doesn't change them.
+- Otherwise reading it searches again, and gives the steps that can be taken now, and its shortfalls.
+- Putting the same plan again searches afresh, so it uses any milk that has come since. If that search comes out short and the accepted steps are still good, it keeps them.
 - A plan only separates tanks of the kind `milk`, richest first, and only into the skim tank and the cream tank that it names, which it never separates. With no `separator` it only blends.
 - If the separator's two tanks couldn't take all of the milk, each run is whole kilograms or empties its tank.
 - A plan doesn't discard milk or move it between tanks. It may separate and blend by turns to make room, for up to 20 rounds.

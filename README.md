@@ -69,7 +69,7 @@ A long list has a `next`, to pass back as `after`. Send an `Idempotency-Key` hea
 
 **A movement** is the reply to anything that changes the books. Its `entries` add up to zero across the accounts `intake`, `tank`, `products` and `loss`. Whatever went in and didn't come out is a loss, and so is any difference that a gauge or a test finds. A batch has the id of the movement that made it.
 
-**A plan** is for today or tomorrow. Each of its `steps` is a `separation` or a `batch`, and holds the body that logs it. The steps are worked out at each read, from what the tanks hold then and what's left to make. While it's followed exactly, they're the rest of the steps that were accepted.
+**A plan** is for today or tomorrow. Each of its `steps` is a `separation` or a `batch`, and holds the body that logs it. The steps are worked out at each read, from what the tanks hold then and what's left to make. While it's followed exactly, they're the rest of the steps that were accepted, even if milk comes and goes in tanks that they don't draw on.
 
 **A plan that's out of reach** gets 409, with `shortfalls`. A batch may be off its target by a gram of fat for each tank drawn on, plus half a gram, but cutting an order into smaller batches never brings it within reach. Each shortfall gives the `short_kg` of a product that can't be made, and what it `lacks`:
 
@@ -117,7 +117,7 @@ With generated cases, against a plain model:
 - Whether a shortfall lacks `fat`, `skim` or `room`.
 
 With generated cases:
-- That an accepted plan shows the same steps to its end, and that tomorrow's doesn't change while today's is followed.
+- That an accepted plan shows the same steps to its end, whatever happens in the tanks that they don't draw on, and that tomorrow's doesn't change while today's is followed.
 - That the planner plans no part of an order that the milk can't really give, and separates nothing for one.
 - Who may do what. Every role is also tried on every job.
 

@@ -36,7 +36,7 @@ pub fn add_routes(edit router: http.Router<Text>) {
 data OrderLine is Row { product_id: Int, kg: PositiveKg }
 type NewOrders = List<OrderLine> where 1 <= it.size <= max_orders
 data NewPlan is Json { orders: NewOrders, separator: Separator? = none }
-data Wanted { orders: List<OrderLine>, separator: Separator? }
+data Wanted { orders: List<OrderLine>, separator: Separator?, is_being_set: Bool = false }
 
 // If the plan is refused, the day keeps any that it had.
 fn set_plan(manager: Staff<Text>, request: http.Request, day: Date, new: NewPlan) -> http.Response {
@@ -56,7 +56,11 @@ fn set_plan(manager: Staff<Text>, request: http.Request, day: Date, new: NewPlan
       check_outlet(edit tx, separator.cream_tank_id, :cream)
     }
 
-    gather(edit tx, day, Wanted { orders: new.orders, separator: new.separator })
+    gather(edit tx, day, Wanted {
+      orders: new.orders,
+      separator: new.separator,
+      is_being_set: true,
+    })
   })
 
   Worked { view, record } = work_out(request, facts)
@@ -93,19 +97,36 @@ fn drop_plan(manager: Staff<Text>, edit tx: Tx, day: Date) {
 // ## Working a plan out
 
 // A day's orders, and how far they've come.
-data Work { day: Date, orders: List<Progress>, separator: Separator?, accepted: Accepted? }
+data Work {
+  day: Date,
+  orders: List<Progress>,
+  separator: Separator?,
+  accepted: Accepted?,
+  is_being_set: Bool,
+}
 
 fn Work.left_to_make(self) -> List<Order> { @orders.filter_map(order => order.left_to_make()) }
+
+fn Work.resume(self, tanks: [Tank]) -> Plan? {
+  (try @accepted).resume(tanks, @left_to_make(), @separator)
+}
 
 fn Work.plan(self, tanks: [Tank]) -> Plan {
   claim result.is_for(tanks, @left_to_make())
 
-  orders = @left_to_make()
-  if @accepted is some(record) and record.resume(tanks, orders, @separator) is some(rest) {
-    return rest
-  }
+  kept = @resume(tanks)
+  if kept is some(rest) and not @is_being_set { return rest }
 
-  planner.make_plan(tanks, orders, @separator)
+  // A manager who sets the same plan again gets the use of any milk that has come since.
+  found = planner.make_plan(tanks, @left_to_make(), @separator)
+  if found.unmet.is_empty() { found } else { kept else found }
+}
+
+// Steps that are kept need their old record, which has the tanks that their draws were found in.
+fn Work.record_of(self, plan: Plan) -> Accepted {
+  is_kept = @resume(plan.schedule.start)?.schedule.steps == plan.schedule.steps
+  if is_kept and @accepted is some(record) { return record }
+  Accepted(plan, @left_to_make(), @separator)
 }
 
 // `earlier` is today's work, if `work` is tomorrow's.
@@ -132,7 +153,7 @@ fn work_out(request: http.Request, facts: Facts) -> Worked {
     (work, plan) = (facts.work, facts.plan())
     Worked {
       view: plan_view.of(work.day, work.orders, work.separator, plan),
-      record: Accepted(plan, work.left_to_make(), work.separator),
+      record: work.record_of(plan),
     }
   })
 }
@@ -167,7 +188,13 @@ fn work_on(edit tx: Tx, day: Date, wanted: Wanted) -> Work {
   })
 
   saved = tx.one<SavedSteps>("select * from {access.steps()} where day = {day}")
-  Work { day, orders, separator: wanted.separator, accepted: saved?.accepted.value }
+  Work {
+    day,
+    orders,
+    separator: wanted.separator,
+    accepted: saved?.accepted.value,
+    is_being_set: wanted.is_being_set,
+  }
 }
 
 // ## Saved orders

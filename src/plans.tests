@@ -118,6 +118,33 @@ test "a plan stays good when the morning's milk goes into another tank" {
   })
 }
 
+test "steps that are kept when a plan is set again still draw on the same tanks" {
+  with_dairy(() => {
+    smaller = `{"name":"Tank 3","kind":"cream","capacity_kg":500}`
+    expect manager().put("/tanks/3", smaller).status() == 200
+    orders = [(2, 7_000)]
+    accepted = manager().put(this_day, plan_of(orders))
+
+    // A new search would separate the first of these, and blend with the second.
+    _ = (fill(new_tank("milk", 5_000), 5_000, "5.5"), fill(new_tank("milk", 10), 10, "3"))
+    expect manager().put(this_day, plan_of(orders)).body == accepted.body
+    follow(this_day, orders, accepted, () => {})
+  })
+}
+
+test "cream that's bought in is only used once the plan is set again" {
+  with_dairy(() => {
+    accepted = manager().put(tomorrow, plan_of([(3, 200)]))
+    _ = fill(new_tank("cream", 200), 200, "40")
+    expect manager().get(tomorrow).body == accepted.body
+
+    again = manager().put(tomorrow, plan_of([(3, 200)]))
+    expect again.json_at("steps")
+      == `[{"batch":{"product_id":3,"draws":[{"tank_id":4,"kg":200.000}]}}]`
+    expect manager().get(tomorrow).body == again.body
+  })
+}
+
 test "a plan that's out of reach is refused with its shortfall, and the last one stands" {
   with_dairy(() => {
     accepted = manager().put(tomorrow, plan_of([(3, 1_000)]))

@@ -1,14 +1,14 @@
 // Keeps a plan good while it's followed.
 //
 // The planner's search isn't exhaustive, and a plan with no milk to spare leans on the rounding of
-// its own batches. So a search that starts halfway may not find the steps that are left. These are
-// remembered for as long as the tanks are just as the earlier steps leave them.
+// its own batches. So a search that starts halfway, or with more milk, may not find the steps that
+// are left. These are kept for as long as the tanks that they draw on are as the plan expects.
 import json { Json }
-import ./blend { Order, find_blend }
+import ./blend { Draw, Order, find_blend, repeat_blend }
 import ./milk { Grams }
 import ./planner { Plan }
-import ./schedule { Schedule, Separator }
-import ./tank { Tank }
+import ./schedule { Schedule, Separator, Step }
+import ./tank { Kind, Tank }
 
 // What was chosen at a step. The rest of the step follows from the tanks, and is worked out again.
 type Choice = separate(tank_id: Int, grams: Grams) | blend(product_id: Int, grams: Grams)
@@ -22,40 +22,70 @@ pub type Accepted {
 
 pub Accepted is Json
 
+// The plan has to be one that the planner found for these very tanks.
 pub fn Accepted.new(plan: Plan, orders: [Order], separator: Separator?) -> Accepted {
-  choices = plan.schedule.steps.map(step => match step {
-    :separate(run) => Choice.separate(run.from_tank_id, run.grams)
-    :blend(made) => Choice.blend(made.order.product_id, made.order.grams)
-  })
-
+  choices = plan.schedule.steps.map(step => choice_of(step))
   Accepted { tanks: plan.schedule.start, orders: copy orders, separator, choices }
 }
 
-// Returns the rest of the plan, or none if its first steps don't lead to these tanks and orders.
+fn choice_of(step: Step) -> Choice {
+  match step {
+    :separate(run) => :separate(run.from_tank_id, run.grams)
+    :blend(made) => :blend(made.order.product_id, made.order.grams)
+  }
+}
+
+fn draws_of(step: Step) -> List<Draw> {
+  match step {
+    :separate(run) => [Draw { tank_id: run.from_tank_id, grams: run.grams }]
+    :blend(made) => made.draws
+  }
+}
+
+// Returns the rest of the plan, or none if its first steps don't lead to these orders, and to the
+// milk that the rest draw on.
 pub fn Accepted.resume(self, tanks: [Tank], orders: [Order], separator: Separator?) -> Plan? {
   claim if result is some(plan) { plan.is_for(tanks, orders) and plan.unmet.is_empty() }
 
   if separator != @separator { return none }
-  done = try @steps_taken(tanks, orders)
   var plan = Plan { schedule: Schedule(tanks), unmet: copy orders }
-  for choice in @choices[done..] { plan = try with_step(plan, choice, separator) }
+  for step in try @steps_left(tanks, orders) {
+    plan = try with_step(plan, choice_of(step), separator, draws_of(step))
+  }
+
   if plan.unmet.is_empty() { plan } else { none }
 }
 
-fn Accepted.steps_taken(self, tanks: [Tank], orders: [Order]) -> Size? {
-  now = by_id(tanks)
-  var then = Plan { schedule: Schedule(@tanks), unmet: @orders }
-  for at, choice in @choices {
-    if then.unmet == orders and by_id(then.schedule.tanks) == now { return at }
-    then = try with_step(then, choice, @separator)
+// How things stand before a step.
+data Stage { tanks: List<Tank>, orders: List<Order> }
+
+fn Accepted.steps_left(self, tanks: [Tank], orders: [Order]) -> List<Step>? {
+  var plan = Plan { schedule: Schedule(@tanks), unmet: @orders }, stages = List<Stage>()
+  for choice in @choices {
+    stages.push(Stage { tanks: plan.schedule.tanks, orders: plan.unmet })
+    plan = try with_step(plan, choice, @separator, none)
+  }
+
+  for at, stage in stages {
+    if stage.orders != orders { continue }
+    rest = plan.schedule.steps[at..]
+    ids = Set.of(rest.flat_map(step => draws_of(step)).map(draw => draw.tank_id))
+    if milk_in(tanks, ids) == milk_in(stage.tanks, ids) { return copy rest }
   }
 
   none
 }
 
-fn by_id(tanks: [Tank]) -> List<Tank> { tanks.sorted_by(tank => tank.id) }
+// All that a step's amounts depend on. No plan aims at protein, and a run checks its own room.
+fn milk_in(tanks: [Tank], ids: Set<Int>) -> Map<Int, (Kind, Grams, Grams)> {
+  Map.of(
+    tanks.filter(tank => ids.has(tank.id)),
+    tank => (tank.id, (tank.kind, tank.contents.grams, tank.contents.fat)),
+  )
+}
 
-fn with_step(take plan: Plan, choice: Choice, separator: Separator?) -> Plan? {
+// A blend's draws are searched for, unless they're `known`.
+fn with_step(take plan: Plan, choice: Choice, separator: Separator?, known: [Draw]?) -> Plan? {
   claim if result is some(next) { next.continues(old plan) }
 
   match choice {
@@ -66,7 +96,13 @@ fn with_step(take plan: Plan, choice: Choice, separator: Separator?) -> Plan? {
       at = try plan.unmet.find_where(order => order.product_id == product_id)
       order = plan.unmet[at]
       if not 0 < grams <= order.grams { return none }
-      plan.schedule.add_blend(try find_blend(plan.schedule.tanks, Order { ..order, grams }))
+      part = Order { ..order, grams }
+      mix = match known {
+        some(draws) => repeat_blend(plan.schedule.tanks, part, draws)
+        none => find_blend(plan.schedule.tanks, part)
+      }
+
+      plan.schedule.add_blend(try mix)
       if grams == order.grams {
         _ = plan.unmet.remove(at)
       } else {

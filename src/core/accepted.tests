@@ -115,3 +115,12 @@ test "a plan isn't resumed once the milk, the orders or the separator have chang
   expect accepted.resume(tanks, [Order { ..orders[0], fat_percent: 39 }], usual) is none
   expect accepted.resume(tanks, orders, Separator { ..usual, cream_fat_percent: 41 }) is none
 }
+
+test "a plan isn't resumed if its separator has lost its room, or its feed is no longer for milk" {
+  (tanks, orders) = ([silo, no_skim, no_cream], [order_of(200, 40)])
+  accepted = Accepted(make_plan(tanks, orders, usual), orders, usual)
+  expect accepted.resume([silo, tank_of(2, :skim, 1, 1, 1_801), no_cream], orders, usual)
+    is not none
+  expect accepted.resume([silo, tank_of(2, :skim, 2, 1, 1_801), no_cream], orders, usual) is none
+  expect accepted.resume([Tank { ..silo, kind: :skim }, no_skim, no_cream], orders, usual) is none
+}

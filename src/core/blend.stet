@@ -180,6 +180,28 @@ pub fn find_blend(tanks: [Tank], order: Order) -> Mix? {
   if mix.blend.is_on_target() { mix } else { none }
 }
 
+// Takes the draws that `find_blend` once found, whatever is now in the other tanks. Returns none if
+// they no longer make the order.
+pub fn repeat_blend(tanks: [Tank], order: Order, draws: [Draw]) -> Mix? {
+  claim if result is some(mix) {
+    mix.comes_from(tanks) and mix.blend.order == order and mix.blend.fills_its_order()
+  }
+
+  claim if result is some(mix) and have_own_ids(tanks) { mix.blend.leads(tanks, mix.left) }
+  claim if result is some(mix) { mix.blend.draws == draws }
+
+  // With their tanks first in the line, the draws are a stretch that begins in the first of them.
+  line = tanks.sorted_by(tank => draws.find_where(draw => draw.tank_id == tank.id) else draws.size)
+  prove if have_own_ids(tanks) {
+    have_own_ids(line) and every id: Int { tank_in(line, id) == tank_in(tanks, id) }
+  } by {
+    order_is_ignored(line, tanks)
+  }
+
+  mix = stretch(line, order, (try line.first()).contents.grams - (try draws.first()).grams)
+  if mix.blend.draws == draws and mix.blend.is_on_target() { mix } else { none }
+}
+
 // The least and the most fat that the order's mass could have, or all there is if that's less.
 pub fn fat_range(tanks: [Tank], order: Order) -> (Grams, Grams) {
   claim rounds(result.0, least_fat(tanks, order.grams), tanks.size + 2)
