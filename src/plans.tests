@@ -365,6 +365,17 @@ test "thin cream in the separator's tank is a lack of room" {
   })
 }
 
+// Only 500 to 600 kg of milk will do. Less gives too little cream, and more thins it too far.
+test "rich cream in the separator's tank is let down to a target that's past the setting" {
+  with_dairy(() => {
+    _ = fill(3, 100, "48")
+    orders = [(new_product("45"), 150)]
+    accepted = manager().put(this_day, plan_of(orders))
+    expect accepted.status() == 200
+    follow(this_day, orders, accepted, () => {})
+  })
+}
+
 test "an order that's larger than the skim tank is made in rounds" {
   with_dairy(() => {
     smaller = `{"name":"Tank 2","kind":"skim","capacity_kg":900}`
