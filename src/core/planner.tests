@@ -212,6 +212,35 @@ test "stock that's past the separator's setting goes as far as Pearson's square 
   expect plan.schedule.steps.count(step => step is :blend(_)) == 1
 }
 
+// `stock_kg` is what's in the separator's own tank, and in another.
+test "a target that's past the separator's setting is met if some amount of separating meets it" (
+  end: End,
+  stock_kg: (LeftoverKg, LeftoverKg?),
+  a: OneToFive,
+  b: OneToFive,
+  separated_kg: SomeKg,
+) {
+  step = if end == :lean { 8 } else { 2_000 }
+  (target, stock) = (end.past(step * min(a, b)), end.past(step * max(a, b)))
+  tanks = [
+    tank_of(1, :milk, 50_000, 4.045),
+    if end == :lean { no_cream } else { no_skim },
+    tank_of(end.tank_id, end.kind, stock_kg.0, stock),
+    tank_of(4, end.kind, stock_kg.1 else 0, stock),
+  ]
+
+  // The model rounds nothing, so each tank of its stock is two grams of fat nearer to the setting.
+  var nearer = copy tanks
+  for edit tank in nearer[2..] {
+    tank.contents.fat = (tank.contents.fat - 2 * end.outward).clamp(0, tank.contents.grams)
+  }
+
+  after = model.after_separating(nearer, usual, separated_kg * 1_000)
+  if most_of_last([after], [order_of(0, target)], 0.000_001) is some(kg) and kg > 1 {
+    expect make_plan(tanks, [order_of(kg - 1, target)], usual).unmet == []
+  }
+}
+
 test "a whole order may be off by its rounding, but the rest of a larger one may not" {
   tanks = [silo, no_skim, no_cream]
   expect make_plan(tanks, [order_of(20, 4.05)], none).unmet.is_empty()
