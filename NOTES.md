@@ -36,7 +36,7 @@ Plans:
 - A plan only separates tanks of the kind `milk`, richest first, and only into the skim tank and the cream tank that it names, which it never separates. With no `separator` it only blends.
 - If the separator's two tanks couldn't take all of the milk, each run is whole kilograms or empties its tank.
 - A plan doesn't discard milk or move it between tanks. It may separate and blend by turns to make room, for up to 20 rounds.
-- The planner's search isn't exhaustive if those two tanks are short of room, or a product is richer than the separator's cream or leaner than its skim. It may then refuse orders that some other sequence could fill.
+- The planner's search isn't exhaustive if those two tanks are short of room, if one of them has to be emptied of old stock first, or if a product that's richer than the separator's cream or leaner than its skim is ordered along with others. It may then refuse orders that some other sequence could fill. The shortfall is measured after the plan's own steps, so it may then blame `fat` or `skim`.
 - An order that's made in one batch may be off its target by that batch's rounding. A part of an order, including what's left after a batch has been logged, is only planned as far as the tanks' own richness allows, to the nearest kilogram.
 - If the separator's skim tank or cream tank holds something that misses an order's target, a plan doesn't top it up to bring the miss within a batch's rounding. The order lacks `room`.
 - For those two rules, a tank that's within a gram or so of the target, or of one of the separator's settings, counts as being on it.

@@ -113,7 +113,7 @@ The proofs are about the tanks, orders and entries that they're given. Reading t
 
 With generated cases, against a plain model:
 - The report's sums for every period, the tanks after each request, and which movements can be undone.
-- That orders are met if one round of separating and blending could meet them, with or without yesterday's skim and cream, and are refused if no blend could.
+- That orders are met if one round of separating and blending could meet them, with or without yesterday's skim and cream, and are refused if no blend could. Those cases give the separator's tanks plenty of room, and a target that's past its settings is only tried as a plan's one order.
 - Whether a shortfall lacks `fat`, `skim` or `room`.
 
 With generated cases:

@@ -4,7 +4,7 @@
 // round is usually enough. More are needed if the blends have to make room for the separator.
 import ./blend { Mix, Order, find_blend, richness }
 import ./milk { Grams, Percent, percent_of }
-import ./reach { Reach }
+import ./reach { Reach, surplus }
 import ./schedule { Schedule, Separator, Step }
 import ./search { turning_point }
 import ./tank { Tank, have_own_ids }
@@ -56,13 +56,24 @@ pub fn make_plan(tanks: [Tank], orders: [Order], separator: Separator?) -> Plan 
 
   empty = Plan { schedule: Schedule(tanks), unmet: copy orders }
   settings = separator else return serve(empty, none)
-  first_kg = kg_to_separate(empty, settings)
-  plan = in_rounds(empty, settings, first_kg)
-  if plan.unmet.is_empty() or first_kg == 0 { return plan }
+  first_kg = kg_to_separate(empty, settings, feed_kg(empty, settings))
+  var plan = in_rounds(empty, settings, first_kg)
 
   // The separator may have spoiled what an order needed, such as cream that's richer than its own.
-  blends_first = in_rounds(empty, settings, 0)
-  if blends_first.unmet_grams() < plan.unmet_grams() { blends_first } else { plan }
+  // So try blending first, and then separating only as much as that stock can bear.
+  if not plan.unmet.is_empty() and first_kg > 0 {
+    plan = better(plan, in_rounds(empty, settings, 0))
+  }
+
+  if not plan.unmet.is_empty() and kg_before_spoiling(empty, settings) is some(most) {
+    plan = better(plan, in_rounds(empty, settings, kg_to_separate(empty, settings, most)))
+  }
+
+  plan
+}
+
+fn better(take plan: Plan, take other: Plan) -> Plan {
+  if other.unmet_grams() < plan.unmet_grams() { other } else { plan }
 }
 
 fn in_rounds(empty: Plan, separator: Separator, first_kg: Int) -> Plan {
@@ -70,7 +81,7 @@ fn in_rounds(empty: Plan, separator: Separator, first_kg: Int) -> Plan {
 
   var plan = round(empty, separator, first_kg)
   for _ in 1..max_rounds {
-    kg = kg_to_separate(plan, separator)
+    kg = kg_to_separate(plan, separator, feed_kg(plan, separator))
     plan = round(plan, separator, kg)
     if kg == 0 { break }
   }
@@ -84,10 +95,45 @@ fn round(take plan: Plan, separator: Separator, kg: Int) -> Plan {
   serve(separated(plan, separator, kg), separator)
 }
 
+// All that there is to separate.
+fn feed_kg(plan: Plan, separator: Separator) -> Int {
+  milk_tanks(plan.schedule.tanks, separator).sum(tank => tank.contents.grams.ceil_div(1_000))
+}
+
+// The most that can be separated while every order that's past the separator's settings can still
+// use all that's in its outlet. It's none if no amount would spoil one.
+fn kg_before_spoiling(plan: Plan, separator: Separator) -> Int? {
+  at_risk = plan.unmet.filter(order => slack(plan.schedule.tanks, order, separator) > 0)
+  most = feed_kg(plan, separator)
+  if most == 0 or not spoils(plan, separator, most, at_risk) { return none }
+  turning_point(0, most, kg => spoils(plan, separator, kg, at_risk)) - 1
+}
+
+fn spoils(plan: Plan, separator: Separator, kg: Int, orders: [Order]) -> Bool {
+  after = separated(copy plan, separator, kg).schedule.tanks
+  orders.any(order => slack(after, order, separator) < 0)
+}
+
+// For a target that's past one of the settings, how much further past it a blend would be of that
+// outlet and every tank that's past it. For any other target it's zero.
+fn slack(tanks: [Tank], order: Order, separator: Separator) -> Int {
+  (outlet_id, outward) = if order.fat_percent > separator.cream_fat_percent {
+    (separator.cream_tank_id, 1)
+  } else if order.fat_percent < separator.skim_fat_percent {
+    (separator.skim_tank_id, -1)
+  } else {
+    return 0
+  }
+
+  tanks.sum(tank => {
+    past = outward * surplus(tank.contents, order.fat_percent)
+    if tank.id == outlet_id { past } else { max(past, 0) }
+  })
+}
+
 // A whole order's rounding may save some separation, but is never a reason for more. Otherwise the
 // plan would top up a tank that misses the target, until a batch's share of the miss rounded away.
-fn kg_to_separate(plan: Plan, separator: Separator) -> Int {
-  most = milk_tanks(plan.schedule.tanks, separator).sum(tank => tank.contents.grams.ceil_div(1_000))
+fn kg_to_separate(plan: Plan, separator: Separator, most: Int) -> Int {
   kg = least_kg(plan, separator, most)
   if kg == 0 { return 0 }
 

@@ -81,8 +81,8 @@ fn billionths(percent: Percent) -> Int { percent.units * (max_grams / whole_unit
 const gram = whole_units
 const one_draw = gram + gram / 2
 
-// The fat that this milk has over that percentage.
-fn surplus(contents: Milk, percent: Percent) -> Int {
+// The fat that this milk has over that percentage, in 100,000ths of a gram.
+pub fn surplus(contents: Milk, percent: Percent) -> Int {
   contents.fat * whole_units - contents.grams * percent.units
 }
 
