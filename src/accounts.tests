@@ -24,3 +24,10 @@ test "the manager sees who works here, and shuts out someone who leaves" {
     expect driver.get("/tanks").status() == 401
   })
 }
+
+test "the admin's token isn't said to be revoked while it still works" {
+  with_server(() => {
+    expect hire("manager").delete("/accounts/1/token").status() == 409
+    expect manager().get("/accounts").status() == 200
+  })
+}
