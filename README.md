@@ -9,7 +9,7 @@ An HTTP service on Postgres for a small dairy. Drivers record collections, the l
     export ADMIN_TOKEN=$(openssl rand -hex 16)   # the first manager's token
     DATABASE_URL=postgres://dairy@localhost/dairy TIME_ZONE=Europe/Dublin tmp/main
 
-It listens on 127.0.0.1:8080, unless `HOST` or `PORT` is set. `HOSTS` lists any domain names that it answers to. `TIME_ZONE` decides when a day ends, and is UTC by default.
+It listens on 127.0.0.1:8080, unless `HOST` or `PORT` is set. `HOSTS` lists any domain names that it answers to. `TIME_ZONE` decides when a day ends, and is UTC by default. `ADMIN_TOKEN` is the only token of account 1, and no route can replace or revoke it: change the setting, and restart.
 
 ## A day at the dairy
 
@@ -120,6 +120,7 @@ With generated cases:
 - That an accepted plan shows the same steps to its end, whatever happens in the tanks that they don't draw on, and that tomorrow's doesn't change while today's is followed.
 - That the planner plans no part of an order that the milk can't really give, and separates nothing for one.
 - Who may do what. Every role is also tried on every job.
+- That a token works until it's replaced or revoked, and never after.
 
 With examples: that the planner separates no more than it needs, and that people can work at once or through crashes and lost replies.
 

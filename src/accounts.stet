@@ -1,4 +1,5 @@
 // The manager adds accounts, and hands out their tokens.
+import error
 import json { Json }
 import sql { Row }
 import server/auth
@@ -34,8 +35,16 @@ fn add_account(manager: Staff<Text>, edit tx: Tx, new: NewAccount) -> Created<Ad
     """)))
 }
 
+// No request can end the admin's token, so none may say that it has.
+fn check_token_is_stored(id: Int) {
+  if id == access.admin_id {
+    fail error.conflict("That account's token is the setting ADMIN_TOKEN.", code: "admin_token")
+  }
+}
+
 // The account's last token stops working. `must_change` fails with 404 if no row matches.
 fn replace_token(manager: Staff<Text>, edit tx: Tx, id: Int) -> http.Response {
+  check_token_is_stored(id)
   token = auth.new_token()
   tx.must_change(
     "update {access.accounts_for(manager)} set token_hash = {token.hash} where id = {id}"
@@ -45,5 +54,6 @@ fn replace_token(manager: Staff<Text>, edit tx: Tx, id: Int) -> http.Response {
 
 // The account itself stays, since the books name it.
 fn revoke_token(manager: Staff<Text>, edit tx: Tx, id: Int) {
+  check_token_is_stored(id)
   tx.must_change("update {access.accounts_for(manager)} set token_hash = null where id = {id}")
 }

@@ -165,5 +165,13 @@ pub Migrations is db.Schema {
       "create table plan_steps (day date primary key, accepted jsonb not null)",
     ),
     db_rules.on_delete("movement_is_kept", "movement", "false"),
+    db.step(
+      "admin_has_no_stored_token",
+      """
+        update account set token_hash = null where id = 1;
+        alter table account
+          add constraint admin_has_no_stored_token check (id <> 1 or token_hash is null)
+        """,
+    ),
   ]
 }
