@@ -77,7 +77,7 @@ spec fn StepView.logs(self, step: Step) -> Bool {
   }
 }
 
-spec fn ShortfallView.states(self, found: Shortfall) -> Bool {
+pub spec fn ShortfallView.states(self, found: Shortfall) -> Bool {
   @lacks == found.lacks
     and @missing_kg.units == found.missing_grams
     and @missing_fat_grams == found.missing_fat

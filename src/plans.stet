@@ -16,6 +16,7 @@ import ./core/accepted { Accepted }
 import ./core/blend { Order }
 import ./core/planner { Plan }
 import ./core/schedule { Separator }
+import ./core/shortfall
 import ./core/tank { Kind, Tank }
 import ./plan_view { PlanView, Progress }
 import ./products
@@ -148,6 +149,11 @@ fn Facts.plan(self) -> Plan {
 
 fn work_out(request: http.Request, facts: Facts) -> Worked {
   claim if succeeds { result.view.shows(facts.plan()) }
+  claim if succeeds {
+    every i, found in shortfall.shortfalls(facts.plan(), facts.work.separator) {
+      result.view.shortfalls[i].states(found)
+    }
+  }
 
   request.compute(() => {
     (work, plan) = (facts.work, facts.plan())
