@@ -1,7 +1,10 @@
 # Notes
 
-## Open question
-Should reading a plan save the steps that it shows? Rule 5 is kept by saving them when the plan is accepted. If the orders, a target or the milk that those steps draw on change after that, each read searches again and saves nothing. A plan that then has no milk to spare can be read as good, and as short a few steps later. That happened to about one in 5,000 drawn plans that were cut to the last kilogram. For now, the manager can put the plan again, which saves its new steps.
+## Open questions
+- **Should reading a plan save the steps that it shows?** Rule 5 is kept by saving them when the plan is accepted. If the orders, a target or the milk that those steps draw on change after that, each read searches again and saves nothing. A plan that then has no milk to spare can be read as good, and as short a few steps later. That happened to about one in 5,000 drawn plans that were cut to the last kilogram. For now, the manager can put the plan again, which saves its new steps.
+- **May today's plan take milk that tomorrow's was promised?** Here it may. With milk for 1,000 kg of cream, 900 kg is accepted for tomorrow, and then 900 kg for today. Only reading tomorrow's plan shows that it's now 800 kg short. Today's could be refused instead, or its reply could say so.
+- **Should a plan separate leaner milk first when the cream tank is short of room?** Here it's always the richest, so more milk can get a plan refused. With room for 500 kg of cream, 4,400 kg of skim can be made from milk at 4.045%, but is refused for lack of `room` if another silo has 5,000 kg at 5.5%. Trying both ways would about double the time that a refusal takes.
+- **Should a batch that's packed a day early count toward tomorrow's plan?** Here it counts toward today's, so tomorrow's plan still asks for all of it.
 
 ## Rules that must always hold
 1. Every gram of fat that enters a day's production is in a product, in a tank or in a reported loss. So is every gram of protein and of milk.
