@@ -194,8 +194,6 @@ pub fn repeat_blend(tanks: [Tank], order: Order, draws: [Draw]) -> Mix? {
   line = tanks.sorted_by(tank => draws.find_where(draw => draw.tank_id == tank.id) else draws.size)
   prove if have_own_ids(tanks) {
     have_own_ids(line) and every id: Int { tank_in(line, id) == tank_in(tanks, id) }
-  } by {
-    order_is_ignored(line, tanks)
   }
 
   mix = stretch(line, order, (try line.first()).contents.grams - (try draws.first()).grams)
@@ -209,6 +207,8 @@ pub fn fat_range(tanks: [Tank], order: Order) -> (Grams, Grams) {
 
   line = leanest_first(tanks)
   last = max(total_grams(line) - order.grams, 0)
+
+  // The last stretch of the line is the richest blend.
   prove fat_along(line, last, order.grams) == most_fat(tanks, order.grams)
   (stretch(line, order, 0).blend.milk.fat, stretch(line, order, last).blend.milk.fat)
 }
