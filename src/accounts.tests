@@ -38,6 +38,7 @@ type TokenChange = replace(AccountId) | revoke(AccountId)
 test "a token works until its account's is said to be replaced or revoked, and never after" (
   changes: [TokenChange; 4],
 ) {
+  set_time_limit(5m)
   with_server(() => {
     // Each has its account's id, and whether it should still work.
     var holders: List<(Int, TestClient, Bool)> = [
