@@ -1,6 +1,6 @@
 import keys
 import tasks
-import server/scenarios { Reply }
+import server/scenarios { Reply, kill, start }
 import ./batches { NewBatch }
 import ./core/milk { Kg }
 import ./core/samples { LeftoverKg, Morning, OrderKg, SmallKg }
@@ -76,11 +76,12 @@ test "an operator who follows the plan gives no fat away" {
   })
 }
 
-// A new search, after the first run of the separator, finds no way to make the 55 kg of skim.
-test "a plan with no milk to spare shows the same steps to the end, even after a restart" {
+// With 198 kg in tank 1, there's no milk to spare for `tight_orders`. A new search, after the first
+// run of the separator, finds no way to make the 55 kg of skim.
+fn with_tight_dairy(silo_kg: Int, scene: fn()) {
   with_server(() => {
     for (kind, kg, fat) in [
-      ("milk", 198, "3.068"),
+      ("milk", silo_kg, "3.068"),
       ("skim", 7, "0.143"),
       ("cream", 10, "40"),
       ("milk", 22, "3.359"),
@@ -89,7 +90,25 @@ test "a plan with no milk to spare shows the same steps to the end, even after a
     }
 
     _ = ["40", "0.05", "4.045"].map(fat => new_product(fat))
-    accepted = manager().put(tomorrow, plan_of([(1, 21), (2, 55), (3, 57)]))
+    scene()
+  })
+}
+
+const tight_orders: [(Int, Int)] = [(1, 21), (2, 55), (3, 57)]
+
+// Returns the movement's id.
+fn read_gauge(tank_id: Int, kg: Int) -> Int {
+  manager().post("/tanks/{tank_id}/reading", json.object().int("kg", kg).finish()).int_at("id")
+}
+
+fn restart() {
+  kill()
+  start([])
+}
+
+test "a plan with no milk to spare shows the same steps to the end, even after a restart" {
+  with_tight_dairy(198, () => {
+    accepted = manager().put(tomorrow, plan_of(tight_orders))
     next_day()
     for done in 0..accepted.int_at("steps.size") {
       plan = manager().get(tomorrow)
@@ -99,6 +118,19 @@ test "a plan with no milk to spare shows the same steps to the end, even after a
     }
 
     expect manager().get(tomorrow).json_at("steps") == "[]"
+  })
+}
+
+test "a plan that's read as good after a gauge reading stays good, even after a restart" {
+  with_tight_dairy(200, () => {
+    path = each(this_day, tomorrow)
+    expect manager().put(path, plan_of(tight_orders)).status() == 200
+    _ = read_gauge(1, 198)
+    shown = hire("operator").get(path)
+    expect shown.json_at("shortfalls") == "[]"
+
+    if path == tomorrow { next_day() }
+    follow_steps(path, shown, () => restart())
   })
 }
 
@@ -234,8 +266,8 @@ fn put_what_can_be_made(path: Str, wish: Wish) -> (List<(Int, Int)>, Reply)? {
 
 // Logs the plan's steps. Before each, it has to show just those that are left, and `meanwhile`
 // runs.
-fn follow(path: Str, orders: [(Int, Int)], accepted: Reply, meanwhile: fn()) {
-  steps = json.decode<List<StepView>>(accepted.json_at("steps"))
+fn follow_steps(path: Str, shown: Reply, meanwhile: fn()) {
+  steps = json.decode<List<StepView>>(shown.json_at("steps"))
   for done in 0..=steps.size {
     plan = manager().get(path)
     expect plan.json_at("shortfalls") == "[]"
@@ -243,8 +275,13 @@ fn follow(path: Str, orders: [(Int, Int)], accepted: Reply, meanwhile: fn()) {
     meanwhile()
     if done < steps.size { log_step(plan.json_at("steps.0")) }
   }
+}
 
-  // Each order was made in full, within its batches' rounding, and nothing was lost.
+// Follows the plan, and expects that each order was made in full, within its batches' rounding, and
+// that nothing was lost.
+fn follow(path: Str, orders: [(Int, Int)], accepted: Reply, meanwhile: fn()) {
+  follow_steps(path, accepted, meanwhile)
+  steps = json.decode<List<StepView>>(accepted.json_at("steps"))
   report = manager().get("/report")
   expect report.json_at("losses") == "[]" and report.int_at("giveaway.size") == orders.size
   for at in 0..orders.size {
