@@ -1,9 +1,10 @@
 import keys
 import tasks
 import server/scenarios { Reply, kill, start }
+import ./access { Role }
 import ./batches { NewBatch }
-import ./core/milk { Kg }
-import ./core/samples { LeftoverKg, Morning, OrderKg, SmallKg }
+import ./core/milk { Analysis, Kg, Percent }
+import ./core/samples { LeftoverKg, MilkFat, Morning, OrderKg, SmallKg }
 import ./operations { Separation }
 import ./plan_view { ShortfallView, StepView }
 import ./scene { fill, hire, manager, new_product, new_tank, next_day, with_server }
@@ -301,12 +302,8 @@ fn follow(path: Str, orders: [(Int, Int)], accepted: Reply, meanwhile: fn()) {
   }
 }
 
-test "today's plan and tomorrow's can both be followed, and make just what was ordered" (
-  morning: Morning,
-  room_kg: (SmallKg, SmallKg)?,
-  wishes: (Wish, Wish),
-) {
-  set_time_limit(5m)
+// The silos are tanks 1, 4 and 5.
+fn with_morning(morning: Morning, room_kg: (SmallKg, SmallKg)?, scene: fn()) {
   with_server(() => {
     for tank in [samples.tank_of(1, :milk, 1_500, 3.917)] + morning.tanks(room_kg) {
       id = new_tank(tank.kind.name, tank.capacity / 1_000)
@@ -316,6 +313,17 @@ test "today's plan and tomorrow's can both be followed, and make just what was o
     }
 
     _ = ["3.5", "0.1", "38"].map(fat => new_product(fat))
+    scene()
+  })
+}
+
+test "today's plan and tomorrow's can both be followed, and make just what was ordered" (
+  morning: Morning,
+  room_kg: (SmallKg, SmallKg)?,
+  wishes: (Wish, Wish),
+) {
+  set_time_limit(5m)
+  with_morning(morning, room_kg, () => {
     first = put_what_can_be_made(this_day, wishes.0)
     second = put_what_can_be_made(tomorrow, wishes.1)
     if first is some((orders, accepted)) {
@@ -327,6 +335,52 @@ test "today's plan and tomorrow's can both be followed, and make just what was o
     next_day()
     if second is some((orders, accepted)) {
       follow(tomorrow, orders, accepted, () => {})
+    }
+  })
+}
+
+type GaugedKg = Int where 1_400 <= it <= 2_000
+type Change = gauge(GaugedKg) | sample(MilkFat) | delivery(OrderKg, MilkFat)
+
+// Changes what's in tank 1.
+fn make(change: Change) {
+  match change {
+    :gauge(kg) => _ = read_gauge(1, kg)
+    :sample(fat) => {
+      found = json.encode(Analysis { fat_percent: Percent.units(fat), protein_percent: 3.3 })
+      expect manager().post("/tanks/1/test", found).status() == 201
+    }
+    :delivery(kg, fat) => _ = fill(1, kg, "{Percent.units(fat)}")
+  }
+}
+
+fn is_good(plan: Reply) -> Bool { plan.status() == 200 and plan.json_at("shortfalls") == "[]" }
+
+test "whatever has changed, steps that a read shows as good are kept as accepted ones are" (
+  morning: Morning,
+  room_kg: (SmallKg, SmallKg)?,
+  wishes: (Wish, Wish),
+  change: Change,
+  reader: Role,
+  later_fat: MilkFat,
+) {
+  set_time_limit(5m)
+  with_morning(morning, room_kg, () => {
+    _ = (put_what_can_be_made(this_day, wishes.0), put_what_can_be_made(tomorrow, wishes.1))
+    make(change)
+    client = hire(reader.name)
+    (second, first) = (client.get(tomorrow), client.get(this_day))
+    if not is_good(first) { return }
+
+    // A new search would use this milk.
+    _ = fill(new_tank("milk", 500), 500, "{Percent.units(later_fat)}")
+    follow_steps(this_day, first, () => {
+      if is_good(second) { expect manager().get(tomorrow).body == second.body }
+    })
+
+    next_day()
+    if is_good(second) {
+      follow_steps(tomorrow, second, () => {})
     }
   })
 }
