@@ -1,7 +1,6 @@
 # Notes
 
 ## Open questions
-- **Should reading a plan save the steps that it shows?** Rule 5 is kept by saving them when the plan is accepted. If the orders, a target or the milk that those steps draw on change after that, each read searches again and saves nothing. A plan that then has no milk to spare can be read as good, and as short a few steps later. That happened to about one in 5,000 drawn plans that were cut to the last kilogram. For now, the manager can put the plan again, which saves its new steps.
 - **May today's plan take milk that tomorrow's was promised?** Here it may. With milk for 1,000 kg of cream, 900 kg is accepted for tomorrow, and then 900 kg for today. Only reading tomorrow's plan shows that it's now 800 kg short. Today's could be refused instead, or its reply could say so.
 - **Should a plan separate leaner milk first when the cream tank is short of room?** Here it's always the richest, so more milk can get a plan refused. With room for 500 kg of cream, 4,400 kg of skim can be made from milk at 4.045%, but is refused for lack of `room` if another silo has 5,000 kg at 5.5%. Trying both ways would about double the time that a refusal takes.
 - **Should a batch that's packed a day early count toward tomorrow's plan?** Here it counts toward today's, so tomorrow's plan still asks for all of it.
@@ -11,9 +10,10 @@
 2. No tank gives more than it holds or takes more than it has room for, and no collection is unloaded twice.
 3. A plan never draws more than a tank holds, and never separates milk for something that it can't make.
 4. Each blend of a plan has its product's fat content. A target that the milk, skim and cream can't reach is refused, and all that can't be made is stated as short. Cutting an order into smaller batches never brings any of it within reach.
-5. A plan that's followed exactly stays good to its last step, however often it's read.
+5. A plan that was shown as good, and is then followed exactly, stays good to its last step, however often it's read.
 6. What's been booked is never changed. A mistake is put right by a new entry.
 7. People only record the work of their own role, though the manager can stand in for anyone. Only the manager sets plans and reads the report.
+8. Only the manager decides what's ordered, however many people read the plan at once.
 
 ## Other rules
 The books:
@@ -33,9 +33,10 @@ Plans:
 - A product has no protein target. Protein is carried and reported, and no plan aims at it.
 - A plan allows for no losses, and doesn't count on milk that's still to come or still in a tanker.
 - Tomorrow's plan starts from what today's will leave. Batches count toward the plan of the day on which they're logged.
-- Reading a plan gives the rest of its accepted steps while the orders, and the kind, mass and fat of each tank that those steps draw on, are as its earlier steps leave them, and the separator has room. Work on other tanks doesn't change them.
+- A plan keeps the steps that were accepted, and the last good ones that a read found. Reading it gives the rest of those, the read's first, while the orders, and the kind, mass and fat of each tank that the steps draw on, are as the earlier steps leave them, and the separator has room. Work on other tanks doesn't change them.
 - Otherwise reading it searches again, and gives the steps that can be taken now, and its shortfalls.
-- Putting the same plan again searches afresh, so it uses any milk that has come since. If that search comes out short and the accepted steps are still good, it keeps them.
+- Showing tomorrow's plan as good also keeps the steps of today's that it starts from.
+- Putting the same plan again searches afresh, so it uses any milk that has come since. If that search comes out short and the kept steps are still good, it accepts those.
 - A plan only separates tanks of the kind `milk`, richest first, and only into the skim tank and the cream tank that it names, which it never separates. With no `separator` it only blends.
 - If the separator's two tanks couldn't take all of the milk, each run is whole kilograms or empties its tank.
 - A plan doesn't discard milk or move it between tanks. It may separate and blend by turns to make room, for up to 20 rounds.

@@ -69,7 +69,7 @@ A long list has a `next`, to pass back as `after`. Send an `Idempotency-Key` hea
 
 **A movement** is the reply to anything that changes the books. Its `entries` add up to zero across the accounts `intake`, `tank`, `products` and `loss`. Whatever went in and didn't come out is a loss, and so is any difference that a gauge or a test finds. A batch has the id of the movement that made it.
 
-**A plan** is for today or tomorrow. Each of its `steps` is a `separation` or a `batch`, and holds the body that logs it. The steps are worked out at each read, from what the tanks hold then and what's left to make. While it's followed exactly, they're the rest of the steps that were accepted, even if milk comes and goes in tanks that they don't draw on.
+**A plan** is for today or tomorrow. Each of its `steps` is a `separation` or a `batch`, and holds the body that logs it. The steps are worked out at each read, from what the tanks hold then and what's left to make. Once it's been accepted, or anyone has read it with no shortfall, its steps are kept. While it's followed exactly, a read shows the rest of them, even after a restart, or if milk comes and goes in tanks that they don't draw on.
 
 **A plan that's out of reach** gets 409, with `shortfalls`. A batch may be off its target by a gram of fat for each tank drawn on, plus half a gram, but cutting an order into smaller batches never brings it within reach. Each shortfall gives the `short_kg` of a product that can't be made, and what it `lacks`:
 
@@ -117,11 +117,11 @@ With generated cases, against a plain model:
 - Whether a shortfall lacks `fat`, `skim` or `room`.
 
 With generated cases:
-- That an accepted plan shows the same steps to its end, whatever happens in the tanks that they don't draw on, and that tomorrow's doesn't change while today's is followed.
+- That a plan which was accepted or read as good shows the same steps to its end, whatever happens in the tanks that they don't draw on, and that tomorrow's doesn't change while today's is followed.
 - That the planner plans no part of an order that the milk can't really give, and separates nothing for one.
 - Who may do what. Every role is also tried on every job.
 - That a token works until it's replaced or revoked, and never after.
 
-With examples: that the planner separates no more than it needs, and that people can work at once or through crashes and lost replies.
+With examples: that the planner separates no more than it needs, that people can work at once or through crashes and lost replies, and that reads which race with the manager never bring a plan back.
 
-NOTES.md has the planner's limits, and one case in which a plan may not stay good.
+NOTES.md has the planner's limits.

@@ -180,7 +180,14 @@ pub fn separators_for(_manager: Staff<Text>) -> sql.Writable<Separators, sql.Eve
 }
 
 pub type Steps {}
-Steps is tables.Shared { name = "plan_steps" }
+
+Steps is tables.Shared {
+  name = "plan_steps"
+  fixed = ["accepted"]
+}
 
 pub fn steps() -> sql.Rows<Steps> { Steps.rows().read_only() }
 pub fn steps_for(_manager: Staff<Text>) -> sql.Writable<Steps, sql.Everyone> { Steps.rows() }
+
+// Anyone's read keeps the steps that it finds, beside those that were accepted.
+pub fn steps_to_keep() -> sql.Writable<Steps, sql.Everyone> { Steps.rows() }

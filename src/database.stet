@@ -173,5 +173,6 @@ pub Migrations is db.Schema {
           add constraint admin_has_no_stored_token check (id <> 1 or token_hash is null)
         """,
     ),
+    db.step("add_found_steps", "alter table plan_steps add column found jsonb"),
   ]
 }

@@ -82,7 +82,7 @@ fn set_up_dairy(name: Str) -> Customer {
       ([operator, lab, driver], "select * from product"),
       ([operator, lab, driver], "select * from plan_order"),
       ([operator, lab, driver], "select * from plan_separator"),
-      ([operator, lab, driver], "select * from plan_steps"),
+      ([operator, lab, driver], "select day, accepted from plan_steps"),
       ([operator, driver], "select id, fat_percent from collection where fat_percent is not null"),
       ([lab, driver], "select id, grams from tank"),
       ([driver], "select * from entry"),

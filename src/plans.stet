@@ -1,6 +1,6 @@
 // The production plan for today or tomorrow. Its steps are worked out whenever it's read, from what
 // the tanks hold then, so they're never out of date. While it's followed exactly, they're the ones
-// that were accepted.
+// that were last shown as good.
 import error
 import json { Json }
 import sql { Row }
@@ -27,7 +27,11 @@ const max_orders = 100
 // The largest plan takes seconds to work out, so that's done outside any transaction.
 pub fn add_routes(edit router: http.Router<Text>) {
   router.with(http.Options { cpu: 30s }, group => {
-    group.read("GET /plans/:day", show_plan)
+    // A read may save steps, but is of no use once its client has gone.
+    group.with(http.Options { cancel_on_disconnect: true }, reads => {
+      reads.write("GET /plans/:day", show_plan)
+    })
+
     group.write("PUT /plans/:day", set_plan)
   })
 
@@ -51,23 +55,19 @@ fn set_plan(manager: Staff<Text>, request: http.Request, day: Date, new: NewPlan
     fail error.bad_request("A product is ordered twice.", code: "same_product")
   }
 
-  facts = db.snapshot(tx => {
-    if new.separator is some(separator) {
-      check_outlet(edit tx, separator.skim_tank_id, :skim)
-      check_outlet(edit tx, separator.cream_tank_id, :cream)
+  loop {
+    facts = db.snapshot(tx => gather_new(edit tx, day, new))
+    Worked { view, record, found } = work_out(request, facts)
+    if not view.shortfalls.is_empty() { return refusal(view) }
+    db.transaction(tx => {
+      keep(edit tx, found)
+      save(manager, edit tx, day, new, record)
+    }) catch Overtaken(_) {
+      continue
     }
 
-    gather(edit tx, day, Wanted {
-      orders: new.orders,
-      separator: new.separator,
-      is_being_set: true,
-    })
-  })
-
-  Worked { view, record } = work_out(request, facts)
-  if not view.shortfalls.is_empty() { return refusal(view) }
-  db.transaction(tx => save(manager, edit tx, day, new, record))
-  http.json(200, json.encode(view))
+    return http.json(200, json.encode(view))
+  }
 }
 
 fn refusal(plan: PlanView) -> http.Response {
@@ -79,16 +79,19 @@ fn refusal(plan: PlanView) -> http.Response {
   http.json(409, body.finish())
 }
 
-fn check_outlet(edit tx: Tx, tank_id: Int, kind: Kind) {
-  if books.find_tank(edit tx, tank_id).kind != kind {
-    fail error.conflict("Tank {tank_id} isn't a {kind} tank.", code: "wrong_tank")
-  }
-}
-
 fn show_plan(_: SignedIn<Text>, request: http.Request, day: Date) -> PlanView {
-  facts = db.snapshot(tx => gather(edit tx, day, load(edit tx, day)))
-  if facts.work.orders.is_empty() { fail error.not_found("That day has no plan.") }
-  work_out(request, facts).view
+  claim save never called and clear never called
+
+  loop {
+    facts = db.snapshot(tx => gather(edit tx, day, load(edit tx, day)))
+    if facts.work.orders.is_empty() { fail error.not_found("That day has no plan.") }
+    Worked { view, found, .. } = work_out(request, facts)
+    if not found.is_empty() {
+      db.transaction(tx => keep(edit tx, found)) catch Overtaken(_) { continue }
+    }
+
+    return view
+  }
 }
 
 fn drop_plan(manager: Staff<Text>, edit tx: Tx, day: Date) {
@@ -102,14 +105,20 @@ data Work {
   day: Date,
   orders: List<Progress>,
   separator: Separator?,
-  accepted: Accepted?,
+  kept: List<Accepted>,  // Any steps that a read last found, and then those that were accepted.
   is_being_set: Bool,
 }
 
 fn Work.left_to_make(self) -> List<Order> { @orders.filter_map(order => order.left_to_make()) }
 
 fn Work.resume(self, tanks: [Tank]) -> Plan? {
-  (try @accepted).resume(tanks, @left_to_make(), @separator)
+  claim if result is some(plan) { plan.is_for(tanks, @left_to_make()) }
+
+  for record in @kept {
+    if record.resume(tanks, @left_to_make(), @separator) is some(rest) { return rest }
+  }
+
+  none
 }
 
 fn Work.plan(self, tanks: [Tank]) -> Plan {
@@ -125,43 +134,63 @@ fn Work.plan(self, tanks: [Tank]) -> Plan {
 
 // Steps that are kept need their old record, which has the tanks that their draws were found in.
 fn Work.record_of(self, plan: Plan) -> Accepted {
-  is_kept = @resume(plan.schedule.start)?.schedule.steps == plan.schedule.steps
-  if is_kept and @accepted is some(record) { return record }
-  Accepted(plan, @left_to_make(), @separator)
+  (tanks, orders) = (plan.schedule.start, @left_to_make())
+  @kept.first_where(
+    record => record.resume(tanks, orders, @separator)?.schedule.steps == plan.schedule.steps
+  ) else Accepted(plan, orders, @separator)
 }
 
 // `earlier` is today's work, if `work` is tomorrow's.
 data Facts { tanks: List<Tank>, earlier: Work?, work: Work }
 
-// `record` is what to save if the plan is accepted.
-data Worked { view: PlanView, record: Accepted }
+// `record` is what to save if the plan is accepted. `found` has to be kept before `view` is shown.
+data Worked { view: PlanView, record: Accepted, found: List<Found> }
 
-// Tomorrow gets what today's plan will leave, so that no milk is promised twice.
-fn Facts.plan(self) -> Plan {
+// Returns any plan of the earlier work, and the day's own. Tomorrow gets what today's plan will
+// leave, so that no milk is promised twice.
+fn Facts.plans(self) -> (Plan?, Plan) {
   claim if @earlier is some(today) {
-    result.is_for(today.plan(@tanks).schedule.tanks, @work.left_to_make())
+    result.1.is_for(today.plan(@tanks).schedule.tanks, @work.left_to_make())
   } else {
-    result.is_for(@tanks, @work.left_to_make())
+    result.1.is_for(@tanks, @work.left_to_make())
   }
 
-  @work.plan(if @earlier is some(today) { today.plan(@tanks).schedule.tanks } else { @tanks })
+  today = @earlier else return (none, @work.plan(@tanks))
+  first = today.plan(@tanks)
+  (some(first), @work.plan(first.schedule.tanks))
 }
 
 fn work_out(request: http.Request, facts: Facts) -> Worked {
-  claim if succeeds { result.view.shows(facts.plan()) }
+  claim if succeeds { result.view.shows(facts.plans().1) }
   claim if succeeds {
-    every i, found in shortfall.shortfalls(facts.plan(), facts.work.separator) {
+    every i, found in shortfall.shortfalls(facts.plans().1, facts.work.separator) {
       result.view.shortfalls[i].states(found)
     }
   }
 
   request.compute(() => {
-    (work, plan) = (facts.work, facts.plan())
+    (work, (first, plan)) = (facts.work, facts.plans())
     Worked {
       view: plan_view.of(work.day, work.orders, work.separator, plan),
       record: work.record_of(plan),
+      found: facts.to_keep(first, plan),
     }
   })
+}
+
+fn gather_new(edit tx: Tx, day: Date, new: NewPlan) -> Facts {
+  if new.separator is some(separator) {
+    check_outlet(edit tx, separator.skim_tank_id, :skim)
+    check_outlet(edit tx, separator.cream_tank_id, :cream)
+  }
+
+  gather(edit tx, day, Wanted { orders: new.orders, separator: new.separator, is_being_set: true })
+}
+
+fn check_outlet(edit tx: Tx, tank_id: Int, kind: Kind) {
+  if books.find_tank(edit tx, tank_id).kind != kind {
+    fail error.conflict("Tank {tank_id} isn't a {kind} tank.", code: "wrong_tank")
+  }
 }
 
 fn gather(edit tx: Tx, day: Date, wanted: Wanted) -> Facts {
@@ -193,14 +222,64 @@ fn work_on(edit tx: Tx, day: Date, wanted: Wanted) -> Work {
     made_grams: made.first_where(each => each.product_id == order.product_id)?.grams else 0,
   })
 
-  saved = tx.one<SavedSteps>("select * from {access.steps()} where day = {day}")
+  kept = tx.all<KeptSteps>("select * from {access.steps()} where day = {day}")
   Work {
     day,
     orders,
     separator: wanted.separator,
-    accepted: saved?.accepted.value,
+    kept: kept.flat_map(row => [row.found, row.accepted].filter_map(steps => steps?.value)),
     is_being_set: wanted.is_being_set,
   }
+}
+
+// ## Keeping the steps that a read finds
+
+// `work` is as it was when the steps were found.
+data Found { work: Work, record: Accepted }
+
+// A good plan's steps are kept. Tomorrow's start from today's, so those are kept with them.
+fn Facts.to_keep(self, first: Plan?, plan: Plan) -> List<Found> {
+  var found = List<Found>()
+  if not plan.unmet.is_empty() { return found }
+  if (@earlier, first) is (some(today), some(steps)) { found += today.to_keep(steps) }
+  if not @work.is_being_set { found += @work.to_keep(plan) }
+  found
+}
+
+fn Work.to_keep(self, plan: Plan) -> List<Found> {
+  if plan.schedule.steps.is_empty() or not plan.unmet.is_empty() { return [] }
+  record = @record_of(plan)
+  if @kept.first() == some(record) { [] } else { [Found { work: self, record }] }
+}
+
+// The plan has moved on since it was worked out, so that has to be done again.
+type Overtaken {}
+
+fn keep(edit tx: Tx, found: [Found]) {
+  for Found { work, record } in found {
+    if gather(edit tx, work.day, load(edit tx, work.day)).overtakes(work) { fail Overtaken {} }
+
+    // A plan that was saved before steps were has no row.
+    tx.execute("""
+      insert into {access.steps_to_keep()} (day, accepted) values ({work.day}, {json.AsText(record)})
+      on conflict (day) do update set found = excluded.accepted
+      """)
+  }
+}
+
+// Whether the plan has been replaced or deleted since it was seen, or has steps that fit the tanks
+// now, which someone else may be following. Other work doesn't count, or a read might never end.
+fn Facts.overtakes(self, seen: Work) -> Bool {
+  if @work.ordered() != seen.ordered() or @work.separator != seen.separator { return true }
+  tanks = @start_without_search() else return @work.kept != seen.kept
+  @work.kept.first()?.resume(tanks, @work.left_to_make(), @work.separator) is not none
+}
+
+fn Work.ordered(self) -> List<(Int, Int)> { @orders.map(order => (order.product_id, order.grams)) }
+
+fn Facts.start_without_search(self) -> List<Tank>? {
+  today = @earlier else return @tanks
+  if today.left_to_make().is_empty() { @tanks } else { today.resume(@tanks)?.schedule.tanks }
 }
 
 // ## Saved orders
@@ -208,6 +287,7 @@ fn work_on(edit tx: Tx, day: Date, wanted: Wanted) -> Work {
 data SavedOrder is Row { day: Date, position: Int, product_id: Int, grams: Int }
 data SavedSeparator is Row { day: Date, separator: Separator }
 data SavedSteps is Row { day: Date, accepted: json.AsText<Accepted> }
+data KeptSteps is Row { accepted: json.AsText<Accepted>, found: json.AsText<Accepted>? }
 
 // It has no orders if the day has no plan.
 fn load(edit tx: Tx, day: Date) -> Wanted {

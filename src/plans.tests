@@ -1,6 +1,7 @@
 import keys
 import tasks
-import server/scenarios { Reply, kill, start }
+import server/scenarios { Reply, kill, start, wait }
+import server/test_db
 import ./access { Role }
 import ./batches { NewBatch }
 import ./core/milk { Analysis, Kg, Percent }
@@ -135,6 +136,31 @@ test "a plan that's read as good after a gauge reading stays good, even after a 
   })
 }
 
+test "reading tomorrow's plan also keeps the steps of today's, which it starts from" {
+  with_dairy(() => {
+    expect manager().put(this_day, plan_of([(3, 600)])).status() == 200
+    expect manager().put(tomorrow, plan_of([(3, 300)])).status() == 200
+    _ = read_gauge(1, 9_900)
+    shown = manager().get(tomorrow)
+    _ = fill(new_tank("milk", 5_000), 5_000, "5.5")
+    expect is_good(shown) and manager().get(tomorrow).body == shown.body
+  })
+}
+
+test "the accepted steps come back when a mistaken reading is undone" {
+  with_dairy(() => {
+    expect manager().put(this_day, plan_of([(3, 200)])).status() == 200
+    accepted = manager().get(this_day)
+    _ = fill(new_tank("milk", 5_000), 5_000, "5.5")
+    mistake = read_gauge(1, each(1_000, 9_000))
+    expect manager().get(this_day).int_at("steps.0.separation.from_tank_id") == 4
+
+    _ = read_gauge(4, 4_990)
+    expect manager().post("/movements/{mistake}/undo", `{"note":"Misread"}`).status() == 201
+    expect manager().get(this_day).body == accepted.body
+  })
+}
+
 // A new search would separate the richer milk, and fill the cream tank before it had enough skim.
 test "a plan stays good when the morning's milk goes into another tank" {
   with_dairy(() => {
@@ -242,6 +268,63 @@ test "when two plans are set at once, one of them stands whole" {
     replies = tasks.map_index(2, i => managers[i].put(tomorrow, bodies[i]))
     expect replies.all(reply => reply.status() == 200)
     expect replies.map(reply => reply.body).has(manager().get(tomorrow).body)
+  })
+}
+
+// ## Reads that race
+
+// Three operators read the plan at once. `meanwhile` begins at each moment of their reads in turn.
+fn read_during(path: Str, meanwhile: fn()) -> List<Reply> {
+  (readers, delay) = (List.filled_by(3, _ => hire("operator")), 1ms * each(0..12) - 4ms)
+  tasks
+    .map_index(4, i => {
+      wait(if i == 3 { max(delay, 0ms) } else { max(0ms - delay, 0ms) })
+      if i < 3 { return some(readers[i].get(path)) }
+      meanwhile()
+      none
+    })
+    .filter_map(reply => reply)
+}
+
+test "reads never bring back a plan that the manager deletes" {
+  with_dairy(() => {
+    expect manager().put(this_day, plan_of([(3, 200)])).status() == 200
+    _ = read_gauge(1, 9_900)
+    replies = read_during(this_day, () => expect manager().delete(this_day).status() == 204)
+    expect replies.all(reply => is_good(reply) or reply.status() == 404)
+    expect manager().get(this_day).status() == 404
+    expect test_db.rows("select day from plan_steps").is_empty()
+  })
+}
+
+test "reads never bring back a plan that the manager replaces" {
+  with_dairy(() => {
+    path = each(this_day, tomorrow)
+    expect manager().put(path, plan_of([(3, 200)])).status() == 200
+    _ = read_gauge(1, 9_900)
+    replies = read_during(path, () => {
+      expect manager().put(path, plan_of([(3, 300)])).status() == 200
+    })
+
+    expect replies.all(reply => is_good(reply))
+    expect manager().get(path).json_at("steps.0.separation.kg") == "3000.000"
+    expect test_db.rows("select day from plan_steps where found is not null").is_empty()
+  })
+}
+
+// The first reads may search before the richer milk comes, and the last one searches after it.
+test "people who read a plan at once are all shown the steps that are kept" {
+  with_dairy(() => {
+    expect manager().put(this_day, plan_of([(3, 200)])).status() == 200
+    (other, load) = (new_tank("milk", 5_000), scene.tested_collection(5_000, "5.5"))
+    _ = read_gauge(1, 9_900)
+    replies = read_during(this_day, () => {
+      expect scene.unload_into(manager(), load, other).status() == 201
+      expect is_good(manager().get(this_day))
+    })
+
+    kept = manager().get(this_day)
+    expect replies.all(reply => reply.body == kept.body)
   })
 }
 
