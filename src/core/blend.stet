@@ -140,6 +140,23 @@ pub fn leanest_first(tanks: [Tank]) -> List<Tank> {
 
 pub fn total_grams(tanks: [Tank]) -> Int { tanks.sum(tank => tank.contents.grams) }
 
+// The fat that `stretch` would draw. The search asks this very often, so it copies no tank.
+fn fat_of_stretch(line: [Tank], order: Order, start: Int) -> Int {
+  var fat = 0, left = order.grams, ahead = start
+  for tank in line {
+    if left == 0 { break }
+    wanted = min(tank.contents.grams - max(ahead, 0), left)
+    if wanted > 0 {
+      fat += tank.contents.draw(wanted).0.fat
+      left -= wanted
+    }
+
+    ahead -= tank.contents.grams
+  }
+
+  fat
+}
+
 // Returns the start of the stretch that comes nearest to the target.
 fn best_start(line: [Tank], order: Order) -> Int {
   // If one tank will do, don't send an operator to another for a few grams.
@@ -154,11 +171,11 @@ fn best_start(line: [Tank], order: Order) -> Int {
   }
 
   last = total_grams(line) - order.grams
-  if last <= 0 or stretch(line, order, 0).blend.milk.fat >= order.fat() { return 0 }
-  if stretch(line, order, last).blend.milk.fat <= order.fat() { return last }
+  if last <= 0 or fat_of_stretch(line, order, 0) >= order.fat() { return 0 }
+  if fat_of_stretch(line, order, last) <= order.fat() { return last }
 
   // Sliding by a gram adds at most a gram of fat, so this is exact.
-  turning_point(0, last, at => stretch(line, order, at).blend.milk.fat >= order.fat())
+  turning_point(0, last, at => fat_of_stretch(line, order, at) >= order.fat())
 }
 
 // Returns none if these tanks can't make all of the order.

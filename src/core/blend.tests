@@ -64,3 +64,19 @@ test "a blend that can be exact is, so no stray grams pile up for the last order
     tanks = mix.left
   }
 }
+
+type SomeGrams = Int where 0 <= it <= 20_000
+
+test "the search sees the very fat that a stretch draws" (
+  lots: [(SomeGrams, Percent); 4],
+  grams: SomeGrams,
+  start: SomeGrams,
+) {
+  line = List.filled_by(4, i => {
+    full = tank_of(i, 100, lots[i].1)
+    Tank { ..full, contents: full.contents.scaled_to(lots[i].0) }
+  })
+
+  order = Order { product_id: 1, grams, fat_percent: 0 }
+  expect fat_of_stretch(line, order, start) == stretch(line, order, start).blend.milk.fat
+}

@@ -156,11 +156,12 @@ fn unmet_after(plan: Plan, separator: Separator, kg: Int) -> Int {
 
 // The least that leaves as little unmet as any amount up to `most` does.
 fn least_kg(plan: Plan, separator: Separator, most: Int) -> Int {
-  var least_unmet = unmet_after(plan, separator, 0), too_little = 0, enough = 0
+  var tried = Tried()
+  var least_unmet = tried.unmet_after(plan, separator, 0), too_little = 0, enough = 0
   for step in 1..=amounts_tried {
     if least_unmet == 0 { break }
     kg = most * step / amounts_tried
-    unmet = unmet_after(plan, separator, kg)
+    unmet = tried.unmet_after(plan, separator, kg)
     if unmet < least_unmet {
       least_unmet = unmet
       too_little = most * (step - 1) / amounts_tried
@@ -169,7 +170,22 @@ fn least_kg(plan: Plan, separator: Separator, most: Int) -> Int {
   }
 
   if enough == 0 { return 0 }
-  turning_point(too_little, enough, kg => unmet_after(plan, separator, kg) <= least_unmet)
+  turning_point(too_little, enough, kg => tried.unmet_after(plan, separator, kg) <= least_unmet)
+}
+
+// What one plan's next round leaves unmet, by the runs that it begins with. Every amount that
+// overfills an outlet comes to the same runs, so their blends are only worked out once.
+type Tried { rounds: List<(List<Step>, Int)> }
+
+fn Tried.new() -> Tried { Tried { rounds: [] } }
+
+fn Tried.unmet_after(edit self, plan: Plan, separator: Separator, kg: Int) -> Int {
+  after = separated(copy plan, separator, kg)
+  runs = copy after.schedule.steps[plan.schedule.steps.size..]
+  if @rounds.first_where(each => each.0 == runs) is some((_, unmet)) { return unmet }
+  unmet = serve(after, separator).unmet_grams()
+  @rounds.push((runs, unmet))
+  unmet
 }
 
 // The tanks that can feed the separator, richest first, since those give the most cream.

@@ -40,6 +40,7 @@ fn most_balanced(sources: [Source], wanted: Grams, excess: fn(Source) -> Int) ->
   for source in sources {
     var grams = min(source.grams, wanted - taken)
     if excess(source) > 0 { grams = min(grams, spare / excess(source)) }
+    if grams == 0 { break }
     taken += grams
     spare -= grams * excess(source)
   }
