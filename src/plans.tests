@@ -191,6 +191,31 @@ test "steps that are kept when a plan is set again still draw on the same tanks"
   })
 }
 
+test "richer milk in a second silo doesn't get skim refused" {
+  with_dairy(() => {
+    smaller = `{"name":"Tank 3","kind":"cream","capacity_kg":500}`
+    expect manager().put("/tanks/3", smaller).status() == 200
+    (_, skim) = (fill(new_tank("milk", 20_000), 5_000, "5.5"), new_product("0.05"))
+    expect refusal_of(skim, 5_000) == short(skim, 500, "room")
+
+    little = manager().put(this_day, plan_of([(skim, 3_000)]))
+    expect little.int_at("steps.0.separation.from_tank_id") == 4
+    expect little.json_at("steps.0.separation.kg") == "3474.000"
+
+    accepted = manager().put(this_day, plan_of([(skim, 4_400)]))
+    expect accepted.int_at("steps.size") == 2
+    expect accepted.int_at("steps.0.separation.from_tank_id") == 1
+    expect accepted.json_at("steps.0.separation.kg") == "4889.000"
+    expect accepted.json_at("steps.1.batch.draws") == `[{"tank_id":2,"kg":4400.000}]`
+
+    // A read searches in the same way.
+    _ = read_gauge(1, 9_900)
+    shown = manager().get(this_day)
+    expect shown.json_at("steps") == accepted.json_at("steps")
+    follow_steps(this_day, shown, () => {})
+  })
+}
+
 test "cream that's bought in is only used once the plan is set again" {
   with_dairy(() => {
     accepted = manager().put(tomorrow, plan_of([(3, 200)]))
