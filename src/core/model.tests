@@ -86,6 +86,25 @@ pub fn after_separating(tanks: [Tank], separator: Separator, grams: Int) -> List
   lots.values()
 }
 
+// The most grams of skim, or of cream, that any order of the silos gives before the other has
+// filled this much room.
+pub fn most_output(tanks: [Tank], separator: Separator, of_skim: Bool, room: F64) -> F64 {
+  var most = 0.0
+  for at, tank in tanks {
+    if tank.kind != :milk { continue }
+    (skim, cream) = split(lot_in(tank), separator) else continue
+    (wanted, other) = if of_skim { (skim.grams, cream.grams) } else { (cream.grams, skim.grams) }
+    rest = tanks[..at] + tanks[at + 1..]
+    most = max(most, if other > room {
+      wanted * room / other
+    } else {
+      wanted + most_output(rest, separator, of_skim, room - other)
+    })
+  }
+
+  most
+}
+
 // The grams of fat in the first grams of these lots, or in all of them if that's less.
 pub fn fat_in_first(lots: [Lot], grams: F64) -> F64 {
   var left = grams, fat = 0.0

@@ -33,6 +33,18 @@ test "what can't be reached is left unmet" {
   expect make_plan([], [order_of(1, 3.5)], usual).unmet == [order_of(1, 3.5)]
 }
 
+test "the richest milk is separated first, unless the leanest leaves less unmade" {
+  (cream_room_kg, order, feed_id) = each(
+    (500, order_of(3_000, 0.05), 4),
+    (500, order_of(5_000, 0.05), 1),
+    (5_000, order_of(20_000, 0.05), 4),
+  )
+
+  tanks = [silo, no_skim, tank_of(3, :cream, 0, 0, cream_room_kg), tank_of(4, :milk, 5_000, 5.5)]
+  expect make_plan(tanks, [order], usual).schedule.steps[0] is :separate(run)
+    and run.from_tank_id == feed_id
+}
+
 test "a small skim tank is filled and emptied several times" {
   plan = make_plan(
     [silo, tank_of(2, :skim, 0, 0, capacity_kg: 900), no_cream],
@@ -239,6 +251,23 @@ test "a target that's past the separator's setting is met if some amount of sepa
   if most_of_last([after], [order_of(0, target)], 0.000_001) is some(kg) and kg > 1 {
     expect make_plan(tanks, [order_of(kg - 1, target)], usual).unmet == []
   }
+}
+
+// Only one of the separator's two products is ordered, so the other fills its tank and stays there.
+test "skim or cream is made as far as the room allows, whichever silos are richer" (
+  end: End,
+  silos: [(SomeKg, MilkFat); 3],
+  room_kg: OrderKg,
+) {
+  other: End = if end == :lean { :rich } else { :lean }
+  tanks = [tank_of(end.tank_id, end.kind, 0, 0), tank_of(other.tank_id, other.kind, 0, 0, room_kg)]
+    + List.filled_by(3, i => tank_of(i + 4, :milk, silos[i].0, Percent.units(silos[i].1)))
+
+  most = model.most_output(tanks, usual, of_skim: end == :lean, room: F64(room_kg * 1_000))
+  plan = make_plan(tanks, [order_of(20_000, end.past(0))], usual)
+
+  // Each silo's run is cut to a whole kilogram, and so is the batch.
+  expect (F64(20_000_000 - plan.unmet_grams()) - most).abs() <= 4_000.0
 }
 
 test "a whole order may be off by its rounding, but the rest of a larger one may not" {
