@@ -2,7 +2,6 @@
 
 ## Open questions
 - **May today's plan take milk that tomorrow's was promised?** Here it may. With milk for 1,000 kg of cream, 900 kg is accepted for tomorrow, and then 900 kg for today. Only reading tomorrow's plan shows that it's now 800 kg short. Today's could be refused instead, or its reply could say so.
-- **Should a plan separate leaner milk first when the cream tank is short of room?** Here it's always the richest, so more milk can get a plan refused. With room for 500 kg of cream, 4,400 kg of skim can be made from milk at 4.045%, but is refused for lack of `room` if another silo has 5,000 kg at 5.5%. Trying both ways would about double the time that a refusal takes.
 - **Should a batch that's packed a day early count toward tomorrow's plan?** Here it counts toward today's, so tomorrow's plan still asks for all of it.
 
 ## Rules that must always hold
@@ -36,8 +35,8 @@ Plans:
 - A plan keeps the steps that were accepted, and the last good ones that a read found. Reading it gives the rest of those, the read's first, while the orders, and the kind, mass and fat of each tank that the steps draw on, are as the earlier steps leave them, and the separator has room. Work on other tanks doesn't change them.
 - Otherwise reading it searches again, and gives the steps that can be taken now, and its shortfalls.
 - Showing tomorrow's plan as good also keeps the steps of today's that it starts from.
-- Putting the same plan again searches afresh, so it uses any milk that has come since. If that search comes out short and the kept steps are still good, it accepts those.
-- A plan only separates tanks of the kind `milk`, richest first, and only into the skim tank and the cream tank that it names, which it never separates. With no `separator` it only blends.
+- Putting the same plan again searches afresh, so it uses any milk that has come since. If richest first comes out short and the kept steps are still good, it accepts those, and doesn't try leanest first.
+- A plan only separates tanks of the kind `milk`, and only into the skim tank and the cream tank that it names, which it never separates. With no `separator` it only blends.
 - If the separator's two tanks couldn't take all of the milk, each run is whole kilograms or empties its tank.
 - A plan doesn't discard milk or move it between tanks. It may separate and blend by turns to make room, for up to 20 rounds.
 - The planner's search isn't exhaustive if those two tanks are short of room, if one of them has to be emptied of old stock first, or if a product that's richer than the separator's cream or leaner than its skim is ordered along with others. It may then refuse orders that some other sequence could fill. The shortfall is measured after the plan's own steps, so it may then blame `fat` or `skim`.

@@ -71,6 +71,8 @@ A long list has a `next`, to pass back as `after`. Send an `Idempotency-Key` hea
 
 **A plan** is for today or tomorrow. Each of its `steps` is a `separation` or a `batch`, and holds the body that logs it. The steps are worked out at each read, from what the tanks hold then and what's left to make. Once it's been accepted, or anyone has read it with no shortfall, its steps are kept. While it's followed exactly, a read shows the rest of them, even after a restart, or if milk comes and goes in tanks that they don't draw on.
 
+A plan separates the richest milk first. If that leaves anything unmade, it also tries the leanest first, and uses that if it leaves fewer kilograms unmade. It tries no other order of silos, so it may refuse orders that need, say, the middle one of three to go first.
+
 **A plan that's out of reach** gets 409, with `shortfalls`. A batch may be off its target by a gram of fat for each tank drawn on, plus half a gram, but cutting an order into smaller batches never brings it within reach. Each shortfall gives the `short_kg` of a product that can't be made, and what it `lacks`:
 
 | `lacks` | Meaning | How much |
@@ -114,6 +116,7 @@ The proofs are about the tanks, orders and entries that they're given. Reading t
 With generated cases, against a plain model:
 - The report's sums for every period, the tanks after each request, and which movements can be undone.
 - That orders are met if one round of separating and blending could meet them, with or without yesterday's skim and cream, and are refused if no blend could. Those cases give the separator's tanks plenty of room, and a target that's past its settings is only tried as a plan's one order.
+- That an order of the separator's own skim or cream is made as far as the other outlet's room allows.
 - Whether a shortfall lacks `fat`, `skim` or `room`.
 
 With generated cases:

@@ -124,12 +124,13 @@ fn Work.resume(self, tanks: [Tank]) -> Plan? {
 fn Work.plan(self, tanks: [Tank]) -> Plan {
   claim result.is_for(tanks, @left_to_make())
 
-  kept = @resume(tanks)
-  if kept is some(rest) and not @is_being_set { return rest }
+  kept = @resume(tanks) else return planner.make_plan(tanks, @left_to_make(), @separator)
+  if not @is_being_set { return kept }
 
-  // A manager who sets the same plan again gets the use of any milk that has come since.
-  found = planner.make_plan(tanks, @left_to_make(), @separator)
-  if found.unmet.is_empty() { found } else { kept else found }
+  // A manager who sets the same plan again gets the use of any milk that has come since. But good
+  // steps aren't given up for the planner's second choice.
+  found = planner.plan_with(tanks, @left_to_make(), @separator, :richest)
+  if found.unmet.is_empty() { found } else { kept }
 }
 
 // Steps that are kept need their old record, which has the tanks that their draws were found in.

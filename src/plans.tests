@@ -161,7 +161,7 @@ test "the accepted steps come back when a mistaken reading is undone" {
   })
 }
 
-// A new search would separate the richer milk, and fill the cream tank before it had enough skim.
+// Richest first would separate the new milk, and fill the cream tank before it had enough skim.
 test "a plan stays good when the morning's milk goes into another tank" {
   with_dairy(() => {
     smaller = `{"name":"Tank 3","kind":"cream","capacity_kg":500}`

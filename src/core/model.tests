@@ -95,11 +95,14 @@ pub fn most_output(tanks: [Tank], separator: Separator, of_skim: Bool, room: F64
     (skim, cream) = split(lot_in(tank), separator) else continue
     (wanted, other) = if of_skim { (skim.grams, cream.grams) } else { (cream.grams, skim.grams) }
     rest = tanks[..at] + tanks[at + 1..]
-    most = max(most, if other > room {
-      wanted * room / other
-    } else {
-      wanted + most_output(rest, separator, of_skim, room - other)
-    })
+    most = max(
+      most,
+      if other > room {
+        wanted * room / other
+      } else {
+        wanted + most_output(rest, separator, of_skim, room - other)
+      },
+    )
   }
 
   most

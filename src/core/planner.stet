@@ -49,69 +49,83 @@ pub spec fn Plan.continues(self, other: Plan) -> Bool {
   }
 }
 
+// Which milk is separated first. The richest gives the most cream, and the leanest the most skim
+// for the room that its cream takes.
+pub type First = richest | leanest
+
 // Leaves as little mass unmet as it can. Where orders compete for the same milk, earlier ones are
 // served first. With no separator, the plan only blends.
 pub fn make_plan(tanks: [Tank], orders: [Order], separator: Separator?) -> Plan {
   claim result.is_for(tanks, orders)
 
+  plan = plan_with(tanks, orders, separator, :richest)
+  if plan.unmet.is_empty() { return plan }
+  better(plan, plan_with(tanks, orders, separator, :leanest))
+}
+
+pub fn plan_with(tanks: [Tank], orders: [Order], separator: Separator?, first: First) -> Plan {
+  claim result.is_for(tanks, orders)
+
   empty = Plan { schedule: Schedule(tanks), unmet: copy orders }
-  settings = separator else return serve(empty, none)
-  first_kg = kg_to_separate(empty, settings, feed_kg(empty, settings))
-  var plan = in_rounds(empty, settings, first_kg)
+  way = Way { separator: separator else return serve(empty, none), first }
+  first_kg = kg_to_separate(empty, way, feed_kg(empty, way))
+  var plan = in_rounds(empty, way, first_kg)
 
   // The separator may have spoiled what an order needed, such as cream that's richer than its own.
   // So try blending first, and then separating only as much as that stock can bear.
-  if not plan.unmet.is_empty() and first_kg > 0 {
-    plan = better(plan, in_rounds(empty, settings, 0))
-  }
+  if not plan.unmet.is_empty() and first_kg > 0 { plan = better(plan, in_rounds(empty, way, 0)) }
 
-  if not plan.unmet.is_empty() and kg_before_spoiling(empty, settings) is some(most) {
-    plan = better(plan, in_rounds(empty, settings, kg_to_separate(empty, settings, most)))
+  if not plan.unmet.is_empty() and kg_before_spoiling(empty, way) is some(most) {
+    plan = better(plan, in_rounds(empty, way, kg_to_separate(empty, way, most)))
   }
 
   plan
 }
 
+// How one search separates.
+data Way { separator: Separator, first: First }
+
+// On a tie, the first plan stands.
 fn better(take plan: Plan, take other: Plan) -> Plan {
   if other.unmet_grams() < plan.unmet_grams() { other } else { plan }
 }
 
-fn in_rounds(empty: Plan, separator: Separator, first_kg: Int) -> Plan {
+fn in_rounds(empty: Plan, way: Way, first_kg: Int) -> Plan {
   claim result.continues(empty)
 
-  var plan = round(empty, separator, first_kg)
+  var plan = round(empty, way, first_kg)
   for _ in 1..max_rounds {
-    kg = kg_to_separate(plan, separator, feed_kg(plan, separator))
-    plan = round(plan, separator, kg)
+    kg = kg_to_separate(plan, way, feed_kg(plan, way))
+    plan = round(plan, way, kg)
     if kg == 0 { break }
   }
 
   plan
 }
 
-fn round(take plan: Plan, separator: Separator, kg: Int) -> Plan {
+fn round(take plan: Plan, way: Way, kg: Int) -> Plan {
   claim result.continues(old plan)
 
-  serve(separated(plan, separator, kg), separator)
+  serve(separated(plan, way, kg), way.separator)
 }
 
 // All that there is to separate.
-fn feed_kg(plan: Plan, separator: Separator) -> Int {
-  milk_tanks(plan.schedule.tanks, separator).sum(tank => tank.contents.grams.ceil_div(1_000))
+fn feed_kg(plan: Plan, way: Way) -> Int {
+  milk_tanks(plan.schedule.tanks, way).sum(tank => tank.contents.grams.ceil_div(1_000))
 }
 
 // The most that can be separated while every order that's past the separator's settings can still
 // use all that's in its outlet. It's none if no amount would spoil one.
-fn kg_before_spoiling(plan: Plan, separator: Separator) -> Int? {
-  at_risk = plan.unmet.filter(order => slack(plan.schedule.tanks, order, separator) > 0)
-  most = feed_kg(plan, separator)
-  if most == 0 or not spoils(plan, separator, most, at_risk) { return none }
-  turning_point(0, most, kg => spoils(plan, separator, kg, at_risk)) - 1
+fn kg_before_spoiling(plan: Plan, way: Way) -> Int? {
+  at_risk = plan.unmet.filter(order => slack(plan.schedule.tanks, order, way.separator) > 0)
+  most = feed_kg(plan, way)
+  if most == 0 or not spoils(plan, way, most, at_risk) { return none }
+  turning_point(0, most, kg => spoils(plan, way, kg, at_risk)) - 1
 }
 
-fn spoils(plan: Plan, separator: Separator, kg: Int, orders: [Order]) -> Bool {
-  after = separated(copy plan, separator, kg).schedule.tanks
-  orders.any(order => slack(after, order, separator) < 0)
+fn spoils(plan: Plan, way: Way, kg: Int, orders: [Order]) -> Bool {
+  after = separated(copy plan, way, kg).schedule.tanks
+  orders.any(order => slack(after, order, way.separator) < 0)
 }
 
 // For a target that's past one of the settings, how much further past it a blend would be of that
@@ -133,13 +147,13 @@ fn slack(tanks: [Tank], order: Order, separator: Separator) -> Int {
 
 // A whole order's rounding may save some separation, but is never a reason for more. Otherwise the
 // plan would top up a tank that misses the target, until a batch's share of the miss rounded away.
-fn kg_to_separate(plan: Plan, separator: Separator, most: Int) -> Int {
-  kg = least_kg(plan, separator, most)
+fn kg_to_separate(plan: Plan, way: Way, most: Int) -> Int {
+  kg = least_kg(plan, way, most)
   if kg == 0 { return 0 }
 
-  strict = Plan { ..plan, unmet: plan.unmet.map(order => without_rounding(order, separator)) }
-  if unmet_after(strict, separator, kg) <= unmet_after(plan, separator, kg) { return kg }
-  least_kg(plan, separator, least_kg(strict, separator, most))
+  strict = Plan { ..plan, unmet: plan.unmet.map(order => without_rounding(order, way.separator)) }
+  if unmet_after(strict, way, kg) <= unmet_after(plan, way, kg) { return kg }
+  least_kg(plan, way, least_kg(strict, way, most))
 }
 
 // The order, to be judged as a part is. If the separator's own skim or cream would do for the whole
@@ -150,18 +164,16 @@ pub fn without_rounding(order: Order, separator: Separator) -> Order {
   Order { ..order, fat_percent: if would_do { nearest } else { order.fat_percent }, is_part: true }
 }
 
-fn unmet_after(plan: Plan, separator: Separator, kg: Int) -> Int {
-  round(copy plan, separator, kg).unmet_grams()
-}
+fn unmet_after(plan: Plan, way: Way, kg: Int) -> Int { round(copy plan, way, kg).unmet_grams() }
 
 // The least that leaves as little unmet as any amount up to `most` does.
-fn least_kg(plan: Plan, separator: Separator, most: Int) -> Int {
+fn least_kg(plan: Plan, way: Way, most: Int) -> Int {
   var tried = Tried()
-  var least_unmet = tried.unmet_after(plan, separator, 0), too_little = 0, enough = 0
+  var least_unmet = tried.unmet_after(plan, way, 0), too_little = 0, enough = 0
   for step in 1..=amounts_tried {
     if least_unmet == 0 { break }
     kg = most * step / amounts_tried
-    unmet = tried.unmet_after(plan, separator, kg)
+    unmet = tried.unmet_after(plan, way, kg)
     if unmet < least_unmet {
       least_unmet = unmet
       too_little = most * (step - 1) / amounts_tried
@@ -170,7 +182,7 @@ fn least_kg(plan: Plan, separator: Separator, most: Int) -> Int {
   }
 
   if enough == 0 { return 0 }
-  turning_point(too_little, enough, kg => tried.unmet_after(plan, separator, kg) <= least_unmet)
+  turning_point(too_little, enough, kg => tried.unmet_after(plan, way, kg) <= least_unmet)
 }
 
 // What one plan's next round leaves unmet, by the runs that it begins with. Every amount that
@@ -179,17 +191,18 @@ type Tried { rounds: List<(List<Step>, Int)> }
 
 fn Tried.new() -> Tried { Tried { rounds: [] } }
 
-fn Tried.unmet_after(edit self, plan: Plan, separator: Separator, kg: Int) -> Int {
-  after = separated(copy plan, separator, kg)
+fn Tried.unmet_after(edit self, plan: Plan, way: Way, kg: Int) -> Int {
+  after = separated(copy plan, way, kg)
   runs = copy after.schedule.steps[plan.schedule.steps.size..]
   if @rounds.first_where(each => each.0 == runs) is some((_, unmet)) { return unmet }
-  unmet = serve(after, separator).unmet_grams()
+  unmet = serve(after, way.separator).unmet_grams()
   @rounds.push((runs, unmet))
   unmet
 }
 
-// The tanks that can feed the separator, richest first, since those give the most cream.
-fn milk_tanks(tanks: [Tank], separator: Separator) -> List<Tank> {
+// The tanks that can feed the separator, in the order that they do.
+fn milk_tanks(tanks: [Tank], way: Way) -> List<Tank> {
+  (separator, sign) = (way.separator, if way.first == :richest { -1 } else { 1 })
   tanks
     .filter(
       tank => tank.kind == :milk
@@ -198,7 +211,7 @@ fn milk_tanks(tanks: [Tank], separator: Separator) -> List<Tank> {
         and tank.contents.grams > 0
         and separator.split(tank.contents) is not none
     )
-    .sorted_by(tank => (-richness(tank.contents), tank.id))
+    .sorted_by(tank => (sign * richness(tank.contents), tank.id))
 }
 
 // Whether the separator's two tanks could take all that this feed would give.
@@ -211,12 +224,12 @@ fn has_room_for(tanks: [Tank], feed: [Tank], separator: Separator) -> Bool {
 }
 
 // Separates this much milk, or as much as there is, or as much as the outlets have room for.
-fn separated(take plan: Plan, separator: Separator, kg: Int) -> Plan {
+fn separated(take plan: Plan, way: Way, kg: Int) -> Plan {
   claim result.continues(old plan)
 
   // A plan that's read between two runs starts again in whole kilograms. If room is short, that has
   // to give the very same runs, so a tank that's emptied counts as whole kilograms too.
-  feed = milk_tanks(plan.schedule.tanks, separator)
+  (separator, feed) = (way.separator, milk_tanks(plan.schedule.tanks, way))
   unit = if has_room_for(plan.schedule.tanks, feed, separator) { 1 } else { 1_000 }
   var left = kg * 1_000
   for tank in feed {
