@@ -564,6 +564,36 @@ test "thin cream in the separator's tank is a lack of room" {
   })
 }
 
+// Tank 1 has one tonne. Product 4 is milk at 5%, and product 5 is cream at 18%.
+fn with_little_milk(scene: fn()) {
+  with_dairy(() => {
+    _ = (read_gauge(1, 1_000), ["5", "18"].map(fat => new_product(fat)))
+    scene()
+  })
+}
+
+test "old cream in the separator's tank isn't blamed on the milk" {
+  with_little_milk(() => {
+    _ = fill(3, 100, "38")
+    refused = manager().put(each(this_day, tomorrow), plan_of([(3, 90), (4, 700)]))
+    expect refused.status() == 409 and refused.json_at("shortfalls") == short(3, 90, "room")
+
+    // No tanks would do for these.
+    expect manager().put(this_day, plan_of([(3, 120), (5, 200)])).json_at("shortfalls.0")
+      == short(3, 120, "fat", missing_fat: 5_939).trim_chars(ascii_set("[]"))
+  })
+}
+
+test "a read doesn't blame old cream on the milk either" {
+  with_little_milk(() => {
+    _ = fill(3, 100, "40")
+    path = each(this_day, tomorrow)
+    expect manager().put(path, plan_of([(3, 90), (4, 700)])).status() == 200
+    _ = manager().post("/tanks/3/test", `{"fat_percent":38,"protein_percent":3.3}`)
+    expect manager().get(path).json_at("shortfalls") == short(3, 90, "room")
+  })
+}
+
 // Only 500 to 600 kg of milk will do. Less gives too little cream, and more thins it too far.
 test "rich cream in the separator's tank is let down to a target that's past the setting" {
   with_dairy(() => {
