@@ -67,8 +67,8 @@ pub fn Morning.tanks(self, room: (SmallKg, SmallKg)? = none) -> List<Tank> {
 }
 
 // As much of each order as can be made, which is what a manager asks for after a refusal.
-pub fn cut_down(tanks: [Tank], asked: [Order]) -> List<Order> {
-  short = planner.make_plan(tanks, asked, usual).unmet
+pub fn cut_down(tanks: [Tank], asked: [Order], separator: Separator = usual) -> List<Order> {
+  short = planner.make_plan(tanks, asked, separator).unmet
   asked
     .map(order => Order {
       ..order,

@@ -1,7 +1,7 @@
 import ./milk { Percent }
 import ./model
 import ./planner
-import ./samples { Morning, OrderKg, SmallKg }
+import ./samples { Morning, OrderKg, SmallKg, WhichFat, usual_fats }
 import ./samples { no_cream, no_skim, order_of, part_of, silo, tank_of, usual }
 
 // Returns the unmet kilograms, what's lacking, the missing mass and fat, and the excess fat.
@@ -52,6 +52,34 @@ test "a miss of under a gram is stated as one gram" {
   ] {
     found = shortfalls(planner.make_plan([silo], [rest], none), none)
     expect found.map(each => (each.lacks, each.missing_fat, each.excess_fat)) == [expected]
+  }
+}
+
+// The dairy with two more tanks, and a separator that leads into those.
+fn with_spare_tanks(tanks: [Tank]) -> (List<Tank>, Separator) {
+  (
+    tanks + [tank_of(8, :skim, 0, 0), tank_of(9, :cream, 0, 0)],
+    Separator { ..usual, skim_tank_id: 8, cream_tank_id: 9 },
+  )
+}
+
+// The orders are cut down to what spare tanks would allow, so there's little milk left over.
+test "orders that empty tanks would do for only ever lack room" (
+  morning: Morning,
+  room_kg: (SmallKg, SmallKg)?,
+  wanted: [(OrderKg, WhichFat); 3],
+) {
+  (tanks, spare) = with_spare_tanks(morning.tanks(room_kg))
+  asked = List.filled_by(3, i => Order {
+    ..order_of(wanted[i].0, usual_fats[wanted[i].1]),
+    product_id: i,
+  })
+
+  orders = samples.cut_down(tanks, asked, spare)
+  if not planner.make_plan(tanks, orders, spare).unmet.is_empty() { return }
+  for found in shortfalls(planner.make_plan(morning.tanks(room_kg), orders, usual), usual) {
+    expect found.lacks == :room
+    expect (found.missing_grams, found.missing_fat, found.excess_fat) == (0, 0, 0)
   }
 }
 
