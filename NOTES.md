@@ -13,6 +13,7 @@
 6. What's been booked is never changed. A mistake is put right by a new entry.
 7. People only record the work of their own role, though the manager can stand in for anyone. Only the manager sets plans and reads the report.
 8. Only the manager decides what's ordered, however many people read the plan at once.
+9. A refusal never blames the milk for orders that would be accepted if the separator had empty tanks with room enough.
 
 ## Other rules
 The books:
@@ -39,10 +40,11 @@ Plans:
 - A plan only separates tanks of the kind `milk`, and only into the skim tank and the cream tank that it names, which it never separates. With no `separator` it only blends.
 - If the separator's two tanks couldn't take all of the milk, each run is whole kilograms or empties its tank.
 - A plan doesn't discard milk or move it between tanks. It may separate and blend by turns to make room, for up to 20 rounds.
-- The planner's search isn't exhaustive if those two tanks are short of room, if one of them has to be emptied of old stock first, or if a product that's richer than the separator's cream or leaner than its skim is ordered along with others. It may then refuse orders that some other sequence could fill. The shortfall is measured after the plan's own steps, so it may then blame `fat` or `skim`.
+- The planner's search isn't exhaustive if those two tanks are short of room, if one of them has to be emptied of old stock first, or if a product that's richer than the separator's cream or leaner than its skim is ordered along with others. It may then refuse orders that some other sequence could fill.
 - An order that's made in one batch may be off its target by that batch's rounding. A part of an order, including what's left after a batch has been logged, is only planned as far as the tanks' own richness allows, to the nearest kilogram.
 - If the separator's skim tank or cream tank holds something that misses an order's target, a plan doesn't top it up to bring the miss within a batch's rounding. The order lacks `room`.
 - For those two rules, a tank that's within a gram or so of the target, or of one of the separator's settings, counts as being on it.
-- An order only lacks `room` if the milk's own richness would do for it, or the separator's skim or cream would within one batch's rounding.
+- The empty tanks that a refusal imagines take 1,000 tonnes each, as the largest real ones do. For tomorrow, today's plan stays as it is. A plan with no `separator` never lacks `room`.
+- If those tanks wouldn't do for all of the orders, one only lacks `room` if the milk's own richness would do for it, or the separator's skim or cream would within one batch's rounding.
 - If not every order can be filled, it leaves the fewest kilograms unmade that it can. Where orders compete for the same milk, earlier ones come first.
 - A dairy can have 200 tanks, and a plan 100 orders, one for each product. No tank, collection, batch or order is over 1,000 tonnes.

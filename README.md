@@ -82,7 +82,7 @@ A plan separates the richest milk first. If that leaves anything unmade, it also
 | `skim` | The leanest blend is too rich | `excess_fat_grams` |
 | `room` | The milk would do, if the separator's tanks were larger or empty | |
 
-Each shortfall is measured by itself against all that the plan leaves over, so two of them can't be added up. The amount for what's lacking is never zero. If it's less than a gram, it's given as one.
+If the same orders would be accepted with two more tanks, empty and large enough, as the separator's, then every shortfall lacks `room`, and its three amounts are 0. Otherwise each is measured by itself against all that the plan leaves over, so two of them can't be added up. The amount for what's lacking is never zero. If it's less than a gram, it's given as one.
 
 **The report** has a `balance`, in which opening + received = products + closing + losses. Its `losses` are by step and by tank or product, and its `giveaway` is by product, each with the most fat first.
 
@@ -104,7 +104,8 @@ Each shortfall is measured by itself against all that the plan leaves over, so t
 - A plan only has blends whose fat is within a gram of the target for each tank drawn on, plus half a gram. The planner checks each one, and reports an order as short if it can't meet that.
 - Every gram that's left to make is either blended or reported as short, and a plan with a shortfall isn't saved.
 - The steps and shortfalls that a plan shows are those, in order. Tomorrow's plan starts from the tanks as today's leaves them.
-- A shortfall's `missing_kg` is exact, and it lacks `milk` just when that's above zero. Its missing or excess fat is that of the richest or leanest blend of what the plan leaves over, once each `milk` tank that the separator can split has been separated. That's to within 2.5 g, plus half a gram for each tank, or a gram for each that would be separated.
+- If the planner can fill every order once the separator has two new, empty tanks, each shortfall lacks `room` and has no amounts. That it's given the right two tanks is only tested.
+- Any other shortfall's `missing_kg` is exact, and it lacks `milk` just when that's above zero. Its missing or excess fat is that of the richest or leanest blend of what the plan leaves over, once each `milk` tank that the separator can split has been separated. That's to within 2.5 g, plus half a gram for each tank, or a gram for each that would be separated.
 - A shortfall that lacks milk, fat or skim has an amount above zero for it.
 
 The proofs are about the tanks, orders and entries that they're given. Reading those from the database, telling today from tomorrow, passing a request's fields to the arithmetic, saving and writing JSON are only tested.

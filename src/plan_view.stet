@@ -34,6 +34,10 @@ pub fn Progress.left_to_make(self) -> Order? {
   }
 }
 
+pub fn left_to_make(orders: [Progress]) -> List<Order> {
+  orders.filter_map(order => order.left_to_make())
+}
+
 pub data OrderView { product_id: Int, fat_percent: Percent, kg: Kg, made_kg: SignedKg }
 pub type StepView = separation(Separation) | batch(NewBatch)
 pub StepView is Json
@@ -96,7 +100,7 @@ pub spec fn PlanView.shows(self, plan: Plan) -> Bool {
 
 pub fn of(day: Date, orders: [Progress], separator: Separator?, plan: Plan) -> PlanView {
   claim result.shows(plan)
-  claim every i, found in shortfall.shortfalls(plan, separator) {
+  claim every i, found in shortfall.shortfalls(plan, left_to_make(orders), separator) {
     result.shortfalls[i].states(found)
   }
 
@@ -105,7 +109,8 @@ pub fn of(day: Date, orders: [Progress], separator: Separator?, plan: Plan) -> P
     orders: orders.map(order => order_view(order)),
     separator,
     steps: plan.schedule.steps.map(step => step_view(step)),
-    shortfalls: shortfall.shortfalls(plan, separator).map(each => shortfall_view(each)),
+    shortfalls: shortfall.shortfalls(plan, left_to_make(orders), separator)
+      .map(each => shortfall_view(each)),
   }
 }
 

@@ -109,7 +109,7 @@ data Work {
   is_being_set: Bool,
 }
 
-fn Work.left_to_make(self) -> List<Order> { @orders.filter_map(order => order.left_to_make()) }
+fn Work.left_to_make(self) -> List<Order> { plan_view.left_to_make(@orders) }
 
 fn Work.resume(self, tanks: [Tank]) -> Plan? {
   claim if result is some(plan) { plan.is_for(tanks, @left_to_make()) }
@@ -164,7 +164,8 @@ fn Facts.plans(self) -> (Plan?, Plan) {
 fn work_out(request: http.Request, facts: Facts) -> Worked {
   claim if succeeds { result.view.shows(facts.plans().1) }
   claim if succeeds {
-    every i, found in shortfall.shortfalls(facts.plans().1, facts.work.separator) {
+    work = facts.work
+    every i, found in shortfall.shortfalls(facts.plans().1, work.left_to_make(), work.separator) {
       result.view.shortfalls[i].states(found)
     }
   }

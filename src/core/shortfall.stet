@@ -2,8 +2,8 @@
 import json { Json }
 import ./blend { Order, fat_range, find_blend, total_grams }
 import ./extremes { least_fat, mass_of, most_fat, rounds }
-import ./milk { Grams }
-import ./planner { Plan, without_rounding }
+import ./milk { Grams, max_grams, no_milk }
+import ./planner { Plan, make_plan, without_rounding }
 import ./reach { Reach }
 import ./schedule { Separator }
 import ./tank { Tank }
@@ -13,7 +13,7 @@ pub type Lack = milk | fat | skim | room
 pub Lack is Json
 
 // The figures compare the unmet part of the order with all that the plan leaves over, as if every
-// drop of milk had been separated.
+// drop of milk had been separated. They're zero if empty tanks would do for all of the orders.
 pub type Shortfall {
   pub readonly unmet: Order,
   pub readonly lacks: Lack,
@@ -39,22 +39,50 @@ spec fn Shortfall.is_right_for(self, tanks: [Tank]) -> Bool {
     and rounds(@excess_fat, max(least_fat(tanks, @unmet.grams) - wanted, 0), tanks.size + 5)
 }
 
-pub fn shortfalls(plan: Plan, separator: Separator?) -> List<Shortfall> {
+spec fn Shortfall.only_lacks_room(self) -> Bool {
+  @lacks == :room and @missing_grams == 0 and @missing_fat == 0 and @excess_fat == 0
+}
+
+// The plan is for these orders.
+pub fn shortfalls(plan: Plan, orders: [Order], separator: Separator?) -> List<Shortfall> {
   claim result.map(shortfall => shortfall.unmet) == plan.unmet
   claim every each in result {
-    each.is_right_for(
-      if separator is some(settings) {
-        all_separated(plan.schedule.tanks, settings)
-      } else {
-        plan.schedule.tanks
-      }
-    )
+    if empty_tanks_would_do(plan.schedule.start, orders, separator) {
+      each.only_lacks_room()
+    } else if separator is some(settings) {
+      each.is_right_for(all_separated(plan.schedule.tanks, settings))
+    } else {
+      each.is_right_for(plan.schedule.tanks)
+    }
+  }
+
+  if plan.unmet.is_empty() { return [] }
+
+  // What's left over would mislead, since the plan's own steps mixed good cream or skim with old.
+  if empty_tanks_would_do(plan.schedule.start, orders, separator) {
+    return plan.unmet.map(unmet => Shortfall {
+      unmet,
+      lacks: :room,
+      missing_grams: 0,
+      missing_fat: 0,
+      excess_fat: 0,
+    })
   }
 
   left = plan.schedule.tanks
   at_best = if separator is some(settings) { all_separated(left, settings) } else { left }
   runs = plan.schedule.runs()
   plan.unmet.map(order => shortfall(order, left, at_best, separator, runs))
+}
+
+// Whether the orders would be accepted with two new tanks, as large as any, as the separator's.
+fn empty_tanks_would_do(tanks: [Tank], orders: [Order], separator: Separator?) -> Bool {
+  settings = separator else return false
+  last_id = tanks.map(tank => tank.id).max() else 0
+  skim = Tank { id: last_id + 1, kind: :skim, capacity: max_grams, contents: no_milk }
+  cream = Tank { ..skim, id: last_id + 2, kind: :cream }
+  into_those = Separator { ..settings, skim_tank_id: skim.id, cream_tank_id: cream.id }
+  make_plan(tanks + [skim, cream], orders, into_those).unmet.is_empty()
 }
 
 fn shortfall(

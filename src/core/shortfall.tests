@@ -4,6 +4,10 @@ import ./planner
 import ./samples { Morning, OrderKg, SmallKg, WhichFat, usual_fats }
 import ./samples { no_cream, no_skim, order_of, part_of, silo, tank_of, usual }
 
+fn refusal(tanks: [Tank], orders: [Order], separator: Separator? = usual) -> List<Shortfall> {
+  shortfalls(planner.make_plan(tanks, orders, separator), orders, separator)
+}
+
 // Returns the unmet kilograms, what's lacking, the missing mass and fat, and the excess fat.
 fn why(
   tanks: [Tank],
@@ -11,7 +15,7 @@ fn why(
   fat_percent: Percent,
   separator: Separator? = usual,
 ) -> (Int, Lack, Int, Int, Int) {
-  found = shortfalls(planner.make_plan(tanks, [order_of(kg, fat_percent)], separator), separator)
+  found = refusal(tanks, [order_of(kg, fat_percent)], separator)
   [only] = found else panic("there's one order, and it's unmet")
   (only.unmet.grams / 1_000, only.lacks, only.missing_grams, only.missing_fat, only.excess_fat)
 }
@@ -50,7 +54,7 @@ test "a miss of under a gram is stated as one gram" {
     (part_of(2, 4.05), (Lack.fat, 1, 0)),
     (part_of(2, 4.04), (Lack.skim, 0, 1)),
   ] {
-    found = shortfalls(planner.make_plan([silo], [rest], none), none)
+    found = refusal([silo], [rest], none)
     expect found.map(each => (each.lacks, each.missing_fat, each.excess_fat)) == [expected]
   }
 }
@@ -77,7 +81,7 @@ test "orders that empty tanks would do for only ever lack room" (
 
   orders = samples.cut_down(tanks, asked, spare)
   if not planner.make_plan(tanks, orders, spare).unmet.is_empty() { return }
-  for found in shortfalls(planner.make_plan(morning.tanks(room_kg), orders, usual), usual) {
+  for found in refusal(morning.tanks(room_kg), orders) {
     expect found.lacks == :room
     expect (found.missing_grams, found.missing_fat, found.excess_fat) == (0, 0, 0)
   }
@@ -93,7 +97,14 @@ test "a shortfall agrees with a plain model on what's lacking, and how much" (
   orders = wanted.map(((kg, fat)) => order_of(3 * kg, Percent.units(10 * fat)))
   plan = planner.make_plan(morning.tanks(room_kg), orders, usual)
   stock = model.at_best(plan.schedule.tanks, usual).sorted_by(lot => lot.fat)
-  for found in shortfalls(plan, usual) {
+  (more_tanks, spare) = with_spare_tanks(morning.tanks(room_kg))
+  would_do = planner.make_plan(more_tanks, orders, spare).unmet.is_empty()
+  for found in shortfalls(plan, orders, usual) {
+    if would_do {
+      expect (found.lacks, found.missing_fat, found.excess_fat) == (:room, 0, 0)
+      continue
+    }
+
     order = model.lot_for(found.unmet)
     missing = order.grams * order.fat - model.fat_in_first(stock.reversed(), order.grams)
     excess = model.fat_in_first(stock, order.grams) - order.grams * order.fat
