@@ -26,3 +26,16 @@ test "the manager changes a product, and anyone who works here sees it" {
     expect lab.get("/products").json_at("items.0.fat_percent") == "3.500"
   })
 }
+
+test "a product can't be renamed to a name that's taken, but can keep its own" {
+  with_server(() => {
+    (whole, skim) = (`{"name":"Whole","fat_percent":3.5}`, `{"name":"Skim","fat_percent":0.1}`)
+    _ = (manager().post("/products", whole), manager().post("/products", skim))
+    before = manager().get("/products").body
+    refused = manager().put("/products/2", whole)
+    expect refused.status() == 409 and refused.text_at("code") == "name_taken"
+    expect manager().get("/products").body == before
+    expect manager().put("/products/3", whole).status() == 404
+    expect manager().put("/products/2", skim).status() == 200
+  })
+}

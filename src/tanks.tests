@@ -30,3 +30,27 @@ test "a capacity is a positive number of whole grams" {
     }
   })
 }
+
+test "a tank can't be renamed to a name that's taken, but can keep its own" {
+  with_server(() => {
+    (silo, skim) = (
+      `{"name":"Silo","kind":"milk","capacity_kg":10}`,
+      `{"name":"Skim","kind":"skim","capacity_kg":20}`,
+    )
+    _ = (manager().post("/tanks", silo), manager().post("/tanks", skim))
+    before = manager().get("/tanks").body
+    refused = manager().put("/tanks/2", silo)
+    expect refused.status() == 409 and refused.text_at("code") == "name_taken"
+    expect manager().get("/tanks").body == before
+    expect manager().put("/tanks/3", silo).status() == 404
+    expect manager().put("/tanks/2", skim).status() == 200
+  })
+}
+
+test "a tank can't be called nothing but spaces" {
+  with_server(() => {
+    blank = `{"name":" ","kind":"milk","capacity_kg":10}`
+    expect manager().post("/tanks", blank).status() == 400
+    expect manager().put("/tanks/{new_tank("milk", 10)}", blank).status() == 400
+  })
+}
