@@ -42,7 +42,7 @@ api GET /report
 
 ## Routes
 
-Masses are kilograms and richness is percent by mass, each with up to three decimal places. Fat and protein are whole grams. A field marked ? may be left out.
+Masses are kilograms and richness is percent by mass, each with up to three decimal places. Fat and protein are whole grams. A field marked ? may be left out. A `name` or a `farm` can't be nothing but spaces and tabs. Giving a tank or a product the name of another gets 409, with the code `name_taken`.
 
 | Who | Route | Body |
 |-|-|-|
@@ -124,6 +124,7 @@ With generated cases:
 - That a plan which was accepted or read as good shows the same steps to its end, whatever happens in the tanks that they don't draw on, and that tomorrow's doesn't change while today's is followed.
 - That the planner plans no part of an order that the milk can't really give, and separates nothing for one.
 - Who may do what. Every role is also tried on every job.
+- Which names are refused, and why.
 - That a token works until it's replaced or revoked, and never after.
 
 With examples: that the planner separates no more than it needs, that people can work at once or through crashes and lost replies, and that reads which race with the manager never bring a plan back.

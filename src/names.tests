@@ -1,8 +1,13 @@
 // Every route that's given a name.
 import json
 import keys
+import sql
 import tasks
+import server/db { Schema }
 import server/scenarios { Reply }
+import server/test_db
+import ./database
+import ./main
 import ./scene { manager, with_server }
 
 with scenarios
@@ -78,6 +83,24 @@ test "nothing can be given a blank name" {
       id = thing.add("Hill Farm").int_at("id")
       expect thing.add(" ").status() == 400
       if thing.is_unique { expect thing.rename(id, " ").status() == 400 }
+    }
+  })
+}
+
+test "a blank name that's already stored can be read, and put right" {
+  stored: [Sql] = [
+    "insert into tank (name, kind, capacity) values (' ', 'milk', 1000)",
+    "insert into product (name, fat_percent) values (' ', 3.5)",
+    "insert into account (name, role) values (' ', 'driver')",
+    "insert into collection (farm, kg, status, driver_id) values (' ', 1, 'collected', 2)",
+  ]
+
+  test_db.run(main.main, database.Migrations.steps, inserts: stored, () => {
+    expect manager().post("/collections/1/cancel", "").text_at("farm") == " "
+    for thing in Thing.all {
+      at = if thing == :account { 1 } else { 0 }
+      expect manager().get(thing.path).text_at("items.{at}.{thing.field}") == " "
+      if thing.is_unique { expect thing.rename(1, "Silo").status() == 200 }
     }
   })
 }

@@ -27,19 +27,27 @@ fn list_products(_: SignedIn<Text>, paging: Paging) -> Page<Product> {
   db.page<Product>(access.products(), "id", paging.page())
 }
 
+fn name_taken() -> error.Error {
+  error.conflict("Another product has that name.", code: "name_taken")
+}
+
 fn add_product(manager: Staff<Text>, edit tx: Tx, recipe: Recipe) -> Created<Product> {
   Created(
     tx.execute_one<Product>("""
       insert into {access.products_for(manager)} (name, fat_percent)
       values ({recipe.name}, {recipe.fat_percent}) on conflict (name) do nothing returning *
       """)
-      else fail error.conflict("Another product has that name.", code: "name_taken")
+      else fail name_taken()
   )
 }
 
 fn replace_product(manager: Staff<Text>, edit tx: Tx, id: Int, recipe: Recipe) -> Product {
-  error.found(tx.execute_one<Product>("""
+  changed = tx.execute_one<Product>("""
     update {access.products_for(manager)}
     set name = {recipe.name}, fat_percent = {recipe.fat_percent} where id = {id} returning *
-    """))
+    """) catch error.Error { cause: :duplicate(_), .. } {
+    fail name_taken()
+  }
+
+  error.found(changed)
 }

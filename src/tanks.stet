@@ -48,6 +48,10 @@ fn show_tank(_: SignedIn<Text>, id: Int) -> TankView {
 
 data Setup is Json { name: Name, kind: Kind, capacity_kg: PositiveKg }
 
+fn name_taken() -> error.Error {
+  error.conflict("Another tank has that name.", code: "name_taken")
+}
+
 fn add_tank(manager: Staff<Text>, edit tx: Tx, setup: Setup) -> Created<TankView> {
   if row.required(tx.one<Int>("select count(*) from {access.tanks()}")) >= max_tanks {
     fail error.conflict("A dairy can have {max_tanks} tanks.", code: "too_many_tanks")
@@ -58,7 +62,7 @@ fn add_tank(manager: Staff<Text>, edit tx: Tx, setup: Setup) -> Created<TankView
     values ({setup.name}, {setup.kind}, {setup.capacity_kg.units})
     on conflict (name) do nothing returning *
     """)
-    else fail error.conflict("Another tank has that name.", code: "name_taken")
+    else fail name_taken()
 
   Created(added.view())
 }
@@ -70,9 +74,12 @@ fn replace_tank(manager: Staff<Text>, edit tx: Tx, id: Int, setup: Setup) -> Tan
     fail error.conflict("The tank holds {kg(held)} kg.", code: "no_room")
   }
 
-  row.required(tx.execute_one<NamedTank>("""
+  changed = tx.execute_one<NamedTank>("""
     update {tanks} set name = {setup.name}, kind = {setup.kind}, capacity = {setup.capacity_kg.units}
     where id = {id} returning *
-    """))
-    .view()
+    """) catch error.Error { cause: :duplicate(_), .. } {
+    fail name_taken()
+  }
+
+  row.required(changed).view()
 }

@@ -4,7 +4,11 @@ import server/owned
 import ./core/milk { Kg, Milk, Percent, kg }
 import ./core/movement { Amount }
 
-pub type Name = Text where 1 <= it.char_count() <= 100
+// Stored names are read as Text, since an old one may be blank.
+pub type Name = Text
+  where 1 <= it.char_count() <= 100,
+    it.bytes.any(byte => byte != ' ' and byte != '\t'), "can't be blank"
+
 pub type Note = Text where 1 <= it.char_count() <= 1_000
 
 // Reads a list's `after` and `limit` from the query string.
