@@ -1,8 +1,7 @@
 # Notes
 
 ## Open questions
-- **May today's plan take milk that tomorrow's was promised?** Here it may. With milk for 1,000 kg of cream, 900 kg is accepted for tomorrow, and then 900 kg for today. Only reading tomorrow's plan shows that it's now 800 kg short. Today's could be refused instead, or its reply could say so.
-- **Should a batch that's packed a day early count toward tomorrow's plan?** Here it counts toward today's, so tomorrow's plan still asks for all of it.
+None.
 
 ## Rules that must always hold
 1. Every gram of fat that enters a day's production is in a product, in a tank or in a reported loss. So is every gram of protein and of milk.
@@ -32,7 +31,7 @@ The books:
 Plans:
 - A product has no protein target. Protein is carried and reported, and no plan aims at it.
 - A plan allows for no losses, and doesn't count on milk that's still to come or still in a tanker.
-- Tomorrow's plan starts from what today's will leave. Batches count toward the plan of the day on which they're logged.
+- Tomorrow's plan starts from what today's will leave. Today's may take milk that tomorrow's was promised, and the reply that accepts it says what tomorrow's then lacks. That reply shows none of tomorrow's steps, so it keeps none.
 - A plan keeps the steps that were accepted, and the last good ones that a read found. Reading it gives the rest of those, the read's first, while the orders, and the kind, mass and fat of each tank that the steps draw on, are as the earlier steps leave them, and the separator has room. Work on other tanks doesn't change them.
 - Otherwise reading it searches again, and gives the steps that can be taken now, and its shortfalls.
 - Showing tomorrow's plan as good also keeps the steps of today's that it starts from.

@@ -28,10 +28,10 @@ api POST /collections/1/test '{"fat_percent": 4.2, "protein_percent": 3.4}'
 api POST /collections/1/unload '{"tank_id": 1}'
 
 # The first plan is refused, with its shortfall. The second says what to separate and blend.
-tomorrow=$(TZ=Europe/Dublin date -d tomorrow +%F)
+today=$(TZ=Europe/Dublin date +%F)
 separator='{"skim_tank_id": 2, "skim_fat_percent": 0.05, "cream_tank_id": 3, "cream_fat_percent": 40}'
-api PUT /plans/$tomorrow '{"orders": [{"product_id": 1, "kg": 4900}], "separator": '"$separator}"
-api PUT /plans/$tomorrow '{"orders": [{"product_id": 1, "kg": 3000}], "separator": '"$separator}"
+api PUT /plans/$today '{"orders": [{"product_id": 1, "kg": 4900}], "separator": '"$separator}"
+api PUT /plans/$today '{"orders": [{"product_id": 1, "kg": 3000}], "separator": '"$separator}"
 
 # An operator separates, spills a little, and blends too rich. The report shows both.
 api POST /separations '{"from_tank_id": 1, "kg": 2020, "skim_tank_id": 2, "skim_kg": 1808,
@@ -69,7 +69,7 @@ A long list has a `next`, to pass back as `after`. Send an `Idempotency-Key` hea
 
 **A movement** is the reply to anything that changes the books. Its `entries` add up to zero across the accounts `intake`, `tank`, `products` and `loss`. Whatever went in and didn't come out is a loss, and so is any difference that a gauge or a test finds. A batch has the id of the movement that made it.
 
-**A plan** is for today or tomorrow. Each of its `steps` is a `separation` or a `batch`, and holds the body that logs it. The steps are worked out at each read, from what the tanks hold then and what's left to make. Once it's been accepted, or anyone has read it with no shortfall, its steps are kept. While it's followed exactly, a read shows the rest of them, even after a restart, or if milk comes and goes in tanks that they don't draw on.
+**A plan** is for today or tomorrow. A batch counts toward the plan of the day on which it's logged, even if it was meant for tomorrow, so pack tomorrow's orders tomorrow. Each of its `steps` is a `separation` or a `batch`, and holds the body that logs it. The steps are worked out at each read, from what the tanks hold then and what's left to make. Once it's been accepted, or anyone has read it with no shortfall, its steps are kept. While it's followed exactly, a read shows the rest of them, even after a restart, or if milk comes and goes in tanks that they don't draw on.
 
 A plan separates the richest milk first. If that leaves anything unmade, it also tries the leanest first, and uses that if it leaves fewer kilograms unmade. It tries no other order of silos, so it may refuse orders that need, say, the middle one of three to go first.
 
