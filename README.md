@@ -73,6 +73,8 @@ A long list has a `next`, to pass back as `after`. Send an `Idempotency-Key` hea
 
 A plan separates the richest milk first. If that leaves anything unmade, it also tries the leanest first, and uses that if it leaves fewer kilograms unmade. It tries no other order of silos, so it may refuse orders that need, say, the middle one of three to go first.
 
+**Today's orders come first,** so its plan may take milk that tomorrow's was counting on. When today's plan is put and accepted, the reply also has `tomorrow_shortfalls`, which are the `shortfalls` that reading tomorrow's would then show. It's empty if tomorrow has no plan, or is still good.
+
 **A plan that's out of reach** gets 409, with `shortfalls`. A batch may be off its target by a gram of fat for each tank drawn on, plus half a gram, but cutting an order into smaller batches never brings it within reach. Each shortfall gives the `short_kg` of a product that can't be made, and what it `lacks`:
 
 | `lacks` | Meaning | How much |
@@ -122,6 +124,7 @@ With generated cases, against a plain model:
 
 With generated cases:
 - That a plan which was accepted or read as good shows the same steps to its end, whatever happens in the tanks that they don't draw on, and that tomorrow's doesn't change while today's is followed.
+- That `tomorrow_shortfalls` is what tomorrow's plan then shows.
 - That the planner plans no part of an order that the milk can't really give, and separates nothing for one.
 - Who may do what. Every role is also tried on every job.
 - Which names are refused, and why.

@@ -2,6 +2,7 @@
 // the tanks hold then, so they're never out of date. While it's followed exactly, they're the ones
 // that were last shown as good.
 import error
+import format { Flat }
 import json { Json }
 import sql { Row }
 import time { Date }
@@ -18,7 +19,7 @@ import ./core/planner { Plan }
 import ./core/schedule { Separator }
 import ./core/shortfall
 import ./core/tank { Kind, Tank }
-import ./plan_view { PlanView, Progress }
+import ./plan_view { PlanView, Progress, ShortfallView }
 import ./products
 import ./wire { PositiveKg }
 
@@ -42,6 +43,7 @@ data OrderLine is Row { product_id: Int, kg: PositiveKg }
 type NewOrders = List<OrderLine> where 1 <= it.size <= max_orders
 data NewPlan is Json { orders: NewOrders, separator: Separator? = none }
 data Wanted { orders: List<OrderLine>, separator: Separator?, is_being_set: Bool = false }
+data AcceptedView is Json { plan: Flat<PlanView>, tomorrow_shortfalls: List<ShortfallView>? }
 
 // If the plan is refused, the day keeps any that it had.
 fn set_plan(manager: Staff<Text>, request: http.Request, day: Date, new: NewPlan) -> http.Response {
@@ -57,16 +59,22 @@ fn set_plan(manager: Staff<Text>, request: http.Request, day: Date, new: NewPlan
 
   loop {
     facts = db.snapshot(tx => gather_new(edit tx, day, new))
-    Worked { view, record, found } = work_out(request, facts)
+    Worked { view, record, found, later_shortfalls } = work_out(request, facts)
     if not view.shortfalls.is_empty() { return refusal(view) }
     db.transaction(tx => {
+      // Of two days that are set at once, one has to allow for the other.
+      if facts.other_day() is some(seen) and not saved_work(edit tx, seen.day).is_same_plan(seen) {
+        fail Overtaken {}
+      }
+
       keep(edit tx, found)
       save(manager, edit tx, day, new, record)
     }) catch Overtaken(_) {
       continue
     }
 
-    return http.json(200, json.encode(view))
+    reply = AcceptedView { plan: Flat(view), tomorrow_shortfalls: later_shortfalls }
+    return http.json(200, json.encode(reply))
   }
 }
 
@@ -141,11 +149,20 @@ fn Work.record_of(self, plan: Plan) -> Accepted {
   ) else Accepted(plan, orders, @separator)
 }
 
-// `earlier` is today's work, if `work` is tomorrow's.
-data Facts { tanks: List<Tank>, earlier: Work?, work: Work }
+fn Work.view(self, plan: Plan) -> PlanView { plan_view.of(@day, @orders, @separator, plan) }
 
-// `record` is what to save if the plan is accepted. `found` has to be kept before `view` is shown.
-data Worked { view: PlanView, record: Accepted, found: List<Found> }
+// `earlier` is today's work, if `work` is tomorrow's. `later` is tomorrow's, if today's is being
+// set.
+data Facts { tanks: List<Tank>, earlier: Work?, work: Work, later: Work? }
+
+fn Facts.other_day(self) -> Work? { @earlier else @later }
+
+data Worked {
+  view: PlanView,
+  record: Accepted,    // What to save if the plan is accepted.
+  found: List<Found>,  // What has to be kept before `view` is shown.
+  later_shortfalls: List<ShortfallView>?,
+}
 
 // Returns any plan of the earlier work, and the day's own. Tomorrow gets what today's plan will
 // leave, so that no milk is promised twice.
@@ -173,11 +190,19 @@ fn work_out(request: http.Request, facts: Facts) -> Worked {
   request.compute(() => {
     (work, (first, plan)) = (facts.work, facts.plans())
     Worked {
-      view: plan_view.of(work.day, work.orders, work.separator, plan),
+      view: work.view(plan),
       record: work.record_of(plan),
       found: facts.to_keep(first, plan),
+      later_shortfalls: facts.later_shortfalls(plan),
     }
   })
+}
+
+// What a read of the later work would show, once this plan was accepted.
+fn Facts.later_shortfalls(self, plan: Plan) -> List<ShortfallView>? {
+  tomorrow = try @later
+  if not plan.unmet.is_empty() { return none }
+  tomorrow.view(tomorrow.plan(plan.schedule.tanks)).shortfalls
 }
 
 fn gather_new(edit tx: Tx, day: Date, new: NewPlan) -> Facts {
@@ -198,16 +223,24 @@ fn check_outlet(edit tx: Tx, tank_id: Int, kind: Kind) {
 fn gather(edit tx: Tx, day: Date, wanted: Wanted) -> Facts {
   // The milk for any later day isn't in the tanks yet.
   today = calendar.day_of(Clock.now())
-  if not 0 <= time.days_between(today, day) <= 1 {
+  tomorrow = today.plus_days(1) else panic("the calendar doesn't end today")
+  if day != today and day != tomorrow {
     fail error.conflict("A plan is for today or tomorrow.", code: "wrong_day")
   }
 
   Facts {
     tanks: tx.all<Tank>("select * from {access.tanks()} order by id"),
-    earlier: if day > today { some(work_on(edit tx, today, load(edit tx, today))) } else { none },
+    earlier: if day > today { some(saved_work(edit tx, today)) } else { none },
     work: work_on(edit tx, day, wanted),
+    later: if day == today and wanted.is_being_set {
+      some(saved_work(edit tx, tomorrow))
+    } else {
+      none
+    },
   }
 }
+
+fn saved_work(edit tx: Tx, day: Date) -> Work { work_on(edit tx, day, load(edit tx, day)) }
 
 data Made is Row { product_id: Int, grams: Int }
 
@@ -272,12 +305,17 @@ fn keep(edit tx: Tx, found: [Found]) {
 // Whether the plan has been replaced or deleted since it was seen, or has steps that fit the tanks
 // now, which someone else may be following. Other work doesn't count, or a read might never end.
 fn Facts.overtakes(self, seen: Work) -> Bool {
-  if @work.ordered() != seen.ordered() or @work.separator != seen.separator { return true }
+  if not @work.is_same_plan(seen) { return true }
   tanks = @start_without_search() else return @work.kept != seen.kept
   @work.kept.first()?.resume(tanks, @work.left_to_make(), @work.separator) is not none
 }
 
-fn Work.ordered(self) -> List<(Int, Int)> { @orders.map(order => (order.product_id, order.grams)) }
+// Whether the manager has asked for the same in both.
+fn Work.is_same_plan(self, other: Work) -> Bool {
+  @separator == other.separator
+    and @orders.map(order => (order.product_id, order.grams))
+      == other.orders.map(order => (order.product_id, order.grams))
+}
 
 fn Facts.start_without_search(self) -> List<Tank>? {
   today = @earlier else return @tanks

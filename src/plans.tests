@@ -172,7 +172,8 @@ test "a plan stays good when the morning's milk goes into another tank" {
     next_day()
     _ = fill(other, 5_000, "5.5")
     expect manager().get(tomorrow).body == accepted.body
-    expect manager().put(tomorrow, plan_of(orders)).body == accepted.body
+    expect manager().put(tomorrow, plan_of(orders)).body
+      == accepted.body.trim_suffix("}") + `,"tomorrow_shortfalls":[]}`
     follow(tomorrow, orders, accepted, () => {})
   })
 }
@@ -263,6 +264,36 @@ test "tomorrow isn't promised the milk that today still needs" {
     expect manager().delete(this_day).status() == 204
     expect manager().get(this_day).status() == 404 and manager().delete(this_day).status() == 404
     expect manager().put(tomorrow, plan_of([(3, 400)])).status() == 200
+  })
+}
+
+test "the manager is told when today's plan takes tomorrow's milk" {
+  with_dairy(() => {
+    expect manager().put(this_day, plan_of([(3, 100)])).json_at("tomorrow_shortfalls") == "[]"
+    promised = manager().put(tomorrow, plan_of([(3, 900)]))
+
+    taken = manager().put(this_day, plan_of([(3, 900)]))
+    expect taken.status() == 200 and taken.json_at("shortfalls") == "[]"
+    expect taken.json_at("tomorrow_shortfalls") == short(3, 800, "fat", missing_fat: 319_600)
+    expect taken.json_at("tomorrow_shortfalls") == manager().get(tomorrow).json_at("shortfalls")
+
+    refused = manager().put(this_day, plan_of([(3, 1_200)]))
+    for other in [promised, refused, manager().get(this_day), manager().get(tomorrow)] {
+      expect not other.contains("tomorrow_shortfalls")
+    }
+
+    expect manager().put(this_day, plan_of([(3, 100)])).json_at("tomorrow_shortfalls") == "[]"
+    expect manager().get(tomorrow).body == promised.body
+  })
+}
+
+test "when both days are set at once, one of the replies says that the milk won't do for both" {
+  with_dairy(() => {
+    (managers, paths) = ([manager(), hire("manager")], [this_day, tomorrow])
+    replies = tasks.map_index(2, i => managers[i].put(paths[i], plan_of([(3, 900)])))
+    expect replies[0].status() == 200
+    expect replies[0].int_at("tomorrow_shortfalls.size")
+      == if replies[1].status() == 200 { 1 } else { 0 }
   })
 }
 
@@ -444,6 +475,20 @@ test "today's plan and tomorrow's can both be followed, and make just what was o
     if second is some((orders, accepted)) {
       follow(tomorrow, orders, accepted, () => {})
     }
+  })
+}
+
+test "what today's reply says of tomorrow is just what tomorrow's plan then shows" (
+  morning: Morning,
+  room_kg: (SmallKg, SmallKg)?,
+  wishes: (Wish, Wish),
+) {
+  set_time_limit(5m)
+  with_morning(morning, room_kg, () => {
+    is_planned = put_what_can_be_made(tomorrow, wishes.1) is not none
+    (_, accepted) = put_what_can_be_made(this_day, wishes.0) else return
+    expect accepted.json_at("tomorrow_shortfalls")
+      == if is_planned { manager().get(tomorrow).json_at("shortfalls") } else { "[]" }
   })
 }
 
