@@ -147,6 +147,34 @@ test "reading tomorrow's plan also keeps the steps of today's, which it starts f
   })
 }
 
+// Logs whichever step today's plan shows next, to its end. Tomorrow's has to stay as it was shown.
+fn follow_today(promised: Reply) {
+  loop {
+    expect manager().get(tomorrow).body == promised.body
+    plan = manager().get(this_day)
+    if plan.int_at("steps.size") == 0 { return }
+    log_step(plan.json_at("steps.0"))
+  }
+}
+
+// Today's can only make a little of its cream. A new search, partway through, leaves other milk.
+test "tomorrow's plan stays good while today's is followed, even if today's is short" {
+  with_server(() => {
+    _ = (new_tank("milk", 20_000), new_tank("skim", 20_000), new_tank("cream", 2_000))
+    _ = (fill(1, 20_000, "5"), ["40", "4"].map(fat => new_product(fat)))
+    expect manager().put(this_day, plan_of([(1, 1_800)])).status() == 200
+    _ = (read_gauge(1, 2_900), fill(new_tank("milk", 1_000), 1_000, "5"))
+    _ = manager().put("/tanks/2", `{"name":"Tank 2","kind":"skim","capacity_kg":2100}`)
+    _ = manager().put("/tanks/3", `{"name":"Tank 3","kind":"cream","capacity_kg":80}`)
+
+    promised = manager().put(tomorrow, plan_of([(2, 1_893)]))
+    expect is_good(promised) and not is_good(manager().get(this_day))
+    follow_today(promised)
+    next_day()
+    follow_steps(tomorrow, promised, () => {})
+  })
+}
+
 test "the accepted steps come back when a mistaken reading is undone" {
   with_dairy(() => {
     expect manager().put(this_day, plan_of([(3, 200)])).status() == 200
