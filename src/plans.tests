@@ -520,6 +520,31 @@ test "what today's reply says of tomorrow is just what tomorrow's plan then show
   })
 }
 
+// Today's plan is accepted with plenty of milk and room, and then loses most of both.
+test "however short today's plan is, following it leaves tomorrow's as it was shown" (
+  silos: [(OrderKg, MilkFat); 2],
+  room_kg: (SmallKg, SmallKg),
+  wishes: (Wish, Wish),
+) {
+  set_time_limit(5m)
+  morning = Morning {
+    skim: (0, none),
+    cream: (0, none),
+    silos: [(5_000, silos[0].1), (5_000, silos[1].1)],
+  }
+
+  with_morning(morning, none, () => {
+    if put_what_can_be_made(this_day, wishes.0) is none { return }
+    _ = (read_gauge(1, 0), read_gauge(4, silos[0].0), read_gauge(5, silos[1].0))
+    for (id, kind, kg) in [(2, "skim", 5 * room_kg.0), (3, "cream", Int(room_kg.1))] {
+      setup = json.object().text("name", kind).text("kind", kind).int("capacity_kg", kg)
+      expect manager().put("/tanks/{id}", setup.finish()).status() == 200
+    }
+
+    if put_what_can_be_made(tomorrow, wishes.1) is some((_, promised)) { follow_today(promised) }
+  })
+}
+
 type GaugedKg = Int where 1_400 <= it <= 2_000
 type Change = gauge(GaugedKg) | sample(MilkFat) | delivery(OrderKg, MilkFat)
 
