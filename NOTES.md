@@ -32,9 +32,9 @@ Plans:
 - A product has no protein target. Protein is carried and reported, and no plan aims at it.
 - A plan allows for no losses, and doesn't count on milk that's still to come or still in a tanker.
 - Tomorrow's plan starts from what today's will leave. Today's may take milk that tomorrow's was promised, and the reply that accepts it says what tomorrow's then lacks. That reply shows none of tomorrow's steps, so it keeps none.
-- A plan keeps the steps that were accepted, and the last good ones that a read found. Reading it gives the rest of those, the read's first, while the orders, and the kind, mass and fat of each tank that the steps draw on, are as the earlier steps leave them, and the separator has room. Work on other tanks doesn't change them.
+- A plan keeps the steps that were accepted, and the last that a read kept. Reading it gives the rest of those, the read's first, while the orders, and the kind, mass and fat of each tank that the steps draw on, are as the earlier steps leave them, and the separator has room. Work on other tanks doesn't change them.
 - Otherwise reading it searches again, and gives the steps that can be taken now, and its shortfalls.
-- Showing tomorrow's plan as good also keeps the steps of today's that it starts from.
+- Showing tomorrow's plan as good also keeps the steps of today's that it starts from. If today's is short, those last only until any tank changes other than by following them, or today's is put again and accepted. Until then, reading it doesn't search for better ones.
 - Putting the same plan again searches afresh, so it uses any milk that has come since. If richest first comes out short and the kept steps are still good, it accepts those, and doesn't try leanest first.
 - A plan only separates tanks of the kind `milk`, and only into the skim tank and the cream tank that it names, which it never separates. With no `separator` it only blends.
 - If the separator's two tanks couldn't take all of the milk, each run is whole kilograms or empties its tank.

@@ -123,7 +123,7 @@ With generated cases, against a plain model:
 - Whether a shortfall lacks `fat`, `skim` or `room`.
 
 With generated cases:
-- That a plan which was accepted or read as good shows the same steps to its end, whatever happens in the tanks that they don't draw on, and that tomorrow's doesn't change while today's is followed.
+- That a plan which was accepted or read as good shows the same steps to its end, whatever happens in the tanks that they don't draw on, and that tomorrow's doesn't change while today's is followed, even if today's is short.
 - That `tomorrow_shortfalls` is what tomorrow's plan then shows.
 - That the planner plans no part of an order that the milk can't really give, and separates nothing for one.
 - Who may do what. Every role is also tried on every job.

@@ -134,6 +134,7 @@ fn Work.plan(self, tanks: [Tank]) -> Plan {
 
   kept = @resume(tanks) else return planner.make_plan(tanks, @left_to_make(), @separator)
   if not @is_being_set { return kept }
+  if not kept.unmet.is_empty() { return planner.make_plan(tanks, @left_to_make(), @separator) }
 
   // A manager who sets the same plan again gets the use of any milk that has come since. But good
   // steps aren't given up for the planner's second choice.
@@ -272,7 +273,8 @@ fn work_on(edit tx: Tx, day: Date, wanted: Wanted) -> Work {
 // `work` is as it was when the steps were found.
 data Found { work: Work, record: Accepted }
 
-// A good plan's steps are kept. Tomorrow's start from today's, so those are kept with them.
+// A good plan's steps are kept. Tomorrow's start from today's, so those are kept with them, even if
+// today's plan is short.
 fn Facts.to_keep(self, first: Plan?, plan: Plan) -> List<Found> {
   var found = List<Found>()
   if not plan.unmet.is_empty() { return found }
@@ -282,7 +284,7 @@ fn Facts.to_keep(self, first: Plan?, plan: Plan) -> List<Found> {
 }
 
 fn Work.to_keep(self, plan: Plan) -> List<Found> {
-  if plan.schedule.steps.is_empty() or not plan.unmet.is_empty() { return [] }
+  if plan.schedule.steps.is_empty() { return [] }
   record = @record_of(plan)
   if @kept.first() == some(record) { [] } else { [Found { work: self, record }] }
 }

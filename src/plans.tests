@@ -175,6 +175,19 @@ test "tomorrow's plan stays good while today's is followed, even if today's is s
   })
 }
 
+test "today's short plan takes milk that comes, though tomorrow's has been shown as good" {
+  with_dairy(() => {
+    expect manager().put(this_day, plan_of([(3, 1_000)])).status() == 200
+    _ = read_gauge(1, 9_000)
+    expect is_good(manager().put(tomorrow, plan_of([(new_product("0.05"), 5_000)])))
+    expect manager().get(this_day).json_at("shortfalls") == short(3, 100, "fat", 39_950)
+    expect refusal_of(3, 1_000) == short(3, 100, "fat", 39_950)
+
+    _ = fill(new_tank("milk", 1_000), 1_000, "4.045")
+    expect is_good(manager().get(this_day))
+  })
+}
+
 test "the accepted steps come back when a mistaken reading is undone" {
   with_dairy(() => {
     expect manager().put(this_day, plan_of([(3, 200)])).status() == 200

@@ -3,6 +3,9 @@
 // The planner's search isn't exhaustive, and a plan with no milk to spare leans on the rounding of
 // its own batches. So a search that starts halfway, or with more milk, may not find the steps that
 // are left. These are kept for as long as the tanks that they draw on are as the plan expects.
+//
+// A short plan's steps can be kept too, for the sake of a plan that starts from what they leave.
+// It could use any milk or room that comes, so those only last while every tank is as expected.
 import json { Json }
 import ./blend { Draw, Order, find_blend, repeat_blend }
 import ./milk { Grams }
@@ -18,6 +21,7 @@ pub type Accepted {
   orders: List<Order>,
   separator: Separator?,
   choices: List<Choice>,
+  is_short: Bool = false,
 }
 
 pub Accepted is Json
@@ -25,7 +29,8 @@ pub Accepted is Json
 // The plan has to be one that the planner found for these very tanks.
 pub fn Accepted.new(plan: Plan, orders: [Order], separator: Separator?) -> Accepted {
   choices = plan.schedule.steps.map(step => choice_of(step))
-  Accepted { tanks: plan.schedule.start, orders: copy orders, separator, choices }
+  is_short = not plan.unmet.is_empty()
+  Accepted { tanks: plan.schedule.start, orders: copy orders, separator, choices, is_short }
 }
 
 fn choice_of(step: Step) -> Choice {
@@ -45,7 +50,9 @@ fn draws_of(step: Step) -> List<Draw> {
 // Returns the rest of the plan, or none if its first steps don't lead to these orders, and to the
 // milk that the rest draw on.
 pub fn Accepted.resume(self, tanks: [Tank], orders: [Order], separator: Separator?) -> Plan? {
-  claim if result is some(plan) { plan.is_for(tanks, orders) and plan.unmet.is_empty() }
+  claim if result is some(plan) {
+    plan.is_for(tanks, orders) and plan.unmet.is_empty() != @is_short
+  }
 
   if separator != @separator { return none }
   var plan = Plan { schedule: Schedule(tanks), unmet: copy orders }
@@ -53,7 +60,7 @@ pub fn Accepted.resume(self, tanks: [Tank], orders: [Order], separator: Separato
     plan = try with_step(plan, choice_of(step), separator, draws_of(step))
   }
 
-  if plan.unmet.is_empty() { plan } else { none }
+  if plan.unmet.is_empty() != @is_short { plan } else { none }
 }
 
 // How things stand before a step.
@@ -66,14 +73,26 @@ fn Accepted.steps_left(self, tanks: [Tank], orders: [Order]) -> List<Step>? {
     plan = try with_step(plan, choice, @separator, none)
   }
 
+  if @is_short {
+    stages.push(Stage { tanks: plan.schedule.tanks, orders: plan.unmet })
+  }
+
   for at, stage in stages {
     if stage.orders != orders { continue }
     rest = plan.schedule.steps[at..]
-    ids = Set.of(rest.flat_map(step => draws_of(step)).map(draw => draw.tank_id))
-    if milk_in(tanks, ids) == milk_in(stage.tanks, ids) { return copy rest }
+    if @are_as_expected(rest, tanks, stage.tanks) { return copy rest }
   }
 
   none
+}
+
+fn Accepted.are_as_expected(self, rest: [Step], tanks: [Tank], expected: [Tank]) -> Bool {
+  if @is_short {
+    return tanks.sorted_by(tank => tank.id) == expected.sorted_by(tank => tank.id)
+  }
+
+  ids = Set.of(rest.flat_map(step => draws_of(step)).map(draw => draw.tank_id))
+  milk_in(tanks, ids) == milk_in(expected, ids)
 }
 
 // All that a step's amounts depend on. No plan aims at protein, and a run checks its own room.

@@ -107,6 +107,17 @@ test "a plan with no milk to spare stays good" {
   follow(plan, orders)
 }
 
+test "a short plan is resumed to its end, but only while no tank has changed" {
+  (tanks, orders) = ([silo, no_skim, no_cream], [order_of(1_200, 40)])
+  plan = make_plan(tanks, orders, usual)
+  follow(plan, orders)
+
+  accepted = Accepted(plan, orders, usual)
+  expect accepted.resume(tanks, orders, usual)?.unmet == plan.unmet
+  expect accepted.resume(plan.schedule.tanks, plan.unmet, usual)?.unmet == plan.unmet
+  expect accepted.resume(tanks + [tank_of(4, :milk, 1, 4)], orders, usual) is none
+}
+
 test "a plan isn't resumed once the milk, the orders or the separator have changed" {
   (tanks, orders) = ([silo, no_skim, no_cream], [order_of(200, 40)])
   accepted = Accepted(make_plan(tanks, orders, usual), orders, usual)
