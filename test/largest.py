@@ -47,11 +47,50 @@ def fill(tank, kg):
     ok("POST", f"/collections/{collection}/unload", {"tank_id": tank})
 
 
-def timed_plan(title, day, orders, separator):
+def timed(title, *request):
     began = time.monotonic()
-    status, reply = call("PUT", f"/plans/{day}", {"orders": orders, "separator": separator})
+    status, reply = call(*request)
     print(f"{title}: {status} in {time.monotonic() - began:.2f} s")
     return status, reply
+
+
+def timed_plan(title, day, orders, separator):
+    return timed(title, "PUT", f"/plans/{day}", {"orders": orders, "separator": separator})
+
+
+def read_at_once(title, day, readers):
+    with concurrent.futures.ThreadPoolExecutor(readers) as pool:
+        replies = list(pool.map(lambda _: timed(title, "GET", f"/plans/{day}"), range(readers)))
+    assert all(reply == (200, replies[0][1]) for reply in replies), [status for status, _ in replies]
+    return replies[0][1]
+
+
+def plan_both_days(today, tomorrow, products, separator):
+    """Takes two good plans to where every search runs to its end, and fails."""
+    def set_targets(fat_percent):
+        for i, product in enumerate(products):
+            ok("PUT", f"/products/{product}", {"name": f"Product {i}", "fat_percent": fat_percent(i)})
+
+    set_targets(lambda i: 4.5)
+    orders = [{"product_id": product, "kg": 400_000} for product in products]
+    for day in (tomorrow, today):
+        status, plan = timed_plan("A plan of whole milk", day, orders, separator)
+        assert status == 200, plan
+    assert plan["tomorrow_shortfalls"] == [], plan["tomorrow_shortfalls"]
+
+    drawn = plan["steps"][-1]["batch"]["draws"][0]["tank_id"]
+    ok("POST", "/discards", {"tank_id": drawn, "kg": 1, "note": "A sample"})
+    assert read_at_once("A read that keeps both days' steps", tomorrow, 8)["shortfalls"] == []
+
+    set_targets(lambda i: round(0.1 + i / 40 if i % 2 == 0 else 10 + i * 0.29, 3))
+    for day in (today, tomorrow):
+        assert read_at_once("A read that comes out short", day, 2)["shortfalls"]
+    assert timed_plan("A refusal after a short day", tomorrow, orders, separator)[0] == 409
+
+    small = [{"product_id": product, "kg": 6_000} for product in products]
+    status, plan = timed_plan("A plan that leaves tomorrow's short", today, small, separator)
+    assert status == 200, plan
+    assert plan["tomorrow_shortfalls"] == ok("GET", f"/plans/{tomorrow}")["shortfalls"] != []
 
 
 def move_at_once(silos):
@@ -123,6 +162,8 @@ def run():
     report = check_balance(today)
     assert report["balance"]["products"]["kg"] == 5_000 * ORDERS, report["balance"]
     assert report["balance"]["losses"]["kg"] == Decimal("0.240"), report["balance"]
+
+    plan_both_days(today, tomorrow, products, separator)
 
 
 # At noon, so that the day can't change during the run. Etc/GMT+1 is an hour behind UTC.
