@@ -89,6 +89,11 @@ fn refusal(plan: PlanView) -> http.Response {
 
 fn show_plan(_: SignedIn<Text>, request: http.Request, day: Date) -> PlanView {
   claim save never called and clear never called
+  claim if succeeds {
+    last work_out(_, _) returned worked
+      and result == worked.view
+      and (worked.found.is_empty() or last keep(_, worked.found) returned _)
+  }
 
   loop {
     facts = db.snapshot(tx => gather(edit tx, day, load(edit tx, day)))
