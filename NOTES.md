@@ -1,7 +1,7 @@
 # Notes
 
 ## Open questions
-None.
+- **If today's plan is short, may it find better steps at tomorrow's cost, when nothing has changed?** Here it may not, once tomorrow's has been shown as good, since rule 5 has no exception. A search that starts partway sometimes makes more of today's orders, as when a plan has used all 20 rounds. The manager can put today's plan again to get that, and is then told what tomorrow's lacks.
 
 ## Rules that must always hold
 1. Every gram of fat that enters a day's production is in a product, in a tank or in a reported loss. So is every gram of protein and of milk.
@@ -32,8 +32,9 @@ Plans:
 - A product has no protein target. Protein is carried and reported, and no plan aims at it.
 - A plan allows for no losses, and doesn't count on milk that's still to come or still in a tanker.
 - Tomorrow's plan starts from what today's will leave. Today's may take milk that tomorrow's was promised, and the reply that accepts it says what tomorrow's then lacks. That reply shows none of tomorrow's steps, so it keeps none.
-- A plan keeps the steps that were accepted, and the last that a read kept. Reading it gives the rest of those, the read's first, while the orders, and the kind, mass and fat of each tank that the steps draw on, are as the earlier steps leave them, and the separator has room. Work on other tanks doesn't change them.
+- A plan keeps both the steps that were accepted and the last that a read showed as good, and tries the read's first. Reading it gives the rest of those while the orders, and the kind, mass and fat of each tank that the steps draw on, are as the earlier steps leave them, and the separator has room. Work on other tanks doesn't change them.
 - Otherwise reading it searches again, and gives the steps that can be taken now, and its shortfalls.
+- Since reading a plan may save steps, its route doesn't answer HEAD.
 - Showing tomorrow's plan as good also keeps the steps of today's that it starts from. If today's is short, those last only until any tank changes other than by following them, or today's is put again and accepted. Until then, reading it doesn't search for better ones.
 - Putting the same plan again searches afresh, so it uses any milk that has come since. If richest first comes out short and the kept steps are still good, it accepts those, and doesn't try leanest first.
 - A plan only separates tanks of the kind `milk`, and only into the skim tank and the cream tank that it names, which it never separates. With no `separator` it only blends.

@@ -69,11 +69,11 @@ A long list has a `next`, to pass back as `after`. Send an `Idempotency-Key` hea
 
 **A movement** is the reply to anything that changes the books. Its `entries` add up to zero across the accounts `intake`, `tank`, `products` and `loss`. Whatever went in and didn't come out is a loss, and so is any difference that a gauge or a test finds. A batch has the id of the movement that made it.
 
-**A plan** is for today or tomorrow. A batch counts toward the plan of the day on which it's logged, even if it was meant for tomorrow, so pack tomorrow's orders tomorrow. Each of its `steps` is a `separation` or a `batch`, and holds the body that logs it. The steps are worked out at each read, from what the tanks hold then and what's left to make. Once it's been accepted, or anyone has read it with no shortfall, its steps are kept. While it's followed exactly, a read shows the rest of them, even after a restart, or if milk comes and goes in tanks that they don't draw on.
+**A plan** is for today or tomorrow. A batch counts toward the plan of the day on which it's logged, even if it was meant for tomorrow, so pack tomorrow's orders tomorrow. Each of its `steps` is a `separation` or a `batch`, and holds the body that logs it. The steps are worked out at each read, from what the tanks hold then and what's left to make. Once a plan has been accepted, or anyone has read it with no shortfall, its steps are kept. While it's followed exactly, a read shows the rest of them, even after a restart, or if milk comes and goes in tanks that they don't draw on.
 
 A plan separates the richest milk first. If that leaves anything unmade, it also tries the leanest first, and uses that if it leaves fewer kilograms unmade. It tries no other order of silos, so it may refuse orders that need, say, the middle one of three to go first.
 
-**Today's orders come first,** so its plan may take milk that tomorrow's was counting on. When today's plan is put and accepted, the reply also has `tomorrow_shortfalls`, which are the `shortfalls` that reading tomorrow's would then show. It's empty if tomorrow has no plan, or is still good.
+**Today's orders come first,** so today's plan may take milk that tomorrow's was counting on. When today's plan is put and accepted, the reply also has `tomorrow_shortfalls`, which are the `shortfalls` that reading tomorrow's would then show. It's empty if tomorrow has no plan, or is still good.
 
 **A plan that's out of reach** gets 409, with `shortfalls`. A batch may be off its target by a gram of fat for each tank drawn on, plus half a gram, but cutting an order into smaller batches never brings it within reach. Each shortfall gives the `short_kg` of a product that can't be made, and what it `lacks`:
 
@@ -104,11 +104,12 @@ If the same orders would be accepted with two more tanks, empty and large enough
 - No step of a plan draws more than its tank holds by then.
 - The books accept each step in turn, and lose nothing by it. It gives the very fat and protein that the planner worked out, in the batch and in every tank.
 - A plan only has blends whose fat is within a gram of the target for each tank drawn on, plus half a gram. The planner checks each one, and reports an order as short if it can't meet that.
-- Every gram that's left to make is either blended or reported as short, and a plan with a shortfall isn't saved.
+- Every gram that's left to make is either blended or reported as short, and a plan with a shortfall isn't accepted.
 - The steps and shortfalls that a plan shows are those, in order. Tomorrow's plan starts from the tanks as today's leaves them.
 - If the planner can fill every order once the separator has two new, empty tanks, each shortfall lacks `room` and has no amounts. That it's given the right two tanks is only tested.
 - Any other shortfall's `missing_kg` is exact, and it lacks `milk` just when that's above zero. Its missing or excess fat is that of the richest or leanest blend of what the plan leaves over, once each `milk` tank that the separator can split has been separated. That's to within 2.5 g, plus half a gram for each tank, or a gram for each that would be separated.
 - A shortfall that lacks milk, fat or skim has an amount above zero for it.
+- Reading a plan never runs the code that sets or deletes one, and only answers once any steps that it picked out to keep have been saved. That it picks the right ones is only tested.
 
 The proofs are about the tanks, orders and entries that they're given. Reading those from the database, telling today from tomorrow, passing a request's fields to the arithmetic, saving and writing JSON are only tested.
 
