@@ -1,11 +1,14 @@
 import keys
 import tasks
+import server/db { Schema }
 import server/scenarios { Reply, kill, start, wait }
 import server/test_db
 import ./access { Role }
 import ./batches { NewBatch }
 import ./core/milk { Analysis, Kg, Percent }
 import ./core/samples { LeftoverKg, MilkFat, Morning, OrderKg, SmallKg }
+import ./database
+import ./main
 import ./operations { Separation }
 import ./plan_view { ShortfallView, StepView }
 import ./scene { fill, hire, manager, new_product, new_tank, next_day, with_server }
@@ -133,6 +136,20 @@ test "a plan that's read as good after a gauge reading stays good, even after a 
 
     if path == tomorrow { next_day() }
     follow_steps(path, shown, () => restart())
+  })
+}
+
+test "a read keeps the steps of a plan that an old release saved without any" {
+  stored: [sql.Sql] = [
+    "insert into product (name, fat_percent) values ('Whole milk', 3.5)",
+    "insert into plan_order values ('2027-03-01', 0, 1, 100000)",
+  ]
+
+  test_db.run(main.main, database.Migrations.steps, inserts: stored, () => {
+    _ = (fill(new_tank("milk", 100), 100, "3"), fill(new_tank("milk", 100), 100, "4"))
+    shown = manager().get(this_day)
+    _ = fill(new_tank("milk", 100), 100, "3.5")
+    follow_steps(this_day, shown, () => {})
   })
 }
 
