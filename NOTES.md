@@ -1,7 +1,7 @@
 # Notes
 
 ## Open questions
-- **If today's plan is short, may it find better steps at tomorrow's cost, when nothing has changed?** Here it may not, once tomorrow's has been shown as good, since rule 5 has no exception. A search that starts partway sometimes makes more of today's orders, as when a plan has used all 20 rounds. The manager can put today's plan again to get that, and is then told what tomorrow's lacks.
+- **If today's plan is short, and tomorrow's counts a load that today's had no room for, whose is that milk once it's unloaded?** Here it's tomorrow's, since unloading it is following tomorrow's plan, and rule 5 has no exception. The manager can put today's plan again to use it, and is then told what tomorrow's lacks.
 
 ## Rules that must always hold
 1. Every gram of fat that enters a day's production is in a product, in a tank or in a reported loss. So is every gram of protein and of milk.
@@ -13,6 +13,9 @@
 7. People only record the work of their own role, though the manager can stand in for anyone. Only the manager sets plans and reads the report.
 8. Only the manager decides what's ordered, however many people read the plan at once.
 9. A refusal never blames the milk for orders that would be accepted if the separator had empty tanks with room enough.
+10. Each load is counted once at most, across the tanks, today's plan and tomorrow's.
+11. A load is in no tank, movement or report until it's unloaded.
+12. No step draws on a load before the step that delivers it, or overfills a tank.
 
 ## Other rules
 The books:
@@ -30,12 +33,12 @@ The books:
 
 Plans:
 - A product has no protein target. Protein is carried and reported, and no plan aims at it.
-- A plan allows for no losses, and doesn't count on milk that's still to come or still in a tanker.
+- A plan allows for no losses. A collection that no delivery stands for only counts once it's unloaded.
 - Tomorrow's plan starts from what today's will leave. Today's may take milk that tomorrow's was promised, and the reply that accepts it says what tomorrow's then lacks. That reply shows none of tomorrow's steps, so it keeps none.
 - A plan keeps both the steps that were accepted and the last that a read showed as good, and tries the read's first. Reading it gives the rest of those while the orders, and the kind, mass and fat of each tank that the steps draw on, are as the earlier steps leave them, and the separator has room. Work on other tanks doesn't change them.
 - Otherwise reading it searches again, and gives the steps that can be taken now, and its shortfalls.
 - Since reading a plan may save steps, its route doesn't answer HEAD.
-- Showing tomorrow's plan as good also keeps the steps of today's that it starts from. If today's is short, those last only until any tank changes other than by following them, or today's is put again and accepted. Until then, reading it doesn't search for better ones.
+- Showing tomorrow's plan as good also keeps the steps of today's that it starts from. If today's is short, those last only until any tank changes other than by following them, a load that it could count is added, changed or dropped, or today's is put again and accepted. Until then, reading it doesn't search for better ones.
 - Putting the same plan again searches afresh, so it uses any milk that has come since. If richest first comes out short and the kept steps are still good, it accepts those, and doesn't try leanest first.
 - A plan only separates tanks of the kind `milk`, and only into the skim tank and the cream tank that it names, which it never separates. With no `separator` it only blends.
 - If the separator's two tanks couldn't take all of the milk, each run is whole kilograms or empties its tank.
@@ -48,3 +51,15 @@ Plans:
 - If those tanks wouldn't do for all of the orders, one only lacks `room` if the milk's own richness would do for it, or the separator's skim or cream would within one batch's rounding.
 - If not every order can be filled, it leaves the fewest kilograms unmade that it can. Where orders compete for the same milk, earlier ones come first.
 - A dairy can have 200 tanks, and a plan 100 orders, one for each product. No tank, collection, batch or order is over 1,000 tonnes.
+
+Deliveries and loads:
+- A collection's day is the one on which it was recorded, in the dairy's time zone. A `canceled` delivery has no `collection_id`.
+- A plan counts all of the loads that fit, or none. If both leave as much unmade, it counts them. One that goes by the tanks alone has no `no_room_for`.
+- A plan's loads all come before its other steps, so it doesn't make room for one. A load that today's has no room for may still fit tomorrow's.
+- Kept steps go on waiting for their loads, even once the tanks alone would do, and don't take up a delivery that's added later. Putting the plan again does both.
+- A kept plan's `no_room_for` has the loads that it doesn't count, and that wouldn't fit now beside those that it does. A farm is listed once, even if two of its loads are left out.
+- Once a load has been unloaded, changing or dropping its delivery doesn't change a plan.
+- Tomorrow's loads come after all of today's steps. Unloading one of them early, into a tank that today's still draws on, is a change to today's plan, and both are worked out again.
+- A load that tomorrow's plan waits for isn't a change to today's short plan when it comes just as it was counted. Nor is protein, if today's had any loads to count.
+- Orders lack `room` if two empty tanks would do either with the loads or without. Those tanks take no loads.
+- More milk doesn't always help, so `more_milk_kg` may not be the only amount that would do where one fewer wouldn't. It's absent if the last `expected` delivery is itself left out for lack of room.
