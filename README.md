@@ -58,16 +58,19 @@ Masses are kilograms and richness is percent by mass, each with up to three deci
 | Its author | `POST /movements/:id/undo` | `note` |
 | Manager | `POST /tanks`, `PUT /tanks/:id` | `name`, `kind` (`milk`, `skim` or `cream`), `capacity_kg` |
 | Manager | `POST /products`, `PUT /products/:id` | `name`, `fat_percent` |
+| Manager | `PUT /deliveries/:day` | `deliveries`: 0 to 100, each a `farm`, `kg`, `fat_percent` and `tank_id` |
 | Manager | `PUT /plans/:day`, `DELETE /plans/:day` | To put one: `orders` (each a `product_id` and `kg`), `separator`? |
 | Manager | `GET /report?from=&to=` | `to` is today by default, and `from` is `to` |
 | Manager | `GET /accounts`, `POST /accounts` | To add one: `name`, `role` (`driver`, `lab`, `operator` or `manager`) |
 | Manager | `POST /accounts/:id/token`, `DELETE /accounts/:id/token` | |
 | Any account | `GET /tanks`, `/collections?status=`, `/batches?day=`, `/movements?day=&tank_id=`, and each by `/:id` | |
-| Any account | `GET /products`, `GET /plans/:day` | |
+| Any account | `GET /products`, `GET /deliveries/:day`, `GET /plans/:day` | |
 
 A long list has a `next`, to pass back as `after`. Send an `Idempotency-Key` header with a POST that you may retry, and it's booked only once.
 
 **A movement** is the reply to anything that changes the books. Its `entries` add up to zero across the accounts `intake`, `tank`, `products` and `loss`. Whatever went in and didn't come out is a loss, and so is any difference that a gauge or a test finds. A batch has the id of the movement that made it.
+
+**Deliveries** are the milk that the manager expects today or tomorrow, and putting them replaces that day's. A farm that's listed twice gets 400, with the code `same_farm`. A delivery stands for the first collection recorded from its farm on its day that isn't canceled, and then has that one's `collection_id` and `status`. **The farm's name must match exactly,** capitals and spaces included. With no such collection, a delivery is `canceled` if one was canceled, and otherwise `expected`, or `missed` once its day is over.
 
 **A plan** is for today or tomorrow. A batch counts toward the plan of the day on which it's logged, even if it was meant for tomorrow, so pack tomorrow's orders tomorrow. Each of its `steps` is a `separation` or a `batch`, and holds the body that logs it. The steps are worked out at each read, from what the tanks hold then and what's left to make. Once a plan has been accepted, or anyone has read it with no shortfall, its steps are kept. While it's followed exactly, a read shows the rest of them, even after a restart, or if milk comes and goes in tanks that they don't draw on.
 

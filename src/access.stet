@@ -145,6 +145,15 @@ pub Collections is row_ids.Table {
 pub fn collections() -> sql.Rows<Collections> { Collections.rows().read_only() }
 pub fn collections_for(_: Author) -> sql.Writable<Collections, sql.Everyone> { Collections.rows() }
 
+pub type Deliveries {}
+Deliveries is tables.Shared { name = "delivery" }
+
+pub fn deliveries() -> sql.Rows<Deliveries> { Deliveries.rows().read_only() }
+
+pub fn deliveries_for(_manager: Staff<Text>) -> sql.Writable<Deliveries, sql.Everyone> {
+  Deliveries.rows()
+}
+
 pub type Movements {}
 Movements is tables.Shared { name = "movement" }
 

@@ -22,6 +22,7 @@ const jobs: List<(Text, Role)> = [
   ("PUT /tanks/9", :manager),
   ("POST /products", :manager),
   ("PUT /products/9", :manager),
+  ("PUT /deliveries/2027-03-01", :manager),
   ("PUT /plans/2027-03-01", :manager),
   ("DELETE /plans/2027-03-01", :manager),
   ("GET /report", :manager),

@@ -9,4 +9,15 @@ pub fn zone_from_settings() -> Zone {
     else Zone.new_utc()
 }
 
+pub fn today_and_tomorrow() -> (Date, Date) {
+  today = day_of(Clock.now())
+  (today, day_after(today))
+}
+
+pub fn day_after(day: Date) -> Date {
+  day.plus_days(1) else panic("the calendar doesn't end so soon")
+}
+
+pub fn start_of(day: Date) -> Moment { settings.Given<Zone>.get().start_of_day(day) }
+
 pub fn day_of(moment: Moment) -> Date { settings.Given<Zone>.get().to_local(moment).date }

@@ -3,6 +3,7 @@
 import error
 import json { Json }
 import sql { Row }
+import time { Date }
 import server/db { Page, Tx }
 import server/http { Created, SignedIn }
 import server/row
@@ -10,6 +11,7 @@ import server/row_ids { Id }
 import server/verbs { Verbs }
 import ./access { Author, Collections, Driver, Lab, Operator }
 import ./books { About, Posted }
+import ./calendar
 import ./core/milk { Analysis, Kg, Percent }
 import ./core/movement
 import ./wire { Name, Paging, PositiveKg }
@@ -23,11 +25,11 @@ pub fn add_routes(edit router: http.Router<Text>) {
   router.change("POST /collections/:id/unload", unload)
 }
 
-type Status = collected | tested | unloaded | canceled
+pub type Status = collected | tested | unloaded | canceled
 Status is Json
 Status is Row
 
-data Collection is Json, Row {
+pub data Collection is Json, Row {
   id: Id<Collections>,
   farm: Text,
   kg: Kg,
@@ -49,6 +51,15 @@ fn list_collections(_: SignedIn<Text>, filter: Filter, paging: Paging) -> Page<C
 
 fn show_collection(_: SignedIn<Text>, id: Int) -> Collection {
   error.found(db.find<Collection>(access.collections(), id))
+}
+
+// These farms' collections of one day, in the order that they were recorded.
+pub fn recorded_on(edit tx: Tx, day: Date, farms: [Text]) -> List<Collection> {
+  (start, end) = (calendar.start_of(day), calendar.start_of(calendar.day_after(day)))
+  tx.all<Collection>("""
+    select * from {access.collections()}
+    where recorded_at >= {start} and recorded_at < {end} and farm = any({farms}) order by id
+    """)
 }
 
 data NewCollection is Json { farm: Name, kg: PositiveKg }

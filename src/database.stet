@@ -174,5 +174,19 @@ pub Migrations is db.Schema {
         """,
     ),
     db.step("add_found_steps", "alter table plan_steps add column found jsonb"),
+    db.step(
+      "create_delivery",
+      """
+        create table delivery (
+          day date not null,
+          position integer not null,
+          farm text not null,
+          kg numeric(10, 3) not null check (kg > 0),
+          fat_percent numeric(6, 3) not null check (fat_percent between 0 and 100),
+          tank_id bigint not null references tank,
+          primary key (day, farm));
+        create index collection_by_time on collection (recorded_at)
+        """,
+    ),
   ]
 }

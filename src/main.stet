@@ -16,6 +16,7 @@ import ./books
 import ./calendar
 import ./collections
 import ./database
+import ./deliveries
 import ./measurements
 import ./operations
 import ./plans
@@ -29,6 +30,7 @@ fn add_routes(edit router: http.Router<Text>) {
   products.add_routes(edit router)
   tanks.add_routes(edit router)
   collections.add_routes(edit router)
+  deliveries.add_routes(edit router)
   books.add_routes(edit router)
   operations.add_routes(edit router)
   batches.add_routes(edit router)

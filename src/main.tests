@@ -66,6 +66,9 @@ fn set_up_dairy(name: Str) -> Customer {
   )
   _ = create(operator, "/movements/{spill}/undo", `{"note":"It was water"}`)
 
+  expected = scene.deliveries_of([(name, 30, "4")], silo)
+  expect manager().put("/deliveries/2027-03-02", expected).status() == 200
+
   plan = """
     \{"orders":[\{"product_id":{product},"kg":50}],"separator":\{"skim_tank_id":{skim},
      "skim_fat_percent":0,"cream_tank_id":{cream},"cream_fat_percent":40}}
@@ -80,6 +83,7 @@ fn set_up_dairy(name: Str) -> Customer {
     never_changes: [
       ([operator, lab, driver], "select id, name, kind, capacity from tank"),
       ([operator, lab, driver], "select * from product"),
+      ([operator, lab, driver], "select * from delivery"),
       ([operator, lab, driver], "select * from plan_order"),
       ([operator, lab, driver], "select * from plan_separator"),
       ([operator, lab, driver], "select day, accepted from plan_steps"),

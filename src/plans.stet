@@ -227,9 +227,8 @@ fn check_outlet(edit tx: Tx, tank_id: Int, kind: Kind) {
 }
 
 fn gather(edit tx: Tx, day: Date, wanted: Wanted) -> Facts {
-  // The milk for any later day isn't in the tanks yet.
-  today = calendar.day_of(Clock.now())
-  tomorrow = today.plus_days(1) else panic("the calendar doesn't end today")
+  // The milk for any later day isn't known yet.
+  (today, tomorrow) = calendar.today_and_tomorrow()
   if day != today and day != tomorrow {
     fail error.conflict("A plan is for today or tomorrow.", code: "wrong_day")
   }

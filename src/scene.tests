@@ -40,13 +40,26 @@ pub fn new_product(fat_percent: Str) -> Int {
   manager().post("/products", body).int_at("id")
 }
 
-// Returns the id of a collection with this much fat, and 3.3% of protein.
-pub fn tested_collection(kg: Int, fat_percent: Str) -> Int {
-  id = manager()
-    .post("/collections", json.object().text("farm", "Hill Farm").int("kg", kg).finish())
+pub fn collect(farm: Str, kg: Int) -> Int {
+  manager()
+    .post("/collections", json.object().text("farm", farm).int("kg", kg).finish())
     .int_at("id")
+}
+
+// The laboratory finds this much fat, and 3.3% of protein.
+pub fn enter_test(collection_id: Int, fat_percent: Str) {
   analysis = `{"protein_percent":3.3,"fat_percent":` + fat_percent + "}"
-  expect manager().post("/collections/{id}/test", analysis).status() == 200
+  expect manager().post("/collections/{collection_id}/test", analysis).status() == 200
+}
+
+pub fn cancel(collection_id: Int) {
+  expect manager().post("/collections/{collection_id}/cancel", "").status() == 200
+}
+
+// No test expects a delivery from the default farm.
+pub fn tested_collection(kg: Int, fat_percent: Str, farm: Str = "Home Farm") -> Int {
+  id = collect(farm, kg)
+  enter_test(id, fat_percent)
   id
 }
 
@@ -71,4 +84,27 @@ pub fn next_day() {
   kill()
   wait(day)
   start([])
+}
+
+// ## Deliveries
+
+// A farm, its kilograms, and its percentage of fat.
+pub type Expected = (Text, Int, Text)
+
+pub const usual_deliveries: List<Expected> = [
+  ("Hill Farm", 5_000, "4.245"),
+  ("Brook Farm", 4_000, "3.795"),
+]
+
+pub fn deliveries_of(listed: [Expected], tank_id: Int = 1) -> Text {
+  items = listed.map(((farm, kg, fat)) => {
+    "\{\"farm\":{json.quote(farm)},\"kg\":{kg},\"fat_percent\":{fat},\"tank_id\":{tank_id}}"
+  })
+
+  "\{\"deliveries\":[{items.join(",")}]}"
+}
+
+pub fn statuses(path: Str) -> List<Text> {
+  reply = manager().get(path)
+  List.filled_by(reply.int_at("deliveries.size"), at => reply.text_at("deliveries.{at}.status"))
 }
