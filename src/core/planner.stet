@@ -19,7 +19,7 @@ const amounts_tried = 16
 // `unmet` has what's left of each order that the schedule doesn't fill.
 pub data Plan { schedule: Schedule, unmet: List<Order> }
 
-fn Plan.unmet_grams(self) -> Int { @unmet.sum(order => order.grams) }
+pub fn Plan.unmet_grams(self) -> Int { @unmet.sum(order => order.grams) }
 
 spec fn grams_for(order: Order, product_id: Int, fat: Percent) -> Int {
   if order.product_id == product_id and order.fat_percent == fat { order.grams } else { 0 }

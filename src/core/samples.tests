@@ -1,5 +1,7 @@
 // Tanks, orders and an operator for the tests of planning.
+import time { Date }
 import ./blend { Order }
+import ./loads { Load, Supply }
 import ./milk { Analysis, Grams, Percent }
 import ./movement { Flow, Movement }
 import ./planner
@@ -31,6 +33,11 @@ pub fn order_of(kg: Int, fat_percent: Percent) -> Order {
 // What's left of an order that's been started.
 pub fn part_of(kg: Int, fat_percent: Percent) -> Order {
   Order { ..order_of(kg, fat_percent), is_part: true }
+}
+
+pub fn load_of(farm: Str, kg: Int, fat_percent: Percent, tank_id: Int = 1) -> Load {
+  day = Date { year: 2027, month: 3, day: 1 }
+  Load { day, farm, grams: kg * 1_000, fat_percent, tank_id }
 }
 
 // A kilogram of this milk gives 100 g of cream and 900 g of skim.
@@ -66,6 +73,29 @@ pub fn Morning.tanks(self, room: (SmallKg, SmallKg)? = none) -> List<Tank> {
   ] + List.filled_by(2, i => tank_of(i + 4, :milk, @silos[i].0, Percent.units(@silos[i].1)))
 }
 
+// Its kilograms, its fat, and its tank, which may be one of the separator's.
+pub type DrawnLoad = (OrderKg, MilkFat, WhichTank)
+pub type WhichTank = Int where 2 <= it <= 5
+
+// The silos only take 5,000 kg, so some loads won't fit.
+pub fn Morning.supply(self, room: (SmallKg, SmallKg)?, drawn: [DrawnLoad]) -> Supply {
+  Supply {
+    tanks: @tanks(room)
+      .map(tank => if tank.kind == :milk { Tank { ..tank, capacity: 5_000_000 } } else { tank }),
+    loads: List.filled_by(drawn.size, i => {
+      (kg, fat, tank_id) = drawn[i]
+      load_of("Farm {i}", kg, Percent.units(fat), tank_id)
+    }),
+  }
+}
+
+pub fn orders_of(wanted: [(OrderKg, WhichFat)]) -> List<Order> {
+  List.filled_by(wanted.size, i => Order {
+    ..order_of(wanted[i].0, usual_fats[wanted[i].1]),
+    product_id: i,
+  })
+}
+
 // As much of each order as can be made, which is what a manager asks for after a refusal.
 pub fn cut_down(tanks: [Tank], asked: [Order], separator: Separator = usual) -> List<Order> {
   short = planner.make_plan(tanks, asked, separator).unmet
@@ -89,6 +119,12 @@ fn book(edit tanks: Map<Int, Tank>, moved: Movement) {
 
 fn flow(tanks: Map<Int, Tank>, id: Int, grams: Grams) -> Flow {
   Flow { tank: tanks.get(id) else panic("a step names a real tank"), grams }
+}
+
+// Fails if the load doesn't fit.
+pub fn unload(edit tanks: Map<Int, Tank>, load: Load, protein_percent: Percent = 3.3) {
+  milk = Analysis { fat_percent: load.fat_percent, protein_percent }.of_mass(load.grams)
+  book(edit tanks, movement.unload(milk, flow(tanks, load.tank_id, 0).tank))
 }
 
 // Books a step as an operator's request would be.

@@ -1,0 +1,35 @@
+// Decides whether a day's plan waits for loads.
+import ./blend { Order }
+import ./loads { Intake, Load, Supply }
+import ./planner { Plan }
+import ./schedule { Separator }
+
+// The loads that are unloaded first, and the plan for the tanks that they leave.
+pub data DayPlan { intake: Intake, plan: Plan }
+
+pub spec fn DayPlan.is_for(self, supply: Supply, orders: [Order]) -> Bool {
+  @intake.supply == supply and @plan.is_for(@intake.tanks, orders)
+}
+
+pub fn DayPlan.is_good(self) -> Bool { @plan.unmet.is_empty() }
+
+// What the next day's plan can draw on, given that day's own loads.
+pub fn DayPlan.leaves(self, next_loads: [Load]) -> Supply {
+  Supply { tanks: @plan.schedule.tanks, loads: @intake.others + next_loads }
+}
+
+// Waits for loads only if the tanks alone won't do, and the loads leave no more unmade.
+pub fn make(supply: Supply, orders: [Order], separator: Separator?) -> DayPlan {
+  claim result.is_for(supply, orders)
+
+  alone = make_from(supply.tanks_alone(), orders, separator)
+  if alone.is_good() { return alone }
+  intake = supply.with_loads()
+  if intake.counted.is_empty() { return DayPlan { ..alone, intake } }
+  waiting = make_from(intake, orders, separator)
+  if waiting.plan.unmet_grams() <= alone.plan.unmet_grams() { waiting } else { alone }
+}
+
+pub fn make_from(intake: Intake, orders: [Order], separator: Separator?) -> DayPlan {
+  DayPlan { intake, plan: planner.make_plan(intake.tanks, orders, separator) }
+}

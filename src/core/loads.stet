@@ -1,0 +1,57 @@
+// Milk that's still to come. Only this module can count a load into the tanks that a plan starts
+// from, so none is counted twice, and none overfills its tank.
+import json { Json }
+import time { Date }
+import ./milk { Analysis, Grams, Milk, Percent }
+import ./tank { Tank }
+
+// A farm has one delivery a day, so no two loads have both the same `day` and the same `farm`.
+pub data Load { day: Date, farm: Text, grams: Grams, fat_percent: Percent, tank_id: Int }
+pub Load is Json
+
+// Its protein isn't known until it's tested, and no step's amounts depend on that.
+fn Load.milk(self) -> Milk {
+  Analysis { fat_percent: @fat_percent, protein_percent: 0 }.of_mass(@grams)
+}
+
+// What a plan can draw on. The loads are by day, and then as they're listed.
+pub data Supply { tanks: List<Tank>, loads: List<Load> }
+
+// Which of its supply's loads a plan counts.
+pub type Intake {
+  pub readonly supply: Supply,
+  pub readonly waits: Bool,  // False if the plan goes by the tanks alone.
+  pub readonly counted: List<Load>,
+  pub readonly others: List<Load>,
+  pub readonly tanks: List<Tank>,  // As the counted loads leave them.
+}
+
+pub fn Supply.tanks_alone(self) -> Intake {
+  Intake { supply: self, waits: false, counted: [], others: @loads, tanks: @tanks }
+}
+
+// Counts each load that fits whole into its tank, after those before it.
+pub fn Supply.with_loads(self) -> Intake {
+  var tanks = @tanks, counted = List<Load>(), others = List<Load>()
+  for load in @loads {
+    if place_for(tanks, load) is some(at) {
+      tanks[at].fill(load.milk())
+      counted.push(load)
+    } else {
+      others.push(load)
+    }
+  }
+
+  Intake { supply: self, waits: true, counted, others, tanks }
+}
+
+// The position of the load's tank, if that has room for all of it.
+fn place_for(tanks: [Tank], load: Load) -> Size? {
+  tanks.find_where(tank => tank.id == load.tank_id and load.grams <= tank.room())
+}
+
+// The farms whose loads are left out because they wouldn't fit.
+pub fn Intake.no_room_for(self) -> List<Text> {
+  if not @waits { return [] }
+  Set.of(@others.filter(load => place_for(@tanks, load) is none).map(load => load.farm)).keys()
+}
