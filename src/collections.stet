@@ -62,6 +62,16 @@ pub fn recorded_on(edit tx: Tx, day: Date, farms: [Text]) -> List<Collection> {
     """)
 }
 
+// The days whose collections haven't all left their tankers.
+pub fn days_in_tankers(edit tx: Tx) -> Set<Date> {
+  moments = tx.all<Moment>("""
+    select recorded_at from {access.collections()}
+    where status in ({Status.collected}, {Status.tested})
+    """)
+
+  Set.of(moments.map(moment => calendar.day_of(moment)))
+}
+
 data NewCollection is Json { farm: Name, kg: PositiveKg }
 
 fn collect(driver: Driver, edit tx: Tx, new: NewCollection) -> Created<Collection> {

@@ -13,6 +13,7 @@ import ./access
 import ./books
 import ./calendar
 import ./collections { Collection }
+import ./core/loads { Load }
 import ./core/milk { Percent }
 import ./wire { Name, PositiveKg }
 
@@ -77,7 +78,7 @@ fn view_of(edit tx: Tx, day: Date) -> DayView {
 }
 
 // A delivery, and any collection that it stands for.
-data Tracked { delivery: Delivery, status: Status, collection: Collection? }
+data Tracked { day: Date, delivery: Delivery, status: Status, collection: Collection? }
 
 // Returns the day's deliveries as they're listed.
 fn track(edit tx: Tx, day: Date, today: Date) -> List<Tracked> {
@@ -96,11 +97,37 @@ fn track(edit tx: Tx, day: Date, today: Date) -> List<Tracked> {
       _ => if day < today { :missed } else { :expected }
     }
 
-    Tracked { delivery, status, collection }
+    Tracked { day, delivery, status, collection }
   })
 }
 
 // `recorded` has one day's collections, in order.
 fn standing_for(recorded: [Collection], farm: Str) -> Collection? {
   recorded.first_where(each => each.farm == farm and each.status != :canceled)
+}
+
+// ## Loads
+
+// The driver's kilograms and the laboratory's fat replace the manager's.
+fn Tracked.load(self) -> Load {
+  Load {
+    day: @day,
+    farm: @delivery.farm,
+    grams: (@collection?.kg else @delivery.kg).units,
+    fat_percent: @collection?.fat_percent else @delivery.fat_percent,
+    tank_id: @delivery.tank_id,
+  }
+}
+
+// The loads of tomorrow or earlier that are still to come, by day and then as they're listed.
+pub fn to_come(edit tx: Tx, today: Date) -> List<Load> {
+  likely = collections.days_in_tankers(edit tx).keys() + [today, calendar.day_after(today)]
+  days = tx.all<Date>(
+    "select distinct day from {access.deliveries()} where day = any({likely}) order by day"
+  )
+
+  days
+    .flat_map(day => track(edit tx, day, today))
+    .filter(each => each.status is :expected | :collected | :tested)
+    .map(each => each.load())
 }

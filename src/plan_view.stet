@@ -1,11 +1,13 @@
-// A plan as callers see it. Each step has the very request that an operator sends to log it.
+// A plan as callers see it. A separation or a batch has the very request that an operator sends to
+// log it.
 import json { Json }
 import sql { Row }
 import time { Date }
 import ./batches { Draw, NewBatch }
 import ./core/blend { Order }
+import ./core/day_plan { DayPlan }
+import ./core/loads { Load }
 import ./core/milk { Grams, Kg, Percent, kg }
-import ./core/planner { Plan }
 import ./core/schedule { Separator, Step }
 import ./core/shortfall { Lack, Shortfall }
 import ./operations { Separation }
@@ -39,7 +41,8 @@ pub fn left_to_make(orders: [Progress]) -> List<Order> {
 }
 
 pub data OrderView { product_id: Int, fat_percent: Percent, kg: Kg, made_kg: SignedKg }
-pub type StepView = separation(Separation) | batch(NewBatch)
+pub data LoadView { day: Date, farm: Text, kg: Kg, fat_percent: Percent, tank_id: Int }
+pub type StepView = delivery(LoadView) | separation(Separation) | batch(NewBatch)
 pub StepView is Json
 
 pub data ShortfallView {
@@ -59,6 +62,7 @@ pub data PlanView {
   separator: Separator?,
   steps: List<StepView>,
   shortfalls: List<ShortfallView>,
+  no_room_for: List<Text>?,
 }
 
 pub PlanView is Json
@@ -81,6 +85,15 @@ spec fn StepView.logs(self, step: Step) -> Bool {
   }
 }
 
+spec fn StepView.delivers(self, load: Load) -> Bool {
+  self is :delivery(shown)
+    and shown.day == load.day
+    and shown.farm == load.farm
+    and shown.kg.units == load.grams
+    and shown.fat_percent == load.fat_percent
+    and shown.tank_id == load.tank_id
+}
+
 pub spec fn ShortfallView.states(self, found: Shortfall) -> Bool {
   @lacks == found.lacks
     and @missing_kg.units == found.missing_grams
@@ -88,29 +101,35 @@ pub spec fn ShortfallView.states(self, found: Shortfall) -> Bool {
     and @excess_fat_grams == found.excess_fat
 }
 
-// Whether this has every step of the plan in order, and every order that it leaves unmet.
-pub spec fn PlanView.shows(self, plan: Plan) -> Bool {
-  @steps.size == plan.schedule.steps.size
-    and (every i, step in plan.schedule.steps { @steps[i].logs(step) })
+// Whether this has each load that's counted, then every other step in order, and every order that
+// they leave unmet.
+pub spec fn PlanView.shows(self, planned: DayPlan) -> Bool {
+  (loads, plan) = (planned.intake.counted, planned.plan)
+  @steps.size == loads.size + plan.schedule.steps.size
+    and (every i, load in loads { @steps[i].delivers(load) })
+    and (every i, step in plan.schedule.steps { @steps[loads.size + i].logs(step) })
     and @shortfalls.size == plan.unmet.size
     and every i, order in plan.unmet {
       @shortfalls[i].product_id == order.product_id and @shortfalls[i].short_kg.units == order.grams
     }
 }
 
-pub fn of(day: Date, orders: [Progress], separator: Separator?, plan: Plan) -> PlanView {
-  claim result.shows(plan)
-  claim every i, found in shortfall.shortfalls(plan, left_to_make(orders), separator) {
+pub fn of(day: Date, orders: [Progress], separator: Separator?, planned: DayPlan) -> PlanView {
+  claim result.shows(planned)
+  claim every i, found in shortfall.shortfalls(planned.plan, left_to_make(orders), separator) {
     result.shortfalls[i].states(found)
   }
 
+  no_room_for = planned.intake.no_room_for()
   PlanView {
     day,
     orders: orders.map(order => order_view(order)),
     separator,
-    steps: plan.schedule.steps.map(step => step_view(step)),
-    shortfalls: shortfall.shortfalls(plan, left_to_make(orders), separator)
+    steps: planned.intake.counted.map(load => delivery_view(load))
+      + planned.plan.schedule.steps.map(step => step_view(step)),
+    shortfalls: shortfall.shortfalls(planned.plan, left_to_make(orders), separator)
       .map(each => shortfall_view(each)),
+    no_room_for: if no_room_for.is_empty() { none } else { some(no_room_for) },
   }
 }
 
@@ -121,6 +140,13 @@ fn order_view(order: Progress) -> OrderView {
     kg: kg(order.grams),
     made_kg: SignedKg.units(order.made_grams),
   }
+}
+
+fn delivery_view(load: Load) -> StepView {
+  claim result.delivers(load)
+
+  Load { day, farm, grams, fat_percent, tank_id } = load
+  :delivery(LoadView { day, farm, kg: kg(grams), fat_percent, tank_id })
 }
 
 fn step_view(step: Step) -> StepView {

@@ -1,6 +1,6 @@
 // The production plan for today or tomorrow. Its steps are worked out whenever it's read, from what
-// the tanks hold then, so they're never out of date. While it's followed exactly, they're the ones
-// that were last shown as good.
+// the tanks hold then and the loads that are still to come, so they're never out of date. While
+// it's followed exactly, they're the ones that were last shown as good.
 import error
 import format { Flat }
 import json { Json }
@@ -15,10 +15,13 @@ import ./books
 import ./calendar
 import ./core/accepted { Accepted }
 import ./core/blend { Order }
-import ./core/planner { Plan }
+import ./core/day_plan { DayPlan }
+import ./core/loads { Load, Supply }
+import ./core/planner
 import ./core/schedule { Separator }
 import ./core/shortfall
 import ./core/tank { Kind, Tank }
+import ./deliveries
 import ./plan_view { PlanView, Progress, ShortfallView }
 import ./products
 import ./wire { PositiveKg }
@@ -78,13 +81,22 @@ fn set_plan(manager: Staff<Text>, request: http.Request, day: Date, new: NewPlan
   }
 }
 
-fn refusal(plan: PlanView) -> http.Response {
-  body = json.object()
-    .text("error", "The milk, skim and cream can't fill every order.")
-    .text("code", "shortfall")
-    .put("shortfalls", plan.shortfalls)
+data Refusal is Json {
+  error: Text,
+  code: Text,
+  shortfalls: List<ShortfallView>,
+  no_room_for: List<Text>?,
+}
 
-  http.json(409, body.finish())
+fn refusal(plan: PlanView) -> http.Response {
+  body = Refusal {
+    error: "The milk, skim and cream can't fill every order.",
+    code: "shortfall",
+    shortfalls: plan.shortfalls,
+    no_room_for: plan.no_room_for,
+  }
+
+  http.json(409, json.encode(body))
 }
 
 fn show_plan(_: SignedIn<Text>, request: http.Request, day: Date) -> PlanView {
@@ -124,42 +136,51 @@ data Work {
 
 fn Work.left_to_make(self) -> List<Order> { plan_view.left_to_make(@orders) }
 
-fn Work.resume(self, tanks: [Tank]) -> Plan? {
-  claim if result is some(plan) { plan.is_for(tanks, @left_to_make()) }
+fn Work.resume(self, supply: Supply) -> DayPlan? {
+  claim if result is some(planned) { planned.is_for(supply, @left_to_make()) }
 
   for record in @kept {
-    if record.resume(tanks, @left_to_make(), @separator) is some(rest) { return rest }
+    if record.resume(supply.tanks, @left_to_make(), @separator) is some(plan) {
+      return DayPlan { intake: supply.tanks_alone(), plan }
+    }
   }
 
   none
 }
 
-fn Work.plan(self, tanks: [Tank]) -> Plan {
-  claim result.is_for(tanks, @left_to_make())
+fn Work.plan(self, supply: Supply) -> DayPlan {
+  claim result.is_for(supply, @left_to_make())
 
-  kept = @resume(tanks) else return planner.make_plan(tanks, @left_to_make(), @separator)
+  kept = @resume(supply) else return day_plan.make(supply, @left_to_make(), @separator)
   if not @is_being_set { return kept }
-  if not kept.unmet.is_empty() { return planner.make_plan(tanks, @left_to_make(), @separator) }
+  if not kept.is_good() { return day_plan.make(supply, @left_to_make(), @separator) }
 
   // A manager who sets the same plan again gets the use of any milk that has come since. But good
   // steps aren't given up for the planner's second choice.
-  found = planner.plan_with(tanks, @left_to_make(), @separator, :richest)
-  if found.unmet.is_empty() { found } else { kept }
+  plan = planner.plan_with(supply.tanks, @left_to_make(), @separator, :richest)
+  if plan.unmet.is_empty() { DayPlan { intake: supply.tanks_alone(), plan } } else { kept }
 }
 
 // Steps that are kept need their old record, which has the tanks that their draws were found in.
-fn Work.record_of(self, plan: Plan) -> Accepted {
-  (tanks, orders) = (plan.schedule.start, @left_to_make())
+fn Work.record_of(self, planned: DayPlan) -> Accepted {
+  (plan, orders) = (planned.plan, @left_to_make())
   @kept.first_where(
-    record => record.resume(tanks, orders, @separator)?.schedule.steps == plan.schedule.steps
+    record => record.resume(plan.schedule.start, orders, @separator)?.schedule.steps
+      == plan.schedule.steps
   ) else Accepted(plan, orders, @separator)
 }
 
-fn Work.view(self, plan: Plan) -> PlanView { plan_view.of(@day, @orders, @separator, plan) }
+fn Work.view(self, planned: DayPlan) -> PlanView {
+  plan_view.of(@day, @orders, @separator, planned)
+}
 
-// `earlier` is today's work, if `work` is tomorrow's. `later` is tomorrow's, if today's is being
-// set.
-data Facts { tanks: List<Tank>, earlier: Work?, work: Work, later: Work? }
+data Facts {
+  supply: Supply,  // What today's plan can draw on.
+  tomorrows_loads: List<Load>,
+  earlier: Work?,  // Today's, if `work` is tomorrow's.
+  work: Work,
+  later: Work?,  // Tomorrow's, if today's is being set.
+}
 
 fn Facts.other_day(self) -> Work? { @earlier else @later }
 
@@ -172,43 +193,47 @@ data Worked {
 
 // Returns any plan of the earlier work, and the day's own. Tomorrow gets what today's plan will
 // leave, so that no milk is promised twice.
-fn Facts.plans(self) -> (Plan?, Plan) {
+fn Facts.plans(self) -> (DayPlan?, DayPlan) {
   claim if @earlier is some(today) {
-    result.1.is_for(today.plan(@tanks).schedule.tanks, @work.left_to_make())
+    result.1.is_for(today.plan(@supply).leaves(@tomorrows_loads), @work.left_to_make())
   } else {
-    result.1.is_for(@tanks, @work.left_to_make())
+    result.1.is_for(@supply, @work.left_to_make())
   }
 
-  today = @earlier else return (none, @work.plan(@tanks))
-  first = today.plan(@tanks)
-  (some(first), @work.plan(first.schedule.tanks))
+  today = @earlier else return (none, @work.plan(@supply))
+  first = today.plan(@supply)
+  (some(first), @work.plan(first.leaves(@tomorrows_loads)))
 }
 
 fn work_out(request: http.Request, facts: Facts) -> Worked {
   claim if succeeds { result.view.shows(facts.plans().1) }
   claim if succeeds {
     work = facts.work
-    every i, found in shortfall.shortfalls(facts.plans().1, work.left_to_make(), work.separator) {
+    every i, found in shortfall.shortfalls(
+      facts.plans().1.plan,
+      work.left_to_make(),
+      work.separator,
+    ) {
       result.view.shortfalls[i].states(found)
     }
   }
 
   request.compute(() => {
-    (work, (first, plan)) = (facts.work, facts.plans())
+    (work, (first, planned)) = (facts.work, facts.plans())
     Worked {
-      view: work.view(plan),
-      record: work.record_of(plan),
-      found: facts.to_keep(first, plan),
-      later_shortfalls: facts.later_shortfalls(plan),
+      view: work.view(planned),
+      record: work.record_of(planned),
+      found: facts.to_keep(first, planned),
+      later_shortfalls: facts.later_shortfalls(planned),
     }
   })
 }
 
 // What a read of the later work would show, once this plan was accepted.
-fn Facts.later_shortfalls(self, plan: Plan) -> List<ShortfallView>? {
+fn Facts.later_shortfalls(self, planned: DayPlan) -> List<ShortfallView>? {
   tomorrow = try @later
-  if not plan.unmet.is_empty() { return none }
-  tomorrow.view(tomorrow.plan(plan.schedule.tanks)).shortfalls
+  if not planned.is_good() { return none }
+  tomorrow.view(tomorrow.plan(planned.leaves(@tomorrows_loads))).shortfalls
 }
 
 fn gather_new(edit tx: Tx, day: Date, new: NewPlan) -> Facts {
@@ -233,8 +258,13 @@ fn gather(edit tx: Tx, day: Date, wanted: Wanted) -> Facts {
     fail error.conflict("A plan is for today or tomorrow.", code: "wrong_day")
   }
 
+  to_come = deliveries.to_come(edit tx, today)
   Facts {
-    tanks: tx.all<Tank>("select * from {access.tanks()} order by id"),
+    supply: Supply {
+      tanks: tx.all<Tank>("select * from {access.tanks()} order by id"),
+      loads: to_come.filter(each => each.day <= today),
+    },
+    tomorrows_loads: to_come.filter(each => each.day == tomorrow),
     earlier: if day > today { some(saved_work(edit tx, today)) } else { none },
     work: work_on(edit tx, day, wanted),
     later: if day == today and wanted.is_being_set {
@@ -279,17 +309,17 @@ data Found { work: Work, record: Accepted }
 
 // A good plan's steps are kept. Tomorrow's start from today's, so those are kept with them, even if
 // today's plan is short.
-fn Facts.to_keep(self, first: Plan?, plan: Plan) -> List<Found> {
+fn Facts.to_keep(self, first: DayPlan?, planned: DayPlan) -> List<Found> {
   var found = List<Found>()
-  if not plan.unmet.is_empty() { return found }
+  if not planned.is_good() { return found }
   if (@earlier, first) is (some(today), some(steps)) { found += today.to_keep(steps) }
-  if not @work.is_being_set { found += @work.to_keep(plan) }
+  if not @work.is_being_set { found += @work.to_keep(planned) }
   found
 }
 
-fn Work.to_keep(self, plan: Plan) -> List<Found> {
-  if plan.schedule.steps.is_empty() { return [] }
-  record = @record_of(plan)
+fn Work.to_keep(self, planned: DayPlan) -> List<Found> {
+  if planned.plan.schedule.steps.is_empty() { return [] }
+  record = @record_of(planned)
   if @kept.first() == some(record) { [] } else { [Found { work: self, record }] }
 }
 
@@ -312,8 +342,8 @@ fn keep(edit tx: Tx, found: [Found]) {
 // now, which someone else may be following. Other work doesn't count, or a read might never end.
 fn Facts.overtakes(self, seen: Work) -> Bool {
   if not @work.is_same_plan(seen) { return true }
-  tanks = @start_without_search() else return @work.kept != seen.kept
-  @work.kept.first()?.resume(tanks, @work.left_to_make(), @work.separator) is not none
+  supply = @start_without_search() else return @work.kept != seen.kept
+  @work.kept.first()?.resume(supply.tanks, @work.left_to_make(), @work.separator) is not none
 }
 
 // Whether the manager has asked for the same in both.
@@ -323,9 +353,15 @@ fn Work.is_same_plan(self, other: Work) -> Bool {
       == other.orders.map(order => (order.product_id, order.grams))
 }
 
-fn Facts.start_without_search(self) -> List<Tank>? {
-  today = @earlier else return @tanks
-  if today.left_to_make().is_empty() { @tanks } else { today.resume(@tanks)?.schedule.tanks }
+fn Facts.start_without_search(self) -> Supply? {
+  today = @earlier else return @supply
+  first = if today.left_to_make().is_empty() {
+    today.plan(@supply)
+  } else {
+    try today.resume(@supply)
+  }
+
+  first.leaves(@tomorrows_loads)
 }
 
 // ## Saved orders

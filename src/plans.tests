@@ -1,7 +1,7 @@
 import keys
 import tasks
 import server/db { Schema }
-import server/scenarios { Reply, kill, start, wait }
+import server/scenarios { Reply, wait }
 import server/test_db
 import ./access { Role }
 import ./batches { NewBatch }
@@ -11,6 +11,7 @@ import ./database
 import ./main
 import ./operations { Separation }
 import ./plan_view { ShortfallView, StepView }
+import ./scene { log_step, restart }
 import ./scene { fill, hire, manager, new_product, new_tank, next_day, with_server }
 
 with scenarios
@@ -41,15 +42,6 @@ fn plan_of(orders: [(Int, Int)], separator: Separator? = usual) -> Text {
     orders: orders.map(((product_id, kg)) => OrderLine { product_id, kg: Kg.units(kg * 1_000) }),
     separator,
   })
-}
-
-fn log_step(step: Str) {
-  reply = match json.decode<StepView>(step) {
-    :separation(run) => manager().post("/separations", json.encode(run))
-    :batch(batch) => manager().post("/batches", json.encode(batch))
-  }
-
-  expect reply.status() == 201
 }
 
 test "an operator who follows the plan gives no fat away" {
@@ -104,11 +96,6 @@ const tight_orders: [(Int, Int)] = [(1, 21), (2, 55), (3, 57)]
 // Returns the movement's id.
 fn read_gauge(tank_id: Int, kg: Int) -> Int {
   manager().post("/tanks/{tank_id}/reading", json.object().int("kg", kg).finish()).int_at("id")
-}
-
-fn restart() {
-  kill()
-  start([])
 }
 
 test "a plan with no milk to spare shows the same steps to the end, even after a restart" {

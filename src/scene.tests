@@ -7,6 +7,7 @@ import server/scenarios { Reply, TestClient, as_user, day, kill, start, wait }
 import server/test_db
 import ./database
 import ./main
+import ./plan_view { LoadView, StepView }
 
 const admin_token: Str = "the admin's token for tests"
 
@@ -79,6 +80,11 @@ pub fn held(tank_id: Int) -> (Text, Int) {
   (reply.json_at("contents.kg"), reply.int_at("contents.fat_grams"))
 }
 
+pub fn restart() {
+  kill()
+  start([])
+}
+
 // Time passes quickest while the server is off.
 pub fn next_day() {
   kill()
@@ -107,4 +113,28 @@ pub fn deliveries_of(listed: [Expected], tank_id: Int = 1) -> Text {
 pub fn statuses(path: Str) -> List<Text> {
   reply = manager().get(path)
   List.filled_by(reply.int_at("deliveries.size"), at => reply.text_at("deliveries.{at}.status"))
+}
+
+// ## Following a plan
+
+// Collects and tests the load just as it was counted, unless that's been done, and unloads it.
+fn deliver(load: LoadView) -> Reply {
+  listed = json.parse(manager().get("/deliveries/{load.day}").body)
+  delivery = listed.at("deliveries")
+      .items()
+      .first_where(each => each.at("farm").text() == load.farm)
+    else panic("a step is for a real delivery")
+  id = delivery.at("collection_id").opt_int() else collect(load.farm, load.kg.units / 1_000)
+  enter_test(id, "{load.fat_percent}")
+  unload_into(manager(), id, load.tank_id)
+}
+
+pub fn log_step(step: Str) {
+  reply = match json.decode<StepView>(step) {
+    :delivery(load) => deliver(load)
+    :separation(run) => manager().post("/separations", json.encode(run))
+    :batch(batch) => manager().post("/batches", json.encode(batch))
+  }
+
+  expect reply.status() == 201
 }

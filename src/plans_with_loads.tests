@@ -1,0 +1,183 @@
+// Plans that count on milk that's still to come.
+import json
+import keys
+import server/scenarios { Reply }
+import ./plan_view { ShortfallView, StepView }
+import ./scene { Expected, deliveries_of, statuses, usual_deliveries }
+import ./scene { cancel, collect, enter_test, fill, held, manager, new_product, new_tank }
+import ./scene { next_day, tested_collection, with_server }
+
+with scenarios
+with keys.Keys, KeyChecks = scene.test_keys()
+
+const today: Str = "2027-03-01"
+const tomorrow: Str = "2027-03-02"
+
+// Tank 1 has two tonnes of milk, which would give 200 kg of cream. That's product 1.
+fn with_dairy(scene: fn()) {
+  with_server(() => {
+    _ = (new_tank("milk", 12_000), new_tank("skim", 20_000), new_tank("cream", 2_000))
+    _ = (fill(1, 2_000, "4.045"), new_product("40"))
+    scene()
+  })
+}
+
+fn expect_on(day: Str, listed: [Expected], tank_id: Int = 1) {
+  expect manager().put("/deliveries/{day}", deliveries_of(listed, tank_id)).status() == 200
+}
+
+fn order(day: Str, kg: Int, product_id: Int = 1) -> Reply {
+  manager().put(
+    "/plans/{day}",
+    "\{\"orders\":[\{\"product_id\":{product_id},\"kg\":{kg}}],"
+      + `"separator":{"skim_tank_id":2,"skim_fat_percent":0.05,"cream_tank_id":3,"cream_fat_percent":40}}`,
+  )
+}
+
+fn plan(day: Str) -> Reply { manager().get("/plans/{day}") }
+
+// A few words for each step.
+fn steps(reply: Reply) -> List<Text> {
+  json.decode<List<StepView>>(reply.json_at("steps")).map(step => match step {
+    :delivery(load) => load.farm
+    :separation(run) => "separate {run.kg.units / 1_000} from {run.from_tank_id}"
+    :batch(batch) =>
+      batch.draws.map(draw => "pack {draw.kg.units / 1_000} from {draw.tank_id}").join(", ")
+  })
+}
+
+const usual_steps: List<Text> = [
+  "Hill Farm",
+  "Brook Farm",
+  "separate 9000 from 1",
+  "pack 900 from 3",
+]
+
+// The kilograms that are short, what they lack, and the grams of fat that are missing.
+fn short(reply: Reply, field: Str = "shortfalls") -> List<(Int, Text, Int)> {
+  json.decode<List<ShortfallView>>(reply.json_at(field))
+    .map(each => (each.short_kg.units / 1_000, "{each.lacks}", each.missing_fat_grams))
+}
+
+fn refused_kg(reply: Reply) -> Int {
+  expect reply.status() == 409 and short(reply).size == 1
+  short(reply)[0].0
+}
+
+fn books() -> List<Text> {
+  ["/tanks", "/movements", "/report"].map(path => manager().get(path).body)
+}
+
+test "tomorrow's plan counts on tomorrow's milk, which is in no tank, movement or report" {
+  with_dairy(() => {
+    before = books()
+    expect refused_kg(order(tomorrow, 900)) == 700
+
+    expect_on(tomorrow, usual_deliveries)
+    accepted = order(tomorrow, 900)
+    expect steps(accepted) == usual_steps and not accepted.contains("no_room_for")
+    expect accepted.json_at("steps.0")
+      == `{"delivery":{"day":"2027-03-02","farm":"Hill Farm","kg":5000.000,"fat_percent":4.245,`
+        + `"tank_id":1}}`
+    expect plan(tomorrow).body == accepted.body
+    expect held(1).0 == "2000.000" and books() == before
+    expect refused_kg(order(today, 900)) == 700
+  })
+}
+
+test "a plan goes by the driver's kilograms and the laboratory's fat" {
+  with_dairy(() => {
+    expect_on(today, usual_deliveries)
+    expect order(today, 900).status() == 200
+
+    id = collect("Hill Farm", 2_500)
+    expect manager().get("/deliveries/{today}").json_at("deliveries.0.kg") == "5000.000"
+    expect statuses("/deliveries/{today}") == ["collected", "expected"]
+    expect plan(today).json_at("steps.0.delivery.kg") == "2500.000"
+    expect plan(today).json_at("steps.0.delivery.fat_percent") == "4.245"
+    expect short(plan(today)) == [(63, "fat", 24_974)]
+
+    enter_test(id, "3.5")
+    expect short(plan(today)) == [(110, "fat", 43_599)]
+
+    cancel(id)
+    expect statuses("/deliveries/{today}") == ["canceled", "expected"]
+    expect not plan(today).contains("Hill Farm") and short(plan(today)) == [(326, "fat", 129_849)]
+
+    again = collect("Hill Farm", 5_000)
+    expect manager().get("/deliveries/{today}").int_at("deliveries.0.collection_id") == again
+    expect steps(plan(today)) == usual_steps and short(plan(today)).is_empty()
+  })
+}
+
+test "a collection that no delivery stands for isn't counted" {
+  with_dairy(() => {
+    expect_on(today, [("Hill Farm", 1_000, "4.045")])
+    for farm in ["Hill Farm", "Hill Farm", "Mill Farm"] {
+      _ = tested_collection(1_000, "4.045", farm)
+    }
+
+    expect refused_kg(order(today, 900)) == 600
+  })
+}
+
+const one_too_many: List<Expected> = [
+  ("Hill Farm", 5_000, "4.045"),
+  ("Brook Farm", 6_000, "4.045"),
+  ("Mill Farm", 1_000, "4.045"),
+]
+
+test "a load that wouldn't fit is left out, and its farm is named" {
+  with_dairy(() => {
+    expect_on(today, one_too_many)
+    accepted = order(today, 800)
+    expect steps(accepted) == ["Hill Farm", "Mill Farm", "separate 8000 from 1", "pack 800 from 3"]
+
+    refused = order(today, 900)
+    expect refused_kg(refused) == 100
+    for reply in [accepted, refused, plan(today)] {
+      expect reply.json_at("no_room_for") == `["Brook Farm"]`
+    }
+
+    // Today's plan makes room for it.
+    expect steps(order(tomorrow, 600)) == ["Brook Farm", "separate 6000 from 1", "pack 600 from 3"]
+    expect not order(today, 200).contains("no_room_for")
+  })
+}
+
+test "tomorrow's plan counts today's load only if today's doesn't" {
+  with_dairy(() => {
+    expect_on(today, [("Hill Farm", 5_000, "4.045")])
+    expect_on(tomorrow, [("Hill Farm", 4_000, "4.045")])
+    expect steps(order(today, 600)) == ["Hill Farm", "separate 6000 from 1", "pack 600 from 3"]
+    expect refused_kg(order(tomorrow, 600)) == 100
+
+    own = order(tomorrow, 500)
+    expect steps(own) == ["Hill Farm", "separate 5000 from 1", "pack 500 from 3"]
+    expect own.text_at("steps.0.delivery.day") == tomorrow
+
+    expect steps(order(today, 100)) == ["separate 1000 from 1", "pack 100 from 3"]
+    both = order(tomorrow, 600)
+    expect steps(both) == ["Hill Farm", "Hill Farm", "separate 6000 from 1", "pack 600 from 3"]
+    expect [0, 1].map(at => both.text_at("steps.{at}.delivery.day")) == [today, tomorrow]
+
+    expect short(order(today, 500), "tomorrow_shortfalls").is_empty()
+    expect short(order(today, 600), "tomorrow_shortfalls") == [(100, "fat", 39_950)]
+  })
+}
+
+test "a load that stays in its tanker is counted on a later day, and one that's missed isn't" {
+  with_dairy(() => {
+    expect_on(today, usual_deliveries)
+    expect steps(order(tomorrow, 900)) == usual_steps
+    _ = tested_collection(5_000, "4.245", "Hill Farm")
+
+    next_day()
+    expect statuses("/deliveries/{today}") == ["tested", "missed"]
+    expect steps(plan(tomorrow))[0] == "Hill Farm"
+      and short(plan(tomorrow)) == [(175, "fat", 69_900)]
+
+    next_day()
+    expect order("2027-03-03", 700).text_at("steps.0.delivery.day") == today
+  })
+}
