@@ -131,3 +131,20 @@ pub fn to_come(edit tx: Tx, today: Date) -> List<Load> {
     .filter(each => each.status is :expected | :collected | :tested)
     .map(each => each.load())
 }
+
+// Those of the loads that have been unloaded, with just this mass and fat. It goes by the
+// collections alone, since the manager may drop a delivery once it has come.
+pub fn unloaded(edit tx: Tx, counted: [Load]) -> List<Load> {
+  var found = List<Load>()
+  for day, of_day in counted.group_by(load => load.day) {
+    recorded = collections.recorded_on(edit tx, day, of_day.map(load => load.farm))
+    found += of_day.filter(
+      load => standing_for(recorded, load.farm) is some(collection)
+        and collection.status == :unloaded
+        and collection.kg.units == load.grams
+        and collection.fat_percent == some(load.fat_percent)
+    )
+  }
+
+  found
+}

@@ -17,7 +17,6 @@ import ./core/accepted { Accepted }
 import ./core/blend { Order }
 import ./core/day_plan { DayPlan }
 import ./core/loads { Load, Supply }
-import ./core/planner
 import ./core/schedule { Separator }
 import ./core/shortfall
 import ./core/tank { Kind, Tank }
@@ -140,9 +139,7 @@ fn Work.resume(self, supply: Supply) -> DayPlan? {
   claim if result is some(planned) { planned.is_for(supply, @left_to_make()) }
 
   for record in @kept {
-    if record.resume(supply.tanks, @left_to_make(), @separator) is some(plan) {
-      return DayPlan { intake: supply.tanks_alone(), plan }
-    }
+    if record.resume(supply, @left_to_make(), @separator) is some(rest) { return rest }
   }
 
   none
@@ -155,19 +152,17 @@ fn Work.plan(self, supply: Supply) -> DayPlan {
   if not @is_being_set { return kept }
   if not kept.is_good() { return day_plan.make(supply, @left_to_make(), @separator) }
 
-  // A manager who sets the same plan again gets the use of any milk that has come since. But good
-  // steps aren't given up for the planner's second choice.
-  plan = planner.plan_with(supply.tanks, @left_to_make(), @separator, :richest)
-  if plan.unmet.is_empty() { DayPlan { intake: supply.tanks_alone(), plan } } else { kept }
+  day_plan.make_again(kept, @left_to_make(), @separator)
 }
 
 // Steps that are kept need their old record, which has the tanks that their draws were found in.
 fn Work.record_of(self, planned: DayPlan) -> Accepted {
-  (plan, orders) = (planned.plan, @left_to_make())
+  (intake, orders) = (planned.intake, @left_to_make())
   @kept.first_where(
-    record => record.resume(plan.schedule.start, orders, @separator)?.schedule.steps
-      == plan.schedule.steps
-  ) else Accepted(plan, orders, @separator)
+    record => record.resume(intake.supply, orders, @separator) is some(rest)
+      and rest.intake == intake
+      and rest.plan.schedule.steps == planned.plan.schedule.steps
+  ) else Accepted(planned, orders, @separator)
 }
 
 fn Work.view(self, planned: DayPlan) -> PlanView {
@@ -258,20 +253,27 @@ fn gather(edit tx: Tx, day: Date, wanted: Wanted) -> Facts {
     fail error.conflict("A plan is for today or tomorrow.", code: "wrong_day")
   }
 
+  tanks = tx.all<Tank>("select * from {access.tanks()} order by id")
+  earlier = if day > today { some(saved_work(edit tx, today)) } else { none }
+  work = work_on(edit tx, day, wanted)
+  later = if day == today and wanted.is_being_set {
+    some(saved_work(edit tx, tomorrow))
+  } else {
+    none
+  }
+
   to_come = deliveries.to_come(edit tx, today)
+  kept = [earlier, some(work), later].filter_map(each => each?.kept).flat_map(records => records)
   Facts {
     supply: Supply {
-      tanks: tx.all<Tank>("select * from {access.tanks()} order by id"),
+      tanks,
       loads: to_come.filter(each => each.day <= today),
+      unloaded: deliveries.unloaded(edit tx, kept.flat_map(record => record.loads())),
     },
     tomorrows_loads: to_come.filter(each => each.day == tomorrow),
-    earlier: if day > today { some(saved_work(edit tx, today)) } else { none },
-    work: work_on(edit tx, day, wanted),
-    later: if day == today and wanted.is_being_set {
-      some(saved_work(edit tx, tomorrow))
-    } else {
-      none
-    },
+    earlier,
+    work,
+    later,
   }
 }
 
@@ -318,7 +320,7 @@ fn Facts.to_keep(self, first: DayPlan?, planned: DayPlan) -> List<Found> {
 }
 
 fn Work.to_keep(self, planned: DayPlan) -> List<Found> {
-  if planned.plan.schedule.steps.is_empty() { return [] }
+  if planned.intake.counted.is_empty() and planned.plan.schedule.steps.is_empty() { return [] }
   record = @record_of(planned)
   if @kept.first() == some(record) { [] } else { [Found { work: self, record }] }
 }
@@ -343,7 +345,7 @@ fn keep(edit tx: Tx, found: [Found]) {
 fn Facts.overtakes(self, seen: Work) -> Bool {
   if not @work.is_same_plan(seen) { return true }
   supply = @start_without_search() else return @work.kept != seen.kept
-  @work.kept.first()?.resume(supply.tanks, @work.left_to_make(), @work.separator) is not none
+  @work.kept.first()?.resume(supply, @work.left_to_make(), @work.separator) is not none
 }
 
 // Whether the manager has asked for the same in both.

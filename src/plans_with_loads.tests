@@ -5,7 +5,7 @@ import server/scenarios { Reply }
 import ./plan_view { ShortfallView, StepView }
 import ./scene { Expected, deliveries_of, statuses, usual_deliveries }
 import ./scene { cancel, collect, enter_test, fill, held, manager, new_product, new_tank }
-import ./scene { next_day, tested_collection, with_server }
+import ./scene { log_step, next_day, restart, tested_collection, unload_into, with_server }
 
 with scenarios
 with keys.Keys, KeyChecks = scene.test_keys()
@@ -179,5 +179,85 @@ test "a load that stays in its tanker is counted on a later day, and one that's 
 
     next_day()
     expect order("2027-03-03", 700).text_at("steps.0.delivery.day") == today
+  })
+}
+
+// ## Keeping steps
+
+// Returns the unloading's id.
+fn bring(farm: Str, kg: Int, fat_percent: Str, tank_id: Int = 1) -> Int {
+  unload_into(manager(), tested_collection(kg, fat_percent, farm), tank_id).int_at("id")
+}
+
+test "a plan's loads can come in any order, and an undo brings one back" {
+  with_dairy(() => {
+    expect_on(today, usual_deliveries)
+    expect steps(order(today, 150)) == ["separate 1500 from 1", "pack 150 from 3"]
+    expect steps(order(today, 900)) == usual_steps
+
+    _ = bring("Brook Farm", 4_000, "3.795")
+    waiting = plan(today)
+    expect steps(waiting) == ["Hill Farm", "separate 9000 from 1", "pack 900 from 3"]
+
+    unloading = bring("Hill Farm", 5_000, "4.245")
+    restart()
+    expect steps(plan(today)) == usual_steps[2..]
+    expect statuses("/deliveries/{today}") == ["unloaded", "unloaded"]
+
+    expect manager().post("/movements/{unloading}/undo", `{"note":"Too soon"}`).status() == 201
+    expect statuses("/deliveries/{today}") == ["tested", "unloaded"]
+    expect plan(today).body == waiting.body
+  })
+}
+
+test "a load that's unloaded into another tank isn't counted again" {
+  with_dairy(() => {
+    expect_on(today, [("Hill Farm", 5_000, "4.045")])
+    expect order(today, 700).status() == 200
+    _ = bring("Hill Farm", 5_000, "4.045", new_tank("milk", 5_000))
+    expect steps(plan(today)) == ["separate 2000 from 1", "separate 5000 from 4", "pack 700 from 3"]
+    expect refused_kg(order(today, 800)) == 100
+  })
+}
+
+test "a plan waits for its loads until it's put again, though the tanks alone would do by then" {
+  with_dairy(() => {
+    expect_on(today, usual_deliveries)
+    accepted = steps(order(today, 500))
+    _ = bring("Hill Farm", 5_000, "4.245")
+    expect steps(plan(today)) == accepted[1..]
+
+    again = order(today, 500)
+    expect not again.contains("Brook Farm") and steps(plan(today)) == steps(again)
+  })
+}
+
+// A new search would separate the richer milk in tank 4.
+test "dropping a delivery only changes a plan that still waits for it" {
+  with_dairy(() => {
+    expect_on(today, usual_deliveries)
+    expect steps(order(today, 900)) == usual_steps
+    _ = (bring("Hill Farm", 5_000, "4.245"), fill(new_tank("milk", 5_000), 5_000, "5.5"))
+
+    expect_on(today, usual_deliveries[1..])
+    expect steps(plan(today)) == usual_steps[1..]
+    expect_on(today, [])
+    expect steps(plan(today))[0] == "separate 5000 from 4"
+  })
+}
+
+test "steps that a read finds after a load has changed are kept" {
+  with_dairy(() => {
+    expect_on(today, usual_deliveries)
+    expect order(today, 900).status() == 200
+    _ = tested_collection(5_100, "4.5", "Hill Farm")
+    shown = plan(today)
+    expect short(shown).is_empty() and steps(shown) != usual_steps
+
+    _ = fill(new_tank("milk", 5_000), 5_000, "5.5")
+    for done, _ in steps(shown) {
+      expect steps(plan(today)) == steps(shown)[done..]
+      log_step(shown.json_at("steps.{done}"))
+    }
   })
 }

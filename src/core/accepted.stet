@@ -2,12 +2,16 @@
 //
 // The planner's search isn't exhaustive, and a plan with no milk to spare leans on the rounding of
 // its own batches. So a search that starts halfway, or with more milk, may not find the steps that
-// are left. These are kept for as long as the tanks that they draw on are as the plan expects.
+// are left. These are kept for as long as the tanks that they draw on are as the plan expects. A
+// tank is taken with the loads that it still waits for, so those can come in any order.
 //
 // A short plan's steps can be kept too, for the sake of a plan that starts from what they leave.
-// It could use any milk or room that comes, so those only last while every tank is as expected.
+// It could use any milk or room that comes, so those only last while every tank and every load is
+// as expected.
 import json { Json }
 import ./blend { Draw, Order, find_blend, repeat_blend }
+import ./day_plan { DayPlan }
+import ./loads { Intake, Load, Supply }
 import ./milk { Grams }
 import ./planner { Plan }
 import ./schedule { Schedule, Separator, Step }
@@ -17,21 +21,35 @@ import ./tank { Kind, Tank }
 type Choice = separate(tank_id: Int, grams: Grams) | blend(product_id: Int, grams: Grams)
 
 pub type Accepted {
-  tanks: List<Tank>,
+  tanks: List<Tank>,  // As the counted loads leave them.
   orders: List<Order>,
   separator: Separator?,
   choices: List<Choice>,
   is_short: Bool = false,
+  waits: Bool = false,
+  counted: List<Load> = [],
+  others: List<Load> = [],  // Those that a short plan could have counted, but didn't.
 }
 
 pub Accepted is Json
 
 // The plan has to be one that the planner found for these very tanks.
-pub fn Accepted.new(plan: Plan, orders: [Order], separator: Separator?) -> Accepted {
-  choices = plan.schedule.steps.map(step => choice_of(step))
-  is_short = not plan.unmet.is_empty()
-  Accepted { tanks: plan.schedule.start, orders: copy orders, separator, choices, is_short }
+pub fn Accepted.new(planned: DayPlan, orders: [Order], separator: Separator?) -> Accepted {
+  DayPlan { intake, plan } = planned
+  Accepted {
+    tanks: plan.schedule.start,
+    orders: copy orders,
+    separator,
+    choices: plan.schedule.steps.map(step => choice_of(step)),
+    is_short: not planned.is_good(),
+    waits: intake.waits,
+    counted: intake.counted,
+    others: if planned.is_good() { [] } else { intake.others },
+  }
 }
+
+// `resume` has to be told which of these have been unloaded.
+pub fn Accepted.loads(self) -> List<Load> { @counted }
 
 fn choice_of(step: Step) -> Choice {
   match step {
@@ -49,18 +67,26 @@ fn draws_of(step: Step) -> List<Draw> {
 
 // Returns the rest of the plan, or none if its first steps don't lead to these orders, and to the
 // milk that the rest draw on.
-pub fn Accepted.resume(self, tanks: [Tank], orders: [Order], separator: Separator?) -> Plan? {
-  claim if result is some(plan) {
-    plan.is_for(tanks, orders) and plan.unmet.is_empty() != @is_short
-  }
+pub fn Accepted.resume(self, supply: Supply, orders: [Order], separator: Separator?) -> DayPlan? {
+  claim if result is some(rest) { rest.is_for(supply, orders) and rest.is_good() != @is_short }
 
   if separator != @separator { return none }
-  var plan = Plan { schedule: Schedule(tanks), unmet: copy orders }
-  for step in try @steps_left(tanks, orders) {
+  intake = try @loads_left(supply)
+  var plan = Plan { schedule: Schedule(intake.tanks), unmet: copy orders }
+  for step in try @steps_left(intake.tanks, orders) {
     plan = try with_step(plan, choice_of(step), separator, draws_of(step))
   }
 
-  if plan.unmet.is_empty() != @is_short { plan } else { none }
+  if plan.unmet.is_empty() != @is_short { DayPlan { intake, plan } } else { none }
+}
+
+// Each load that was counted has to have come as it was, or else still be on its way and fit.
+fn Accepted.loads_left(self, supply: Supply) -> Intake? {
+  awaited = @counted.filter(load => not supply.unloaded.has(load))
+  intake = if @waits { supply.counting(awaited) } else { supply.tanks_alone() }
+  if not awaited.all(load => intake.counted.has(load)) { return none }
+  if @is_short and intake.others != @others { return none }
+  intake
 }
 
 // How things stand before a step.
@@ -87,12 +113,20 @@ fn Accepted.steps_left(self, tanks: [Tank], orders: [Order]) -> List<Step>? {
 }
 
 fn Accepted.are_as_expected(self, rest: [Step], tanks: [Tank], expected: [Tank]) -> Bool {
-  if @is_short {
-    return tanks.sorted_by(tank => tank.id) == expected.sorted_by(tank => tank.id)
-  }
+  if @is_short { return @as_compared(tanks) == @as_compared(expected) }
 
   ids = Set.of(rest.flat_map(step => draws_of(step)).map(draw => draw.tank_id))
   milk_in(tanks, ids) == milk_in(expected, ids)
+}
+
+// A load is counted without its protein, so a plan with loads can't say how much to expect.
+fn Accepted.as_compared(self, tanks: [Tank]) -> List<Tank> {
+  var sorted = tanks.sorted_by(tank => tank.id)
+  if not @loads().is_empty() {
+    for edit tank in sorted { tank.contents.protein = 0 }
+  }
+
+  sorted
 }
 
 // All that a step's amounts depend on. No plan aims at protein, and a run checks its own room.

@@ -1,18 +1,28 @@
 import ./milk { Percent }
 import ./planner { make_plan }
-import ./samples { Morning, OrderKg, SmallKg, SomeKg, WhichFat }
+import ./samples { DrawnLoad, Morning, OrderKg, SmallKg, SomeKg, WhichFat }
 import ./schedule { Step }
 import ./samples {
-  cut_down, left_after, log, no_cream, no_skim, order_of, silo, tank_of, usual, usual_fats,
+  cut_down, left_after, load_of, log, no_cream, no_skim, order_of, silo, tank_of, usual, usual_fats,
+}
+
+// These two are for a dairy with no deliveries.
+fn record_of(plan: Plan, orders: [Order]) -> Accepted {
+  intake = Supply { tanks: plan.schedule.start, loads: [] }.tanks_alone()
+  Accepted(DayPlan { intake, plan }, orders, usual)
+}
+
+fn Accepted.resume_on(self, tanks: [Tank], orders: [Order], separator: Separator?) -> Plan? {
+  @resume(Supply { tanks: copy tanks, loads: [] }, orders, separator)?.plan
 }
 
 // Logs each step of the plan, and expects that it's then read as the very steps that are left.
 fn follow(plan: Plan, orders: [Order]) {
-  accepted = json.decode<Accepted>(json.encode(Accepted(plan, orders, usual)))
+  accepted = json.decode<Accepted>(json.encode(record_of(plan, orders)))
   steps = plan.schedule.steps
   var tanks = Map.of(plan.schedule.start, tank => (tank.id, tank))
   for at, step in steps {
-    rest = accepted.resume(tanks.values(), left_after(orders, steps[..at]), usual)
+    rest = accepted.resume_on(tanks.values(), left_after(orders, steps[..at]), usual)
     expect rest is some(again) and again.schedule.steps == steps[at..]
     log(edit tanks, step)
   }
@@ -65,7 +75,7 @@ test "a plan keeps its steps through any work that leaves them their milk and th
   plan = make_plan(morning.tanks(room_kg), orders, usual)
   if not plan.unmet.is_empty() { return }
 
-  (accepted, steps) = (Accepted(plan, orders, usual), plan.schedule.steps)
+  (accepted, steps) = (record_of(plan, orders), plan.schedule.steps)
   var tanks = Map.of(plan.schedule.start, tank => (tank.id, tank))
   for at, step in steps {
     // Tanks 6 and 7 are new to the dairy.
@@ -79,7 +89,7 @@ test "a plan keeps its steps through any work that leaves them their milk and th
       }
     }
 
-    rest = accepted.resume(tanks.values(), left_after(orders, steps[..at]), usual)
+    rest = accepted.resume_on(tanks.values(), left_after(orders, steps[..at]), usual)
     expect rest?.schedule.steps.map(each => shown(each)) == steps[at..].map(each => shown(each))
     log(edit tanks, step)
   }
@@ -112,26 +122,100 @@ test "a short plan is resumed to its end, but only while no tank has changed" {
   plan = make_plan(tanks, orders, usual)
   follow(plan, orders)
 
-  accepted = Accepted(plan, orders, usual)
-  expect accepted.resume(tanks, orders, usual)?.unmet == plan.unmet
-  expect accepted.resume(plan.schedule.tanks, plan.unmet, usual)?.unmet == plan.unmet
-  expect accepted.resume(tanks + [tank_of(4, :milk, 1, 4)], orders, usual) is none
+  accepted = record_of(plan, orders)
+  expect accepted.resume_on(tanks, orders, usual)?.unmet == plan.unmet
+  expect accepted.resume_on(plan.schedule.tanks, plan.unmet, usual)?.unmet == plan.unmet
+  expect accepted.resume_on(tanks + [tank_of(4, :milk, 1, 4)], orders, usual) is none
 }
 
 test "a plan isn't resumed once the milk, the orders or the separator have changed" {
   (tanks, orders) = ([silo, no_skim, no_cream], [order_of(200, 40)])
-  accepted = Accepted(make_plan(tanks, orders, usual), orders, usual)
-  expect accepted.resume(tanks.reversed(), orders, usual) is not none
-  expect accepted.resume([silo, no_skim, tank_of(3, :cream, 1, 40)], orders, usual) is none
-  expect accepted.resume(tanks, [Order { ..orders[0], fat_percent: 39 }], usual) is none
-  expect accepted.resume(tanks, orders, Separator { ..usual, cream_fat_percent: 41 }) is none
+  accepted = record_of(make_plan(tanks, orders, usual), orders)
+  expect accepted.resume_on(tanks.reversed(), orders, usual) is not none
+  expect accepted.resume_on([silo, no_skim, tank_of(3, :cream, 1, 40)], orders, usual) is none
+  expect accepted.resume_on(tanks, [Order { ..orders[0], fat_percent: 39 }], usual) is none
+  expect accepted.resume_on(tanks, orders, Separator { ..usual, cream_fat_percent: 41 }) is none
 }
 
 test "a plan isn't resumed if its separator has lost its room, or its feed is no longer for milk" {
   (tanks, orders) = ([silo, no_skim, no_cream], [order_of(200, 40)])
-  accepted = Accepted(make_plan(tanks, orders, usual), orders, usual)
-  expect accepted.resume([silo, tank_of(2, :skim, 1, 1, 1_801), no_cream], orders, usual)
+  accepted = record_of(make_plan(tanks, orders, usual), orders)
+  expect accepted.resume_on([silo, tank_of(2, :skim, 1, 1, 1_801), no_cream], orders, usual)
     is not none
-  expect accepted.resume([silo, tank_of(2, :skim, 2, 1, 1_801), no_cream], orders, usual) is none
-  expect accepted.resume([Tank { ..silo, kind: :skim }, no_skim, no_cream], orders, usual) is none
+  expect accepted.resume_on([silo, tank_of(2, :skim, 2, 1, 1_801), no_cream], orders, usual) is none
+  expect accepted.resume_on([Tank { ..silo, kind: :skim }, no_skim, no_cream], orders, usual)
+    is none
+}
+
+// ## Loads
+
+fn Supply.unload(edit self, load: Load) {
+  var tanks = Map.of(@tanks, tank => (tank.id, tank))
+  samples.unload(edit tanks, load)
+  @tanks = tanks.values()
+  @loads.retain(other => other != load)
+  @unloaded.push(load)
+}
+
+test "a plan, good or short, shows the same steps to its end, in whatever order its loads come" (
+  morning: Morning,
+  room_kg: (SmallKg, SmallKg)?,
+  drawn: [DrawnLoad; 4],
+  wanted: [(OrderKg, WhichFat); 3],
+  is_cut_down: Bool,
+  picks: [u8; 4],
+) {
+  var supply = morning.supply(room_kg, drawn), orders = samples.orders_of(wanted)
+  if is_cut_down { orders = cut_down(supply.with_loads().tanks, orders) }
+  planned = day_plan.make(supply, orders, usual)
+  accepted = json.decode<Accepted>(json.encode(Accepted(planned, orders, usual)))
+  steps = planned.plan.schedule.steps
+
+  var awaited = copy planned.intake.counted
+  for pick in picks {
+    if awaited.is_empty() { break }
+    rest = accepted.resume(supply, orders, usual)
+    expect rest?.intake.counted == awaited
+    expect rest?.intake.no_room_for() == planned.intake.no_room_for()
+    expect rest?.plan.schedule.steps.map(each => shown(each)) == steps.map(each => shown(each))
+    supply.unload(awaited.remove(Int(pick) % awaited.size))
+  }
+
+  var tanks = Map.of(supply.tanks, tank => (tank.id, tank))
+  for at, step in steps {
+    now = Supply { ..supply, tanks: tanks.values() }
+    rest = accepted.resume(now, left_after(orders, steps[..at]), usual)
+    expect rest?.intake.counted.is_empty() == true
+    expect rest?.plan.schedule.steps.map(each => shown(each))
+      == steps[at..].map(each => shown(each))
+    log(edit tanks, step)
+  }
+}
+
+test "a plan isn't resumed once a load changes, goes or has no room, though no step draws on it" {
+  (needed, spare) = (load_of("Hill", 5_000, 5), load_of("Brook", 100, 3, tank_id: 4))
+  (tanks, orders) = ([silo, no_skim, no_cream], [order_of(1_100, 40)])
+  supply = Supply { tanks: tanks + [tank_of(4, :milk, 0, 0, 100)], loads: [needed, spare] }
+  accepted = Accepted(day_plan.make(supply, orders, usual), orders, usual)
+  expect accepted.resume(supply, orders, usual)?.intake.counted == supply.loads
+
+  for changed in [
+    Supply { ..supply, loads: [needed] },
+    Supply { ..supply, loads: [needed, Load { ..spare, grams: 99_999 }] },
+    Supply { ..supply, loads: [needed, Load { ..spare, fat_percent: 3.001 }] },
+    Supply { ..supply, loads: [needed, Load { ..spare, tank_id: 2 }] },
+    Supply { ..supply, tanks: tanks + [tank_of(4, :milk, 1, 3, 100)] },
+  ] {
+    expect accepted.resume(changed, orders, usual) is none
+  }
+}
+
+test "only a short plan stops for a load that's added" {
+  (kg, is_resumed) = each((1_100, true), (2_000, false))
+  supply = Supply { tanks: [silo, no_skim, no_cream], loads: [load_of("Hill", 5_000, 5)] }
+  orders = [order_of(kg, 40)]
+  accepted = Accepted(day_plan.make(supply, orders, usual), orders, usual)
+  more = Supply { ..supply, loads: supply.loads + [load_of("Brook", 100, 3)] }
+  expect accepted.resume(more, orders, usual)?.intake.counted
+    == if is_resumed { some(supply.loads) } else { none }
 }

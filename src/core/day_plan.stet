@@ -15,7 +15,11 @@ pub fn DayPlan.is_good(self) -> Bool { @plan.unmet.is_empty() }
 
 // What the next day's plan can draw on, given that day's own loads.
 pub fn DayPlan.leaves(self, next_loads: [Load]) -> Supply {
-  Supply { tanks: @plan.schedule.tanks, loads: @intake.others + next_loads }
+  Supply {
+    tanks: @plan.schedule.tanks,
+    loads: @intake.others + next_loads,
+    unloaded: @intake.supply.unloaded + @intake.counted,
+  }
 }
 
 // Waits for loads only if the tanks alone won't do, and the loads leave no more unmade.
@@ -30,6 +34,23 @@ pub fn make(supply: Supply, orders: [Order], separator: Separator?) -> DayPlan {
   if waiting.plan.unmet_grams() <= alone.plan.unmet_grams() { waiting } else { alone }
 }
 
-pub fn make_from(intake: Intake, orders: [Order], separator: Separator?) -> DayPlan {
+// A manager who sets the same plan again gets the use of any milk that has come since. But good
+// steps aren't given up for the planner's second choice, unless that saves waiting.
+pub fn make_again(kept: DayPlan, orders: [Order], separator: Separator?) -> DayPlan {
+  claim if kept.is_for(kept.intake.supply, orders) { result.is_for(kept.intake.supply, orders) }
+
+  supply = kept.intake.supply
+  var intake = supply.tanks_alone()
+  if not kept.intake.counted.is_empty() {
+    alone = make_from(intake, orders, separator)
+    if alone.is_good() { return alone }
+    intake = supply.with_loads()
+  }
+
+  plan = planner.plan_with(intake.tanks, orders, separator, :richest)
+  if plan.unmet.is_empty() { DayPlan { intake, plan } } else { kept }
+}
+
+fn make_from(intake: Intake, orders: [Order], separator: Separator?) -> DayPlan {
   DayPlan { intake, plan: planner.make_plan(intake.tanks, orders, separator) }
 }

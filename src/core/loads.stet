@@ -14,8 +14,12 @@ fn Load.milk(self) -> Milk {
   Analysis { fat_percent: @fat_percent, protein_percent: 0 }.of_mass(@grams)
 }
 
-// What a plan can draw on. The loads are by day, and then as they're listed.
-pub data Supply { tanks: List<Tank>, loads: List<Load> }
+// What a plan can draw on.
+pub data Supply {
+  tanks: List<Tank>,
+  loads: List<Load>,          // Still to come, by day and then as they're listed.
+  unloaded: List<Load> = [],  // Those of any kept steps that have come just as they were counted.
+}
 
 // Which of its supply's loads a plan counts.
 pub type Intake {
@@ -30,11 +34,14 @@ pub fn Supply.tanks_alone(self) -> Intake {
   Intake { supply: self, waits: false, counted: [], others: @loads, tanks: @tanks }
 }
 
-// Counts each load that fits whole into its tank, after those before it.
-pub fn Supply.with_loads(self) -> Intake {
+pub fn Supply.with_loads(self) -> Intake { @counting(@loads) }
+
+// Counts each of the chosen loads that's still to come, if it fits whole into its tank after those
+// before it.
+pub fn Supply.counting(self, chosen: [Load]) -> Intake {
   var tanks = @tanks, counted = List<Load>(), others = List<Load>()
   for load in @loads {
-    if place_for(tanks, load) is some(at) {
+    if chosen.has(load) and place_for(tanks, load) is some(at) {
       tanks[at].fill(load.milk())
       counted.push(load)
     } else {
