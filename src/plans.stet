@@ -306,31 +306,38 @@ fn work_on(edit tx: Tx, day: Date, wanted: Wanted) -> Work {
 
 // ## Keeping the steps that a read finds
 
-// `work` is as it was when the steps were found.
-data Found { work: Work, record: Accepted }
+// `work` is as it was when the steps were found. If they aren't new, the record only differs in the
+// loads that it promises to tomorrow.
+data Found { work: Work, record: Accepted, are_steps_new: Bool }
 
 // A good plan's steps are kept. Tomorrow's start from today's, so those are kept with them, even if
 // today's plan is short.
 fn Facts.to_keep(self, first: DayPlan?, planned: DayPlan) -> List<Found> {
   var found = List<Found>()
   if not planned.is_good() { return found }
-  if (@earlier, first) is (some(today), some(steps)) { found += today.to_keep(steps) }
+  if (@earlier, first) is (some(today), some(steps)) {
+    found += today.to_keep(steps, later_loads: planned.intake.counted)
+  }
+
   if not @work.is_being_set { found += @work.to_keep(planned) }
   found
 }
 
-fn Work.to_keep(self, planned: DayPlan) -> List<Found> {
-  if planned.intake.counted.is_empty() and planned.plan.schedule.steps.is_empty() { return [] }
-  record = @record_of(planned)
-  if @kept.first() == some(record) { [] } else { [Found { work: self, record }] }
+fn Work.to_keep(self, planned: DayPlan, later_loads: [Load] = []) -> List<Found> {
+  steps = @record_of(planned)
+  record = steps.promising(later_loads, planned.intake.supply)
+  if planned.plan.schedule.steps.is_empty() and record.loads().is_empty() { return [] }
+  if @kept.first() == some(record) { return [] }
+  [Found { work: self, record, are_steps_new: @kept.first() != some(steps) }]
 }
 
 // The plan has moved on since it was worked out, so that has to be done again.
 type Overtaken {}
 
 fn keep(edit tx: Tx, found: [Found]) {
-  for Found { work, record } in found {
-    if gather(edit tx, work.day, load(edit tx, work.day)).overtakes(work) { fail Overtaken {} }
+  for each in found {
+    Found { work, record, .. } = each
+    if gather(edit tx, work.day, load(edit tx, work.day)).overtakes(each) { fail Overtaken {} }
 
     // A plan that was saved before steps were has no row.
     tx.execute("""
@@ -342,8 +349,10 @@ fn keep(edit tx: Tx, found: [Found]) {
 
 // Whether the plan has been replaced or deleted since it was seen, or has steps that fit the tanks
 // now, which someone else may be following. Other work doesn't count, or a read might never end.
-fn Facts.overtakes(self, seen: Work) -> Bool {
+fn Facts.overtakes(self, found: Found) -> Bool {
+  seen = found.work
   if not @work.is_same_plan(seen) { return true }
+  if not found.are_steps_new { return @work.kept != seen.kept }
   supply = @start_without_search() else return @work.kept != seen.kept
   @work.kept.first()?.resume(supply, @work.left_to_make(), @work.separator) is not none
 }

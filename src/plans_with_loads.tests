@@ -1,10 +1,11 @@
 // Plans that count on milk that's still to come.
 import json
 import keys
-import server/scenarios { Reply }
+import tasks
+import server/scenarios { Reply, wait }
 import ./plan_view { ShortfallView, StepView }
 import ./scene { Expected, deliveries_of, statuses, usual_deliveries }
-import ./scene { cancel, collect, enter_test, fill, held, manager, new_product, new_tank }
+import ./scene { cancel, collect, enter_test, fill, held, hire, manager, new_product, new_tank }
 import ./scene { log_step, next_day, restart, tested_collection, unload_into, with_server }
 
 with scenarios
@@ -259,5 +260,83 @@ test "steps that a read finds after a load has changed are kept" {
       expect steps(plan(today)) == steps(shown)[done..]
       log_step(shown.json_at("steps.{done}"))
     }
+  })
+}
+
+// Logs today's steps to their end.
+fn follow_today() {
+  while not steps(plan(today)).is_empty() { log_step(plan(today).json_at("steps.0")) }
+}
+
+// Today's plan is 100 kg short. It has no room for Brook Farm's load until its steps are done.
+fn with_short_day(scene: fn()) {
+  with_dairy(() => {
+    expect_on(today, [("Hill Farm", 5_000, "4.045"), ("Brook Farm", 5_000, "4.045")])
+    expect order(today, 800).status() == 200
+    _ = (collect("Brook Farm", 6_000), new_product("0.05"))
+    expect short(plan(today)) == [(100, "fat", 39_950)]
+    scene()
+  })
+}
+
+test "today's short plan doesn't take a load that comes for tomorrow's" {
+  with_short_day(() => {
+    // Tomorrow's plan may only come to need the load once today's steps are done.
+    is_put_late = each(false, true)
+    expect (if is_put_late { order(tomorrow, 100, 2) } else { order(tomorrow, 600) }).status()
+      == 200
+    follow_today()
+    promised = if is_put_late { order(tomorrow, 600) } else { plan(tomorrow) }
+    expect steps(promised) == ["Brook Farm", "separate 6000 from 1", "pack 600 from 3"]
+
+    log_step(promised.json_at("steps.0"))
+    for _ in 0..2 {
+      expect steps(plan(today)).is_empty() and steps(plan(tomorrow)) == steps(promised)[1..]
+      expect order(tomorrow, 600).status() == 200
+    }
+
+    expect short(order(today, 800), "tomorrow_shortfalls") == [(100, "fat", 39_950)]
+  })
+}
+
+test "today's short plan takes a load that tomorrow's doesn't wait for" {
+  with_short_day(() => {
+    if each(false, true) { expect order(tomorrow, 600).status() == 200 }
+    expect steps(order(tomorrow, 100, 2)) == ["pack 100 from 2"]
+    follow_today()
+    enter_test(2, "4.045")
+    expect unload_into(manager(), 2, 1).status() == 201
+    expect steps(plan(today)) == ["separate 1000 from 1", "pack 100 from 3"]
+  })
+}
+
+test "today's short plan takes a delivery that's added, though tomorrow's has been shown as good" {
+  with_short_day(() => {
+    expect order(tomorrow, 600).status() == 200
+    expect_on(today, one_too_many)
+    expect short(plan(today)).is_empty()
+  })
+}
+
+test "people who read both days at once, while a load comes, never see it twice" {
+  with_short_day(() => {
+    expect order(tomorrow, 100, 2).status() == 200
+    follow_today()
+    enter_test(2, "4.045")
+    promised = steps(order(tomorrow, 600))
+
+    (readers, delay) = (List.filled_by(4, _ => hire("operator")), 1ms * each(0..8))
+    _ = tasks.map_index(5, i => {
+      if i == 4 {
+        expect unload_into(manager(), 2, 1).status() == 201
+        return
+      }
+
+      wait(delay)
+      shown = steps(readers[i].get("/plans/{[today, tomorrow][i % 2]}"))
+      expect if i % 2 == 0 { shown.is_empty() } else { shown == promised or shown == promised[1..] }
+    })
+
+    expect steps(plan(tomorrow)) == promised[1..]
   })
 }

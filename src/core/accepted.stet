@@ -28,7 +28,8 @@ pub type Accepted {
   is_short: Bool = false,
   waits: Bool = false,
   counted: List<Load> = [],
-  others: List<Load> = [],  // Those that a short plan could have counted, but didn't.
+  others: List<Load> = [],    // Those that a short plan could have counted, but didn't.
+  promised: List<Load> = [],  // Those of the others that the next day's plan counts.
 }
 
 pub Accepted is Json
@@ -49,7 +50,18 @@ pub fn Accepted.new(planned: DayPlan, orders: [Order], separator: Separator?) ->
 }
 
 // `resume` has to be told which of these have been unloaded.
-pub fn Accepted.loads(self) -> List<Load> { @counted }
+pub fn Accepted.loads(self) -> List<Load> { @counted + @promised }
+
+// To unload one of these is to follow the next day's plan, so it mustn't set off a new search for a
+// short plan, which would take the milk. Any that have already come that way stay promised.
+pub fn Accepted.promising(self, awaited: [Load], supply: Supply) -> Accepted {
+  come = @promised_in(supply)
+  Accepted { ..self, promised: @others.filter(load => awaited.has(load) or come.has(load)) }
+}
+
+fn Accepted.promised_in(self, supply: Supply) -> List<Load> {
+  @promised.filter(load => supply.unloaded.has(load))
+}
 
 fn choice_of(step: Step) -> Choice {
   match step {
@@ -73,7 +85,7 @@ pub fn Accepted.resume(self, supply: Supply, orders: [Order], separator: Separat
   if separator != @separator { return none }
   intake = try @loads_left(supply)
   var plan = Plan { schedule: Schedule(intake.tanks), unmet: copy orders }
-  for step in try @steps_left(intake.tanks, orders) {
+  for step in try @steps_left(intake, orders) {
     plan = try with_step(plan, choice_of(step), separator, draws_of(step))
   }
 
@@ -85,14 +97,15 @@ fn Accepted.loads_left(self, supply: Supply) -> Intake? {
   awaited = @counted.filter(load => not supply.unloaded.has(load))
   intake = if @waits { supply.counting(awaited) } else { supply.tanks_alone() }
   if not awaited.all(load => intake.counted.has(load)) { return none }
-  if @is_short and intake.others != @others { return none }
+  come = @promised_in(supply)
+  if @is_short and intake.others != @others.filter(load => not come.has(load)) { return none }
   intake
 }
 
 // How things stand before a step.
 data Stage { tanks: List<Tank>, orders: List<Order> }
 
-fn Accepted.steps_left(self, tanks: [Tank], orders: [Order]) -> List<Step>? {
+fn Accepted.steps_left(self, intake: Intake, orders: [Order]) -> List<Step>? {
   var plan = Plan { schedule: Schedule(@tanks), unmet: @orders }, stages = List<Stage>()
   for choice in @choices {
     stages.push(Stage { tanks: plan.schedule.tanks, orders: plan.unmet })
@@ -106,17 +119,19 @@ fn Accepted.steps_left(self, tanks: [Tank], orders: [Order]) -> List<Step>? {
   for at, stage in stages {
     if stage.orders != orders { continue }
     rest = plan.schedule.steps[at..]
-    if @are_as_expected(rest, tanks, stage.tanks) { return copy rest }
+    if @are_as_expected(rest, intake, stage.tanks) { return copy rest }
   }
 
   none
 }
 
-fn Accepted.are_as_expected(self, rest: [Step], tanks: [Tank], expected: [Tank]) -> Bool {
-  if @is_short { return @as_compared(tanks) == @as_compared(expected) }
-
+fn Accepted.are_as_expected(self, rest: [Step], intake: Intake, expected: [Tank]) -> Bool {
   ids = Set.of(rest.flat_map(step => draws_of(step)).map(draw => draw.tank_id))
-  milk_in(tanks, ids) == milk_in(expected, ids)
+  if milk_in(intake.tanks, ids) != milk_in(expected, ids) { return false }
+  if not @is_short { return true }
+
+  with_promised = Supply { tanks: copy expected, loads: @promised_in(intake.supply) }.with_loads()
+  @as_compared(intake.tanks) == @as_compared(with_promised.tanks)
 }
 
 // A load is counted without its protein, so a plan with loads can't say how much to expect.
