@@ -116,7 +116,7 @@ pub spec fn PlanView.shows(self, planned: DayPlan) -> Bool {
 
 pub fn of(day: Date, orders: [Progress], separator: Separator?, planned: DayPlan) -> PlanView {
   claim result.shows(planned)
-  claim every i, found in shortfall.shortfalls(planned.plan, left_to_make(orders), separator) {
+  claim every i, found in shortfall.shortfalls(planned, left_to_make(orders), separator) {
     result.shortfalls[i].states(found)
   }
 
@@ -127,7 +127,7 @@ pub fn of(day: Date, orders: [Progress], separator: Separator?, planned: DayPlan
     separator,
     steps: planned.intake.counted.map(load => delivery_view(load))
       + planned.plan.schedule.steps.map(step => step_view(step)),
-    shortfalls: shortfall.shortfalls(planned.plan, left_to_make(orders), separator)
+    shortfalls: shortfall.shortfalls(planned, left_to_make(orders), separator)
       .map(each => shortfall_view(each)),
     no_room_for: if no_room_for.is_empty() { none } else { some(no_room_for) },
   }

@@ -204,11 +204,7 @@ fn work_out(request: http.Request, facts: Facts) -> Worked {
   claim if succeeds { result.view.shows(facts.plans().1) }
   claim if succeeds {
     work = facts.work
-    every i, found in shortfall.shortfalls(
-      facts.plans().1.plan,
-      work.left_to_make(),
-      work.separator,
-    ) {
+    every i, found in shortfall.shortfalls(facts.plans().1, work.left_to_make(), work.separator) {
       result.view.shortfalls[i].states(found)
     }
   }

@@ -1,9 +1,11 @@
 // Says why a plan leaves an order unmet, and by how much.
 import json { Json }
 import ./blend { Order, fat_range, find_blend, total_grams }
+import ./day_plan { DayPlan }
 import ./extremes { least_fat, mass_of, most_fat, rounds }
+import ./loads { Supply }
 import ./milk { Grams, max_grams, no_milk }
-import ./planner { Plan, make_plan, without_rounding }
+import ./planner { without_rounding }
 import ./reach { Reach }
 import ./schedule { Separator }
 import ./tank { Tank }
@@ -44,22 +46,23 @@ spec fn Shortfall.only_lacks_room(self) -> Bool {
 }
 
 // The plan is for these orders.
-pub fn shortfalls(plan: Plan, orders: [Order], separator: Separator?) -> List<Shortfall> {
-  claim result.map(shortfall => shortfall.unmet) == plan.unmet
+pub fn shortfalls(planned: DayPlan, orders: [Order], separator: Separator?) -> List<Shortfall> {
+  claim result.map(shortfall => shortfall.unmet) == planned.plan.unmet
   claim every each in result {
-    if empty_tanks_would_do(plan.schedule.start, orders, separator) {
+    if empty_tanks_would_do(planned.intake.supply, orders, separator) {
       each.only_lacks_room()
     } else if separator is some(settings) {
-      each.is_right_for(all_separated(plan.schedule.tanks, settings))
+      each.is_right_for(all_separated(planned.plan.schedule.tanks, settings))
     } else {
-      each.is_right_for(plan.schedule.tanks)
+      each.is_right_for(planned.plan.schedule.tanks)
     }
   }
 
+  plan = planned.plan
   if plan.unmet.is_empty() { return [] }
 
   // What's left over would mislead, since the plan's own steps mixed good cream or skim with old.
-  if empty_tanks_would_do(plan.schedule.start, orders, separator) {
+  if empty_tanks_would_do(planned.intake.supply, orders, separator) {
     return plan.unmet.map(unmet => Shortfall {
       unmet,
       lacks: :room,
@@ -76,13 +79,15 @@ pub fn shortfalls(plan: Plan, orders: [Order], separator: Separator?) -> List<Sh
 }
 
 // Whether the orders would be accepted with two new tanks, as large as any, as the separator's.
-fn empty_tanks_would_do(tanks: [Tank], orders: [Order], separator: Separator?) -> Bool {
+// Those may change whether it's best to wait for the loads.
+fn empty_tanks_would_do(supply: Supply, orders: [Order], separator: Separator?) -> Bool {
   settings = separator else return false
-  last_id = tanks.map(tank => tank.id).max() else 0
+  last_id = supply.tanks.map(tank => tank.id).max() else 0
   skim = Tank { id: last_id + 1, kind: :skim, capacity: max_grams, contents: no_milk }
   cream = Tank { ..skim, id: last_id + 2, kind: :cream }
   into_those = Separator { ..settings, skim_tank_id: skim.id, cream_tank_id: cream.id }
-  make_plan(tanks + [skim, cream], orders, into_those).unmet.is_empty()
+  day_plan.make(Supply { ..supply, tanks: supply.tanks + [skim, cream] }, orders, into_those)
+    .is_good()
 }
 
 fn shortfall(

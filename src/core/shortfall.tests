@@ -1,11 +1,12 @@
 import ./milk { Percent }
 import ./model
 import ./planner
-import ./samples { Morning, OrderKg, SmallKg, WhichFat, usual_fats }
+import ./samples { DrawnLoad, Morning, OrderKg, SmallKg, WhichFat, usual_fats }
 import ./samples { no_cream, no_skim, order_of, part_of, silo, tank_of, usual }
 
 fn refusal(tanks: [Tank], orders: [Order], separator: Separator? = usual) -> List<Shortfall> {
-  shortfalls(planner.make_plan(tanks, orders, separator), orders, separator)
+  planned = day_plan.make(Supply { tanks: copy tanks, loads: [] }, orders, separator)
+  shortfalls(planned, orders, separator)
 }
 
 // Returns the unmet kilograms, what's lacking, the missing mass and fat, and the excess fat.
@@ -87,6 +88,35 @@ test "orders that empty tanks would do for only ever lack room" (
   }
 }
 
+test "orders that empty tanks would do for only lack room, whether that's with the loads or not" (
+  morning: Morning,
+  room_kg: (SmallKg, SmallKg)?,
+  drawn: [DrawnLoad; 3],
+  wanted: [(OrderKg, WhichFat); 3],
+  needs_loads: Bool,
+) {
+  supply = morning.supply(room_kg, drawn)
+  (tanks, spare) =
+    with_spare_tanks(if needs_loads { supply.with_loads().tanks } else { supply.tanks })
+  orders = samples.cut_down(tanks, samples.orders_of(wanted), spare)
+  if not planner.make_plan(tanks, orders, spare).unmet.is_empty() { return }
+  for found in shortfalls(day_plan.make(supply, orders, usual), orders, usual) {
+    expect found.lacks == :room
+    expect (found.missing_grams, found.missing_fat, found.excess_fat) == (0, 0, 0)
+  }
+}
+
+// The load is richer, so less of it can be separated before the cream tank is full.
+test "orders lack room if empty tanks would do with a load that the plan doesn't count" {
+  tanks = [tank_of(1, :milk, 1_000, 4.045), no_skim, tank_of(3, :cream, 0, 0, capacity_kg: 50)]
+  (supply, orders) =
+    (Supply { tanks, loads: [samples.load_of("Hill", 1_000, 6)] }, [order_of(1_500, 0.05)])
+  planned = day_plan.make(supply, orders, usual)
+  expect planned.intake.counted.is_empty()
+  expect shortfalls(planned, orders, usual).map(each => (each.lacks, each.missing_grams))
+    == [(:room, 0)]
+}
+
 type AnyTarget = Int where 0 <= it <= 5_000
 
 test "a shortfall agrees with a plain model on what's lacking, and how much" (
@@ -99,7 +129,7 @@ test "a shortfall agrees with a plain model on what's lacking, and how much" (
   stock = model.at_best(plan.schedule.tanks, usual).sorted_by(lot => lot.fat)
   (more_tanks, spare) = with_spare_tanks(morning.tanks(room_kg))
   would_do = planner.make_plan(more_tanks, orders, spare).unmet.is_empty()
-  for found in shortfalls(plan, orders, usual) {
+  for found in refusal(morning.tanks(room_kg), orders) {
     if would_do {
       expect (found.lacks, found.missing_fat, found.excess_fat) == (:room, 0, 0)
       continue
