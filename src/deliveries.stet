@@ -119,17 +119,26 @@ fn Tracked.load(self) -> Load {
   }
 }
 
-// The loads of tomorrow or earlier that are still to come, by day and then as they're listed.
-pub fn to_come(edit tx: Tx, today: Date) -> List<Load> {
+pub data ToCome {
+  loads: List<Load>,     // By day, and then as they're listed.
+  expected: List<Load>,  // Those of them that haven't been collected yet.
+}
+
+// The loads of tomorrow or earlier.
+pub fn to_come(edit tx: Tx, today: Date) -> ToCome {
   likely = collections.days_in_tankers(edit tx).keys() + [today, calendar.day_after(today)]
   days = tx.all<Date>(
     "select distinct day from {access.deliveries()} where day = any({likely}) order by day"
   )
 
-  days
+  coming = days
     .flat_map(day => track(edit tx, day, today))
     .filter(each => each.status is :expected | :collected | :tested)
-    .map(each => each.load())
+
+  ToCome {
+    loads: coming.map(each => each.load()),
+    expected: coming.filter(each => each.status == :expected).map(each => each.load()),
+  }
 }
 
 // Those of the loads that have been unloaded, with just this mass and fat. It goes by the

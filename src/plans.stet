@@ -17,6 +17,7 @@ import ./core/accepted { Accepted }
 import ./core/blend { Order }
 import ./core/day_plan { DayPlan }
 import ./core/loads { Load, Supply }
+import ./core/more_milk
 import ./core/schedule { Separator }
 import ./core/shortfall
 import ./core/tank { Kind, Tank }
@@ -61,8 +62,8 @@ fn set_plan(manager: Staff<Text>, request: http.Request, day: Date, new: NewPlan
 
   loop {
     facts = db.snapshot(tx => gather_new(edit tx, day, new))
-    Worked { view, record, found, later_shortfalls } = work_out(request, facts)
-    if not view.shortfalls.is_empty() { return refusal(view) }
+    Worked { view, record, found, later_shortfalls, more_milk_kg } = work_out(request, facts)
+    if not view.shortfalls.is_empty() { return refusal(view, more_milk_kg) }
     db.transaction(tx => {
       // Of two days that are set at once, one has to allow for the other.
       if facts.other_day() is some(seen) and not saved_work(edit tx, seen.day).is_same_plan(seen) {
@@ -85,14 +86,16 @@ data Refusal is Json {
   code: Text,
   shortfalls: List<ShortfallView>,
   no_room_for: List<Text>?,
+  more_milk_kg: Int?,
 }
 
-fn refusal(plan: PlanView) -> http.Response {
+fn refusal(plan: PlanView, more_milk_kg: Int?) -> http.Response {
   body = Refusal {
     error: "The milk, skim and cream can't fill every order.",
     code: "shortfall",
     shortfalls: plan.shortfalls,
     no_room_for: plan.no_room_for,
+    more_milk_kg,
   }
 
   http.json(409, json.encode(body))
@@ -172,7 +175,8 @@ fn Work.view(self, planned: DayPlan) -> PlanView {
 data Facts {
   supply: Supply,  // What today's plan can draw on.
   tomorrows_loads: List<Load>,
-  earlier: Work?,  // Today's, if `work` is tomorrow's.
+  last_expected: Load?,  // On the day of `work`.
+  earlier: Work?,        // Today's, if `work` is tomorrow's.
   work: Work,
   later: Work?,  // Tomorrow's, if today's is being set.
 }
@@ -184,6 +188,7 @@ data Worked {
   record: Accepted,    // What to save if the plan is accepted.
   found: List<Found>,  // What has to be kept before `view` is shown.
   later_shortfalls: List<ShortfallView>?,
+  more_milk_kg: Int?,
 }
 
 // Returns any plan of the earlier work, and the day's own. Tomorrow gets what today's plan will
@@ -216,6 +221,7 @@ fn work_out(request: http.Request, facts: Facts) -> Worked {
       record: work.record_of(planned),
       found: facts.to_keep(first, planned),
       later_shortfalls: facts.later_shortfalls(planned),
+      more_milk_kg: facts.more_milk_kg(planned),
     }
   })
 }
@@ -225,6 +231,17 @@ fn Facts.later_shortfalls(self, planned: DayPlan) -> List<ShortfallView>? {
   tomorrow = try @later
   if not planned.is_good() { return none }
   tomorrow.view(tomorrow.plan(planned.leaves(@tomorrows_loads))).shortfalls
+}
+
+fn Facts.more_milk_kg(self, planned: DayPlan) -> Int? {
+  if planned.is_good() or not @work.is_being_set { return none }
+  more_milk.more_kg(planned.intake.supply, try @last_expected, more => @work.loads_would_do(more))
+}
+
+// Whether orders that the tanks alone can't fill would be accepted.
+fn Work.loads_would_do(self, supply: Supply) -> Bool {
+  (@resume(supply) is some(kept) and kept.is_good())
+    or day_plan.make_from(supply.with_loads(), @left_to_make(), @separator).is_good()
 }
 
 fn gather_new(edit tx: Tx, day: Date, new: NewPlan) -> Facts {
@@ -263,10 +280,11 @@ fn gather(edit tx: Tx, day: Date, wanted: Wanted) -> Facts {
   Facts {
     supply: Supply {
       tanks,
-      loads: to_come.filter(each => each.day <= today),
+      loads: to_come.loads.filter(each => each.day <= today),
       unloaded: deliveries.unloaded(edit tx, kept.flat_map(record => record.loads())),
     },
-    tomorrows_loads: to_come.filter(each => each.day == tomorrow),
+    tomorrows_loads: to_come.loads.filter(each => each.day == tomorrow),
+    last_expected: to_come.expected.last_where(each => each.day == day),
     earlier,
     work,
     later,

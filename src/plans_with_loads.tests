@@ -65,6 +65,11 @@ fn refused_kg(reply: Reply) -> Int {
   short(reply)[0].0
 }
 
+fn more_kg(reply: Reply) -> Int? {
+  expect reply.status() == 409
+  json.parse(reply.body).at("more_milk_kg").opt_int()
+}
+
 fn books() -> List<Text> {
   ["/tanks", "/movements", "/report"].map(path => manager().get(path).body)
 }
@@ -72,7 +77,8 @@ fn books() -> List<Text> {
 test "tomorrow's plan counts on tomorrow's milk, which is in no tank, movement or report" {
   with_dairy(() => {
     before = books()
-    expect refused_kg(order(tomorrow, 900)) == 700
+    refused = order(tomorrow, 900)
+    expect refused_kg(refused) == 700 and more_kg(refused) is none
 
     expect_on(tomorrow, usual_deliveries)
     accepted = order(tomorrow, 900)
@@ -135,7 +141,7 @@ test "a load that wouldn't fit is left out, and its farm is named" {
     expect steps(accepted) == ["Hill Farm", "Mill Farm", "separate 8000 from 1", "pack 800 from 3"]
 
     refused = order(today, 900)
-    expect refused_kg(refused) == 100
+    expect refused_kg(refused) == 100 and more_kg(refused) == 1_000
     for reply in [accepted, refused, plan(today)] {
       expect reply.json_at("no_room_for") == `["Brook Farm"]`
     }
@@ -151,7 +157,8 @@ test "tomorrow's plan counts today's load only if today's doesn't" {
     expect_on(today, [("Hill Farm", 5_000, "4.045")])
     expect_on(tomorrow, [("Hill Farm", 4_000, "4.045")])
     expect steps(order(today, 600)) == ["Hill Farm", "separate 6000 from 1", "pack 600 from 3"]
-    expect refused_kg(order(tomorrow, 600)) == 100
+    refused = order(tomorrow, 600)
+    expect refused_kg(refused) == 100 and more_kg(refused) == 1_000
 
     own = order(tomorrow, 500)
     expect steps(own) == ["Hill Farm", "separate 5000 from 1", "pack 500 from 3"]
@@ -180,6 +187,48 @@ test "a load that stays in its tanker is counted on a later day, and one that's 
 
     next_day()
     expect order("2027-03-03", 700).text_at("steps.0.delivery.day") == today
+  })
+}
+
+// ## How much more to get
+
+test "a refusal says how much more milk would do" {
+  with_dairy(() => {
+    expect_on(tomorrow, usual_deliveries)
+    refused = order(tomorrow, 1_150)
+    expect refused_kg(refused) == 50 and more_kg(refused) == 534
+
+    expect_on(tomorrow, [usual_deliveries[0], ("Brook Farm", 4_533, "3.795")])
+    expect more_kg(order(tomorrow, 1_150)) == 1
+    expect_on(tomorrow, [usual_deliveries[0], ("Brook Farm", 4_534, "3.795")])
+    expect order(tomorrow, 1_150).status() == 200
+    expect more_kg(order(tomorrow, 1_200)) is none
+
+    // Only a refusal says so.
+    expect_on(tomorrow, usual_deliveries)
+    expect short(plan(tomorrow)).size == 1 and not plan(tomorrow).contains("more_milk_kg")
+  })
+}
+
+test "more milk comes from the day's last expected delivery, and pushes no other out" {
+  with_dairy(() => {
+    expect_on(today, usual_deliveries)
+    expect more_kg(order(tomorrow, 1_150)) is none
+
+    // Hill Farm's is richer than Brook Farm's, and its tank has room for 1,000 kg more.
+    _ = collect("Brook Farm", 4_000)
+    expect more_kg(order(today, 1_150)) == 477 and more_kg(order(today, 1_205)) == 1_000
+    expect more_kg(order(today, 1_206)) is none
+
+    _ = collect("Hill Farm", 5_000)
+    expect more_kg(order(today, 1_150)) is none
+  })
+}
+
+test "no more milk would do from a delivery that's left out" {
+  with_dairy(() => {
+    expect_on(today, one_too_many[..2])
+    expect more_kg(order(today, 701)) is none
   })
 }
 

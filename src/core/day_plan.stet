@@ -51,6 +51,6 @@ pub fn make_again(kept: DayPlan, orders: [Order], separator: Separator?) -> DayP
   if plan.unmet.is_empty() { DayPlan { intake, plan } } else { kept }
 }
 
-fn make_from(intake: Intake, orders: [Order], separator: Separator?) -> DayPlan {
+pub fn make_from(intake: Intake, orders: [Order], separator: Separator?) -> DayPlan {
   DayPlan { intake, plan: planner.make_plan(intake.tanks, orders, separator) }
 }
