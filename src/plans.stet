@@ -30,12 +30,13 @@ const max_orders = 100
 
 // The largest plan takes seconds to work out, so that's done outside any transaction.
 pub fn add_routes(edit router: http.Router<Text>) {
-  router.with(http.Options { cpu: 30s }, group => {
-    // A read may save steps, but is of no use once its client has gone.
-    group.with(http.Options { cancel_on_disconnect: true }, reads => {
-      reads.write("GET /plans/:day", show_plan)
-    })
+  // A read may save steps, but is of no use once its client has gone.
+  router.with(http.Options { cpu: 30s, cancel_on_disconnect: true }, group => {
+    group.write("GET /plans/:day", show_plan)
+  })
 
+  // A refusal may take twenty more searches, to say how much more milk would do.
+  router.with(http.Options { cpu: 60s, time_limit: 2m }, group => {
     group.write("PUT /plans/:day", set_plan)
   })
 

@@ -1,11 +1,11 @@
 #!/usr/bin/env python3
-"""Runs the built server with as many tanks and orders as it allows, and several operators at once."""
+"""Runs the built server with as many tanks, orders and deliveries as it allows, and several operators at once."""
 import collections, concurrent.futures, datetime, json, os, random, subprocess, sys, tempfile, time
 import urllib.error, urllib.request
 from decimal import Decimal
 
 TOKEN = "a token for the test script"
-TANKS, ORDERS = 200, 100
+TANKS, ORDERS, DELIVERIES = 200, 100, 100
 rng = random.Random(1)
 
 
@@ -93,6 +93,43 @@ def plan_both_days(today, tomorrow, products, separator):
     assert plan["tomorrow_shortfalls"] == ok("GET", f"/plans/{tomorrow}")["shortfalls"] != []
 
 
+def plan_on_deliveries(today, tomorrow, silos, separator):
+    """Finding `more_milk_kg` takes twenty searches, and a small skim tank makes each one long."""
+    for tank in ok("GET", "/tanks")["items"]:
+        if tank["contents"]["kg"] > 0:
+            kg = rng.randint(1_000, 4_000) if tank["id"] in silos else 0
+            ok("POST", f"/tanks/{tank['id']}/reading", {"kg": kg})
+    ok("PUT", f"/tanks/{separator['skim_tank_id']}", {"name": "Skim", "kind": "skim", "capacity_kg": 25_000})
+
+    listed = {
+        day: [
+            {"farm": f"Farm {i}", "kg": rng.randint(500, 1_500), "fat_percent": rng.randint(3000, 6000) / 1000,
+             "tank_id": silos[i]}
+            for i in range(DELIVERIES)
+        ]
+        for day in (today, tomorrow)
+    }
+    for day in listed:
+        ok("PUT", f"/deliveries/{day}", {"deliveries": listed[day]})
+
+    targets = [round(10 + i * 0.29 if i % 10 == 1 else 0.1 + i / 40, 3) for i in range(ORDERS)]
+    products = [ok("POST", "/products", {"name": f"Late {i}", "fat_percent": fat})["id"] for i, fat in enumerate(targets)]
+    def orders(kg):
+        return [{"product_id": id, "kg": kg if fat < 5 else kg // 10} for id, fat in zip(products, targets)]
+
+    assert timed_plan("A plan that doesn't wait", today, orders(100), separator)[0] == 200
+    status, refusal = timed_plan("A refusal that says how much more", tomorrow, orders(8_000), separator)
+    assert status == 409 and refusal["more_milk_kg"] > 1, refusal
+
+    for kg, expected in ((refusal["more_milk_kg"] - 1, 409), (1, 200)):
+        listed[tomorrow][-1]["kg"] += kg
+        ok("PUT", f"/deliveries/{tomorrow}", {"deliveries": listed[tomorrow]})
+        status, plan = timed_plan(f"The same with {kg} kg more", tomorrow, orders(8_000), separator)
+        assert status == expected, plan
+    assert sum("delivery" in step for step in plan["steps"]) == 2 * DELIVERIES
+    assert read_at_once("A read that waits for both days' loads", tomorrow, 4) == plan
+
+
 def move_at_once(silos):
     """Eight operators share three tanks, and move milk both ways between each two of them."""
     def transfer(i):
@@ -164,6 +201,7 @@ def run():
     assert report["balance"]["losses"]["kg"] == Decimal("0.240"), report["balance"]
 
     plan_both_days(today, tomorrow, products, separator)
+    plan_on_deliveries(today, tomorrow, silos, separator)
 
 
 # At noon, so that the day can't change during the run. Etc/GMT+1 is an hour behind UTC.

@@ -140,10 +140,12 @@ pub fn leanest_first(tanks: [Tank]) -> List<Tank> {
 
 pub fn total_grams(tanks: [Tank]) -> Int { tanks.sum(tank => tank.contents.grams) }
 
-// The fat that `stretch` would draw. The search asks this very often, so it copies no tank.
-fn fat_of_stretch(line: [Tank], order: Order, start: Int) -> Int {
-  var fat = 0, left = order.grams, ahead = start
-  for tank in line {
+// The fat that `stretch` would draw. The search asks this very often, so it copies no tank, and
+// goes straight to the first that it needs. `starts` says how far along the line each tank begins.
+fn fat_of_stretch(line: [Tank], starts: [Int], order: Order, start: Int) -> Int {
+  first = starts.partition_point(each => each <= start) - 1
+  var fat = 0, left = order.grams, ahead = start - starts[first]
+  for tank in line[first..] {
     if left == 0 { break }
     wanted = min(tank.contents.grams - max(ahead, 0), left)
     if wanted > 0 {
@@ -160,22 +162,24 @@ fn fat_of_stretch(line: [Tank], order: Order, start: Int) -> Int {
 // Returns the start of the stretch that comes nearest to the target.
 fn best_start(line: [Tank], order: Order) -> Int {
   // If one tank will do, don't send an operator to another for a few grams.
-  var start = 0
+  var start = 0, starts = List<Int>()
+  starts.reserve(line.size)
   for tank in line {
     if order.grams <= tank.contents.grams
         and tank.contents.scaled_to(order.grams).fat == order.fat() {
       return start
     }
 
+    starts.push(start)
     start += tank.contents.grams
   }
 
   last = total_grams(line) - order.grams
-  if last <= 0 or fat_of_stretch(line, order, 0) >= order.fat() { return 0 }
-  if fat_of_stretch(line, order, last) <= order.fat() { return last }
+  if last <= 0 or fat_of_stretch(line, starts, order, 0) >= order.fat() { return 0 }
+  if fat_of_stretch(line, starts, order, last) <= order.fat() { return last }
 
   // Sliding by a gram adds at most a gram of fat, so this is exact.
-  turning_point(0, last, at => fat_of_stretch(line, order, at) >= order.fat())
+  turning_point(0, last, at => fat_of_stretch(line, starts, order, at) >= order.fat())
 }
 
 // Returns none if these tanks can't make all of the order.

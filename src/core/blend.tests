@@ -78,5 +78,6 @@ test "the search sees the very fat that a stretch draws" (
   })
 
   order = Order { product_id: 1, grams, fat_percent: 0 }
-  expect fat_of_stretch(line, order, start) == stretch(line, order, start).blend.milk.fat
+  starts = List.filled_by(line.size, at => total_grams(line[..at]))
+  expect fat_of_stretch(line, starts, order, start) == stretch(line, order, start).blend.milk.fat
 }
