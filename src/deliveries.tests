@@ -133,3 +133,109 @@ test "when two lists are put at once, one of them stands whole" {
     expect replies.map(reply => reply.body).has(manager().get(path).body)
   })
 }
+
+// ## Against a plain model
+
+type Farm = hill | brook
+
+// Those with a number act on one of the collections so far.
+type Event =
+  | list([Farm?; 2], Bool)
+  | record(Farm)
+  | test(u8)
+  | cancel(u8)
+  | unload(u8)
+  | undo(u8)
+  | midnight
+
+data Recorded { id: Int, day: Int, farm: Farm, status: Text, unloading: Int = 0 }
+
+// A delivery is 100 kg at 4%, and a collection is its own id in kilograms, at 5%.
+data Model { today: Int = 1, listed: Map<Int, List<Farm>> = Map(), recorded: List<Recorded> = [] }
+
+fn date(day: Int) -> Text { "2027-03-{day.zero_pad(2)}" }
+
+fn Model.apply(edit self, event: Event) {
+  match event {
+    :list(farms, is_tomorrow) => {
+      (day, listed) = (@today + Int(is_tomorrow), Set.of(farms.filter_map(farm => farm)).keys())
+      body = deliveries_of(listed.map(farm => (farm.name, 100, "4")))
+      expect manager().put("/deliveries/{date(day)}", body).status() == 200
+      @listed[day] = listed
+    }
+    :record(farm) => {
+      id = collect(farm.name, @recorded.size + 1)
+      @recorded.push(Recorded { id, day: @today, farm, status: "collected" })
+    }
+    :midnight => {
+      next_day()
+      @today += 1
+    }
+    :test(n) | :cancel(n) | :unload(n) | :undo(n) => if not @recorded.is_empty() {
+      at = Int(n) % @recorded.size
+      @recorded[at].apply(event)
+    }
+  }
+}
+
+fn Recorded.apply(edit self, event: Event) {
+  if @status == "unloaded" and event is :undo(_) {
+    undone = manager().post("/movements/{@unloading}/undo", `{"note":"Too soon"}`)
+    if undone.status() == 201 { @status = "tested" }
+  } else if @status == "unloaded" or @status == "canceled" {
+    return
+  } else if event is :cancel(_) {
+    cancel(@id)
+    @status = "canceled"
+  } else {
+    enter_test(@id, "5")
+    @status = "tested"
+    if event is :unload(_) {
+      @unloading = scene.unload_into(manager(), @id, 1).int_at("id")
+      @status = "unloaded"
+    }
+  }
+}
+
+// A delivery's status, and the kilograms of it that are still to come.
+fn Model.state(self, day: Int, farm: Farm) -> (Text, Int) {
+  own = @recorded.filter(each => each.day == day and each.farm == farm)
+  if own.first_where(each => each.status != "canceled") is some(first) {
+    return (first.status, if first.status == "unloaded" { 0 } else { first.id })
+  }
+
+  if not own.is_empty() {
+    ("canceled", 0)
+  } else if day < @today {
+    ("missed", 0)
+  } else {
+    ("expected", 100)
+  }
+}
+
+// The order is far too large, so what's missing shows how much was counted.
+fn counted_kg(day: Int) -> F64 {
+  refused = manager().put("/plans/{date(day)}", `{"orders":[{"product_id":1,"kg":100000}]}`)
+  100_000.0 - json.parse(refused.body).at("shortfalls").item(0).at("missing_kg").float()
+}
+
+test "whatever happens to them, deliveries have the right status, and their milk is counted once" (
+  events: [Event; 12],
+) {
+  set_time_limit(5m)
+  with_server(() => {
+    _ = (new_tank("milk", 20_000), scene.new_product("90"))
+    var model = Model {}
+    model.apply(:list([:hill, :brook], false))
+    for event in events {
+      model.apply(event)
+      var kg = model.recorded.filter(each => each.status == "unloaded").sum(each => each.id)
+      for day in 1..=model.today + 1 {
+        states = (model.listed.get(day) else []).map(farm => model.state(day, farm))
+        expect statuses("/deliveries/{date(day)}") == states.map(state => state.0)
+        kg += states.sum(state => state.1)
+        if day >= model.today { expect counted_kg(day) == F64(kg) }
+      }
+    }
+  })
+}

@@ -1,16 +1,17 @@
 import keys
 import tasks
+import time { Date }
 import server/db { Schema }
 import server/scenarios { Reply, wait }
 import server/test_db
 import ./access { Role }
 import ./batches { NewBatch }
 import ./core/milk { Analysis, Kg, Percent }
-import ./core/samples { LeftoverKg, MilkFat, Morning, OrderKg, SmallKg }
+import ./core/samples { DrawnLoad, LeftoverKg, MilkFat, Morning, OrderKg, SmallKg }
 import ./database
 import ./main
 import ./operations { Separation }
-import ./plan_view { ShortfallView, StepView }
+import ./plan_view { LoadView, ShortfallView, StepView }
 import ./scene { log_step, restart }
 import ./scene { fill, hire, manager, new_product, new_tank, next_day, with_server }
 
@@ -604,6 +605,108 @@ test "whatever has changed, steps that a read shows as good are kept as accepted
     next_day()
     if is_good(second) {
       follow_steps(tomorrow, second, () => {})
+    }
+  })
+}
+
+// ## Two drawn days with deliveries
+
+// The silos only take 5,000 kg, so some loads won't fit. Returns each day's deliveries.
+fn expect_loads(drawn: [[DrawnLoad; 2]; 2]) -> List<List<LoadView>> {
+  for id in [4, 5] {
+    setup = json.object().text("name", "Silo {id}").text("kind", "milk").int("capacity_kg", 5_000)
+    expect manager().put("/tanks/{id}", setup.finish()).status() == 200
+  }
+
+  List.filled_by(2, at => {
+    listed = List.filled_by(2, i => LoadView {
+      day: Date { year: 2027, month: 3, day: 1 + at },
+      farm: "Farm {i}",
+      kg: milk.kg(drawn[at][i].0 * 1_000),
+      fat_percent: Percent.units(drawn[at][i].1),
+      tank_id: drawn[at][i].2,
+    })
+
+    put_deliveries(listed)
+    listed
+  })
+}
+
+fn put_deliveries(listed: [LoadView]) {
+  items = listed.map(
+    load => json.object()
+      .text("farm", load.farm)
+      .put("kg", load.kg)
+      .put("fat_percent", load.fat_percent)
+      .int("tank_id", load.tank_id)
+      .finish()
+  )
+
+  body = "\{\"deliveries\":[{items.join(",")}]}"
+  expect manager().put("/deliveries/{listed[0].day}", body).status() == 200
+}
+
+fn loads_in(plan: Reply) -> List<LoadView> {
+  json.decode<List<StepView>>(plan.json_at("steps"))
+    .filter_map(step => if step is :delivery(load) { some(load) } else { none })
+}
+
+// The books refuse any step that overdraws a tank or overfills one, and any second unloading.
+test "both days' plans can be followed with their loads, and neither counts the other's" (
+  morning: Morning,
+  room_kg: (SmallKg, SmallKg)?,
+  drawn: [[DrawnLoad; 2]; 2],
+  wishes: (Wish, Wish),
+  loses_milk: Bool,
+  is_unloaded_early: Bool,
+) {
+  set_time_limit(5m)
+  with_morning(morning, room_kg, () => {
+    _ = (read_gauge(1, 100), expect_loads(drawn))
+    is_planned = put_what_can_be_made(this_day, wishes.0) is not none
+    if loses_milk { _ = read_gauge(1, 0) }
+    (_, promised) = put_what_can_be_made(tomorrow, wishes.1) else return
+    if is_planned {
+      expect not loads_in(manager().get(this_day)).any(load => loads_in(promised).has(load))
+      follow_today(promised)
+    }
+
+    // Today's loads have to be collected today, even if they're for tomorrow.
+    for load in loads_in(promised).filter(load => load.day.day == 1).reversed() {
+      id = scene.tested_collection(load.kg.units / 1_000, "{load.fat_percent}", load.farm)
+      if is_unloaded_early {
+        expect scene.unload_into(manager(), id, load.tank_id).status() == 201
+      }
+    }
+
+    rest = manager().get(tomorrow)
+    come = if is_unloaded_early { loads_in(promised).count(load => load.day.day == 1) } else { 0 }
+    expect json.decode<List<StepView>>(rest.json_at("steps"))
+      == json.decode<List<StepView>>(promised.json_at("steps"))[come..]
+    next_day()
+    follow_steps(tomorrow, rest, () => {})
+  })
+}
+
+test "a refusal's more milk gets the plan accepted, and a kilogram less doesn't" (
+  morning: Morning,
+  room_kg: (SmallKg, SmallKg)?,
+  drawn: [[DrawnLoad; 2]; 2],
+  wishes: (Wish, Wish),
+  is_today: Bool,
+) {
+  set_time_limit(5m)
+  with_morning(morning, room_kg, () => {
+    (path, listed) = ([tomorrow, this_day][Int(is_today)], expect_loads(drawn)[1 - Int(is_today)])
+    if not is_today { _ = put_what_can_be_made(this_day, wishes.0) }
+    orders = plan_of([(1, 2 * wishes.1.0), (2, wishes.1.1), (3, 1 + wishes.1.2)])
+    refused = manager().put(path, orders)
+    more_kg = json.parse(refused.body).at("more_milk_kg").opt_int() else return
+
+    for (kg, status) in [(more_kg - 1, 409), (more_kg, 200)] {
+      larger = LoadView { ..listed[1], kg: milk.kg(listed[1].kg.units + kg * 1_000) }
+      put_deliveries([listed[0], larger])
+      expect manager().put(path, orders).status() == status
     }
   })
 }
