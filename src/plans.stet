@@ -16,8 +16,9 @@ import ./calendar
 import ./core/accepted { Accepted }
 import ./core/blend { Order }
 import ./core/day_plan { DayPlan }
-import ./core/loads { Load, Supply }
+import ./core/loads { Load, Supply, times_in }
 import ./core/more_milk
+import ./core/planner
 import ./core/schedule { Separator }
 import ./core/shortfall
 import ./core/tank { Kind, Tank }
@@ -201,6 +202,14 @@ fn Facts.plans(self) -> (DayPlan?, DayPlan) {
     result.1.is_for(@supply, @work.left_to_make())
   }
 
+  // No load is counted by both days, or twice by one.
+  claim if result.0 is some(first) {
+    every each: Load {
+      times_in(first.intake.counted, each) + times_in(result.1.intake.counted, each)
+        <= times_in(@supply.loads + @tomorrows_loads, each)
+    }
+  }
+
   today = @earlier else return (none, @work.plan(@supply))
   first = today.plan(@supply)
   (some(first), @work.plan(first.leaves(@tomorrows_loads)))
@@ -241,6 +250,13 @@ fn Facts.more_milk_kg(self, planned: DayPlan) -> Int? {
 
 // Whether orders that the tanks alone can't fill would be accepted.
 fn Work.loads_would_do(self, supply: Supply) -> Bool {
+  require @is_being_set
+  claim if @plan(supply) returns planned {
+    if not planner.make_plan(supply.tanks, @left_to_make(), @separator).unmet.is_empty() {
+      result == planned.is_good()
+    }
+  }
+
   (@resume(supply) is some(kept) and kept.is_good())
     or day_plan.make_from(supply.with_loads(), @left_to_make(), @separator).is_good()
 }

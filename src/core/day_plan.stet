@@ -25,6 +25,15 @@ pub fn DayPlan.leaves(self, next_loads: [Load]) -> Supply {
 // Waits for loads only if the tanks alone won't do, and the loads leave no more unmade.
 pub fn make(supply: Supply, orders: [Order], separator: Separator?) -> DayPlan {
   claim result.is_for(supply, orders)
+  claim {
+    alone = planner.make_plan(supply.tanks, orders, separator)
+    if alone.unmet.is_empty() {
+      result.is_good() and result.intake.counted.is_empty()
+    } else {
+      result.plan.unmet_grams() <= alone.unmet_grams()
+        and result.is_good() == make_from(supply.with_loads(), orders, separator).is_good()
+    }
+  }
 
   alone = make_from(supply.tanks_alone(), orders, separator)
   if alone.is_good() { return alone }
@@ -38,6 +47,7 @@ pub fn make(supply: Supply, orders: [Order], separator: Separator?) -> DayPlan {
 // steps aren't given up for the planner's second choice, unless that saves waiting.
 pub fn make_again(kept: DayPlan, orders: [Order], separator: Separator?) -> DayPlan {
   claim if kept.is_for(kept.intake.supply, orders) { result.is_for(kept.intake.supply, orders) }
+  claim if kept.is_good() { result.is_good() }
 
   supply = kept.intake.supply
   var intake = supply.tanks_alone()

@@ -2,7 +2,8 @@
 // from, so none is counted twice, and none overfills its tank.
 import json { Json }
 import time { Date }
-import ./milk { Analysis, Grams, Milk, Percent }
+import ./blend { held }
+import ./milk { Analysis, Grams, Milk, Percent, percent_of }
 import ./tank { Tank }
 
 // A farm has one delivery a day, so no two loads have both the same `day` and the same `farm`.
@@ -29,6 +30,37 @@ pub type Intake {
   pub readonly others: List<Load>,
   pub readonly tanks: List<Tank>,  // As the counted loads leave them.
 }
+  // Each load is either counted or left for a later plan, and never both.
+  claim every load: Load {
+    times_in(@counted, load) + times_in(@others, load) == times_in(@supply.loads, load)
+  }
+
+  // The tanks are the same ones, so none is overfilled, and each gains just its own loads.
+  claim are_same_tanks(@tanks, @supply.tanks)
+  claim every id: Int {
+    held(@tanks, id) == held(@supply.tanks, id) + grams_for(@counted, id)
+      and fat_held(@tanks, id) == fat_held(@supply.tanks, id) + fat_for(@counted, id)
+  }
+
+pub spec fn times_in(loads: [Load], load: Load) -> Int { loads.count(each => each == load) }
+
+spec fn are_same_tanks(a: [Tank], b: [Tank]) -> Bool {
+  a.size == b.size and every i in 0..a.size {
+    a[i].id == b[i].id and a[i].kind == b[i].kind and a[i].capacity == b[i].capacity
+  }
+}
+
+spec fn fat_held(tanks: [Tank], id: Int) -> Int {
+  tanks.sum(tank => if tank.id == id { tank.contents.fat } else { 0 })
+}
+
+spec fn grams_for(loads: [Load], id: Int) -> Int {
+  loads.sum(load => if load.tank_id == id { load.grams } else { 0 })
+}
+
+spec fn fat_for(loads: [Load], id: Int) -> Int {
+  loads.sum(load => if load.tank_id == id { percent_of(load.grams, load.fat_percent) } else { 0 })
+}
 
 pub fn Supply.tanks_alone(self) -> Intake {
   Intake { supply: self, waits: false, counted: [], others: @loads, tanks: @tanks }
@@ -39,6 +71,14 @@ pub fn Supply.with_loads(self) -> Intake { @counting(@loads) }
 // Counts each of the chosen loads that's still to come, if it fits whole into its tank after those
 // before it.
 pub fn Supply.counting(self, chosen: [Load]) -> Intake {
+  claim result.supply == self
+  claim if result.counted.is_empty() { identical(result.tanks, @tanks) }
+
+  // A chosen load is only left out if its tank hasn't room for it beside those that are counted.
+  claim every load in result.others, tank in result.tanks {
+    if chosen.has(load) and tank.id == load.tank_id { load.grams > tank.room() }
+  }
+
   var tanks = @tanks, counted = List<Load>(), others = List<Load>()
   for load in @loads {
     if chosen.has(load) and place_for(tanks, load) is some(at) {

@@ -5,6 +5,12 @@ import ./search { turning_point }
 // Returns whole kilograms that would do where one fewer wouldn't, given that the supply as it is
 // won't. It's none if the load doesn't fit, or if filling its tank wouldn't do.
 pub fn more_kg(supply: Supply, load: Load, would_do: fn(Supply) -> Bool) -> Int? {
+  claim if result is some(kg) {
+    kg >= 1
+      and would_do(with_more(supply, load, kg))
+      and (kg == 1 or not would_do(with_more(supply, load, kg - 1)))
+  }
+
   most = try spare_kg(supply, load)
   if most == 0 or not would_do(with_more(supply, load, most)) { return none }
   turning_point(0, most, kg => would_do(with_more(supply, load, kg)))

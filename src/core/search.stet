@@ -3,6 +3,7 @@
 pub fn turning_point(low: Int, high: Int, holds: fn(Int) -> Bool) -> Int {
   require low < high
   claim low < result <= high
+  claim (result == high or holds(result)) and (result - 1 == low or not holds(result - 1))
 
   var below = low, above = high
   while above - below > 1 {
