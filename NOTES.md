@@ -2,6 +2,7 @@
 
 ## Open questions
 - **If today's plan is short, and tomorrow's counts a load that today's had no room for, whose is that milk once it's unloaded?** Here it's tomorrow's, since unloading it is following tomorrow's plan, and rule 5 has no exception. The manager can put today's plan again to use it, and is then told what tomorrow's lacks.
+- **May a load that only tomorrow's plan counts be unloaded before today's steps are done?** Here tomorrow's steps all come after today's. Unloading it sooner, into a tank that today's still draws on, changes today's milk, so neither plan has been followed exactly. Both are worked out again, and either may come out short.
 
 ## Rules that must always hold
 1. Every gram of fat that enters a day's production is in a product, in a tank or in a reported loss. So is every gram of protein and of milk.
@@ -39,7 +40,7 @@ Plans:
 - Otherwise reading it searches again, and gives the steps that can be taken now, and its shortfalls.
 - Since reading a plan may save steps, its route doesn't answer HEAD.
 - Showing tomorrow's plan as good also keeps the steps of today's that it starts from. If today's is short, those last only until any tank changes other than by following them, a load that it could count is added, changed or dropped, or today's is put again and accepted. Until then, reading it doesn't search for better ones.
-- Putting the same plan again searches afresh, so it uses any milk that has come since. If richest first comes out short and the kept steps are still good, it accepts those, and doesn't try leanest first.
+- Putting the same plan again searches afresh, so it uses any milk that has come since. If richest first comes out short and the kept steps are still good, it accepts those, and doesn't try leanest first. But if they still wait for a load, it first tries both on the tanks alone.
 - A plan only separates tanks of the kind `milk`, and only into the skim tank and the cream tank that it names, which it never separates. With no `separator` it only blends.
 - If the separator's two tanks couldn't take all of the milk, each run is whole kilograms or empties its tank.
 - A plan doesn't discard milk or move it between tanks. It may separate and blend by turns to make room, for up to 20 rounds.
@@ -59,7 +60,6 @@ Deliveries and loads:
 - Kept steps go on waiting for their loads, even once the tanks alone would do, and don't take up a delivery that's added later. Putting the plan again does both.
 - A kept plan's `no_room_for` has the loads that it doesn't count, and that wouldn't fit now beside those that it does. A farm is listed once, even if two of its loads are left out.
 - Once a load has been unloaded, changing or dropping its delivery doesn't change a plan.
-- Tomorrow's loads come after all of today's steps. Unloading one of them early, into a tank that today's still draws on, is a change to today's plan, and both are worked out again.
-- A load that tomorrow's plan waits for isn't a change to today's short plan when it comes just as it was counted. Nor is protein, if today's had any loads to count.
+- A load that tomorrow's plan waits for isn't a change to today's short plan when it comes just as it was counted. While either plan counts a load of today's, nor is a change in a tank's protein alone.
 - Orders lack `room` if two empty tanks would do either with the loads or without. Those tanks take no loads.
 - More milk doesn't always help, so `more_milk_kg` may not be the only amount that would do where one fewer wouldn't. It's absent if the last `expected` delivery is itself left out for lack of room.

@@ -72,9 +72,15 @@ A long list has a `next`, to pass back as `after`. Send an `Idempotency-Key` hea
 
 **Deliveries** are the milk that the manager expects today or tomorrow, and putting them replaces that day's. A farm that's listed twice gets 400, with the code `same_farm`. A delivery stands for the first collection recorded from its farm on its day that isn't canceled, and then has that one's `collection_id` and `status`. **The farm's name must match exactly,** capitals and spaces included. With no such collection, a delivery is `canceled` if one was canceled, and otherwise `expected`, or `missed` once its day is over.
 
-**A plan** is for today or tomorrow. A batch counts toward the plan of the day on which it's logged, even if it was meant for tomorrow, so pack tomorrow's orders tomorrow. Each of its `steps` is a `separation` or a `batch`, and holds the body that logs it. The steps are worked out at each read, from what the tanks hold then and what's left to make. Once a plan has been accepted, or anyone has read it with no shortfall, its steps are kept. While it's followed exactly, a read shows the rest of them, even after a restart, or if milk comes and goes in tanks that they don't draw on.
+**A plan** is for today or tomorrow. A batch counts toward the plan of the day on which it's logged, even if it was meant for tomorrow, so pack tomorrow's orders tomorrow. Each of its `steps` is a `delivery` to wait for, or else a `separation` or a `batch`, which holds the body that logs it. The steps are worked out at each read, from what the tanks hold then, what's still to come and what's left to make. Once a plan has been accepted, or anyone has read it with no shortfall, its steps are kept. While it's followed exactly, a read shows the rest of them, even after a restart, or if milk comes and goes in tanks that they don't draw on.
 
 A plan separates the richest milk first. If that leaves anything unmade, it also tries the leanest first, and uses that if it leaves fewer kilograms unmade. It tries no other order of silos, so it may refuse orders that need, say, the middle one of three to go first.
+
+**A load** is a delivery that's `expected`, `collected` or `tested`, even if it's been in its tanker since an earlier day. It has the driver's kilograms once they're recorded, and the laboratory's fat once it's tested. It's in no tank, movement or report until it's unloaded, and is then no longer a load, whichever tank it went into.
+
+If the tanks alone fill every order, a plan doesn't wait for loads. Otherwise it counts them, unless that leaves more kilograms unmade. It then begins with a `delivery` step for each, by day and then as listed, with its `day`, `farm`, `kg`, `fat_percent` and `tank_id`. A load that wouldn't fit whole into its tank, after those before it, is left out, and the plan or refusal lists its farm in `no_room_for`. Today's plan can count loads of today or earlier. Tomorrow's starts from what today's leaves, and can count its own and any that today's doesn't.
+
+A plan's loads may be unloaded in any order. If each comes just as it was counted, the plan has been followed exactly. If one that it waits for changes, or is dropped, canceled or missed, a read works the plan out again.
 
 **Today's orders come first,** so today's plan may take milk that tomorrow's was counting on. When today's plan is put and accepted, the reply also has `tomorrow_shortfalls`, which are the `shortfalls` that reading tomorrow's would then show. It's empty if tomorrow has no plan, or is still good.
 
@@ -87,7 +93,9 @@ A plan separates the richest milk first. If that leaves anything unmade, it also
 | `skim` | The leanest blend is too rich | `excess_fat_grams` |
 | `room` | The milk would do, if the separator's tanks were larger or empty | |
 
-If the same orders would be accepted with two more tanks, empty and large enough, as the separator's, then every shortfall lacks `room`, and its three amounts are 0. Otherwise each is measured by itself against all that the plan leaves over, so two of them can't be added up. The amount for what's lacking is never zero. If it's less than a gram, it's given as one.
+If the same orders would be accepted with two more tanks, empty and large enough, as the separator's, with the loads or without, then every shortfall lacks `room`, and its three amounts are 0. Otherwise each is measured by itself against all that the plan leaves over, so two of them can't be added up. The amount for what's lacking is never zero. If it's less than a gram, it's given as one.
+
+A refusal may also have `more_milk_kg`: whole kilograms that would get the plan accepted, where one fewer wouldn't, if they were added to that day's last `expected` delivery. It's absent if there's no such delivery, or if filling its tank, beside the loads that are counted, wouldn't do. Finding it takes up to twenty more searches, so the largest refusals take several seconds.
 
 **The report** has a `balance`, in which opening + received = products + closing + losses. Its `losses` are by step and by tank or product, and its `giveaway` is by product, each with the most fat first.
 
@@ -105,16 +113,23 @@ If the same orders would be accepted with two more tanks, empty and large enough
 
 **Plans**
 - No step of a plan draws more than its tank holds by then.
-- The books accept each step in turn, and lose nothing by it. It gives the very fat and protein that the planner worked out, in the batch and in every tank.
+- The books accept each separation and batch in turn, and lose nothing by it. It gives the very fat and protein that the planner worked out, in the batch and in every tank. That leaves out a load's protein, which a plan doesn't count.
 - A plan only has blends whose fat is within a gram of the target for each tank drawn on, plus half a gram. The planner checks each one, and reports an order as short if it can't meet that.
 - Every gram that's left to make is either blended or reported as short, and a plan with a shortfall isn't accepted.
-- The steps and shortfalls that a plan shows are those, in order. Tomorrow's plan starts from the tanks as today's leaves them.
-- If the planner can fill every order once the separator has two new, empty tanks, each shortfall lacks `room` and has no amounts. That it's given the right two tanks is only tested.
+- The steps and shortfalls that a plan shows are those, in order, after a step for each load that it counts. Tomorrow's plan starts from the tanks as today's leaves them.
+- If the planner can fill every order once the separator has two new, empty tanks, with the loads or without, each shortfall lacks `room` and has no amounts. That it's given the right two tanks is only tested.
 - Any other shortfall's `missing_kg` is exact, and it lacks `milk` just when that's above zero. Its missing or excess fat is that of the richest or leanest blend of what the plan leaves over, once each `milk` tank that the separator can split has been separated. That's to within 2.5 g, plus half a gram for each tank, or a gram for each that would be separated.
 - A shortfall that lacks milk, fat or skim has an amount above zero for it.
 - Reading a plan never runs the code that sets or deletes one, and only answers once any steps that it picked out to keep have been saved. That it picks the right ones is only tested.
 
-The proofs are about the tanks, orders and entries that they're given. Reading those from the database, telling today from tomorrow, passing a request's fields to the arithmetic, saving and writing JSON are only tested.
+**Loads**
+- A plan's other steps start from the tanks with just the mass and fat of its counted loads added, each to its own tank, and no tank overfilled.
+- No load is counted by both today's plan and tomorrow's, or twice by either. That one which has been unloaded is no longer offered to them is only tested.
+- When a new search counts the loads, it only leaves out one that wouldn't fit beside the rest.
+- A new search waits for no load if the planner can fill every order from the tanks alone. Otherwise it leaves no more unmade than those would, and is accepted if the planner can fill every order with the loads.
+- The plan would be accepted with `more_milk_kg` added to the load, and wouldn't with one fewer. Which load that is, and when the amount is absent, are only tested.
+
+The proofs are about the tanks, loads, orders and entries that they're given. Reading those from the database, telling today from tomorrow, passing a request's fields to the arithmetic, saving and writing JSON are only tested.
 
 **Postgres checks at each commit** that a movement's entries add up to zero, that a tank holds the sum of its entries and no more than its capacity, that a collection is unloaded once, and that no movement or entry is changed or deleted.
 
@@ -125,15 +140,17 @@ With generated cases, against a plain model:
 - That orders are met if one round of separating and blending could meet them, with or without yesterday's skim and cream, and are refused if no blend could. Those cases give the separator's tanks plenty of room, and a target that's past its settings is only tried as a plan's one order.
 - That an order of the separator's own skim or cream is made as far as the other outlet's room allows.
 - Whether a shortfall lacks `fat`, `skim` or `room`.
+- Each delivery's status, and that its milk is counted once, in a tank or as a load, through collections, cancellations, undos and midnights.
+- Which loads a plan counts, and which farms it has no room for.
 
 With generated cases:
-- That a plan which was accepted or read as good shows the same steps to its end, whatever happens in the tanks that they don't draw on, and that tomorrow's doesn't change while today's is followed, even if today's is short.
+- That a plan which was accepted or read as good shows the same steps to its end, whatever happens in the tanks that they don't draw on, and that tomorrow's doesn't change while today's is followed, even if today's is short. That includes plans with loads, in whatever order those come.
 - That `tomorrow_shortfalls` is what tomorrow's plan then shows.
 - That the planner plans no part of an order that the milk can't really give, and separates nothing for one.
 - Who may do what. Every role is also tried on every job.
 - Which names are refused, and why.
 - That a token works until it's replaced or revoked, and never after.
 
-With examples: that the planner separates no more than it needs, that people can work at once or through crashes and lost replies, and that reads which race with the manager never bring a plan back.
+With examples: that a load is in no tank, movement or report, that the planner separates no more than it needs, that people can work at once or through crashes and lost replies, and that reads which race with the manager never bring a plan back.
 
 NOTES.md has the planner's limits.
