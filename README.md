@@ -125,8 +125,8 @@ A refusal may also have `more_milk_kg`: whole kilograms that would get the plan 
 **Loads**
 - A plan's other steps start from the tanks with just the mass and fat of its counted loads added, each to its own tank, and no tank overfilled.
 - No load is counted by both today's plan and tomorrow's, or twice by either. That one which has been unloaded is no longer offered to them is only tested.
-- When a new search counts the loads, it only leaves out one that wouldn't fit beside the rest.
-- A new search waits for no load if the planner can fill every order from the tanks alone. Otherwise it leaves no more unmade than those would, and is accepted if the planner can fill every order with the loads.
+- Counting the loads only leaves out one that wouldn't fit beside the rest.
+- A plan with no kept steps to go by waits for no load if the planner can fill every order from the tanks alone. Otherwise it leaves no more unmade than those would, and is accepted if the planner can fill every order with the loads.
 - The plan would be accepted with `more_milk_kg` added to the load, and wouldn't with one fewer. Which load that is, and when the amount is absent, are only tested.
 
 The proofs are about the tanks, loads, orders and entries that they're given. Reading those from the database, telling today from tomorrow, passing a request's fields to the arithmetic, saving and writing JSON are only tested.
