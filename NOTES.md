@@ -1,14 +1,13 @@
 # Notes
 
 ## Open questions
-- **If today's plan is short, and tomorrow's counts a load that today's had no room for, whose is that milk once it's unloaded?** Here it's tomorrow's, since unloading it is following tomorrow's plan, and rule 5 has no exception. The manager can put today's plan again to use it, and is then told what tomorrow's lacks.
-- **May a load that only tomorrow's plan counts be unloaded before today's steps are done?** Here tomorrow's steps all come after today's. Unloading it sooner, into a tank that today's still draws on, changes today's milk, so neither plan has been followed exactly. Both are worked out again, and either may come out short.
+- **Should a filled order's last batch be packed if the rest of a good plan depends on it?** An order that's made in several batches can be filled before its last one, which may be what empties the skim tank for another order, or for tomorrow's. The ticket says that a filled order has no steps, and rule 5 says that the plan stays good. Here rule 5 wins: the order is shown as `filled`, and the steps stay for just as long as they're needed.
 
 ## Rules that must always hold
 1. Every gram of fat that enters a day's production is in a product, in a tank or in a reported loss. So is every gram of protein and of milk.
 2. No tank gives more than it holds or takes more than it has room for, and no collection is unloaded twice.
 3. A plan never draws more than a tank holds, and never separates milk for something that it can't make.
-4. Each blend of a plan has its product's fat content. A target that the milk, skim and cream can't reach is refused, and all that can't be made is stated as short. Cutting an order into smaller batches never brings any of it within reach.
+4. Each blend of a plan has its product's fat content. A target that the milk, skim and cream can't reach is refused, and all that can't be made of an order that isn't filled is stated as short. Cutting an order into smaller batches never brings any of it within reach.
 5. A plan that was shown as good, and is then followed exactly, stays good to its last step, however often it's read.
 6. What's been booked is never changed. A mistake is put right by a new entry.
 7. People only record the work of their own role, though the manager can stand in for anyone. Only the manager sets plans and reads the report.
@@ -17,6 +16,8 @@
 10. Each load is counted once at most, across the tanks, today's plan and tomorrow's.
 11. A load is in no tank, movement or report until it's unloaded.
 12. No step draws on a load before the step that delivers it, or overfills a tank.
+13. No order counts as filled while more than its allowance is still unpacked.
+14. An allowance changes nothing in the books or the report. What's lost in packing is still a loss.
 
 ## Other rules
 The books:
@@ -53,6 +54,12 @@ Plans:
 - If not every order can be filled, it leaves the fewest kilograms unmade that it can. Where orders compete for the same milk, earlier ones come first.
 - A dairy can have 200 tanks, and a plan 100 orders, one for each product. No tank, collection, batch or order is over 1,000 tonnes.
 
+Packing allowances:
+- An order is filled once that day's batches fall short of it by no more than its product's allowance, with no rounding. It then has no shortfall, and no steps unless rule 5 needs them. Until then a plan aims at all that's left of it.
+- If a plan has been followed exactly, and an order is filled before its last batch, a read tries a new search without that order, and the kept steps without its batches or any run that's then last. Of those that leave a good plan good, today's and tomorrow's, it takes the one that leaves less unmade, then the one that waits for fewer loads, and then the search. It keeps both days' new steps, so tomorrow's may change.
+- If neither will do, all of the kept steps stay, even those of a second filled order, and the next read tries again. Putting today's plan again doesn't keep them for tomorrow's sake.
+- A short plan's kept steps aren't given up because an order that they leave short is filled. If no other is short, they're then kept as a good plan's are.
+
 Deliveries and loads:
 - A collection's day is the one on which it was recorded, in the dairy's time zone. A `canceled` delivery has no `collection_id`.
 - A plan counts all of the loads that fit, or none. If both leave as much unmade, it counts them. One that goes by the tanks alone has no `no_room_for`.
@@ -61,5 +68,7 @@ Deliveries and loads:
 - A kept plan's `no_room_for` has the loads that it doesn't count, and that wouldn't fit now beside those that it does. A farm is listed once, even if two of its loads are left out.
 - Once a load has been unloaded, changing or dropping its delivery doesn't change a plan.
 - A load that tomorrow's plan waits for isn't a change to today's short plan when it comes just as it was counted. While either plan counts a load of today's, nor is a change in a tank's protein alone.
+- A load that today's short plan had no room for belongs to tomorrow's plan, if that counts it. Putting today's again takes it.
+- Unloading a load that only tomorrow's plan counts, into a tank that today's still draws on, has both plans worked out again. Either may come out short.
 - Orders lack `room` if two empty tanks would do either with the loads or without. Those tanks take no loads.
 - More milk doesn't always help, so `more_milk_kg` may not be the only amount that would do where one fewer wouldn't. It's absent if the last `expected` delivery is itself left out for lack of room.
