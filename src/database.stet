@@ -188,5 +188,12 @@ pub Migrations is db.Schema {
         create index collection_by_time on collection (recorded_at)
         """,
     ),
+    db.step(
+      "add_packing_allowance",
+      """
+        alter table product add column packing_allowance_percent numeric(4, 3) not null default 0
+          check (packing_allowance_percent between 0 and 5)
+        """,
+    ),
   ]
 }

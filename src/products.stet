@@ -16,8 +16,17 @@ pub fn add_routes(edit router: http.Router<Text>) {
   router.change("PUT /products/:id", replace_product)
 }
 
-pub data Product is Json, Row { id: Id<Products>, name: Text, fat_percent: Percent }
-data Recipe is Json { name: Name, fat_percent: Percent }
+// How much of an order may be left unpacked, since a little of every batch stays in the pipes.
+pub type Allowance = Decimal(3) where 0 <= it <= 5
+
+pub data Product is Json, Row {
+  id: Id<Products>,
+  name: Text,
+  fat_percent: Percent,
+  packing_allowance_percent: Allowance,
+}
+
+data Recipe is Json { name: Name, fat_percent: Percent, packing_allowance_percent: Allowance = 0 }
 
 pub fn find(edit tx: Tx, id: Int) -> Product {
   tx.find<Product>(access.products(), id) else fail error.not_found("There's no product {id}.")
@@ -34,8 +43,9 @@ fn name_taken() -> error.Error {
 fn add_product(manager: Staff<Text>, edit tx: Tx, recipe: Recipe) -> Created<Product> {
   Created(
     tx.execute_one<Product>("""
-      insert into {access.products_for(manager)} (name, fat_percent)
-      values ({recipe.name}, {recipe.fat_percent}) on conflict (name) do nothing returning *
+      insert into {access.products_for(manager)} (name, fat_percent, packing_allowance_percent)
+      values ({recipe.name}, {recipe.fat_percent}, {recipe.packing_allowance_percent})
+      on conflict (name) do nothing returning *
       """)
       else fail name_taken()
   )
@@ -44,7 +54,9 @@ fn add_product(manager: Staff<Text>, edit tx: Tx, recipe: Recipe) -> Created<Pro
 fn replace_product(manager: Staff<Text>, edit tx: Tx, id: Int, recipe: Recipe) -> Product {
   changed = tx.execute_one<Product>("""
     update {access.products_for(manager)}
-    set name = {recipe.name}, fat_percent = {recipe.fat_percent} where id = {id} returning *
+    set name = {recipe.name}, fat_percent = {recipe.fat_percent},
+      packing_allowance_percent = {recipe.packing_allowance_percent}
+    where id = {id} returning *
     """) catch error.Error { cause: :duplicate(_), .. } {
     fail name_taken()
   }

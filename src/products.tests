@@ -1,5 +1,10 @@
 import keys
+import sql
+import server/db { Schema }
 import server/scenarios
+import server/test_db
+import ./database
+import ./main
 import ./scene { hire, manager, with_server }
 
 with scenarios
@@ -10,7 +15,7 @@ test "the manager adds a product, under a name of its own" {
     whole = `{"name":"Whole milk","fat_percent":3.5}`
     expect hire("operator").post("/products", whole).status() == 403
     expect manager().post("/products", whole).body
-      == `{"id":1,"name":"Whole milk","fat_percent":3.500}`
+      == `{"id":1,"name":"Whole milk","fat_percent":3.500,"packing_allowance_percent":0.000}`
     expect manager().post("/products", whole).text_at("code") == "name_taken"
     expect manager().post("/products", `{"name":"Odd","fat_percent":100.001}`).status() == 400
   })
@@ -37,5 +42,33 @@ test "a product can't be renamed to a name that's taken, but can keep its own" {
     expect manager().get("/products").body == before
     expect manager().put("/products/3", whole).status() == 404
     expect manager().put("/products/2", skim).status() == 200
+  })
+}
+
+fn allowing(percent: Str, name: Str = "Whole") -> Text {
+  "\{\"name\":\"{name}\",\"fat_percent\":3.5,\"packing_allowance_percent\":{percent}}"
+}
+
+test "a packing allowance is from 0 to 5, and is 0 if it's left out" {
+  with_server(() => {
+    field = "packing_allowance_percent"
+    expect manager().post("/products", allowing("5")).json_at(field) == "5.000"
+    for wrong in ["5.001", "-1", "0.0001", "null"] {
+      expect manager().post("/products", allowing(wrong, "Other")).status() == 400
+      expect manager().put("/products/1", allowing(wrong)).status() == 400
+    }
+
+    listed = manager().get("/products")
+    expect listed.int_at("items.size") == 1 and listed.json_at("items.0.{field}") == "5.000"
+    expect manager().put("/products/1", allowing("0.125")).json_at(field) == "0.125"
+    expect manager().put("/products/1", `{"name":"Whole","fat_percent":3.5}`).json_at(field)
+      == "0.000"
+  })
+}
+
+test "a product that an old release saved has no allowance" {
+  stored: [sql.Sql] = ["insert into product (name, fat_percent) values ('Whole', 3.5)"]
+  test_db.run(main.main, database.Migrations.steps, inserts: stored, () => {
+    expect manager().get("/products").json_at("items.0.packing_allowance_percent") == "0.000"
   })
 }
