@@ -7,17 +7,29 @@ import ./batches { Draw, NewBatch }
 import ./core/blend { Order }
 import ./core/day_plan { DayPlan }
 import ./core/loads { Load }
-import ./core/milk { Grams, Kg, Percent, kg }
+import ./core/milk { Grams, Kg, Percent, kg, whole_units }
 import ./core/schedule { Separator, Step }
 import ./core/shortfall { Lack, Shortfall }
 import ./operations { Separation }
+import ./products { Allowance }
 import ./wire { SignedKg }
 
 // An order, and how much of its product has been packed that day.
-pub data Progress { product_id: Int, fat_percent: Percent, grams: Grams, made_grams: Int }
+pub data Progress {
+  product_id: Int,
+  fat_percent: Percent,
+  allowance: Allowance,
+  grams: Grams,
+  made_grams: Int,
+}
+
 pub Progress is Row
 
-pub fn Progress.left_to_make(self) -> Order? {
+pub fn Progress.is_filled(self) -> Bool {
+  @made_grams >= @grams or (@grams - @made_grams) * whole_units <= @grams * @allowance.units
+}
+
+fn Progress.unpacked(self) -> Order? {
   claim match result {
     some(left) => left.product_id == @product_id
       and left.fat_percent == @fat_percent
@@ -36,11 +48,19 @@ pub fn Progress.left_to_make(self) -> Order? {
   }
 }
 
+// All that's unpacked of each order that isn't filled.
 pub fn left_to_make(orders: [Progress]) -> List<Order> {
-  orders.filter_map(order => order.left_to_make())
+  orders.filter_map(order => if order.is_filled() { none } else { order.unpacked() })
 }
 
-pub data OrderView { product_id: Int, fat_percent: Percent, kg: Kg, made_kg: SignedKg }
+pub data OrderView {
+  product_id: Int,
+  fat_percent: Percent,
+  kg: Kg,
+  made_kg: SignedKg,
+  filled: Bool,
+}
+
 pub data LoadView { day: Date, farm: Text, kg: Kg, fat_percent: Percent, tank_id: Int }
 pub type StepView = delivery(LoadView) | separation(Separation) | batch(NewBatch)
 pub StepView is Json
@@ -139,6 +159,7 @@ fn order_view(order: Progress) -> OrderView {
     fat_percent: order.fat_percent,
     kg: kg(order.grams),
     made_kg: SignedKg.units(order.made_grams),
+    filled: order.is_filled(),
   }
 }
 

@@ -318,11 +318,15 @@ fn work_on(edit tx: Tx, day: Date, wanted: Wanted) -> Work {
     where day = {day} group by product_id
     """)
 
-  orders = wanted.orders.map(order => Progress {
-    product_id: order.product_id,
-    fat_percent: products.find(edit tx, order.product_id).fat_percent,
-    grams: order.kg.units,
-    made_grams: made.first_where(each => each.product_id == order.product_id)?.grams else 0,
+  orders = wanted.orders.map(order => {
+    product = products.find(edit tx, order.product_id)
+    Progress {
+      product_id: order.product_id,
+      fat_percent: product.fat_percent,
+      allowance: product.packing_allowance_percent,
+      grams: order.kg.units,
+      made_grams: made.first_where(each => each.product_id == order.product_id)?.grams else 0,
+    }
   })
 
   kept = tx.all<KeptSteps>("select * from {access.steps()} where day = {day}")

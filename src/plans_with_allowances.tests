@@ -1,0 +1,173 @@
+// Plans whose orders count as filled with a little still unpacked.
+import json
+import keys
+import server/scenarios { Reply }
+import ./batches { Draw, NewBatch }
+import ./core/milk { Kg }
+import ./plan_view { ShortfallView, StepView }
+import ./products { Allowance }
+import ./scene { fill, log_step, manager, new_product, new_tank, with_server }
+
+with scenarios
+with keys.Keys, KeyChecks = scene.test_keys()
+
+const today: Str = "/plans/2027-03-01"
+const tomorrow: Str = "/plans/2027-03-02"
+
+const cream = 1
+const whole = 2
+
+fn allow(product_id: Int, percent: Allowance) {
+  fat = manager().get("/products").json_at("items.{product_id - 1}.fat_percent")
+  recipe =
+    "\{\"name\":\"{product_id}\",\"fat_percent\":{fat},\"packing_allowance_percent\":{percent}}"
+  expect manager().put("/products/{product_id}", recipe).status() == 200
+}
+
+// Tank 1 has ten tonnes of milk, which would give one of cream. Each product's allowance is 1%.
+fn with_dairy(scene: fn()) {
+  with_server(() => {
+    _ = (new_tank("milk", 20_000), new_tank("skim", 20_000), new_tank("cream", 2_000))
+    _ = fill(1, 10_000, "4.045")
+    for fat in ["40", "4.045"] { allow(new_product(fat), 1) }
+    scene()
+  })
+}
+
+// Each order is a product and its kilograms.
+fn put(path: Str, orders: [(Int, Int)]) -> Reply {
+  lines = orders.map(((id, kg)) => json.object().int("product_id", id).int("kg", kg).finish())
+  manager().put(
+    path,
+    "\{\"orders\":[{lines.join(",")}],"
+      + `"separator":{"skim_tank_id":2,"skim_fat_percent":0.05,"cream_tank_id":3,"cream_fat_percent":40}}`,
+  )
+}
+
+fn plan(path: Str = today) -> Reply { manager().get(path) }
+
+// Returns the batch's id.
+fn pack(product_id: Int, tank_id: Int, kg: Kg, packed_kg: Kg) -> Int {
+  batch = NewBatch { product_id, draws: [Draw { tank_id, kg }], packed_kg }
+  manager().post("/batches", json.encode(batch)).int_at("id")
+}
+
+fn plain(kg: Kg) -> Text { kg.text().without_trailing_zeros() }
+
+// A few words for each step, and then for each shortfall.
+fn outline(reply: Reply) -> List<Text> {
+  json.decode<List<StepView>>(reply.json_at("steps")).map(step => match step {
+    :delivery(load) => load.farm
+    :separation(run) => "separate {plain(run.kg)}"
+    :batch(batch) => batch.draws.map(draw => "pack {plain(draw.kg)} from {draw.tank_id}").join(", ")
+  }) + shortfalls(reply).map(each => "short {plain(each.short_kg)}")
+}
+
+fn shortfalls(reply: Reply) -> List<ShortfallView> {
+  json.decode<List<ShortfallView>>(reply.json_at("shortfalls"))
+}
+
+fn filled(reply: Reply) -> List<Bool> {
+  json.parse(reply.body).at("orders").items().map(order => order.at("filled").bool())
+}
+
+test "orders that are packed within their allowances are filled, and what's lost is still a loss" {
+  with_dairy(() => {
+    accepted = put(today, [(cream, 500), (whole, 2_000)])
+    expect outline(accepted) == ["separate 5000", "pack 500 from 3", "pack 2000 from 1"]
+    expect filled(accepted) == [false, false]
+
+    log_step(accepted.json_at("steps.0"))
+    _ = pack(cream, 3, 500, 497)
+    expect filled(plan()) == [true, false] and plan().json_at("orders.0.made_kg") == "497.000"
+    expect outline(plan()) == ["pack 2000 from 1"]
+
+    _ = pack(whole, 1, 2_000, 1_988)
+    expect filled(plan()) == [true, true] and outline(plan()).is_empty()
+    report = manager().get("/report")
+    expect report.int_at("losses.size") == 2
+    for at, (kg, fat) in [("3.000", 1_200), ("12.000", 485)] {
+      expect report.json_at("losses.{at}.lost.kg") == kg
+      expect report.int_at("losses.{at}.lost.fat_grams") == fat
+    }
+
+    books = ["/report", "/tanks", "/movements", "/batches"]
+    before = books.map(path => manager().get(path).body)
+    for id in [cream, whole] { allow(id, 0) }
+    expect books.map(path => manager().get(path).body) == before
+  })
+}
+
+test "an allowance isn't rounded" {
+  with_dairy(() => {
+    is_enough = each(true, false)
+    _ = (
+      put(today, [(whole, 2_000)]),
+      pack(whole, 1, 2_000, if is_enough { 1_980 } else { 1_979.999 }),
+    )
+    expect filled(plan()) == [is_enough]
+    expect outline(plan()) == if is_enough { [] } else { ["pack 20.001 from 1"] }
+  })
+}
+
+test "a shortfall is stated in full until the order is filled, by the allowance that it has now" {
+  with_dairy(() => {
+    refused = put(today, [(cream, 1_005)])
+    expect refused.status() == 409
+      and shortfalls(refused).map(each => plain(each.short_kg)) == ["5"]
+    accepted = put(today, [(cream, 1_000)])
+    expect outline(accepted) == ["separate 10000", "pack 1000 from 3"]
+
+    log_step(accepted.json_at("steps.0"))
+    _ = pack(cream, 3, 1_000, 995)
+    expect outline(plan()).is_empty()
+    allow(cream, 0.4)
+    expect filled(plan()) == [false] and outline(plan()) == ["short 5"]
+    allow(cream, 0.5)
+    expect filled(plan()) == [true] and outline(plan()).is_empty()
+  })
+}
+
+test "a filled order keeps no milk from tomorrow's plan" {
+  with_dairy(() => {
+    _ = (put(today, [(whole, 2_000)]), put(tomorrow, [(whole, 8_000)]))
+    _ = pack(whole, 1, 2_000, 1_990)
+    expect outline(plan(tomorrow)) == ["pack 8000 from 1"] and filled(plan(tomorrow)) == [false]
+  })
+}
+
+test "a plan aims at all that's left of an order, and an undo opens one again" {
+  with_dairy(() => {
+    _ = (put(today, [(whole, 2_000)]), pack(whole, 1, 1_000, 995))
+    expect outline(plan()) == ["pack 1005 from 1"]
+
+    second = pack(whole, 1, 1_005, 1_000)
+    expect filled(plan()) == [true] and plan().json_at("orders.0.made_kg") == "1995.000"
+    expect manager().post("/movements/{second}/undo", `{"note":"Mislabeled"}`).status() == 201
+    expect filled(plan()) == [false] and outline(plan()) == ["pack 1005 from 1"]
+  })
+}
+
+test "a plan may be filled as it's put, and a larger order opens it again" {
+  with_dairy(() => {
+    _ = pack(whole, 1, 2_000, 1_990)
+    accepted = put(today, [(whole, 2_000)])
+    expect filled(accepted) == [true] and outline(accepted).is_empty()
+    larger = put(today, [(whole, 2_100)])
+    expect filled(larger) == [false] and outline(larger) == ["pack 110 from 1"]
+  })
+}
+
+test "with no allowance, a plan asks for the last few kilograms" {
+  with_dairy(() => {
+    allow(whole, 0)
+    _ = (put(today, [(whole, 2_000)]), pack(whole, 1, 2_000, 1_988))
+    expect filled(plan()) == [false] and outline(plan()) == ["pack 12 from 1"]
+
+    last = pack(whole, 1, 12, 12)
+    expect filled(plan()) == [true]
+    _ = manager().post("/movements/{last}/undo", `{"note":"Not made"}`)
+    allow(whole, 1)
+    expect filled(plan()) == [true] and outline(plan()).is_empty()
+  })
+}
