@@ -53,6 +53,11 @@ pub fn left_to_make(orders: [Progress]) -> List<Order> {
   orders.filter_map(order => if order.is_filled() { none } else { order.unpacked() })
 }
 
+// The little that's unpacked of each order that only its allowance fills.
+pub fn let_off(orders: [Progress]) -> List<Order> {
+  orders.filter_map(order => if order.is_filled() { order.unpacked() } else { none })
+}
+
 pub data OrderView {
   product_id: Int,
   fat_percent: Percent,

@@ -139,12 +139,13 @@ data Work {
 }
 
 fn Work.left_to_make(self) -> List<Order> { plan_view.left_to_make(@orders) }
+fn Work.let_off(self) -> List<Order> { plan_view.let_off(@orders) }
 
 fn Work.resume(self, supply: Supply) -> DayPlan? {
   claim if result is some(planned) { planned.is_for(supply, @left_to_make()) }
 
   for record in @kept {
-    if record.resume(supply, @left_to_make(), @separator) is some(rest) { return rest }
+    if record.resume(supply, @left_to_make(), @separator, @let_off()) is some(rest) { return rest }
   }
 
   none
@@ -160,11 +161,24 @@ fn Work.plan(self, supply: Supply) -> DayPlan {
   day_plan.make_again(kept, @left_to_make(), @separator)
 }
 
+// Kept steps may go on packing an order that's been filled. Those are dropped, unless a plan that
+// was shown as good can't stay good without them.
+fn Work.without_filled(self, take kept: DayPlan) -> DayPlan {
+  if not kept.packs_any(@let_off()) { return kept }
+
+  var others: List<DayPlan> = [day_plan.make(kept.intake.supply, @left_to_make(), @separator)]
+  if accepted.cut_to(@left_to_make(), kept, @separator) is some(cut) { others.push(cut) }
+  others
+      .sorted_by(other => (other.plan.unmet_grams(), other.intake.counted.size))
+      .first_where(other => other.is_good() or not kept.is_good())
+    else kept
+}
+
 // Steps that are kept need their old record, which has the tanks that their draws were found in.
 fn Work.record_of(self, planned: DayPlan) -> Accepted {
   (intake, orders) = (planned.intake, @left_to_make())
   @kept.first_where(
-    record => record.resume(intake.supply, orders, @separator) is some(rest)
+    record => record.resume(intake.supply, orders, @separator, @let_off()) is some(rest)
       and rest.intake == intake
       and rest.plan.schedule.steps == planned.plan.schedule.steps
   ) else Accepted(planned, orders, @separator)
@@ -184,6 +198,20 @@ data Facts {
 }
 
 fn Facts.other_day(self) -> Work? { @earlier else @later }
+
+fn Facts.today(self) -> read Work {
+  if @earlier is some(today) { today } else { @work }
+}
+
+fn Facts.todays_plan(self) -> DayPlan { @today().without_filled(@today().plan(@supply)) }
+
+// Today's kept steps, if they still pack an order that's been filled.
+fn Facts.overrun(self) -> DayPlan? {
+  let_off = @today().let_off()
+  if let_off.is_empty() { return none }
+  kept = try @today().resume(@supply)
+  if kept.packs_any(let_off) { kept } else { none }
+}
 
 data Worked {
   view: PlanView,
@@ -210,8 +238,8 @@ fn Facts.plans(self) -> (DayPlan?, DayPlan) {
     }
   }
 
-  today = @earlier else return (none, @work.plan(@supply))
-  first = today.plan(@supply)
+  first = @todays_plan()
+  if @earlier is none { return (none, first) }
   (some(first), @work.plan(first.leaves(@tomorrows_loads)))
 }
 
@@ -387,9 +415,12 @@ fn keep(edit tx: Tx, found: [Found]) {
 fn Facts.overtakes(self, found: Found) -> Bool {
   seen = found.work
   if not @work.is_same_plan(seen) { return true }
-  if not found.are_steps_new { return @work.kept != seen.kept }
+
+  // Steps that still pack a filled order do fit the tanks, but are the ones being replaced.
+  if not found.are_steps_new or @overrun() is not none { return @work.kept != seen.kept }
   supply = @start_without_search() else return @work.kept != seen.kept
-  @work.kept.first()?.resume(supply, @work.left_to_make(), @work.separator) is not none
+  @work.kept.first()?.resume(supply, @work.left_to_make(), @work.separator, @work.let_off())
+    is not none
 }
 
 // Whether the manager has asked for the same in both.

@@ -171,3 +171,73 @@ test "with no allowance, a plan asks for the last few kilograms" {
     expect filled(plan()) == [true] and outline(plan()).is_empty()
   })
 }
+
+// ## Orders that are filled before their last step
+
+const skim = 3
+
+// The skim tank only takes 900 kg, which is what a tonne of milk gives. Skim's allowance is 5%.
+fn with_small_skim_tank(scene: fn()) {
+  with_dairy(() => {
+    smaller = `{"name":"Tank 2","kind":"skim","capacity_kg":900}`
+    expect manager().put("/tanks/2", smaller).status() == 200
+    allow(new_product("0.05"), 5)
+    scene()
+  })
+}
+
+// Logs the first of today's steps, this many times.
+fn follow(steps: Int) {
+  for _ in 0..steps { log_step(plan().json_at("steps.0")) }
+}
+
+test "the separator isn't started again for an order that's filled before its last batch" {
+  with_small_skim_tank(() => {
+    expect outline(put(today, [(skim, 918)]))
+      == ["separate 1000", "pack 900 from 2", "separate 20", "pack 18 from 2"]
+    follow(2)
+    expect filled(plan()) == [true] and outline(plan()).is_empty()
+  })
+}
+
+test "a filled order's last batch is left out, and the new steps are kept" {
+  with_small_skim_tank(() => {
+    allow(cream, 0)
+    expect outline(put(today, [(skim, 936), (cream, 102)]))[2..]
+      == ["pack 100 from 3", "separate 40", "pack 36 from 2", "pack 2 from 3"]
+    follow(2)
+    expect filled(plan()) == [true, false] and outline(plan()) == ["separate 20", "pack 102 from 3"]
+
+    // A new search would use this.
+    _ = fill(new_tank("cream", 2), 2, "40")
+    expect outline(plan()) == ["separate 20", "pack 102 from 3"]
+  })
+}
+
+test "a filled order's last batch stays while another order needs the room that it makes" {
+  with_small_skim_tank(() => {
+    allow(cream, 0)
+    accepted = outline(put(today, [(skim, 918), (cream, 202)]))
+    follow(3)
+    expect filled(plan()) == [true, false] and outline(plan()) == accepted[3..]
+    expect outline(put(today, [(skim, 918), (cream, 202)])) == accepted[3..]
+
+    if each(true, false) {
+      follow(accepted.size - 3)
+      expect filled(plan()) == [true, true] and outline(plan()).is_empty()
+    } else {
+      _ = manager().put("/tanks/2", `{"name":"Tank 2","kind":"skim","capacity_kg":918}`)
+      expect outline(plan()) == ["separate 1020", "pack 102 from 3"]
+    }
+  })
+}
+
+test "a filled order has no steps in a plan that wasn't followed exactly, even if that's then short" {
+  with_small_skim_tank(() => {
+    allow(cream, 0)
+    _ = put(today, [(skim, 918), (cream, 202)])
+    follow(1)
+    _ = pack(skim, 2, 900, 899)
+    expect outline(plan()) == ["separate 1000", "pack 200 from 3", "short 2"]
+  })
+}

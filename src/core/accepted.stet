@@ -8,6 +8,8 @@
 // A short plan's steps can be kept too, for the sake of a plan that starts from what they leave.
 // It could use any milk or room that comes, so those only last while every tank and every load is
 // as expected.
+//
+// An order may be filled before its last batch, and later steps may depend on that one.
 import json { Json }
 import ./blend { Draw, Order, find_blend, repeat_blend }
 import ./day_plan { DayPlan }
@@ -78,18 +80,55 @@ fn draws_of(step: Step) -> List<Draw> {
 }
 
 // Returns the rest of the plan, or none if its first steps don't lead to these orders, and to the
-// milk that the rest draw on.
-pub fn Accepted.resume(self, supply: Supply, orders: [Order], separator: Separator?) -> DayPlan? {
+// milk that the rest draw on. `let_off` has what's unpacked of filled orders. None of that is
+// short, but the rest still has any batches for it.
+pub fn Accepted.resume(
+  self,
+  supply: Supply,
+  orders: [Order],
+  separator: Separator?,
+  let_off: [Order] = [],
+) -> DayPlan? {
   claim if result is some(rest) { rest.is_for(supply, orders) and rest.is_good() != @is_short }
 
   if separator != @separator { return none }
-  intake = try @loads_left(supply)
-  var plan = Plan { schedule: Schedule(intake.tanks), unmet: copy orders }
-  for step in try @steps_left(intake, orders) {
+  record = Accepted { ..self, is_short: @is_still_short(let_off) }
+  intake = try record.loads_left(supply)
+  var plan = Plan { schedule: Schedule(intake.tanks), unmet: orders + let_off }
+  for step in try record.steps_left(intake, orders, let_off) {
     plan = try with_step(plan, choice_of(step), separator, draws_of(step))
   }
 
-  if plan.unmet.is_empty() != @is_short { DayPlan { intake, plan } } else { none }
+  plan.unmet.retain(order => not order.is_among(let_off))
+  if plan.unmet.is_empty() != record.is_short { DayPlan { intake, plan } } else { none }
+}
+
+fn Accepted.is_still_short(self, let_off: [Order]) -> Bool {
+  if let_off.is_empty() or not @is_short { return @is_short }
+  @orders.any(order => not order.is_among(let_off) and @grams_for(order) < order.grams)
+}
+
+fn Accepted.grams_for(self, order: Order) -> Int {
+  @choices.sum(choice => if choice is :blend(id, grams) and id == order.product_id {
+    grams
+  } else {
+    0
+  })
+}
+
+// The plan's steps for just these orders, up to their last batch. Returns none if they can't do
+// without the others. Each blend is found again, so that the result can be kept.
+pub fn cut_to(orders: [Order], kept: DayPlan, separator: Separator?) -> DayPlan? {
+  claim if result is some(cut) { cut.is_for(kept.intake.supply, orders) }
+
+  var steps =
+    kept.plan.schedule.steps.filter(step => step is :separate(_) or step.packs_any(orders))
+  while steps.last() is some(:separate(_)) { _ = steps.pop() }
+
+  var plan = Plan { schedule: Schedule(kept.intake.tanks), unmet: copy orders }
+  for step in steps { plan = try with_step(plan, choice_of(step), separator, none) }
+
+  DayPlan { intake: kept.intake, plan }
 }
 
 // Each load that was counted has to have come as it was, or else still be on its way and fit.
@@ -105,7 +144,14 @@ fn Accepted.loads_left(self, supply: Supply) -> Intake? {
 // How things stand before a step.
 data Stage { tanks: List<Tank>, orders: List<Order> }
 
-fn Accepted.steps_left(self, intake: Intake, orders: [Order]) -> List<Step>? {
+// It only matters how much of a filled order is unpacked if the rest would pack more of it.
+fn Stage.has(self, orders: [Order], let_off: [Order], rest: [Step]) -> Bool {
+  if @orders.filter(order => not order.is_among(let_off)) != orders { return false }
+  strayed = @orders.filter(order => order.is_among(let_off) and not let_off.has(order))
+  not rest.any(step => step.packs_any(strayed))
+}
+
+fn Accepted.steps_left(self, intake: Intake, orders: [Order], let_off: [Order]) -> List<Step>? {
   var plan = Plan { schedule: Schedule(@tanks), unmet: @orders }, stages = List<Stage>()
   for choice in @choices {
     stages.push(Stage { tanks: plan.schedule.tanks, orders: plan.unmet })
@@ -117,9 +163,10 @@ fn Accepted.steps_left(self, intake: Intake, orders: [Order]) -> List<Step>? {
   }
 
   for at, stage in stages {
-    if stage.orders != orders { continue }
     rest = plan.schedule.steps[at..]
-    if @are_as_expected(rest, intake, stage.tanks) { return copy rest }
+    if stage.has(orders, let_off, rest) and @are_as_expected(rest, intake, stage.tanks) {
+      return copy rest
+    }
   }
 
   none

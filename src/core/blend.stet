@@ -14,6 +14,10 @@ pub data Order { product_id: Int, grams: Grams, fat_percent: Percent, is_part: B
 
 pub fn Order.fat(self) -> Grams { percent_of(@grams, @fat_percent) }
 
+pub fn Order.is_among(self, orders: [Order]) -> Bool {
+  orders.any(other => other.product_id == @product_id)
+}
+
 pub data Draw { tank_id: Int, grams: Grams }
 pub data Blend { order: Order, draws: List<Draw>, milk: Milk }
 

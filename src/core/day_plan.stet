@@ -13,6 +13,10 @@ pub spec fn DayPlan.is_for(self, supply: Supply, orders: [Order]) -> Bool {
 
 pub fn DayPlan.is_good(self) -> Bool { @plan.unmet.is_empty() }
 
+pub fn DayPlan.packs_any(self, orders: [Order]) -> Bool {
+  @plan.schedule.steps.any(step => step.packs_any(orders))
+}
+
 // What the next day's plan can draw on, given that day's own loads.
 pub fn DayPlan.leaves(self, next_loads: [Load]) -> Supply {
   Supply {

@@ -2,7 +2,7 @@
 // more than its tank holds by then.
 import json { Json }
 import sql { Row }
-import ./blend { Blend, Mix, drawn, held }
+import ./blend { Blend, Mix, Order, drawn, held }
 import ./milk { Grams, Milk, Percent, is_sum, whole_units }
 import ./tank { Tank, finds_each, have_own_ids, tank_in }
 
@@ -73,6 +73,10 @@ pub spec fn Run.leads(self, before: [Tank], after: [Tank]) -> Bool {
 }
 
 pub type Step = separate(Run) | blend(Blend)
+
+pub fn Step.packs_any(self, orders: [Order]) -> Bool {
+  self is :blend(made) and made.order.is_among(orders)
+}
 
 pub spec fn Step.takes_from(self, id: Int) -> Int {
   match self {
