@@ -161,17 +161,18 @@ fn Work.plan(self, supply: Supply) -> DayPlan {
   day_plan.make_again(kept, @left_to_make(), @separator)
 }
 
-// Kept steps may go on packing an order that's been filled. Those are dropped, unless a plan that
-// was shown as good can't stay good without them.
-fn Work.without_filled(self, take kept: DayPlan) -> DayPlan {
-  if not kept.packs_any(@let_off()) { return kept }
+// The rest of the kept steps, if they still pack an order that's been filled.
+fn Work.overrun(self, supply: Supply) -> DayPlan? {
+  if @let_off().is_empty() { return none }
+  kept = try @resume(supply)
+  if kept.packs_any(@let_off()) { kept } else { none }
+}
 
+// What could take the place of kept steps that still pack a filled order, with the best first.
+fn Work.without_filled(self, kept: DayPlan) -> List<DayPlan> {
   var others: List<DayPlan> = [day_plan.make(kept.intake.supply, @left_to_make(), @separator)]
   if accepted.cut_to(@left_to_make(), kept, @separator) is some(cut) { others.push(cut) }
-  others
-      .sorted_by(other => (other.plan.unmet_grams(), other.intake.counted.size))
-      .first_where(other => other.is_good() or not kept.is_good())
-    else kept
+  others.sorted_by(other => (other.plan.unmet_grams(), other.intake.counted.size))
 }
 
 // Steps that are kept need their old record, which has the tanks that their draws were found in.
@@ -194,7 +195,7 @@ data Facts {
   last_expected: Load?,  // On the day of `work`.
   earlier: Work?,        // Today's, if `work` is tomorrow's.
   work: Work,
-  later: Work?,  // Tomorrow's, if today's is being set.
+  later: Work?,  // Tomorrow's, if today's is being set or has let an order off.
 }
 
 fn Facts.other_day(self) -> Work? { @earlier else @later }
@@ -203,14 +204,31 @@ fn Facts.today(self) -> read Work {
   if @earlier is some(today) { today } else { @work }
 }
 
-fn Facts.todays_plan(self) -> DayPlan { @today().without_filled(@today().plan(@supply)) }
+// Kept steps may go on packing an order that's been filled. Those are dropped, unless a plan that
+// was shown as good can't stay good without them.
+fn Facts.todays_plan(self) -> DayPlan {
+  kept = @today().plan(@supply)
+  if not kept.packs_any(@today().let_off()) { return kept }
 
-// Today's kept steps, if they still pack an order that's been filled.
-fn Facts.overrun(self) -> DayPlan? {
-  let_off = @today().let_off()
-  if let_off.is_empty() { return none }
-  kept = try @today().resume(@supply)
-  if kept.packs_any(let_off) { kept } else { none }
+  tomorrow = @counting_on(kept)
+  for other in @today().without_filled(kept) {
+    if kept.is_good() and not other.is_good() { continue }
+    if tomorrow is some(next) and not next.plan(other.leaves(@tomorrows_loads)).is_good() {
+      continue
+    }
+
+    return other
+  }
+
+  kept
+}
+
+// Tomorrow's work, if its kept steps start from what these leave. A manager who sets today's plan
+// may take its milk.
+fn Facts.counting_on(self, todays: DayPlan) -> Work? {
+  if @today().is_being_set { return none }
+  tomorrow = if @earlier is none { try @later } else { @work }
+  if tomorrow.resume(todays.leaves(@tomorrows_loads)) is none { none } else { tomorrow }
 }
 
 data Worked {
@@ -267,7 +285,7 @@ fn work_out(request: http.Request, facts: Facts) -> Worked {
 // What a read of the later work would show, once this plan was accepted.
 fn Facts.later_shortfalls(self, planned: DayPlan) -> List<ShortfallView>? {
   tomorrow = try @later
-  if not planned.is_good() { return none }
+  if not planned.is_good() or not @work.is_being_set { return none }
   tomorrow.view(tomorrow.plan(planned.leaves(@tomorrows_loads))).shortfalls
 }
 
@@ -314,7 +332,7 @@ fn gather(edit tx: Tx, day: Date, wanted: Wanted) -> Facts {
   tanks = tx.all<Tank>("select * from {access.tanks()} order by id")
   earlier = if day > today { some(saved_work(edit tx, today)) } else { none }
   work = work_on(edit tx, day, wanted)
-  later = if day == today and wanted.is_being_set {
+  later = if day == today and (wanted.is_being_set or not work.let_off().is_empty()) {
     some(saved_work(edit tx, tomorrow))
   } else {
     none
@@ -376,6 +394,14 @@ data Found { work: Work, record: Accepted, are_steps_new: Bool }
 // A good plan's steps are kept. Tomorrow's start from today's, so those are kept with them, even if
 // today's plan is short.
 fn Facts.to_keep(self, first: DayPlan?, planned: DayPlan) -> List<Found> {
+  // If a filled order's steps are dropped, tomorrow's have to start from what today's now leave.
+  if @later is not none
+      and @work.overrun(@supply) is some(before)
+      and @counting_on(before) is some(tomorrow) {
+    next = tomorrow.plan(planned.leaves(@tomorrows_loads))
+    return @work.to_keep(planned, later_loads: next.intake.counted) + tomorrow.to_keep(next)
+  }
+
   var found = List<Found>()
   if not planned.is_good() { return found }
   if (@earlier, first) is (some(today), some(steps)) {
@@ -389,7 +415,12 @@ fn Facts.to_keep(self, first: DayPlan?, planned: DayPlan) -> List<Found> {
 fn Work.to_keep(self, planned: DayPlan, later_loads: [Load] = []) -> List<Found> {
   steps = @record_of(planned)
   record = steps.promising(later_loads, planned.intake.supply)
-  if planned.plan.schedule.steps.is_empty() and record.loads().is_empty() { return [] }
+
+  // A new search would find no steps either, unless a filled order's were cut out of a short plan.
+  if planned.plan.schedule.steps.is_empty() and record.loads().is_empty() {
+    if planned.is_good() or @overrun(planned.intake.supply) is none { return [] }
+  }
+
   if @kept.first() == some(record) { return [] }
   [Found { work: self, record, are_steps_new: @kept.first() != some(steps) }]
 }
@@ -417,7 +448,10 @@ fn Facts.overtakes(self, found: Found) -> Bool {
   if not @work.is_same_plan(seen) { return true }
 
   // Steps that still pack a filled order do fit the tanks, but are the ones being replaced.
-  if not found.are_steps_new or @overrun() is not none { return @work.kept != seen.kept }
+  if not found.are_steps_new or @today().overrun(@supply) is not none {
+    return @work.kept != seen.kept
+  }
+
   supply = @start_without_search() else return @work.kept != seen.kept
   @work.kept.first()?.resume(supply, @work.left_to_make(), @work.separator, @work.let_off())
     is not none

@@ -1,12 +1,13 @@
 // Plans whose orders count as filled with a little still unpacked.
 import json
 import keys
-import server/scenarios { Reply }
+import tasks
+import server/scenarios { Reply, wait }
 import ./batches { Draw, NewBatch }
 import ./core/milk { Kg }
 import ./plan_view { ShortfallView, StepView }
 import ./products { Allowance }
-import ./scene { fill, log_step, manager, new_product, new_tank, with_server }
+import ./scene { fill, hire, log_step, manager, new_product, new_tank, with_server }
 
 with scenarios
 with keys.Keys, KeyChecks = scene.test_keys()
@@ -239,5 +240,96 @@ test "a filled order has no steps in a plan that wasn't followed exactly, even i
     follow(1)
     _ = pack(skim, 2, 900, 899)
     expect outline(plan()) == ["separate 1000", "pack 200 from 3", "short 2"]
+  })
+}
+
+test "tomorrow's plan takes over what a filled order leaves, and its new steps are kept" {
+  with_small_skim_tank(() => {
+    _ = put(today, [(skim, 918)])
+    expect outline(put(tomorrow, [(cream, 110)])) == ["separate 80", "pack 110 from 3"]
+    follow(2)
+    expect outline(plan()).is_empty()
+
+    // A new search would use this.
+    _ = fill(new_tank("cream", 10), 10, "40")
+    expect outline(plan(tomorrow)) == ["separate 100", "pack 110 from 3"]
+  })
+}
+
+// Tomorrow's cream fills the skim tank, so it needs the 2 kg that come with today's last batch.
+fn with_tomorrow_counting_on_it(scene: fn(Reply)) {
+  with_small_skim_tank(() => {
+    _ = put(today, [(skim, 918)])
+    promised = put(tomorrow, [(cream, 202)])
+    expect outline(promised) == ["separate 1000", "pack 202 from 3"]
+    follow(2)
+    scene(promised)
+  })
+}
+
+test "a filled order's last batch stays while tomorrow's plan needs it" {
+  with_tomorrow_counting_on_it(promised => {
+    last: List<Text> = ["separate 20", "pack 18 from 2"]
+    for done in 0..=2 {
+      expect filled(plan()) == [true] and outline(plan()) == last[done..]
+      expect plan(tomorrow).body == promised.body
+      expect put(tomorrow, [(cream, 202)]).body == promised.body
+      if done < 2 { follow(1) }
+    }
+  })
+}
+
+test "a filled order's last batch goes once the manager changes either plan" {
+  with_tomorrow_counting_on_it(_ => {
+    match each(0..3) {
+      0 => expect manager().delete(tomorrow).status() == 204
+      1 => expect put(tomorrow, [(cream, 200)]).status() == 200
+      else => {
+        again = put(today, [(skim, 918)])
+        expect outline(again).is_empty() and shortfalls(plan(tomorrow)).size == 1
+        expect again.json_at("tomorrow_shortfalls") == plan(tomorrow).json_at("shortfalls")
+      }
+    }
+
+    expect outline(plan()).is_empty()
+  })
+}
+
+test "an order that a kept plan leaves short is filled without a new search" {
+  with_dairy(() => {
+    _ = (new_product("0.05"), put(today, [(cream, 1_000), (skim, 1_000)]))
+    _ = manager().post("/discards", `{"tank_id":1,"kg":50,"note":"Sour"}`)
+    promised = put(tomorrow, [(skim, 7_000)])
+    expect outline(plan())
+      == ["separate 9950", "pack 0.002 from 2, pack 994.998 from 3", "pack 1000 from 2", "short 5"]
+    follow(2)
+    expect filled(plan()) == [true, false] and outline(plan()) == ["pack 1000 from 2"]
+
+    // A new search would use this, but the plan is now a good one.
+    _ = fill(new_tank("skim", 1_000), 1_000, "0.01")
+    expect outline(plan()) == ["pack 1000 from 2"] and plan(tomorrow).body == promised.body
+  })
+}
+
+test "people who read both days at once, as an order is filled, are shown the steps that are kept" {
+  with_small_skim_tank(() => {
+    _ = (put(today, [(skim, 936), (cream, 102)]), put(tomorrow, [(cream, 10)]))
+    follow(1)
+    (readers, delay) = (List.filled_by(4, _ => hire("operator")), 2ms * each(0..12))
+    replies = tasks.map_index(5, i => {
+      if i == 4 {
+        _ = pack(skim, 2, 900, 900)
+        return none
+      }
+
+      wait(delay + 500us * i)
+      some(readers[i].get([today, tomorrow][i % 2]))
+    })
+
+    expect outline(plan()) == ["separate 20", "pack 102 from 3"]
+    for reply in replies.filter_map(reply => reply) {
+      expect shortfalls(reply).is_empty()
+      if filled(reply) == [true, false] { expect reply.body == plan().body }
+    }
   })
 }
