@@ -161,17 +161,17 @@ fn Work.plan(self, supply: Supply) -> DayPlan {
   day_plan.make_again(kept, @left_to_make(), @separator)
 }
 
-// The rest of the kept steps, if they still pack an order that's been filled.
+// The rest of the kept steps, if any are still for an order that's been filled.
 fn Work.overrun(self, supply: Supply) -> DayPlan? {
   if @let_off().is_empty() { return none }
   kept = try @resume(supply)
-  if kept.packs_any(@let_off()) { kept } else { none }
+  if kept.overruns(@let_off()) { kept } else { none }
 }
 
-// What could take the place of kept steps that still pack a filled order, with the best first.
+// What could take the place of kept steps that overrun, with the best first.
 fn Work.without_filled(self, kept: DayPlan) -> List<DayPlan> {
-  var others: List<DayPlan> = [day_plan.make(kept.intake.supply, @left_to_make(), @separator)]
-  if accepted.cut_to(@left_to_make(), kept, @separator) is some(cut) { others.push(cut) }
+  var others = accepted.cuts(kept, @left_to_make(), @separator)
+  others.insert(0, day_plan.make(kept.intake.supply, @left_to_make(), @separator))
   others.sorted_by(other => (other.plan.unmet_grams(), other.intake.counted.size))
 }
 
@@ -208,7 +208,7 @@ fn Facts.today(self) -> read Work {
 // was shown as good can't stay good without them.
 fn Facts.todays_plan(self) -> DayPlan {
   kept = @today().plan(@supply)
-  if not kept.packs_any(@today().let_off()) { return kept }
+  if not kept.overruns(@today().let_off()) { return kept }
 
   tomorrow = @counting_on(kept)
   for other in @today().without_filled(kept) {
@@ -447,7 +447,7 @@ fn Facts.overtakes(self, found: Found) -> Bool {
   seen = found.work
   if not @work.is_same_plan(seen) { return true }
 
-  // Steps that still pack a filled order do fit the tanks, but are the ones being replaced.
+  // Steps that overrun do fit the tanks, but are the ones being replaced.
   if not found.are_steps_new or @today().overrun(@supply) is not none {
     return @work.kept != seen.kept
   }

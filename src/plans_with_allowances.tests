@@ -279,6 +279,25 @@ test "a filled order's last batch stays while tomorrow's plan needs it" {
   })
 }
 
+test "only the separator's run stays if that's all that tomorrow's plan needs" {
+  with_small_skim_tank(() => {
+    _ = put(today, [(skim, 918)])
+    with_no_separator = `{"orders":[{"product_id":1,"kg":102}]}`
+    promised = manager().put(tomorrow, with_no_separator)
+    follow(2)
+    expect outline(plan()) == ["separate 20"] and plan(tomorrow).body == promised.body
+
+    if each(true, false) {
+      follow(1)
+      expect plan(tomorrow).body == promised.body
+    } else {
+      expect manager().delete(tomorrow).status() == 204
+    }
+
+    expect outline(plan()).is_empty()
+  })
+}
+
 test "a filled order's last batch goes once the manager changes either plan" {
   with_tomorrow_counting_on_it(_ => {
     match each(0..3) {

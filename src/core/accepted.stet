@@ -116,19 +116,21 @@ fn Accepted.grams_for(self, order: Order) -> Int {
   })
 }
 
-// The plan's steps for just these orders, up to their last batch. Returns none if they can't do
-// without the others. Each blend is found again, so that the result can be kept.
-pub fn cut_to(orders: [Order], kept: DayPlan, separator: Separator?) -> DayPlan? {
-  claim if result is some(cut) { cut.is_for(kept.intake.supply, orders) }
+// The ways to leave out the plan's batches for any other orders: with no run after the last batch
+// that's left, and then with every run, since the next day may need what those give.
+pub fn cuts(kept: DayPlan, orders: [Order], separator: Separator?) -> List<DayPlan> {
+  all = kept.plan.schedule.steps
+  left = all.filter(step => step is :separate(_) or step.packs_any(orders))
+  end = (left.find_last_where(step => step is :blend(_)) else -1) + 1
+  ends: List<Int> = if end < left.size < all.size { [end, left.size] } else { [end] }
+  ends.filter_map(size => replay(kept.intake, left[..size], orders, separator))
+}
 
-  var steps =
-    kept.plan.schedule.steps.filter(step => step is :separate(_) or step.packs_any(orders))
-  while steps.last() is some(:separate(_)) { _ = steps.pop() }
-
-  var plan = Plan { schedule: Schedule(kept.intake.tanks), unmet: copy orders }
+// Each blend is found again, so that the result can be kept.
+fn replay(intake: Intake, steps: [Step], orders: [Order], separator: Separator?) -> DayPlan? {
+  var plan = Plan { schedule: Schedule(intake.tanks), unmet: copy orders }
   for step in steps { plan = try with_step(plan, choice_of(step), separator, none) }
-
-  DayPlan { intake: kept.intake, plan }
+  DayPlan { intake, plan }
 }
 
 // Each load that was counted has to have come as it was, or else still be on its way and fit.

@@ -13,8 +13,11 @@ pub spec fn DayPlan.is_for(self, supply: Supply, orders: [Order]) -> Bool {
 
 pub fn DayPlan.is_good(self) -> Bool { @plan.unmet.is_empty() }
 
-pub fn DayPlan.packs_any(self, orders: [Order]) -> Bool {
-  @plan.schedule.steps.any(step => step.packs_any(orders))
+// Whether it has a batch for one of these filled orders, or ends with a run that was for one.
+pub fn DayPlan.overruns(self, let_off: [Order]) -> Bool {
+  steps = @plan.schedule.steps
+  not let_off.is_empty()
+    and (steps.any(step => step.packs_any(let_off)) or steps.last() is some(:separate(_)))
 }
 
 // What the next day's plan can draw on, given that day's own loads.
