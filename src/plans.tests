@@ -11,8 +11,8 @@ import ./core/samples { DrawnLoad, LeftoverKg, MilkFat, Morning, OrderKg, SmallK
 import ./database
 import ./main
 import ./operations { Separation }
-import ./plan_view { LoadView, ShortfallView, StepView }
-import ./scene { log_step, restart }
+import ./plan_view { LoadView, PlanView, ShortfallView, StepView }
+import ./scene { allow, log_step, restart }
 import ./scene { fill, hire, manager, new_product, new_tank, next_day, with_server }
 
 with scenarios
@@ -707,6 +707,65 @@ test "a refusal's more milk gets the plan accepted, and a kilogram less doesn't"
       larger = LoadView { ..listed[1], kg: milk.kg(listed[1].kg.units + kg * 1_000) }
       put_deliveries([listed[0], larger])
       expect manager().put(path, orders).status() == status
+    }
+  })
+}
+
+// ## Two drawn days with allowances
+
+fn steps_in(plan: Reply) -> List<StepView> { json.decode<List<StepView>>(plan.json_at("steps")) }
+
+// Cuts each order that takes several batches, so that its last is only a kilogram or so.
+fn with_small_last_batches(orders: [(Int, Int)], plan: Reply) -> Text {
+  plan_of(orders.map(((id, kg)) => {
+    sizes = steps_in(plan).filter_map(step => {
+      :batch(batch) = step else return none
+      if batch.product_id == id { some(batch.draws.sum(draw => draw.kg.units)) } else { none }
+    })
+
+    (id, if sizes.size > 1 { sizes[..sizes.size - 1].sum() / 1_000 + 1 } else { kg })
+  }))
+}
+
+type AllowedUnits = Int where 0 <= it <= 5_000
+
+test "whenever today's orders are filled, both days' good plans stay good" (
+  morning: Morning,
+  room_kg: (SmallKg, SmallKg),
+  wishes: (Wish, Wish),
+  allowed: [AllowedUnits; 3],
+  loses_milk: Bool,
+) {
+  set_time_limit(5m)
+  with_morning(morning, room_kg, () => {
+    for at, units in allowed { allow(at + 1, products.Allowance.units(units)) }
+    (orders, first) = put_what_can_be_made(this_day, wishes.0) else return
+    _ = manager().put(this_day, with_small_last_batches(orders, first))
+    if loses_milk { _ = read_gauge(1, 0) }
+    is_promised = put_what_can_be_made(tomorrow, wishes.1) is not none
+
+    var before = manager().get(this_day)
+    while not steps_in(before).is_empty() {
+      log_step(before.json_at("steps.0"))
+      plan = manager().get(this_day)
+      expect is_good(plan) or not is_good(before)
+      expect is_good(manager().get(tomorrow)) == is_promised
+
+      unmet = json.decode<List<ShortfallView>>(plan.json_at("shortfalls"))
+      for order in json.decode<PlanView>(plan.body).orders {
+        least = order.kg.units * (100_000 - allowed[order.product_id - 1])
+        expect order.filled == (order.made_kg.units * 100_000 >= least)
+        if not order.filled { continue }
+        expect not unmet.any(each => each.product_id == order.product_id)
+
+        // Only steps that were already shown may still pack it, and only for a good plan's sake.
+        if steps_in(plan)
+            .any(step => step is :batch(made) and made.product_id == order.product_id) {
+          expect steps_in(plan) == steps_in(before)[1..] and (is_promised or is_good(plan))
+        }
+      }
+
+      before = plan
     }
   })
 }

@@ -6,8 +6,7 @@ import server/scenarios { Reply, wait }
 import ./batches { Draw, NewBatch }
 import ./core/milk { Kg }
 import ./plan_view { ShortfallView, StepView }
-import ./products { Allowance }
-import ./scene { fill, hire, log_step, manager, new_product, new_tank, with_server }
+import ./scene { allow, fill, hire, log_step, manager, new_product, new_tank, with_server }
 
 with scenarios
 with keys.Keys, KeyChecks = scene.test_keys()
@@ -17,13 +16,6 @@ const tomorrow: Str = "/plans/2027-03-02"
 
 const cream = 1
 const whole = 2
-
-fn allow(product_id: Int, percent: Allowance) {
-  fat = manager().get("/products").json_at("items.{product_id - 1}.fat_percent")
-  recipe =
-    "\{\"name\":\"{product_id}\",\"fat_percent\":{fat},\"packing_allowance_percent\":{percent}}"
-  expect manager().put("/products/{product_id}", recipe).status() == 200
-}
 
 // Tank 1 has ten tonnes of milk, which would give one of cream. Each product's allowance is 1%.
 fn with_dairy(scene: fn()) {

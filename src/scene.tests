@@ -8,6 +8,7 @@ import server/test_db
 import ./database
 import ./main
 import ./plan_view { LoadView, StepView }
+import ./products { Allowance }
 
 const admin_token: Str = "the admin's token for tests"
 
@@ -39,6 +40,13 @@ pub fn new_tank(kind: Str, capacity_kg: Int) -> Int {
 pub fn new_product(fat_percent: Str) -> Int {
   body = `{"name":"Milk at ` + fat_percent + `%","fat_percent":` + fat_percent + "}"
   manager().post("/products", body).int_at("id")
+}
+
+pub fn allow(product_id: Int, percent: Allowance) {
+  fat = manager().get("/products").json_at("items.{product_id - 1}.fat_percent")
+  recipe =
+    "\{\"name\":\"{product_id}\",\"fat_percent\":{fat},\"packing_allowance_percent\":{percent}}"
+  expect manager().put("/products/{product_id}", recipe).status() == 200
 }
 
 pub fn collect(farm: Str, kg: Int) -> Int {

@@ -3,7 +3,8 @@ import ./planner { make_plan }
 import ./samples { DrawnLoad, Morning, OrderKg, SmallKg, SomeKg, WhichFat }
 import ./schedule { Step }
 import ./samples {
-  cut_down, left_after, load_of, log, no_cream, no_skim, order_of, silo, tank_of, usual, usual_fats,
+  cut_down, left_after, load_of, log, no_cream, no_skim, order_of, part_of, silo, tank_of, usual,
+  usual_fats,
 }
 
 // These two are for a dairy with no deliveries.
@@ -145,6 +146,35 @@ test "a plan isn't resumed if its separator has lost its room, or its feed is no
   expect accepted.resume_on([silo, tank_of(2, :skim, 2, 1, 1_801), no_cream], orders, usual) is none
   expect accepted.resume_on([Tank { ..silo, kind: :skim }, no_skim, no_cream], orders, usual)
     is none
+}
+
+// ## Filled orders
+
+test "a filled order's last batch is resumed only if just that much is unpacked" {
+  tanks = [silo, tank_of(2, :skim, 0, 0, 900), no_cream]
+  plan = make_plan(tanks, [order_of(918, 0.05)], usual)
+  var now = Map.of(tanks, tank => (tank.id, tank))
+  for step in plan.schedule.steps[..2] { log(edit now, step) }
+
+  (accepted, supply) =
+    (record_of(plan, [order_of(918, 0.05)]), Supply { tanks: now.values(), loads: [] })
+  expect accepted.resume(supply, [], usual, let_off: [part_of(18, 0.05)])?.plan.schedule.steps
+    == plan.schedule.steps[2..]
+  expect accepted.resume(supply, [], usual, let_off: [part_of(19, 0.05)]) is none
+}
+
+test "a plan is cut to its other orders, with and without its last runs" {
+  (skim, cream) = (order_of(918, 0.05), order_of(50, 40))
+  supply = Supply { tanks: [silo, tank_of(2, :skim, 0, 0, 900), no_cream], loads: [] }
+  kept = day_plan.make(supply, [skim, cream], usual)
+  expect kept.plan.schedule.steps.size == 5
+
+  // The last run has no room unless the skim is packed.
+  expect cuts(kept, [cream], usual).map(cut => (cut.is_good(), cut.plan.schedule.steps.size))
+    == [(true, 2)]
+
+  roomy = day_plan.make(Supply { ..supply, tanks: [silo, no_skim, no_cream] }, [cream], usual)
+  expect cuts(roomy, [], usual).map(cut => cut.plan.schedule.runs()) == [0, 1]
 }
 
 // ## Loads
