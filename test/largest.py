@@ -128,6 +128,26 @@ def plan_on_deliveries(today, tomorrow, silos, separator):
         assert status == expected, plan
     assert sum("delivery" in step for step in plan["steps"]) == 2 * DELIVERIES
     assert read_at_once("A read that waits for both days' loads", tomorrow, 4) == plan
+    return orders
+
+
+def fill_by_allowance(today, tomorrow, orders, separator):
+    """Every order has a last small batch, which tomorrow's steps start from, and is then let off it."""
+    status, plan = timed_plan("A plan to pack with losses", today, orders(1_000), separator)
+    assert status == 200, plan
+    for step in plan["steps"]:
+        if "batch" in step:
+            step["batch"]["packed_kg"] = round(sum(draw["kg"] for draw in step["batch"]["draws"]) * Decimal("0.99"), 3)
+        ok("POST", "/batches" if "batch" in step else "/separations", step.get("batch") or step["separation"])
+    assert timed_plan("A plan after the last few kilograms", tomorrow, orders(6_500), separator)[0] == 200
+    assert sum("batch" in step for step in ok("GET", f"/plans/{today}")["steps"]) >= ORDERS
+
+    for order in plan["orders"]:
+        recipe = {"name": f"Allowed {order['product_id']}", "fat_percent": order["fat_percent"]}
+        ok("PUT", f"/products/{order['product_id']}", {**recipe, "packing_allowance_percent": 5})
+    plan = read_at_once("A read that drops every order's last batch", today, 4)
+    assert all(order["filled"] for order in plan["orders"]) and plan["steps"] == plan["shortfalls"] == [], plan
+    assert read_at_once("A read of the day after that", tomorrow, 4)["shortfalls"] == []
 
 
 def move_at_once(silos):
@@ -201,7 +221,8 @@ def run():
     assert report["balance"]["losses"]["kg"] == Decimal("0.240"), report["balance"]
 
     plan_both_days(today, tomorrow, products, separator)
-    plan_on_deliveries(today, tomorrow, silos, separator)
+    orders = plan_on_deliveries(today, tomorrow, silos, separator)
+    fill_by_allowance(today, tomorrow, orders, separator)
 
 
 # At noon, so that the day can't change during the run. Etc/GMT+1 is an hour behind UTC.
