@@ -26,6 +26,14 @@ pub data Progress {
 pub Progress is Row
 
 pub fn Progress.is_filled(self) -> Bool {
+  claim result == (@made_grams * 100_000 >= @grams * (100_000 - @allowance.units))
+
+  // No customer is left more than a twentieth short, or short at all of a product with no
+  // allowance.
+  claim if result {
+    20 * @made_grams >= 19 * @grams and (@allowance > 0 or @made_grams >= @grams)
+  }
+
   @made_grams >= @grams or (@grams - @made_grams) * whole_units <= @grams * @allowance.units
 }
 
@@ -50,11 +58,23 @@ fn Progress.unpacked(self) -> Order? {
 
 // All that's unpacked of each order that isn't filled.
 pub fn left_to_make(orders: [Progress]) -> List<Order> {
+  claim every order in orders {
+    order.is_filled() or (order.unpacked() is some(left) and result.has(left))
+  }
+
+  claim every left in result {
+    orders.any(order => not order.is_filled() and order.unpacked() == left)
+  }
+
   orders.filter_map(order => if order.is_filled() { none } else { order.unpacked() })
 }
 
 // The little that's unpacked of each order that only its allowance fills.
 pub fn let_off(orders: [Progress]) -> List<Order> {
+  claim every left in result {
+    orders.any(order => order.is_filled() and order.unpacked() == left)
+  }
+
   orders.filter_map(order => if order.is_filled() { order.unpacked() } else { none })
 }
 
@@ -139,8 +159,18 @@ pub spec fn PlanView.shows(self, planned: DayPlan) -> Bool {
     }
 }
 
+// Whether this says of each order what's really been packed, and whether that fills it.
+pub spec fn PlanView.reports(self, orders: [Progress]) -> Bool {
+  @orders.size == orders.size and every i, order in orders {
+    @orders[i].product_id == order.product_id
+      and @orders[i].kg.units == order.grams
+      and @orders[i].made_kg.units == order.made_grams
+      and @orders[i].filled == order.is_filled()
+  }
+}
+
 pub fn of(day: Date, orders: [Progress], separator: Separator?, planned: DayPlan) -> PlanView {
-  claim result.shows(planned)
+  claim result.shows(planned) and result.reports(orders)
   claim every i, found in shortfall.shortfalls(planned, left_to_make(orders), separator) {
     result.shortfalls[i].states(found)
   }

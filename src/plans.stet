@@ -141,8 +141,12 @@ data Work {
 fn Work.left_to_make(self) -> List<Order> { plan_view.left_to_make(@orders) }
 fn Work.let_off(self) -> List<Order> { plan_view.let_off(@orders) }
 
+spec fn Work.is_served_by(self, planned: DayPlan, supply: Supply) -> Bool {
+  planned.serves(supply, @left_to_make(), @let_off())
+}
+
 fn Work.resume(self, supply: Supply) -> DayPlan? {
-  claim if result is some(planned) { planned.is_for(supply, @left_to_make()) }
+  claim if result is some(planned) { @is_served_by(planned, supply) }
 
   for record in @kept {
     if record.resume(supply, @left_to_make(), @separator, @let_off()) is some(rest) { return rest }
@@ -152,7 +156,8 @@ fn Work.resume(self, supply: Supply) -> DayPlan? {
 }
 
 fn Work.plan(self, supply: Supply) -> DayPlan {
-  claim result.is_for(supply, @left_to_make())
+  claim @is_served_by(result, supply)
+  claim if @resume(supply) is none { result.is_for(supply, @left_to_make()) }
 
   kept = @resume(supply) else return day_plan.make(supply, @left_to_make(), @separator)
   if not @is_being_set { return kept }
@@ -170,6 +175,8 @@ fn Work.overrun(self, supply: Supply) -> DayPlan? {
 
 // What could take the place of kept steps that overrun, with the best first.
 fn Work.without_filled(self, kept: DayPlan) -> List<DayPlan> {
+  claim every other in result { other.is_for(kept.intake.supply, @left_to_make()) }
+
   var others = accepted.cuts(kept, @left_to_make(), @separator)
   others.insert(0, day_plan.make(kept.intake.supply, @left_to_make(), @separator))
   others.sorted_by(other => (other.plan.unmet_grams(), other.intake.counted.size))
@@ -207,6 +214,18 @@ fn Facts.today(self) -> read Work {
 // Kept steps may go on packing an order that's been filled. Those are dropped, unless a plan that
 // was shown as good can't stay good without them.
 fn Facts.todays_plan(self) -> DayPlan {
+  claim @today().is_served_by(result, @supply)
+  claim if @today().resume(@supply) is none { result.is_for(@supply, @today().left_to_make()) }
+
+  // Dropping steps never leaves a good plan short, today's or tomorrow's.
+  claim if @today().plan(@supply).is_good() { result.is_good() }
+  claim {
+    before = @today().plan(@supply)
+    if @counting_on(before) is some(next) and next.plan(before.leaves(@tomorrows_loads)).is_good() {
+      next.plan(result.leaves(@tomorrows_loads)).is_good()
+    }
+  }
+
   kept = @today().plan(@supply)
   if not kept.overruns(@today().let_off()) { return kept }
 
@@ -242,10 +261,10 @@ data Worked {
 // Returns any plan of the earlier work, and the day's own. Tomorrow gets what today's plan will
 // leave, so that no milk is promised twice.
 fn Facts.plans(self) -> (DayPlan?, DayPlan) {
-  claim if @earlier is some(today) {
-    result.1.is_for(today.plan(@supply).leaves(@tomorrows_loads), @work.left_to_make())
+  claim if @earlier is none {
+    @work.is_served_by(result.1, @supply)
   } else {
-    result.1.is_for(@supply, @work.left_to_make())
+    @work.is_served_by(result.1, @todays_plan().leaves(@tomorrows_loads))
   }
 
   // No load is counted by both days, or twice by one.
@@ -262,7 +281,10 @@ fn Facts.plans(self) -> (DayPlan?, DayPlan) {
 }
 
 fn work_out(request: http.Request, facts: Facts) -> Worked {
-  claim if succeeds { result.view.shows(facts.plans().1) }
+  claim if succeeds {
+    result.view.shows(facts.plans().1) and result.view.reports(facts.work.orders)
+  }
+
   claim if succeeds {
     work = facts.work
     every i, found in shortfall.shortfalls(facts.plans().1, work.left_to_make(), work.separator) {

@@ -89,7 +89,9 @@ pub fn Accepted.resume(
   separator: Separator?,
   let_off: [Order] = [],
 ) -> DayPlan? {
-  claim if result is some(rest) { rest.is_for(supply, orders) and rest.is_good() != @is_short }
+  claim if result is some(rest) {
+    rest.serves(supply, orders, let_off) and rest.is_good() != @is_still_short(let_off)
+  }
 
   if separator != @separator { return none }
   record = Accepted { ..self, is_short: @is_still_short(let_off) }
@@ -99,11 +101,15 @@ pub fn Accepted.resume(
     plan = try with_step(plan, choice_of(step), separator, draws_of(step))
   }
 
-  plan.unmet.retain(order => not order.is_among(let_off))
+  prove plan.is_for(intake.tanks, orders + let_off)
+  plan.let_off(let_off)
+  prove plan.lets_off(intake.tanks, orders, let_off)
   if plan.unmet.is_empty() != record.is_short { DayPlan { intake, plan } } else { none }
 }
 
 fn Accepted.is_still_short(self, let_off: [Order]) -> Bool {
+  claim if let_off.is_empty() or not @is_short { result == @is_short }
+
   if let_off.is_empty() or not @is_short { return @is_short }
   @orders.any(order => not order.is_among(let_off) and @grams_for(order) < order.grams)
 }
@@ -119,6 +125,8 @@ fn Accepted.grams_for(self, order: Order) -> Int {
 // The ways to leave out the plan's batches for any other orders: with no run after the last batch
 // that's left, and then with every run, since the next day may need what those give.
 pub fn cuts(kept: DayPlan, orders: [Order], separator: Separator?) -> List<DayPlan> {
+  claim every cut in result { cut.is_for(kept.intake.supply, orders) }
+
   all = kept.plan.schedule.steps
   left = all.filter(step => step is :separate(_) or step.packs_any(orders))
   end = (left.find_last_where(step => step is :blend(_)) else -1) + 1
@@ -128,6 +136,8 @@ pub fn cuts(kept: DayPlan, orders: [Order], separator: Separator?) -> List<DayPl
 
 // Each blend is found again, so that the result can be kept.
 fn replay(intake: Intake, steps: [Step], orders: [Order], separator: Separator?) -> DayPlan? {
+  claim if result is some(cut) { cut.is_for(intake.supply, orders) }
+
   var plan = Plan { schedule: Schedule(intake.tanks), unmet: copy orders }
   for step in steps { plan = try with_step(plan, choice_of(step), separator, none) }
   DayPlan { intake, plan }

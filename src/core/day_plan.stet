@@ -11,6 +11,12 @@ pub spec fn DayPlan.is_for(self, supply: Supply, orders: [Order]) -> Bool {
   @intake.supply == supply and @plan.is_for(@intake.tanks, orders)
 }
 
+// With no order let off, this is just `is_for`.
+pub spec fn DayPlan.serves(self, supply: Supply, orders: [Order], let_off: [Order]) -> Bool {
+  @is_for(supply, orders)
+    or (@intake.supply == supply and @plan.lets_off(@intake.tanks, orders, let_off))
+}
+
 pub fn DayPlan.is_good(self) -> Bool { @plan.unmet.is_empty() }
 
 // Whether it has a batch for one of these filled orders, or ends with a run that was for one.
@@ -53,7 +59,7 @@ pub fn make(supply: Supply, orders: [Order], separator: Separator?) -> DayPlan {
 // A manager who sets the same plan again gets the use of any milk that has come since. But good
 // steps aren't given up for the planner's second choice, unless that saves waiting.
 pub fn make_again(kept: DayPlan, orders: [Order], separator: Separator?) -> DayPlan {
-  claim if kept.is_for(kept.intake.supply, orders) { result.is_for(kept.intake.supply, orders) }
+  claim identical(result, kept) or result.is_for(kept.intake.supply, orders)
   claim if kept.is_good() { result.is_good() }
 
   supply = kept.intake.supply

@@ -41,12 +41,37 @@ pub spec fn Plan.is_for(self, tanks: [Tank], orders: [Order]) -> Bool {
   }
 }
 
+// The same, except for the filled orders in `let_off`. None of those is reported as unmet, and no
+// more of one is blended than is unpacked.
+pub spec fn Plan.lets_off(self, tanks: [Tank], orders: [Order], let_off: [Order]) -> Bool {
+  @schedule.start == tanks and every id: Int, fat: Percent {
+    if let_off.any(order => order.product_id == id) {
+      ordered(@unmet, id, fat) == 0
+        and blended(@schedule.steps, id, fat) <= ordered(orders + let_off, id, fat)
+    } else {
+      blended(@schedule.steps, id, fat) + ordered(@unmet, id, fat) == ordered(orders, id, fat)
+    }
+  }
+}
+
 // Whether this plan starts from the same tanks as the other, and is for the same orders.
 pub spec fn Plan.continues(self, other: Plan) -> Bool {
   @schedule.start == other.schedule.start and every id: Int, fat: Percent {
     blended(@schedule.steps, id, fat) + ordered(@unmet, id, fat)
       == blended(other.schedule.steps, id, fat) + ordered(other.unmet, id, fat)
   }
+}
+
+// Takes filled orders out of what the plan reports as unmet.
+pub fn Plan.let_off(edit self, filled: [Order]) {
+  claim identical(@schedule, old @schedule)
+  claim every orders: [Order] {
+    if (old self).is_for(@schedule.start, orders + filled) {
+      @lets_off(@schedule.start, orders, filled)
+    }
+  }
+
+  @unmet.retain(order => not order.is_among(filled))
 }
 
 // Which milk is separated first. The richest gives the most cream, and the leanest the most skim
