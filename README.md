@@ -57,7 +57,7 @@ Masses are kilograms and richness is percent by mass, each with up to three deci
 | Operator | `POST /tanks/:id/reading` | `kg`, as the gauge shows it |
 | Its author | `POST /movements/:id/undo` | `note` |
 | Manager | `POST /tanks`, `PUT /tanks/:id` | `name`, `kind` (`milk`, `skim` or `cream`), `capacity_kg` |
-| Manager | `POST /products`, `PUT /products/:id` | `name`, `fat_percent` |
+| Manager | `POST /products`, `PUT /products/:id` | `name`, `fat_percent`, `packing_allowance_percent`? (0 to 5, and 0 if it's left out) |
 | Manager | `PUT /deliveries/:day` | `deliveries`: 0 to 100, each a `farm`, `kg`, `fat_percent` and `tank_id` |
 | Manager | `PUT /plans/:day`, `DELETE /plans/:day` | To put one: `orders` (each a `product_id` and `kg`), `separator`? |
 | Manager | `GET /report?from=&to=` | `to` is today by default, and `from` is `to` |
@@ -73,6 +73,10 @@ A long list has a `next`, to pass back as `after`. Send an `Idempotency-Key` hea
 **Deliveries** are the milk that the manager expects today or tomorrow, and putting them replaces that day's. A farm that's listed twice gets 400, with the code `same_farm`. A delivery stands for the first collection recorded from its farm on its day that isn't canceled, and then has that one's `collection_id` and `status`. **The farm's name must match exactly,** capitals and spaces included. With no such collection, a delivery is `canceled` if one was canceled, and otherwise `expected`, or `missed` once its day is over.
 
 **A plan** is for today or tomorrow. A batch counts toward the plan of the day on which it's logged, even if it was meant for tomorrow, so pack tomorrow's orders tomorrow. Each of its `steps` is a `delivery` to wait for, or else a `separation` or a `batch`, which holds the body that logs it. The steps are worked out at each read, from what the tanks hold then, what's still to come and what's left to make. Once a plan has been accepted, or anyone has read it with no shortfall, its steps are kept. While it's followed exactly, a read shows the rest of them, even after a restart, or if milk comes and goes in tanks that they don't draw on.
+
+**An order is `filled`** once that day's `made_kg` falls short of its `kg` by no more than its product's `packing_allowance_percent` of that `kg`, with no rounding. It then has no steps and no shortfall, and takes no more milk. Until then, a plan aims at all that's left of it, and states any shortfall in full. An undo, a larger order or a changed allowance counts from the next read. What's lost in packing is still a loss in the books and the report.
+
+An order that's made in several batches may be filled before its last. A read then works out the rest of today's plan, and tomorrow's, without that batch. **But if a plan that was shown as good would come out short, the filled order's steps stay** for as long as they're needed, as when its last batch empties the skim tank for the next run.
 
 A plan separates the richest milk first. If that leaves anything unmade, it also tries the leanest first, and uses that if it leaves fewer kilograms unmade. It tries no other order of silos, so it may refuse orders that need, say, the middle one of three to go first.
 
@@ -115,12 +119,17 @@ A refusal may also have `more_milk_kg`: whole kilograms that would get the plan 
 - No step of a plan draws more than its tank holds by then.
 - The books accept each separation and batch in turn, and lose nothing by it. It gives the very fat and protein that the planner worked out, in the batch and in every tank. That leaves out a load's protein, which a plan doesn't count.
 - A plan only has blends whose fat is within a gram of the target for each tank drawn on, plus half a gram. The planner checks each one, and reports an order as short if it can't meet that.
-- Every gram that's left to make is either blended or reported as short, and a plan with a shortfall isn't accepted.
+- Every gram that's left to make of an order that isn't filled is either blended or reported as short, and a plan with a shortfall isn't accepted.
 - The steps and shortfalls that a plan shows are those, in order, after a step for each load that it counts. Tomorrow's plan starts from the tanks as today's leaves them.
 - If the planner can fill every order once the separator has two new, empty tanks, with the loads or without, each shortfall lacks `room` and has no amounts. That it's given the right two tanks is only tested.
 - Any other shortfall's `missing_kg` is exact, and it lacks `milk` just when that's above zero. Its missing or excess fat is that of the richest or leanest blend of what the plan leaves over, once each `milk` tank that the separator can split has been separated. That's to within 2.5 g, plus half a gram for each tank, or a gram for each that would be separated.
 - A shortfall that lacks milk, fat or skim has an amount above zero for it.
 - Reading a plan never runs the code that sets or deletes one, and only answers once any steps that it picked out to keep have been saved. That it picks the right ones is only tested.
+
+**Allowances**
+- A plan shows an order as `filled` just when no more than its allowance is unpacked, and shows what was really packed. So a filled order is never more than 5% short, or short at all with no allowance.
+- No part of a filled order is reported as short. A plan with no kept steps to go by packs none of it, and kept steps pack no more than is unpacked.
+- Dropping a filled order's steps never leaves today's good plan short. Nor does it leave tomorrow's short, if its kept steps start from them, unless today's is being put. The planner checks both each time. That the steps are dropped when they can be is only tested.
 
 **Loads**
 - A plan's other steps start from the tanks with just the mass and fat of its counted loads added, each to its own tank, and no tank overfilled.
@@ -145,12 +154,13 @@ With generated cases, against a plain model:
 
 With generated cases:
 - That a plan which was accepted or read as good shows the same steps to its end, whatever happens in the tanks that they don't draw on, and that tomorrow's doesn't change while today's is followed, even if today's is short. That includes plans with loads, in whatever order those come.
+- That with allowances, which can change those steps, both days' good plans stay good.
 - That `tomorrow_shortfalls` is what tomorrow's plan then shows.
 - That the planner plans no part of an order that the milk can't really give, and separates nothing for one.
 - Who may do what. Every role is also tried on every job.
 - Which names are refused, and why.
 - That a token works until it's replaced or revoked, and never after.
 
-With examples: that a load is in no tank, movement or report, that the planner separates no more than it needs, that people can work at once or through crashes and lost replies, and that reads which race with the manager never bring a plan back.
+With examples: that a load is in no tank, movement or report, that an allowance changes nothing in the books or the report, that the planner separates no more than it needs, that people can work at once or through crashes and lost replies, and that reads which race with the manager never bring a plan back.
 
 NOTES.md has the planner's limits.
