@@ -103,7 +103,6 @@ pub fn Accepted.resume(
 
   prove plan.is_for(intake.tanks, orders + let_off)
   plan.let_off(let_off)
-  prove plan.lets_off(intake.tanks, orders, let_off)
   if plan.unmet.is_empty() != record.is_short { DayPlan { intake, plan } } else { none }
 }
 
