@@ -737,6 +737,29 @@ test "whenever today's orders are filled, both days' good plans stay good" (
   loses_milk: Bool,
 ) {
   set_time_limit(5m)
+  follow_with_allowances(morning, room_kg, wishes, allowed, loses_milk)
+}
+
+// The lean milk takes two rounds or more, and its last batch may make room for the cream's run.
+test "both days' good plans stay good when an order is filled and the skim tank is full" (
+  skim_room: SmallKg,
+  cream_kg: LeftoverKg,
+  later: Wish,
+  loses_milk: Bool,
+) {
+  set_time_limit(5m)
+  morning = Morning { skim: (0, none), cream: (0, none), silos: [(5_000, 4_000), (5_000, 3_500)] }
+  wishes: (Wish, Wish) = ((1, 2_000, cream_kg), later)
+  follow_with_allowances(morning, (skim_room, 200), wishes, [0, 5_000, 0], loses_milk)
+}
+
+fn follow_with_allowances(
+  morning: Morning,
+  room_kg: (SmallKg, SmallKg),
+  wishes: (Wish, Wish),
+  allowed: [AllowedUnits],
+  loses_milk: Bool,
+) {
   with_morning(morning, room_kg, () => {
     for at, units in allowed { allow(at + 1, products.Allowance.units(units)) }
     (orders, first) = put_what_can_be_made(this_day, wishes.0) else return
