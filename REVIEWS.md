@@ -19,7 +19,7 @@ Tank 2 can take 900 kg.
 
 Tomorrow's plan goes short in the same way. Let tank 2 take 1,000 kg, and tank 3 100 kg. Put today's for 102 kg at 40%, 915 kg at 0.05% and 137 kg at 1%, each with an allowance of 5%. Discard 1 kg from tank 1, and read its seven steps. Put tomorrow's for 121 kg at 40% and 3 kg at 18%, which is accepted. Log the first five of the seven, and read both days after the second and the fifth. Tomorrow's is then 2 kg short. Without the reads after the second step, it's good.
 
-This came up in 8 of about 1,000 dairies that were drawn to have a small last batch, and the worst was 81 kg short. In each, the operator went on with steps that a read had found. It never happened with the accepted steps, or when each step was taken from the latest read.
+This came up in 8 of about 1,000 dairies that were drawn to have a small last batch, and one was 81 kg short. In each, the operator went on with steps that a read had found. It never happened with the accepted steps, or when each step was taken from the latest read.
 
 **2. Milk is still separated for a filled order once nothing needs it.** This one is small.
 
@@ -39,7 +39,7 @@ Each of these was seen, and follows from a rule or a limit that README.md or NOT
 2. **Tomorrow's orders are asked for again if they're packed today.** Put tomorrow's plan for 6,000 kg at 4.045%, and log its step today. It then asks for 4,000 kg more, and is 2,000 kg short.
 3. **Half a kilogram left in the pipes can cost a whole order,** if old cream has to be used up first. Tank 1 has 9,500 kg at 3.4%, tank 2 has 100 kg at 0.08% and can take 3,000, tank 3 has 70 kg at 38% and can take 1,000, and a second silo has 1,500 kg at 5.1%. A plan for 260 kg at 18%, 230 kg at 40%, 2,700 kg at 3.5% and 1,400 kg at 1% is accepted, each with an allowance of 1%. Follow each read, and pack 99.5% of each batch. After the third, all 230 kg of cream is short, and it's never made. This was 1 of 420 such days.
 4. **With old cream in its tank, the order of the orders can decide a refusal.** Tank 1 has 9,000 kg at 3.8%, tank 2 has 500 kg at 0.08%, tank 3 has 280 kg at 30%, and a second silo has 4,000 kg at 3.4%, with ample room. 260 kg at 38%, 2,800 kg at 3.25%, 5,000 kg at 2% and 4,700 kg at 0.05% are refused, with all of the first short. In reverse order they're accepted.
-5. **An operator can be sent back for 3 kg of a filled order that nothing needs.** Tank 2 can take 900 kg. Put 918 kg at 0.05% and 260 kg at 18%, each with an allowance of 5%, and 101 kg at 40%, and log three steps. The skim's last batch has to stay, and the 18% order's stays with it. With the first two orders swapped, that one is dropped. This goes with the open question in NOTES.md.
+5. **An operator can be sent back for 3 kg of a filled order that nothing needs.** Tank 2 can take 900 kg. Put 918 kg at 0.05% and 260 kg at 18%, each with an allowance of 5%, and 101 kg at 40%, and log three steps, each from a new read. The skim's last batch has to stay, and the 18% order's stays with it. With the first two orders swapped, that one is dropped. This goes with the open question in NOTES.md.
 6. **Any batch fills an order, whatever its fat.** 500 kg of whole milk that's logged as 40% cream shows that order as `filled`. The plan gives no sign of it.
 7. **Renaming a product sets its allowance to 0,** unless the request repeats it. The ticket asks for that.
 8. **A gauge reading can make up a tank's richness.** Draw 999.99 kg of 1,000 kg at 4%, and read the gauge as 50 kg. The books then have 50 kg with no fat or protein, since the last 10 g had none.
