@@ -105,6 +105,8 @@ A refusal may also have `more_milk_kg`: whole kilograms that would get the plan 
 
 ## What's proved
 
+The proofs are about the tanks, loads, orders and entries that they're given. Reading those from the database, adding up what's been packed, telling today from tomorrow, passing a request to the right arithmetic, saving and writing JSON are only tested.
+
 **The books**
 - Every movement accounts for each gram of fat, protein and milk, and leaves each tank between empty and full. Its entries put each amount in its own account and its own tank.
 - An unloading adds just the load to its tank.
@@ -112,33 +114,36 @@ A refusal may also have `more_milk_kg`: whole kilograms that would get the plan 
 - Skim has its stated fat, rounded down to the gram, and the cream has the rest. Each has its share of the protein, to within a gram and a half.
 - Milk that's lost in any of those, or at a gauge reading, is booked with just its share of the fat and the protein, to the nearest gram.
 - A test sets a tank or a batch to what was found, to the nearest gram. A reading sets a tank to the mass that was found, and keeps its richness.
-- An undo puts each tank back as it was, and cancels the other entries. That the old entries balance, and can be taken out of the tanks, is checked on every call.
+- An undo cancels a movement's entries, which puts each tank back as it was if nothing has changed it since. That the old entries balance, and can be taken out of the tanks, is checked on every call.
 - A movement that fits its tanks is accepted. For a separation, that's only proved of a plan's own steps.
 
 **Plans**
+
+It's proved that a plan's steps can be done, but not that the planner finds a plan whenever there is one. That orders within reach are accepted, and that a good plan stays good while it's followed, are only tested.
 - No step of a plan draws more than its tank holds by then.
 - The books accept each separation and batch in turn, and lose nothing by it. It gives the very fat and protein that the planner worked out, in the batch and in every tank. That leaves out a load's protein, which a plan doesn't count.
 - A plan only has blends whose fat is within a gram of the target for each tank drawn on, plus half a gram. The planner checks each one, and reports an order as short if it can't meet that.
 - Every gram that's left to make of an order that isn't filled is either blended or reported as short, and a plan with a shortfall isn't accepted.
-- The steps and shortfalls that a plan shows are those, in order, after a step for each load that it counts. Tomorrow's plan starts from the tanks as today's leaves them.
-- If the planner can fill every order once the separator has two new, empty tanks, with the loads or without, each shortfall lacks `room` and has no amounts. That it's given the right two tanks is only tested.
-- Any other shortfall's `missing_kg` is exact, and it lacks `milk` just when that's above zero. Its missing or excess fat is that of the richest or leanest blend of what the plan leaves over, once each `milk` tank that the separator can split has been separated. That's to within 2.5 g, plus half a gram for each tank, or a gram for each that would be separated.
+- A plan shows just the steps and shortfalls that were worked out, in order, after a step for each load that it counts.
+- Tomorrow's plan is worked out after today's. That it starts from just what today's steps leave in the tanks is only tested.
+- If the planner could fill every order with two new, empty tanks for the separator, with the loads or without, each shortfall lacks `room` and has no amounts. That it imagines the right two tanks is only tested.
+- Any other shortfall is measured against what the plan leaves over, as if each `milk` tank that the separator can split had been separated. Its `missing_kg` is exact, and it lacks `milk` just when that's above zero. Its missing or excess fat is that of the richest or leanest blend, to within 2.5 g, plus half a gram for each tank, or a gram for each that would be separated.
 - A shortfall that lacks milk, fat or skim has an amount above zero for it.
-- Reading a plan never runs the code that sets or deletes one, and only answers once any steps that it picked out to keep have been saved. That it picks the right ones is only tested.
+- Reading a plan never sets or deletes one, and only answers once it has saved any steps that it means to keep. That it keeps the right ones is only tested.
 
 **Allowances**
-- A plan shows an order as `filled` just when no more than its allowance is unpacked, and shows what was really packed. So a filled order is never more than 5% short, or short at all with no allowance.
-- No part of a filled order is reported as short. A plan with no kept steps to go by packs none of it, and kept steps pack no more than is unpacked.
-- Dropping a filled order's steps never leaves today's good plan short. Nor does it leave tomorrow's short, if its kept steps start from them, unless today's is being put. The planner checks both each time. That the steps are dropped when they can be is only tested.
+- A plan shows an order as `filled` just when no more than its allowance is unpacked. So a filled order is never more than 5% short, or short at all with no allowance. An allowance doesn't change its `made_kg`.
+- No part of a filled order is reported as short. A plan that's worked out afresh packs none of it, and kept steps pack no more than is unpacked.
+- A filled order's steps are only dropped from today's good plan if the new steps are good too. A read also keeps tomorrow's plan good, if that depends on the old steps. The planner checks both each time. Telling whether tomorrow's depends on them, and dropping them whenever they can be, are only tested.
+
+That last proof only covers the new steps. If an operator goes on with the old ones after a read has replaced them, either day's plan can come out short (see REVIEWS.md).
 
 **Loads**
 - A plan's other steps start from the tanks with just the mass and fat of its counted loads added, each to its own tank, and no tank overfilled.
-- No load is counted by both today's plan and tomorrow's, or twice by either. That one which has been unloaded is no longer offered to them is only tested.
-- Counting the loads only leaves out one that wouldn't fit beside the rest.
-- A plan with no kept steps to go by waits for no load if the planner can fill every order from the tanks alone. Otherwise it leaves no more unmade than those would, and is accepted if the planner can fill every order with the loads.
-- The plan would be accepted with `more_milk_kg` added to the load, and wouldn't with one fewer. Which load that is, and when the amount is absent, are only tested.
-
-The proofs are about the tanks, loads, orders and entries that they're given. Reading those from the database, telling today from tomorrow, passing a request's fields to the arithmetic, saving and writing JSON are only tested.
+- No load is counted by both today's plan and tomorrow's, or twice by either. That a load stops being counted once it's unloaded is only tested. If the driver spells the farm another way, or records it on another day, the same milk is counted both in its tank and as a load.
+- A plan that's worked out afresh waits for no load if the planner can fill every order from the tanks alone. Otherwise it leaves no more unmade than the tanks alone would, and is accepted if the planner can fill every order with the loads.
+- If such a plan counts loads, it only leaves out one that wouldn't fit beside the rest.
+- `more_milk_kg` is an amount that the planner tried and found enough, where one fewer wasn't. That a trial adds that amount to the right load, and when the amount is absent, are only tested.
 
 **Postgres checks at each commit** that a movement's entries add up to zero, that a tank holds the sum of its entries and no more than its capacity, that a collection is unloaded once, and that no movement or entry is changed or deleted.
 
@@ -154,7 +159,7 @@ With generated cases, against a plain model:
 
 With generated cases:
 - That a plan which was accepted or read as good shows the same steps to its end, whatever happens in the tanks that they don't draw on, and that tomorrow's doesn't change while today's is followed, even if today's is short. That includes plans with loads, in whatever order those come.
-- That with allowances, which can change those steps, both days' good plans stay good.
+- That with allowances, which can change those steps, both days' good plans stay good if each step is taken from the latest read.
 - That `tomorrow_shortfalls` is what tomorrow's plan then shows.
 - That the planner plans no part of an order that the milk can't really give, and separates nothing for one.
 - Who may do what. Every role is also tried on every job.
