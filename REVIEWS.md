@@ -54,3 +54,45 @@ All of it was over HTTP, with `stet run`.
 - A restart in the middle of a plan, and a real midnight with one load in its tanker and one missed.
 - Odd names, numbers, dates and ids, and the edges of the allowance.
 - 200 tanks, 100 orders and 200 loads, with small separator tanks. The slowest read took 2 s, and the slowest refusal 6 s.
+
+## 2027-01-09, again, of 115a24d
+This looked where the review above didn't, and found one more bug. The code hasn't changed, so the two above are still there. Unless an input says otherwise, the dairy is the one above, and tank 2 can take 20,000 kg.
+
+### Bug
+**A mistake that's been undone leaves tomorrow's good plan short, because someone read today's in between.**
+
+Tank 1 has 6,000 kg at 4.8%, and tank 2 can take 3,000 kg. Tank 4 is a second silo, with 6,000 kg at 3.3%. The one product is at 12%, with no allowance.
+1. Put today's plan for 1,000 kg, and tomorrow's for 900 kg. Both are accepted, and today's separates 1,721 kg from tank 1.
+2. Log a gauge reading of 0 kg for tank 1, as if it were meant for another tank.
+3. Read today's plan, as anyone. A driver will do.
+4. Undo the reading, and read both plans.
+
+- Right answer: no shortfall on either day, which is what it gives without the read in step 3. The tanks and orders are just as they were when both plans were accepted, and no step has been taken. Rule 5 says that a good plan stays good "however often it's read". NOTES.md does say that a read's steps are tried first, but README.md only has today's plan taking from tomorrow's with a warning, when the manager puts it.
+- What it did: today's still has the steps from step 3, which separate 2,914 kg from tank 4. Tomorrow's is 688 kg short, for lack of `room`, and stays so once those are logged. Today's shows no sign of it. Putting today's again, before any step is taken, makes both good.
+
+Tomorrow's came out short in 20 of about 1,700 drawn dairies with one such mistake, by up to 548 kg. Today's never did. In the same way, today's can go on waiting for a load, after an undo has given it back all the milk that it needs.
+
+### For the owner to decide
+Each of these was seen, and follows from a rule or a limit that README.md or NOTES.md gives. The first two matter most.
+
+1. **Correcting yesterday's batch fills today's order.** Both days order 2,000 kg at 4.045%, with an allowance of 1%. Yesterday's batch was logged without its `packed_kg`, so today it's undone, and logged again with 1,990 kg. Today's order is then `filled`, with no steps, though nothing has been packed today.
+2. **A kilogram too much cream can stop a whole order.** A plan for 500 kg at 40% separates 5,000 kg. The operator logs 501 kg of cream and 4,499 kg of skim, so the cream is 39.92%. All 500 kg is then short for lack of `room`, with no steps, though both tanks have room. So it is with 500.1 kg, or a test of 39.99%, and an order at 0.05% is all short if the skim is logged at 0.051%. The allowance is only for mass. Putting the plan again with the cream set to 45% gets past the first of these, but nothing says so.
+3. **Spilled cream is booked as whole milk.** Separate 1,000 kg, spill half of the cream, and log 900 kg of skim and 50 kg of cream. The report has 2 kg of fat lost, where 20 kg was, and the books have the cream at 76%. A plan for 90 kg at 40% then lets it down with as much milk, which would really give 22%. Logging all 100 kg, and then a discard, avoids that.
+4. **A sample that's entered late makes up a loss.** A tank with 1,000 kg at 3.4% is sampled, and 9,000 kg at 4.4% is unloaded into it before the laboratory enters the result. The report has 90 kg of fat lost.
+5. **A collection that's recorded twice is planned on until it's canceled.** A farm's 5,000 kg is listed once and recorded twice, and the second record is unloaded. A week later, a plan for 20,000 kg is accepted on 15,000 kg, and waits for the first.
+6. **A farm's second load of a day can't be planned on.** If its morning milk has been unloaded, a delivery that's listed for the evening is `unloaded` at once.
+7. **Deleting today's plan can leave tomorrow's short, with no warning.** Put today's for 4,500 kg at 0.05%, and tomorrow's, with no separator, for 500 kg at 40%. Deleting today's gets 204, and all of tomorrow's is short.
+8. **An order that's unmade at midnight drops out of sight.** Yesterday's plan gets 409, and nothing is carried over.
+9. **A step may draw a few grams.** From milk at 4.2%, 300 kg at 40% is planned as 299.997 kg of cream and 0.003 kg from the silo.
+
+### What was tried
+All of it was over HTTP. Midnights and past years were made by moving the dates in the database. Nothing else was wrong, and the only 5xx replies were the 503s below.
+- Five years of books, with 190,000 movements. A write took 0.06 s at most, and a report of all five years 1 s. With eight callers at once and no pauses, 2 of about 600 requests got 503.
+- Two copies of the server, with about 1,000 database connections cut partway. Each request that got 503 was retried with its `Idempotency-Key`, and each of 1,500 movements was booked once. Paging gave each once.
+- Upgrades from e26234a and 08d9c09, in the middle of both days' plans. The steps, the report and a used key were all kept.
+- 330 drawn weeks, each with seven midnights, loads and allowances. No good plan went short, or changed at midnight.
+- 3,900 drawn runs of 70 changes of every kind, from a gram to 1,000 tonnes and from 0% to 100%. Every step that was logged was accepted, no good plan went short by being followed from the latest read, and a second read always matched the first.
+- About 1,600 plans with their batches taken in another order, and 1,600 that were followed after a gauge found less milk. No shortfall grew by more than 3 kg, though ten shrank by more, one by 410 kg.
+- About 12,000 plans with the largest empty tanks for the separator. None lacked `room`, and none that was accepted was refused with smaller orders.
+- About 250 more shapes of the largest dairy. The slowest request took 5 s.
+- Days on which the clocks change, including at midnight, misspelled and repeated fields, undoing a tested batch, changing a tank or a product under a plan, and README.md's example.
