@@ -88,6 +88,12 @@ pub fn held(tank_id: Int) -> (Text, Int) {
   (reply.json_at("contents.kg"), reply.int_at("contents.fat_grams"))
 }
 
+pub fn undo(movement_id: Int) -> Reply {
+  reply = manager().post("/movements/{movement_id}/undo", `{"note":"A mistake"}`)
+  expect reply.status() == 201
+  reply
+}
+
 pub fn restart() {
   kill()
   start([])

@@ -1,0 +1,106 @@
+// Batches that are undone, and logged again in their place.
+import json
+import keys
+import tasks
+import server/scenarios { Reply, TestClient }
+import ./scene { allow, fill, hire, manager, new_product, new_tank, next_day, undo, with_server }
+
+with scenarios
+with keys.Keys, KeyChecks = scene.test_keys()
+
+// Tank 1 has ten tonnes of milk. Product 1 is that milk as it is, with an allowance of 1%.
+fn with_dairy(scene: fn()) {
+  with_server(() => {
+    _ = fill(new_tank("milk", 20_000), 10_000, "4.045")
+    allow(new_product("4.045"), 1)
+    scene()
+  })
+}
+
+fn order_whole(path: Str) {
+  expect manager().put(path, `{"orders":[{"product_id":1,"kg":2000}]}`).status() == 200
+}
+
+// Draws two tonnes.
+fn pack(packed_kg: Int = 2_000, replaces: Int? = none, by: TestClient = manager()) -> Reply {
+  field = if replaces is some(id) { ",\"replaces\":{id}" } else { "" }
+  by.post(
+    "/batches",
+    `{"product_id":1,"draws":[{"tank_id":1,"kg":2000}],"packed_kg":` + "{packed_kg}{field}}",
+  )
+}
+
+test "correcting yesterday's batch leaves today's order as it was" {
+  with_dairy(() => {
+    first = pack().int_at("id")
+    next_day()
+    order_whole("/plans/2027-03-02")
+    before = manager().get("/plans/2027-03-02")
+    expect before.json_at("orders.0.made_kg") == "0.000"
+    expect before.json_at("orders.0.filled") == "false"
+    expect before.json_at("steps")
+      == `[{"batch":{"product_id":1,"draws":[{"tank_id":1,"kg":2000.000}]}}]`
+
+    _ = undo(first)
+    second = pack(1_990, replaces: first)
+    expect second.status() == 201 and manager().get("/plans/2027-03-02").body == before.body
+
+    // It's still booked, listed and reported today.
+    id = second.int_at("id")
+    batch = manager().get("/batches/{id}")
+    for shown in [second, batch, manager().get("/movements/{id}")] {
+      expect shown.int_at("replaces") == first and shown.text_at("day") == "2027-03-02"
+    }
+
+    expect manager().get("/batches?day=2027-03-02").json_at("items") == "[{batch.body}]"
+    report = manager().get("/report")
+    expect report.json_at("balance.products.kg") == "-10.000"
+    expect report.json_at("balance.losses.kg") == "10.000"
+    expect report.int_at("balance.losses.fat_grams") == 404
+
+    expect not undo(id).contains("replaces")
+    expect pack(1_985, replaces: id).status() == 201
+    expect manager().get("/plans/2027-03-02").body == before.body
+  })
+}
+
+fn expect_refusal(replaces: Int, status: Int) {
+  books: List<Text> = ["/tanks", "/movements", "/report"]
+  before = books.map(path => manager().get(path).body)
+  reply = pack(replaces: replaces)
+  expect reply.status() == status
+  if status == 409 { expect reply.text_at("code") == "not_replaceable" }
+  expect books.map(path => manager().get(path).body) == before
+}
+
+test "only a batch that's been undone can be replaced, and by one batch at a time" {
+  with_dairy(() => {
+    order_whole("/plans/2027-03-01")
+    first = pack().int_at("id")
+    expect_refusal(first, 409)
+
+    analysis = `{"fat_percent":4,"protein_percent":3.3}`
+    tested = manager().post("/batches/{first}/test", analysis).int_at("id")
+    (_, undone) = (undo(tested), undo(first).int_at("id"))
+    second = pack(1_990, replaces: first).int_at("id")
+    plan = manager().get("/plans/2027-03-01")
+    expect plan.json_at("orders.0.filled") == "true"
+    expect plan.json_at("orders.0.made_kg") == "1990.000"
+
+    expect_refusal(first, 409)
+    for other in [1, tested, undone, 999, 0, -1] { expect_refusal(other, 404) }
+
+    _ = undo(second)
+    expect pack(replaces: first).status() == 201
+  })
+}
+
+test "of operators who replace one batch at once, only one does" {
+  with_dairy(() => {
+    first = pack().int_at("id")
+    _ = undo(first)
+    operators = List.filled_by(3, _ => hire("operator"))
+    statuses = tasks.map_index(3, i => pack(replaces: first, by: operators[i]).status())
+    expect statuses.sorted() == [201, 409, 409]
+  })
+}
