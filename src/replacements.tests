@@ -104,3 +104,73 @@ test "of operators who replace one batch at once, only one does" {
     expect statuses.sorted() == [201, 409, 409]
   })
 }
+
+// ## Drawn days
+
+type ProductId = Int where 1 <= it <= 2
+type BatchKg = Int where 1 <= it <= 100
+type Back = Int where 0 <= it <= 3  // How many batches before the last.
+
+// A correction undoes the batch first, unless that's been done or is refused.
+type Action = pack(ProductId, BatchKg) | undo(Back) | correct(Back, ProductId, BatchKg) | end_day
+
+// `for_day` is the day on which the packing was really done.
+data Packed { id: Int, product_id: Int, kg: Int, for_day: Int, replaces: Int?, stands: Bool = true }
+data Diary { day: Int = 1, batches: List<Packed> = [] }
+
+fn Diary.position(self, back: Int) -> Size? {
+  if @batches.is_empty() { none } else { some(@batches.size - 1 - back % @batches.size) }
+}
+
+fn Diary.log(edit self, product_id: Int, kg: Int, earlier: Packed?) {
+  field = if earlier is some(old) { ",\"replaces\":{old.id}" } else { "" }
+  body = "\{\"product_id\":{product_id},\"draws\":[\{\"tank_id\":1,\"kg\":{kg}}]{field}}"
+  reply = manager().post("/batches", body)
+  is_refused = earlier is some(old)
+    and (old.stands or @batches.any(each => each.stands and each.replaces == old.id))
+  expect reply.status() == if is_refused { 409 } else { 201 }
+  if is_refused { return }
+
+  for_day = earlier?.for_day else @day
+  @batches.push(Packed { id: reply.int_at("id"), product_id, kg, for_day, replaces: earlier?.id })
+}
+
+fn Diary.undo(edit self, at: Size) {
+  reply = manager().post("/movements/{@batches[at].id}/undo", `{"note":"A mistake"}`)
+  if reply.status() == 201 { @batches[at].stands = false }
+}
+
+fn Diary.plan_path(self) -> Text { "/plans/2027-03-{@day.zero_pad(2)}" }
+
+test "however batches are corrected, each counts toward the day that it was first packed for" (
+  actions: [Action; 12],
+) {
+  set_time_limit(5m)
+  with_dairy(() => {
+    _ = new_product("4.0450")  // The same milk, by another name.
+    orders = `{"orders":[{"product_id":1,"kg":2000},{"product_id":2,"kg":2000}]}`
+    var diary = Diary {}
+    for action in [Action.pack(1, 50)] + actions[..] {
+      match action {
+        :pack(product_id, kg) => diary.log(product_id, kg, none)
+        :undo(back) => diary.undo(diary.position(back) else continue)
+        :correct(back, product_id, kg) => {
+          at = diary.position(back) else continue
+          diary.undo(at)
+          diary.log(product_id, kg, copy diary.batches[at])
+        }
+        :end_day => {
+          next_day()
+          diary.day += 1
+        }
+      }
+
+      plan = manager().put(diary.plan_path(), orders)
+      for id in 1..=2 {
+        todays = diary.batches.filter(each => each.stands and each.for_day == diary.day)
+        kg = todays.sum(each => if each.product_id == id { each.kg } else { 0 })
+        expect plan.json_at("orders.{id - 1}.made_kg") == "{kg}.000"
+      }
+    }
+  })
+}
