@@ -2,6 +2,7 @@
 
 ## Open questions
 - **Should a filled order's last batch be packed if the rest of a good plan depends on it?** An order that's made in several batches can be filled before its last one, which may be what empties the skim tank for another order, or for tomorrow's. The ticket says that a filled order has no steps, and rule 5 says that the plan stays good. Here rule 5 wins: the order is shown as `filled`, and the steps stay for just as long as they're needed.
+- **Can a batch be replaced again once its replacement has itself been undone and replaced?** The ticket says that it can once the replacement is undone, so only a batch's own replacements are looked at. Two corrections that go back to one batch can then both stand, and both count toward its day.
 
 ## Rules that must always hold
 1. Every gram of fat that enters a day's production is in a product, in a tank or in a reported loss. So is every gram of protein and of milk.
@@ -18,6 +19,7 @@
 12. No step draws on a load before the step that delivers it, or overfills a tank.
 13. No order counts as filled while more than its allowance is still unpacked.
 14. An allowance changes nothing in the books or the report. What's lost in packing is still a loss.
+15. A batch counts toward one day's plan only, and one that replaces an earlier day's never counts toward today's.
 
 ## Other rules
 The books:
@@ -31,6 +33,7 @@ The books:
 - A measurement that finds more than the books had is a negative loss. A tank that's empty in the books can't be tested, or read as holding anything.
 - A batch that misses its target is still recorded. It keeps the target that its product had when it was made.
 - A movement can only be undone once every later one on its tanks or its batch has been. An undo can't be undone. Undoing an unloading puts the collection back in its tanker.
+- Any operator can replace anyone's batch. The undo of a replacement doesn't show `replaces`.
 - An undo or a batch's test is booked on the day that it's entered, so a past day's balance stands. But a day's giveaway goes by its batches' latest tests, and leaves out any that were undone.
 
 Plans:

@@ -52,7 +52,7 @@ Masses are kilograms and richness is percent by mass, each with up to three deci
 | Operator | `POST /collections/:id/unload` | `tank_id` |
 | Operator | `POST /transfers` | `from_tank_id`, `to_tank_id`, `kg`, `arrived_kg`? |
 | Operator | `POST /separations` | `from_tank_id`, `kg`, `skim_tank_id`, `skim_kg`, `skim_fat_percent`, `cream_tank_id`, `cream_kg` |
-| Operator | `POST /batches` | `product_id`, `draws` (each a `tank_id` and `kg`), `packed_kg`? |
+| Operator | `POST /batches` | `product_id`, `draws` (each a `tank_id` and `kg`), `packed_kg`?, `replaces`? |
 | Operator | `POST /discards` | `tank_id`, `kg`, `note` |
 | Operator | `POST /tanks/:id/reading` | `kg`, as the gauge shows it |
 | Its author | `POST /movements/:id/undo` | `note` |
@@ -70,9 +70,11 @@ A long list has a `next`, to pass back as `after`. Send an `Idempotency-Key` hea
 
 **A movement** is the reply to anything that changes the books. Its `entries` add up to zero across the accounts `intake`, `tank`, `products` and `loss`. Whatever went in and didn't come out is a loss, and so is any difference that a gauge or a test finds. A batch has the id of the movement that made it.
 
+**To correct a batch,** undo it, and log it again with its id as `replaces`. The new batch counts toward the same day's plan as that one did, even if its product differs. It's booked, listed and reported on the day that it's entered, and both it and its movement show `replaces`. An id that isn't a batch's gets 404. A batch that hasn't been undone, or whose replacement still stands, gets 409, with the code `not_replaceable`. **Without `replaces`, a correction of yesterday's batch counts toward today's order,** and may fill it.
+
 **Deliveries** are the milk that the manager expects today or tomorrow, and putting them replaces that day's. A farm that's listed twice gets 400, with the code `same_farm`. A delivery stands for the first collection recorded from its farm on its day that isn't canceled, and then has that one's `collection_id` and `status`. **The farm's name must match exactly,** capitals and spaces included. With no such collection, a delivery is `canceled` if one was canceled, and otherwise `expected`, or `missed` once its day is over.
 
-**A plan** is for today or tomorrow. A batch counts toward the plan of the day on which it's logged, even if it was meant for tomorrow, so pack tomorrow's orders tomorrow. Each of its `steps` is a `delivery` to wait for, or else a `separation` or a `batch`, which holds the body that logs it. The steps are worked out at each read, from what the tanks hold then, what's still to come and what's left to make. Once a plan has been accepted, or anyone has read it with no shortfall, its steps are kept. While it's followed exactly, a read shows the rest of them, even after a restart, or if milk comes and goes in tanks that they don't draw on.
+**A plan** is for today or tomorrow. A batch that replaces no other counts toward the plan of the day on which it's logged, even if it was meant for tomorrow, so pack tomorrow's orders tomorrow. Each of its `steps` is a `delivery` to wait for, or else a `separation` or a `batch`, which holds the body that logs it. The steps are worked out at each read, from what the tanks hold then, what's still to come and what's left to make. Once a plan has been accepted, or anyone has read it with no shortfall, its steps are kept. While it's followed exactly, a read shows the rest of them, even after a restart, or if milk comes and goes in tanks that they don't draw on.
 
 **An order is `filled`** once that day's `made_kg` falls short of its `kg` by no more than its product's `packing_allowance_percent` of that `kg`, with no rounding. It then has no steps and no shortfall, and takes no more milk. Until then, a plan aims at all that's left of it, and states any shortfall in full. An undo, a larger order or a changed allowance counts from the next read. What's lost in packing is still a loss in the books and the report.
 
@@ -154,6 +156,7 @@ With generated cases, against a plain model:
 - That orders are met if one round of separating and blending could meet them, with or without yesterday's skim and cream, and are refused if no blend could. Those cases give the separator's tanks plenty of room, and a target that's past its settings is only tried as a plan's one order.
 - That an order of the separator's own skim or cream is made as far as the other outlet's room allows.
 - Whether a shortfall lacks `fat`, `skim` or `room`.
+- Which day's plan a batch counts toward, and which batches can be replaced, through undos and midnights.
 - Each delivery's status, and that its milk is counted once, in a tank or as a load, through collections, cancellations, undos and midnights.
 - Which loads a plan counts, and which farms it has no room for.
 

@@ -8,7 +8,7 @@ import server/db { Page, Tx }
 import server/http { Created, SignedIn }
 import server/verbs { Verbs }
 import ./access { Operator }
-import ./books { About, Posted }
+import ./books { About, Heading, Posted }
 import ./core/milk { Milk, Percent }
 import ./core/movement { Flow }
 import ./products
@@ -28,6 +28,7 @@ pub data Batch {
   target_fat_percent: Percent,
   contents: Milk,
   surplus_fat: Int,  // Over the target, so it's negative in a batch that's too lean.
+  replaces: Int?,
 }
 
 pub Batch is Row
@@ -36,7 +37,7 @@ pub Batch is Row
 // nothing, and is left out.
 pub fn all() -> sql.Rows<Batch> {
   """
-    select made.id, made.day, made.product_id, made.target_fat_percent,
+    select made.id, made.day, made.product_id, made.target_fat_percent, made.replaces,
       packed.grams, packed.fat, packed.protein,
       packed.fat - round(packed.grams * made.target_fat_percent / 100)::bigint as surplus_fat
     from (select * from {access.movements()} where kind = 'batch' and undoes_id is null) made,
@@ -51,6 +52,20 @@ pub fn all() -> sql.Rows<Batch> {
     """
 }
 
+pub data Made is Row { product_id: Int, grams: Int }
+
+// What counts toward the day's plan. A replacement counts where the batch that it replaces did.
+pub fn made_for(edit tx: Tx, day: Date) -> List<Made> {
+  tx.all<Made>("""
+    with recursive counted as (
+      select id from {access.movements()} where day = {day} and kind = 'batch' and replaces is null
+      union all
+      select movement.id from {access.movements()} join counted on movement.replaces = counted.id)
+    select product_id, sum(grams)::bigint as grams from (select * from {all()}) batch
+    where id = any(array(select id from counted)) group by product_id
+    """)
+}
+
 data BatchView is Json {
   id: Int,
   day: Date,
@@ -58,6 +73,7 @@ data BatchView is Json {
   target_fat_percent: Percent,
   contents: Contents,
   surplus_fat_grams: Int,
+  replaces: Int?,
 }
 
 fn Batch.view(self) -> BatchView {
@@ -68,6 +84,7 @@ fn Batch.view(self) -> BatchView {
     target_fat_percent: @target_fat_percent,
     contents: wire.contents(@contents),
     surplus_fat_grams: @surplus_fat,
+    replaces: @replaces,
   }
 }
 
@@ -91,6 +108,7 @@ pub data NewBatch {
   product_id: Int,
   draws: Draws,
   packed_kg: PositiveKg? = none,  // All that was drawn, if this is left out.
+  replaces: Int? = none,
 }
 
 pub NewBatch is Json
@@ -98,6 +116,7 @@ pub NewBatch is Json
 // A batch that misses its target is still recorded, since it was still made.
 fn make_batch(operator: Operator, edit tx: Tx, done: NewBatch) -> Created<Posted> {
   product = products.find(edit tx, done.product_id)
+  if done.replaces is some(id) { check_replaceable(edit tx, id) }
   draws = done.draws.map(draw => Flow {
     tank: books.find_tank(edit tx, draw.tank_id),
     grams: draw.kg.units,
@@ -108,7 +127,24 @@ fn make_batch(operator: Operator, edit tx: Tx, done: NewBatch) -> Created<Posted
     kind: :batch,
     product_id: done.product_id,
     target_fat_percent: product.fat_percent,
+    replaces: done.replaces,
   }
 
   Created(books.post(edit tx, operator.author, about, moved))
+}
+
+fn check_replaceable(edit tx: Tx, id: Int) {
+  was = tx.find<Heading>(access.movements(), id)?.about
+  if was?.kind != some(:batch) or was?.undoes_id is not none {
+    fail error.not_found("There's no batch {id}.")
+  }
+
+  if not books.is_undone(edit tx, id) {
+    fail error.conflict("Batch {id} hasn't been undone.", code: "not_replaceable")
+  }
+
+  if tx.one<Int>("select id from (select * from {all()}) batch where replaces = {id}")
+      is some(other) {
+    fail error.conflict("Batch {other} has replaced batch {id}.", code: "not_replaceable")
+  }
 }

@@ -44,6 +44,7 @@ pub data About {
   target_fat_percent: Percent? = none,
   batch_id: Int? = none,  // The batch that this corrects.
   undoes_id: Int? = none,
+  replaces: Int? = none,  // The undone batch that this one is logged in place of.
   note: Text? = none,
 }
 
@@ -94,6 +95,10 @@ pub fn find_heading(edit tx: Tx, id: Int) -> Heading {
   error.found(tx.find<Heading>(access.movements(), id))
 }
 
+pub fn is_undone(edit tx: Tx, id: Int) -> Bool {
+  tx.one<Int>("select id from {access.movements()} where undoes_id = {id}") is not none
+}
+
 // The movement's tanks have to have been read through `tx`.
 pub fn post(edit tx: Tx, author: Author, about: About, movement: Movement) -> Posted {
   // Every movement locks its tanks in the same order, so that no two can deadlock.
@@ -109,10 +114,10 @@ pub fn post(edit tx: Tx, author: Author, about: About, movement: Movement) -> Po
   heading = row.required(tx.execute_one<Heading>("""
     insert into {access.movements_for(author)}
       (day, recorded_at, author_id, kind, tank_id, collection_id, product_id, target_fat_percent,
-       batch_id, undoes_id, note)
+       batch_id, undoes_id, replaces, note)
     values ({calendar.day_of(now)}, {now}, {author.id}, {about.kind}, {about.tank_id},
       {about.collection_id}, {about.product_id}, {about.target_fat_percent}, {about.batch_id},
-      {about.undoes_id}, {about.note})
+      {about.undoes_id}, {about.replaces}, {about.note})
     returning *
     """))
 

@@ -195,5 +195,12 @@ pub Migrations is db.Schema {
           check (packing_allowance_percent between 0 and 5)
         """,
     ),
+    db.step(
+      "add_replaces",
+      """
+        alter table movement add column replaces bigint references movement;
+        create index movement_by_replaced on movement (replaces)
+        """,
+    ),
   ]
 }

@@ -47,13 +47,12 @@ fn set_up_dairy(name: Str) -> Customer {
        "cream_tank_id":{cream},"cream_kg":2}
       """,
   )
-  batch = create(
-    operator,
-    "/batches",
+  blend = """
+    "product_id":{product},"draws":[\{"tank_id":{silo},"kg":5},\{"tank_id":{skim},"kg":5}]
     """
-      \{"product_id":{product},"draws":[\{"tank_id":{silo},"kg":5},\{"tank_id":{skim},"kg":5}]}
-      """,
-  )
+  mistake = create(operator, "/batches", "\{{blend}}")
+  _ = create(operator, "/movements/{mistake}/undo", `{"note":"Miscounted"}`)
+  batch = create(operator, "/batches", "\{{blend},\"replaces\":{mistake}}")
   _ = create(lab, "/batches/{batch}/test", analysis)
   _ = create(lab, "/tanks/{silo}/test", analysis)
   _ = create(operator, "/tanks/{silo}/reading", `{"kg":60}`)

@@ -124,6 +124,7 @@ spec fn StepView.logs(self, step: Step) -> Bool {
       and body.cream_kg.units == run.cream_grams
     (:batch(body), :blend(made)) => body.product_id == made.order.product_id
       and body.packed_kg is none
+      and body.replaces is none
       and body.draws.map(draw => (draw.tank_id, draw.kg.units))
         == made.draws.map(draw => (draw.tank_id, Int(draw.grams)))
     else => false

@@ -378,14 +378,8 @@ fn gather(edit tx: Tx, day: Date, wanted: Wanted) -> Facts {
 
 fn saved_work(edit tx: Tx, day: Date) -> Work { work_on(edit tx, day, load(edit tx, day)) }
 
-data Made is Row { product_id: Int, grams: Int }
-
 fn work_on(edit tx: Tx, day: Date, wanted: Wanted) -> Work {
-  made = tx.all<Made>("""
-    select product_id, sum(grams)::bigint as grams from (select * from {batches.all()}) batch
-    where day = {day} group by product_id
-    """)
-
+  made = batches.made_for(edit tx, day)
   orders = wanted.orders.map(order => {
     product = products.find(edit tx, order.product_id)
     Progress {

@@ -1,5 +1,4 @@
 // Batches that are undone, and logged again in their place.
-import json
 import keys
 import tasks
 import server/scenarios { Reply, TestClient }

@@ -24,7 +24,7 @@ fn undo(caller: SignedIn<Text>, edit tx: Tx, id: Int, reason: Reason) -> Created
     fail error.conflict("An undo can't be undone.", code: "is_undo")
   }
 
-  if tx.one<Int>("select id from {access.movements()} where undoes_id = {id}") is not none {
+  if books.is_undone(edit tx, id) {
     fail error.conflict("That movement has been undone.", code: "undone")
   }
 
@@ -46,7 +46,7 @@ fn undo(caller: SignedIn<Text>, edit tx: Tx, id: Int, reason: Reason) -> Created
     amount_in(entries, :loss),
   )
   if was.collection_id is some(collection) { collections.put_back(edit tx, author, collection) }
-  about = About { ..was, batch_id, undoes_id: id, note: reason.note }
+  about = About { ..was, batch_id, undoes_id: id, replaces: none, note: reason.note }
   Created(books.post(edit tx, author, about, moved))
 }
 
