@@ -5,8 +5,8 @@ import tasks
 import server/scenarios { Reply, wait }
 import ./batches { Draw, NewBatch }
 import ./core/milk { Kg }
-import ./plan_view { ShortfallView, StepView }
 import ./scene { allow, fill, hire, log_step, manager, new_product, new_tank, with_server }
+import ./scene { filled, outline, plain, shortfalls }
 
 with scenarios
 with keys.Keys, KeyChecks = scene.test_keys()
@@ -43,25 +43,6 @@ fn plan(path: Str = today) -> Reply { manager().get(path) }
 fn pack(product_id: Int, tank_id: Int, kg: Kg, packed_kg: Kg) -> Int {
   batch = NewBatch { product_id, draws: [Draw { tank_id, kg }], packed_kg }
   manager().post("/batches", json.encode(batch)).int_at("id")
-}
-
-fn plain(kg: Kg) -> Text { kg.text().without_trailing_zeros() }
-
-// A few words for each step, and then for each shortfall.
-fn outline(reply: Reply) -> List<Text> {
-  json.decode<List<StepView>>(reply.json_at("steps")).map(step => match step {
-    :delivery(load) => load.farm
-    :separation(run) => "separate {plain(run.kg)}"
-    :batch(batch) => batch.draws.map(draw => "pack {plain(draw.kg)} from {draw.tank_id}").join(", ")
-  }) + shortfalls(reply).map(each => "short {plain(each.short_kg)}")
-}
-
-fn shortfalls(reply: Reply) -> List<ShortfallView> {
-  json.decode<List<ShortfallView>>(reply.json_at("shortfalls"))
-}
-
-fn filled(reply: Reply) -> List<Bool> {
-  json.parse(reply.body).at("orders").items().map(order => order.at("filled").bool())
 }
 
 test "orders that are packed within their allowances are filled, and what's lost is still a loss" {

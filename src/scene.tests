@@ -5,9 +5,10 @@ import keys { FakeKeys }
 import server/db { Schema }
 import server/scenarios { Reply, TestClient, as_user, day, kill, start, wait }
 import server/test_db
+import ./core/milk { Kg }
 import ./database
 import ./main
-import ./plan_view { LoadView, StepView }
+import ./plan_view { LoadView, ShortfallView, StepView }
 import ./products { Allowance }
 
 const admin_token: Str = "the admin's token for tests"
@@ -127,6 +128,27 @@ pub fn deliveries_of(listed: [Expected], tank_id: Int = 1) -> Text {
 pub fn statuses(path: Str) -> List<Text> {
   reply = manager().get(path)
   List.filled_by(reply.int_at("deliveries.size"), at => reply.text_at("deliveries.{at}.status"))
+}
+
+// ## Reading a plan
+
+pub fn plain(kg: Kg) -> Text { kg.text().without_trailing_zeros() }
+
+// A few words for each step, and then for each shortfall.
+pub fn outline(reply: Reply) -> List<Text> {
+  json.decode<List<StepView>>(reply.json_at("steps")).map(step => match step {
+    :delivery(load) => load.farm
+    :separation(run) => "separate {plain(run.kg)}"
+    :batch(batch) => batch.draws.map(draw => "pack {plain(draw.kg)} from {draw.tank_id}").join(", ")
+  }) + shortfalls(reply).map(each => "short {plain(each.short_kg)}")
+}
+
+pub fn shortfalls(reply: Reply) -> List<ShortfallView> {
+  json.decode<List<ShortfallView>>(reply.json_at("shortfalls"))
+}
+
+pub fn filled(reply: Reply) -> List<Bool> {
+  json.parse(reply.body).at("orders").items().map(order => order.at("filled").bool())
 }
 
 // ## Following a plan

@@ -1,0 +1,105 @@
+// Lists of steps that were shown as good, when later reads have shown others.
+import json
+import keys
+import server/scenarios { Reply }
+import ./plan_view { StepView }
+import ./scene { allow, fill, hire, log_step, manager, new_product, new_tank, with_server }
+import ./scene { filled, outline, shortfalls }
+
+with scenarios
+with keys.Keys, KeyChecks = scene.test_keys()
+
+const today: Str = "/plans/2027-03-01"
+const tomorrow: Str = "/plans/2027-03-02"
+
+// The silos are tanks 1 and 4. Each is given as its kilograms and its percentage of fat.
+fn with_dairy(skim_kg: Int, cream_kg: Int, silos: [(Int, Str)], scene: fn()) {
+  with_server(() => {
+    _ = (new_tank("milk", 20_000), new_tank("skim", skim_kg), new_tank("cream", cream_kg))
+    _ = new_tank("milk", 20_000)
+    for at, (kg, fat) in silos { _ = fill(1 + 3 * at, kg, fat) }
+    scene()
+  })
+}
+
+// Each order is a product and its kilograms.
+fn put(path: Str, orders: [(Int, Int)]) -> Reply {
+  lines = orders.map(((id, kg)) => json.object().int("product_id", id).int("kg", kg).finish())
+  manager().put(
+    path,
+    "\{\"orders\":[{lines.join(",")}],"
+      + `"separator":{"skim_tank_id":2,"skim_fat_percent":0.05,"cream_tank_id":3,"cream_fat_percent":40}}`,
+  )
+}
+
+fn plan(path: Str = today) -> Reply { manager().get(path) }
+fn is_good(reply: Reply) -> Bool { reply.status() == 200 and shortfalls(reply).is_empty() }
+
+// Returns the movement's id.
+fn read_gauge(tank_id: Int, kg: Int) -> Int {
+  manager().post("/tanks/{tank_id}/reading", json.object().int("kg", kg).finish()).int_at("id")
+}
+
+// ## Printed lists
+
+// Gives these products an allowance of 5%, and has a read find new steps for today's plan.
+fn print_list(orders: [(Int, Int)], allowed: [Int]) -> Reply {
+  for id in allowed { allow(id, 5) }
+  expect put(today, orders).status() == 200
+  expect manager().post("/discards", `{"tank_id":1,"kg":1,"note":"A sample"}`).status() == 201
+  plan()
+}
+
+test "a printed list stays good, though a read partway has shown other steps" {
+  with_dairy(900, 2_000, [(10_000, "4.045")], () => {
+    _ = ["18", "1", "40"].map(fat => new_product(fat))
+    printed = print_list([(1, 269), (2, 1_199), (3, 97)], allowed: [1, 2])
+    expect is_good(printed) and printed.int_at("steps.size") == 9
+
+    is_read_each_time = each(false, true)
+    for done in 1..=9 {
+      log_step(printed.json_at("steps.{done - 1}"))
+      if is_read_each_time or done is 2 | 5 { expect is_good(plan()) }
+    }
+
+    expect filled(plan()) == [true, true, true] and outline(plan()).is_empty()
+  })
+}
+
+test "tomorrow's plan stays good while the list that it started from is followed" {
+  with_dairy(1_000, 100, [(10_000, "4.045")], () => {
+    _ = ["40", "0.05", "1", "18"].map(fat => new_product(fat))
+    printed = print_list([(1, 102), (2, 915), (3, 137)], allowed: [1, 2, 3])
+    expect is_good(printed) and printed.int_at("steps.size") == 7
+    expect put(tomorrow, [(1, 121), (4, 3)]).status() == 200
+
+    for done in 1..=7 {
+      log_step(printed.json_at("steps.{done - 1}"))
+      if done is 2 | 5 | 7 { expect is_good(plan()) and is_good(plan(tomorrow)) }
+    }
+  })
+}
+
+// Today's plan separates tank 1. If it separated tank 4, the skim tank would have no room left for
+// tomorrow's.
+fn with_two_silos(scene: fn()) {
+  with_dairy(3_000, 2_000, [(6_000, "4.8"), (6_000, "3.3")], () => {
+    _ = new_product("12")
+    expect outline(put(today, [(1, 1_000)]))[0] == "separate 1721"
+    expect outline(put(tomorrow, [(1, 900)]))[0] == "separate 1548"
+    scene()
+  })
+}
+
+test "of two lists that fit the tanks, a read shows the one that keeps tomorrow's plan good" {
+  with_two_silos(() => {
+    before = [today, tomorrow].map(path => plan(path).body)
+    _ = read_gauge(1, 0)
+    expect outline(plan())[0] == "separate 2914"
+
+    _ = fill(1, 6_000, "4.8")
+    if each(false, true) { expect plan(tomorrow).body == before[1] }
+    expect plan().json_at("steps") == json.parse(before[0]).at("steps").json()
+    expect plan(tomorrow).body == before[1]
+  })
+}
