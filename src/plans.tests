@@ -793,6 +793,72 @@ fn follow_with_allowances(
   })
 }
 
+// ## Two drawn days with a printed list
+
+type Silo = Int where 4 <= it <= 5
+
+// The silos differ in richness and the skim tank is small, so it matters which is separated.
+data TightDairy {
+  rich: RichFat,
+  lean: LeanFat,
+  skim_room: SmallKg,
+  wish: (OrderKg, OrderKg, SmallKg),
+}
+
+type RichFat = Int where 4_500 <= it <= 6_000
+type LeanFat = Int where 3_000 <= it <= 4_000
+
+fn with_tight_days(dairy: TightDairy, scene: fn(Wish)) {
+  silos: [(samples.SomeKg, MilkFat); 2] = [(5_000, dairy.rich), (5_000, dairy.lean)]
+  morning = Morning { skim: (0, none), cream: (0, none), silos }
+  with_morning(morning, (dairy.skim_room, 200), () => {
+    scene((dairy.wish.0, dairy.wish.1, dairy.wish.2 / 4))
+  })
+}
+
+fn read_both() -> List<Reply> { [this_day, tomorrow].map(path => manager().get(path)) }
+
+// For a while the separator can't use this silo, so reads may find other steps.
+fn read_without(silo: Silo, reads_tomorrow: Bool) {
+  for kind in ["cream", "milk"] {
+    setup = json.object().text("name", "Silo {silo}").text("kind", kind).int("capacity_kg", 5_000)
+    expect manager().put("/tanks/{silo}", setup.finish()).status() == 200
+    if kind == "cream" {
+      _ = manager().get(if reads_tomorrow { tomorrow } else { this_day })
+    }
+  }
+}
+
+test "a list that was shown as good keeps both days good to its end, whatever has been read since" (
+  dairy: TightDairy,
+  allowed: [AllowedUnits; 3],
+  detours: [(Silo, Bool)?; 3],
+) {
+  set_time_limit(5m)
+  with_tight_days(dairy, wish => {
+    for at, units in allowed { allow(at + 1, products.Allowance.units(units)) }
+    (orders, first) = put_what_can_be_made(this_day, wish) else return
+    _ = (manager().put(this_day, with_small_last_batches(orders, first)), read_gauge(1, 0))
+
+    // Tomorrow's asks for all the cream that it can get, so it has little to spare.
+    is_promised = put_what_can_be_made(tomorrow, (1, 1, 400)) is not none
+    printed = manager().get(this_day)
+    if not is_good(printed) { return }
+
+    for at, step in steps_in(printed) {
+      if detours.get(at) is some(some((silo, reads_tomorrow))) {
+        read_without(silo, reads_tomorrow)
+        expect read_both().map(plan => is_good(plan)) == [true, is_promised]
+      }
+
+      log_step(json.encode(step))
+      expect read_both().map(plan => is_good(plan)) == [true, is_promised]
+    }
+
+    expect scene.filled(manager().get(this_day)).all(is_filled => is_filled)
+  })
+}
+
 // ## Targets that are just out of reach
 
 // The JSON of a plan's only shortfall.
