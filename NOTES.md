@@ -9,7 +9,7 @@
 2. No tank gives more than it holds or takes more than it has room for, and no collection is unloaded twice.
 3. A plan never draws more than a tank holds, and never separates milk for something that it can't make.
 4. Each blend of a plan has its product's fat content. A target that the milk, skim and cream can't reach is refused, and all that can't be made of an order that isn't filled is stated as short. Cutting an order into smaller batches never brings any of it within reach.
-5. A plan that was shown as good, and is then followed exactly, stays good to its last step, however often it's read.
+5. A plan that was shown as good, and is then followed exactly, stays good to its last step, whoever reads it and whenever. That goes for any list that's been shown as good since its plan was last put, and for a good plan for tomorrow that started from it.
 6. What's been booked is never changed. A mistake is put right by a new entry.
 7. People only record the work of their own role, though the manager can stand in for anyone. Only the manager sets plans and reads the report.
 8. Only the manager decides what's ordered, however many people read the plan at once.
@@ -40,10 +40,11 @@ Plans:
 - A product has no protein target. Protein is carried and reported, and no plan aims at it.
 - A plan allows for no losses. A collection that no delivery stands for only counts once it's unloaded.
 - Tomorrow's plan starts from what today's will leave. Today's may take milk that tomorrow's was promised, and the reply that accepts it says what tomorrow's then lacks. That reply shows none of tomorrow's steps, so it keeps none.
-- A plan keeps both the steps that were accepted and the last that a read showed as good, and tries the read's first. Reading it gives the rest of those while the orders, and the kind, mass and fat of each tank that the steps draw on, are as the earlier steps leave them, and the separator has room. Work on other tanks doesn't change them.
-- Otherwise reading it searches again, and gives the steps that can be taken now, and its shortfalls.
+- A plan keeps the list of steps that was accepted, and every list that a read has shown as good since. A list fits while the orders, and the kind, mass and fat of each tank that the rest of its steps draw on, are as its earlier steps leave them, and the separator has room. Work on other tanks doesn't matter to it.
+- Reading a plan gives the rest of the last list shown, of those that fit. But if that, or a new search, would leave tomorrow's short, it gives one that a good plan for tomorrow started from, if both still fit. It never gives up good steps of today's for short ones.
+- If no list fits, reading it searches again, and gives the steps that can be taken now, and its shortfalls.
 - Since reading a plan may save steps, its route doesn't answer HEAD.
-- Showing tomorrow's plan as good also keeps the steps of today's that it starts from. If today's is short, those last only until any tank changes other than by following them, a load that it could count is added, changed or dropped, or today's is put again and accepted. Until then, reading it doesn't search for better ones.
+- Showing tomorrow's plan as good also keeps the steps of today's that it starts from. If today's is short, those last only until a good list fits, any tank changes other than by following them, a load that it could count is added, changed or dropped, or today's is put again and accepted. Until then, reading it doesn't search for better ones.
 - Putting the same plan again searches afresh, so it uses any milk that has come since. If richest first comes out short and the kept steps are still good, it accepts those, and doesn't try leanest first. But if they still wait for a load, it first tries both on the tanks alone.
 - A plan only separates tanks of the kind `milk`, and only into the skim tank and the cream tank that it names, which it never separates. With no `separator` it only blends.
 - If the separator's two tanks couldn't take all of the milk, each run is whole kilograms or empties its tank.
@@ -59,7 +60,7 @@ Plans:
 
 Packing allowances:
 - An order is filled once that day's batches fall short of it by no more than its product's allowance, with no rounding. It then has no shortfall, and no steps unless rule 5 needs them. Until then a plan aims at all that's left of it.
-- If a plan has been followed exactly, and an order is filled before its last batch, a read tries a new search without that order, then the kept steps without its batches or any run that's then last, and then with those runs. Of those that leave a good plan good, today's and tomorrow's, it takes the one that leaves less unmade, then the one that waits for fewer loads, and then the first. It keeps both days' new steps, in place of any that a read last found, so tomorrow's may change.
+- If a plan has been followed exactly, and an order is filled before its last batch, a read tries a new search without that order, then the kept steps without its batches or any run that's then last, and then with those runs. Of those that leave a good plan good, today's and tomorrow's, it takes the one that leaves less unmade, then the one that waits for fewer loads, and then the first. It keeps both days' new steps, so tomorrow's may change.
 - If none will do, all of the kept steps stay, even those of a second filled order, and the next read tries again. Putting today's plan again doesn't keep them for tomorrow's sake.
 - A short plan's kept steps aren't given up because an order that they leave short is filled. If no other is short, they're then kept as a good plan's are.
 

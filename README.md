@@ -76,6 +76,8 @@ A long list has a `next`, to pass back as `after`. Send an `Idempotency-Key` hea
 
 **A plan** is for today or tomorrow. A batch that replaces no other counts toward the plan of the day on which it's logged, even if it was meant for tomorrow, so pack tomorrow's orders tomorrow. Each of its `steps` is a `delivery` to wait for, or else a `separation` or a `batch`, which holds the body that logs it. The steps are worked out at each read, from what the tanks hold then, what's still to come and what's left to make. Once a plan has been accepted, or anyone has read it with no shortfall, its steps are kept. While it's followed exactly, a read shows the rest of them, even after a restart, or if milk comes and goes in tanks that they don't draw on.
 
+**A printed list stays good.** Any list that's been shown as good since its plan was last put stays good while it's followed exactly, whatever later reads have shown, and so does a good plan for tomorrow that started from it. Mixing the steps of two lists isn't following either.
+
 **An order is `filled`** once that day's `made_kg` falls short of its `kg` by no more than its product's `packing_allowance_percent` of that `kg`, with no rounding. It then has no steps and no shortfall, and takes no more milk. Until then, a plan aims at all that's left of it, and states any shortfall in full. An undo, a larger order or a changed allowance counts from the next read. What's lost in packing is still a loss in the books and the report.
 
 An order that's made in several batches may be filled before its last. A read then works out the rest of today's plan, and tomorrow's, without that batch. **But if a plan that was shown as good would come out short, the filled order's steps stay** for as long as they're needed, as when its last batch empties the skim tank for the next run.
@@ -138,8 +140,6 @@ It's proved that a plan's steps can be done, but not that the planner finds a pl
 - No part of a filled order is reported as short. A plan that's worked out afresh packs none of it, and kept steps pack no more than is unpacked.
 - A filled order's steps are only dropped from today's good plan if the new steps are good too. A read also keeps tomorrow's plan good, if that depends on the old steps. The planner checks both each time. Telling whether tomorrow's depends on them, and dropping them whenever they can be, are only tested.
 
-That last proof only covers the new steps. If an operator goes on with the old ones after a read has replaced them, either day's plan can come out short (see REVIEWS.md).
-
 **Loads**
 - A plan's other steps start from the tanks with just the mass and fat of its counted loads added, each to its own tank, and no tank overfilled.
 - No load is counted by both today's plan and tomorrow's, or twice by either. That a load stops being counted once it's unloaded is only tested. If the driver spells the farm another way, or records it on another day, the same milk is counted both in its tank and as a load.
@@ -162,7 +162,7 @@ With generated cases, against a plain model:
 
 With generated cases:
 - That a plan which was accepted or read as good shows the same steps to its end, whatever happens in the tanks that they don't draw on, and that tomorrow's doesn't change while today's is followed, even if today's is short. That includes plans with loads, in whatever order those come.
-- That with allowances, which can change those steps, both days' good plans stay good if each step is taken from the latest read.
+- That with allowances, which can change those steps, both days' good plans stay good, whether each step is taken from the latest read or from a list that later reads have replaced.
 - That `tomorrow_shortfalls` is what tomorrow's plan then shows.
 - That the planner plans no part of an order that the milk can't really give, and separates nothing for one.
 - Who may do what. Every role is also tried on every job.

@@ -8,5 +8,5 @@ limits src/main.stet
   // One file says which rows a statement can reach. Plain SQL can reach any (stet doc POSTGRES).
   only src/access may use server/tables
   only src/books may use src/access.movements_for, src/access.entries_for, src/access.tanks_to_fill
-  only src/plans may use src/access.steps_to_keep
+  only src/lists may use src/access.lists_to_keep, src/access.showings_to_keep
   nobody may use db.unchecked

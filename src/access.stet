@@ -198,5 +198,21 @@ Steps is tables.Shared {
 pub fn steps() -> sql.Rows<Steps> { Steps.rows().read_only() }
 pub fn steps_for(_manager: Staff<Text>) -> sql.Writable<Steps, sql.Everyone> { Steps.rows() }
 
-// Anyone's read keeps the steps that it finds, beside those that were accepted.
-pub fn steps_to_keep() -> sql.Writable<Steps, sql.Everyone> { Steps.rows() }
+pub type Lists {}
+Lists is tables.Shared { name = "plan_list" }
+
+pub type Showings {}
+Showings is tables.Shared { name = "plan_showing" }
+
+pub fn lists() -> sql.Rows<Lists> { Lists.rows().read_only() }
+pub fn lists_for(_manager: Staff<Text>) -> sql.Writable<Lists, sql.Everyone> { Lists.rows() }
+
+pub fn showings() -> sql.Rows<Showings> { Showings.rows().read_only() }
+
+pub fn showings_for(_manager: Staff<Text>) -> sql.Writable<Showings, sql.Everyone> {
+  Showings.rows()
+}
+
+// Anyone's read keeps the steps that it shows, beside those that were accepted.
+pub fn lists_to_keep() -> sql.Writable<Lists, sql.Everyone> { Lists.rows() }
+pub fn showings_to_keep() -> sql.Writable<Showings, sql.Everyone> { Showings.rows() }

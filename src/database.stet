@@ -202,5 +202,22 @@ pub Migrations is db.Schema {
         create index movement_by_replaced on movement (replaces)
         """,
     ),
+    db.step(
+      "create_plan_lists",
+      """
+        create table plan_list (
+          day date not null,
+          id bigint not null,
+          record jsonb not null,
+          primary key (day, id));
+        create table plan_showing (
+          id bigserial primary key,
+          day date not null,
+          list_id bigint not null,
+          starts_from bigint);
+        create index plan_showing_by_day on plan_showing (day, id)
+        """,
+    ),
+    db.step("add_starts_from", "alter table plan_steps add column starts_from bigint"),
   ]
 }

@@ -2,9 +2,9 @@
 import json
 import keys
 import server/scenarios { Reply }
-import ./plan_view { StepView }
+import server/test_db
 import ./scene { allow, fill, hire, log_step, manager, new_product, new_tank, with_server }
-import ./scene { filled, outline, shortfalls }
+import ./scene { filled, next_day, outline, shortfalls }
 
 with scenarios
 with keys.Keys, KeyChecks = scene.test_keys()
@@ -34,6 +34,10 @@ fn put(path: Str, orders: [(Int, Int)]) -> Reply {
 
 fn plan(path: Str = today) -> Reply { manager().get(path) }
 fn is_good(reply: Reply) -> Bool { reply.status() == 200 and shortfalls(reply).is_empty() }
+
+fn follow(printed: Reply) {
+  for at in 0..printed.int_at("steps.size") { log_step(printed.json_at("steps.{at}")) }
+}
 
 // Returns the movement's id.
 fn read_gauge(tank_id: Int, kg: Int) -> Int {
@@ -101,5 +105,25 @@ test "of two lists that fit the tanks, a read shows the one that keeps tomorrow'
     if each(false, true) { expect plan(tomorrow).body == before[1] }
     expect plan().json_at("steps") == json.parse(before[0]).at("steps").json()
     expect plan(tomorrow).body == before[1]
+  })
+}
+
+test "a day's lists outlast its midnight, and are cleared once it's long over" {
+  with_two_silos(() => {
+    _ = read_gauge(1, 5_999)
+    shown = plan(tomorrow)
+    follow(plan())
+
+    for (day, days_kept) in [(2, 2), (3, 1), (4, 0)] {
+      next_day()
+      expect put("/plans/2027-03-0{day + 1}", [(1, 1)]).status() == 200
+      days = test_db.rows("""
+        select day from (select day from plan_list union select day from plan_showing) kept
+        where day <= '2027-03-02'
+        """)
+
+      expect days.size == days_kept
+      if day == 2 { expect plan(tomorrow).body == shown.body }
+    }
   })
 }

@@ -1,6 +1,6 @@
 // The production plan for today or tomorrow. Its steps are worked out whenever it's read, from what
 // the tanks hold then and the loads that are still to come, so they're never out of date. While
-// it's followed exactly, they're the ones that were last shown as good.
+// a list that was shown as good is followed exactly, they stay good.
 import error
 import format { Flat }
 import json { Json }
@@ -23,6 +23,7 @@ import ./core/schedule { Separator }
 import ./core/shortfall
 import ./core/tank { Kind, Tank }
 import ./deliveries
+import ./lists { History, Kept, Showing }
 import ./plan_view { PlanView, Progress, ShortfallView }
 import ./products
 import ./wire { PositiveKg }
@@ -52,7 +53,7 @@ data AcceptedView is Json { plan: Flat<PlanView>, tomorrow_shortfalls: List<Shor
 
 // If the plan is refused, the day keeps any that it had.
 fn set_plan(manager: Staff<Text>, request: http.Request, day: Date, new: NewPlan) -> http.Response {
-  claim before save(_, _, _, _, saved) {
+  claim before save(_, _, _, _, saved, _) {
     last work_out(_, _) returned worked
       and worked.view.shortfalls.is_empty()
       and saved == worked.record
@@ -64,16 +65,17 @@ fn set_plan(manager: Staff<Text>, request: http.Request, day: Date, new: NewPlan
 
   loop {
     facts = db.snapshot(tx => gather_new(edit tx, day, new))
-    Worked { view, record, found, later_shortfalls, more_milk_kg } = work_out(request, facts)
+    Worked { view, record, starts_from, found, later_shortfalls, more_milk_kg } =
+      work_out(request, facts)
     if not view.shortfalls.is_empty() { return refusal(view, more_milk_kg) }
     db.transaction(tx => {
       // Of two days that are set at once, one has to allow for the other.
-      if facts.other_day() is some(seen) and not saved_work(edit tx, seen.day).is_same_plan(seen) {
+      if facts.other_day() is some(seen) and not seen.is_for(load(edit tx, seen.day)) {
         fail Overtaken {}
       }
 
       keep(edit tx, found)
-      save(manager, edit tx, day, new, record)
+      save(manager, edit tx, day, new, record, starts_from)
     }) catch Overtaken(_) {
       continue
     }
@@ -134,7 +136,7 @@ data Work {
   day: Date,
   orders: List<Progress>,
   separator: Separator?,
-  kept: List<Accepted>,  // Any steps that a read last found, and then those that were accepted.
+  kept: History,
   is_being_set: Bool,
 }
 
@@ -145,14 +147,25 @@ spec fn Work.is_served_by(self, planned: DayPlan, supply: Supply) -> Bool {
   planned.serves(supply, @left_to_make(), @let_off())
 }
 
+fn Work.rest_of(self, list: Kept, supply: Supply) -> DayPlan? {
+  claim if result is some(planned) { @is_served_by(planned, supply) }
+
+  list.record.resume(supply, @left_to_make(), @separator, @let_off())
+}
+
+// The rest of the good list that was last shown, of those that fit. A short one is only resumed
+// until another is shown.
 fn Work.resume(self, supply: Supply) -> DayPlan? {
   claim if result is some(planned) { @is_served_by(planned, supply) }
 
-  for record in @kept {
-    if record.resume(supply, @left_to_make(), @separator, @let_off()) is some(rest) { return rest }
+  var short: DayPlan? = none
+  for at, list in @kept.lists {
+    rest = @rest_of(list, supply) else continue
+    if rest.is_good() { return rest }
+    if at == 0 { short = rest }
   }
 
-  none
+  short
 }
 
 fn Work.plan(self, supply: Supply) -> DayPlan {
@@ -166,13 +179,6 @@ fn Work.plan(self, supply: Supply) -> DayPlan {
   day_plan.make_again(kept, @left_to_make(), @separator)
 }
 
-// The rest of the kept steps, if any are still for an order that's been filled.
-fn Work.overrun(self, supply: Supply) -> DayPlan? {
-  if @let_off().is_empty() { return none }
-  kept = try @resume(supply)
-  if kept.overruns(@let_off()) { kept } else { none }
-}
-
 // What could take the place of kept steps that overrun, with the best first.
 fn Work.without_filled(self, kept: DayPlan) -> List<DayPlan> {
   claim every other in result { other.is_for(kept.intake.supply, @left_to_make()) }
@@ -184,13 +190,16 @@ fn Work.without_filled(self, kept: DayPlan) -> List<DayPlan> {
 
 // Steps that are kept need their old record, which has the tanks that their draws were found in.
 fn Work.record_of(self, planned: DayPlan) -> Accepted {
-  (intake, orders) = (planned.intake, @left_to_make())
-  @kept.first_where(
-    record => record.resume(intake.supply, orders, @separator, @let_off()) is some(rest)
-      and rest.intake == intake
+  @kept.lists.first_where(
+    list => list.record.ends_as(planned)
+      and @rest_of(list, planned.intake.supply) is some(rest)
+      and rest.intake == planned.intake
       and rest.plan.schedule.steps == planned.plan.schedule.steps
-  ) else Accepted(planned, orders, @separator)
+  )?.record else Accepted(planned, @left_to_make(), @separator)
 }
+
+// Whether tomorrow's plan could decide which steps are shown.
+fn Work.has_choices(self) -> Bool { @kept.lists.size > 1 or not @let_off().is_empty() }
 
 fn Work.view(self, planned: DayPlan) -> PlanView {
   plan_view.of(@day, @orders, @separator, planned)
@@ -202,7 +211,7 @@ data Facts {
   last_expected: Load?,  // On the day of `work`.
   earlier: Work?,        // Today's, if `work` is tomorrow's.
   work: Work,
-  later: Work?,  // Tomorrow's, if today's is being set or has let an order off.
+  later: Work?,  // Tomorrow's, if today's is being set or has steps to choose between.
 }
 
 fn Facts.other_day(self) -> Work? { @earlier else @later }
@@ -211,95 +220,134 @@ fn Facts.today(self) -> read Work {
   if @earlier is some(today) { today } else { @work }
 }
 
-// Kept steps may go on packing an order that's been filled. Those are dropped, unless a plan that
-// was shown as good can't stay good without them.
-fn Facts.todays_plan(self) -> DayPlan {
-  claim @today().is_served_by(result, @supply)
-  claim if @today().resume(@supply) is none { result.is_for(@supply, @today().left_to_make()) }
+// Tomorrow's work, if today's steps have to allow for it. A manager who sets today's plan may take
+// its milk.
+fn Facts.tomorrow(self) -> read Work? {
+  if @today().is_being_set { return none }
+  if @earlier is not none { return @work }
+  if @later is some(tomorrow) { tomorrow } else { none }
+}
 
-  // Dropping steps never leaves a good plan short, today's or tomorrow's.
+// Whether any of tomorrow's lists starts from what these steps leave.
+fn Facts.is_counted_on(self, todays: DayPlan) -> Bool {
+  @tomorrow() is some(next) and next.resume(todays.leaves(@tomorrows_loads)) is not none
+}
+
+fn Facts.leaves_enough(self, todays: DayPlan) -> Bool {
+  @tomorrow() is some(next) and next.plan(todays.leaves(@tomorrows_loads)).is_good()
+}
+
+// Several of today's lists may fit the tanks, and there's no telling which is being followed. So if
+// the usual one would leave tomorrow's plan short, this takes one that a good plan started from.
+fn Facts.todays_list(self) -> DayPlan {
+  claim @today().is_served_by(result, @supply)
   claim if @today().plan(@supply).is_good() { result.is_good() }
-  claim {
-    before = @today().plan(@supply)
-    if @counting_on(before) is some(next) and next.plan(before.leaves(@tomorrows_loads)).is_good() {
-      next.plan(result.leaves(@tomorrows_loads)).is_good()
-    }
+
+  usual = @today().plan(@supply)
+  if @is_counted_on(usual) { return usual }
+  other = @promised_list(usual.is_good()) else return usual
+  if @leaves_enough(@trimmed(usual)) { usual } else { other }
+}
+
+// The rest of a list of today's, if it and one of tomorrow's that started from it both still fit.
+fn Facts.promised_list(self, has_to_be_good: Bool) -> DayPlan? {
+  claim if result is some(rest) {
+    @today().is_served_by(rest, @supply) and (rest.is_good() or not has_to_be_good)
   }
 
-  kept = @today().plan(@supply)
+  (today, tomorrow) = (@today(), try @tomorrow())
+  for showing in tomorrow.kept.showings {
+    next = tomorrow.kept.find(showing.list_id) else continue
+    first = today.kept.find(showing.starts_from else continue) else continue
+    rest = today.rest_of(first, @supply) else continue
+    if has_to_be_good and not rest.is_good() { continue }
+    if tomorrow.rest_of(next, rest.leaves(@tomorrows_loads)) is not none { return rest }
+  }
+
+  none
+}
+
+// Kept steps may go on packing an order that's been filled. Those are dropped, unless a plan that
+// was shown as good can't stay good without them.
+fn Facts.trimmed(self, kept: DayPlan) -> DayPlan {
+  claim identical(result, kept) or result.is_for(kept.intake.supply, @today().left_to_make())
+
+  // Dropping steps never leaves a good plan short, today's or tomorrow's.
+  claim if kept.is_good() { result.is_good() }
+  claim if @is_counted_on(kept) and @leaves_enough(kept) { @leaves_enough(result) }
+
   if not kept.overruns(@today().let_off()) { return kept }
 
-  tomorrow = @counting_on(kept)
+  is_counted_on = @is_counted_on(kept)
   for other in @today().without_filled(kept) {
     if kept.is_good() and not other.is_good() { continue }
-    if tomorrow is some(next) and not next.plan(other.leaves(@tomorrows_loads)).is_good() {
-      continue
-    }
-
+    if is_counted_on and not @leaves_enough(other) { continue }
     return other
   }
 
   kept
 }
 
-// Tomorrow's work, if its kept steps start from what these leave. A manager who sets today's plan
-// may take its milk.
-fn Facts.counting_on(self, todays: DayPlan) -> Work? {
-  if @today().is_being_set { return none }
-  tomorrow = if @earlier is none { try @later } else { @work }
-  if tomorrow.resume(todays.leaves(@tomorrows_loads)) is none { none } else { tomorrow }
-}
-
 data Worked {
   view: PlanView,
   record: Accepted,    // What to save if the plan is accepted.
+  starts_from: Int?,   // The list of today's that it would start from.
   found: List<Found>,  // What has to be kept before `view` is shown.
   later_shortfalls: List<ShortfallView>?,
   more_milk_kg: Int?,
 }
 
-// Returns any plan of the earlier work, and the day's own. Tomorrow gets what today's plan will
-// leave, so that no milk is promised twice.
-fn Facts.plans(self) -> (DayPlan?, DayPlan) {
+data Plans {
+  listed: DayPlan,  // Today's, with any steps for filled orders still in it.
+  todays: DayPlan,
+  own: DayPlan,  // That of the day that was asked for.
+}
+
+// Tomorrow gets what today's plan will leave, so that no milk is promised twice.
+fn Facts.plans(self) -> Plans {
+  claim @today().is_served_by(result.todays, @supply)
   claim if @earlier is none {
-    @work.is_served_by(result.1, @supply)
+    @work.is_served_by(result.own, @supply)
   } else {
-    @work.is_served_by(result.1, @todays_plan().leaves(@tomorrows_loads))
+    @work.is_served_by(result.own, result.todays.leaves(@tomorrows_loads))
   }
 
   // No load is counted by both days, or twice by one.
-  claim if result.0 is some(first) {
+  claim if @earlier is not none {
     every each: Load {
-      times_in(first.intake.counted, each) + times_in(result.1.intake.counted, each)
+      times_in(result.todays.intake.counted, each) + times_in(result.own.intake.counted, each)
         <= times_in(@supply.loads + @tomorrows_loads, each)
     }
   }
 
-  first = @todays_plan()
-  if @earlier is none { return (none, first) }
-  (some(first), @work.plan(first.leaves(@tomorrows_loads)))
+  listed = @todays_list()
+  todays = @trimmed(listed)
+  own = if @earlier is none { todays } else { @work.plan(todays.leaves(@tomorrows_loads)) }
+  Plans { listed, todays, own }
 }
 
 fn work_out(request: http.Request, facts: Facts) -> Worked {
   claim if succeeds {
-    result.view.shows(facts.plans().1) and result.view.reports(facts.work.orders)
+    result.view.shows(facts.plans().own) and result.view.reports(facts.work.orders)
   }
 
   claim if succeeds {
     work = facts.work
-    every i, found in shortfall.shortfalls(facts.plans().1, work.left_to_make(), work.separator) {
+    every i, found in shortfall.shortfalls(facts.plans().own, work.left_to_make(), work.separator) {
       result.view.shortfalls[i].states(found)
     }
   }
 
   request.compute(() => {
-    (work, (first, planned)) = (facts.work, facts.plans())
+    (work, plans) = (facts.work, facts.plans())
+    (found, starts_from) = facts.to_keep(plans)
     Worked {
-      view: work.view(planned),
-      record: work.record_of(planned),
-      found: facts.to_keep(first, planned),
-      later_shortfalls: facts.later_shortfalls(planned),
-      more_milk_kg: facts.more_milk_kg(planned),
+      view: work.view(plans.own),
+      record: work.record_of(plans.own),
+      starts_from,
+      found,
+      later_shortfalls: facts.later_shortfalls(plans.own),
+      more_milk_kg: facts.more_milk_kg(plans.own),
     }
   })
 }
@@ -354,19 +402,22 @@ fn gather(edit tx: Tx, day: Date, wanted: Wanted) -> Facts {
   tanks = tx.all<Tank>("select * from {access.tanks()} order by id")
   earlier = if day > today { some(saved_work(edit tx, today)) } else { none }
   work = work_on(edit tx, day, wanted)
-  later = if day == today and (wanted.is_being_set or not work.let_off().is_empty()) {
+  later = if day == today and (wanted.is_being_set or work.has_choices()) {
     some(saved_work(edit tx, tomorrow))
   } else {
     none
   }
 
   to_come = deliveries.to_come(edit tx, today)
-  kept = [earlier, some(work), later].filter_map(each => each?.kept).flat_map(records => records)
+  kept = [earlier, some(work), later].filter_map(each => each).flat_map(each => each.kept.lists)
   Facts {
     supply: Supply {
       tanks,
       loads: to_come.loads.filter(each => each.day <= today),
-      unloaded: deliveries.unloaded(edit tx, kept.flat_map(record => record.loads())),
+      unloaded: deliveries.unloaded(
+        edit tx,
+        Set.of(kept.flat_map(list => list.record.loads())).keys(),
+      ),
     },
     tomorrows_loads: to_come.loads.filter(each => each.day == tomorrow),
     last_expected: to_come.expected.last_where(each => each.day == day),
@@ -391,54 +442,64 @@ fn work_on(edit tx: Tx, day: Date, wanted: Wanted) -> Work {
     }
   })
 
-  kept = tx.all<KeptSteps>("select * from {access.steps()} where day = {day}")
   Work {
     day,
     orders,
     separator: wanted.separator,
-    kept: kept.flat_map(row => [row.found, row.accepted].filter_map(steps => steps?.value)),
+    kept: lists.history(edit tx, day),
     is_being_set: wanted.is_being_set,
   }
 }
 
 // ## Keeping the steps that a read finds
 
-// `work` is as it was when the steps were found. If they aren't new, the record only differs in the
-// loads that it promises to tomorrow.
-data Found { work: Work, record: Accepted, are_steps_new: Bool }
+// `work` is as it was when the list was found.
+data Found { work: Work, list: Kept, starts_from: Int? }
 
 // A good plan's steps are kept. Tomorrow's start from today's, so those are kept with them, even if
-// today's plan is short.
-fn Facts.to_keep(self, first: DayPlan?, planned: DayPlan) -> List<Found> {
+// today's plan is short. This also returns the id of today's list.
+fn Facts.to_keep(self, plans: Plans) -> (List<Found>, Int?) {
+  Plans { listed, todays, own } = plans
+  overran = listed.overruns(@today().let_off())
+
   // If a filled order's steps are dropped, tomorrow's have to start from what today's now leave.
-  if @later is not none
-      and @work.overrun(@supply) is some(before)
-      and @counting_on(before) is some(tomorrow) {
-    next = tomorrow.plan(planned.leaves(@tomorrows_loads))
-    return @work.to_keep(planned, later_loads: next.intake.counted) + tomorrow.to_keep(next)
+  next = if @later is some(tomorrow) and overran and @is_counted_on(listed) {
+    some(tomorrow.plan(todays.leaves(@tomorrows_loads)))
+  } else if not own.is_good() {
+    return ([], none)
+  } else if @earlier is none {
+    none
+  } else {
+    some(copy own)
   }
 
-  var found = List<Found>()
-  if not planned.is_good() { return found }
-  if (@earlier, first) is (some(today), some(steps)) {
-    found += today.to_keep(steps, later_loads: planned.intake.counted)
+  first = @today().list_of(todays, overran, later_loads: next?.intake.counted else [])
+  var found = @today().to_keep(first, none)
+  if @tomorrow() is some(tomorrow) and next is some(planned) {
+    found += tomorrow.to_keep(tomorrow.list_of(planned), first?.id)
   }
 
-  if not @work.is_being_set { found += @work.to_keep(planned) }
-  found
+  (found, first?.id)
 }
 
-fn Work.to_keep(self, planned: DayPlan, later_loads: [Load] = []) -> List<Found> {
-  steps = @record_of(planned)
-  record = steps.promising(later_loads, planned.intake.supply)
+// It's none if there's nothing to keep.
+fn Work.list_of(self, planned: DayPlan, overran: Bool = false, later_loads: [Load] = []) -> Kept? {
+  record = @record_of(planned).promising(later_loads, planned.intake.supply)
 
   // A new search would find no steps either, unless a filled order's were cut out of a short plan.
   if planned.plan.schedule.steps.is_empty() and record.loads().is_empty() {
-    if planned.is_good() or @overrun(planned.intake.supply) is none { return [] }
+    if planned.is_good() or not overran { return none }
   }
 
-  if @kept.first() == some(record) { return [] }
-  [Found { work: self, record, are_steps_new: @kept.first() != some(steps) }]
+  Kept(record)
+}
+
+fn Work.to_keep(self, shown: Kept?, starts_from: Int?) -> List<Found> {
+  list = shown else return []
+  is_last_shown = @kept.showings.first() is some(last)
+    and last.list_id == list.id
+    and (starts_from is none or last.starts_from == starts_from)
+  if @is_being_set or is_last_shown { [] } else { [Found { work: self, list, starts_from }] }
 }
 
 // The plan has moved on since it was worked out, so that has to be done again.
@@ -446,38 +507,29 @@ type Overtaken {}
 
 fn keep(edit tx: Tx, found: [Found]) {
   for each in found {
-    Found { work, record, .. } = each
-    if gather(edit tx, work.day, load(edit tx, work.day)).overtakes(each) { fail Overtaken {} }
+    Found { work, list, starts_from } = each
+    wanted = load(edit tx, work.day)
+    if not work.is_for(wanted) or gather(edit tx, work.day, wanted).overtakes(work) {
+      fail Overtaken {}
+    }
 
-    // A plan that was saved before steps were has no row.
-    tx.execute("""
-      insert into {access.steps_to_keep()} (day, accepted) values ({work.day}, {json.AsText(record)})
-      on conflict (day) do update set found = excluded.accepted
-      """)
+    lists.show(edit tx, work.day, list, starts_from)
   }
 }
 
-// Whether the plan has been replaced or deleted since it was seen, or has steps that fit the tanks
-// now, which someone else may be following. Other work doesn't count, or a read might never end.
-fn Facts.overtakes(self, found: Found) -> Bool {
-  seen = found.work
-  if not @work.is_same_plan(seen) { return true }
-
-  // Steps that overrun do fit the tanks, but are the ones being replaced.
-  if not found.are_steps_new or @today().overrun(@supply) is not none {
-    return @work.kept != seen.kept
-  }
-
-  supply = @start_without_search() else return @work.kept != seen.kept
-  @work.kept.first()?.resume(supply, @work.left_to_make(), @work.separator, @work.let_off())
-    is not none
+// Whether another list has been shown since the work was seen, and may fit the tanks now. Other
+// work doesn't count, or a read might never end.
+fn Facts.overtakes(self, seen: Work) -> Bool {
+  if @work.kept.showings == seen.kept.showings { return false }
+  supply = @start_without_search() else return true
+  @work.kept.lists.first() is some(last) and @work.rest_of(last, supply) is not none
 }
 
-// Whether the manager has asked for the same in both.
-fn Work.is_same_plan(self, other: Work) -> Bool {
-  @separator == other.separator
-    and @orders.map(order => (order.product_id, order.grams))
-      == other.orders.map(order => (order.product_id, order.grams))
+// Whether this is what the manager has asked for.
+fn Work.is_for(self, wanted: Wanted) -> Bool {
+  @separator == wanted.separator
+    and @orders.map(order => (order.product_id, Int(order.grams)))
+      == wanted.orders.map(order => (order.product_id, order.kg.units))
 }
 
 fn Facts.start_without_search(self) -> Supply? {
@@ -495,8 +547,6 @@ fn Facts.start_without_search(self) -> Supply? {
 
 data SavedOrder is Row { day: Date, position: Int, product_id: Int, grams: Int }
 data SavedSeparator is Row { day: Date, separator: Separator }
-data SavedSteps is Row { day: Date, accepted: json.AsText<Accepted> }
-data KeptSteps is Row { accepted: json.AsText<Accepted>, found: json.AsText<Accepted>? }
 
 // It has no orders if the day has no plan.
 fn load(edit tx: Tx, day: Date) -> Wanted {
@@ -508,7 +558,14 @@ fn load(edit tx: Tx, day: Date) -> Wanted {
   }
 }
 
-fn save(manager: Staff<Text>, edit tx: Tx, day: Date, new: NewPlan, record: Accepted) {
+fn save(
+  manager: Staff<Text>,
+  edit tx: Tx,
+  day: Date,
+  new: NewPlan,
+  record: Accepted,
+  starts_from: Int?,
+) {
   _ = clear(manager, edit tx, day)
   saved = List.filled_by(new.orders.size, position => {
     order = new.orders[position]
@@ -516,7 +573,7 @@ fn save(manager: Staff<Text>, edit tx: Tx, day: Date, new: NewPlan, record: Acce
   })
 
   _ = tx.insert_all(access.orders_for(manager), saved)
-  tx.insert(access.steps_for(manager), SavedSteps { day, accepted: json.AsText(record) })
+  lists.accept(manager, edit tx, day, record, starts_from)
   if new.separator is some(separator) {
     tx.insert(access.separators_for(manager), SavedSeparator { day, separator })
   }
@@ -524,7 +581,7 @@ fn save(manager: Staff<Text>, edit tx: Tx, day: Date, new: NewPlan, record: Acce
 
 // Returns false if the day had no plan.
 fn clear(manager: Staff<Text>, edit tx: Tx, day: Date) -> Bool {
-  tx.execute("delete from {access.steps_for(manager)} where day = {day}")
+  lists.clear(manager, edit tx, day)
   tx.execute("delete from {access.separators_for(manager)} where day = {day}")
   tx.execute_and_count("delete from {access.orders_for(manager)} where day = {day}") > 0
 }

@@ -395,7 +395,7 @@ test "reads never bring back a plan that the manager deletes" {
     replies = read_during(this_day, () => expect manager().delete(this_day).status() == 204)
     expect replies.all(reply => is_good(reply) or reply.status() == 404)
     expect manager().get(this_day).status() == 404
-    expect test_db.rows("select day from plan_steps").is_empty()
+    expect test_db.rows("select day from plan_steps union select day from plan_list").is_empty()
   })
 }
 
@@ -410,7 +410,7 @@ test "reads never bring back a plan that the manager replaces" {
 
     expect replies.all(reply => is_good(reply))
     expect manager().get(path).json_at("steps.0.separation.kg") == "3000.000"
-    expect test_db.rows("select day from plan_steps where found is not null").is_empty()
+    expect test_db.rows("select day from plan_list").is_empty()
   })
 }
 

@@ -11,6 +11,7 @@
 //
 // An order may be filled before its last batch, and later steps may depend on that one.
 import json { Json }
+import sha256
 import ./blend { Draw, Order, find_blend, repeat_blend }
 import ./day_plan { DayPlan }
 import ./loads { Intake, Load, Supply }
@@ -51,6 +52,10 @@ pub fn Accepted.new(planned: DayPlan, orders: [Order], separator: Separator?) ->
   }
 }
 
+pub fn Accepted.id(self) -> Int {
+  Int((sha256.sha256(json.encode(self)).be64(0) else panic("a digest has 32 bytes")) >> 1)
+}
+
 // `resume` has to be told which of these have been unloaded.
 pub fn Accepted.loads(self) -> List<Load> { @counted + @promised }
 
@@ -63,6 +68,12 @@ pub fn Accepted.promising(self, awaited: [Load], supply: Supply) -> Accepted {
 
 fn Accepted.promised_in(self, supply: Supply) -> List<Load> {
   @promised.filter(load => supply.unloaded.has(load))
+}
+
+// Whether these could be its last steps. It's much quicker to ask than to resume.
+pub fn Accepted.ends_as(self, planned: DayPlan) -> Bool {
+  steps = planned.plan.schedule.steps
+  @choices.last_items(steps.size) == steps.map(step => choice_of(step))
 }
 
 fn choice_of(step: Step) -> Choice {
