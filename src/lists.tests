@@ -4,7 +4,7 @@ import keys
 import server/scenarios { Reply }
 import server/test_db
 import ./scene { allow, fill, hire, log_step, manager, new_product, new_tank, with_server }
-import ./scene { filled, next_day, outline, shortfalls }
+import ./scene { deliveries_of, filled, next_day, outline, restart, shortfalls, undo }
 
 with scenarios
 with keys.Keys, KeyChecks = scene.test_keys()
@@ -125,5 +125,55 @@ test "a day's lists outlast its midnight, and are cleared once it's long over" {
       expect days.size == days_kept
       if day == 2 { expect plan(tomorrow).body == shown.body }
     }
+  })
+}
+
+// ## Mistakes that are undone
+
+fn both_days() -> List<Text> { [today, tomorrow].map(path => plan(path).body) }
+
+test "a mistake that a driver has seen leaves both plans as they were, once it's undone" {
+  with_two_silos(() => {
+    before = both_days()
+    mistake = read_gauge(1, 0)
+    seen = hire("driver").get(today)
+    expect outline(seen)[0] == "separate 2914" and seen.int_at("steps.size") == 2
+    _ = undo(mistake)
+    expect both_days() == before
+
+    // The driver's list is still good.
+    for at in 0..2 {
+      log_step(seen.json_at("steps.{at}"))
+      expect is_good(plan())
+    }
+  })
+}
+
+test "steps that a read had found come back too, even after a restart" {
+  with_two_silos(() => {
+    _ = manager().post("/tanks/1/test", `{"fat_percent":4.7,"protein_percent":3.3}`)
+    is_read_first = each(true, false)
+    before = if is_read_first { both_days() } else { [] }
+    mistake = read_gauge(1, 0)
+    _ = both_days()
+    restart()
+    _ = undo(mistake)
+
+    expect is_good(plan()) and outline(plan())[0] == "separate 1777"
+    expect is_good(plan(tomorrow)) and outline(plan(tomorrow))[0] == "separate 1599"
+    if is_read_first { expect both_days() == before }
+  })
+}
+
+test "a plan stops waiting for a load once the mistake that made it wait is undone" {
+  with_dairy(20_000, 2_000, [(10_000, "4.045")], () => {
+    expected = deliveries_of([("Hill Farm", 5_000, "4.045")], tank_id: 4)
+    expect manager().put("/deliveries/2027-03-01", expected).status() == 200
+    expect outline(put(today, [(new_product("4.045"), 4_000)])) == ["pack 4000 from 1"]
+
+    mistake = read_gauge(1, 0)
+    expect outline(plan()) == ["Hill Farm", "pack 4000 from 4"]
+    _ = undo(mistake)
+    expect outline(plan()) == ["pack 4000 from 1"]
   })
 }
