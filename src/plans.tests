@@ -859,6 +859,70 @@ test "a list that was shown as good keeps both days good to its end, whatever ha
   })
 }
 
+// ## Two drawn days with mistakes
+
+type Slip =
+  | gauge(Silo, OrderKg)
+  | sample(Silo, MilkFat)
+  | batch(Silo, SmallKg)
+  | unloading(SmallKg, MilkFat)
+  | next_step
+
+// Returns the movement's id, unless it's refused.
+fn book(slip: Slip) -> Int? {
+  reply = match slip {
+    :gauge(silo, kg) => return read_gauge(silo, kg)
+    :sample(silo, fat) => manager().post("/tanks/{silo}/test", json.encode(Analysis {
+      fat_percent: Percent.units(fat),
+      protein_percent: 3.3,
+    }))
+    :batch(silo, kg) => manager()
+      .post("/batches", "\{\"product_id\":1,\"draws\":[\{\"tank_id\":{silo},\"kg\":{kg}}]}")
+    :unloading(kg, fat) => fill(1, kg, "{Percent.units(fat)}")
+    :next_step => match try steps_in(manager().get(this_day)).first() {
+      :separation(run) => manager().post("/separations", json.encode(run))
+      :batch(batch) => manager().post("/batches", json.encode(batch))
+      :delivery(_) => panic("no deliveries are expected")
+    }
+  }
+
+  if reply.status() == 201 { reply.int_at("id") } else { none }
+}
+
+// Some real work, and then one or two mistakes. Each says whether the read after it is tomorrow's.
+data Spell { work: Slip?, mistake: (Slip, Bool), another: (Slip, Bool)? }
+
+test "once mistakes are undone, each plan that was good is as it was, whoever read it meanwhile" (
+  dairy: TightDairy,
+  later: Wish,
+  allowed: [AllowedUnits; 3],
+  spells: [Spell; 3],
+) {
+  set_time_limit(5m)
+  with_tight_days(dairy, wish => {
+    for at, units in allowed { allow(at + 1, products.Allowance.units(units)) }
+    (orders, first) = put_what_can_be_made(this_day, wish) else return
+    _ = manager().put(this_day, with_small_last_batches(orders, first))
+    _ = put_what_can_be_made(tomorrow, later)
+
+    for spell in spells {
+      if spell.work is some(slip) { _ = book(slip) }
+      before = read_both()
+      mistakes = [some(spell.mistake), spell.another].filter_map(drawn => {
+        (slip, reads_tomorrow) = try drawn
+        id = book(slip)
+        _ = manager().get(if reads_tomorrow { tomorrow } else { this_day })
+        id
+      })
+
+      for id in reverse mistakes { _ = scene.undo(id) }
+      for at, plan in read_both() {
+        if is_good(before[at]) { expect plan.body == before[at].body }
+      }
+    }
+  })
+}
+
 // ## Targets that are just out of reach
 
 // The JSON of a plan's only shortfall.
