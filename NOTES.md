@@ -3,6 +3,7 @@
 ## Open questions
 - **Should a filled order's last batch be packed if the rest of a good plan depends on it?** An order that's made in several batches can be filled before its last one, which may be what empties the skim tank for another order, or for tomorrow's. The ticket says that a filled order has no steps, and rule 5 says that the plan stays good. Here rule 5 wins: the order is shown as `filled`, and the steps stay for just as long as they're needed.
 - **Can a batch be replaced again once its replacement has itself been undone and replaced?** The ticket says that it can once the replacement is undone, so only a batch's own replacements are looked at. Two corrections that go back to one batch can then both stand, and both count toward its day.
+- **Which plan stays good if an undo leaves two lists that can't both be shown?** A read during a mistake may find steps that suit tomorrow's plan, or fill today's, better than the ones from before it. After the undo, the earlier steps are shown, as rule 16 asks, so the other day may read as short again. The later list is good again from its first logged step.
 
 ## Rules that must always hold
 1. Every gram of fat that enters a day's production is in a product, in a tank or in a reported loss. So is every gram of protein and of milk.
@@ -20,6 +21,7 @@
 13. No order counts as filled while more than its allowance is still unpacked.
 14. An allowance changes nothing in the books or the report. What's lost in packing is still a loss.
 15. A batch counts toward one day's plan only, and one that replaces an earlier day's never counts toward today's.
+16. Once a mistake is undone, with nothing else changed, each plan that was good before it shows the same steps as it did then, whoever read either day in between.
 
 ## Other rules
 The books:
@@ -42,6 +44,7 @@ Plans:
 - Tomorrow's plan starts from what today's will leave. Today's may take milk that tomorrow's was promised, and the reply that accepts it says what tomorrow's then lacks. That reply shows none of tomorrow's steps, so it keeps none.
 - A plan keeps the list of steps that was accepted, and every list that a read has shown as good since. A list fits while the orders, and the kind, mass and fat of each tank that the rest of its steps draw on, are as its earlier steps leave them, and the separator has room. Work on other tanks doesn't matter to it.
 - Reading a plan gives the rest of the last list shown, of those that fit. But if that, or a new search, would leave tomorrow's short, it gives one that a good plan for tomorrow started from, if both still fit. It never gives up good steps of today's for short ones.
+- What a read showed is withdrawn if the last movement before that read is undone. A withdrawn list comes after the others. Until someone takes a step of it, it also comes after a new search, and is only shown if that's short.
 - If no list fits, reading it searches again, and gives the steps that can be taken now, and its shortfalls.
 - Since reading a plan may save steps, its route doesn't answer HEAD.
 - Showing tomorrow's plan as good also keeps the steps of today's that it starts from. If today's is short, those last only until a good list fits, any tank changes other than by following them, a load that it could count is added, changed or dropped, or today's is put again and accepted. Until then, reading it doesn't search for better ones.

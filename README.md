@@ -78,6 +78,8 @@ A long list has a `next`, to pass back as `after`. Send an `Idempotency-Key` hea
 
 **A printed list stays good.** Any list that's been shown as good since its plan was last put stays good while it's followed exactly, whatever later reads have shown, and so does a good plan for tomorrow that started from it. Mixing the steps of two lists isn't following either.
 
+**An undo brings the steps back.** Once a mistake is undone, with nothing else changed, each plan that was good before it shows the same steps as it did then, whoever read either day in between, and even after a restart.
+
 **An order is `filled`** once that day's `made_kg` falls short of its `kg` by no more than its product's `packing_allowance_percent` of that `kg`, with no rounding. It then has no steps and no shortfall, and takes no more milk. Until then, a plan aims at all that's left of it, and states any shortfall in full. An undo, a larger order or a changed allowance counts from the next read. What's lost in packing is still a loss in the books and the report.
 
 An order that's made in several batches may be filled before its last. A read then works out the rest of today's plan, and tomorrow's, without that batch. **But if a plan that was shown as good would come out short, the filled order's steps stay** for as long as they're needed, as when its last batch empties the skim tank for the next run.
@@ -163,6 +165,7 @@ With generated cases, against a plain model:
 With generated cases:
 - That a plan which was accepted or read as good shows the same steps to its end, whatever happens in the tanks that they don't draw on, and that tomorrow's doesn't change while today's is followed, even if today's is short. That includes plans with loads, in whatever order those come.
 - That with allowances, which can change those steps, both days' good plans stay good, whether each step is taken from the latest read or from a list that later reads have replaced.
+- That each good plan is as it was once mistakes are undone, whichever day was read meanwhile.
 - That `tomorrow_shortfalls` is what tomorrow's plan then shows.
 - That the planner plans no part of an order that the milk can't really give, and separates nothing for one.
 - Who may do what. Every role is also tried on every job.

@@ -99,6 +99,16 @@ pub fn is_undone(edit tx: Tx, id: Int) -> Bool {
   tx.one<Int>("select id from {access.movements()} where undoes_id = {id}") is not none
 }
 
+// The last movement that isn't an undo, and hasn't been undone.
+pub fn last_standing(edit tx: Tx) -> Int? {
+  tx.one<Int>("""
+    select last.id from {access.movements()} last
+    where last.undoes_id is null
+      and not exists (select 1 from {access.movements()} undo where undo.undoes_id = last.id)
+    order by last.id desc limit 1
+    """)
+}
+
 // The movement's tanks have to have been read through `tx`.
 pub fn post(edit tx: Tx, author: Author, about: About, movement: Movement) -> Posted {
   // Every movement locks its tanks in the same order, so that no two can deadlock.

@@ -219,5 +219,9 @@ pub Migrations is db.Schema {
         """,
     ),
     db.step("add_starts_from", "alter table plan_steps add column starts_from bigint"),
+    db.step(
+      "add_showing_movement",
+      "alter table plan_showing add column movement_id bigint references movement",
+    ),
   ]
 }

@@ -1,25 +1,31 @@
 // Every list of steps that's been shown for a day since its plan was last put. Someone may be
 // following any of them, so a read only ever adds one.
+//
+// A showing is withdrawn if the last movement before it is undone, since its list may only have
+// been found for that mistake. The showings that stand are then just those from before the mistake.
 import json
 import sql { Row }
 import time { Date }
 import server/db { Tx }
 import server/http { Staff }
 import ./access
+import ./books
 import ./calendar
 import ./core/accepted { Accepted }
 
 // A list's id follows from what's in it, so it's known before the list is saved.
-pub data Kept { id: Int, record: Accepted }
+// It's withdrawn if all of its showings are.
+pub data Kept { id: Int, record: Accepted, is_withdrawn: Bool = false }
 
 pub fn Kept.new(take record: Accepted) -> Kept { Kept { id: record.id(), record } }
 
 // A list of tomorrow's starts from one of today's, unless today's had no steps left.
-pub data Showing { list_id: Int, starts_from: Int? }
+pub data Showing { list_id: Int, starts_from: Int?, is_withdrawn: Bool }
 pub Showing is Row
 
-// Both are in the order that a read tries them, which is the last shown first.
-pub data History { showings: List<Showing>, lists: List<Kept> }
+// A read tries the last shown first, and any that are withdrawn after the rest. Both are in that
+// order.
+pub data History { showings: List<Showing>, lists: List<Kept>, last_movement: Int? }
 
 pub fn History.find(self, id: Int) -> read Kept? { @lists.first_where(list => list.id == id) }
 
@@ -34,35 +40,48 @@ data SavedSteps is Row { day: Date, accepted: json.AsText<Accepted>, starts_from
 data SavedList is Row { id: Int, record: json.AsText<Accepted> }
 
 pub fn history(edit tx: Tx, day: Date) -> History {
-  var showings =
-    tx.all<Showing>("select * from {access.showings()} where day = {day} order by id desc")
+  var showings = tx.all<Showing>("""
+    select list_id, starts_from,
+      exists (select 1 from {access.movements()} where undoes_id = shown.movement_id) as is_withdrawn
+    from {access.showings()} shown where day = {day} order by id desc
+    """)
+
   saved = tx.all<SavedList>("select id, record from {access.lists()} where day = {day}")
   var records = Map.of(saved, row => (row.id, row.record.value))
 
   // A plan that was saved before steps were has no row.
   if tx.one<KeptSteps>("select * from {access.steps()} where day = {day}") is some(put) {
     for record in [put.found?.value, some(put.accepted.value)].filter_map(record => record) {
-      showings.push(Showing { list_id: record.id(), starts_from: put.starts_from })
+      showings.push(Showing {
+        list_id: record.id(),
+        starts_from: put.starts_from,
+        is_withdrawn: false,
+      })
+
       records[record.id()] = record
     }
   }
 
-  ids = Set.of(showings.map(showing => showing.list_id)).keys()
-  History {
-    showings,
-    lists: ids.filter_map(id => Kept { id, record: try records.swap_remove(id) }),
-  }
+  showings.sort_by(showing => showing.is_withdrawn)
+  lists = showings.filter_map(showing => Kept {
+    id: showing.list_id,
+    record: try records.swap_remove(showing.list_id),
+    is_withdrawn: showing.is_withdrawn,
+  })
+
+  History { showings, lists, last_movement: books.last_standing(edit tx) }
 }
 
-pub fn show(edit tx: Tx, day: Date, list: Kept, starts_from: Int?) {
+// `movement_id` is the last that stood when the list was worked out.
+pub fn show(edit tx: Tx, day: Date, list: Kept, starts_from: Int?, movement_id: Int?) {
   tx.execute("""
     insert into {access.lists_to_keep()} (day, id, record)
     values ({day}, {list.id}, {json.AsText(list.record)}) on conflict (day, id) do nothing
     """)
 
   tx.execute("""
-    insert into {access.showings_to_keep()} (day, list_id, starts_from)
-    values ({day}, {list.id}, {starts_from})
+    insert into {access.showings_to_keep()} (day, list_id, starts_from, movement_id)
+    values ({day}, {list.id}, {starts_from}, {movement_id})
     """)
 }
 

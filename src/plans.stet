@@ -154,13 +154,14 @@ fn Work.rest_of(self, list: Kept, supply: Supply) -> DayPlan? {
 }
 
 // The rest of the good list that was last shown, of those that fit. A short one is only resumed
-// until another is shown.
+// until another is shown, and a withdrawn one only if someone has begun it.
 fn Work.resume(self, supply: Supply) -> DayPlan? {
   claim if result is some(planned) { @is_served_by(planned, supply) }
 
   var short: DayPlan? = none
   for at, list in @kept.lists {
     rest = @rest_of(list, supply) else continue
+    if list.is_withdrawn and not list.record.is_begun(rest) { continue }
     if rest.is_good() { return rest }
     if at == 0 { short = rest }
   }
@@ -168,15 +169,32 @@ fn Work.resume(self, supply: Supply) -> DayPlan? {
   short
 }
 
+fn Work.any_good(self, supply: Supply) -> DayPlan? {
+  claim if result is some(planned) { @is_served_by(planned, supply) and planned.is_good() }
+
+  for list in @kept.lists {
+    if @rest_of(list, supply) is some(rest) and rest.is_good() { return rest }
+  }
+
+  none
+}
+
 fn Work.plan(self, supply: Supply) -> DayPlan {
   claim @is_served_by(result, supply)
-  claim if @resume(supply) is none { result.is_for(supply, @left_to_make()) }
+  claim if @resume(supply) is none and @any_good(supply) is none {
+    result.is_for(supply, @left_to_make())
+  }
 
-  kept = @resume(supply) else return day_plan.make(supply, @left_to_make(), @separator)
-  if not @is_being_set { return kept }
-  if not kept.is_good() { return day_plan.make(supply, @left_to_make(), @separator) }
+  if @resume(supply) is some(kept) {
+    if not @is_being_set { return kept }
+    if kept.is_good() {
+      return day_plan.make_again(kept, @left_to_make(), @separator)
+    }
+  }
 
-  day_plan.make_again(kept, @left_to_make(), @separator)
+  // A withdrawn list is still better than a shortfall.
+  found = day_plan.make(supply, @left_to_make(), @separator)
+  if found.is_good() { found } else { @any_good(supply) else found }
 }
 
 // What could take the place of kept steps that overrun, with the best first.
@@ -230,7 +248,7 @@ fn Facts.tomorrow(self) -> read Work? {
 
 // Whether any of tomorrow's lists starts from what these steps leave.
 fn Facts.is_counted_on(self, todays: DayPlan) -> Bool {
-  @tomorrow() is some(next) and next.resume(todays.leaves(@tomorrows_loads)) is not none
+  @tomorrow() is some(next) and next.any_good(todays.leaves(@tomorrows_loads)) is not none
 }
 
 fn Facts.leaves_enough(self, todays: DayPlan) -> Bool {
@@ -250,17 +268,20 @@ fn Facts.todays_list(self) -> DayPlan {
 }
 
 // The rest of a list of today's, if it and one of tomorrow's that started from it both still fit.
+// Two that were withdrawn don't displace what was shown before the mistake, until they're begun.
 fn Facts.promised_list(self, has_to_be_good: Bool) -> DayPlan? {
   claim if result is some(rest) {
     @today().is_served_by(rest, @supply) and (rest.is_good() or not has_to_be_good)
   }
 
   (today, tomorrow) = (@today(), try @tomorrow())
+  was_shown = today.left_to_make().is_empty() or today.resume(@supply) is not none
   for showing in tomorrow.kept.showings {
     next = tomorrow.kept.find(showing.list_id) else continue
     first = today.kept.find(showing.starts_from else continue) else continue
     rest = today.rest_of(first, @supply) else continue
     if has_to_be_good and not rest.is_good() { continue }
+    if showing.is_withdrawn and was_shown and not first.record.is_begun(rest) { continue }
     if tomorrow.rest_of(next, rest.leaves(@tomorrows_loads)) is not none { return rest }
   }
 
@@ -373,7 +394,7 @@ fn Work.loads_would_do(self, supply: Supply) -> Bool {
     }
   }
 
-  (@resume(supply) is some(kept) and kept.is_good())
+  @any_good(supply) is not none
     or day_plan.make_from(supply.with_loads(), @left_to_make(), @separator).is_good()
 }
 
@@ -497,6 +518,7 @@ fn Work.list_of(self, planned: DayPlan, overran: Bool = false, later_loads: [Loa
 fn Work.to_keep(self, shown: Kept?, starts_from: Int?) -> List<Found> {
   list = shown else return []
   is_last_shown = @kept.showings.first() is some(last)
+    and not last.is_withdrawn
     and last.list_id == list.id
     and (starts_from is none or last.starts_from == starts_from)
   if @is_being_set or is_last_shown { [] } else { [Found { work: self, list, starts_from }] }
@@ -513,7 +535,7 @@ fn keep(edit tx: Tx, found: [Found]) {
       fail Overtaken {}
     }
 
-    lists.show(edit tx, work.day, list, starts_from)
+    lists.show(edit tx, work.day, list, starts_from, work.kept.last_movement)
   }
 }
 

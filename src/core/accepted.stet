@@ -70,6 +70,11 @@ fn Accepted.promised_in(self, supply: Supply) -> List<Load> {
   @promised.filter(load => supply.unloaded.has(load))
 }
 
+// Whether any of its loads has come, or any step been taken, given what's left of them.
+pub fn Accepted.is_begun(self, rest: DayPlan) -> Bool {
+  rest.intake.counted.size < @counted.size or rest.plan.schedule.steps.size < @choices.size
+}
+
 // Whether these could be its last steps. It's much quicker to ask than to resume.
 pub fn Accepted.ends_as(self, planned: DayPlan) -> Bool {
   steps = planned.plan.schedule.steps
