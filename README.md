@@ -168,10 +168,13 @@ With generated cases:
 - That each good plan is as it was once mistakes are undone, whichever day was read meanwhile.
 - That `tomorrow_shortfalls` is what tomorrow's plan then shows.
 - That the planner plans no part of an order that the milk can't really give, and separates nothing for one.
+- That the checksums which pick out a day's older lists never rule out one that fits.
 - Who may do what. Every role is also tried on every job.
 - Which names are refused, and why.
 - That a token works until it's replaced or revoked, and never after.
 
 With examples: that a load is in no tank, movement or report, that an allowance changes nothing in the books or the report, that the planner separates no more than it needs, that people can work at once or through crashes and lost replies, and that reads which race with the manager never bring a plan back.
+
+On the built server: that a dairy with 200 tanks and 100 orders gets its answers, including after sixty changes that each bring new steps for both days. Set `CHANGES` for test/largest.py to try more.
 
 NOTES.md has the planner's limits.

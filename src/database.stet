@@ -223,5 +223,6 @@ pub Migrations is db.Schema {
       "add_showing_movement",
       "alter table plan_showing add column movement_id bigint references movement",
     ),
+    db.step("add_list_outline", "alter table plan_list add column outline bytea"),
   ]
 }

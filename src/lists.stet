@@ -3,6 +3,7 @@
 //
 // A showing is withdrawn if the last movement before it is undone, since its list may only have
 // been found for that mistake. The showings that stand are then just those from before the mistake.
+import bytes
 import json
 import sql { Row }
 import time { Date }
@@ -12,6 +13,7 @@ import ./access
 import ./books
 import ./calendar
 import ./core/accepted { Accepted }
+import ./core/outline { Outline, State }
 
 // A list's id follows from what's in it, so it's known before the list is saved.
 // It's withdrawn if all of its showings are.
@@ -39,14 +41,22 @@ data KeptSteps is Row {
 data SavedSteps is Row { day: Date, accepted: json.AsText<Accepted>, starts_from: Int? }
 data SavedList is Row { id: Int, record: json.AsText<Accepted> }
 
-pub fn history(edit tx: Tx, day: Date) -> History {
+// It has every showing, but only the first list, the accepted one and any that are `wanted`.
+pub fn history(edit tx: Tx, day: Date, wanted: [Int]) -> History {
   var showings = tx.all<Showing>("""
     select list_id, starts_from,
       exists (select 1 from {access.movements()} where undoes_id = shown.movement_id) as is_withdrawn
     from {access.showings()} shown where day = {day} order by id desc
     """)
 
-  saved = tx.all<SavedList>("select id, record from {access.lists()} where day = {day}")
+  ids = showings
+    .filter(showing => not showing.is_withdrawn)
+    .first_items(1)
+    .map(last => last.list_id)
+  saved = tx.all<SavedList>(
+    "select id, record from {access.lists()} where day = {day} and id = any({ids + wanted})"
+  )
+
   var records = Map.of(saved, row => (row.id, row.record.value))
 
   // A plan that was saved before steps were has no row.
@@ -72,11 +82,30 @@ pub fn history(edit tx: Tx, day: Date) -> History {
   History { showings, lists, last_movement: books.last_standing(edit tx) }
 }
 
+// A question about the lists that a history left out.
+pub data Lookup { day: Date, known: List<Int>, states: List<State> }
+
+data SavedOutline is Row { id: Int, outline: List<u8>? }
+
+// Returns the ids of those that could fit any of the states.
+pub fn look_up(edit tx: Tx, lookup: Lookup) -> List<Int> {
+  saved = tx.all<SavedOutline>("""
+    select id, outline from {access.lists()} where day = {lookup.day} and id <> all({lookup.known})
+    """)
+
+  saved.filter_map(row => {
+    found = bytes.try_decode<Outline>(row.outline else return row.id)
+      else panic("an outline is read as it was saved")
+    if lookup.states.any(state => found.could_fit(state)) { row.id } else { none }
+  })
+}
+
 // `movement_id` is the last that stood when the list was worked out.
 pub fn show(edit tx: Tx, day: Date, list: Kept, starts_from: Int?, movement_id: Int?) {
   tx.execute("""
-    insert into {access.lists_to_keep()} (day, id, record)
-    values ({day}, {list.id}, {json.AsText(list.record)}) on conflict (day, id) do nothing
+    insert into {access.lists_to_keep()} (day, id, record, outline)
+    values ({day}, {list.id}, {json.AsText(list.record)}, {bytes.encode(list.record.outline())})
+    on conflict (day, id) do nothing
     """)
 
   tx.execute("""

@@ -18,12 +18,13 @@ import ./core/blend { Order }
 import ./core/day_plan { DayPlan }
 import ./core/loads { Load, Supply, times_in }
 import ./core/more_milk
+import ./core/outline { State }
 import ./core/planner
 import ./core/schedule { Separator }
 import ./core/shortfall
 import ./core/tank { Kind, Tank }
 import ./deliveries
-import ./lists { History, Kept, Showing }
+import ./lists { History, Kept, Lookup }
 import ./plan_view { PlanView, Progress, ShortfallView }
 import ./products
 import ./wire { PositiveKg }
@@ -63,10 +64,12 @@ fn set_plan(manager: Staff<Text>, request: http.Request, day: Date, new: NewPlan
     fail error.bad_request("A product is ordered twice.", code: "same_product")
   }
 
+  var older = List<Int>()
   loop {
-    facts = db.snapshot(tx => gather_new(edit tx, day, new))
-    Worked { view, record, starts_from, found, later_shortfalls, more_milk_kg } =
+    facts = db.snapshot(tx => gather_new(edit tx, day, new, older))
+    Worked { view, record, starts_from, found, lookups, later_shortfalls, more_milk_kg } =
       work_out(request, facts)
+    if finds_more(edit older, lookups) { continue }
     if not view.shortfalls.is_empty() { return refusal(view, more_milk_kg) }
     db.transaction(tx => {
       // Of two days that are set at once, one has to allow for the other.
@@ -113,10 +116,12 @@ fn show_plan(_: SignedIn<Text>, request: http.Request, day: Date) -> PlanView {
       and (worked.found.is_empty() or last keep(_, worked.found) returned _)
   }
 
+  var older = List<Int>()
   loop {
-    facts = db.snapshot(tx => gather(edit tx, day, load(edit tx, day)))
+    facts = db.snapshot(tx => gather(edit tx, day, load(edit tx, day), older))
     if facts.work.orders.is_empty() { fail error.not_found("That day has no plan.") }
-    Worked { view, found, .. } = work_out(request, facts)
+    Worked { view, found, lookups, .. } = work_out(request, facts)
+    if finds_more(edit older, lookups) { continue }
     if not found.is_empty() {
       db.transaction(tx => keep(edit tx, found)) catch Overtaken(_) { continue }
     }
@@ -151,6 +156,11 @@ fn Work.rest_of(self, list: Kept, supply: Supply) -> DayPlan? {
   claim if result is some(planned) { @is_served_by(planned, supply) }
 
   list.record.resume(supply, @left_to_make(), @separator, @let_off())
+}
+
+fn Work.rest_of_last(self, supply: Supply) -> DayPlan? {
+  last = try @kept.lists.first()
+  if last.is_withdrawn { none } else { @rest_of(last, supply) }
 }
 
 // The rest of the good list that was last shown, of those that fit. A short one is only resumed
@@ -217,7 +227,7 @@ fn Work.record_of(self, planned: DayPlan) -> Accepted {
 }
 
 // Whether tomorrow's plan could decide which steps are shown.
-fn Work.has_choices(self) -> Bool { @kept.lists.size > 1 or not @let_off().is_empty() }
+fn Work.has_choices(self) -> Bool { @kept.showings.size > 1 or not @let_off().is_empty() }
 
 fn Work.view(self, planned: DayPlan) -> PlanView {
   plan_view.of(@day, @orders, @separator, planned)
@@ -314,6 +324,7 @@ data Worked {
   record: Accepted,    // What to save if the plan is accepted.
   starts_from: Int?,   // The list of today's that it would start from.
   found: List<Found>,  // What has to be kept before `view` is shown.
+  lookups: List<Lookup>,
   later_shortfalls: List<ShortfallView>?,
   more_milk_kg: Int?,
 }
@@ -367,6 +378,7 @@ fn work_out(request: http.Request, facts: Facts) -> Worked {
       record: work.record_of(plans.own),
       starts_from,
       found,
+      lookups: facts.lookups(plans),
       later_shortfalls: facts.later_shortfalls(plans.own),
       more_milk_kg: facts.more_milk_kg(plans.own),
     }
@@ -398,13 +410,18 @@ fn Work.loads_would_do(self, supply: Supply) -> Bool {
     or day_plan.make_from(supply.with_loads(), @left_to_make(), @separator).is_good()
 }
 
-fn gather_new(edit tx: Tx, day: Date, new: NewPlan) -> Facts {
+fn gather_new(edit tx: Tx, day: Date, new: NewPlan, older: [Int]) -> Facts {
   if new.separator is some(separator) {
     check_outlet(edit tx, separator.skim_tank_id, :skim)
     check_outlet(edit tx, separator.cream_tank_id, :cream)
   }
 
-  gather(edit tx, day, Wanted { orders: new.orders, separator: new.separator, is_being_set: true })
+  gather(
+    edit tx,
+    day,
+    Wanted { orders: new.orders, separator: new.separator, is_being_set: true },
+    older,
+  )
 }
 
 fn check_outlet(edit tx: Tx, tank_id: Int, kind: Kind) {
@@ -413,7 +430,8 @@ fn check_outlet(edit tx: Tx, tank_id: Int, kind: Kind) {
   }
 }
 
-fn gather(edit tx: Tx, day: Date, wanted: Wanted) -> Facts {
+// `older` has the ids of any lists to read, besides the last that each day showed.
+fn gather(edit tx: Tx, day: Date, wanted: Wanted, older: [Int] = []) -> Facts {
   // The milk for any later day isn't known yet.
   (today, tomorrow) = calendar.today_and_tomorrow()
   if day != today and day != tomorrow {
@@ -421,10 +439,10 @@ fn gather(edit tx: Tx, day: Date, wanted: Wanted) -> Facts {
   }
 
   tanks = tx.all<Tank>("select * from {access.tanks()} order by id")
-  earlier = if day > today { some(saved_work(edit tx, today)) } else { none }
-  work = work_on(edit tx, day, wanted)
+  earlier = if day > today { some(saved_work(edit tx, today, older)) } else { none }
+  work = work_on(edit tx, day, wanted, older)
   later = if day == today and (wanted.is_being_set or work.has_choices()) {
-    some(saved_work(edit tx, tomorrow))
+    some(saved_work(edit tx, tomorrow, older))
   } else {
     none
   }
@@ -448,9 +466,11 @@ fn gather(edit tx: Tx, day: Date, wanted: Wanted) -> Facts {
   }
 }
 
-fn saved_work(edit tx: Tx, day: Date) -> Work { work_on(edit tx, day, load(edit tx, day)) }
+fn saved_work(edit tx: Tx, day: Date, older: [Int]) -> Work {
+  work_on(edit tx, day, load(edit tx, day), older)
+}
 
-fn work_on(edit tx: Tx, day: Date, wanted: Wanted) -> Work {
+fn work_on(edit tx: Tx, day: Date, wanted: Wanted, older: [Int]) -> Work {
   made = batches.made_for(edit tx, day)
   orders = wanted.orders.map(order => {
     product = products.find(edit tx, order.product_id)
@@ -467,9 +487,43 @@ fn work_on(edit tx: Tx, day: Date, wanted: Wanted) -> Work {
     day,
     orders,
     separator: wanted.separator,
-    kept: lists.history(edit tx, day),
+    kept: lists.history(edit tx, day, older),
     is_being_set: wanted.is_being_set,
   }
+}
+
+// ## Looking for older lists
+
+// No other list matters while each day's last one fits.
+fn Facts.lookups(self, plans: Plans) -> List<Lookup> {
+  (today, tomorrow) = (@today(), if @earlier is none { @later } else { some(@work) })
+  has_strayed = tomorrow is some(next)
+    and not next.kept.showings.is_empty()
+    and next.rest_of_last(plans.todays.leaves(@tomorrows_loads)) is none
+  if not has_strayed and today.rest_of_last(@supply) is some(rest) and rest.is_good() { return [] }
+
+  var found = today.lookups([@supply])
+  if has_strayed and tomorrow is some(work) {
+    rests = today.kept.lists.filter_map(list => today.rest_of(list, @supply)) + [plans.todays]
+    found += work.lookups(rests.map(rest => rest.leaves(@tomorrows_loads)))
+  }
+
+  found
+}
+
+fn Work.lookups(self, supplies: [Supply]) -> List<Lookup> {
+  known = @kept.lists.map(list => list.id)
+  if @kept.showings.all(showing => known.has(showing.list_id)) { return [] }
+  states = supplies.map(supply => State(supply, @left_to_make(), @let_off()))
+  [Lookup { day: @day, known, states }]
+}
+
+// Adds any lists that could fit, but weren't read. The plan then has to be worked out with them.
+fn finds_more(edit older: List<Int>, lookups: [Lookup]) -> Bool {
+  if lookups.is_empty() { return false }
+  more = db.snapshot(tx => lookups.flat_map(lookup => lists.look_up(edit tx, lookup)))
+  older.extend(more)
+  not more.is_empty()
 }
 
 // ## Keeping the steps that a read finds
@@ -544,7 +598,7 @@ fn keep(edit tx: Tx, found: [Found]) {
 fn Facts.overtakes(self, seen: Work) -> Bool {
   if @work.kept.showings == seen.kept.showings { return false }
   supply = @start_without_search() else return true
-  @work.kept.lists.first() is some(last) and @work.rest_of(last, supply) is not none
+  @work.rest_of_last(supply) is not none
 }
 
 // Whether this is what the manager has asked for.

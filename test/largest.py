@@ -6,6 +6,7 @@ from decimal import Decimal
 
 TOKEN = "a token for the test script"
 TANKS, ORDERS, DELIVERIES = 200, 100, 100
+CHANGES = int(os.environ.get("CHANGES", 60))  # A whole day's would be a thousand or so.
 rng = random.Random(1)
 
 
@@ -150,6 +151,33 @@ def fill_by_allowance(today, tomorrow, orders, separator):
     assert read_at_once("A read of the day after that", tomorrow, 4)["shortfalls"] == []
 
 
+def change_all_day(today, tomorrow, silos, separator):
+    """Every change has both days find new steps, and the first list is still good at the end."""
+    ok("PUT", f"/tanks/{separator['skim_tank_id']}", {"name": "Skim", "kind": "skim", "capacity_kg": 1_000_000})
+    for silo in silos:
+        fill(silo, 5_000)
+    products = [ok("POST", "/products", {"name": f"Daily {i}", "fat_percent": (390 + i) / 100})["id"] for i in range(ORDERS)]
+    for day in (today, tomorrow):
+        ok("PUT", f"/deliveries/{day}", {"deliveries": []})
+        ok("PUT", f"/plans/{day}", {"orders": [{"product_id": id, "kg": 3_000} for id in products], "separator": separator})
+
+    def change_and_read():
+        plan = ok("GET", f"/plans/{today}")
+        drawn = rng.choice([step["batch"] for step in plan["steps"] if "batch" in step])["draws"][0]
+        movement = ok("POST", "/discards", {"tank_id": drawn["tank_id"], "kg": 0.1, "note": "A sample"})
+        plans = [ok("GET", f"/plans/{day}") for day in (today, tomorrow)]
+        assert plans[0]["shortfalls"] == plans[1]["shortfalls"] == [], plans
+        return movement["id"], plans
+
+    _, first = change_and_read()
+    mistakes = [change_and_read()[0] for _ in range(CHANGES)]
+    ok("POST", f"/movements/{mistakes.pop()}/undo", {"note": "A mistake"})
+    assert read_at_once(f"A read after {CHANGES} changes", tomorrow, 4)["shortfalls"] == []
+    for id in reversed(mistakes):
+        ok("POST", f"/movements/{id}/undo", {"note": "A mistake"})
+    assert [read_at_once("A read once they're all undone", day, 2) for day in (today, tomorrow)] == first
+
+
 def move_at_once(silos):
     """Eight operators share three tanks, and move milk both ways between each two of them."""
     def transfer(i):
@@ -223,6 +251,7 @@ def run():
     plan_both_days(today, tomorrow, products, separator)
     orders = plan_on_deliveries(today, tomorrow, silos, separator)
     fill_by_allowance(today, tomorrow, orders, separator)
+    change_all_day(today, tomorrow, silos, separator)
 
 
 # At noon, so that the day can't change during the run. Etc/GMT+1 is an hour behind UTC.

@@ -11,11 +11,11 @@
 //
 // An order may be filled before its last batch, and later steps may depend on that one.
 import json { Json }
-import sha256
 import ./blend { Draw, Order, find_blend, repeat_blend }
 import ./day_plan { DayPlan }
 import ./loads { Intake, Load, Supply }
 import ./milk { Grams }
+import ./outline { Outline, Stage }
 import ./planner { Plan }
 import ./schedule { Schedule, Separator, Step }
 import ./tank { Kind, Tank }
@@ -52,8 +52,11 @@ pub fn Accepted.new(planned: DayPlan, orders: [Order], separator: Separator?) ->
   }
 }
 
-pub fn Accepted.id(self) -> Int {
-  Int((sha256.sha256(json.encode(self)).be64(0) else panic("a digest has 32 bytes")) >> 1)
+pub fn Accepted.id(self) -> Int { outline.id_of(json.encode(self)) }
+
+pub fn Accepted.outline(self) -> Outline {
+  (steps, stages) = @replayed() else ([], [])
+  Outline(steps, stages, @counted, @promised)
 }
 
 // `resume` has to be told which of these have been unloaded.
@@ -88,13 +91,6 @@ fn choice_of(step: Step) -> Choice {
   }
 }
 
-fn draws_of(step: Step) -> List<Draw> {
-  match step {
-    :separate(run) => [Draw { tank_id: run.from_tank_id, grams: run.grams }]
-    :blend(made) => made.draws
-  }
-}
-
 // Returns the rest of the plan, or none if its first steps don't lead to these orders, and to the
 // milk that the rest draw on. `let_off` has what's unpacked of filled orders. None of that is
 // short, but the rest still has any batches for it.
@@ -114,7 +110,7 @@ pub fn Accepted.resume(
   intake = try record.loads_left(supply)
   var plan = Plan { schedule: Schedule(intake.tanks), unmet: orders + let_off }
   for step in try record.steps_left(intake, orders, let_off) {
-    plan = try with_step(plan, choice_of(step), separator, draws_of(step))
+    plan = try with_step(plan, choice_of(step), separator, step.draws())
   }
 
   prove plan.is_for(intake.tanks, orders + let_off)
@@ -168,17 +164,15 @@ fn Accepted.loads_left(self, supply: Supply) -> Intake? {
   intake
 }
 
-// How things stand before a step.
-data Stage { tanks: List<Tank>, orders: List<Order> }
-
 // It only matters how much of a filled order is unpacked if the rest would pack more of it.
-fn Stage.has(self, orders: [Order], let_off: [Order], rest: [Step]) -> Bool {
-  if @orders.filter(order => not order.is_among(let_off)) != orders { return false }
-  strayed = @orders.filter(order => order.is_among(let_off) and not let_off.has(order))
+fn has_orders(stage: Stage, orders: [Order], let_off: [Order], rest: [Step]) -> Bool {
+  if stage.orders.filter(order => not order.is_among(let_off)) != orders { return false }
+  strayed = stage.orders.filter(order => order.is_among(let_off) and not let_off.has(order))
   not rest.any(step => step.packs_any(strayed))
 }
 
-fn Accepted.steps_left(self, intake: Intake, orders: [Order], let_off: [Order]) -> List<Step>? {
+// Every step, and each stage at which the plan can be resumed.
+fn Accepted.replayed(self) -> (List<Step>, List<Stage>)? {
   var plan = Plan { schedule: Schedule(@tanks), unmet: @orders }, stages = List<Stage>()
   for choice in @choices {
     stages.push(Stage { tanks: plan.schedule.tanks, orders: plan.unmet })
@@ -189,9 +183,14 @@ fn Accepted.steps_left(self, intake: Intake, orders: [Order], let_off: [Order]) 
     stages.push(Stage { tanks: plan.schedule.tanks, orders: plan.unmet })
   }
 
+  (plan.schedule.steps, stages)
+}
+
+fn Accepted.steps_left(self, intake: Intake, orders: [Order], let_off: [Order]) -> List<Step>? {
+  (steps, stages) = try @replayed()
   for at, stage in stages {
-    rest = plan.schedule.steps[at..]
-    if stage.has(orders, let_off, rest) and @are_as_expected(rest, intake, stage.tanks) {
+    rest = steps[at..]
+    if has_orders(stage, orders, let_off, rest) and @are_as_expected(rest, intake, stage.tanks) {
       return copy rest
     }
   }
@@ -200,7 +199,7 @@ fn Accepted.steps_left(self, intake: Intake, orders: [Order], let_off: [Order]) 
 }
 
 fn Accepted.are_as_expected(self, rest: [Step], intake: Intake, expected: [Tank]) -> Bool {
-  ids = Set.of(rest.flat_map(step => draws_of(step)).map(draw => draw.tank_id))
+  ids = Set.of(rest.flat_map(step => step.draws()).map(draw => draw.tank_id))
   if milk_in(intake.tanks, ids) != milk_in(expected, ids) { return false }
   if not @is_short { return true }
 

@@ -14,7 +14,20 @@ fn record_of(plan: Plan, orders: [Order]) -> Accepted {
 }
 
 fn Accepted.resume_on(self, tanks: [Tank], orders: [Order], separator: Separator?) -> Plan? {
-  @resume(Supply { tanks: copy tanks, loads: [] }, orders, separator)?.plan
+  @resume_by_outline(Supply { tanks: copy tanks, loads: [] }, orders, separator)?.plan
+}
+
+// An outline must never rule out a plan that would be resumed.
+fn Accepted.resume_by_outline(
+  self,
+  supply: Supply,
+  orders: [Order],
+  separator: Separator?,
+  let_off: [Order] = [],
+) -> DayPlan? {
+  rest = try @resume(supply, orders, separator, let_off)
+  expect @outline().could_fit(outline.State(supply, orders, let_off))
+  rest
 }
 
 // Logs each step of the plan, and expects that it's then read as the very steps that are left.
@@ -158,9 +171,10 @@ test "a filled order's last batch is resumed only if just that much is unpacked"
 
   (accepted, supply) =
     (record_of(plan, [order_of(918, 0.05)]), Supply { tanks: now.values(), loads: [] })
-  expect accepted.resume(supply, [], usual, let_off: [part_of(18, 0.05)])?.plan.schedule.steps
-    == plan.schedule.steps[2..]
-  expect accepted.resume(supply, [], usual, let_off: [part_of(19, 0.05)]) is none
+  expect accepted.resume_by_outline(supply, [], usual, let_off: [
+    part_of(18, 0.05),
+  ])?.plan.schedule.steps == plan.schedule.steps[2..]
+  expect accepted.resume_by_outline(supply, [], usual, let_off: [part_of(19, 0.05)]) is none
 }
 
 test "a plan is cut to its other orders, with and without its last runs" {
@@ -204,7 +218,7 @@ test "a plan, good or short, shows the same steps to its end, in whatever order 
   var awaited = copy planned.intake.counted
   for pick in picks {
     if awaited.is_empty() { break }
-    rest = accepted.resume(supply, orders, usual)
+    rest = accepted.resume_by_outline(supply, orders, usual)
     expect rest?.intake.counted == awaited
     expect rest?.intake.no_room_for() == planned.intake.no_room_for()
     expect rest?.plan.schedule.steps.map(each => shown(each)) == steps.map(each => shown(each))
@@ -214,7 +228,7 @@ test "a plan, good or short, shows the same steps to its end, in whatever order 
   var tanks = Map.of(supply.tanks, tank => (tank.id, tank))
   for at, step in steps {
     now = Supply { ..supply, tanks: tanks.values() }
-    rest = accepted.resume(now, left_after(orders, steps[..at]), usual)
+    rest = accepted.resume_by_outline(now, left_after(orders, steps[..at]), usual)
     expect rest?.intake.counted.is_empty() == true
     expect rest?.plan.schedule.steps.map(each => shown(each))
       == steps[at..].map(each => shown(each))
@@ -227,7 +241,7 @@ test "a plan isn't resumed once a load changes, goes or has no room, though no s
   (tanks, orders) = ([silo, no_skim, no_cream], [order_of(1_100, 40)])
   supply = Supply { tanks: tanks + [tank_of(4, :milk, 0, 0, 100)], loads: [needed, spare] }
   accepted = Accepted(day_plan.make(supply, orders, usual), orders, usual)
-  expect accepted.resume(supply, orders, usual)?.intake.counted == supply.loads
+  expect accepted.resume_by_outline(supply, orders, usual)?.intake.counted == supply.loads
 
   for changed in [
     Supply { ..supply, loads: [needed] },
@@ -236,7 +250,7 @@ test "a plan isn't resumed once a load changes, goes or has no room, though no s
     Supply { ..supply, loads: [needed, Load { ..spare, tank_id: 2 }] },
     Supply { ..supply, tanks: tanks + [tank_of(4, :milk, 1, 3, 100)] },
   ] {
-    expect accepted.resume(changed, orders, usual) is none
+    expect accepted.resume_by_outline(changed, orders, usual) is none
   }
 }
 
@@ -246,6 +260,51 @@ test "only a short plan stops for a load that's added" {
   orders = [order_of(kg, 40)]
   accepted = Accepted(day_plan.make(supply, orders, usual), orders, usual)
   more = Supply { ..supply, loads: supply.loads + [load_of("Brook", 100, 3)] }
-  expect accepted.resume(more, orders, usual)?.intake.counted
+  expect accepted.resume_by_outline(more, orders, usual)?.intake.counted
     == if is_resumed { some(supply.loads) } else { none }
+}
+
+// ## Outlines
+
+fn Outline.fits_tanks(self, tanks: [Tank], orders: [Order]) -> Bool {
+  @could_fit(outline.State(Supply { tanks: copy tanks, loads: [] }, orders, []))
+}
+
+test "an outline rules a good plan out once a gram has gone from an order, or from a tank it needs" (
+  morning: Morning,
+  wanted: [(OrderKg, WhichFat); 3],
+) {
+  tanks = morning.tanks()
+  orders = cut_down(tanks, samples.orders_of(wanted))
+  plan = make_plan(tanks, orders, usual)
+  if not plan.unmet.is_empty() { return }
+
+  found = record_of(plan, orders).outline()
+  for at, tank in tanks {
+    if tank.contents.grams == 0 { continue }
+    var less = copy tanks
+    _ = less[at].draw(1)
+    expect not found.fits_tanks(less, orders)
+      or not plan.schedule.steps.any(step => draws_on(step, tank.id))
+  }
+
+  for at, order in orders {
+    var smaller = copy orders
+    smaller[at].grams = order.grams - 1
+    expect not found.fits_tanks(tanks, smaller)
+  }
+}
+
+test "a short plan's outline still fits at its end, before and after a promised load comes" {
+  load = load_of("Brook", 6_000, 4)
+  (tanks, orders) =
+    ([tank_of(1, :milk, 2_000, 4.045, 7_000), no_skim, no_cream], [order_of(300, 40)])
+  var supply = Supply { tanks, loads: [load] }
+  planned = day_plan.make(supply, orders, usual)
+  accepted = Accepted(planned, orders, usual).promising([load], supply)
+
+  supply.tanks = planned.plan.schedule.tanks
+  expect accepted.resume_by_outline(supply, planned.plan.unmet, usual) is not none
+  supply.unload(load)
+  expect accepted.resume_by_outline(supply, planned.plan.unmet, usual) is not none
 }

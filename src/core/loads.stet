@@ -11,7 +11,7 @@ pub data Load { day: Date, farm: Text, grams: Grams, fat_percent: Percent, tank_
 pub Load is Json
 
 // Its protein isn't known until it's tested, and no step's amounts depend on that.
-fn Load.milk(self) -> Milk {
+pub fn Load.milk(self) -> Milk {
   Analysis { fat_percent: @fat_percent, protein_percent: 0 }.of_mass(@grams)
 }
 

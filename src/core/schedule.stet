@@ -2,7 +2,7 @@
 // more than its tank holds by then.
 import json { Json }
 import sql { Row }
-import ./blend { Blend, Mix, Order, drawn, held }
+import ./blend { Blend, Draw, Mix, Order, drawn, held }
 import ./milk { Grams, Milk, Percent, is_sum, whole_units }
 import ./tank { Tank, finds_each, have_own_ids, tank_in }
 
@@ -76,6 +76,13 @@ pub type Step = separate(Run) | blend(Blend)
 
 pub fn Step.packs_any(self, orders: [Order]) -> Bool {
   self is :blend(made) and made.order.is_among(orders)
+}
+
+pub fn Step.draws(self) -> List<Draw> {
+  match self {
+    :separate(run) => [Draw { tank_id: run.from_tank_id, grams: run.grams }]
+    :blend(made) => made.draws
+  }
 }
 
 pub spec fn Step.takes_from(self, id: Int) -> Int {
