@@ -271,6 +271,35 @@ test "only the separator's run stays if that's all that tomorrow's plan needs" {
   })
 }
 
+// The run that's left is the filled order's too, and tomorrow's plan needs the cream from it.
+fn with_larger_run(scene: fn()) {
+  with_small_skim_tank(() => {
+    allow(cream, 0)
+    _ = put(today, [(skim, 936), (cream, 101)])
+    expect manager().put(tomorrow, `{"orders":[{"product_id":1,"kg":3}]}`).status() == 200
+    follow(3)
+    expect filled(plan()) == [true, false] and outline(plan()) == ["separate 40", "pack 1 from 3"]
+    scene()
+  })
+}
+
+test "milk is no longer separated for a filled order once tomorrow's plan is deleted" {
+  with_larger_run(() => {
+    if each(false, true) { scene.restart() }
+    expect manager().delete(tomorrow).status() == 204
+    expect outline(plan()) == ["separate 10", "pack 1 from 3"]
+  })
+}
+
+test "a filled order's run stays for a changed plan for tomorrow, if that needs it" {
+  with_larger_run(() => {
+    expect manager().put(tomorrow, `{"orders":[{"product_id":1,"kg":2}]}`).status() == 200
+    expect outline(plan()) == ["separate 40", "pack 1 from 3"]
+    expect manager().put(tomorrow, `{"orders":[{"product_id":2,"kg":2}]}`).status() == 200
+    expect outline(plan()) == ["separate 10", "pack 1 from 3"]
+  })
+}
+
 test "a filled order's last batch goes once the manager changes either plan" {
   with_tomorrow_counting_on_it(_ => {
     match each(0..3) {
