@@ -7,6 +7,7 @@ import ./batches { Draw, NewBatch }
 import ./core/milk { Kg }
 import ./scene { allow, fill, hire, log_step, manager, new_product, new_tank, with_server }
 import ./scene { filled, outline, plain, shortfalls }
+import ./plan_view { StepView }
 
 with scenarios
 with keys.Keys, KeyChecks = scene.test_keys()
@@ -352,5 +353,38 @@ test "people who read both days at once, as an order is filled, are shown the st
       expect shortfalls(reply).is_empty()
       if filled(reply) == [true, false] { expect reply.body == plan().body }
     }
+  })
+}
+
+// ## Drawn orders that are filled early
+
+type Over = Int where 1 <= it <= 45  // What the skim tank can't take of an order, in kilograms.
+type FewKg = Int where 1 <= it <= 4
+
+fn steps_in(reply: Reply) -> List<StepView> { json.decode<List<StepView>>(reply.json_at("steps")) }
+
+fn separated_grams(reply: Reply) -> Int {
+  steps_in(reply).sum(step => if step is :separation(run) { run.kg.units } else { 0 })
+}
+
+test "once tomorrow's plan has gone, a read separates no more than putting today's again does" (
+  over: Over,
+  cream_kg: (FewKg, FewKg),
+  steps: FewKg,
+) {
+  set_time_limit(5m)
+  with_small_skim_tank(() => {
+    allow(cream, 0)
+    orders = [(skim, 900 + over), (cream, 99 + cream_kg.0)]
+    expect put(today, orders).status() == 200
+    _ = manager().put(tomorrow, "\{\"orders\":[\{\"product_id\":1,\"kg\":{cream_kg.1}}]}")
+    for _ in 0..steps {
+      if not outline(plan()).is_empty() { follow(1) }
+    }
+
+    _ = (plan(), manager().delete(tomorrow))
+    shown = plan()
+    expect shortfalls(shown).is_empty()
+    expect separated_grams(shown) <= separated_grams(put(today, orders))
   })
 }
