@@ -64,6 +64,7 @@ Plans:
 Packing allowances:
 - An order is filled once that day's batches fall short of it by no more than its product's allowance, with no rounding. It then has no shortfall, and no steps unless rule 5 needs them. Until then a plan aims at all that's left of it.
 - If a plan has been followed exactly, and an order is filled before its last batch, a read tries a new search without that order, then the kept steps without its batches or any run that's then last, and then with those runs. Of those that leave a good plan good, today's and tomorrow's, it takes the one that leaves less unmade, then the one that waits for fewer loads, and then the first. It keeps both days' new steps, so tomorrow's may change.
+- Runs that were kept without a filled order's batches are tried again at each read, and replaced if a new search separates less and leaves both days good. They stay whole, and also stay for a plan for tomorrow that has changed or is being put, if it needs them.
 - If none will do, all of the kept steps stay, even those of a second filled order, and the next read tries again. Putting today's plan again doesn't keep them for tomorrow's sake.
 - A short plan's kept steps aren't given up because an order that they leave short is filled. If no other is short, they're then kept as a good plan's are.
 

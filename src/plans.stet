@@ -213,6 +213,15 @@ fn Work.without_filled(self, kept: DayPlan) -> List<DayPlan> {
 
   var others = accepted.cuts(kept, @left_to_make(), @separator)
   others.insert(0, day_plan.make(kept.intake.supply, @left_to_make(), @separator))
+
+  // With no batch to drop, the steps are only worth changing if less is separated.
+  if not kept.plan.schedule.steps.any(step => step.packs_any(@let_off())) {
+    others.retain(
+      other => other.separated_grams() < kept.separated_grams()
+        and other.plan.unmet_grams() <= kept.plan.unmet_grams()
+    )
+  }
+
   others.sorted_by(other => (other.plan.unmet_grams(), other.intake.counted.size))
 }
 
@@ -221,13 +230,18 @@ fn Work.record_of(self, planned: DayPlan) -> Accepted {
   @kept.lists.first_where(
     list => list.record.ends_as(planned)
       and @rest_of(list, planned.intake.supply) is some(rest)
+      and rest.is_cut == planned.is_cut
       and rest.intake == planned.intake
       and rest.plan.schedule.steps == planned.plan.schedule.steps
   )?.record else Accepted(planned, @left_to_make(), @separator)
 }
 
 // Whether tomorrow's plan could decide which steps are shown.
-fn Work.has_choices(self) -> Bool { @kept.showings.size > 1 or not @let_off().is_empty() }
+fn Work.has_choices(self) -> Bool {
+  @kept.showings.size > 1
+    or not @let_off().is_empty()
+    or @kept.lists.any(list => list.record.is_cut)
+}
 
 fn Work.view(self, planned: DayPlan) -> PlanView {
   plan_view.of(@day, @orders, @separator, planned)
@@ -263,6 +277,13 @@ fn Facts.is_counted_on(self, todays: DayPlan) -> Bool {
 
 fn Facts.leaves_enough(self, todays: DayPlan) -> Bool {
   @tomorrow() is some(next) and next.plan(todays.leaves(@tomorrows_loads)).is_good()
+}
+
+// Whether tomorrow's plan has to stay good when these steps are trimmed. Runs that have been kept
+// once also stay for a plan that has changed since.
+fn Facts.protects_tomorrow(self, kept: DayPlan) -> Bool {
+  @is_counted_on(kept)
+    or (kept.is_cut and @tomorrow()?.orders.is_empty() == false and @leaves_enough(kept))
 }
 
 // Several of today's lists may fit the tanks, and there's no telling which is being followed. So if
@@ -309,10 +330,10 @@ fn Facts.trimmed(self, kept: DayPlan) -> DayPlan {
 
   if not kept.overruns(@today().let_off()) { return kept }
 
-  is_counted_on = @is_counted_on(kept)
+  protects_tomorrow = @protects_tomorrow(kept)
   for other in @today().without_filled(kept) {
     if kept.is_good() and not other.is_good() { continue }
-    if is_counted_on and not @leaves_enough(other) { continue }
+    if protects_tomorrow and not @leaves_enough(other) { continue }
     return other
   }
 
@@ -538,7 +559,7 @@ fn Facts.to_keep(self, plans: Plans) -> (List<Found>, Int?) {
   overran = listed.overruns(@today().let_off())
 
   // If a filled order's steps are dropped, tomorrow's have to start from what today's now leave.
-  next = if @later is some(tomorrow) and overran and @is_counted_on(listed) {
+  next = if @later is some(tomorrow) and overran and @protects_tomorrow(listed) {
     some(tomorrow.plan(todays.leaves(@tomorrows_loads)))
   } else if not own.is_good() {
     return ([], none)

@@ -288,7 +288,7 @@ test "milk is no longer separated for a filled order once tomorrow's plan is del
   with_larger_run(() => {
     if each(false, true) { scene.restart() }
     expect manager().delete(tomorrow).status() == 204
-    expect outline(plan()) == ["separate 10", "pack 1 from 3"]
+    expect outline(plan()) == ["separate 10", "pack 0.002 from 1, pack 0.998 from 3"]
   })
 }
 
@@ -297,7 +297,7 @@ test "a filled order's run stays for a changed plan for tomorrow, if that needs 
     expect manager().put(tomorrow, `{"orders":[{"product_id":1,"kg":2}]}`).status() == 200
     expect outline(plan()) == ["separate 40", "pack 1 from 3"]
     expect manager().put(tomorrow, `{"orders":[{"product_id":2,"kg":2}]}`).status() == 200
-    expect outline(plan()) == ["separate 10", "pack 1 from 3"]
+    expect outline(plan()) == ["separate 10", "pack 0.002 from 1, pack 0.998 from 3"]
   })
 }
 

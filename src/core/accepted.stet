@@ -33,13 +33,14 @@ pub type Accepted {
   counted: List<Load> = [],
   others: List<Load> = [],    // Those that a short plan could have counted, but didn't.
   promised: List<Load> = [],  // Those of the others that the next day's plan counts.
+  pub readonly is_cut: Bool = false,
 }
 
 pub Accepted is Json
 
 // The plan has to be one that the planner found for these very tanks.
 pub fn Accepted.new(planned: DayPlan, orders: [Order], separator: Separator?) -> Accepted {
-  DayPlan { intake, plan } = planned
+  DayPlan { intake, plan, is_cut } = planned
   Accepted {
     tanks: plan.schedule.start,
     orders: copy orders,
@@ -49,6 +50,7 @@ pub fn Accepted.new(planned: DayPlan, orders: [Order], separator: Separator?) ->
     waits: intake.waits,
     counted: intake.counted,
     others: if planned.is_good() { [] } else { intake.others },
+    is_cut,
   }
 }
 
@@ -115,7 +117,11 @@ pub fn Accepted.resume(
 
   prove plan.is_for(intake.tanks, orders + let_off)
   plan.let_off(let_off)
-  if plan.unmet.is_empty() != record.is_short { DayPlan { intake, plan } } else { none }
+  if plan.unmet.is_empty() != record.is_short {
+    DayPlan { intake, plan, is_cut: @is_cut }
+  } else {
+    none
+  }
 }
 
 fn Accepted.is_still_short(self, let_off: [Order]) -> Bool {
@@ -151,7 +157,7 @@ fn replay(intake: Intake, steps: [Step], orders: [Order], separator: Separator?)
 
   var plan = Plan { schedule: Schedule(intake.tanks), unmet: copy orders }
   for step in steps { plan = try with_step(plan, choice_of(step), separator, none) }
-  DayPlan { intake, plan }
+  DayPlan { intake, plan, is_cut: true }
 }
 
 // Each load that was counted has to have come as it was, or else still be on its way and fit.

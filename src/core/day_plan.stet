@@ -5,7 +5,11 @@ import ./planner { Plan }
 import ./schedule { Separator }
 
 // The loads that are unloaded first, and the plan for the tanks that they leave.
-pub data DayPlan { intake: Intake, plan: Plan }
+pub data DayPlan {
+  intake: Intake,
+  plan: Plan,
+  is_cut: Bool = false,  // A filled order's batches were left out, so its runs may be too large.
+}
 
 pub spec fn DayPlan.is_for(self, supply: Supply, orders: [Order]) -> Bool {
   @intake.supply == supply and @plan.is_for(@intake.tanks, orders)
@@ -19,11 +23,16 @@ pub spec fn DayPlan.serves(self, supply: Supply, orders: [Order], let_off: [Orde
 
 pub fn DayPlan.is_good(self) -> Bool { @plan.unmet.is_empty() }
 
-// Whether it has a batch for one of these filled orders, or ends with a run that was for one.
+// Whether it has a batch for one of these filled orders, or may separate milk for one.
 pub fn DayPlan.overruns(self, let_off: [Order]) -> Bool {
   steps = @plan.schedule.steps
+  if @is_cut and @separated_grams() > 0 { return true }
   not let_off.is_empty()
     and (steps.any(step => step.packs_any(let_off)) or steps.last() is some(:separate(_)))
+}
+
+pub fn DayPlan.separated_grams(self) -> Int {
+  @plan.schedule.steps.sum(step => if step is :separate(run) { run.grams } else { 0 })
 }
 
 // What the next day's plan can draw on, given that day's own loads.
