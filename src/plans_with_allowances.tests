@@ -356,12 +356,54 @@ test "people who read both days at once, as an order is filled, are shown the st
   })
 }
 
+// ## Several filled orders
+
+fn steps_in(reply: Reply) -> List<StepView> { json.decode<List<StepView>>(reply.json_at("steps")) }
+
+// The product of each batch.
+fn packed_in(reply: Reply) -> List<Int> {
+  steps_in(reply).filter_map(step => if step is :batch(batch) { batch.product_id } else { none })
+}
+
+test "a filled order's last batch doesn't stay because another's has to" {
+  with_small_skim_tank(() => {
+    (light, _) = (new_product("18"), allow(cream, 0))
+    allow(light, 5)
+    _ = put(today, [(skim, 918), (light, 260), (cream, 101)])
+    follow(3)
+    shown = plan()
+    expect filled(shown) == [true, true, false] and shortfalls(shown).is_empty()
+    expect [0, 1].map(at => shown.json_at("orders.{at}.made_kg")) == ["900.000", "257.000"]
+    expect outline(shown).has("pack 18 from 2") and not packed_in(shown).has(light)
+
+    // Nor is any cream made for it.
+    expect outline(shown).filter(step => step.starts_with("sep"))
+      == ["separate 1000", "separate 10"]
+    for at in 0..shown.int_at("steps.size") { log_step(shown.json_at("steps.{at}")) }
+    expect filled(plan()) == [true, true, true] and outline(plan()).is_empty()
+  })
+}
+
+// Each order is 20 kg short, and either's last batch would make room for the cream's second run.
+test "if either of two filled orders' batches would do, only one stays" {
+  with_small_skim_tank(() => {
+    other = new_product("0.050")
+    for id in [skim, other, cream] { allow(id, 0) }
+    _ = fill(2, 800, "0.05")
+    _ = (pack(skim, 2, 400, 400), pack(other, 2, 400, 400))
+    expect put(today, [(skim, 420), (other, 420), (cream, 101)]).status() == 200
+
+    for id in [skim, other] { allow(id, 5) }
+    shown = plan()
+    expect shortfalls(shown).is_empty() and packed_in(shown).count(id => id != cream) == 1
+    expect plan().body == shown.body
+  })
+}
+
 // ## Drawn orders that are filled early
 
 type Over = Int where 1 <= it <= 45  // What the skim tank can't take of an order, in kilograms.
 type FewKg = Int where 1 <= it <= 4
-
-fn steps_in(reply: Reply) -> List<StepView> { json.decode<List<StepView>>(reply.json_at("steps")) }
 
 fn separated_grams(reply: Reply) -> Int {
   steps_in(reply).sum(step => if step is :separation(run) { run.kg.units } else { 0 })
