@@ -430,3 +430,47 @@ test "once tomorrow's plan has gone, a read separates no more than putting today
     expect separated_grams(shown) <= separated_grams(put(today, orders))
   })
 }
+
+// Whether the books take every step but this product's batches. Any that they take are undone.
+fn can_do_without(steps: [StepView], product_id: Int) -> Bool {
+  var logged = List<Int>(), is_refused = false
+  for step in steps {
+    reply = match step {
+      :separation(run) => manager().post("/separations", json.encode(run))
+      :batch(batch) if batch.product_id == product_id => continue
+      :batch(batch) => manager().post("/batches", json.encode(batch))
+      :delivery(_) => panic("no deliveries are expected")
+    }
+
+    is_refused = reply.status() != 201
+    if is_refused { break }
+    logged.push(reply.int_at("id"))
+  }
+
+  for id in reverse logged { _ = scene.undo(id) }
+  not is_refused
+}
+
+// The cream needs more room than the skim tank has, which the other orders' last batches make.
+test "a filled order only has a batch if the other steps can't be taken without it" (
+  left_kg: [Over; 4],
+  more_cream_kg: FewKg,
+) {
+  set_time_limit(5m)
+  with_small_skim_tank(() => {
+    ids = [skim] + ["0.050", "1", "18"].map(fat => new_product(fat))
+    for id in ids + [cream] { allow(id, 0) }
+    for id in ids { _ = pack(id, 1, 900, 900) }
+    orders = List.filled_by(4, i => (ids[i], 900 + left_kg[i])) + [(cream, 100 + more_cream_kg)]
+    if put(today, orders).status() != 200 { return }
+
+    for id in ids { allow(id, 5) }
+    shown = plan()
+    expect shortfalls(shown).is_empty()
+    for id in ids.filter(id => packed_in(shown).has(id)) {
+      expect not can_do_without(steps_in(shown), id)
+    }
+
+    expect plan().body == shown.body
+  })
+}
