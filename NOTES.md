@@ -1,7 +1,6 @@
 # Notes
 
 ## Open questions
-- **Should a filled order's last batch be packed if the rest of a good plan depends on it?** An order that's made in several batches can be filled before its last one, which may be what empties the skim tank for another order, or for tomorrow's. The ticket says that a filled order has no steps, and rule 5 says that the plan stays good. Here rule 5 wins: the order is shown as `filled`, and the steps stay for just as long as they're needed.
 - **Can a batch be replaced again once its replacement has itself been undone and replaced?** The ticket says that it can once the replacement is undone, so only a batch's own replacements are looked at. Two corrections that go back to one batch can then both stand, and both count toward its day.
 - **Which plan stays good if an undo leaves two lists that can't both be shown?** A read during a mistake may find steps that suit tomorrow's plan, or fill today's, better than the ones from before it. After the undo, the earlier steps are shown, as rule 16 asks, so the other day may read as short again. The later list is good again from its first logged step.
 
@@ -63,9 +62,10 @@ Plans:
 
 Packing allowances:
 - An order is filled once that day's batches fall short of it by no more than its product's allowance, with no rounding. It then has no shortfall, and no steps unless rule 5 needs them. Until then a plan aims at all that's left of it.
-- If a plan has been followed exactly, and an order is filled before its last batch, a read tries a new search without that order, then the kept steps without its batches or any run that's then last, and then with those runs. Of those that leave a good plan good, today's and tomorrow's, it takes the one that leaves less unmade, then the one that waits for fewer loads, and then the first. It keeps both days' new steps, so tomorrow's may change.
-- Runs that were kept without a filled order's batches are tried again at each read, and replaced if a new search separates less and leaves both days good. They stay whole, and also stay for a plan for tomorrow that has changed or is being put, if it needs them.
-- If none will do, all of the kept steps stay, even those of a second filled order, and the next read tries again. Putting today's plan again doesn't keep them for tomorrow's sake.
+- If a plan has been followed exactly, and orders are filled before their last batches, a read tries a new search without them, then the kept steps without their batches or any run that's then last, and then with those runs. Of those that leave a good plan good, today's and tomorrow's, it takes the one that leaves less unmade, then the one that waits for fewer loads, and then the first. It keeps both days' new steps, so tomorrow's may change.
+- If none will do, it tries the same for each filled order by itself, last order first, and then tries leaving out single batches. A new search may then move the batches that stay. The next read tries again. Putting today's plan again doesn't keep any for tomorrow's sake.
+- Runs that were kept without a filled order's batches are tried again at each read, and replaced if a new search separates less, leaves both days good and waits for no more loads. They aren't cut down to what tomorrow's needs. They also stay for a plan for tomorrow that has changed or is being put, if it needs them.
+- For all that, one read makes at most 20 searches of 200 tanks and 100 orders, or as many more as they're smaller. So where dozens of filled orders' batches are needed in a large dairy, some that aren't may stay, or only go at a later read.
 - A short plan's kept steps aren't given up because an order that they leave short is filled. If no other is short, they're then kept as a good plan's are.
 
 Deliveries and loads:

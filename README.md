@@ -82,7 +82,7 @@ A long list has a `next`, to pass back as `after`. Send an `Idempotency-Key` hea
 
 **An order is `filled`** once that day's `made_kg` falls short of its `kg` by no more than its product's `packing_allowance_percent` of that `kg`, with no rounding. It then has no steps and no shortfall, and takes no more milk. Until then, a plan aims at all that's left of it, and states any shortfall in full. An undo, a larger order or a changed allowance counts from the next read. What's lost in packing is still a loss in the books and the report.
 
-An order that's made in several batches may be filled before its last. A read then works out the rest of today's plan, and tomorrow's, without that batch. **But if a plan that was shown as good would come out short, the filled order's steps stay** for as long as they're needed, as when its last batch empties the skim tank for the next run.
+An order that's made in several batches may be filled before its last. A read then works out the rest of today's plan, and tomorrow's, without that batch. **But if a plan that was shown as good would come out short, the filled order's steps stay** for as long as they're needed, as when its last batch empties the skim tank for the next run. Each filled order is judged by itself, and if either of two orders' batches would do, only one's stay. What was only planned for a filled order goes at the first read at which no good plan needs it.
 
 A plan separates the richest milk first. If that leaves anything unmade, it also tries the leanest first, and uses that if it leaves fewer kilograms unmade. It tries no other order of silos, so it may refuse orders that need, say, the middle one of three to go first.
 
@@ -165,6 +165,7 @@ With generated cases, against a plain model:
 With generated cases:
 - That a plan which was accepted or read as good shows the same steps to its end, whatever happens in the tanks that they don't draw on, and that tomorrow's doesn't change while today's is followed, even if today's is short. That includes plans with loads, in whatever order those come.
 - That with allowances, which can change those steps, both days' good plans stay good, whether each step is taken from the latest read or from a list that later reads have replaced.
+- That a filled order only keeps a batch if the books would refuse the other steps without it, and that its share of a run goes with the plan that needed it.
 - That each good plan is as it was once mistakes are undone, whichever day was read meanwhile.
 - That `tomorrow_shortfalls` is what tomorrow's plan then shows.
 - That the planner plans no part of an order that the milk can't really give, and separates nothing for one.

@@ -23,6 +23,7 @@ import ./core/planner
 import ./core/schedule { Separator }
 import ./core/shortfall
 import ./core/tank { Kind, Tank }
+import ./core/trim { Goal }
 import ./deliveries
 import ./lists { History, Kept, Lookup }
 import ./plan_view { PlanView, Progress, ShortfallView }
@@ -34,7 +35,7 @@ const max_orders = 100
 // The largest plan takes seconds to work out, so that's done outside any transaction.
 pub fn add_routes(edit router: http.Router<Text>) {
   // A read may save steps, but is of no use once its client has gone.
-  router.with(http.Options { cpu: 30s, cancel_on_disconnect: true }, group => {
+  router.with(http.Options { cpu: 60s, time_limit: 2m, cancel_on_disconnect: true }, group => {
     group.write("GET /plans/:day", show_plan)
   })
 
@@ -207,24 +208,6 @@ fn Work.plan(self, supply: Supply) -> DayPlan {
   if found.is_good() { found } else { @any_good(supply) else found }
 }
 
-// What could take the place of kept steps that overrun, with the best first.
-fn Work.without_filled(self, kept: DayPlan) -> List<DayPlan> {
-  claim every other in result { other.is_for(kept.intake.supply, @left_to_make()) }
-
-  var others = accepted.cuts(kept, @left_to_make(), @separator)
-  others.insert(0, day_plan.make(kept.intake.supply, @left_to_make(), @separator))
-
-  // With no batch to drop, the steps are only worth changing if less is separated.
-  if not kept.plan.schedule.steps.any(step => step.packs_any(@let_off())) {
-    others.retain(
-      other => other.separated_grams() < kept.separated_grams()
-        and other.plan.unmet_grams() <= kept.plan.unmet_grams()
-    )
-  }
-
-  others.sorted_by(other => (other.plan.unmet_grams(), other.intake.counted.size))
-}
-
 // Steps that are kept need their old record, which has the tanks that their draws were found in.
 fn Work.record_of(self, planned: DayPlan) -> Accepted {
   @kept.lists.first_where(
@@ -233,7 +216,12 @@ fn Work.record_of(self, planned: DayPlan) -> Accepted {
       and rest.is_cut == planned.is_cut
       and rest.intake == planned.intake
       and rest.plan.schedule.steps == planned.plan.schedule.steps
-  )?.record else Accepted(planned, @left_to_make(), @separator)
+  )?.record
+    else Accepted(
+      planned,
+      @left_to_make() + @let_off().filter(order => planned.packs(order)),
+      @separator,
+    )
 }
 
 // Whether tomorrow's plan could decide which steps are shown.
@@ -322,22 +310,23 @@ fn Facts.promised_list(self, has_to_be_good: Bool) -> DayPlan? {
 // Kept steps may go on packing an order that's been filled. Those are dropped, unless a plan that
 // was shown as good can't stay good without them.
 fn Facts.trimmed(self, kept: DayPlan) -> DayPlan {
-  claim identical(result, kept) or result.is_for(kept.intake.supply, @today().left_to_make())
+  claim identical(result, kept) or @today().is_served_by(result, kept.intake.supply)
 
   // Dropping steps never leaves a good plan short, today's or tomorrow's.
   claim if kept.is_good() { result.is_good() }
   claim if @is_counted_on(kept) and @leaves_enough(kept) { @leaves_enough(result) }
 
-  if not kept.overruns(@today().let_off()) { return kept }
+  today = @today()
+  if not kept.overruns(today.let_off()) { return kept }
 
-  protects_tomorrow = @protects_tomorrow(kept)
-  for other in @today().without_filled(kept) {
-    if kept.is_good() and not other.is_good() { continue }
-    if protects_tomorrow and not @leaves_enough(other) { continue }
-    return other
-  }
+  goal = Goal { orders: today.left_to_make(), let_off: today.let_off(), separator: today.separator }
+  if not @protects_tomorrow(kept) { return trim.trimmed(kept, goal, _ => 0, _ => true) }
+  trim.trimmed(kept, goal, other => @orders_to_search(other), other => @leaves_enough(other))
+}
 
-  kept
+fn Facts.orders_to_search(self, todays: DayPlan) -> Int {
+  next = @tomorrow() else return 0
+  if next.resume(todays.leaves(@tomorrows_loads)) is none { next.orders.size } else { 0 }
 }
 
 data Worked {

@@ -377,8 +377,7 @@ test "a filled order's last batch doesn't stay because another's has to" {
     expect outline(shown).has("pack 18 from 2") and not packed_in(shown).has(light)
 
     // Nor is any cream made for it.
-    expect outline(shown).filter(step => step.starts_with("sep"))
-      == ["separate 1000", "separate 10"]
+    expect outline(shown).filter(step => step.starts_with("sep")) == ["separate 998", "separate 10"]
     for at in 0..shown.int_at("steps.size") { log_step(shown.json_at("steps.{at}")) }
     expect filled(plan()) == [true, true, true] and outline(plan()).is_empty()
   })

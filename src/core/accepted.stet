@@ -139,25 +139,21 @@ fn Accepted.grams_for(self, order: Order) -> Int {
   })
 }
 
-// The ways to leave out the plan's batches for any other orders: with no run after the last batch
-// that's left, and then with every run, since the next day may need what those give.
-pub fn cuts(kept: DayPlan, orders: [Order], separator: Separator?) -> List<DayPlan> {
-  claim every cut in result { cut.is_for(kept.intake.supply, orders) }
-
-  all = kept.plan.schedule.steps
-  left = all.filter(step => step is :separate(_) or step.packs_any(orders))
-  end = (left.find_last_where(step => step is :blend(_)) else -1) + 1
-  ends: List<Int> = if end < left.size < all.size { [end, left.size] } else { [end] }
-  ends.filter_map(size => replay(kept.intake, left[..size], orders, separator))
-}
-
 // Each blend is found again, so that the result can be kept.
-fn replay(intake: Intake, steps: [Step], orders: [Order], separator: Separator?) -> DayPlan? {
-  claim if result is some(cut) { cut.is_for(intake.supply, orders) }
+pub fn replay(
+  intake: Intake,
+  steps: [Step],
+  orders: [Order],
+  separator: Separator?,
+  let_off: [Order],
+) -> DayPlan? {
+  claim if result is some(again) { again.serves(intake.supply, orders, let_off) }
 
-  var plan = Plan { schedule: Schedule(intake.tanks), unmet: copy orders }
+  var plan = Plan { schedule: Schedule(intake.tanks), unmet: orders + let_off }
   for step in steps { plan = try with_step(plan, choice_of(step), separator, none) }
-  DayPlan { intake, plan, is_cut: true }
+  prove plan.is_for(intake.tanks, orders + let_off)
+  plan.let_off(let_off)
+  DayPlan { intake, plan }
 }
 
 // Each load that was counted has to have come as it was, or else still be on its way and fit.

@@ -177,20 +177,6 @@ test "a filled order's last batch is resumed only if just that much is unpacked"
   expect accepted.resume_by_outline(supply, [], usual, let_off: [part_of(19, 0.05)]) is none
 }
 
-test "a plan is cut to its other orders, with and without its last runs" {
-  (skim, cream) = (order_of(918, 0.05), order_of(50, 40))
-  supply = Supply { tanks: [silo, tank_of(2, :skim, 0, 0, 900), no_cream], loads: [] }
-  kept = day_plan.make(supply, [skim, cream], usual)
-  expect kept.plan.schedule.steps.size == 5
-
-  // The last run has no room unless the skim is packed.
-  expect cuts(kept, [cream], usual).map(cut => (cut.is_good(), cut.plan.schedule.steps.size))
-    == [(true, 2)]
-
-  roomy = day_plan.make(Supply { ..supply, tanks: [silo, no_skim, no_cream] }, [cream], usual)
-  expect cuts(roomy, [], usual).map(cut => cut.plan.schedule.runs()) == [0, 1]
-}
-
 // ## Loads
 
 fn Supply.unload(edit self, load: Load) {

@@ -23,12 +23,19 @@ pub spec fn DayPlan.serves(self, supply: Supply, orders: [Order], let_off: [Orde
 
 pub fn DayPlan.is_good(self) -> Bool { @plan.unmet.is_empty() }
 
-// Whether it has a batch for one of these filled orders, or may separate milk for one.
+pub fn DayPlan.packs(self, order: Order) -> Bool {
+  @plan.schedule.steps.any(step => step.packs_any([order]))
+}
+
+// Whether it may separate milk for a batch that it no longer has. An old release didn't note that a
+// list was cut, but only a cut one ends with a run.
+pub fn DayPlan.has_spare_runs(self) -> Bool {
+  (@is_cut and @separated_grams() > 0) or @plan.schedule.steps.last() is some(:separate(_))
+}
+
+// Whether any of its steps may only be for these filled orders.
 pub fn DayPlan.overruns(self, let_off: [Order]) -> Bool {
-  steps = @plan.schedule.steps
-  if @is_cut and @separated_grams() > 0 { return true }
-  not let_off.is_empty()
-    and (steps.any(step => step.packs_any(let_off)) or steps.last() is some(:separate(_)))
+  let_off.any(order => @packs(order)) or (@has_spare_runs() and (@is_cut or not let_off.is_empty()))
 }
 
 pub fn DayPlan.separated_grams(self) -> Int {

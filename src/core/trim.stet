@@ -1,0 +1,172 @@
+// An order may be filled before its last batch. This drops what was only planned for such orders,
+// and keeps whatever a good plan can't do without.
+import ./accepted
+import ./blend { Order }
+import ./day_plan { DayPlan }
+import ./loads { Supply }
+import ./schedule { Separator, Step }
+
+// A search takes time in proportion to its tanks and its orders. This allows twenty of the largest,
+// which take several seconds, and far more than a smaller dairy can use.
+const max_effort = 20 * 200 * 100
+
+// `let_off` has what's unpacked of the filled orders, and `orders` of the others.
+pub data Goal { orders: List<Order>, let_off: List<Order>, separator: Separator? }
+
+// `suits` says whether the next day's plan is good after some steps. `orders_to_search` says how
+// many of that day's orders it would have to search for, which is none if kept steps still fit.
+pub fn trimmed(
+  kept: DayPlan,
+  goal: Goal,
+  orders_to_search: fn(DayPlan) -> Int,
+  suits: fn(DayPlan) -> Bool,
+) -> DayPlan {
+  claim identical(result, kept)
+    or (result.serves(kept.intake.supply, goal.orders, goal.let_off) and suits(result))
+  claim if kept.is_good() { result.is_good() }
+
+  var plan = kept, effort = Effort {}, is_trimmed = true
+
+  // One order's batch may only have been needed for another's.
+  while is_trimmed {
+    is_trimmed = false
+    for trial in trials(plan, goal.let_off) {
+      for other in plans_to_try(plan, goal, trial, edit effort) {
+        if plan.is_good() and not other.is_good() { continue }
+        if not is_leaner(other, plan, goal.let_off) { continue }
+        if effort.allows_check(other, orders_to_search(other)) and suits(other) {
+          plan = other
+          is_trimmed = true
+          break
+        }
+
+        effort.refused.push(other.leaves([]))
+      }
+    }
+  }
+
+  plan
+}
+
+// Leaves out these orders' batches, or just one batch of them. With no orders, it's the runs that
+// are in question.
+data Trial { orders: List<Order>, batch: Int? = none, searches: Bool = false }
+
+// Most often they can all go. Otherwise cuts, which are quick, are tried before more searches.
+fn trials(plan: DayPlan, let_off: [Order]) -> List<Trial> {
+  steps = plan.plan.schedule.steps
+  packed = still_packed(steps, let_off).reversed()
+  var all = [Trial { orders: packed, searches: true }] + halves(packed)
+  all.push(Trial { orders: [], searches: true })
+  all += packed.map(order => Trial { orders: [order], searches: true })
+  for order in packed {
+    batches = steps.count(step => step.packs_any([order]))
+    if batches == 1 { continue }
+    for batch in reverse 0..batches { all.push(Trial { orders: [order], batch }) }
+  }
+
+  all
+}
+
+// Each half, and then its own halves, so that a few orders among many are found in a few trials.
+fn halves(orders: [Order]) -> List<Trial> {
+  if orders.size < 2 { return [] }
+  (first, second) = (orders[..orders.size / 2], orders[orders.size / 2..])
+  [Trial { orders: copy first }] + halves(first) + [Trial { orders: copy second }] + halves(second)
+}
+
+fn Trial.steps_left(self, steps: [Step]) -> List<Step> {
+  var left = List<Step>(), batches = 0
+  for step in steps {
+    is_in_question = step.packs_any(@orders)
+    if not is_in_question or (@batch is some(dropped) and dropped != batches) { left.push(step) }
+    if is_in_question { batches += 1 }
+  }
+
+  left
+}
+
+// What these steps pack of each filled order that they have a batch for.
+fn still_packed(steps: [Step], let_off: [Order]) -> List<Order> {
+  let_off.filter_map(order => {
+    grams = steps.sum(step => if step is :blend(made) and made.order.is_among([order]) {
+      made.order.grams
+    } else {
+      0
+    })
+
+    if grams == 0 { none } else { Order { ..order, grams } }
+  })
+}
+
+// Each is leaner than the last in just one way, so trimming comes to an end.
+fn is_leaner(other: DayPlan, plan: DayPlan, let_off: [Order]) -> Bool {
+  (after, before) = (filled_grams(other, let_off), filled_grams(plan, let_off))
+  if after != before { return after < before }
+  other.separated_grams() < plan.separated_grams()
+    and other.plan.unmet_grams() <= plan.plan.unmet_grams()
+    and other.intake.counted.size <= plan.intake.counted.size
+}
+
+fn filled_grams(plan: DayPlan, let_off: [Order]) -> Int {
+  still_packed(plan.plan.schedule.steps, let_off).sum(order => order.grams)
+}
+
+// What could take the plan's place, with the best first.
+fn plans_to_try(plan: DayPlan, goal: Goal, trial: Trial, edit effort: Effort) -> List<DayPlan> {
+  claim every other in result { other.serves(plan.intake.supply, goal.orders, goal.let_off) }
+
+  steps = plan.plan.schedule.steps
+  left = trial.steps_left(steps)
+  if left.size == steps.size and not (trial.orders.is_empty() and plan.has_spare_runs()) {
+    return []
+  }
+
+  var others = cuts(plan, left, goal)
+  staying = still_packed(left, goal.let_off)
+  if trial.searches and effort.allows_search(plan, goal.orders + staying) {
+    found = day_plan.make(plan.intake.supply, goal.orders + staying, goal.separator)
+    if replay(found, found.plan.schedule.steps, goal) is some(other) { others.insert(0, other) }
+  }
+
+  others.sorted_by(other => (other.plan.unmet_grams(), other.intake.counted.size))
+}
+
+// The steps that are left, with no run after their last batch, and then with every run, since the
+// next day may need what those give.
+fn cuts(plan: DayPlan, left: [Step], goal: Goal) -> List<DayPlan> {
+  claim every cut in result { cut.serves(plan.intake.supply, goal.orders, goal.let_off) }
+
+  end = (left.find_last_where(step => step is :blend(_)) else -1) + 1
+  ends: List<Int> = if end < left.size { [end, left.size] } else { [end] }
+  ends.filter_map(size => DayPlan { ..try replay(plan, left[..size], goal), is_cut: true })
+}
+
+// Takes the steps after the plan's own loads.
+fn replay(plan: DayPlan, steps: [Step], goal: Goal) -> DayPlan? {
+  accepted.replay(plan.intake, steps, goal.orders, goal.separator, goal.let_off)
+}
+
+// What one read has tried, so that it doesn't try that again, and how much more it can.
+data Effort {
+  left: Int = max_effort,
+  searched: List<List<Order>> = [],
+  refused: List<Supply> = [],  // What was left by steps that didn't suit the next day.
+}
+
+fn Effort.allows_search(edit self, plan: DayPlan, orders: [Order]) -> Bool {
+  if @searched.any(earlier => earlier == orders) { return false }
+  @searched.push(copy orders)
+  @spend(plan, orders.size)
+}
+
+fn Effort.allows_check(edit self, plan: DayPlan, orders: Int) -> Bool {
+  not @refused.has(plan.leaves([])) and @spend(plan, orders)
+}
+
+fn Effort.spend(edit self, plan: DayPlan, orders: Int) -> Bool {
+  cost = plan.intake.tanks.size * orders
+  if cost > @left { return false }
+  @left -= cost
+  true
+}
