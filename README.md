@@ -109,6 +109,12 @@ A refusal may also have `more_milk_kg`: whole kilograms that would get the plan 
 
 **The report** has a `balance`, in which opening + received = products + closing + losses. Its `losses` are by step and by tank or product, and its `giveaway` is by product, each with the most fat first.
 
+## Limits
+
+- A product's fat has no tolerance, so cream at 39.92% fills none of an order at 40%. Set the separator richer than the richest order.
+- Whatever a separation loses is booked as whole milk. If cream or skim is spilled, log all that came out, and then a discard.
+- Orders that are cut by just their shortfalls may be refused again, and need another cut.
+
 ## What's proved
 
 The proofs are about the tanks, loads, orders and entries that they're given. Reading those from the database, adding up what's been packed, telling today from tomorrow, passing a request to the right arithmetic, saving and writing JSON are only tested.
