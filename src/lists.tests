@@ -1,8 +1,11 @@
 // Lists of steps that were shown as good, when later reads have shown others.
 import json
 import keys
+import server/db { Schema }
 import server/scenarios { Reply }
 import server/test_db
+import ./database
+import ./main
 import ./scene { allow, fill, hire, log_step, manager, new_product, new_tank, with_server }
 import ./scene { deliveries_of, filled, next_day, outline, restart, shortfalls, undo }
 
@@ -175,5 +178,32 @@ test "a plan stops waiting for a load once the mistake that made it wait is undo
     expect outline(plan()) == ["Hill Farm", "pack 4000 from 4"]
     _ = undo(mistake)
     expect outline(plan()) == ["pack 4000 from 1"]
+  })
+}
+
+// The accepted steps drew on a tank that's no longer so. Those that a read found blend two others.
+const old_rows: [sql.Sql] = [
+  "insert into product (name, fat_percent) values ('Whole milk', 3.5)",
+  "insert into plan_order values ('2027-03-01', 0, 1, 100000)",
+  `
+    insert into plan_steps values ('2027-03-01',
+    '{"tanks":[{"id":1,"kind":"milk","capacity":100000,"contents":{"grams":100000,"fat":3500,"protein":0}}],
+      "orders":[{"product_id":1,"grams":100000,"fat_percent":3.5}],"choices":[{"blend":[1,100000]}]}',
+    '{"tanks":[{"id":1,"kind":"milk","capacity":100000,"contents":{"grams":100000,"fat":3000,"protein":0}},
+               {"id":2,"kind":"milk","capacity":100000,"contents":{"grams":100000,"fat":4000,"protein":0}}],
+      "orders":[{"product_id":1,"grams":100000,"fat_percent":3.5}],"choices":[{"blend":[1,100000]}]}')
+    `,
+]
+
+test "steps that an old release's read had found are still shown, and come back after an undo" {
+  test_db.run(main.main, database.Migrations.steps, inserts: old_rows, () => {
+    for fat in ["3", "4", "3.5"] { _ = fill(new_tank("milk", 100), 100, fat) }
+    found = plan()
+    expect outline(found) == ["pack 50.037 from 1, pack 49.963 from 2"]
+
+    mistake = read_gauge(1, 0)
+    expect outline(plan()) == ["pack 100 from 3"]
+    _ = undo(mistake)
+    expect plan().body == found.body
   })
 }
