@@ -70,9 +70,15 @@ fn trials(plan: DayPlan, let_off: [Order]) -> List<Trial> {
 
 // Each half, and then its own halves, so that a few orders among many are found in a few trials.
 fn halves(orders: [Order]) -> List<Trial> {
-  if orders.size < 2 { return [] }
-  (first, second) = (orders[..orders.size / 2], orders[orders.size / 2..])
-  [Trial { orders: copy first }] + halves(first) + [Trial { orders: copy second }] + halves(second)
+  var all = List<Trial>(), pending: List<List<Order>> = [copy orders]
+  while pending.pop() is some(group) {
+    if group.size < orders.size { all.push(Trial { orders: group }) }
+    if group.size < 2 { continue }
+    pending.push(copy group[group.size / 2..])
+    pending.push(copy group[..group.size / 2])
+  }
+
+  all
 }
 
 fn Trial.steps_left(self, steps: [Step]) -> List<Step> {
@@ -99,7 +105,7 @@ fn still_packed(steps: [Step], let_off: [Order]) -> List<Order> {
   })
 }
 
-// Each is leaner than the last in just one way, so trimming comes to an end.
+// Each change packs less for filled orders, or else separates less, so trimming comes to an end.
 fn is_leaner(other: DayPlan, plan: DayPlan, let_off: [Order]) -> Bool {
   (after, before) = (filled_grams(other, let_off), filled_grams(plan, let_off))
   if after != before { return after < before }
