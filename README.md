@@ -141,6 +141,7 @@ It's proved that a plan's steps can be done, but not that the planner finds a pl
 - If the planner could fill every order with two new, empty tanks for the separator, with the loads or without, each shortfall lacks `room` and has no amounts. That it imagines the right two tanks is only tested.
 - Any other shortfall is measured against what the plan leaves over, as if each `milk` tank that the separator can split had been separated. Its `missing_kg` is exact, and it lacks `milk` just when that's above zero. Its missing or excess fat is that of the richest or leanest blend, to within 2.5 g, plus half a gram for each tank, or a gram for each that would be separated.
 - A shortfall that lacks milk, fat or skim has an amount above zero for it.
+- If the rest of a good list still fits, the plan is good, whatever has been shown since. That leaves out a list that was shown during a mistake which has been undone, until its first step is taken. That a list fits while it's followed, that it's found in the database, and that tomorrow's plan stays good with it, are only tested.
 - Reading a plan never sets or deletes one, and only answers once it has saved any steps that it means to keep. That it keeps the right ones is only tested.
 
 **Allowances**

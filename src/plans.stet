@@ -164,10 +164,29 @@ fn Work.rest_of_last(self, supply: Supply) -> DayPlan? {
   if last.is_withdrawn { none } else { @rest_of(last, supply) }
 }
 
+// Whether the rest of the list fits, and fills every order.
+spec fn Work.can_finish(self, list: Kept, supply: Supply) -> Bool {
+  @rest_of(list, supply) is some(rest) and rest.is_good()
+}
+
+// Whether someone could be following a good list that stands, or that they've begun.
+spec fn Work.is_followed(self, supply: Supply) -> Bool {
+  @kept.lists.any(
+    list => @rest_of(list, supply) is some(rest)
+      and rest.is_good()
+      and (not list.is_withdrawn or list.record.is_begun(rest))
+  )
+}
+
 // The rest of the good list that was last shown, of those that fit. A short one is only resumed
 // until another is shown, and a withdrawn one only if someone has begun it.
 fn Work.resume(self, supply: Supply) -> DayPlan? {
   claim if result is some(planned) { @is_served_by(planned, supply) }
+  claim if result is some(planned) and planned.is_good() {
+    @kept.lists.any(list => @can_finish(list, supply))
+  }
+
+  claim if @is_followed(supply) { result is some(planned) and planned.is_good() }
 
   var short: DayPlan? = none
   for at, list in @kept.lists {
@@ -182,6 +201,7 @@ fn Work.resume(self, supply: Supply) -> DayPlan? {
 
 fn Work.any_good(self, supply: Supply) -> DayPlan? {
   claim if result is some(planned) { @is_served_by(planned, supply) and planned.is_good() }
+  claim (result is not none) == @kept.lists.any(list => @can_finish(list, supply))
 
   for list in @kept.lists {
     if @rest_of(list, supply) is some(rest) and rest.is_good() { return rest }
@@ -192,6 +212,9 @@ fn Work.any_good(self, supply: Supply) -> DayPlan? {
 
 fn Work.plan(self, supply: Supply) -> DayPlan {
   claim @is_served_by(result, supply)
+
+  // Whatever else has been shown, a good list that's being followed keeps the plan good.
+  claim if @is_followed(supply) { result.is_good() }
   claim if @resume(supply) is none and @any_good(supply) is none {
     result.is_for(supply, @left_to_make())
   }
@@ -348,6 +371,7 @@ data Plans {
 // Tomorrow gets what today's plan will leave, so that no milk is promised twice.
 fn Facts.plans(self) -> Plans {
   claim @today().is_served_by(result.todays, @supply)
+  claim if @today().is_followed(@supply) { result.todays.is_good() }
   claim if @earlier is none {
     @work.is_served_by(result.own, @supply)
   } else {
