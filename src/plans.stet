@@ -371,7 +371,14 @@ data Plans {
 // Tomorrow gets what today's plan will leave, so that no milk is promised twice.
 fn Facts.plans(self) -> Plans {
   claim @today().is_served_by(result.todays, @supply)
-  claim if @today().is_followed(@supply) { result.todays.is_good() }
+  claim if @today().is_followed(@supply) or @today().plan(@supply).is_good() {
+    result.todays.is_good()
+  }
+
+  claim if @is_counted_on(result.listed) and @leaves_enough(result.listed) {
+    @leaves_enough(result.todays)
+  }
+
   claim if @earlier is none {
     @work.is_served_by(result.own, @supply)
   } else {
