@@ -145,8 +145,9 @@ test "however batches are corrected, each counts toward the day that it was firs
   actions: [Action; 12],
 ) {
   set_time_limit(5m)
-  with_dairy(() => {
-    _ = new_product("4.0450")  // The same milk, by another name.
+  with_server(() => {
+    // A whole kilogram of this has whole grams of fat, so no batch changes what's left.
+    _ = (fill(new_tank("milk", 20_000), 10_000, "4"), ["4", "4.0"].map(fat => new_product(fat)))
     orders = `{"orders":[{"product_id":1,"kg":2000},{"product_id":2,"kg":2000}]}`
     var diary = Diary {}
     for action in [Action.pack(1, 50)] + actions[..] {
