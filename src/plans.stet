@@ -400,30 +400,32 @@ fn Facts.plans(self) -> Plans {
 }
 
 fn work_out(request: http.Request, facts: Facts) -> Worked {
-  claim if succeeds {
-    result.view.shows(facts.plans().own) and result.view.reports(facts.work.orders)
+  claim if succeeds and facts.worked() returns worked { identical(result, worked) }
+
+  request.compute(() => facts.worked())
+}
+
+fn Facts.worked(self) -> Worked {
+  claim result.view.shows(@plans().own) and result.view.reports(@work.orders)
+  claim every i, found in shortfall.shortfalls(
+    @plans().own,
+    @work.left_to_make(),
+    @work.separator,
+  ) {
+    result.view.shortfalls[i].states(found)
   }
 
-  claim if succeeds {
-    work = facts.work
-    every i, found in shortfall.shortfalls(facts.plans().own, work.left_to_make(), work.separator) {
-      result.view.shortfalls[i].states(found)
-    }
+  plans = @plans()
+  (found, starts_from) = @to_keep(plans)
+  Worked {
+    view: @work.view(plans.own),
+    record: @work.record_of(plans.own),
+    starts_from,
+    found,
+    lookups: @lookups(plans),
+    later_shortfalls: @later_shortfalls(plans.own),
+    more_milk_kg: @more_milk_kg(plans.own),
   }
-
-  request.compute(() => {
-    (work, plans) = (facts.work, facts.plans())
-    (found, starts_from) = facts.to_keep(plans)
-    Worked {
-      view: work.view(plans.own),
-      record: work.record_of(plans.own),
-      starts_from,
-      found,
-      lookups: facts.lookups(plans),
-      later_shortfalls: facts.later_shortfalls(plans.own),
-      more_milk_kg: facts.more_milk_kg(plans.own),
-    }
-  })
 }
 
 // What a read of the later work would show, once this plan was accepted.
