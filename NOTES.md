@@ -1,9 +1,5 @@
 # Notes
 
-## Open questions
-- **Can a batch be replaced again once its replacement has itself been undone and replaced?** The ticket says that it can once the replacement is undone, so only a batch's own replacements are looked at. Two corrections that go back to one batch can then both stand, and both count toward its day.
-- **Which plan stays good if an undo leaves two lists that can't both be shown?** A read during a mistake may find steps that suit tomorrow's plan, or fill today's, better than the ones from before it. After the undo, the earlier steps are shown, as rule 16 asks, so the other day may read as short again. The later list is good again from its first logged step.
-
 ## Rules that must always hold
 1. Every gram of fat that enters a day's production is in a product, in a tank or in a reported loss. So is every gram of protein and of milk.
 2. No tank gives more than it holds or takes more than it has room for, and no collection is unloaded twice.
@@ -35,6 +31,7 @@ The books:
 - A batch that misses its target is still recorded. It keeps the target that its product had when it was made.
 - A movement can only be undone once every later one on its tanks or its batch has been. An undo can't be undone. Undoing an unloading puts the collection back in its tanker.
 - Any operator can replace anyone's batch. The undo of a replacement doesn't show `replaces`.
+- Only a batch's own replacements stop it from being replaced. So if its replacement is undone and replaced in turn, two corrections of it can stand, and both count toward its day.
 - An undo or a batch's test is booked on the day that it's entered, so a past day's balance stands. But a day's giveaway goes by its batches' latest tests, and leaves out any that were undone.
 
 Plans:
@@ -43,7 +40,7 @@ Plans:
 - Tomorrow's plan starts from what today's will leave. Today's may take milk that tomorrow's was promised, and the reply that accepts it says what tomorrow's then lacks. That reply shows none of tomorrow's steps, so it keeps none.
 - A plan keeps the list of steps that was accepted, and every list that a read has shown as good since. A list fits while the orders, and the kind, mass and fat of each tank that the rest of its steps draw on, are as its earlier steps leave them, and the separator has room. Work on other tanks doesn't matter to it.
 - Reading a plan gives the rest of the last list shown, of those that fit. But if that, or a new search, would leave tomorrow's short, it gives one that a good plan for tomorrow started from, if both still fit. It never gives up good steps of today's for short ones.
-- What a read showed is withdrawn if the last movement before that read is undone. A withdrawn list comes after the others. Until someone takes a step of it, it also comes after a new search, and is only shown if that's short.
+- What a read showed is withdrawn if the last movement before that read is undone. A withdrawn list comes after the others. Until someone takes a step of it, it also comes after a new search, and is only shown if that's short. So after an undo, the steps from before the mistake win, even if that leaves either day short again.
 - If no list fits, reading it searches again, and gives the steps that can be taken now, and its shortfalls.
 - Since reading a plan may save steps, its route doesn't answer HEAD.
 - Showing tomorrow's plan as good also keeps the steps of today's that it starts from. If today's is short, those last only until a good list fits, any tank changes other than by following them, a load that it could count is added, changed or dropped, or today's is put again and accepted. Until then, reading it doesn't search for better ones.
