@@ -5,19 +5,18 @@ import server/scenarios { wait }
 import server/test_db
 import ./database
 import ./main
+import ./plan_scene { put_plan }
 import ./scene { cancel, collect, enter_test, hire, manager, new_tank, next_day, with_server }
-import ./scene { deliveries_of, statuses, usual_deliveries }
+import ./scene { deliveries_of, put_deliveries, read_deliveries, statuses, usual_deliveries }
+import ./scene { today, tomorrow }
 
 with scenarios
 with keys.Keys, KeyChecks = scene.test_keys()
 
-const this_day: Str = "/deliveries/2027-03-01"
-const tomorrow: Str = "/deliveries/2027-03-02"
-
 fn with_usual_deliveries(scene: fn()) {
   with_server(() => {
     _ = new_tank("milk", 20_000)
-    expect manager().put(this_day, deliveries_of(usual_deliveries)).status() == 200
+    expect put_deliveries(today, deliveries_of(usual_deliveries)).status() == 200
     scene()
   })
 }
@@ -28,30 +27,30 @@ fn farms(count: Int, name: Str = "") -> Text {
 
 test "the manager sets a day's deliveries, and anyone reads them" {
   with_usual_deliveries(() => {
-    put = manager().put(tomorrow, deliveries_of(usual_deliveries))
+    put = put_deliveries(tomorrow, deliveries_of(usual_deliveries))
     expect put.body
       == `{"day":"2027-03-02","deliveries":[`
         + `{"farm":"Hill Farm","kg":5000.000,"fat_percent":4.245,"tank_id":1,"status":"expected"},`
         + `{"farm":"Brook Farm","kg":4000.000,"fat_percent":3.795,"tank_id":1,"status":"expected"}]}`
-    expect hire("driver").get(tomorrow).body == put.body
+    expect hire("driver").get("/deliveries/{tomorrow}").body == put.body
 
-    expect manager().put(this_day, deliveries_of([])).json_at("deliveries") == "[]"
+    expect put_deliveries(today, deliveries_of([])).json_at("deliveries") == "[]"
     for day in ["2027-03-01", "2027-02-28", "0001-01-01", "9999-12-31"] {
-      expect manager().get("/deliveries/{day}").body == "\{\"day\":\"{day}\",\"deliveries\":[]}"
+      expect read_deliveries(day).body == "\{\"day\":\"{day}\",\"deliveries\":[]}"
     }
 
-    expect manager().get(tomorrow).body == put.body
+    expect read_deliveries(tomorrow).body == put.body
   })
 }
 
 test "deliveries that are refused change nothing" {
   with_usual_deliveries(() => {
-    (before, one) = (manager().get(this_day), deliveries_of([("Mill Farm", 1, "4")]))
+    (before, one) = (read_deliveries(today), deliveries_of([("Mill Farm", 1, "4")]))
     for role in ["driver", "operator", "lab"] {
-      expect hire(role).put(this_day, one).status() == 403
+      expect hire(role).put("/deliveries/{today}", one).status() == 403
     }
 
-    twice = manager().put(this_day, deliveries_of([("Hill Farm", 1, "4"), ("Hill Farm", 2, "5")]))
+    twice = put_deliveries(today, deliveries_of([("Hill Farm", 1, "4"), ("Hill Farm", 2, "5")]))
     expect twice.status() == 400 and twice.text_at("code") == "same_farm"
     for (body, status) in [
       (deliveries_of([(" \t", 1, "4")]), 400),
@@ -59,47 +58,47 @@ test "deliveries that are refused change nothing" {
       (farms(101), 400),
       (deliveries_of([("Mill Farm", 1, "4")], tank_id: 9), 404),
     ] {
-      expect manager().put(this_day, body).status() == status
+      expect put_deliveries(today, body).status() == status
     }
 
-    for path in ["/deliveries/2027-02-28", "/deliveries/2027-03-03"] {
-      refused = manager().put(path, one)
+    for day in ["2027-02-28", "2027-03-03"] {
+      refused = put_deliveries(day, one)
       expect refused.status() == 409 and refused.text_at("code") == "wrong_day"
-      expect statuses(path).is_empty()
+      expect statuses(day).is_empty()
     }
 
-    expect hire("driver").get(this_day).body == before.body
+    expect hire("driver").get("/deliveries/{today}").body == before.body
   })
 }
 
 test "a hundred farms can have the longest names" {
   with_usual_deliveries(() => {
     escaped = farms(100, "?".repeat(98)).replace("?", `\ud83d\udc04`)
-    expect manager().put(this_day, escaped).int_at("deliveries.size") == 100
+    expect put_deliveries(today, escaped).int_at("deliveries.size") == 100
   })
 }
 
 test "a delivery follows its farm's first collection of the day that isn't canceled" {
   with_usual_deliveries(() => {
     _ = (collect("hill farm", 1), collect("Hill Farm ", 1))
-    expect statuses(this_day) == ["expected", "expected"]
+    expect statuses(today) == ["expected", "expected"]
 
     (first, second) = (collect("Hill Farm", 2_500), collect("Hill Farm", 10))
     enter_test(second, "4")
-    expect manager().get(this_day).json_at("deliveries.0")
+    expect read_deliveries(today).json_at("deliveries.0")
       == `{"farm":"Hill Farm","kg":5000.000,"fat_percent":4.245,"tank_id":1,"status":"collected",`
         + `"collection_id":3}`
 
     cancel(first)
-    expect manager().get(this_day).int_at("deliveries.0.collection_id") == second
-    expect statuses(this_day) == ["tested", "expected"]
+    expect read_deliveries(today).int_at("deliveries.0.collection_id") == second
+    expect statuses(today) == ["tested", "expected"]
     cancel(second)
-    expect statuses(this_day) == ["canceled", "expected"]
-    expect not manager().get(this_day).contains("collection_id")
+    expect statuses(today) == ["canceled", "expected"]
+    expect not read_deliveries(today).contains("collection_id")
 
     next_day()
     _ = (collect("Hill Farm", 1), collect("Brook Farm", 1))
-    expect statuses(this_day) == ["canceled", "missed"]
+    expect statuses(today) == ["canceled", "missed"]
   })
 }
 
@@ -110,27 +109,28 @@ test "a collection's day goes by the dairy's own clocks" {
     settings: ["TIME_ZONE=Pacific/Honolulu"],
     () => {
       // It's 23:00 there.
-      paths = ["/deliveries/2027-02-28", "/deliveries/2027-03-01"]
+      days = ["2027-02-28", "2027-03-01"]
       _ = new_tank("milk", 1)
-      for path in paths {
-        expect manager().put(path, deliveries_of(usual_deliveries)).status() == 200
+      for day in days {
+        expect put_deliveries(day, deliveries_of(usual_deliveries)).status() == 200
       }
 
       _ = collect("Hill Farm", 1)
       wait(1h)
       _ = collect("Brook Farm", 1)
-      expect statuses(paths[0]) == ["collected", "missed"]
-      expect statuses(paths[1]) == ["expected", "collected"]
+      expect statuses(days[0]) == ["collected", "missed"]
+      expect statuses(days[1]) == ["expected", "collected"]
     },
   )
 }
 
 test "when two lists are put at once, one of them stands whole" {
   with_usual_deliveries(() => {
-    (path, managers) = (each(this_day, tomorrow), [manager(), hire("manager")])
-    replies = tasks.map_index(2, i => managers[i].put(path, farms(2 + i, each("", "{i}"))))
+    (day, managers) = (each(today, tomorrow), [manager(), hire("manager")])
+    replies =
+      tasks.map_index(2, i => managers[i].put("/deliveries/{day}", farms(2 + i, each("", "{i}"))))
     expect replies.all(reply => reply.status() == 200)
-    expect replies.map(reply => reply.body).has(manager().get(path).body)
+    expect replies.map(reply => reply.body).has(read_deliveries(day).body)
   })
 }
 
@@ -160,7 +160,7 @@ fn Model.apply(edit self, event: Event) {
     :list(farms, is_tomorrow) => {
       (day, listed) = (@today + Int(is_tomorrow), Set.of(farms.filter_map(farm => farm)).keys())
       body = deliveries_of(listed.map(farm => (farm.name, 100, "4")))
-      expect manager().put("/deliveries/{date(day)}", body).status() == 200
+      expect put_deliveries(date(day), body).status() == 200
       @listed[day] = listed
     }
     :record(farm) => {
@@ -215,7 +215,7 @@ fn Model.state(self, day: Int, farm: Farm) -> (Text, Int) {
 
 // The order is far too large, so what's missing shows how much was counted.
 fn counted_kg(day: Int) -> F64 {
-  refused = manager().put("/plans/{date(day)}", `{"orders":[{"product_id":1,"kg":100000}]}`)
+  refused = put_plan(date(day), [(1, 100_000)], none)
   100_000.0 - json.parse(refused.body).at("shortfalls").item(0).at("missing_kg").float()
 }
 
@@ -232,7 +232,7 @@ test "whatever happens to them, deliveries have the right status, and their milk
       var kg = model.recorded.filter(each => each.status == "unloaded").sum(each => each.id)
       for day in 1..=model.today + 1 {
         states = (model.listed.get(day) else []).map(farm => model.state(day, farm))
-        expect statuses("/deliveries/{date(day)}") == states.map(state => state.0)
+        expect statuses(date(day)) == states.map(state => state.0)
         kg += states.sum(state => state.1)
         if day >= model.today { expect counted_kg(day) == F64(kg) }
       }

@@ -1,19 +1,16 @@
 // Lists of steps that were shown as good, when later reads have shown others.
-import json
 import keys
 import server/db { Schema }
 import server/scenarios { Reply }
 import server/test_db
 import ./database
 import ./main
-import ./scene { allow, fill, hire, log_step, manager, new_product, new_tank, with_server }
-import ./scene { deliveries_of, filled, next_day, outline, restart, shortfalls, undo }
+import ./plan_scene { filled, is_good, log_step, outline, put_plan, read_both, read_plan }
+import ./scene { allow, fill, hire, manager, new_product, new_tank, today, tomorrow, with_server }
+import ./scene { deliveries_of, next_day, put_deliveries, read_gauge, restart, undo }
 
 with scenarios
 with keys.Keys, KeyChecks = scene.test_keys()
-
-const today: Str = "/plans/2027-03-01"
-const tomorrow: Str = "/plans/2027-03-02"
 
 // The silos are tanks 1 and 4. Each is given as its kilograms and its percentage of fat.
 fn with_dairy(skim_kg: Int, cream_kg: Int, silos: [(Int, Str)], scene: fn()) {
@@ -25,26 +22,8 @@ fn with_dairy(skim_kg: Int, cream_kg: Int, silos: [(Int, Str)], scene: fn()) {
   })
 }
 
-// Each order is a product and its kilograms.
-fn put(path: Str, orders: [(Int, Int)]) -> Reply {
-  lines = orders.map(((id, kg)) => json.object().int("product_id", id).int("kg", kg).finish())
-  manager().put(
-    path,
-    "\{\"orders\":[{lines.join(",")}],"
-      + `"separator":{"skim_tank_id":2,"skim_fat_percent":0.05,"cream_tank_id":3,"cream_fat_percent":40}}`,
-  )
-}
-
-fn plan(path: Str = today) -> Reply { manager().get(path) }
-fn is_good(reply: Reply) -> Bool { reply.status() == 200 and shortfalls(reply).is_empty() }
-
 fn follow(printed: Reply) {
   for at in 0..printed.int_at("steps.size") { log_step(printed.json_at("steps.{at}")) }
-}
-
-// Returns the movement's id.
-fn read_gauge(tank_id: Int, kg: Int) -> Int {
-  manager().post("/tanks/{tank_id}/reading", json.object().int("kg", kg).finish()).int_at("id")
 }
 
 // ## Printed lists
@@ -52,9 +31,9 @@ fn read_gauge(tank_id: Int, kg: Int) -> Int {
 // Gives these products an allowance of 5%, and has a read find new steps for today's plan.
 fn print_list(orders: [(Int, Int)], allowed: [Int]) -> Reply {
   for id in allowed { allow(id, 5) }
-  expect put(today, orders).status() == 200
+  expect put_plan(today, orders).status() == 200
   expect manager().post("/discards", `{"tank_id":1,"kg":1,"note":"A sample"}`).status() == 201
-  plan()
+  read_plan(today)
 }
 
 test "a printed list stays good, though a read partway has shown other steps" {
@@ -66,10 +45,10 @@ test "a printed list stays good, though a read partway has shown other steps" {
     is_read_each_time = each(false, true)
     for done in 1..=9 {
       log_step(printed.json_at("steps.{done - 1}"))
-      if is_read_each_time or done is 2 | 5 { expect is_good(plan()) }
+      if is_read_each_time or done is 2 | 5 { expect is_good(read_plan(today)) }
     }
 
-    expect filled(plan()) == [true, true, true] and outline(plan()).is_empty()
+    expect filled(read_plan(today)) == [true, true, true] and outline(read_plan(today)).is_empty()
   })
 }
 
@@ -78,11 +57,13 @@ test "tomorrow's plan stays good while the list that it started from is followed
     _ = ["40", "0.05", "1", "18"].map(fat => new_product(fat))
     printed = print_list([(1, 102), (2, 915), (3, 137)], allowed: [1, 2, 3])
     expect is_good(printed) and printed.int_at("steps.size") == 7
-    expect put(tomorrow, [(1, 121), (4, 3)]).status() == 200
+    expect put_plan(tomorrow, [(1, 121), (4, 3)]).status() == 200
 
     for done in 1..=7 {
       log_step(printed.json_at("steps.{done - 1}"))
-      if done is 2 | 5 | 7 { expect is_good(plan()) and is_good(plan(tomorrow)) }
+      if done is 2 | 5 | 7 {
+        expect is_good(read_plan(today)) and is_good(read_plan(tomorrow))
+      }
     }
   })
 }
@@ -92,62 +73,62 @@ test "tomorrow's plan stays good while the list that it started from is followed
 fn with_two_silos(scene: fn()) {
   with_dairy(3_000, 2_000, [(6_000, "4.8"), (6_000, "3.3")], () => {
     _ = new_product("12")
-    expect outline(put(today, [(1, 1_000)]))[0] == "separate 1721"
-    expect outline(put(tomorrow, [(1, 900)]))[0] == "separate 1548"
+    expect outline(put_plan(today, [(1, 1_000)]))[0] == "separate 1721"
+    expect outline(put_plan(tomorrow, [(1, 900)]))[0] == "separate 1548"
     scene()
   })
 }
 
 test "of two lists that fit the tanks, a read shows the one that keeps tomorrow's plan good" {
   with_two_silos(() => {
-    before = [today, tomorrow].map(path => plan(path).body)
+    before = read_both()
     _ = read_gauge(1, 0)
-    expect outline(plan())[0] == "separate 2914"
+    expect outline(read_plan(today))[0] == "separate 2914"
 
     _ = fill(1, 6_000, "4.8")
-    if each(false, true) { expect plan(tomorrow).body == before[1] }
-    expect plan().json_at("steps") == json.parse(before[0]).at("steps").json()
-    expect plan(tomorrow).body == before[1]
+    if each(false, true) { expect read_plan(tomorrow).body == before[1].body }
+    expect read_plan(today).json_at("steps") == before[0].json_at("steps")
+    expect read_plan(tomorrow).body == before[1].body
   })
 }
 
 test "a day's lists outlast its midnight, and are cleared once it's long over" {
   with_two_silos(() => {
     _ = read_gauge(1, 5_999)
-    shown = plan(tomorrow)
-    follow(plan())
+    shown = read_plan(tomorrow)
+    follow(read_plan(today))
 
     for (day, days_kept) in [(2, 2), (3, 1), (4, 0)] {
       next_day()
-      expect put("/plans/2027-03-0{day + 1}", [(1, 1)]).status() == 200
+      expect put_plan("2027-03-0{day + 1}", [(1, 1)]).status() == 200
       days = test_db.rows("""
         select day from (select day from plan_list union select day from plan_showing) kept
         where day <= '2027-03-02'
         """)
 
       expect days.size == days_kept
-      if day == 2 { expect plan(tomorrow).body == shown.body }
+      if day == 2 { expect read_plan(tomorrow).body == shown.body }
     }
   })
 }
 
 // ## Mistakes that are undone
 
-fn both_days() -> List<Text> { [today, tomorrow].map(path => plan(path).body) }
+fn bodies(replies: [Reply]) -> List<Text> { replies.map(reply => reply.body) }
 
 test "a mistake that a driver has seen leaves both plans as they were, once it's undone" {
   with_two_silos(() => {
-    before = both_days()
+    before = read_both()
     mistake = read_gauge(1, 0)
-    seen = hire("driver").get(today)
+    seen = read_plan(today, hire("driver"))
     expect outline(seen)[0] == "separate 2914" and seen.int_at("steps.size") == 2
     _ = undo(mistake)
-    expect both_days() == before
+    expect bodies(read_both()) == bodies(before)
 
     // The driver's list is still good.
     for at in 0..2 {
       log_step(seen.json_at("steps.{at}"))
-      expect is_good(plan())
+      expect is_good(read_plan(today))
     }
   })
 }
@@ -156,28 +137,28 @@ test "steps that a read had found come back too, even after a restart" {
   with_two_silos(() => {
     _ = manager().post("/tanks/1/test", `{"fat_percent":4.7,"protein_percent":3.3}`)
     is_read_first = each(true, false)
-    before = if is_read_first { both_days() } else { [] }
+    before = if is_read_first { read_both() } else { [] }
     mistake = read_gauge(1, 0)
-    _ = both_days()
+    _ = read_both()
     restart()
     _ = undo(mistake)
 
-    expect is_good(plan()) and outline(plan())[0] == "separate 1777"
-    expect is_good(plan(tomorrow)) and outline(plan(tomorrow))[0] == "separate 1599"
-    if is_read_first { expect both_days() == before }
+    expect is_good(read_plan(today)) and outline(read_plan(today))[0] == "separate 1777"
+    expect is_good(read_plan(tomorrow)) and outline(read_plan(tomorrow))[0] == "separate 1599"
+    if is_read_first { expect bodies(read_both()) == bodies(before) }
   })
 }
 
 test "a plan stops waiting for a load once the mistake that made it wait is undone" {
   with_dairy(20_000, 2_000, [(10_000, "4.045")], () => {
     expected = deliveries_of([("Hill Farm", 5_000, "4.045")], tank_id: 4)
-    expect manager().put("/deliveries/2027-03-01", expected).status() == 200
-    expect outline(put(today, [(new_product("4.045"), 4_000)])) == ["pack 4000 from 1"]
+    expect put_deliveries(today, expected).status() == 200
+    expect outline(put_plan(today, [(new_product("4.045"), 4_000)])) == ["pack 4000 from 1"]
 
     mistake = read_gauge(1, 0)
-    expect outline(plan()) == ["Hill Farm", "pack 4000 from 4"]
+    expect outline(read_plan(today)) == ["Hill Farm", "pack 4000 from 4"]
     _ = undo(mistake)
-    expect outline(plan()) == ["pack 4000 from 1"]
+    expect outline(read_plan(today)) == ["pack 4000 from 1"]
   })
 }
 
@@ -198,12 +179,12 @@ const old_rows: [sql.Sql] = [
 test "steps that an old release's read had found are still shown, and come back after an undo" {
   test_db.run(main.main, database.Migrations.steps, inserts: old_rows, () => {
     for fat in ["3", "4", "3.5"] { _ = fill(new_tank("milk", 100), 100, fat) }
-    found = plan()
+    found = read_plan(today)
     expect outline(found) == ["pack 50.037 from 1, pack 49.963 from 2"]
 
     mistake = read_gauge(1, 0)
-    expect outline(plan()) == ["pack 100 from 3"]
+    expect outline(read_plan(today)) == ["pack 100 from 3"]
     _ = undo(mistake)
-    expect plan().body == found.body
+    expect read_plan(today).body == found.body
   })
 }

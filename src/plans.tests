@@ -7,26 +7,18 @@ import server/test_db
 import ./access { Role }
 import ./batches { NewBatch }
 import ./core/milk { Analysis, Kg, Percent }
-import ./core/samples { DrawnLoad, LeftoverKg, MilkFat, Morning, OrderKg, SmallKg }
+import ./core/samples { DrawnLoad, LeftoverKg, MilkFat, Morning, OrderKg, SmallKg, usual }
 import ./database
 import ./main
 import ./operations { Separation }
+import ./plan_scene { Line, delete_plan, plan_body, put_plan, read_both, read_plan }
+import ./plan_scene { filled, is_good, log_step, shortfalls, steps_in }
 import ./plan_view { LoadView, PlanView, ShortfallView, StepView }
-import ./scene { allow, log_step, restart }
+import ./scene { allow, read_gauge, restart, today, tomorrow }
 import ./scene { fill, hire, manager, new_product, new_tank, next_day, with_server }
 
 with scenarios
 with keys.Keys, KeyChecks = scene.test_keys()
-
-const this_day: Str = "/plans/2027-03-01"
-const tomorrow: Str = "/plans/2027-03-02"
-
-const usual = Separator {
-  skim_tank_id: 2,
-  skim_fat_percent: 0.05,
-  cream_tank_id: 3,
-  cream_fat_percent: 40,
-}
 
 // Tank 1 has ten tonnes of milk, which would give one of cream. The products are whole milk,
 // semi-skimmed and cream.
@@ -38,18 +30,11 @@ fn with_dairy(scene: fn()) {
   })
 }
 
-fn plan_of(orders: [(Int, Int)], separator: Separator? = usual) -> Text {
-  json.encode(NewPlan {
-    orders: orders.map(((product_id, kg)) => OrderLine { product_id, kg: Kg.units(kg * 1_000) }),
-    separator,
-  })
-}
-
 test "an operator who follows the plan gives no fat away" {
   with_dairy(() => {
-    (operator, orders) = (hire("operator"), plan_of([(1, 4_000), (2, 3_000), (3, 200)]))
-    expect operator.put(tomorrow, orders).status() == 403
-    accepted = manager().put(tomorrow, orders)
+    (operator, orders) = (hire("operator"), [(1, 4_000), (2, 3_000), (3, 200)])
+    expect put_plan(tomorrow, orders, by: operator).status() == 403
+    accepted = put_plan(tomorrow, orders)
 
     // The two milks need 545.7 and 1,761.0 kg of skim, which take 2,562.9 kg of milk.
     expect accepted.json_at("steps.0.separation.kg") == "2563.000"
@@ -57,14 +42,14 @@ test "an operator who follows the plan gives no fat away" {
     next_day()
     steps = accepted.int_at("steps.size")
     for done in 0..steps {
-      plan = operator.get(tomorrow)
+      plan = read_plan(tomorrow, operator)
       expect plan.int_at("steps.size") == steps - done
       expect plan.json_at("steps.0") == accepted.json_at("steps.{done}")
       (path, kind) = if done == 0 { ("/separations", "separation") } else { ("/batches", "batch") }
       expect operator.post(path, plan.json_at("steps.0.{kind}")).status() == 201
     }
 
-    expect operator.get(tomorrow).json_at("steps") == "[]"
+    expect read_plan(tomorrow, operator).json_at("steps") == "[]"
     report = manager().get("/report")
     expect report.int_at("balance.products.fat_grams") == 140_000 + 51_000 + 80_000
     for at in 0..3 {
@@ -92,38 +77,33 @@ fn with_tight_dairy(silo_kg: Int, scene: fn()) {
   })
 }
 
-const tight_orders: [(Int, Int)] = [(1, 21), (2, 55), (3, 57)]
-
-// Returns the movement's id.
-fn read_gauge(tank_id: Int, kg: Int) -> Int {
-  manager().post("/tanks/{tank_id}/reading", json.object().int("kg", kg).finish()).int_at("id")
-}
+const tight_orders: [Line] = [(1, 21), (2, 55), (3, 57)]
 
 test "a plan with no milk to spare shows the same steps to the end, even after a restart" {
   with_tight_dairy(198, () => {
-    accepted = manager().put(tomorrow, plan_of(tight_orders))
+    accepted = put_plan(tomorrow, tight_orders)
     next_day()
     for done in 0..accepted.int_at("steps.size") {
-      plan = manager().get(tomorrow)
+      plan = read_plan(tomorrow)
       expect plan.json_at("shortfalls") == "[]"
       expect plan.json_at("steps.0") == accepted.json_at("steps.{done}")
       log_step(plan.json_at("steps.0"))
     }
 
-    expect manager().get(tomorrow).json_at("steps") == "[]"
+    expect read_plan(tomorrow).json_at("steps") == "[]"
   })
 }
 
 test "a plan that's read as good after a gauge reading stays good, even after a restart" {
   with_tight_dairy(200, () => {
-    path = each(this_day, tomorrow)
-    expect manager().put(path, plan_of(tight_orders)).status() == 200
+    day = each(today, tomorrow)
+    expect put_plan(day, tight_orders).status() == 200
     _ = read_gauge(1, 198)
-    shown = hire("operator").get(path)
+    shown = read_plan(day, hire("operator"))
     expect shown.json_at("shortfalls") == "[]"
 
-    if path == tomorrow { next_day() }
-    follow_steps(path, shown, () => restart())
+    if day == tomorrow { next_day() }
+    follow_steps(day, shown, () => restart())
   })
 }
 
@@ -135,28 +115,28 @@ test "a read keeps the steps of a plan that an old release saved without any" {
 
   test_db.run(main.main, database.Migrations.steps, inserts: stored, () => {
     _ = (fill(new_tank("milk", 100), 100, "3"), fill(new_tank("milk", 100), 100, "4"))
-    shown = manager().get(this_day)
+    shown = read_plan(today)
     _ = fill(new_tank("milk", 100), 100, "3.5")
-    follow_steps(this_day, shown, () => {})
+    follow_steps(today, shown, () => {})
   })
 }
 
 test "reading tomorrow's plan also keeps the steps of today's, which it starts from" {
   with_dairy(() => {
-    expect manager().put(this_day, plan_of([(3, 600)])).status() == 200
-    expect manager().put(tomorrow, plan_of([(3, 300)])).status() == 200
+    expect put_plan(today, [(3, 600)]).status() == 200
+    expect put_plan(tomorrow, [(3, 300)]).status() == 200
     _ = read_gauge(1, 9_900)
-    shown = manager().get(tomorrow)
+    shown = read_plan(tomorrow)
     _ = fill(new_tank("milk", 5_000), 5_000, "5.5")
-    expect is_good(shown) and manager().get(tomorrow).body == shown.body
+    expect is_good(shown) and read_plan(tomorrow).body == shown.body
   })
 }
 
 // Logs whichever step today's plan shows next, to its end. Tomorrow's has to stay as it was shown.
 fn follow_today(promised: Reply) {
   loop {
-    expect manager().get(tomorrow).body == promised.body
-    plan = manager().get(this_day)
+    expect read_plan(tomorrow).body == promised.body
+    plan = read_plan(today)
     if plan.int_at("steps.size") == 0 { return }
     log_step(plan.json_at("steps.0"))
   }
@@ -167,13 +147,13 @@ test "tomorrow's plan stays good while today's is followed, even if today's is s
   with_server(() => {
     _ = (new_tank("milk", 20_000), new_tank("skim", 20_000), new_tank("cream", 2_000))
     _ = (fill(1, 20_000, "5"), ["40", "4"].map(fat => new_product(fat)))
-    expect manager().put(this_day, plan_of([(1, 1_800)])).status() == 200
+    expect put_plan(today, [(1, 1_800)]).status() == 200
     _ = (read_gauge(1, 2_900), fill(new_tank("milk", 1_000), 1_000, "5"))
     _ = manager().put("/tanks/2", `{"name":"Tank 2","kind":"skim","capacity_kg":2100}`)
     _ = manager().put("/tanks/3", `{"name":"Tank 3","kind":"cream","capacity_kg":80}`)
 
-    promised = manager().put(tomorrow, plan_of([(2, 1_893)]))
-    expect is_good(promised) and not is_good(manager().get(this_day))
+    promised = put_plan(tomorrow, [(2, 1_893)])
+    expect is_good(promised) and not is_good(read_plan(today))
     follow_today(promised)
     next_day()
     follow_steps(tomorrow, promised, () => {})
@@ -182,28 +162,28 @@ test "tomorrow's plan stays good while today's is followed, even if today's is s
 
 test "today's short plan takes milk that comes, though tomorrow's has been shown as good" {
   with_dairy(() => {
-    expect manager().put(this_day, plan_of([(3, 1_000)])).status() == 200
+    expect put_plan(today, [(3, 1_000)]).status() == 200
     _ = read_gauge(1, 9_000)
-    expect is_good(manager().put(tomorrow, plan_of([(new_product("0.05"), 5_000)])))
-    expect manager().get(this_day).json_at("shortfalls") == short(3, 100, "fat", 39_950)
+    expect is_good(put_plan(tomorrow, [(new_product("0.05"), 5_000)]))
+    expect read_plan(today).json_at("shortfalls") == short(3, 100, "fat", 39_950)
     expect refusal_of(3, 1_000) == short(3, 100, "fat", 39_950)
 
     _ = fill(new_tank("milk", 1_000), 1_000, "4.045")
-    expect is_good(manager().get(this_day))
+    expect is_good(read_plan(today))
   })
 }
 
 test "the accepted steps come back when a mistaken reading is undone" {
   with_dairy(() => {
-    expect manager().put(this_day, plan_of([(3, 200)])).status() == 200
-    accepted = manager().get(this_day)
+    expect put_plan(today, [(3, 200)]).status() == 200
+    accepted = read_plan(today)
     _ = fill(new_tank("milk", 5_000), 5_000, "5.5")
     mistake = read_gauge(1, each(1_000, 9_000))
-    expect manager().get(this_day).int_at("steps.0.separation.from_tank_id") == 4
+    expect read_plan(today).int_at("steps.0.separation.from_tank_id") == 4
 
     _ = read_gauge(4, 4_990)
     expect manager().post("/movements/{mistake}/undo", `{"note":"Misread"}`).status() == 201
-    expect manager().get(this_day).body == accepted.body
+    expect read_plan(today).body == accepted.body
   })
 }
 
@@ -213,12 +193,12 @@ test "a plan stays good when the morning's milk goes into another tank" {
     smaller = `{"name":"Tank 3","kind":"cream","capacity_kg":500}`
     expect manager().put("/tanks/3", smaller).status() == 200
     (other, orders) = (new_tank("milk", 20_000), [(new_product("0.05"), 4_400)])
-    accepted = manager().put(tomorrow, plan_of(orders))
+    accepted = put_plan(tomorrow, orders)
 
     next_day()
     _ = fill(other, 5_000, "5.5")
-    expect manager().get(tomorrow).body == accepted.body
-    expect manager().put(tomorrow, plan_of(orders)).body
+    expect read_plan(tomorrow).body == accepted.body
+    expect put_plan(tomorrow, orders).body
       == accepted.body.trim_suffix("}") + `,"tomorrow_shortfalls":[]}`
     follow(tomorrow, orders, accepted, () => {})
   })
@@ -229,12 +209,12 @@ test "steps that are kept when a plan is set again still draw on the same tanks"
     smaller = `{"name":"Tank 3","kind":"cream","capacity_kg":500}`
     expect manager().put("/tanks/3", smaller).status() == 200
     orders = [(2, 7_000)]
-    accepted = manager().put(this_day, plan_of(orders))
+    accepted = put_plan(today, orders)
 
     // A new search would separate the first of these, and blend with the second.
     _ = (fill(new_tank("milk", 5_000), 5_000, "5.5"), fill(new_tank("milk", 10), 10, "3"))
-    expect manager().put(this_day, plan_of(orders)).body == accepted.body
-    follow(this_day, orders, accepted, () => {})
+    expect put_plan(today, orders).body == accepted.body
+    follow(today, orders, accepted, () => {})
   })
 }
 
@@ -245,11 +225,11 @@ test "richer milk in a second silo doesn't get skim refused" {
     (_, skim) = (fill(new_tank("milk", 20_000), 5_000, "5.5"), new_product("0.05"))
     expect refusal_of(skim, 5_000) == short(skim, 500, "room")
 
-    little = manager().put(this_day, plan_of([(skim, 3_000)]))
+    little = put_plan(today, [(skim, 3_000)])
     expect little.int_at("steps.0.separation.from_tank_id") == 4
     expect little.json_at("steps.0.separation.kg") == "3474.000"
 
-    accepted = manager().put(this_day, plan_of([(skim, 4_400)]))
+    accepted = put_plan(today, [(skim, 4_400)])
     expect accepted.int_at("steps.size") == 2
     expect accepted.int_at("steps.0.separation.from_tank_id") == 1
     expect accepted.json_at("steps.0.separation.kg") == "4889.000"
@@ -257,45 +237,44 @@ test "richer milk in a second silo doesn't get skim refused" {
 
     // A read searches in the same way.
     _ = read_gauge(1, 9_900)
-    shown = manager().get(this_day)
+    shown = read_plan(today)
     expect shown.json_at("steps") == accepted.json_at("steps")
-    follow_steps(this_day, shown, () => {})
+    follow_steps(today, shown, () => {})
   })
 }
 
 test "cream that's bought in is only used once the plan is set again" {
   with_dairy(() => {
-    accepted = manager().put(tomorrow, plan_of([(3, 200)]))
+    accepted = put_plan(tomorrow, [(3, 200)])
     _ = fill(new_tank("cream", 200), 200, "40")
-    expect manager().get(tomorrow).body == accepted.body
+    expect read_plan(tomorrow).body == accepted.body
 
-    again = manager().put(tomorrow, plan_of([(3, 200)]))
+    again = put_plan(tomorrow, [(3, 200)])
     expect again.json_at("steps")
       == `[{"batch":{"product_id":3,"draws":[{"tank_id":4,"kg":200.000}]}}]`
-    expect manager().get(tomorrow).body == again.body
+    expect read_plan(tomorrow).body == again.body
   })
 }
 
 test "a plan that's out of reach is refused with its shortfall, and the last one stands" {
   with_dairy(() => {
-    accepted = manager().put(tomorrow, plan_of([(3, 1_000)]))
-    refused = manager().put(tomorrow, plan_of([(3, 1_200)]))
+    accepted = put_plan(tomorrow, [(3, 1_000)])
+    refused = put_plan(tomorrow, [(3, 1_200)])
     expect refused.status() == 409 and refused.text_at("code") == "shortfall"
     expect refused.json_at("shortfalls")
       == `[{"product_id":3,"short_kg":200.000,"lacks":"fat","missing_kg":0.000,`
         + `"missing_fat_grams":79900,"excess_fat_grams":0}]`
 
-    expect manager().get(tomorrow).body == accepted.body
-    expect manager().put(tomorrow, plan_of([(1, 100)], none)).text_at("shortfalls.0.lacks")
-      == "skim"
+    expect read_plan(tomorrow).body == accepted.body
+    expect put_plan(tomorrow, [(1, 100)], none).text_at("shortfalls.0.lacks") == "skim"
   })
 }
 
 test "a plan shrinks to what's left when milk is lost" {
   with_dairy(() => {
-    expect manager().put(tomorrow, plan_of([(3, 1_000)])).status() == 200
+    expect put_plan(tomorrow, [(3, 1_000)]).status() == 200
     _ = manager().post("/discards", `{"tank_id":1,"kg":4000,"note":"Sour"}`)
-    plan = manager().get(tomorrow)
+    plan = read_plan(tomorrow)
     expect plan.json_at("steps.0.separation.kg") == "6000.000"
     expect plan.json_at("shortfalls.0.short_kg") == "400.000"
   })
@@ -303,40 +282,39 @@ test "a plan shrinks to what's left when milk is lost" {
 
 test "tomorrow isn't promised the milk that today still needs" {
   with_dairy(() => {
-    expect manager().put(this_day, plan_of([(3, 700)])).status() == 200
-    expect manager().put(tomorrow, plan_of([(3, 400)])).json_at("shortfalls.0.short_kg")
-      == "100.000"
-    expect hire("operator").delete(this_day).status() == 403
-    expect manager().delete(this_day).status() == 204
-    expect manager().get(this_day).status() == 404 and manager().delete(this_day).status() == 404
-    expect manager().put(tomorrow, plan_of([(3, 400)])).status() == 200
+    expect put_plan(today, [(3, 700)]).status() == 200
+    expect put_plan(tomorrow, [(3, 400)]).json_at("shortfalls.0.short_kg") == "100.000"
+    expect delete_plan(today, hire("operator")).status() == 403
+    expect delete_plan(today).status() == 204
+    expect read_plan(today).status() == 404 and delete_plan(today).status() == 404
+    expect put_plan(tomorrow, [(3, 400)]).status() == 200
   })
 }
 
 test "the manager is told when today's plan takes tomorrow's milk" {
   with_dairy(() => {
-    expect manager().put(this_day, plan_of([(3, 100)])).json_at("tomorrow_shortfalls") == "[]"
-    promised = manager().put(tomorrow, plan_of([(3, 900)]))
+    expect put_plan(today, [(3, 100)]).json_at("tomorrow_shortfalls") == "[]"
+    promised = put_plan(tomorrow, [(3, 900)])
 
-    taken = manager().put(this_day, plan_of([(3, 900)]))
+    taken = put_plan(today, [(3, 900)])
     expect taken.status() == 200 and taken.json_at("shortfalls") == "[]"
     expect taken.json_at("tomorrow_shortfalls") == short(3, 800, "fat", missing_fat: 319_600)
-    expect taken.json_at("tomorrow_shortfalls") == manager().get(tomorrow).json_at("shortfalls")
+    expect taken.json_at("tomorrow_shortfalls") == read_plan(tomorrow).json_at("shortfalls")
 
-    refused = manager().put(this_day, plan_of([(3, 1_200)]))
-    for other in [promised, refused, manager().get(this_day), manager().get(tomorrow)] {
+    refused = put_plan(today, [(3, 1_200)])
+    for other in [promised, refused, read_plan(today), read_plan(tomorrow)] {
       expect not other.contains("tomorrow_shortfalls")
     }
 
-    expect manager().put(this_day, plan_of([(3, 100)])).json_at("tomorrow_shortfalls") == "[]"
-    expect manager().get(tomorrow).body == promised.body
+    expect put_plan(today, [(3, 100)]).json_at("tomorrow_shortfalls") == "[]"
+    expect read_plan(tomorrow).body == promised.body
   })
 }
 
 test "when both days are set at once, one of the replies says that the milk won't do for both" {
   with_dairy(() => {
-    (managers, paths) = ([manager(), hire("manager")], [this_day, tomorrow])
-    replies = tasks.map_index(2, i => managers[i].put(paths[i], plan_of([(3, 900)])))
+    (managers, days) = ([manager(), hire("manager")], [today, tomorrow])
+    replies = tasks.map_index(2, i => put_plan(days[i], [(3, 900)], by: managers[i]))
     expect replies[0].status() == 200
     expect replies[0].int_at("tomorrow_shortfalls.size")
       == if replies[1].status() == 200 { 1 } else { 0 }
@@ -345,43 +323,43 @@ test "when both days are set at once, one of the replies says that the milk won'
 
 test "a plan names real products and tanks, and a day that's at hand" {
   with_dairy(() => {
-    for path in ["/plans/2027-02-28", "/plans/2027-03-03", "/plans/9999-12-31"] {
-      expect manager().put(path, plan_of([(1, 1)])).text_at("code") == "wrong_day"
+    for day in ["2027-02-28", "2027-03-03", "9999-12-31"] {
+      expect put_plan(day, [(1, 1)]).text_at("code") == "wrong_day"
     }
 
     for (body, status) in [
-      (plan_of([(1, 1), (1, 1)]), 400),
-      (plan_of([(9, 1)]), 404),
-      (plan_of([(1, 1)], Separator { ..usual, skim_tank_id: 9 }), 404),
-      (plan_of([(1, 1)], Separator { ..usual, cream_tank_id: 2 }), 409),
-      (plan_of([(1, 1)]).replace("40.000", "0.05"), 400),
+      (plan_body([(1, 1), (1, 1)]), 400),
+      (plan_body([(9, 1)]), 404),
+      (plan_body([(1, 1)], Separator { ..usual, skim_tank_id: 9 }), 404),
+      (plan_body([(1, 1)], Separator { ..usual, cream_tank_id: 2 }), 409),
+      (plan_body([(1, 1)]).replace("40.000", "0.05"), 400),
     ] {
-      expect manager().put(tomorrow, body).status() == status
+      expect manager().put("/plans/{tomorrow}", body).status() == status
     }
 
-    expect manager().get(tomorrow).status() == 404
+    expect read_plan(tomorrow).status() == 404
   })
 }
 
 test "when two plans are set at once, one of them stands whole" {
   with_dairy(() => {
-    bodies = [plan_of([(1, 100), (2, 100)]), plan_of([(3, 100), (1, 200)])]
+    orders = [[(1, 100), (2, 100)], [(3, 100), (1, 200)]]
     managers = [manager(), hire("manager")]
-    replies = tasks.map_index(2, i => managers[i].put(tomorrow, bodies[i]))
+    replies = tasks.map_index(2, i => put_plan(tomorrow, orders[i], by: managers[i]))
     expect replies.all(reply => reply.status() == 200)
-    expect replies.map(reply => reply.body).has(manager().get(tomorrow).body)
+    expect replies.map(reply => reply.body).has(read_plan(tomorrow).body)
   })
 }
 
 // ## Reads that race
 
 // Three operators read the plan at once. `meanwhile` begins at each moment of their reads in turn.
-fn read_during(path: Str, meanwhile: fn()) -> List<Reply> {
+fn read_during(day: Str, meanwhile: fn()) -> List<Reply> {
   (readers, delay) = (List.filled_by(3, _ => hire("operator")), 1ms * each(0..12) - 4ms)
   tasks
     .map_index(4, i => {
       wait(if i == 3 { max(delay, 0ms) } else { max(0ms - delay, 0ms) })
-      if i < 3 { return some(readers[i].get(path)) }
+      if i < 3 { return some(read_plan(day, readers[i])) }
       meanwhile()
       none
     })
@@ -390,26 +368,24 @@ fn read_during(path: Str, meanwhile: fn()) -> List<Reply> {
 
 test "reads never bring back a plan that the manager deletes" {
   with_dairy(() => {
-    expect manager().put(this_day, plan_of([(3, 200)])).status() == 200
+    expect put_plan(today, [(3, 200)]).status() == 200
     _ = read_gauge(1, 9_900)
-    replies = read_during(this_day, () => expect manager().delete(this_day).status() == 204)
+    replies = read_during(today, () => expect delete_plan(today).status() == 204)
     expect replies.all(reply => is_good(reply) or reply.status() == 404)
-    expect manager().get(this_day).status() == 404
+    expect read_plan(today).status() == 404
     expect test_db.rows("select day from plan_steps union select day from plan_list").is_empty()
   })
 }
 
 test "reads never bring back a plan that the manager replaces" {
   with_dairy(() => {
-    path = each(this_day, tomorrow)
-    expect manager().put(path, plan_of([(3, 200)])).status() == 200
+    day = each(today, tomorrow)
+    expect put_plan(day, [(3, 200)]).status() == 200
     _ = read_gauge(1, 9_900)
-    replies = read_during(path, () => {
-      expect manager().put(path, plan_of([(3, 300)])).status() == 200
-    })
+    replies = read_during(day, () => { expect put_plan(day, [(3, 300)]).status() == 200 })
 
     expect replies.all(reply => is_good(reply))
-    expect manager().get(path).json_at("steps.0.separation.kg") == "3000.000"
+    expect read_plan(day).json_at("steps.0.separation.kg") == "3000.000"
     expect test_db.rows("select day from plan_list").is_empty()
   })
 }
@@ -417,15 +393,15 @@ test "reads never bring back a plan that the manager replaces" {
 // The first reads may search before the richer milk comes, and the last one searches after it.
 test "people who read a plan at once are all shown the steps that are kept" {
   with_dairy(() => {
-    expect manager().put(this_day, plan_of([(3, 200)])).status() == 200
+    expect put_plan(today, [(3, 200)]).status() == 200
     (other, load) = (new_tank("milk", 5_000), scene.tested_collection(5_000, "5.5"))
     _ = read_gauge(1, 9_900)
-    replies = read_during(this_day, () => {
+    replies = read_during(today, () => {
       expect scene.unload_into(manager(), load, other).status() == 201
-      expect is_good(manager().get(this_day))
+      expect is_good(read_plan(today))
     })
 
-    kept = manager().get(this_day)
+    kept = read_plan(today)
     expect replies.all(reply => reply.body == kept.body)
   })
 }
@@ -435,14 +411,14 @@ test "people who read a plan at once are all shown the steps that are kept" {
 type Wish = (OrderKg, OrderKg, LeftoverKg)
 
 // Puts the plan, cut down by its shortfalls until it's accepted. Returns the orders and the plan.
-fn put_what_can_be_made(path: Str, wish: Wish) -> (List<(Int, Int)>, Reply)? {
-  var orders: List<(Int, Int)> = [(1, wish.0), (2, wish.1), (3, wish.2)]
+fn put_what_can_be_made(day: Str, wish: Wish) -> (List<Line>, Reply)? {
+  var orders: List<Line> = [(1, wish.0), (2, wish.1), (3, wish.2)]
   loop {
     orders.retain(order => order.1 > 0)
     if orders.is_empty() { return none }
-    reply = manager().put(path, plan_of(orders))
+    reply = put_plan(day, orders)
     if reply.status() == 200 { return (orders, reply) }
-    for found in json.decode<List<ShortfallView>>(reply.json_at("shortfalls")) {
+    for found in shortfalls(reply) {
       for edit order in orders {
         if order.0 == found.product_id { order.1 -= found.short_kg.units.ceil_div(1_000) }
       }
@@ -452,12 +428,12 @@ fn put_what_can_be_made(path: Str, wish: Wish) -> (List<(Int, Int)>, Reply)? {
 
 // Logs the plan's steps. Before each, it has to show just those that are left, and `meanwhile`
 // runs.
-fn follow_steps(path: Str, shown: Reply, meanwhile: fn()) {
-  steps = json.decode<List<StepView>>(shown.json_at("steps"))
+fn follow_steps(day: Str, shown: Reply, meanwhile: fn()) {
+  steps = steps_in(shown)
   for done in 0..=steps.size {
-    plan = manager().get(path)
+    plan = read_plan(day)
     expect plan.json_at("shortfalls") == "[]"
-    expect json.decode<List<StepView>>(plan.json_at("steps")) == steps[done..]
+    expect steps_in(plan) == steps[done..]
     meanwhile()
     if done < steps.size { log_step(plan.json_at("steps.0")) }
   }
@@ -465,9 +441,9 @@ fn follow_steps(path: Str, shown: Reply, meanwhile: fn()) {
 
 // Follows the plan, and expects that each order was made in full, within its batches' rounding, and
 // that nothing was lost.
-fn follow(path: Str, orders: [(Int, Int)], accepted: Reply, meanwhile: fn()) {
-  follow_steps(path, accepted, meanwhile)
-  steps = json.decode<List<StepView>>(accepted.json_at("steps"))
+fn follow(day: Str, orders: [Line], accepted: Reply, meanwhile: fn()) {
+  follow_steps(day, accepted, meanwhile)
+  steps = steps_in(accepted)
   report = manager().get("/report")
   expect report.json_at("losses") == "[]" and report.int_at("giveaway.size") == orders.size
   for at in 0..orders.size {
@@ -509,11 +485,11 @@ test "today's plan and tomorrow's can both be followed, and make just what was o
 ) {
   set_time_limit(5m)
   with_morning(morning, room_kg, () => {
-    first = put_what_can_be_made(this_day, wishes.0)
+    first = put_what_can_be_made(today, wishes.0)
     second = put_what_can_be_made(tomorrow, wishes.1)
     if first is some((orders, accepted)) {
-      follow(this_day, orders, accepted, () => {
-        if second is some((_, promised)) { expect manager().get(tomorrow).body == promised.body }
+      follow(today, orders, accepted, () => {
+        if second is some((_, promised)) { expect read_plan(tomorrow).body == promised.body }
       })
     }
 
@@ -532,9 +508,9 @@ test "what today's reply says of tomorrow is just what tomorrow's plan then show
   set_time_limit(5m)
   with_morning(morning, room_kg, () => {
     is_planned = put_what_can_be_made(tomorrow, wishes.1) is not none
-    (_, accepted) = put_what_can_be_made(this_day, wishes.0) else return
+    (_, accepted) = put_what_can_be_made(today, wishes.0) else return
     expect accepted.json_at("tomorrow_shortfalls")
-      == if is_planned { manager().get(tomorrow).json_at("shortfalls") } else { "[]" }
+      == if is_planned { read_plan(tomorrow).json_at("shortfalls") } else { "[]" }
   })
 }
 
@@ -552,7 +528,7 @@ test "however short today's plan is, following it leaves tomorrow's as it was sh
   }
 
   with_morning(morning, none, () => {
-    if put_what_can_be_made(this_day, wishes.0) is none { return }
+    if put_what_can_be_made(today, wishes.0) is none { return }
     _ = (read_gauge(1, 0), read_gauge(4, silos[0].0), read_gauge(5, silos[1].0))
     for (id, kind, kg) in [(2, "skim", 5 * room_kg.0), (3, "cream", Int(room_kg.1))] {
       setup = json.object().text("name", kind).text("kind", kind).int("capacity_kg", kg)
@@ -578,8 +554,6 @@ fn make(change: Change) {
   }
 }
 
-fn is_good(plan: Reply) -> Bool { plan.status() == 200 and plan.json_at("shortfalls") == "[]" }
-
 test "whatever has changed, steps that a read shows as good are kept as accepted ones are" (
   morning: Morning,
   room_kg: (SmallKg, SmallKg)?,
@@ -590,16 +564,16 @@ test "whatever has changed, steps that a read shows as good are kept as accepted
 ) {
   set_time_limit(5m)
   with_morning(morning, room_kg, () => {
-    _ = (put_what_can_be_made(this_day, wishes.0), put_what_can_be_made(tomorrow, wishes.1))
+    _ = (put_what_can_be_made(today, wishes.0), put_what_can_be_made(tomorrow, wishes.1))
     make(change)
     client = hire(reader.name)
-    (second, first) = (client.get(tomorrow), client.get(this_day))
+    (second, first) = (read_plan(tomorrow, client), read_plan(today, client))
     if not is_good(first) { return }
 
     // A new search would use this milk.
     _ = fill(new_tank("milk", 500), 500, "{Percent.units(later_fat)}")
-    follow_steps(this_day, first, () => {
-      if is_good(second) { expect manager().get(tomorrow).body == second.body }
+    follow_steps(today, first, () => {
+      if is_good(second) { expect read_plan(tomorrow).body == second.body }
     })
 
     next_day()
@@ -627,12 +601,12 @@ fn expect_loads(drawn: [[DrawnLoad; 2]; 2]) -> List<List<LoadView>> {
       tank_id: drawn[at][i].2,
     })
 
-    put_deliveries(listed)
+    expect_these(listed)
     listed
   })
 }
 
-fn put_deliveries(listed: [LoadView]) {
+fn expect_these(listed: [LoadView]) {
   items = listed.map(
     load => json.object()
       .text("farm", load.farm)
@@ -643,12 +617,11 @@ fn put_deliveries(listed: [LoadView]) {
   )
 
   body = "\{\"deliveries\":[{items.join(",")}]}"
-  expect manager().put("/deliveries/{listed[0].day}", body).status() == 200
+  expect scene.put_deliveries("{listed[0].day}", body).status() == 200
 }
 
 fn loads_in(plan: Reply) -> List<LoadView> {
-  json.decode<List<StepView>>(plan.json_at("steps"))
-    .filter_map(step => if step is :delivery(load) { some(load) } else { none })
+  steps_in(plan).filter_map(step => if step is :delivery(load) { some(load) } else { none })
 }
 
 // The books refuse any step that overdraws a tank or overfills one, and any second unloading.
@@ -663,11 +636,11 @@ test "both days' plans can be followed with their loads, and neither counts the 
   set_time_limit(5m)
   with_morning(morning, room_kg, () => {
     _ = (read_gauge(1, 100), expect_loads(drawn))
-    is_planned = put_what_can_be_made(this_day, wishes.0) is not none
+    is_planned = put_what_can_be_made(today, wishes.0) is not none
     if loses_milk { _ = read_gauge(1, 0) }
     (_, promised) = put_what_can_be_made(tomorrow, wishes.1) else return
     if is_planned {
-      expect not loads_in(manager().get(this_day)).any(load => loads_in(promised).has(load))
+      expect not loads_in(read_plan(today)).any(load => loads_in(promised).has(load))
       follow_today(promised)
     }
 
@@ -679,10 +652,9 @@ test "both days' plans can be followed with their loads, and neither counts the 
       }
     }
 
-    rest = manager().get(tomorrow)
+    rest = read_plan(tomorrow)
     come = if is_unloaded_early { loads_in(promised).count(load => load.day.day == 1) } else { 0 }
-    expect json.decode<List<StepView>>(rest.json_at("steps"))
-      == json.decode<List<StepView>>(promised.json_at("steps"))[come..]
+    expect steps_in(rest) == steps_in(promised)[come..]
     next_day()
     follow_steps(tomorrow, rest, () => {})
   })
@@ -697,34 +669,32 @@ test "a refusal's more milk gets the plan accepted, and a kilogram less doesn't"
 ) {
   set_time_limit(5m)
   with_morning(morning, room_kg, () => {
-    (path, listed) = ([tomorrow, this_day][Int(is_today)], expect_loads(drawn)[1 - Int(is_today)])
-    if not is_today { _ = put_what_can_be_made(this_day, wishes.0) }
-    orders = plan_of([(1, 2 * wishes.1.0), (2, wishes.1.1), (3, 1 + wishes.1.2)])
-    refused = manager().put(path, orders)
+    (day, listed) = ([tomorrow, today][Int(is_today)], expect_loads(drawn)[1 - Int(is_today)])
+    if not is_today { _ = put_what_can_be_made(today, wishes.0) }
+    orders: List<Line> = [(1, 2 * wishes.1.0), (2, wishes.1.1), (3, 1 + wishes.1.2)]
+    refused = put_plan(day, orders)
     more_kg = json.parse(refused.body).at("more_milk_kg").opt_int() else return
 
     for (kg, status) in [(more_kg - 1, 409), (more_kg, 200)] {
       larger = LoadView { ..listed[1], kg: milk.kg(listed[1].kg.units + kg * 1_000) }
-      put_deliveries([listed[0], larger])
-      expect manager().put(path, orders).status() == status
+      expect_these([listed[0], larger])
+      expect put_plan(day, orders).status() == status
     }
   })
 }
 
 // ## Two drawn days with allowances
 
-fn steps_in(plan: Reply) -> List<StepView> { json.decode<List<StepView>>(plan.json_at("steps")) }
-
 // Cuts each order that takes several batches, so that its last is only a kilogram or so.
-fn with_small_last_batches(orders: [(Int, Int)], plan: Reply) -> Text {
-  plan_of(orders.map(((id, kg)) => {
+fn with_small_last_batches(orders: [Line], plan: Reply) -> List<Line> {
+  orders.map(((id, kg)) => {
     sizes = steps_in(plan).filter_map(step => {
       :batch(batch) = step else return none
       if batch.product_id == id { some(batch.draws.sum(draw => draw.kg.units)) } else { none }
     })
 
     (id, if sizes.size > 1 { sizes[..sizes.size - 1].sum() / 1_000 + 1 } else { kg })
-  }))
+  })
 }
 
 type AllowedUnits = Int where 0 <= it <= 5_000
@@ -762,19 +732,19 @@ fn follow_with_allowances(
 ) {
   with_morning(morning, room_kg, () => {
     for at, units in allowed { allow(at + 1, products.Allowance.units(units)) }
-    (orders, first) = put_what_can_be_made(this_day, wishes.0) else return
-    _ = manager().put(this_day, with_small_last_batches(orders, first))
+    (orders, first) = put_what_can_be_made(today, wishes.0) else return
+    _ = put_plan(today, with_small_last_batches(orders, first))
     if loses_milk { _ = read_gauge(1, 0) }
     is_promised = put_what_can_be_made(tomorrow, wishes.1) is not none
 
-    var before = manager().get(this_day)
+    var before = read_plan(today)
     while not steps_in(before).is_empty() {
       log_step(before.json_at("steps.0"))
-      plan = manager().get(this_day)
+      plan = read_plan(today)
       expect is_good(plan) or not is_good(before)
-      expect is_good(manager().get(tomorrow)) == is_promised
+      expect is_good(read_plan(tomorrow)) == is_promised
 
-      unmet = json.decode<List<ShortfallView>>(plan.json_at("shortfalls"))
+      unmet = shortfalls(plan)
       for order in json.decode<PlanView>(plan.body).orders {
         least = order.kg.units * (100_000 - allowed[order.product_id - 1])
         expect order.filled == (order.made_kg.units * 100_000 >= least)
@@ -816,15 +786,13 @@ fn with_tight_days(dairy: TightDairy, scene: fn(Wish)) {
   })
 }
 
-fn read_both() -> List<Reply> { [this_day, tomorrow].map(path => manager().get(path)) }
-
 // For a while the separator can't use this silo, so reads may find other steps.
 fn read_without(silo: Silo, reads_tomorrow: Bool) {
   for kind in ["cream", "milk"] {
     setup = json.object().text("name", "Silo {silo}").text("kind", kind).int("capacity_kg", 5_000)
     expect manager().put("/tanks/{silo}", setup.finish()).status() == 200
     if kind == "cream" {
-      _ = manager().get(if reads_tomorrow { tomorrow } else { this_day })
+      _ = read_plan(if reads_tomorrow { tomorrow } else { today })
     }
   }
 }
@@ -837,12 +805,12 @@ test "a list that was shown as good keeps both days good to its end, whatever ha
   set_time_limit(5m)
   with_tight_days(dairy, wish => {
     for at, units in allowed { allow(at + 1, products.Allowance.units(units)) }
-    (orders, first) = put_what_can_be_made(this_day, wish) else return
-    _ = (manager().put(this_day, with_small_last_batches(orders, first)), read_gauge(1, 0))
+    (orders, first) = put_what_can_be_made(today, wish) else return
+    _ = (put_plan(today, with_small_last_batches(orders, first)), read_gauge(1, 0))
 
     // Tomorrow's asks for all the cream that it can get, so it has little to spare.
     is_promised = put_what_can_be_made(tomorrow, (1, 1, 400)) is not none
-    printed = manager().get(this_day)
+    printed = read_plan(today)
     if not is_good(printed) { return }
 
     for at, step in steps_in(printed) {
@@ -855,7 +823,7 @@ test "a list that was shown as good keeps both days good to its end, whatever ha
       expect read_both().map(plan => is_good(plan)) == [true, is_promised]
     }
 
-    expect scene.filled(manager().get(this_day)).all(is_filled => is_filled)
+    expect filled(read_plan(today)).all(is_filled => is_filled)
   })
 }
 
@@ -879,7 +847,7 @@ fn book(slip: Slip) -> Int? {
     :batch(silo, kg) => manager()
       .post("/batches", "\{\"product_id\":1,\"draws\":[\{\"tank_id\":{silo},\"kg\":{kg}}]}")
     :unloading(kg, fat) => fill(1, kg, "{Percent.units(fat)}")
-    :next_step => match try steps_in(manager().get(this_day)).first() {
+    :next_step => match try steps_in(read_plan(today)).first() {
       :separation(run) => manager().post("/separations", json.encode(run))
       :batch(batch) => manager().post("/batches", json.encode(batch))
       :delivery(_) => panic("no deliveries are expected")
@@ -901,8 +869,8 @@ test "once mistakes are undone, each plan that was good is as it was, whoever re
   set_time_limit(5m)
   with_tight_days(dairy, wish => {
     for at, units in allowed { allow(at + 1, products.Allowance.units(units)) }
-    (orders, first) = put_what_can_be_made(this_day, wish) else return
-    _ = manager().put(this_day, with_small_last_batches(orders, first))
+    (orders, first) = put_what_can_be_made(today, wish) else return
+    _ = put_plan(today, with_small_last_batches(orders, first))
     _ = put_what_can_be_made(tomorrow, later)
 
     for spell in spells {
@@ -911,7 +879,7 @@ test "once mistakes are undone, each plan that was good is as it was, whoever re
       mistakes = [some(spell.mistake), spell.another].filter_map(drawn => {
         (slip, reads_tomorrow) = try drawn
         id = book(slip)
-        _ = manager().get(if reads_tomorrow { tomorrow } else { this_day })
+        _ = read_plan(if reads_tomorrow { tomorrow } else { today })
         id
       })
 
@@ -932,14 +900,14 @@ fn short(product_id: Int, kg: Int, lacks: Str, missing_fat: Int = 0, excess_fat:
 }
 
 fn refusal_of(product_id: Int, kg: Int) -> Text {
-  reply = manager().put(this_day, plan_of([(product_id, kg)]))
+  reply = put_plan(today, [(product_id, kg)])
   expect reply.status() == 409
   reply.json_at("shortfalls")
 }
 
 // Sets today's plan, separates two tonnes, and reads the plan again.
-fn after_separating(orders: [(Int, Int)], cream_kg: Kg) -> Reply {
-  expect manager().put(this_day, plan_of(orders)).status() == 200
+fn after_separating(orders: [Line], cream_kg: Kg) -> Reply {
+  expect put_plan(today, orders).status() == 200
   run = Separation {
     from_tank_id: 1,
     kg: 2_000,
@@ -951,7 +919,7 @@ fn after_separating(orders: [(Int, Int)], cream_kg: Kg) -> Reply {
   }
 
   expect manager().post("/separations", json.encode(run)).status() == 201
-  manager().get(this_day)
+  read_plan(today)
 }
 
 test "cream that comes out as planned is packed in one batch" {
@@ -1005,11 +973,11 @@ fn with_little_milk(scene: fn()) {
 test "old cream in the separator's tank isn't blamed on the milk" {
   with_little_milk(() => {
     _ = fill(3, 100, "38")
-    refused = manager().put(each(this_day, tomorrow), plan_of([(3, 90), (4, 700)]))
+    refused = put_plan(each(today, tomorrow), [(3, 90), (4, 700)])
     expect refused.status() == 409 and refused.json_at("shortfalls") == short(3, 90, "room")
 
     // No tanks would do for these.
-    expect manager().put(this_day, plan_of([(3, 120), (5, 200)])).json_at("shortfalls.0")
+    expect put_plan(today, [(3, 120), (5, 200)]).json_at("shortfalls.0")
       == short(3, 120, "fat", missing_fat: 5_939).trim_chars(ascii_set("[]"))
   })
 }
@@ -1017,10 +985,10 @@ test "old cream in the separator's tank isn't blamed on the milk" {
 test "a read doesn't blame old cream on the milk either" {
   with_little_milk(() => {
     _ = fill(3, 100, "40")
-    path = each(this_day, tomorrow)
-    expect manager().put(path, plan_of([(3, 90), (4, 700)])).status() == 200
+    day = each(today, tomorrow)
+    expect put_plan(day, [(3, 90), (4, 700)]).status() == 200
     _ = manager().post("/tanks/3/test", `{"fat_percent":38,"protein_percent":3.3}`)
-    expect manager().get(path).json_at("shortfalls") == short(3, 90, "room")
+    expect read_plan(day).json_at("shortfalls") == short(3, 90, "room")
   })
 }
 
@@ -1029,9 +997,9 @@ test "rich cream in the separator's tank is let down to a target that's past the
   with_dairy(() => {
     _ = fill(3, 100, "48")
     orders = [(new_product("45"), 150)]
-    accepted = manager().put(this_day, plan_of(orders))
+    accepted = put_plan(today, orders)
     expect accepted.status() == 200
-    follow(this_day, orders, accepted, () => {})
+    follow(today, orders, accepted, () => {})
   })
 }
 
@@ -1039,7 +1007,7 @@ test "an order that's larger than the skim tank is made in rounds" {
   with_dairy(() => {
     smaller = `{"name":"Tank 2","kind":"skim","capacity_kg":900}`
     expect manager().put("/tanks/2", smaller).status() == 200
-    plan = manager().put(this_day, plan_of([(new_product("0.05"), 2_250)]))
+    plan = put_plan(today, [(new_product("0.05"), 2_250)])
     expect plan.status() == 200 and plan.int_at("steps.size") == 6
     for at, (separated, packed) in [(1_000, 900), (1_000, 900), (500, 450)] {
       expect plan.json_at("steps.{2 * at}.separation.kg") == "{separated}.000"
@@ -1050,11 +1018,11 @@ test "an order that's larger than the skim tank is made in rounds" {
 
 test "packing most of an order off its target doesn't bring the rest within reach" {
   with_dairy(() => {
-    expect manager().put(this_day, plan_of([(3, 200)])).status() == 200
+    expect put_plan(today, [(3, 200)]).status() == 200
     _ = fill(3, 300, "39.99")
     batch = `{"product_id":3,"draws":[{"tank_id":3,"kg":197}]}`
     expect manager().post("/batches", batch).status() == 201
-    plan = manager().get(this_day)
+    plan = read_plan(today)
     expect plan.json_at("steps") == "[]" and plan.json_at("shortfalls") == short(3, 3, "room")
   })
 }

@@ -5,15 +5,13 @@ import tasks
 import server/scenarios { Reply, wait }
 import ./batches { Draw, NewBatch }
 import ./core/milk { Kg }
-import ./scene { allow, fill, hire, log_step, manager, new_product, new_tank, with_server }
-import ./scene { filled, outline, plain, shortfalls }
+import ./plan_scene { delete_plan, log_step, put_plan, read_plan }
+import ./plan_scene { filled, outline, plain, shortfalls, steps_in }
+import ./scene { allow, fill, hire, manager, new_product, new_tank, today, tomorrow, with_server }
 import ./plan_view { StepView }
 
 with scenarios
 with keys.Keys, KeyChecks = scene.test_keys()
-
-const today: Str = "/plans/2027-03-01"
-const tomorrow: Str = "/plans/2027-03-02"
 
 const cream = 1
 const whole = 2
@@ -28,18 +26,6 @@ fn with_dairy(scene: fn()) {
   })
 }
 
-// Each order is a product and its kilograms.
-fn put(path: Str, orders: [(Int, Int)]) -> Reply {
-  lines = orders.map(((id, kg)) => json.object().int("product_id", id).int("kg", kg).finish())
-  manager().put(
-    path,
-    "\{\"orders\":[{lines.join(",")}],"
-      + `"separator":{"skim_tank_id":2,"skim_fat_percent":0.05,"cream_tank_id":3,"cream_fat_percent":40}}`,
-  )
-}
-
-fn plan(path: Str = today) -> Reply { manager().get(path) }
-
 // Returns the batch's id.
 fn pack(product_id: Int, tank_id: Int, kg: Kg, packed_kg: Kg) -> Int {
   batch = NewBatch { product_id, draws: [Draw { tank_id, kg }], packed_kg }
@@ -48,17 +34,18 @@ fn pack(product_id: Int, tank_id: Int, kg: Kg, packed_kg: Kg) -> Int {
 
 test "orders that are packed within their allowances are filled, and what's lost is still a loss" {
   with_dairy(() => {
-    accepted = put(today, [(cream, 500), (whole, 2_000)])
+    accepted = put_plan(today, [(cream, 500), (whole, 2_000)])
     expect outline(accepted) == ["separate 5000", "pack 500 from 3", "pack 2000 from 1"]
     expect filled(accepted) == [false, false]
 
     log_step(accepted.json_at("steps.0"))
     _ = pack(cream, 3, 500, 497)
-    expect filled(plan()) == [true, false] and plan().json_at("orders.0.made_kg") == "497.000"
-    expect outline(plan()) == ["pack 2000 from 1"]
+    expect filled(read_plan(today)) == [true, false]
+      and read_plan(today).json_at("orders.0.made_kg") == "497.000"
+    expect outline(read_plan(today)) == ["pack 2000 from 1"]
 
     _ = pack(whole, 1, 2_000, 1_988)
-    expect filled(plan()) == [true, true] and outline(plan()).is_empty()
+    expect filled(read_plan(today)) == [true, true] and outline(read_plan(today)).is_empty()
     report = manager().get("/report")
     expect report.int_at("losses.size") == 2
     for at, (kg, fat) in [("3.000", 1_200), ("12.000", 485)] {
@@ -77,58 +64,60 @@ test "an allowance isn't rounded" {
   with_dairy(() => {
     is_enough = each(true, false)
     _ = (
-      put(today, [(whole, 2_000)]),
+      put_plan(today, [(whole, 2_000)]),
       pack(whole, 1, 2_000, if is_enough { 1_980 } else { 1_979.999 }),
     )
-    expect filled(plan()) == [is_enough]
-    expect outline(plan()) == if is_enough { [] } else { ["pack 20.001 from 1"] }
+    expect filled(read_plan(today)) == [is_enough]
+    expect outline(read_plan(today)) == if is_enough { [] } else { ["pack 20.001 from 1"] }
   })
 }
 
 test "a shortfall is stated in full until the order is filled, by the allowance that it has now" {
   with_dairy(() => {
-    refused = put(today, [(cream, 1_005)])
+    refused = put_plan(today, [(cream, 1_005)])
     expect refused.status() == 409
       and shortfalls(refused).map(each => plain(each.short_kg)) == ["5"]
-    accepted = put(today, [(cream, 1_000)])
+    accepted = put_plan(today, [(cream, 1_000)])
     expect outline(accepted) == ["separate 10000", "pack 1000 from 3"]
 
     log_step(accepted.json_at("steps.0"))
     _ = pack(cream, 3, 1_000, 995)
-    expect outline(plan()).is_empty()
+    expect outline(read_plan(today)).is_empty()
     allow(cream, 0.4)
-    expect filled(plan()) == [false] and outline(plan()) == ["short 5"]
+    expect filled(read_plan(today)) == [false] and outline(read_plan(today)) == ["short 5"]
     allow(cream, 0.5)
-    expect filled(plan()) == [true] and outline(plan()).is_empty()
+    expect filled(read_plan(today)) == [true] and outline(read_plan(today)).is_empty()
   })
 }
 
 test "a filled order keeps no milk from tomorrow's plan" {
   with_dairy(() => {
-    _ = (put(today, [(whole, 2_000)]), put(tomorrow, [(whole, 8_000)]))
+    _ = (put_plan(today, [(whole, 2_000)]), put_plan(tomorrow, [(whole, 8_000)]))
     _ = pack(whole, 1, 2_000, 1_990)
-    expect outline(plan(tomorrow)) == ["pack 8000 from 1"] and filled(plan(tomorrow)) == [false]
+    expect outline(read_plan(tomorrow)) == ["pack 8000 from 1"]
+      and filled(read_plan(tomorrow)) == [false]
   })
 }
 
 test "a plan aims at all that's left of an order, and an undo opens one again" {
   with_dairy(() => {
-    _ = (put(today, [(whole, 2_000)]), pack(whole, 1, 1_000, 995))
-    expect outline(plan()) == ["pack 1005 from 1"]
+    _ = (put_plan(today, [(whole, 2_000)]), pack(whole, 1, 1_000, 995))
+    expect outline(read_plan(today)) == ["pack 1005 from 1"]
 
     second = pack(whole, 1, 1_005, 1_000)
-    expect filled(plan()) == [true] and plan().json_at("orders.0.made_kg") == "1995.000"
+    expect filled(read_plan(today)) == [true]
+      and read_plan(today).json_at("orders.0.made_kg") == "1995.000"
     expect manager().post("/movements/{second}/undo", `{"note":"Mislabeled"}`).status() == 201
-    expect filled(plan()) == [false] and outline(plan()) == ["pack 1005 from 1"]
+    expect filled(read_plan(today)) == [false] and outline(read_plan(today)) == ["pack 1005 from 1"]
   })
 }
 
 test "a plan may be filled as it's put, and a larger order opens it again" {
   with_dairy(() => {
     _ = pack(whole, 1, 2_000, 1_990)
-    accepted = put(today, [(whole, 2_000)])
+    accepted = put_plan(today, [(whole, 2_000)])
     expect filled(accepted) == [true] and outline(accepted).is_empty()
-    larger = put(today, [(whole, 2_100)])
+    larger = put_plan(today, [(whole, 2_100)])
     expect filled(larger) == [false] and outline(larger) == ["pack 110 from 1"]
   })
 }
@@ -136,14 +125,14 @@ test "a plan may be filled as it's put, and a larger order opens it again" {
 test "with no allowance, a plan asks for the last few kilograms" {
   with_dairy(() => {
     allow(whole, 0)
-    _ = (put(today, [(whole, 2_000)]), pack(whole, 1, 2_000, 1_988))
-    expect filled(plan()) == [false] and outline(plan()) == ["pack 12 from 1"]
+    _ = (put_plan(today, [(whole, 2_000)]), pack(whole, 1, 2_000, 1_988))
+    expect filled(read_plan(today)) == [false] and outline(read_plan(today)) == ["pack 12 from 1"]
 
     last = pack(whole, 1, 12, 12)
-    expect filled(plan()) == [true]
+    expect filled(read_plan(today)) == [true]
     _ = manager().post("/movements/{last}/undo", `{"note":"Not made"}`)
     allow(whole, 1)
-    expect filled(plan()) == [true] and outline(plan()).is_empty()
+    expect filled(read_plan(today)) == [true] and outline(read_plan(today)).is_empty()
   })
 }
 
@@ -163,46 +152,47 @@ fn with_small_skim_tank(scene: fn()) {
 
 // Logs the first of today's steps, this many times.
 fn follow(steps: Int) {
-  for _ in 0..steps { log_step(plan().json_at("steps.0")) }
+  for _ in 0..steps { log_step(read_plan(today).json_at("steps.0")) }
 }
 
 test "the separator isn't started again for an order that's filled before its last batch" {
   with_small_skim_tank(() => {
-    expect outline(put(today, [(skim, 918)]))
+    expect outline(put_plan(today, [(skim, 918)]))
       == ["separate 1000", "pack 900 from 2", "separate 20", "pack 18 from 2"]
     follow(2)
-    expect filled(plan()) == [true] and outline(plan()).is_empty()
+    expect filled(read_plan(today)) == [true] and outline(read_plan(today)).is_empty()
   })
 }
 
 test "a filled order's last batch is left out, and the new steps are kept" {
   with_small_skim_tank(() => {
     allow(cream, 0)
-    expect outline(put(today, [(skim, 936), (cream, 102)]))[2..]
+    expect outline(put_plan(today, [(skim, 936), (cream, 102)]))[2..]
       == ["pack 100 from 3", "separate 40", "pack 36 from 2", "pack 2 from 3"]
     follow(2)
-    expect filled(plan()) == [true, false] and outline(plan()) == ["separate 20", "pack 102 from 3"]
+    expect filled(read_plan(today)) == [true, false]
+      and outline(read_plan(today)) == ["separate 20", "pack 102 from 3"]
 
     // A new search would use this.
     _ = fill(new_tank("cream", 2), 2, "40")
-    expect outline(plan()) == ["separate 20", "pack 102 from 3"]
+    expect outline(read_plan(today)) == ["separate 20", "pack 102 from 3"]
   })
 }
 
 test "a filled order's last batch stays while another order needs the room that it makes" {
   with_small_skim_tank(() => {
     allow(cream, 0)
-    accepted = outline(put(today, [(skim, 918), (cream, 202)]))
+    accepted = outline(put_plan(today, [(skim, 918), (cream, 202)]))
     follow(3)
-    expect filled(plan()) == [true, false] and outline(plan()) == accepted[3..]
-    expect outline(put(today, [(skim, 918), (cream, 202)])) == accepted[3..]
+    expect filled(read_plan(today)) == [true, false] and outline(read_plan(today)) == accepted[3..]
+    expect outline(put_plan(today, [(skim, 918), (cream, 202)])) == accepted[3..]
 
     if each(true, false) {
       follow(accepted.size - 3)
-      expect filled(plan()) == [true, true] and outline(plan()).is_empty()
+      expect filled(read_plan(today)) == [true, true] and outline(read_plan(today)).is_empty()
     } else {
       _ = manager().put("/tanks/2", `{"name":"Tank 2","kind":"skim","capacity_kg":918}`)
-      expect outline(plan()) == ["separate 1020", "pack 102 from 3"]
+      expect outline(read_plan(today)) == ["separate 1020", "pack 102 from 3"]
     }
   })
 }
@@ -210,31 +200,31 @@ test "a filled order's last batch stays while another order needs the room that 
 test "a filled order has no steps in a plan that wasn't followed exactly, even if that's then short" {
   with_small_skim_tank(() => {
     allow(cream, 0)
-    _ = put(today, [(skim, 918), (cream, 202)])
+    _ = put_plan(today, [(skim, 918), (cream, 202)])
     follow(1)
     _ = pack(skim, 2, 900, 899)
-    expect outline(plan()) == ["separate 1000", "pack 200 from 3", "short 2"]
+    expect outline(read_plan(today)) == ["separate 1000", "pack 200 from 3", "short 2"]
   })
 }
 
 test "tomorrow's plan takes over what a filled order leaves, and its new steps are kept" {
   with_small_skim_tank(() => {
-    _ = put(today, [(skim, 918)])
-    expect outline(put(tomorrow, [(cream, 110)])) == ["separate 80", "pack 110 from 3"]
+    _ = put_plan(today, [(skim, 918)])
+    expect outline(put_plan(tomorrow, [(cream, 110)])) == ["separate 80", "pack 110 from 3"]
     follow(2)
-    expect outline(plan()).is_empty()
+    expect outline(read_plan(today)).is_empty()
 
     // A new search would use this.
     _ = fill(new_tank("cream", 10), 10, "40")
-    expect outline(plan(tomorrow)) == ["separate 100", "pack 110 from 3"]
+    expect outline(read_plan(tomorrow)) == ["separate 100", "pack 110 from 3"]
   })
 }
 
 // Tomorrow's cream fills the skim tank, so it needs the 2 kg that come with today's last batch.
 fn with_tomorrow_counting_on_it(scene: fn(Reply)) {
   with_small_skim_tank(() => {
-    _ = put(today, [(skim, 918)])
-    promised = put(tomorrow, [(cream, 202)])
+    _ = put_plan(today, [(skim, 918)])
+    promised = put_plan(tomorrow, [(cream, 202)])
     expect outline(promised) == ["separate 1000", "pack 202 from 3"]
     follow(2)
     scene(promised)
@@ -245,9 +235,9 @@ test "a filled order's last batch stays while tomorrow's plan needs it" {
   with_tomorrow_counting_on_it(promised => {
     last: List<Text> = ["separate 20", "pack 18 from 2"]
     for done in 0..=2 {
-      expect filled(plan()) == [true] and outline(plan()) == last[done..]
-      expect plan(tomorrow).body == promised.body
-      expect put(tomorrow, [(cream, 202)]).body == promised.body
+      expect filled(read_plan(today)) == [true] and outline(read_plan(today)) == last[done..]
+      expect read_plan(tomorrow).body == promised.body
+      expect put_plan(tomorrow, [(cream, 202)]).body == promised.body
       if done < 2 { follow(1) }
     }
   })
@@ -255,20 +245,20 @@ test "a filled order's last batch stays while tomorrow's plan needs it" {
 
 test "only the separator's run stays if that's all that tomorrow's plan needs" {
   with_small_skim_tank(() => {
-    _ = put(today, [(skim, 918)])
-    with_no_separator = `{"orders":[{"product_id":1,"kg":102}]}`
-    promised = manager().put(tomorrow, with_no_separator)
+    _ = put_plan(today, [(skim, 918)])
+    promised = put_plan(tomorrow, [(cream, 102)], separator: none)
     follow(2)
-    expect outline(plan()) == ["separate 20"] and plan(tomorrow).body == promised.body
+    expect outline(read_plan(today)) == ["separate 20"]
+      and read_plan(tomorrow).body == promised.body
 
     if each(true, false) {
       follow(1)
-      expect plan(tomorrow).body == promised.body
+      expect read_plan(tomorrow).body == promised.body
     } else {
-      expect manager().delete(tomorrow).status() == 204
+      expect delete_plan(tomorrow).status() == 204
     }
 
-    expect outline(plan()).is_empty()
+    expect outline(read_plan(today)).is_empty()
   })
 }
 
@@ -276,10 +266,11 @@ test "only the separator's run stays if that's all that tomorrow's plan needs" {
 fn with_larger_run(scene: fn()) {
   with_small_skim_tank(() => {
     allow(cream, 0)
-    _ = put(today, [(skim, 936), (cream, 101)])
-    expect manager().put(tomorrow, `{"orders":[{"product_id":1,"kg":3}]}`).status() == 200
+    _ = put_plan(today, [(skim, 936), (cream, 101)])
+    expect put_plan(tomorrow, [(cream, 3)], separator: none).status() == 200
     follow(3)
-    expect filled(plan()) == [true, false] and outline(plan()) == ["separate 40", "pack 1 from 3"]
+    expect filled(read_plan(today)) == [true, false]
+      and outline(read_plan(today)) == ["separate 40", "pack 1 from 3"]
     scene()
   })
 }
@@ -287,55 +278,57 @@ fn with_larger_run(scene: fn()) {
 test "milk is no longer separated for a filled order once tomorrow's plan is deleted" {
   with_larger_run(() => {
     if each(false, true) { scene.restart() }
-    expect manager().delete(tomorrow).status() == 204
-    expect outline(plan()) == ["separate 10", "pack 0.002 from 1, pack 0.998 from 3"]
+    expect delete_plan(tomorrow).status() == 204
+    expect outline(read_plan(today)) == ["separate 10", "pack 0.002 from 1, pack 0.998 from 3"]
   })
 }
 
 test "a filled order's run stays for a changed plan for tomorrow, if that needs it" {
   with_larger_run(() => {
-    expect manager().put(tomorrow, `{"orders":[{"product_id":1,"kg":2}]}`).status() == 200
-    expect outline(plan()) == ["separate 40", "pack 1 from 3"]
-    expect manager().put(tomorrow, `{"orders":[{"product_id":2,"kg":2}]}`).status() == 200
-    expect outline(plan()) == ["separate 10", "pack 0.002 from 1, pack 0.998 from 3"]
+    expect put_plan(tomorrow, [(cream, 2)], separator: none).status() == 200
+    expect outline(read_plan(today)) == ["separate 40", "pack 1 from 3"]
+    expect put_plan(tomorrow, [(whole, 2)], separator: none).status() == 200
+    expect outline(read_plan(today)) == ["separate 10", "pack 0.002 from 1, pack 0.998 from 3"]
   })
 }
 
 test "a filled order's last batch goes once the manager changes either plan" {
   with_tomorrow_counting_on_it(_ => {
     match each(0..3) {
-      0 => expect manager().delete(tomorrow).status() == 204
-      1 => expect put(tomorrow, [(cream, 200)]).status() == 200
+      0 => expect delete_plan(tomorrow).status() == 204
+      1 => expect put_plan(tomorrow, [(cream, 200)]).status() == 200
       else => {
-        again = put(today, [(skim, 918)])
-        expect outline(again).is_empty() and shortfalls(plan(tomorrow)).size == 1
-        expect again.json_at("tomorrow_shortfalls") == plan(tomorrow).json_at("shortfalls")
+        again = put_plan(today, [(skim, 918)])
+        expect outline(again).is_empty() and shortfalls(read_plan(tomorrow)).size == 1
+        expect again.json_at("tomorrow_shortfalls") == read_plan(tomorrow).json_at("shortfalls")
       }
     }
 
-    expect outline(plan()).is_empty()
+    expect outline(read_plan(today)).is_empty()
   })
 }
 
 test "an order that a kept plan leaves short is filled without a new search" {
   with_dairy(() => {
-    _ = (new_product("0.05"), put(today, [(cream, 1_000), (skim, 1_000)]))
+    _ = (new_product("0.05"), put_plan(today, [(cream, 1_000), (skim, 1_000)]))
     _ = manager().post("/discards", `{"tank_id":1,"kg":50,"note":"Sour"}`)
-    promised = put(tomorrow, [(skim, 7_000)])
-    expect outline(plan())
+    promised = put_plan(tomorrow, [(skim, 7_000)])
+    expect outline(read_plan(today))
       == ["separate 9950", "pack 0.002 from 2, pack 994.998 from 3", "pack 1000 from 2", "short 5"]
     follow(2)
-    expect filled(plan()) == [true, false] and outline(plan()) == ["pack 1000 from 2"]
+    expect filled(read_plan(today)) == [true, false]
+      and outline(read_plan(today)) == ["pack 1000 from 2"]
 
     // A new search would use this, but the plan is now a good one.
     _ = fill(new_tank("skim", 1_000), 1_000, "0.01")
-    expect outline(plan()) == ["pack 1000 from 2"] and plan(tomorrow).body == promised.body
+    expect outline(read_plan(today)) == ["pack 1000 from 2"]
+      and read_plan(tomorrow).body == promised.body
   })
 }
 
 test "people who read both days at once, as an order is filled, are shown the steps that are kept" {
   with_small_skim_tank(() => {
-    _ = (put(today, [(skim, 936), (cream, 102)]), put(tomorrow, [(cream, 10)]))
+    _ = (put_plan(today, [(skim, 936), (cream, 102)]), put_plan(tomorrow, [(cream, 10)]))
     follow(1)
     (readers, delay) = (List.filled_by(4, _ => hire("operator")), 2ms * each(0..12))
     replies = tasks.map_index(5, i => {
@@ -345,20 +338,18 @@ test "people who read both days at once, as an order is filled, are shown the st
       }
 
       wait(delay + 500us * i)
-      some(readers[i].get([today, tomorrow][i % 2]))
+      some(read_plan([today, tomorrow][i % 2], readers[i]))
     })
 
-    expect outline(plan()) == ["separate 20", "pack 102 from 3"]
+    expect outline(read_plan(today)) == ["separate 20", "pack 102 from 3"]
     for reply in replies.filter_map(reply => reply) {
       expect shortfalls(reply).is_empty()
-      if filled(reply) == [true, false] { expect reply.body == plan().body }
+      if filled(reply) == [true, false] { expect reply.body == read_plan(today).body }
     }
   })
 }
 
 // ## Several filled orders
-
-fn steps_in(reply: Reply) -> List<StepView> { json.decode<List<StepView>>(reply.json_at("steps")) }
 
 // The product of each batch.
 fn packed_in(reply: Reply) -> List<Int> {
@@ -369,9 +360,9 @@ test "a filled order's last batch doesn't stay because another's has to" {
   with_small_skim_tank(() => {
     (light, _) = (new_product("18"), allow(cream, 0))
     allow(light, 5)
-    _ = put(today, [(skim, 918), (light, 260), (cream, 101)])
+    _ = put_plan(today, [(skim, 918), (light, 260), (cream, 101)])
     follow(3)
-    shown = plan()
+    shown = read_plan(today)
     expect filled(shown) == [true, true, false] and shortfalls(shown).is_empty()
     expect [0, 1].map(at => shown.json_at("orders.{at}.made_kg")) == ["900.000", "257.000"]
     expect outline(shown).has("pack 18 from 2") and not packed_in(shown).has(light)
@@ -379,7 +370,7 @@ test "a filled order's last batch doesn't stay because another's has to" {
     // Nor is any cream made for it.
     expect outline(shown).filter(step => step.starts_with("sep")) == ["separate 998", "separate 10"]
     for at in 0..shown.int_at("steps.size") { log_step(shown.json_at("steps.{at}")) }
-    expect filled(plan()) == [true, true, true] and outline(plan()).is_empty()
+    expect filled(read_plan(today)) == [true, true, true] and outline(read_plan(today)).is_empty()
   })
 }
 
@@ -390,12 +381,12 @@ test "if either of two filled orders' batches would do, only one stays" {
     for id in [skim, other, cream] { allow(id, 0) }
     _ = fill(2, 800, "0.05")
     _ = (pack(skim, 2, 400, 400), pack(other, 2, 400, 400))
-    expect put(today, [(skim, 420), (other, 420), (cream, 101)]).status() == 200
+    expect put_plan(today, [(skim, 420), (other, 420), (cream, 101)]).status() == 200
 
     for id in [skim, other] { allow(id, 5) }
-    shown = plan()
+    shown = read_plan(today)
     expect shortfalls(shown).is_empty() and packed_in(shown).count(id => id != cream) == 1
-    expect plan().body == shown.body
+    expect read_plan(today).body == shown.body
   })
 }
 
@@ -417,16 +408,16 @@ test "once tomorrow's plan has gone, a read separates no more than putting today
   with_small_skim_tank(() => {
     allow(cream, 0)
     orders = [(skim, 900 + over), (cream, 99 + cream_kg.0)]
-    expect put(today, orders).status() == 200
-    _ = manager().put(tomorrow, "\{\"orders\":[\{\"product_id\":1,\"kg\":{cream_kg.1}}]}")
+    expect put_plan(today, orders).status() == 200
+    _ = put_plan(tomorrow, [(cream, cream_kg.1)], separator: none)
     for _ in 0..steps {
-      if not outline(plan()).is_empty() { follow(1) }
+      if not outline(read_plan(today)).is_empty() { follow(1) }
     }
 
-    _ = (plan(), manager().delete(tomorrow))
-    shown = plan()
+    _ = (read_plan(today), delete_plan(tomorrow))
+    shown = read_plan(today)
     expect shortfalls(shown).is_empty()
-    expect separated_grams(shown) <= separated_grams(put(today, orders))
+    expect separated_grams(shown) <= separated_grams(put_plan(today, orders))
   })
 }
 
@@ -461,15 +452,15 @@ test "a filled order only has a batch if the other steps can't be taken without 
     for id in ids + [cream] { allow(id, 0) }
     for id in ids { _ = pack(id, 1, 900, 900) }
     orders = List.filled_by(4, i => (ids[i], 900 + left_kg[i])) + [(cream, 100 + more_cream_kg)]
-    if put(today, orders).status() != 200 { return }
+    if put_plan(today, orders).status() != 200 { return }
 
     for id in ids { allow(id, 5) }
-    shown = plan()
+    shown = read_plan(today)
     expect shortfalls(shown).is_empty()
     for id in ids.filter(id => packed_in(shown).has(id)) {
       expect not can_do_without(steps_in(shown), id)
     }
 
-    expect plan().body == shown.body
+    expect read_plan(today).body == shown.body
   })
 }

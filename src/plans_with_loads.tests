@@ -3,18 +3,21 @@ import json
 import keys
 import tasks
 import server/scenarios { Reply, wait }
+import ./plan_scene { log_step, put_plan, read_plan, steps_in }
 import ./plan_view { ShortfallView, StepView }
-import ./scene { Expected, deliveries_of, statuses, usual_deliveries }
+import ./scene {
+  Expected, deliveries_of, put_deliveries, read_deliveries, statuses, usual_deliveries,
+}
 import ./scene { cancel, collect, enter_test, fill, held, hire, manager, new_product, new_tank }
-import ./scene { log_step, next_day, restart, tested_collection, unload_into, with_server }
+import ./scene { next_day, restart, tested_collection, today, tomorrow, unload_into, with_server }
 
 with scenarios
 with keys.Keys, KeyChecks = scene.test_keys()
 
-const today: Str = "2027-03-01"
-const tomorrow: Str = "2027-03-02"
+const cream = 1
+const skim = 2
 
-// Tank 1 has two tonnes of milk, which would give 200 kg of cream. That's product 1.
+// Tank 1 has two tonnes of milk, which would give 200 kg of cream.
 fn with_dairy(scene: fn()) {
   with_server(() => {
     _ = (new_tank("milk", 12_000), new_tank("skim", 20_000), new_tank("cream", 2_000))
@@ -24,22 +27,12 @@ fn with_dairy(scene: fn()) {
 }
 
 fn expect_on(day: Str, listed: [Expected], tank_id: Int = 1) {
-  expect manager().put("/deliveries/{day}", deliveries_of(listed, tank_id)).status() == 200
+  expect put_deliveries(day, deliveries_of(listed, tank_id)).status() == 200
 }
-
-fn order(day: Str, kg: Int, product_id: Int = 1) -> Reply {
-  manager().put(
-    "/plans/{day}",
-    "\{\"orders\":[\{\"product_id\":{product_id},\"kg\":{kg}}],"
-      + `"separator":{"skim_tank_id":2,"skim_fat_percent":0.05,"cream_tank_id":3,"cream_fat_percent":40}}`,
-  )
-}
-
-fn plan(day: Str) -> Reply { manager().get("/plans/{day}") }
 
 // A few words for each step.
 fn steps(reply: Reply) -> List<Text> {
-  json.decode<List<StepView>>(reply.json_at("steps")).map(step => match step {
+  steps_in(reply).map(step => match step {
     :delivery(load) => load.farm
     :separation(run) => "separate {run.kg.units / 1_000} from {run.from_tank_id}"
     :batch(batch) =>
@@ -77,43 +70,44 @@ fn books() -> List<Text> {
 test "tomorrow's plan counts on tomorrow's milk, which is in no tank, movement or report" {
   with_dairy(() => {
     before = books()
-    refused = order(tomorrow, 900)
+    refused = put_plan(tomorrow, [(cream, 900)])
     expect refused_kg(refused) == 700 and more_kg(refused) is none
 
     expect_on(tomorrow, usual_deliveries)
-    accepted = order(tomorrow, 900)
+    accepted = put_plan(tomorrow, [(cream, 900)])
     expect steps(accepted) == usual_steps and not accepted.contains("no_room_for")
     expect accepted.json_at("steps.0")
       == `{"delivery":{"day":"2027-03-02","farm":"Hill Farm","kg":5000.000,"fat_percent":4.245,`
         + `"tank_id":1}}`
-    expect plan(tomorrow).body == accepted.body
+    expect read_plan(tomorrow).body == accepted.body
     expect held(1).0 == "2000.000" and books() == before
-    expect refused_kg(order(today, 900)) == 700
+    expect refused_kg(put_plan(today, [(cream, 900)])) == 700
   })
 }
 
 test "a plan goes by the driver's kilograms and the laboratory's fat" {
   with_dairy(() => {
     expect_on(today, usual_deliveries)
-    expect order(today, 900).status() == 200
+    expect put_plan(today, [(cream, 900)]).status() == 200
 
     id = collect("Hill Farm", 2_500)
-    expect manager().get("/deliveries/{today}").json_at("deliveries.0.kg") == "5000.000"
-    expect statuses("/deliveries/{today}") == ["collected", "expected"]
-    expect plan(today).json_at("steps.0.delivery.kg") == "2500.000"
-    expect plan(today).json_at("steps.0.delivery.fat_percent") == "4.245"
-    expect short(plan(today)) == [(63, "fat", 24_974)]
+    expect read_deliveries(today).json_at("deliveries.0.kg") == "5000.000"
+    expect statuses(today) == ["collected", "expected"]
+    expect read_plan(today).json_at("steps.0.delivery.kg") == "2500.000"
+    expect read_plan(today).json_at("steps.0.delivery.fat_percent") == "4.245"
+    expect short(read_plan(today)) == [(63, "fat", 24_974)]
 
     enter_test(id, "3.5")
-    expect short(plan(today)) == [(110, "fat", 43_599)]
+    expect short(read_plan(today)) == [(110, "fat", 43_599)]
 
     cancel(id)
-    expect statuses("/deliveries/{today}") == ["canceled", "expected"]
-    expect not plan(today).contains("Hill Farm") and short(plan(today)) == [(326, "fat", 129_849)]
+    expect statuses(today) == ["canceled", "expected"]
+    expect not read_plan(today).contains("Hill Farm")
+      and short(read_plan(today)) == [(326, "fat", 129_849)]
 
     again = collect("Hill Farm", 5_000)
-    expect manager().get("/deliveries/{today}").int_at("deliveries.0.collection_id") == again
-    expect steps(plan(today)) == usual_steps and short(plan(today)).is_empty()
+    expect read_deliveries(today).int_at("deliveries.0.collection_id") == again
+    expect steps(read_plan(today)) == usual_steps and short(read_plan(today)).is_empty()
   })
 }
 
@@ -124,7 +118,7 @@ test "a collection that no delivery stands for isn't counted" {
       _ = tested_collection(1_000, "4.045", farm)
     }
 
-    expect refused_kg(order(today, 900)) == 600
+    expect refused_kg(put_plan(today, [(cream, 900)])) == 600
   })
 }
 
@@ -137,18 +131,19 @@ const one_too_many: List<Expected> = [
 test "a load that wouldn't fit is left out, and its farm is named" {
   with_dairy(() => {
     expect_on(today, one_too_many)
-    accepted = order(today, 800)
+    accepted = put_plan(today, [(cream, 800)])
     expect steps(accepted) == ["Hill Farm", "Mill Farm", "separate 8000 from 1", "pack 800 from 3"]
 
-    refused = order(today, 900)
+    refused = put_plan(today, [(cream, 900)])
     expect refused_kg(refused) == 100 and more_kg(refused) == 1_000
-    for reply in [accepted, refused, plan(today)] {
+    for reply in [accepted, refused, read_plan(today)] {
       expect reply.json_at("no_room_for") == `["Brook Farm"]`
     }
 
     // Today's plan makes room for it.
-    expect steps(order(tomorrow, 600)) == ["Brook Farm", "separate 6000 from 1", "pack 600 from 3"]
-    expect not order(today, 200).contains("no_room_for")
+    expect steps(put_plan(tomorrow, [(cream, 600)]))
+      == ["Brook Farm", "separate 6000 from 1", "pack 600 from 3"]
+    expect not put_plan(today, [(cream, 200)]).contains("no_room_for")
   })
 }
 
@@ -156,37 +151,38 @@ test "tomorrow's plan counts today's load only if today's doesn't" {
   with_dairy(() => {
     expect_on(today, [("Hill Farm", 5_000, "4.045")])
     expect_on(tomorrow, [("Hill Farm", 4_000, "4.045")])
-    expect steps(order(today, 600)) == ["Hill Farm", "separate 6000 from 1", "pack 600 from 3"]
-    refused = order(tomorrow, 600)
+    expect steps(put_plan(today, [(cream, 600)]))
+      == ["Hill Farm", "separate 6000 from 1", "pack 600 from 3"]
+    refused = put_plan(tomorrow, [(cream, 600)])
     expect refused_kg(refused) == 100 and more_kg(refused) == 1_000
 
-    own = order(tomorrow, 500)
+    own = put_plan(tomorrow, [(cream, 500)])
     expect steps(own) == ["Hill Farm", "separate 5000 from 1", "pack 500 from 3"]
     expect own.text_at("steps.0.delivery.day") == tomorrow
 
-    expect steps(order(today, 100)) == ["separate 1000 from 1", "pack 100 from 3"]
-    both = order(tomorrow, 600)
+    expect steps(put_plan(today, [(cream, 100)])) == ["separate 1000 from 1", "pack 100 from 3"]
+    both = put_plan(tomorrow, [(cream, 600)])
     expect steps(both) == ["Hill Farm", "Hill Farm", "separate 6000 from 1", "pack 600 from 3"]
     expect [0, 1].map(at => both.text_at("steps.{at}.delivery.day")) == [today, tomorrow]
 
-    expect short(order(today, 500), "tomorrow_shortfalls").is_empty()
-    expect short(order(today, 600), "tomorrow_shortfalls") == [(100, "fat", 39_950)]
+    expect short(put_plan(today, [(cream, 500)]), "tomorrow_shortfalls").is_empty()
+    expect short(put_plan(today, [(cream, 600)]), "tomorrow_shortfalls") == [(100, "fat", 39_950)]
   })
 }
 
 test "a load that stays in its tanker is counted on a later day, and one that's missed isn't" {
   with_dairy(() => {
     expect_on(today, usual_deliveries)
-    expect steps(order(tomorrow, 900)) == usual_steps
+    expect steps(put_plan(tomorrow, [(cream, 900)])) == usual_steps
     _ = tested_collection(5_000, "4.245", "Hill Farm")
 
     next_day()
-    expect statuses("/deliveries/{today}") == ["tested", "missed"]
-    expect steps(plan(tomorrow))[0] == "Hill Farm"
-      and short(plan(tomorrow)) == [(175, "fat", 69_900)]
+    expect statuses(today) == ["tested", "missed"]
+    expect steps(read_plan(tomorrow))[0] == "Hill Farm"
+      and short(read_plan(tomorrow)) == [(175, "fat", 69_900)]
 
     next_day()
-    expect order("2027-03-03", 700).text_at("steps.0.delivery.day") == today
+    expect put_plan("2027-03-03", [(cream, 700)]).text_at("steps.0.delivery.day") == today
   })
 }
 
@@ -195,40 +191,41 @@ test "a load that stays in its tanker is counted on a later day, and one that's 
 test "a refusal says how much more milk would do" {
   with_dairy(() => {
     expect_on(tomorrow, usual_deliveries)
-    refused = order(tomorrow, 1_150)
+    refused = put_plan(tomorrow, [(cream, 1_150)])
     expect refused_kg(refused) == 50 and more_kg(refused) == 534
 
     expect_on(tomorrow, [usual_deliveries[0], ("Brook Farm", 4_533, "3.795")])
-    expect more_kg(order(tomorrow, 1_150)) == 1
+    expect more_kg(put_plan(tomorrow, [(cream, 1_150)])) == 1
     expect_on(tomorrow, [usual_deliveries[0], ("Brook Farm", 4_534, "3.795")])
-    expect order(tomorrow, 1_150).status() == 200
-    expect more_kg(order(tomorrow, 1_200)) is none
+    expect put_plan(tomorrow, [(cream, 1_150)]).status() == 200
+    expect more_kg(put_plan(tomorrow, [(cream, 1_200)])) is none
 
     // Only a refusal says so.
     expect_on(tomorrow, usual_deliveries)
-    expect short(plan(tomorrow)).size == 1 and not plan(tomorrow).contains("more_milk_kg")
+    expect short(read_plan(tomorrow)).size == 1 and not read_plan(tomorrow).contains("more_milk_kg")
   })
 }
 
 test "more milk comes from the day's last expected delivery, and pushes no other out" {
   with_dairy(() => {
     expect_on(today, usual_deliveries)
-    expect more_kg(order(tomorrow, 1_150)) is none
+    expect more_kg(put_plan(tomorrow, [(cream, 1_150)])) is none
 
     // Hill Farm's is richer than Brook Farm's, and its tank has room for 1,000 kg more.
     _ = collect("Brook Farm", 4_000)
-    expect more_kg(order(today, 1_150)) == 477 and more_kg(order(today, 1_205)) == 1_000
-    expect more_kg(order(today, 1_206)) is none
+    expect more_kg(put_plan(today, [(cream, 1_150)])) == 477
+      and more_kg(put_plan(today, [(cream, 1_205)])) == 1_000
+    expect more_kg(put_plan(today, [(cream, 1_206)])) is none
 
     _ = collect("Hill Farm", 5_000)
-    expect more_kg(order(today, 1_150)) is none
+    expect more_kg(put_plan(today, [(cream, 1_150)])) is none
   })
 }
 
 test "no more milk would do from a delivery that's left out" {
   with_dairy(() => {
     expect_on(today, one_too_many[..2])
-    expect more_kg(order(today, 701)) is none
+    expect more_kg(put_plan(today, [(cream, 701)])) is none
   })
 }
 
@@ -242,43 +239,44 @@ fn bring(farm: Str, kg: Int, fat_percent: Str, tank_id: Int = 1) -> Int {
 test "a plan's loads can come in any order, and an undo brings one back" {
   with_dairy(() => {
     expect_on(today, usual_deliveries)
-    expect steps(order(today, 150)) == ["separate 1500 from 1", "pack 150 from 3"]
-    expect steps(order(today, 900)) == usual_steps
+    expect steps(put_plan(today, [(cream, 150)])) == ["separate 1500 from 1", "pack 150 from 3"]
+    expect steps(put_plan(today, [(cream, 900)])) == usual_steps
 
     _ = bring("Brook Farm", 4_000, "3.795")
-    waiting = plan(today)
+    waiting = read_plan(today)
     expect steps(waiting) == ["Hill Farm", "separate 9000 from 1", "pack 900 from 3"]
 
     unloading = bring("Hill Farm", 5_000, "4.245")
     restart()
-    expect steps(plan(today)) == usual_steps[2..]
-    expect statuses("/deliveries/{today}") == ["unloaded", "unloaded"]
+    expect steps(read_plan(today)) == usual_steps[2..]
+    expect statuses(today) == ["unloaded", "unloaded"]
 
     expect manager().post("/movements/{unloading}/undo", `{"note":"Too soon"}`).status() == 201
-    expect statuses("/deliveries/{today}") == ["tested", "unloaded"]
-    expect plan(today).body == waiting.body
+    expect statuses(today) == ["tested", "unloaded"]
+    expect read_plan(today).body == waiting.body
   })
 }
 
 test "a load that's unloaded into another tank isn't counted again" {
   with_dairy(() => {
     expect_on(today, [("Hill Farm", 5_000, "4.045")])
-    expect order(today, 700).status() == 200
+    expect put_plan(today, [(cream, 700)]).status() == 200
     _ = bring("Hill Farm", 5_000, "4.045", new_tank("milk", 5_000))
-    expect steps(plan(today)) == ["separate 2000 from 1", "separate 5000 from 4", "pack 700 from 3"]
-    expect refused_kg(order(today, 800)) == 100
+    expect steps(read_plan(today))
+      == ["separate 2000 from 1", "separate 5000 from 4", "pack 700 from 3"]
+    expect refused_kg(put_plan(today, [(cream, 800)])) == 100
   })
 }
 
 test "a plan waits for its loads until it's put again, though the tanks alone would do by then" {
   with_dairy(() => {
     expect_on(today, usual_deliveries)
-    accepted = steps(order(today, 500))
+    accepted = steps(put_plan(today, [(cream, 500)]))
     _ = bring("Hill Farm", 5_000, "4.245")
-    expect steps(plan(today)) == accepted[1..]
+    expect steps(read_plan(today)) == accepted[1..]
 
-    again = order(today, 500)
-    expect not again.contains("Brook Farm") and steps(plan(today)) == steps(again)
+    again = put_plan(today, [(cream, 500)])
+    expect not again.contains("Brook Farm") and steps(read_plan(today)) == steps(again)
   })
 }
 
@@ -286,27 +284,27 @@ test "a plan waits for its loads until it's put again, though the tanks alone wo
 test "dropping a delivery only changes a plan that still waits for it" {
   with_dairy(() => {
     expect_on(today, usual_deliveries)
-    expect steps(order(today, 900)) == usual_steps
+    expect steps(put_plan(today, [(cream, 900)])) == usual_steps
     _ = (bring("Hill Farm", 5_000, "4.245"), fill(new_tank("milk", 5_000), 5_000, "5.5"))
 
     expect_on(today, usual_deliveries[1..])
-    expect steps(plan(today)) == usual_steps[1..]
+    expect steps(read_plan(today)) == usual_steps[1..]
     expect_on(today, [])
-    expect steps(plan(today))[0] == "separate 5000 from 4"
+    expect steps(read_plan(today))[0] == "separate 5000 from 4"
   })
 }
 
 test "steps that a read finds after a load has changed are kept" {
   with_dairy(() => {
     expect_on(today, usual_deliveries)
-    expect order(today, 900).status() == 200
+    expect put_plan(today, [(cream, 900)]).status() == 200
     _ = tested_collection(5_100, "4.5", "Hill Farm")
-    shown = plan(today)
+    shown = read_plan(today)
     expect short(shown).is_empty() and steps(shown) != usual_steps
 
     _ = fill(new_tank("milk", 5_000), 5_000, "5.5")
     for done, _ in steps(shown) {
-      expect steps(plan(today)) == steps(shown)[done..]
+      expect steps(read_plan(today)) == steps(shown)[done..]
       log_step(shown.json_at("steps.{done}"))
     }
   })
@@ -314,16 +312,16 @@ test "steps that a read finds after a load has changed are kept" {
 
 // Logs today's steps to their end.
 fn follow_today() {
-  while not steps(plan(today)).is_empty() { log_step(plan(today).json_at("steps.0")) }
+  while not steps(read_plan(today)).is_empty() { log_step(read_plan(today).json_at("steps.0")) }
 }
 
 // Today's plan is 100 kg short. It has no room for Brook Farm's load until its steps are done.
 fn with_short_day(scene: fn()) {
   with_dairy(() => {
     expect_on(today, [("Hill Farm", 5_000, "4.045"), ("Brook Farm", 5_000, "4.045")])
-    expect order(today, 800).status() == 200
+    expect put_plan(today, [(cream, 800)]).status() == 200
     _ = (collect("Brook Farm", 6_000), new_product("0.05"))
-    expect short(plan(today)) == [(100, "fat", 39_950)]
+    expect short(read_plan(today)) == [(100, "fat", 39_950)]
     scene()
   })
 }
@@ -332,47 +330,52 @@ test "today's short plan doesn't take a load that comes for tomorrow's" {
   with_short_day(() => {
     // Tomorrow's plan may only come to need the load once today's steps are done.
     is_put_late = each(false, true)
-    expect (if is_put_late { order(tomorrow, 100, 2) } else { order(tomorrow, 600) }).status()
-      == 200
+    expect (if is_put_late {
+      put_plan(tomorrow, [(skim, 100)])
+    } else {
+      put_plan(tomorrow, [(cream, 600)])
+    }).status() == 200
+
     follow_today()
-    promised = if is_put_late { order(tomorrow, 600) } else { plan(tomorrow) }
+    promised = if is_put_late { put_plan(tomorrow, [(cream, 600)]) } else { read_plan(tomorrow) }
     expect steps(promised) == ["Brook Farm", "separate 6000 from 1", "pack 600 from 3"]
 
     log_step(promised.json_at("steps.0"))
     for _ in 0..2 {
-      expect steps(plan(today)).is_empty() and steps(plan(tomorrow)) == steps(promised)[1..]
-      expect order(tomorrow, 600).status() == 200
+      expect steps(read_plan(today)).is_empty()
+        and steps(read_plan(tomorrow)) == steps(promised)[1..]
+      expect put_plan(tomorrow, [(cream, 600)]).status() == 200
     }
 
-    expect short(order(today, 800), "tomorrow_shortfalls") == [(100, "fat", 39_950)]
+    expect short(put_plan(today, [(cream, 800)]), "tomorrow_shortfalls") == [(100, "fat", 39_950)]
   })
 }
 
 test "today's short plan takes a load that tomorrow's doesn't wait for" {
   with_short_day(() => {
-    if each(false, true) { expect order(tomorrow, 600).status() == 200 }
-    expect steps(order(tomorrow, 100, 2)) == ["pack 100 from 2"]
+    if each(false, true) { expect put_plan(tomorrow, [(cream, 600)]).status() == 200 }
+    expect steps(put_plan(tomorrow, [(skim, 100)])) == ["pack 100 from 2"]
     follow_today()
     enter_test(2, "4.045")
     expect unload_into(manager(), 2, 1).status() == 201
-    expect steps(plan(today)) == ["separate 1000 from 1", "pack 100 from 3"]
+    expect steps(read_plan(today)) == ["separate 1000 from 1", "pack 100 from 3"]
   })
 }
 
 test "today's short plan takes a delivery that's added, though tomorrow's has been shown as good" {
   with_short_day(() => {
-    expect order(tomorrow, 600).status() == 200
+    expect put_plan(tomorrow, [(cream, 600)]).status() == 200
     expect_on(today, one_too_many)
-    expect short(plan(today)).is_empty()
+    expect short(read_plan(today)).is_empty()
   })
 }
 
 test "people who read both days at once, while a load comes, never see it twice" {
   with_short_day(() => {
-    expect order(tomorrow, 100, 2).status() == 200
+    expect put_plan(tomorrow, [(skim, 100)]).status() == 200
     follow_today()
     enter_test(2, "4.045")
-    promised = steps(order(tomorrow, 600))
+    promised = steps(put_plan(tomorrow, [(cream, 600)]))
 
     (readers, delay) = (List.filled_by(4, _ => hire("operator")), 1ms * each(0..8))
     _ = tasks.map_index(5, i => {
@@ -382,10 +385,10 @@ test "people who read both days at once, while a load comes, never see it twice"
       }
 
       wait(delay)
-      shown = steps(readers[i].get("/plans/{[today, tomorrow][i % 2]}"))
+      shown = steps(read_plan([today, tomorrow][i % 2], readers[i]))
       expect if i % 2 == 0 { shown.is_empty() } else { shown == promised or shown == promised[1..] }
     })
 
-    expect steps(plan(tomorrow)) == promised[1..]
+    expect steps(read_plan(tomorrow)) == promised[1..]
   })
 }

@@ -2,6 +2,8 @@
 import keys
 import tasks
 import server/scenarios { Reply, TestClient }
+import ./plan_scene { put_plan, read_plan }
+import ./scene { today, tomorrow }
 import ./scene { allow, fill, hire, manager, new_product, new_tank, next_day, undo, with_server }
 
 with scenarios
@@ -14,10 +16,6 @@ fn with_dairy(scene: fn()) {
     allow(new_product("4.045"), 1)
     scene()
   })
-}
-
-fn order_whole(path: Str) {
-  expect manager().put(path, `{"orders":[{"product_id":1,"kg":2000}]}`).status() == 200
 }
 
 // Draws two tonnes.
@@ -33,8 +31,8 @@ test "correcting yesterday's batch leaves today's order as it was" {
   with_dairy(() => {
     first = pack().int_at("id")
     next_day()
-    order_whole("/plans/2027-03-02")
-    before = manager().get("/plans/2027-03-02")
+    expect put_plan(tomorrow, [(1, 2_000)], none).status() == 200
+    before = read_plan(tomorrow)
     expect before.json_at("orders.0.made_kg") == "0.000"
     expect before.json_at("orders.0.filled") == "false"
     expect before.json_at("steps")
@@ -42,7 +40,7 @@ test "correcting yesterday's batch leaves today's order as it was" {
 
     _ = undo(first)
     second = pack(1_990, replaces: first)
-    expect second.status() == 201 and manager().get("/plans/2027-03-02").body == before.body
+    expect second.status() == 201 and read_plan(tomorrow).body == before.body
 
     // It's still booked, listed and reported today.
     id = second.int_at("id")
@@ -59,7 +57,7 @@ test "correcting yesterday's batch leaves today's order as it was" {
 
     expect not undo(id).contains("replaces")
     expect pack(1_985, replaces: id).status() == 201
-    expect manager().get("/plans/2027-03-02").body == before.body
+    expect read_plan(tomorrow).body == before.body
   })
 }
 
@@ -74,7 +72,7 @@ fn expect_refusal(replaces: Int, status: Int) {
 
 test "only a batch that's been undone can be replaced, and by one batch at a time" {
   with_dairy(() => {
-    order_whole("/plans/2027-03-01")
+    expect put_plan(today, [(1, 2_000)], none).status() == 200
     first = pack().int_at("id")
     expect_refusal(first, 409)
 
@@ -82,7 +80,7 @@ test "only a batch that's been undone can be replaced, and by one batch at a tim
     tested = manager().post("/batches/{first}/test", analysis).int_at("id")
     (_, undone) = (undo(tested), undo(first).int_at("id"))
     second = pack(1_990, replaces: first).int_at("id")
-    plan = manager().get("/plans/2027-03-01")
+    plan = read_plan(today)
     expect plan.json_at("orders.0.filled") == "true"
     expect plan.json_at("orders.0.made_kg") == "1990.000"
 
@@ -139,8 +137,6 @@ fn Diary.undo(edit self, at: Size) {
   if reply.status() == 201 { @batches[at].stands = false }
 }
 
-fn Diary.plan_path(self) -> Text { "/plans/2027-03-{@day.zero_pad(2)}" }
-
 test "however batches are corrected, each counts toward the day that it was first packed for" (
   actions: [Action; 12],
 ) {
@@ -148,7 +144,6 @@ test "however batches are corrected, each counts toward the day that it was firs
   with_server(() => {
     // A whole kilogram of this has whole grams of fat, so no batch changes what's left.
     _ = (fill(new_tank("milk", 20_000), 10_000, "4"), ["4", "4.0"].map(fat => new_product(fat)))
-    orders = `{"orders":[{"product_id":1,"kg":2000},{"product_id":2,"kg":2000}]}`
     var diary = Diary {}
     for action in [Action.pack(1, 50)] + actions[..] {
       match action {
@@ -165,7 +160,7 @@ test "however batches are corrected, each counts toward the day that it was firs
         }
       }
 
-      plan = manager().put(diary.plan_path(), orders)
+      plan = put_plan("2027-03-{diary.day.zero_pad(2)}", [(1, 2_000), (2, 2_000)], none)
       for id in 1..=2 {
         todays = diary.batches.filter(each => each.stands and each.for_day == diary.day)
         kg = todays.sum(each => if each.product_id == id { each.kg } else { 0 })

@@ -3,13 +3,14 @@
 import json
 import keys { FakeKeys }
 import server/db { Schema }
-import server/scenarios { Reply, TestClient, as_user, day, kill, start, wait }
+import server/scenarios { Reply, TestClient, as_user, kill, start, wait }
 import server/test_db
-import ./core/milk { Kg }
 import ./database
 import ./main
-import ./plan_view { LoadView, ShortfallView, StepView }
 import ./products { Allowance }
+
+pub const today: Str = "2027-03-01"
+pub const tomorrow: Str = "2027-03-02"
 
 const admin_token: Str = "the admin's token for tests"
 
@@ -89,6 +90,11 @@ pub fn held(tank_id: Int) -> (Text, Int) {
   (reply.json_at("contents.kg"), reply.int_at("contents.fat_grams"))
 }
 
+// Returns the movement's id.
+pub fn read_gauge(tank_id: Int, kg: Int) -> Int {
+  manager().post("/tanks/{tank_id}/reading", json.object().int("kg", kg).finish()).int_at("id")
+}
+
 pub fn undo(movement_id: Int) -> Reply {
   reply = manager().post("/movements/{movement_id}/undo", `{"note":"A mistake"}`)
   expect reply.status() == 201
@@ -103,7 +109,7 @@ pub fn restart() {
 // Time passes quickest while the server is off.
 pub fn next_day() {
   kill()
-  wait(day)
+  wait(24h)
   start([])
 }
 
@@ -125,52 +131,10 @@ pub fn deliveries_of(listed: [Expected], tank_id: Int = 1) -> Text {
   "\{\"deliveries\":[{items.join(",")}]}"
 }
 
-pub fn statuses(path: Str) -> List<Text> {
-  reply = manager().get(path)
+pub fn put_deliveries(day: Str, body: Str) -> Reply { manager().put("/deliveries/{day}", body) }
+pub fn read_deliveries(day: Str) -> Reply { manager().get("/deliveries/{day}") }
+
+pub fn statuses(day: Str) -> List<Text> {
+  reply = read_deliveries(day)
   List.filled_by(reply.int_at("deliveries.size"), at => reply.text_at("deliveries.{at}.status"))
-}
-
-// ## Reading a plan
-
-pub fn plain(kg: Kg) -> Text { kg.text().without_trailing_zeros() }
-
-// A few words for each step, and then for each shortfall.
-pub fn outline(reply: Reply) -> List<Text> {
-  json.decode<List<StepView>>(reply.json_at("steps")).map(step => match step {
-    :delivery(load) => load.farm
-    :separation(run) => "separate {plain(run.kg)}"
-    :batch(batch) => batch.draws.map(draw => "pack {plain(draw.kg)} from {draw.tank_id}").join(", ")
-  }) + shortfalls(reply).map(each => "short {plain(each.short_kg)}")
-}
-
-pub fn shortfalls(reply: Reply) -> List<ShortfallView> {
-  json.decode<List<ShortfallView>>(reply.json_at("shortfalls"))
-}
-
-pub fn filled(reply: Reply) -> List<Bool> {
-  json.parse(reply.body).at("orders").items().map(order => order.at("filled").bool())
-}
-
-// ## Following a plan
-
-// Collects and tests the load just as it was counted, unless that's been done, and unloads it.
-fn deliver(load: LoadView) -> Reply {
-  listed = json.parse(manager().get("/deliveries/{load.day}").body)
-  delivery = listed.at("deliveries")
-      .items()
-      .first_where(each => each.at("farm").text() == load.farm)
-    else panic("a step is for a real delivery")
-  id = delivery.at("collection_id").opt_int() else collect(load.farm, load.kg.units / 1_000)
-  enter_test(id, "{load.fat_percent}")
-  unload_into(manager(), id, load.tank_id)
-}
-
-pub fn log_step(step: Str) {
-  reply = match json.decode<StepView>(step) {
-    :delivery(load) => deliver(load)
-    :separation(run) => manager().post("/separations", json.encode(run))
-    :batch(batch) => manager().post("/batches", json.encode(batch))
-  }
-
-  expect reply.status() == 201
 }

@@ -1,0 +1,84 @@
+// Helpers for tests that put plans on the real server, read them and follow them.
+import json
+import server/scenarios { Reply, TestClient }
+import ./core/milk { Kg }
+import ./core/samples { usual }
+import ./core/schedule { Separator }
+import ./plan_view { LoadView, ShortfallView, StepView }
+import ./scene { collect, enter_test, manager, today, tomorrow, unload_into }
+
+// ## Putting a plan
+
+// A product and its kilograms.
+pub type Line = (Int, Int)
+
+pub fn plan_body(orders: [Line], separator: Separator? = usual) -> Text {
+  lines = orders.map(((id, kg)) => json.object().int("product_id", id).int("kg", kg).finish())
+  setting = if separator is some(settings) { ",\"separator\":{json.encode(settings)}" } else { "" }
+  "\{\"orders\":[{lines.join(",")}]{setting}}"
+}
+
+pub fn put_plan(
+  day: Str,
+  orders: [Line],
+  separator: Separator? = usual,
+  by: TestClient = manager(),
+) -> Reply {
+  by.put("/plans/{day}", plan_body(orders, separator))
+}
+
+pub fn delete_plan(day: Str, by: TestClient = manager()) -> Reply { by.delete("/plans/{day}") }
+
+// ## Reading a plan
+
+pub fn read_plan(day: Str, by: TestClient = manager()) -> Reply { by.get("/plans/{day}") }
+pub fn read_both() -> List<Reply> { [today, tomorrow].map(day => read_plan(day)) }
+
+pub fn is_good(plan: Reply) -> Bool { plan.status() == 200 and plan.json_at("shortfalls") == "[]" }
+
+pub fn steps_in(plan: Reply) -> List<StepView> {
+  json.decode<List<StepView>>(plan.json_at("steps"))
+}
+
+pub fn plain(kg: Kg) -> Text { kg.text().without_trailing_zeros() }
+
+// A few words for each step, and then for each shortfall.
+pub fn outline(reply: Reply) -> List<Text> {
+  steps_in(reply).map(step => match step {
+    :delivery(load) => load.farm
+    :separation(run) => "separate {plain(run.kg)}"
+    :batch(batch) => batch.draws.map(draw => "pack {plain(draw.kg)} from {draw.tank_id}").join(", ")
+  }) + shortfalls(reply).map(each => "short {plain(each.short_kg)}")
+}
+
+pub fn shortfalls(reply: Reply) -> List<ShortfallView> {
+  json.decode<List<ShortfallView>>(reply.json_at("shortfalls"))
+}
+
+pub fn filled(reply: Reply) -> List<Bool> {
+  json.parse(reply.body).at("orders").items().map(order => order.at("filled").bool())
+}
+
+// ## Following a plan
+
+// Collects and tests the load just as it was counted, unless that's been done, and unloads it.
+fn deliver(load: LoadView) -> Reply {
+  listed = json.parse(scene.read_deliveries("{load.day}").body)
+  delivery = listed.at("deliveries")
+      .items()
+      .first_where(each => each.at("farm").text() == load.farm)
+    else panic("a step is for a real delivery")
+  id = delivery.at("collection_id").opt_int() else collect(load.farm, load.kg.units / 1_000)
+  enter_test(id, "{load.fat_percent}")
+  unload_into(manager(), id, load.tank_id)
+}
+
+pub fn log_step(step: Str) {
+  reply = match json.decode<StepView>(step) {
+    :delivery(load) => deliver(load)
+    :separation(run) => manager().post("/separations", json.encode(run))
+    :batch(batch) => manager().post("/batches", json.encode(batch))
+  }
+
+  expect reply.status() == 201
+}
