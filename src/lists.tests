@@ -5,7 +5,7 @@ import server/scenarios { Reply }
 import server/test_db
 import ./database
 import ./main
-import ./plan_scene { filled, is_good, log_step, outline, put_plan, read_both, read_plan }
+import ./plan_scene { filled, is_good, log_step, summary, put_plan, read_both, read_plan }
 import ./scene { allow, fill, hire, manager, new_product, new_tank, today, tomorrow, with_server }
 import ./scene { deliveries_of, next_day, put_deliveries, read_gauge, restart, undo }
 
@@ -48,7 +48,7 @@ test "a printed list stays good, though a read partway has shown other steps" {
       if is_read_each_time or done is 2 | 5 { expect is_good(read_plan(today)) }
     }
 
-    expect filled(read_plan(today)) == [true, true, true] and outline(read_plan(today)).is_empty()
+    expect filled(read_plan(today)) == [true, true, true] and summary(read_plan(today)).is_empty()
   })
 }
 
@@ -73,8 +73,8 @@ test "tomorrow's plan stays good while the list that it started from is followed
 fn with_two_silos(scene: fn()) {
   with_dairy(3_000, 2_000, [(6_000, "4.8"), (6_000, "3.3")], () => {
     _ = new_product("12")
-    expect outline(put_plan(today, [(1, 1_000)]))[0] == "separate 1721"
-    expect outline(put_plan(tomorrow, [(1, 900)]))[0] == "separate 1548"
+    expect summary(put_plan(today, [(1, 1_000)]))[0] == "separate 1721 from 1"
+    expect summary(put_plan(tomorrow, [(1, 900)]))[0] == "separate 1548 from 1"
     scene()
   })
 }
@@ -83,7 +83,7 @@ test "of two lists that fit the tanks, a read shows the one that keeps tomorrow'
   with_two_silos(() => {
     before = read_both()
     _ = read_gauge(1, 0)
-    expect outline(read_plan(today))[0] == "separate 2914"
+    expect summary(read_plan(today))[0] == "separate 2914 from 4"
 
     _ = fill(1, 6_000, "4.8")
     if each(false, true) { expect read_plan(tomorrow).body == before[1].body }
@@ -121,7 +121,7 @@ test "a mistake that a driver has seen leaves both plans as they were, once it's
     before = read_both()
     mistake = read_gauge(1, 0)
     seen = read_plan(today, hire("driver"))
-    expect outline(seen)[0] == "separate 2914" and seen.int_at("steps.size") == 2
+    expect summary(seen)[0] == "separate 2914 from 4" and seen.int_at("steps.size") == 2
     _ = undo(mistake)
     expect bodies(read_both()) == bodies(before)
 
@@ -143,8 +143,9 @@ test "steps that a read had found come back too, even after a restart" {
     restart()
     _ = undo(mistake)
 
-    expect is_good(read_plan(today)) and outline(read_plan(today))[0] == "separate 1777"
-    expect is_good(read_plan(tomorrow)) and outline(read_plan(tomorrow))[0] == "separate 1599"
+    expect is_good(read_plan(today)) and summary(read_plan(today))[0] == "separate 1777 from 1"
+    expect is_good(read_plan(tomorrow))
+      and summary(read_plan(tomorrow))[0] == "separate 1599 from 1"
     if is_read_first { expect bodies(read_both()) == bodies(before) }
   })
 }
@@ -153,12 +154,12 @@ test "a plan stops waiting for a load once the mistake that made it wait is undo
   with_dairy(20_000, 2_000, [(10_000, "4.045")], () => {
     expected = deliveries_of([("Hill Farm", 5_000, "4.045")], tank_id: 4)
     expect put_deliveries(today, expected).status() == 200
-    expect outline(put_plan(today, [(new_product("4.045"), 4_000)])) == ["pack 4000 from 1"]
+    expect summary(put_plan(today, [(new_product("4.045"), 4_000)])) == ["pack 4000 from 1"]
 
     mistake = read_gauge(1, 0)
-    expect outline(read_plan(today)) == ["Hill Farm", "pack 4000 from 4"]
+    expect summary(read_plan(today)) == ["Hill Farm", "pack 4000 from 4"]
     _ = undo(mistake)
-    expect outline(read_plan(today)) == ["pack 4000 from 1"]
+    expect summary(read_plan(today)) == ["pack 4000 from 1"]
   })
 }
 
@@ -180,10 +181,10 @@ test "steps that an old release's read had found are still shown, and come back 
   test_db.run(main.main, database.Migrations.steps, inserts: old_rows, () => {
     for fat in ["3", "4", "3.5"] { _ = fill(new_tank("milk", 100), 100, fat) }
     found = read_plan(today)
-    expect outline(found) == ["pack 50.037 from 1, pack 49.963 from 2"]
+    expect summary(found) == ["pack 50.037 from 1, pack 49.963 from 2"]
 
     mistake = read_gauge(1, 0)
-    expect outline(read_plan(today)) == ["pack 100 from 3"]
+    expect summary(read_plan(today)) == ["pack 100 from 3"]
     _ = undo(mistake)
     expect read_plan(today).body == found.body
   })

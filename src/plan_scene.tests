@@ -43,10 +43,10 @@ pub fn steps_in(plan: Reply) -> List<StepView> {
 pub fn plain(kg: Kg) -> Text { kg.text().without_trailing_zeros() }
 
 // A few words for each step, and then for each shortfall.
-pub fn outline(reply: Reply) -> List<Text> {
+pub fn summary(reply: Reply) -> List<Text> {
   steps_in(reply).map(step => match step {
     :delivery(load) => load.farm
-    :separation(run) => "separate {plain(run.kg)}"
+    :separation(run) => "separate {plain(run.kg)} from {run.from_tank_id}"
     :batch(batch) => batch.draws.map(draw => "pack {plain(draw.kg)} from {draw.tank_id}").join(", ")
   }) + shortfalls(reply).map(each => "short {plain(each.short_kg)}")
 }

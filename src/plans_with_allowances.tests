@@ -6,7 +6,7 @@ import server/scenarios { Reply, wait }
 import ./batches { Draw, NewBatch }
 import ./core/milk { Kg }
 import ./plan_scene { delete_plan, log_step, put_plan, read_plan }
-import ./plan_scene { filled, outline, plain, shortfalls, steps_in }
+import ./plan_scene { filled, summary, plain, shortfalls, steps_in }
 import ./scene { allow, fill, hire, manager, new_product, new_tank, today, tomorrow, with_server }
 import ./plan_view { StepView }
 
@@ -35,17 +35,17 @@ fn pack(product_id: Int, tank_id: Int, kg: Kg, packed_kg: Kg) -> Int {
 test "orders that are packed within their allowances are filled, and what's lost is still a loss" {
   with_dairy(() => {
     accepted = put_plan(today, [(cream, 500), (whole, 2_000)])
-    expect outline(accepted) == ["separate 5000", "pack 500 from 3", "pack 2000 from 1"]
+    expect summary(accepted) == ["separate 5000 from 1", "pack 500 from 3", "pack 2000 from 1"]
     expect filled(accepted) == [false, false]
 
     log_step(accepted.json_at("steps.0"))
     _ = pack(cream, 3, 500, 497)
     expect filled(read_plan(today)) == [true, false]
       and read_plan(today).json_at("orders.0.made_kg") == "497.000"
-    expect outline(read_plan(today)) == ["pack 2000 from 1"]
+    expect summary(read_plan(today)) == ["pack 2000 from 1"]
 
     _ = pack(whole, 1, 2_000, 1_988)
-    expect filled(read_plan(today)) == [true, true] and outline(read_plan(today)).is_empty()
+    expect filled(read_plan(today)) == [true, true] and summary(read_plan(today)).is_empty()
     report = manager().get("/report")
     expect report.int_at("losses.size") == 2
     for at, (kg, fat) in [("3.000", 1_200), ("12.000", 485)] {
@@ -68,7 +68,7 @@ test "an allowance isn't rounded" {
       pack(whole, 1, 2_000, if is_enough { 1_980 } else { 1_979.999 }),
     )
     expect filled(read_plan(today)) == [is_enough]
-    expect outline(read_plan(today)) == if is_enough { [] } else { ["pack 20.001 from 1"] }
+    expect summary(read_plan(today)) == if is_enough { [] } else { ["pack 20.001 from 1"] }
   })
 }
 
@@ -78,15 +78,15 @@ test "a shortfall is stated in full until the order is filled, by the allowance 
     expect refused.status() == 409
       and shortfalls(refused).map(each => plain(each.short_kg)) == ["5"]
     accepted = put_plan(today, [(cream, 1_000)])
-    expect outline(accepted) == ["separate 10000", "pack 1000 from 3"]
+    expect summary(accepted) == ["separate 10000 from 1", "pack 1000 from 3"]
 
     log_step(accepted.json_at("steps.0"))
     _ = pack(cream, 3, 1_000, 995)
-    expect outline(read_plan(today)).is_empty()
+    expect summary(read_plan(today)).is_empty()
     allow(cream, 0.4)
-    expect filled(read_plan(today)) == [false] and outline(read_plan(today)) == ["short 5"]
+    expect filled(read_plan(today)) == [false] and summary(read_plan(today)) == ["short 5"]
     allow(cream, 0.5)
-    expect filled(read_plan(today)) == [true] and outline(read_plan(today)).is_empty()
+    expect filled(read_plan(today)) == [true] and summary(read_plan(today)).is_empty()
   })
 }
 
@@ -94,7 +94,7 @@ test "a filled order keeps no milk from tomorrow's plan" {
   with_dairy(() => {
     _ = (put_plan(today, [(whole, 2_000)]), put_plan(tomorrow, [(whole, 8_000)]))
     _ = pack(whole, 1, 2_000, 1_990)
-    expect outline(read_plan(tomorrow)) == ["pack 8000 from 1"]
+    expect summary(read_plan(tomorrow)) == ["pack 8000 from 1"]
       and filled(read_plan(tomorrow)) == [false]
   })
 }
@@ -102,13 +102,13 @@ test "a filled order keeps no milk from tomorrow's plan" {
 test "a plan aims at all that's left of an order, and an undo opens one again" {
   with_dairy(() => {
     _ = (put_plan(today, [(whole, 2_000)]), pack(whole, 1, 1_000, 995))
-    expect outline(read_plan(today)) == ["pack 1005 from 1"]
+    expect summary(read_plan(today)) == ["pack 1005 from 1"]
 
     second = pack(whole, 1, 1_005, 1_000)
     expect filled(read_plan(today)) == [true]
       and read_plan(today).json_at("orders.0.made_kg") == "1995.000"
     expect manager().post("/movements/{second}/undo", `{"note":"Mislabeled"}`).status() == 201
-    expect filled(read_plan(today)) == [false] and outline(read_plan(today)) == ["pack 1005 from 1"]
+    expect filled(read_plan(today)) == [false] and summary(read_plan(today)) == ["pack 1005 from 1"]
   })
 }
 
@@ -116,9 +116,9 @@ test "a plan may be filled as it's put, and a larger order opens it again" {
   with_dairy(() => {
     _ = pack(whole, 1, 2_000, 1_990)
     accepted = put_plan(today, [(whole, 2_000)])
-    expect filled(accepted) == [true] and outline(accepted).is_empty()
+    expect filled(accepted) == [true] and summary(accepted).is_empty()
     larger = put_plan(today, [(whole, 2_100)])
-    expect filled(larger) == [false] and outline(larger) == ["pack 110 from 1"]
+    expect filled(larger) == [false] and summary(larger) == ["pack 110 from 1"]
   })
 }
 
@@ -126,13 +126,13 @@ test "with no allowance, a plan asks for the last few kilograms" {
   with_dairy(() => {
     allow(whole, 0)
     _ = (put_plan(today, [(whole, 2_000)]), pack(whole, 1, 2_000, 1_988))
-    expect filled(read_plan(today)) == [false] and outline(read_plan(today)) == ["pack 12 from 1"]
+    expect filled(read_plan(today)) == [false] and summary(read_plan(today)) == ["pack 12 from 1"]
 
     last = pack(whole, 1, 12, 12)
     expect filled(read_plan(today)) == [true]
     _ = manager().post("/movements/{last}/undo", `{"note":"Not made"}`)
     allow(whole, 1)
-    expect filled(read_plan(today)) == [true] and outline(read_plan(today)).is_empty()
+    expect filled(read_plan(today)) == [true] and summary(read_plan(today)).is_empty()
   })
 }
 
@@ -157,42 +157,42 @@ fn follow(steps: Int) {
 
 test "the separator isn't started again for an order that's filled before its last batch" {
   with_small_skim_tank(() => {
-    expect outline(put_plan(today, [(skim, 918)]))
-      == ["separate 1000", "pack 900 from 2", "separate 20", "pack 18 from 2"]
+    expect summary(put_plan(today, [(skim, 918)]))
+      == ["separate 1000 from 1", "pack 900 from 2", "separate 20 from 1", "pack 18 from 2"]
     follow(2)
-    expect filled(read_plan(today)) == [true] and outline(read_plan(today)).is_empty()
+    expect filled(read_plan(today)) == [true] and summary(read_plan(today)).is_empty()
   })
 }
 
 test "a filled order's last batch is left out, and the new steps are kept" {
   with_small_skim_tank(() => {
     allow(cream, 0)
-    expect outline(put_plan(today, [(skim, 936), (cream, 102)]))[2..]
-      == ["pack 100 from 3", "separate 40", "pack 36 from 2", "pack 2 from 3"]
+    expect summary(put_plan(today, [(skim, 936), (cream, 102)]))[2..]
+      == ["pack 100 from 3", "separate 40 from 1", "pack 36 from 2", "pack 2 from 3"]
     follow(2)
     expect filled(read_plan(today)) == [true, false]
-      and outline(read_plan(today)) == ["separate 20", "pack 102 from 3"]
+      and summary(read_plan(today)) == ["separate 20 from 1", "pack 102 from 3"]
 
     // A new search would use this.
     _ = fill(new_tank("cream", 2), 2, "40")
-    expect outline(read_plan(today)) == ["separate 20", "pack 102 from 3"]
+    expect summary(read_plan(today)) == ["separate 20 from 1", "pack 102 from 3"]
   })
 }
 
 test "a filled order's last batch stays while another order needs the room that it makes" {
   with_small_skim_tank(() => {
     allow(cream, 0)
-    accepted = outline(put_plan(today, [(skim, 918), (cream, 202)]))
+    accepted = summary(put_plan(today, [(skim, 918), (cream, 202)]))
     follow(3)
-    expect filled(read_plan(today)) == [true, false] and outline(read_plan(today)) == accepted[3..]
-    expect outline(put_plan(today, [(skim, 918), (cream, 202)])) == accepted[3..]
+    expect filled(read_plan(today)) == [true, false] and summary(read_plan(today)) == accepted[3..]
+    expect summary(put_plan(today, [(skim, 918), (cream, 202)])) == accepted[3..]
 
     if each(true, false) {
       follow(accepted.size - 3)
-      expect filled(read_plan(today)) == [true, true] and outline(read_plan(today)).is_empty()
+      expect filled(read_plan(today)) == [true, true] and summary(read_plan(today)).is_empty()
     } else {
       _ = manager().put("/tanks/2", `{"name":"Tank 2","kind":"skim","capacity_kg":918}`)
-      expect outline(read_plan(today)) == ["separate 1020", "pack 102 from 3"]
+      expect summary(read_plan(today)) == ["separate 1020 from 1", "pack 102 from 3"]
     }
   })
 }
@@ -203,20 +203,20 @@ test "a filled order has no steps in a plan that wasn't followed exactly, even i
     _ = put_plan(today, [(skim, 918), (cream, 202)])
     follow(1)
     _ = pack(skim, 2, 900, 899)
-    expect outline(read_plan(today)) == ["separate 1000", "pack 200 from 3", "short 2"]
+    expect summary(read_plan(today)) == ["separate 1000 from 1", "pack 200 from 3", "short 2"]
   })
 }
 
 test "tomorrow's plan takes over what a filled order leaves, and its new steps are kept" {
   with_small_skim_tank(() => {
     _ = put_plan(today, [(skim, 918)])
-    expect outline(put_plan(tomorrow, [(cream, 110)])) == ["separate 80", "pack 110 from 3"]
+    expect summary(put_plan(tomorrow, [(cream, 110)])) == ["separate 80 from 1", "pack 110 from 3"]
     follow(2)
-    expect outline(read_plan(today)).is_empty()
+    expect summary(read_plan(today)).is_empty()
 
     // A new search would use this.
     _ = fill(new_tank("cream", 10), 10, "40")
-    expect outline(read_plan(tomorrow)) == ["separate 100", "pack 110 from 3"]
+    expect summary(read_plan(tomorrow)) == ["separate 100 from 1", "pack 110 from 3"]
   })
 }
 
@@ -225,7 +225,7 @@ fn with_tomorrow_counting_on_it(scene: fn(Reply)) {
   with_small_skim_tank(() => {
     _ = put_plan(today, [(skim, 918)])
     promised = put_plan(tomorrow, [(cream, 202)])
-    expect outline(promised) == ["separate 1000", "pack 202 from 3"]
+    expect summary(promised) == ["separate 1000 from 1", "pack 202 from 3"]
     follow(2)
     scene(promised)
   })
@@ -233,9 +233,9 @@ fn with_tomorrow_counting_on_it(scene: fn(Reply)) {
 
 test "a filled order's last batch stays while tomorrow's plan needs it" {
   with_tomorrow_counting_on_it(promised => {
-    last: List<Text> = ["separate 20", "pack 18 from 2"]
+    last: List<Text> = ["separate 20 from 1", "pack 18 from 2"]
     for done in 0..=2 {
-      expect filled(read_plan(today)) == [true] and outline(read_plan(today)) == last[done..]
+      expect filled(read_plan(today)) == [true] and summary(read_plan(today)) == last[done..]
       expect read_plan(tomorrow).body == promised.body
       expect put_plan(tomorrow, [(cream, 202)]).body == promised.body
       if done < 2 { follow(1) }
@@ -248,7 +248,7 @@ test "only the separator's run stays if that's all that tomorrow's plan needs" {
     _ = put_plan(today, [(skim, 918)])
     promised = put_plan(tomorrow, [(cream, 102)], separator: none)
     follow(2)
-    expect outline(read_plan(today)) == ["separate 20"]
+    expect summary(read_plan(today)) == ["separate 20 from 1"]
       and read_plan(tomorrow).body == promised.body
 
     if each(true, false) {
@@ -258,7 +258,7 @@ test "only the separator's run stays if that's all that tomorrow's plan needs" {
       expect delete_plan(tomorrow).status() == 204
     }
 
-    expect outline(read_plan(today)).is_empty()
+    expect summary(read_plan(today)).is_empty()
   })
 }
 
@@ -270,7 +270,7 @@ fn with_larger_run(scene: fn()) {
     expect put_plan(tomorrow, [(cream, 3)], separator: none).status() == 200
     follow(3)
     expect filled(read_plan(today)) == [true, false]
-      and outline(read_plan(today)) == ["separate 40", "pack 1 from 3"]
+      and summary(read_plan(today)) == ["separate 40 from 1", "pack 1 from 3"]
     scene()
   })
 }
@@ -279,16 +279,18 @@ test "milk is no longer separated for a filled order once tomorrow's plan is del
   with_larger_run(() => {
     if each(false, true) { scene.restart() }
     expect delete_plan(tomorrow).status() == 204
-    expect outline(read_plan(today)) == ["separate 10", "pack 0.002 from 1, pack 0.998 from 3"]
+    expect summary(read_plan(today))
+      == ["separate 10 from 1", "pack 0.002 from 1, pack 0.998 from 3"]
   })
 }
 
 test "a filled order's run stays for a changed plan for tomorrow, if that needs it" {
   with_larger_run(() => {
     expect put_plan(tomorrow, [(cream, 2)], separator: none).status() == 200
-    expect outline(read_plan(today)) == ["separate 40", "pack 1 from 3"]
+    expect summary(read_plan(today)) == ["separate 40 from 1", "pack 1 from 3"]
     expect put_plan(tomorrow, [(whole, 2)], separator: none).status() == 200
-    expect outline(read_plan(today)) == ["separate 10", "pack 0.002 from 1, pack 0.998 from 3"]
+    expect summary(read_plan(today))
+      == ["separate 10 from 1", "pack 0.002 from 1, pack 0.998 from 3"]
   })
 }
 
@@ -299,12 +301,12 @@ test "a filled order's last batch goes once the manager changes either plan" {
       1 => expect put_plan(tomorrow, [(cream, 200)]).status() == 200
       else => {
         again = put_plan(today, [(skim, 918)])
-        expect outline(again).is_empty() and shortfalls(read_plan(tomorrow)).size == 1
+        expect summary(again).is_empty() and shortfalls(read_plan(tomorrow)).size == 1
         expect again.json_at("tomorrow_shortfalls") == read_plan(tomorrow).json_at("shortfalls")
       }
     }
 
-    expect outline(read_plan(today)).is_empty()
+    expect summary(read_plan(today)).is_empty()
   })
 }
 
@@ -313,15 +315,19 @@ test "an order that a kept plan leaves short is filled without a new search" {
     _ = (new_product("0.05"), put_plan(today, [(cream, 1_000), (skim, 1_000)]))
     _ = manager().post("/discards", `{"tank_id":1,"kg":50,"note":"Sour"}`)
     promised = put_plan(tomorrow, [(skim, 7_000)])
-    expect outline(read_plan(today))
-      == ["separate 9950", "pack 0.002 from 2, pack 994.998 from 3", "pack 1000 from 2", "short 5"]
+    expect summary(read_plan(today)) == [
+      "separate 9950 from 1",
+      "pack 0.002 from 2, pack 994.998 from 3",
+      "pack 1000 from 2",
+      "short 5",
+    ]
     follow(2)
     expect filled(read_plan(today)) == [true, false]
-      and outline(read_plan(today)) == ["pack 1000 from 2"]
+      and summary(read_plan(today)) == ["pack 1000 from 2"]
 
     // A new search would use this, but the plan is now a good one.
     _ = fill(new_tank("skim", 1_000), 1_000, "0.01")
-    expect outline(read_plan(today)) == ["pack 1000 from 2"]
+    expect summary(read_plan(today)) == ["pack 1000 from 2"]
       and read_plan(tomorrow).body == promised.body
   })
 }
@@ -341,7 +347,7 @@ test "people who read both days at once, as an order is filled, are shown the st
       some(read_plan([today, tomorrow][i % 2], readers[i]))
     })
 
-    expect outline(read_plan(today)) == ["separate 20", "pack 102 from 3"]
+    expect summary(read_plan(today)) == ["separate 20 from 1", "pack 102 from 3"]
     for reply in replies.filter_map(reply => reply) {
       expect shortfalls(reply).is_empty()
       if filled(reply) == [true, false] { expect reply.body == read_plan(today).body }
@@ -365,12 +371,13 @@ test "a filled order's last batch doesn't stay because another's has to" {
     shown = read_plan(today)
     expect filled(shown) == [true, true, false] and shortfalls(shown).is_empty()
     expect [0, 1].map(at => shown.json_at("orders.{at}.made_kg")) == ["900.000", "257.000"]
-    expect outline(shown).has("pack 18 from 2") and not packed_in(shown).has(light)
+    expect summary(shown).has("pack 18 from 2") and not packed_in(shown).has(light)
 
     // Nor is any cream made for it.
-    expect outline(shown).filter(step => step.starts_with("sep")) == ["separate 998", "separate 10"]
+    expect summary(shown).filter(step => step.starts_with("sep"))
+      == ["separate 998 from 1", "separate 10 from 1"]
     for at in 0..shown.int_at("steps.size") { log_step(shown.json_at("steps.{at}")) }
-    expect filled(read_plan(today)) == [true, true, true] and outline(read_plan(today)).is_empty()
+    expect filled(read_plan(today)) == [true, true, true] and summary(read_plan(today)).is_empty()
   })
 }
 
@@ -411,7 +418,7 @@ test "once tomorrow's plan has gone, a read separates no more than putting today
     expect put_plan(today, orders).status() == 200
     _ = put_plan(tomorrow, [(cream, cream_kg.1)], separator: none)
     for _ in 0..steps {
-      if not outline(read_plan(today)).is_empty() { follow(1) }
+      if not summary(read_plan(today)).is_empty() { follow(1) }
     }
 
     _ = (read_plan(today), delete_plan(tomorrow))

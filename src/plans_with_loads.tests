@@ -3,7 +3,7 @@ import json
 import keys
 import tasks
 import server/scenarios { Reply, wait }
-import ./plan_scene { log_step, put_plan, read_plan, steps_in }
+import ./plan_scene { log_step, put_plan, read_plan, steps_in, summary }
 import ./plan_view { ShortfallView, StepView }
 import ./scene {
   Expected, deliveries_of, put_deliveries, read_deliveries, statuses, usual_deliveries,
@@ -28,16 +28,6 @@ fn with_dairy(scene: fn()) {
 
 fn expect_on(day: Str, listed: [Expected], tank_id: Int = 1) {
   expect put_deliveries(day, deliveries_of(listed, tank_id)).status() == 200
-}
-
-// A few words for each step.
-fn steps(reply: Reply) -> List<Text> {
-  steps_in(reply).map(step => match step {
-    :delivery(load) => load.farm
-    :separation(run) => "separate {run.kg.units / 1_000} from {run.from_tank_id}"
-    :batch(batch) =>
-      batch.draws.map(draw => "pack {draw.kg.units / 1_000} from {draw.tank_id}").join(", ")
-  })
 }
 
 const usual_steps: List<Text> = [
@@ -75,7 +65,7 @@ test "tomorrow's plan counts on tomorrow's milk, which is in no tank, movement o
 
     expect_on(tomorrow, usual_deliveries)
     accepted = put_plan(tomorrow, [(cream, 900)])
-    expect steps(accepted) == usual_steps and not accepted.contains("no_room_for")
+    expect summary(accepted) == usual_steps and not accepted.contains("no_room_for")
     expect accepted.json_at("steps.0")
       == `{"delivery":{"day":"2027-03-02","farm":"Hill Farm","kg":5000.000,"fat_percent":4.245,`
         + `"tank_id":1}}`
@@ -107,7 +97,7 @@ test "a plan goes by the driver's kilograms and the laboratory's fat" {
 
     again = collect("Hill Farm", 5_000)
     expect read_deliveries(today).int_at("deliveries.0.collection_id") == again
-    expect steps(read_plan(today)) == usual_steps and short(read_plan(today)).is_empty()
+    expect summary(read_plan(today)) == usual_steps
   })
 }
 
@@ -132,7 +122,8 @@ test "a load that wouldn't fit is left out, and its farm is named" {
   with_dairy(() => {
     expect_on(today, one_too_many)
     accepted = put_plan(today, [(cream, 800)])
-    expect steps(accepted) == ["Hill Farm", "Mill Farm", "separate 8000 from 1", "pack 800 from 3"]
+    expect summary(accepted)
+      == ["Hill Farm", "Mill Farm", "separate 8000 from 1", "pack 800 from 3"]
 
     refused = put_plan(today, [(cream, 900)])
     expect refused_kg(refused) == 100 and more_kg(refused) == 1_000
@@ -141,7 +132,7 @@ test "a load that wouldn't fit is left out, and its farm is named" {
     }
 
     // Today's plan makes room for it.
-    expect steps(put_plan(tomorrow, [(cream, 600)]))
+    expect summary(put_plan(tomorrow, [(cream, 600)]))
       == ["Brook Farm", "separate 6000 from 1", "pack 600 from 3"]
     expect not put_plan(today, [(cream, 200)]).contains("no_room_for")
   })
@@ -151,18 +142,18 @@ test "tomorrow's plan counts today's load only if today's doesn't" {
   with_dairy(() => {
     expect_on(today, [("Hill Farm", 5_000, "4.045")])
     expect_on(tomorrow, [("Hill Farm", 4_000, "4.045")])
-    expect steps(put_plan(today, [(cream, 600)]))
+    expect summary(put_plan(today, [(cream, 600)]))
       == ["Hill Farm", "separate 6000 from 1", "pack 600 from 3"]
     refused = put_plan(tomorrow, [(cream, 600)])
     expect refused_kg(refused) == 100 and more_kg(refused) == 1_000
 
     own = put_plan(tomorrow, [(cream, 500)])
-    expect steps(own) == ["Hill Farm", "separate 5000 from 1", "pack 500 from 3"]
+    expect summary(own) == ["Hill Farm", "separate 5000 from 1", "pack 500 from 3"]
     expect own.text_at("steps.0.delivery.day") == tomorrow
 
-    expect steps(put_plan(today, [(cream, 100)])) == ["separate 1000 from 1", "pack 100 from 3"]
+    expect summary(put_plan(today, [(cream, 100)])) == ["separate 1000 from 1", "pack 100 from 3"]
     both = put_plan(tomorrow, [(cream, 600)])
-    expect steps(both) == ["Hill Farm", "Hill Farm", "separate 6000 from 1", "pack 600 from 3"]
+    expect summary(both) == ["Hill Farm", "Hill Farm", "separate 6000 from 1", "pack 600 from 3"]
     expect [0, 1].map(at => both.text_at("steps.{at}.delivery.day")) == [today, tomorrow]
 
     expect short(put_plan(today, [(cream, 500)]), "tomorrow_shortfalls").is_empty()
@@ -173,12 +164,12 @@ test "tomorrow's plan counts today's load only if today's doesn't" {
 test "a load that stays in its tanker is counted on a later day, and one that's missed isn't" {
   with_dairy(() => {
     expect_on(today, usual_deliveries)
-    expect steps(put_plan(tomorrow, [(cream, 900)])) == usual_steps
+    expect summary(put_plan(tomorrow, [(cream, 900)])) == usual_steps
     _ = tested_collection(5_000, "4.245", "Hill Farm")
 
     next_day()
     expect statuses(today) == ["tested", "missed"]
-    expect steps(read_plan(tomorrow))[0] == "Hill Farm"
+    expect summary(read_plan(tomorrow))[0] == "Hill Farm"
       and short(read_plan(tomorrow)) == [(175, "fat", 69_900)]
 
     next_day()
@@ -239,16 +230,16 @@ fn bring(farm: Str, kg: Int, fat_percent: Str, tank_id: Int = 1) -> Int {
 test "a plan's loads can come in any order, and an undo brings one back" {
   with_dairy(() => {
     expect_on(today, usual_deliveries)
-    expect steps(put_plan(today, [(cream, 150)])) == ["separate 1500 from 1", "pack 150 from 3"]
-    expect steps(put_plan(today, [(cream, 900)])) == usual_steps
+    expect summary(put_plan(today, [(cream, 150)])) == ["separate 1500 from 1", "pack 150 from 3"]
+    expect summary(put_plan(today, [(cream, 900)])) == usual_steps
 
     _ = bring("Brook Farm", 4_000, "3.795")
     waiting = read_plan(today)
-    expect steps(waiting) == ["Hill Farm", "separate 9000 from 1", "pack 900 from 3"]
+    expect summary(waiting) == ["Hill Farm", "separate 9000 from 1", "pack 900 from 3"]
 
     unloading = bring("Hill Farm", 5_000, "4.245")
     restart()
-    expect steps(read_plan(today)) == usual_steps[2..]
+    expect summary(read_plan(today)) == usual_steps[2..]
     expect statuses(today) == ["unloaded", "unloaded"]
 
     expect manager().post("/movements/{unloading}/undo", `{"note":"Too soon"}`).status() == 201
@@ -262,7 +253,7 @@ test "a load that's unloaded into another tank isn't counted again" {
     expect_on(today, [("Hill Farm", 5_000, "4.045")])
     expect put_plan(today, [(cream, 700)]).status() == 200
     _ = bring("Hill Farm", 5_000, "4.045", new_tank("milk", 5_000))
-    expect steps(read_plan(today))
+    expect summary(read_plan(today))
       == ["separate 2000 from 1", "separate 5000 from 4", "pack 700 from 3"]
     expect refused_kg(put_plan(today, [(cream, 800)])) == 100
   })
@@ -271,12 +262,12 @@ test "a load that's unloaded into another tank isn't counted again" {
 test "a plan waits for its loads until it's put again, though the tanks alone would do by then" {
   with_dairy(() => {
     expect_on(today, usual_deliveries)
-    accepted = steps(put_plan(today, [(cream, 500)]))
+    accepted = summary(put_plan(today, [(cream, 500)]))
     _ = bring("Hill Farm", 5_000, "4.245")
-    expect steps(read_plan(today)) == accepted[1..]
+    expect summary(read_plan(today)) == accepted[1..]
 
     again = put_plan(today, [(cream, 500)])
-    expect not again.contains("Brook Farm") and steps(read_plan(today)) == steps(again)
+    expect not again.contains("Brook Farm") and summary(read_plan(today)) == summary(again)
   })
 }
 
@@ -284,13 +275,13 @@ test "a plan waits for its loads until it's put again, though the tanks alone wo
 test "dropping a delivery only changes a plan that still waits for it" {
   with_dairy(() => {
     expect_on(today, usual_deliveries)
-    expect steps(put_plan(today, [(cream, 900)])) == usual_steps
+    expect summary(put_plan(today, [(cream, 900)])) == usual_steps
     _ = (bring("Hill Farm", 5_000, "4.245"), fill(new_tank("milk", 5_000), 5_000, "5.5"))
 
     expect_on(today, usual_deliveries[1..])
-    expect steps(read_plan(today)) == usual_steps[1..]
+    expect summary(read_plan(today)) == usual_steps[1..]
     expect_on(today, [])
-    expect steps(read_plan(today))[0] == "separate 5000 from 4"
+    expect summary(read_plan(today))[0] == "separate 5000 from 4"
   })
 }
 
@@ -300,11 +291,11 @@ test "steps that a read finds after a load has changed are kept" {
     expect put_plan(today, [(cream, 900)]).status() == 200
     _ = tested_collection(5_100, "4.5", "Hill Farm")
     shown = read_plan(today)
-    expect short(shown).is_empty() and steps(shown) != usual_steps
+    expect short(shown).is_empty() and summary(shown) != usual_steps
 
     _ = fill(new_tank("milk", 5_000), 5_000, "5.5")
-    for done, _ in steps(shown) {
-      expect steps(read_plan(today)) == steps(shown)[done..]
+    for done, _ in summary(shown) {
+      expect summary(read_plan(today)) == summary(shown)[done..]
       log_step(shown.json_at("steps.{done}"))
     }
   })
@@ -312,7 +303,7 @@ test "steps that a read finds after a load has changed are kept" {
 
 // Logs today's steps to their end.
 fn follow_today() {
-  while not steps(read_plan(today)).is_empty() { log_step(read_plan(today).json_at("steps.0")) }
+  while not steps_in(read_plan(today)).is_empty() { log_step(read_plan(today).json_at("steps.0")) }
 }
 
 // Today's plan is 100 kg short. It has no room for Brook Farm's load until its steps are done.
@@ -338,12 +329,12 @@ test "today's short plan doesn't take a load that comes for tomorrow's" {
 
     follow_today()
     promised = if is_put_late { put_plan(tomorrow, [(cream, 600)]) } else { read_plan(tomorrow) }
-    expect steps(promised) == ["Brook Farm", "separate 6000 from 1", "pack 600 from 3"]
+    expect summary(promised) == ["Brook Farm", "separate 6000 from 1", "pack 600 from 3"]
 
     log_step(promised.json_at("steps.0"))
     for _ in 0..2 {
-      expect steps(read_plan(today)).is_empty()
-        and steps(read_plan(tomorrow)) == steps(promised)[1..]
+      expect summary(read_plan(today)) == ["short 100"]
+        and summary(read_plan(tomorrow)) == summary(promised)[1..]
       expect put_plan(tomorrow, [(cream, 600)]).status() == 200
     }
 
@@ -354,11 +345,11 @@ test "today's short plan doesn't take a load that comes for tomorrow's" {
 test "today's short plan takes a load that tomorrow's doesn't wait for" {
   with_short_day(() => {
     if each(false, true) { expect put_plan(tomorrow, [(cream, 600)]).status() == 200 }
-    expect steps(put_plan(tomorrow, [(skim, 100)])) == ["pack 100 from 2"]
+    expect summary(put_plan(tomorrow, [(skim, 100)])) == ["pack 100 from 2"]
     follow_today()
     enter_test(2, "4.045")
     expect unload_into(manager(), 2, 1).status() == 201
-    expect steps(read_plan(today)) == ["separate 1000 from 1", "pack 100 from 3"]
+    expect summary(read_plan(today)) == ["separate 1000 from 1", "pack 100 from 3"]
   })
 }
 
@@ -375,7 +366,7 @@ test "people who read both days at once, while a load comes, never see it twice"
     expect put_plan(tomorrow, [(skim, 100)]).status() == 200
     follow_today()
     enter_test(2, "4.045")
-    promised = steps(put_plan(tomorrow, [(cream, 600)]))
+    promised = summary(put_plan(tomorrow, [(cream, 600)]))
 
     (readers, delay) = (List.filled_by(4, _ => hire("operator")), 1ms * each(0..8))
     _ = tasks.map_index(5, i => {
@@ -385,10 +376,14 @@ test "people who read both days at once, while a load comes, never see it twice"
       }
 
       wait(delay)
-      shown = steps(read_plan([today, tomorrow][i % 2], readers[i]))
-      expect if i % 2 == 0 { shown.is_empty() } else { shown == promised or shown == promised[1..] }
+      shown = summary(read_plan([today, tomorrow][i % 2], readers[i]))
+      expect if i % 2 == 0 {
+        shown == ["short 100"]
+      } else {
+        shown == promised or shown == promised[1..]
+      }
     })
 
-    expect steps(read_plan(tomorrow)) == promised[1..]
+    expect summary(read_plan(tomorrow)) == promised[1..]
   })
 }
