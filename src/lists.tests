@@ -5,7 +5,9 @@ import server/scenarios { Reply }
 import server/test_db
 import ./database
 import ./main
-import ./plan_scene { filled, is_good, log_step, summary, put_plan, read_both, read_plan }
+import ./plan_scene {
+  filled, is_good, log_all, log_step, steps_in, summary, put_plan, read_both, read_plan,
+}
 import ./scene { allow, fill, hire, manager, new_product, new_tank, today, tomorrow, with_server }
 import ./scene { deliveries_of, next_day, put_deliveries, read_gauge, restart, undo }
 
@@ -20,10 +22,6 @@ fn with_dairy(skim_kg: Int, cream_kg: Int, silos: [(Int, Str)], scene: fn()) {
     for at, (kg, fat) in silos { _ = fill(1 + 3 * at, kg, fat) }
     scene()
   })
-}
-
-fn follow(printed: Reply) {
-  for at in 0..printed.int_at("steps.size") { log_step(printed.json_at("steps.{at}")) }
 }
 
 // ## Printed lists
@@ -44,7 +42,7 @@ test "a printed list stays good, though a read partway has shown other steps" {
 
     is_read_each_time = each(false, true)
     for done in 1..=9 {
-      log_step(printed.json_at("steps.{done - 1}"))
+      log_step(steps_in(printed)[done - 1])
       if is_read_each_time or done is 2 | 5 { expect is_good(read_plan(today)) }
     }
 
@@ -60,7 +58,7 @@ test "tomorrow's plan stays good while the list that it started from is followed
     expect put_plan(tomorrow, [(1, 121), (4, 3)]).status() == 200
 
     for done in 1..=7 {
-      log_step(printed.json_at("steps.{done - 1}"))
+      log_step(steps_in(printed)[done - 1])
       if done is 2 | 5 | 7 {
         expect is_good(read_plan(today)) and is_good(read_plan(tomorrow))
       }
@@ -96,7 +94,7 @@ test "a day's lists outlast its midnight, and are cleared once it's long over" {
   with_two_silos(() => {
     _ = read_gauge(1, 5_999)
     shown = read_plan(tomorrow)
-    follow(read_plan(today))
+    log_all(read_plan(today))
 
     for (day, days_kept) in [(2, 2), (3, 1), (4, 0)] {
       next_day()
@@ -127,7 +125,7 @@ test "a mistake that a driver has seen leaves both plans as they were, once it's
 
     // The driver's list is still good.
     for at in 0..2 {
-      log_step(seen.json_at("steps.{at}"))
+      log_step(steps_in(seen)[at])
       expect is_good(read_plan(today))
     }
   })

@@ -73,12 +73,46 @@ fn deliver(load: LoadView) -> Reply {
   unload_into(manager(), id, load.tank_id)
 }
 
-pub fn log_step(step: Str) {
-  reply = match json.decode<StepView>(step) {
+// The books may refuse it.
+pub fn post_step(step: StepView) -> Reply {
+  match step {
     :delivery(load) => deliver(load)
     :separation(run) => manager().post("/separations", json.encode(run))
     :batch(batch) => manager().post("/batches", json.encode(batch))
   }
-
-  expect reply.status() == 201
 }
+
+pub fn log_step(step: StepView) { expect post_step(step).status() == 201 }
+
+// As an operator with a printed list would, who doesn't read the plan again.
+pub fn log_all(printed: Reply) {
+  for step in steps_in(printed) { log_step(step) }
+}
+
+// Logs the first of today's steps this many times, each from a new read.
+pub fn log_next(count: Int) {
+  for _ in 0..count { log_step(steps_in(read_plan(today))[0]) }
+}
+
+// Goes on like that until today's plan has no steps. `meanwhile` runs before each read.
+pub fn finish_today(meanwhile: fn()) {
+  loop {
+    meanwhile()
+    log_step(steps_in(read_plan(today)).first() else return)
+  }
+}
+
+// Logs a good plan's steps. Before each, a read has to show just those that are left, and
+// `meanwhile` runs.
+pub fn follow(day: Str, shown: Reply, meanwhile: fn()) {
+  steps = steps_in(shown)
+  for done in 0..=steps.size {
+    plan = read_plan(day)
+    expect is_good(plan) and steps_in(plan) == steps[done..]
+    meanwhile()
+    if done < steps.size { log_step(steps[done]) }
+  }
+}
+
+// Tomorrow's plan has to read just as it did.
+pub fn expect_tomorrow(promised: Reply) { expect read_plan(tomorrow).body == promised.body }

@@ -12,7 +12,8 @@ import ./database
 import ./main
 import ./operations { Separation }
 import ./plan_scene { Line, delete_plan, plan_body, put_plan, read_both, read_plan }
-import ./plan_scene { filled, is_good, log_step, shortfalls, steps_in }
+import ./plan_scene { filled, is_good, shortfalls, steps_in }
+import ./plan_scene { expect_tomorrow, finish_today, follow, log_step, post_step }
 import ./plan_view { LoadView, PlanView, ShortfallView, StepView }
 import ./scene { allow, read_gauge, restart, today, tomorrow }
 import ./scene { fill, hire, manager, new_product, new_tank, next_day, with_server }
@@ -87,7 +88,7 @@ test "a plan with no milk to spare shows the same steps to the end, even after a
       plan = read_plan(tomorrow)
       expect plan.json_at("shortfalls") == "[]"
       expect plan.json_at("steps.0") == accepted.json_at("steps.{done}")
-      log_step(plan.json_at("steps.0"))
+      log_step(steps_in(plan)[0])
     }
 
     expect read_plan(tomorrow).json_at("steps") == "[]"
@@ -103,7 +104,7 @@ test "a plan that's read as good after a gauge reading stays good, even after a 
     expect shown.json_at("shortfalls") == "[]"
 
     if day == tomorrow { next_day() }
-    follow_steps(day, shown, () => restart())
+    follow(day, shown, () => restart())
   })
 }
 
@@ -117,7 +118,7 @@ test "a read keeps the steps of a plan that an old release saved without any" {
     _ = (fill(new_tank("milk", 100), 100, "3"), fill(new_tank("milk", 100), 100, "4"))
     shown = read_plan(today)
     _ = fill(new_tank("milk", 100), 100, "3.5")
-    follow_steps(today, shown, () => {})
+    follow(today, shown, () => {})
   })
 }
 
@@ -132,16 +133,6 @@ test "reading tomorrow's plan also keeps the steps of today's, which it starts f
   })
 }
 
-// Logs whichever step today's plan shows next, to its end. Tomorrow's has to stay as it was shown.
-fn follow_today(promised: Reply) {
-  loop {
-    expect read_plan(tomorrow).body == promised.body
-    plan = read_plan(today)
-    if plan.int_at("steps.size") == 0 { return }
-    log_step(plan.json_at("steps.0"))
-  }
-}
-
 // Today's can only make a little of its cream. A new search, partway through, leaves other milk.
 test "tomorrow's plan stays good while today's is followed, even if today's is short" {
   with_server(() => {
@@ -154,9 +145,9 @@ test "tomorrow's plan stays good while today's is followed, even if today's is s
 
     promised = put_plan(tomorrow, [(2, 1_893)])
     expect is_good(promised) and not is_good(read_plan(today))
-    follow_today(promised)
+    finish_today(() => expect_tomorrow(promised))
     next_day()
-    follow_steps(tomorrow, promised, () => {})
+    follow(tomorrow, promised, () => {})
   })
 }
 
@@ -200,7 +191,7 @@ test "a plan stays good when the morning's milk goes into another tank" {
     expect read_plan(tomorrow).body == accepted.body
     expect put_plan(tomorrow, orders).body
       == accepted.body.trim_suffix("}") + `,"tomorrow_shortfalls":[]}`
-    follow(tomorrow, orders, accepted, () => {})
+    make_in_full(tomorrow, orders, accepted, () => {})
   })
 }
 
@@ -214,7 +205,7 @@ test "steps that are kept when a plan is set again still draw on the same tanks"
     // A new search would separate the first of these, and blend with the second.
     _ = (fill(new_tank("milk", 5_000), 5_000, "5.5"), fill(new_tank("milk", 10), 10, "3"))
     expect put_plan(today, orders).body == accepted.body
-    follow(today, orders, accepted, () => {})
+    make_in_full(today, orders, accepted, () => {})
   })
 }
 
@@ -239,7 +230,7 @@ test "richer milk in a second silo doesn't get skim refused" {
     _ = read_gauge(1, 9_900)
     shown = read_plan(today)
     expect shown.json_at("steps") == accepted.json_at("steps")
-    follow_steps(today, shown, () => {})
+    follow(today, shown, () => {})
   })
 }
 
@@ -307,7 +298,7 @@ test "the manager is told when today's plan takes tomorrow's milk" {
     }
 
     expect put_plan(today, [(3, 100)]).json_at("tomorrow_shortfalls") == "[]"
-    expect read_plan(tomorrow).body == promised.body
+    expect_tomorrow(promised)
   })
 }
 
@@ -426,23 +417,10 @@ fn put_what_can_be_made(day: Str, wish: Wish) -> (List<Line>, Reply)? {
   }
 }
 
-// Logs the plan's steps. Before each, it has to show just those that are left, and `meanwhile`
-// runs.
-fn follow_steps(day: Str, shown: Reply, meanwhile: fn()) {
-  steps = steps_in(shown)
-  for done in 0..=steps.size {
-    plan = read_plan(day)
-    expect plan.json_at("shortfalls") == "[]"
-    expect steps_in(plan) == steps[done..]
-    meanwhile()
-    if done < steps.size { log_step(plan.json_at("steps.0")) }
-  }
-}
-
 // Follows the plan, and expects that each order was made in full, within its batches' rounding, and
 // that nothing was lost.
-fn follow(day: Str, orders: [Line], accepted: Reply, meanwhile: fn()) {
-  follow_steps(day, accepted, meanwhile)
+fn make_in_full(day: Str, orders: [Line], accepted: Reply, meanwhile: fn()) {
+  follow(day, accepted, meanwhile)
   steps = steps_in(accepted)
   report = manager().get("/report")
   expect report.json_at("losses") == "[]" and report.int_at("giveaway.size") == orders.size
@@ -488,14 +466,14 @@ test "today's plan and tomorrow's can both be followed, and make just what was o
     first = put_what_can_be_made(today, wishes.0)
     second = put_what_can_be_made(tomorrow, wishes.1)
     if first is some((orders, accepted)) {
-      follow(today, orders, accepted, () => {
-        if second is some((_, promised)) { expect read_plan(tomorrow).body == promised.body }
+      make_in_full(today, orders, accepted, () => {
+        if second is some((_, promised)) { expect_tomorrow(promised) }
       })
     }
 
     next_day()
     if second is some((orders, accepted)) {
-      follow(tomorrow, orders, accepted, () => {})
+      make_in_full(tomorrow, orders, accepted, () => {})
     }
   })
 }
@@ -535,7 +513,9 @@ test "however short today's plan is, following it leaves tomorrow's as it was sh
       expect manager().put("/tanks/{id}", setup.finish()).status() == 200
     }
 
-    if put_what_can_be_made(tomorrow, wishes.1) is some((_, promised)) { follow_today(promised) }
+    if put_what_can_be_made(tomorrow, wishes.1) is some((_, promised)) {
+      finish_today(() => expect_tomorrow(promised))
+    }
   })
 }
 
@@ -572,13 +552,13 @@ test "whatever has changed, steps that a read shows as good are kept as accepted
 
     // A new search would use this milk.
     _ = fill(new_tank("milk", 500), 500, "{Percent.units(later_fat)}")
-    follow_steps(today, first, () => {
+    follow(today, first, () => {
       if is_good(second) { expect read_plan(tomorrow).body == second.body }
     })
 
     next_day()
     if is_good(second) {
-      follow_steps(tomorrow, second, () => {})
+      follow(tomorrow, second, () => {})
     }
   })
 }
@@ -641,7 +621,7 @@ test "both days' plans can be followed with their loads, and neither counts the 
     (_, promised) = put_what_can_be_made(tomorrow, wishes.1) else return
     if is_planned {
       expect not loads_in(read_plan(today)).any(load => loads_in(promised).has(load))
-      follow_today(promised)
+      finish_today(() => expect_tomorrow(promised))
     }
 
     // Today's loads have to be collected today, even if they're for tomorrow.
@@ -656,7 +636,7 @@ test "both days' plans can be followed with their loads, and neither counts the 
     come = if is_unloaded_early { loads_in(promised).count(load => load.day.day == 1) } else { 0 }
     expect steps_in(rest) == steps_in(promised)[come..]
     next_day()
-    follow_steps(tomorrow, rest, () => {})
+    follow(tomorrow, rest, () => {})
   })
 }
 
@@ -707,7 +687,7 @@ test "whenever today's orders are filled, both days' good plans stay good" (
   loses_milk: Bool,
 ) {
   set_time_limit(5m)
-  follow_with_allowances(morning, room_kg, wishes, allowed, loses_milk)
+  expect_good_with_allowances(morning, room_kg, wishes, allowed, loses_milk)
 }
 
 // The lean milk takes two rounds or more, and its last batch may make room for the cream's run.
@@ -720,10 +700,10 @@ test "both days' good plans stay good when an order is filled and the skim tank 
   set_time_limit(5m)
   morning = Morning { skim: (0, none), cream: (0, none), silos: [(5_000, 4_000), (5_000, 3_500)] }
   wishes: (Wish, Wish) = ((1, 2_000, cream_kg), later)
-  follow_with_allowances(morning, (skim_room, 200), wishes, [0, 5_000, 0], loses_milk)
+  expect_good_with_allowances(morning, (skim_room, 200), wishes, [0, 5_000, 0], loses_milk)
 }
 
-fn follow_with_allowances(
+fn expect_good_with_allowances(
   morning: Morning,
   room_kg: (SmallKg, SmallKg),
   wishes: (Wish, Wish),
@@ -739,7 +719,7 @@ fn follow_with_allowances(
 
     var before = read_plan(today)
     while not steps_in(before).is_empty() {
-      log_step(before.json_at("steps.0"))
+      log_step(steps_in(before)[0])
       plan = read_plan(today)
       expect is_good(plan) or not is_good(before)
       expect is_good(read_plan(tomorrow)) == is_promised
@@ -819,7 +799,7 @@ test "a list that was shown as good keeps both days good to its end, whatever ha
         expect read_both().map(plan => is_good(plan)) == [true, is_promised]
       }
 
-      log_step(json.encode(step))
+      log_step(step)
       expect read_both().map(plan => is_good(plan)) == [true, is_promised]
     }
 
@@ -847,11 +827,7 @@ fn book(slip: Slip) -> Int? {
     :batch(silo, kg) => manager()
       .post("/batches", "\{\"product_id\":1,\"draws\":[\{\"tank_id\":{silo},\"kg\":{kg}}]}")
     :unloading(kg, fat) => fill(1, kg, "{Percent.units(fat)}")
-    :next_step => match try steps_in(read_plan(today)).first() {
-      :separation(run) => manager().post("/separations", json.encode(run))
-      :batch(batch) => manager().post("/batches", json.encode(batch))
-      :delivery(_) => panic("no deliveries are expected")
-    }
+    :next_step => post_step(try steps_in(read_plan(today)).first())
   }
 
   if reply.status() == 201 { reply.int_at("id") } else { none }
@@ -999,7 +975,7 @@ test "rich cream in the separator's tank is let down to a target that's past the
     orders = [(new_product("45"), 150)]
     accepted = put_plan(today, orders)
     expect accepted.status() == 200
-    follow(today, orders, accepted, () => {})
+    make_in_full(today, orders, accepted, () => {})
   })
 }
 

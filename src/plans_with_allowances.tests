@@ -5,7 +5,7 @@ import tasks
 import server/scenarios { Reply, wait }
 import ./batches { Draw, NewBatch }
 import ./core/milk { Kg }
-import ./plan_scene { delete_plan, log_step, put_plan, read_plan }
+import ./plan_scene { delete_plan, log_all, log_next, log_step, post_step, put_plan, read_plan }
 import ./plan_scene { filled, summary, plain, shortfalls, steps_in }
 import ./scene { allow, fill, hire, manager, new_product, new_tank, today, tomorrow, with_server }
 import ./plan_view { StepView }
@@ -38,7 +38,7 @@ test "orders that are packed within their allowances are filled, and what's lost
     expect summary(accepted) == ["separate 5000 from 1", "pack 500 from 3", "pack 2000 from 1"]
     expect filled(accepted) == [false, false]
 
-    log_step(accepted.json_at("steps.0"))
+    log_step(steps_in(accepted)[0])
     _ = pack(cream, 3, 500, 497)
     expect filled(read_plan(today)) == [true, false]
       and read_plan(today).json_at("orders.0.made_kg") == "497.000"
@@ -80,7 +80,7 @@ test "a shortfall is stated in full until the order is filled, by the allowance 
     accepted = put_plan(today, [(cream, 1_000)])
     expect summary(accepted) == ["separate 10000 from 1", "pack 1000 from 3"]
 
-    log_step(accepted.json_at("steps.0"))
+    log_step(steps_in(accepted)[0])
     _ = pack(cream, 3, 1_000, 995)
     expect summary(read_plan(today)).is_empty()
     allow(cream, 0.4)
@@ -150,16 +150,11 @@ fn with_small_skim_tank(scene: fn()) {
   })
 }
 
-// Logs the first of today's steps, this many times.
-fn follow(steps: Int) {
-  for _ in 0..steps { log_step(read_plan(today).json_at("steps.0")) }
-}
-
 test "the separator isn't started again for an order that's filled before its last batch" {
   with_small_skim_tank(() => {
     expect summary(put_plan(today, [(skim, 918)]))
       == ["separate 1000 from 1", "pack 900 from 2", "separate 20 from 1", "pack 18 from 2"]
-    follow(2)
+    log_next(2)
     expect filled(read_plan(today)) == [true] and summary(read_plan(today)).is_empty()
   })
 }
@@ -169,7 +164,7 @@ test "a filled order's last batch is left out, and the new steps are kept" {
     allow(cream, 0)
     expect summary(put_plan(today, [(skim, 936), (cream, 102)]))[2..]
       == ["pack 100 from 3", "separate 40 from 1", "pack 36 from 2", "pack 2 from 3"]
-    follow(2)
+    log_next(2)
     expect filled(read_plan(today)) == [true, false]
       and summary(read_plan(today)) == ["separate 20 from 1", "pack 102 from 3"]
 
@@ -183,12 +178,12 @@ test "a filled order's last batch stays while another order needs the room that 
   with_small_skim_tank(() => {
     allow(cream, 0)
     accepted = summary(put_plan(today, [(skim, 918), (cream, 202)]))
-    follow(3)
+    log_next(3)
     expect filled(read_plan(today)) == [true, false] and summary(read_plan(today)) == accepted[3..]
     expect summary(put_plan(today, [(skim, 918), (cream, 202)])) == accepted[3..]
 
     if each(true, false) {
-      follow(accepted.size - 3)
+      log_next(accepted.size - 3)
       expect filled(read_plan(today)) == [true, true] and summary(read_plan(today)).is_empty()
     } else {
       _ = manager().put("/tanks/2", `{"name":"Tank 2","kind":"skim","capacity_kg":918}`)
@@ -201,7 +196,7 @@ test "a filled order has no steps in a plan that wasn't followed exactly, even i
   with_small_skim_tank(() => {
     allow(cream, 0)
     _ = put_plan(today, [(skim, 918), (cream, 202)])
-    follow(1)
+    log_next(1)
     _ = pack(skim, 2, 900, 899)
     expect summary(read_plan(today)) == ["separate 1000 from 1", "pack 200 from 3", "short 2"]
   })
@@ -211,7 +206,7 @@ test "tomorrow's plan takes over what a filled order leaves, and its new steps a
   with_small_skim_tank(() => {
     _ = put_plan(today, [(skim, 918)])
     expect summary(put_plan(tomorrow, [(cream, 110)])) == ["separate 80 from 1", "pack 110 from 3"]
-    follow(2)
+    log_next(2)
     expect summary(read_plan(today)).is_empty()
 
     // A new search would use this.
@@ -226,7 +221,7 @@ fn with_tomorrow_counting_on_it(scene: fn(Reply)) {
     _ = put_plan(today, [(skim, 918)])
     promised = put_plan(tomorrow, [(cream, 202)])
     expect summary(promised) == ["separate 1000 from 1", "pack 202 from 3"]
-    follow(2)
+    log_next(2)
     scene(promised)
   })
 }
@@ -238,7 +233,7 @@ test "a filled order's last batch stays while tomorrow's plan needs it" {
       expect filled(read_plan(today)) == [true] and summary(read_plan(today)) == last[done..]
       expect read_plan(tomorrow).body == promised.body
       expect put_plan(tomorrow, [(cream, 202)]).body == promised.body
-      if done < 2 { follow(1) }
+      if done < 2 { log_next(1) }
     }
   })
 }
@@ -247,12 +242,12 @@ test "only the separator's run stays if that's all that tomorrow's plan needs" {
   with_small_skim_tank(() => {
     _ = put_plan(today, [(skim, 918)])
     promised = put_plan(tomorrow, [(cream, 102)], separator: none)
-    follow(2)
+    log_next(2)
     expect summary(read_plan(today)) == ["separate 20 from 1"]
       and read_plan(tomorrow).body == promised.body
 
     if each(true, false) {
-      follow(1)
+      log_next(1)
       expect read_plan(tomorrow).body == promised.body
     } else {
       expect delete_plan(tomorrow).status() == 204
@@ -268,7 +263,7 @@ fn with_larger_run(scene: fn()) {
     allow(cream, 0)
     _ = put_plan(today, [(skim, 936), (cream, 101)])
     expect put_plan(tomorrow, [(cream, 3)], separator: none).status() == 200
-    follow(3)
+    log_next(3)
     expect filled(read_plan(today)) == [true, false]
       and summary(read_plan(today)) == ["separate 40 from 1", "pack 1 from 3"]
     scene()
@@ -321,7 +316,7 @@ test "an order that a kept plan leaves short is filled without a new search" {
       "pack 1000 from 2",
       "short 5",
     ]
-    follow(2)
+    log_next(2)
     expect filled(read_plan(today)) == [true, false]
       and summary(read_plan(today)) == ["pack 1000 from 2"]
 
@@ -335,7 +330,7 @@ test "an order that a kept plan leaves short is filled without a new search" {
 test "people who read both days at once, as an order is filled, are shown the steps that are kept" {
   with_small_skim_tank(() => {
     _ = (put_plan(today, [(skim, 936), (cream, 102)]), put_plan(tomorrow, [(cream, 10)]))
-    follow(1)
+    log_next(1)
     (readers, delay) = (List.filled_by(4, _ => hire("operator")), 2ms * each(0..12))
     replies = tasks.map_index(5, i => {
       if i == 4 {
@@ -367,7 +362,7 @@ test "a filled order's last batch doesn't stay because another's has to" {
     (light, _) = (new_product("18"), allow(cream, 0))
     allow(light, 5)
     _ = put_plan(today, [(skim, 918), (light, 260), (cream, 101)])
-    follow(3)
+    log_next(3)
     shown = read_plan(today)
     expect filled(shown) == [true, true, false] and shortfalls(shown).is_empty()
     expect [0, 1].map(at => shown.json_at("orders.{at}.made_kg")) == ["900.000", "257.000"]
@@ -376,7 +371,7 @@ test "a filled order's last batch doesn't stay because another's has to" {
     // Nor is any cream made for it.
     expect summary(shown).filter(step => step.starts_with("sep"))
       == ["separate 998 from 1", "separate 10 from 1"]
-    for at in 0..shown.int_at("steps.size") { log_step(shown.json_at("steps.{at}")) }
+    log_all(shown)
     expect filled(read_plan(today)) == [true, true, true] and summary(read_plan(today)).is_empty()
   })
 }
@@ -418,7 +413,7 @@ test "once tomorrow's plan has gone, a read separates no more than putting today
     expect put_plan(today, orders).status() == 200
     _ = put_plan(tomorrow, [(cream, cream_kg.1)], separator: none)
     for _ in 0..steps {
-      if not summary(read_plan(today)).is_empty() { follow(1) }
+      if not summary(read_plan(today)).is_empty() { log_next(1) }
     }
 
     _ = (read_plan(today), delete_plan(tomorrow))
@@ -432,13 +427,8 @@ test "once tomorrow's plan has gone, a read separates no more than putting today
 fn can_do_without(steps: [StepView], product_id: Int) -> Bool {
   var logged = List<Int>(), is_refused = false
   for step in steps {
-    reply = match step {
-      :separation(run) => manager().post("/separations", json.encode(run))
-      :batch(batch) if batch.product_id == product_id => continue
-      :batch(batch) => manager().post("/batches", json.encode(batch))
-      :delivery(_) => panic("no deliveries are expected")
-    }
-
+    if step is :batch(batch) and batch.product_id == product_id { continue }
+    reply = post_step(step)
     is_refused = reply.status() != 201
     if is_refused { break }
     logged.push(reply.int_at("id"))

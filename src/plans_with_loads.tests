@@ -3,7 +3,7 @@ import json
 import keys
 import tasks
 import server/scenarios { Reply, wait }
-import ./plan_scene { log_step, put_plan, read_plan, steps_in, summary }
+import ./plan_scene { finish_today, log_step, put_plan, read_plan, steps_in, summary }
 import ./plan_view { ShortfallView, StepView }
 import ./scene {
   Expected, deliveries_of, put_deliveries, read_deliveries, statuses, usual_deliveries,
@@ -296,14 +296,9 @@ test "steps that a read finds after a load has changed are kept" {
     _ = fill(new_tank("milk", 5_000), 5_000, "5.5")
     for done, _ in summary(shown) {
       expect summary(read_plan(today)) == summary(shown)[done..]
-      log_step(shown.json_at("steps.{done}"))
+      log_step(steps_in(shown)[done])
     }
   })
-}
-
-// Logs today's steps to their end.
-fn follow_today() {
-  while not steps_in(read_plan(today)).is_empty() { log_step(read_plan(today).json_at("steps.0")) }
 }
 
 // Today's plan is 100 kg short. It has no room for Brook Farm's load until its steps are done.
@@ -327,11 +322,11 @@ test "today's short plan doesn't take a load that comes for tomorrow's" {
       put_plan(tomorrow, [(cream, 600)])
     }).status() == 200
 
-    follow_today()
+    finish_today(() => {})
     promised = if is_put_late { put_plan(tomorrow, [(cream, 600)]) } else { read_plan(tomorrow) }
     expect summary(promised) == ["Brook Farm", "separate 6000 from 1", "pack 600 from 3"]
 
-    log_step(promised.json_at("steps.0"))
+    log_step(steps_in(promised)[0])
     for _ in 0..2 {
       expect summary(read_plan(today)) == ["short 100"]
         and summary(read_plan(tomorrow)) == summary(promised)[1..]
@@ -346,7 +341,7 @@ test "today's short plan takes a load that tomorrow's doesn't wait for" {
   with_short_day(() => {
     if each(false, true) { expect put_plan(tomorrow, [(cream, 600)]).status() == 200 }
     expect summary(put_plan(tomorrow, [(skim, 100)])) == ["pack 100 from 2"]
-    follow_today()
+    finish_today(() => {})
     enter_test(2, "4.045")
     expect unload_into(manager(), 2, 1).status() == 201
     expect summary(read_plan(today)) == ["separate 1000 from 1", "pack 100 from 3"]
@@ -364,7 +359,7 @@ test "today's short plan takes a delivery that's added, though tomorrow's has be
 test "people who read both days at once, while a load comes, never see it twice" {
   with_short_day(() => {
     expect put_plan(tomorrow, [(skim, 100)]).status() == 200
-    follow_today()
+    finish_today(() => {})
     enter_test(2, "4.045")
     promised = summary(put_plan(tomorrow, [(cream, 600)]))
 

@@ -31,7 +31,7 @@ fn Accepted.resume_by_outline(
 }
 
 // Logs each step of the plan, and expects that it's then read as the very steps that are left.
-fn follow(plan: Plan, orders: [Order]) {
+fn expect_resumed_to_end(plan: Plan, orders: [Order]) {
   accepted = json.decode<Accepted>(json.encode(record_of(plan, orders)))
   steps = plan.schedule.steps
   var tanks = Map.of(plan.schedule.start, tank => (tank.id, tank))
@@ -54,7 +54,7 @@ test "a plan that starts with yesterday's skim and cream stays good to its last 
   tanks = morning.tanks(room_kg)
   orders = cut_down(tanks, numbered(wanted.map(((kg, fat)) => (Int(kg), usual_fats[fat]))))
   plan = make_plan(tanks, orders, usual)
-  if plan.unmet.is_empty() { follow(plan, orders) }
+  if plan.unmet.is_empty() { expect_resumed_to_end(plan, orders) }
 }
 
 // What other work puts in a tank. Its fat is in hundredths of a percent.
@@ -128,13 +128,13 @@ test "a plan with no milk to spare stays good" {
 
   plan = make_plan(morning.tanks(), orders, usual)
   expect plan.unmet.is_empty()
-  follow(plan, orders)
+  expect_resumed_to_end(plan, orders)
 }
 
 test "a short plan is resumed to its end, but only while no tank has changed" {
   (tanks, orders) = ([silo, no_skim, no_cream], [order_of(1_200, 40)])
   plan = make_plan(tanks, orders, usual)
-  follow(plan, orders)
+  expect_resumed_to_end(plan, orders)
 
   accepted = record_of(plan, orders)
   expect accepted.resume_on(tanks, orders, usual)?.unmet == plan.unmet

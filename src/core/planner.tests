@@ -319,7 +319,7 @@ test "milk is only separated for an order that the separator's own output would 
 // ## Reading a plan again
 
 // Logs each of the plan's steps, and expects that a plan made after it has no shortfall.
-fn follow(plan: Plan, orders: [Order]) {
+fn expect_searches_stay_good(plan: Plan, orders: [Order]) {
   var tanks = Map.of(plan.schedule.start, tank => (tank.id, tank))
   for at, step in plan.schedule.steps {
     log(edit tanks, step)
@@ -335,7 +335,7 @@ test "a plan that's read between two runs of the separator stays good" {
   orders = [order_of(each(434, 435), 0.05)]
   plan = make_plan(tanks, orders, usual)
   if orders[0].grams == 434_000 { expect plan.unmet.is_empty() }
-  if plan.unmet.is_empty() { follow(plan, orders) }
+  if plan.unmet.is_empty() { expect_searches_stay_good(plan, orders) }
 }
 
 test "a plan stays good when two tanks come to be equally lean" {
@@ -349,7 +349,7 @@ test "a plan stays good when two tanks come to be equally lean" {
   orders = [order_of(each(1_332, 1_333), 1.7), order_of(5, 3.5)]
   plan = make_plan(tanks, orders, usual)
   if orders[0].grams == 1_332_000 { expect plan.unmet.is_empty() }
-  if plan.unmet.is_empty() { follow(plan, orders) }
+  if plan.unmet.is_empty() { expect_searches_stay_good(plan, orders) }
 }
 
 type HeelGrams = Int where 0 <= it <= 300_000
@@ -378,5 +378,5 @@ test "a plan that's followed exactly stays good to its last step" (
 
   orders = cut_down(tanks, asked)
   plan = make_plan(tanks, orders, usual)
-  if plan.unmet.is_empty() { follow(plan, orders) }
+  if plan.unmet.is_empty() { expect_searches_stay_good(plan, orders) }
 }
