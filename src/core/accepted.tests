@@ -42,17 +42,13 @@ fn expect_resumed_to_end(plan: Plan, orders: [Order]) {
   }
 }
 
-fn numbered(wanted: [(Int, Percent)]) -> List<Order> {
-  List.filled_by(wanted.size, i => Order { ..order_of(wanted[i].0, wanted[i].1), product_id: i })
-}
-
 test "a plan that starts with yesterday's skim and cream stays good to its last step" (
   morning: Morning,
   room_kg: (SmallKg, SmallKg)?,
   wanted: [(OrderKg, WhichFat); 3],
 ) {
   tanks = morning.tanks(room_kg)
-  orders = cut_down(tanks, numbered(wanted.map(((kg, fat)) => (Int(kg), usual_fats[fat]))))
+  orders = cut_down(tanks, samples.drawn_orders(wanted))
   plan = make_plan(tanks, orders, usual)
   if plan.unmet.is_empty() { expect_resumed_to_end(plan, orders) }
 }
@@ -82,10 +78,7 @@ test "a plan keeps its steps through any work that leaves them their milk and th
   wanted: [(OrderKg, WhichFat); 3],
   others: [OtherMilk?; 7],
 ) {
-  orders = cut_down(
-    morning.tanks(room_kg),
-    numbered(wanted.map(((kg, fat)) => (Int(kg), usual_fats[fat]))),
-  )
+  orders = cut_down(morning.tanks(room_kg), samples.drawn_orders(wanted))
   plan = make_plan(morning.tanks(room_kg), orders, usual)
   if not plan.unmet.is_empty() { return }
 
@@ -114,15 +107,15 @@ test "a plan with no milk to spare stays good" {
   (morning, orders) = each(
     (
       Morning { skim: (5, 0), cream: (0, none), silos: [(3, 3_984), (0, 2_000)] },
-      numbered([(3, 4.045), (5, 0.05)]),
+      samples.orders_of([(3, 4.045), (5, 0.05)]),
     ),
     (
       Morning { skim: (7, 143), cream: (10, none), silos: [(198, 3_068), (22, 3_359)] },
-      numbered([(21, 40), (55, 0.05), (57, 4.045)]),
+      samples.orders_of([(21, 40), (55, 0.05), (57, 4.045)]),
     ),
     (
       Morning { skim: (98, 143), cream: (51, none), silos: [(2_133, 3_559), (699, 3_798)] },
-      numbered([(251, 35), (1_692, 1.7), (147, 4.045)]),
+      samples.orders_of([(251, 35), (1_692, 1.7), (147, 4.045)]),
     ),
   )
 
@@ -195,7 +188,7 @@ test "a plan, good or short, shows the same steps to its end, in whatever order 
   is_cut_down: Bool,
   picks: [u8; 4],
 ) {
-  var supply = morning.supply(room_kg, drawn), orders = samples.orders_of(wanted)
+  var supply = morning.supply(room_kg, drawn), orders = samples.drawn_orders(wanted)
   if is_cut_down { orders = cut_down(supply.with_loads().tanks, orders) }
   planned = day_plan.make(supply, orders, usual)
   accepted = json.decode<Accepted>(json.encode(Accepted(planned, orders, usual)))
@@ -261,7 +254,7 @@ test "an outline rules a good plan out once a gram has gone from an order, or fr
   wanted: [(OrderKg, WhichFat); 3],
 ) {
   tanks = morning.tanks()
-  orders = cut_down(tanks, samples.orders_of(wanted))
+  orders = cut_down(tanks, samples.drawn_orders(wanted))
   plan = make_plan(tanks, orders, usual)
   if not plan.unmet.is_empty() { return }
 

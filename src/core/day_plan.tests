@@ -44,7 +44,7 @@ test "a plan starts from the tanks as the books would have them, if its loads we
     samples.unload(edit tanks, load, protein_percent: 0) catch _ { refused.push(load.farm) }
   }
 
-  orders = samples.orders_of(wanted)
+  orders = samples.drawn_orders(wanted)
   alone = planner.make_plan(supply.tanks, orders, usual)
   waiting = planner.make_plan(tanks.values(), orders, usual)
   found = make(supply, orders, usual)

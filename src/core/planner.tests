@@ -371,10 +371,7 @@ test "a plan that's followed exactly stays good to its last step" (
       Tank { ..heel, contents: heel.contents.scaled_to(heels[i].0) }
     })
 
-  asked = List.filled_by(2, i => Order {
-    ..order_of(wanted[i].0, usual_fats[wanted[i].1]),
-    product_id: i,
-  })
+  asked = samples.drawn_orders(wanted)
 
   orders = cut_down(tanks, asked)
   plan = make_plan(tanks, orders, usual)

@@ -30,6 +30,11 @@ pub fn order_of(kg: Int, fat_percent: Percent) -> Order {
   Order { product_id: fat_percent.units, grams: kg * 1_000, fat_percent }
 }
 
+// Each order is for a product of its own, even if two have the same fat.
+pub fn orders_of(wanted: [(Int, Percent)]) -> List<Order> {
+  List.filled_by(wanted.size, i => Order { ..order_of(wanted[i].0, wanted[i].1), product_id: i })
+}
+
 // What's left of an order that's been started.
 pub fn part_of(kg: Int, fat_percent: Percent) -> Order {
   Order { ..order_of(kg, fat_percent), is_part: true }
@@ -89,11 +94,8 @@ pub fn Morning.supply(self, room: (SmallKg, SmallKg)?, drawn: [DrawnLoad]) -> Su
   }
 }
 
-pub fn orders_of(wanted: [(OrderKg, WhichFat)]) -> List<Order> {
-  List.filled_by(wanted.size, i => Order {
-    ..order_of(wanted[i].0, usual_fats[wanted[i].1]),
-    product_id: i,
-  })
+pub fn drawn_orders(wanted: [(OrderKg, WhichFat)]) -> List<Order> {
+  orders_of(wanted.map(((kg, fat)) => (Int(kg), usual_fats[fat])))
 }
 
 // As much of each order as can be made, which is what a manager asks for after a refusal.

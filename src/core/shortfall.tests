@@ -75,10 +75,7 @@ test "orders that empty tanks would do for only ever lack room" (
   wanted: [(OrderKg, WhichFat); 3],
 ) {
   (tanks, spare) = with_spare_tanks(morning.tanks(room_kg))
-  asked = List.filled_by(3, i => Order {
-    ..order_of(wanted[i].0, usual_fats[wanted[i].1]),
-    product_id: i,
-  })
+  asked = samples.drawn_orders(wanted)
 
   orders = samples.cut_down(tanks, asked, spare)
   if not planner.make_plan(tanks, orders, spare).unmet.is_empty() { return }
@@ -98,7 +95,7 @@ test "orders that empty tanks would do for only lack room, whether that's with t
   supply = morning.supply(room_kg, drawn)
   (tanks, spare) =
     with_spare_tanks(if needs_loads { supply.with_loads().tanks } else { supply.tanks })
-  orders = samples.cut_down(tanks, samples.orders_of(wanted), spare)
+  orders = samples.cut_down(tanks, samples.drawn_orders(wanted), spare)
   if not planner.make_plan(tanks, orders, spare).unmet.is_empty() { return }
   for found in shortfalls(day_plan.make(supply, orders, usual), orders, usual) {
     expect found.lacks == :room
