@@ -1,3 +1,4 @@
+import json
 import keys
 import tasks
 import server/db { Schema }
@@ -6,9 +7,10 @@ import server/test_db
 import ./database
 import ./main
 import ./plan_scene { put_plan }
-import ./scene { cancel, collect, enter_test, hire, manager, new_tank, next_day, with_server }
-import ./scene { deliveries_of, put_deliveries, read_deliveries, statuses, usual_deliveries }
-import ./scene { today, tomorrow }
+import ./scene {
+  cancel, collect, deliveries_of, enter_test, hire, manager, new_tank, next_day, put_deliveries,
+  read_deliveries, statuses, today, tomorrow, undo, usual_deliveries, with_server,
+}
 
 with scenarios
 with keys.Keys, KeyChecks = scene.test_keys()

@@ -1,15 +1,18 @@
 // Lists of steps that were shown as good, when later reads have shown others.
 import keys
+import sql
 import server/db { Schema }
 import server/scenarios { Reply }
 import server/test_db
 import ./database
 import ./main
 import ./plan_scene {
-  filled, is_good, log_all, log_step, steps_in, summary, put_plan, read_both, read_plan,
+  filled, is_good, log_all, log_step, put_plan, read_both, read_plan, steps_in, summary,
 }
-import ./scene { allow, fill, hire, manager, new_product, new_tank, today, tomorrow, with_server }
-import ./scene { deliveries_of, next_day, put_deliveries, read_gauge, restart, undo }
+import ./scene {
+  allow, deliveries_of, fill, hire, manager, new_product, new_tank, next_day, put_deliveries,
+  read_gauge, restart, test_tank, today, tomorrow, undo, with_server,
+}
 
 with scenarios
 with keys.Keys, KeyChecks = scene.test_keys()
@@ -133,7 +136,7 @@ test "a mistake that a driver has seen leaves both plans as they were, once it's
 
 test "steps that a read had found come back too, even after a restart" {
   with_two_silos(() => {
-    _ = manager().post("/tanks/1/test", `{"fat_percent":4.7,"protein_percent":3.3}`)
+    _ = test_tank(1, "4.7")
     is_read_first = each(true, false)
     before = if is_read_first { read_both() } else { [] }
     mistake = read_gauge(1, 0)

@@ -1,4 +1,6 @@
+import json
 import keys
+import sql
 import tasks
 import time { Date }
 import server/db { Schema }
@@ -6,17 +8,22 @@ import server/scenarios { Reply, wait }
 import server/test_db
 import ./access { Role }
 import ./batches { NewBatch }
-import ./core/milk { Analysis, Kg, Percent }
+import ./core/milk { Kg, Percent }
 import ./core/samples { DrawnLoad, LeftoverKg, MilkFat, Morning, OrderKg, SmallKg, usual }
+import ./core/schedule { Separator }
 import ./database
 import ./main
 import ./operations { Separation }
-import ./plan_scene { Line, delete_plan, plan_body, put_plan, read_both, read_plan }
-import ./plan_scene { filled, is_good, shortfalls, steps_in }
-import ./plan_scene { expect_tomorrow, finish_today, follow, log_step, post_step }
-import ./plan_view { LoadView, PlanView, ShortfallView, StepView }
-import ./scene { allow, read_gauge, restart, today, tomorrow }
-import ./scene { fill, hire, manager, new_product, new_tank, next_day, with_server }
+import ./plan_scene {
+  Line, delete_plan, expect_tomorrow, filled, finish_today, follow, is_good, log_step, plan_body,
+  post_step, put_plan, read_both, read_plan, shortfalls, steps_in,
+}
+import ./plan_view { LoadView, PlanView }
+import ./products
+import ./scene {
+  allow, change_tank, fill, hire, manager, new_product, new_tank, next_day, read_gauge, restart,
+  test_tank, today, tomorrow, undo, with_server,
+}
 
 with scenarios
 with keys.Keys, KeyChecks = scene.test_keys()
@@ -140,8 +147,8 @@ test "tomorrow's plan stays good while today's is followed, even if today's is s
     _ = (fill(1, 20_000, "5"), ["40", "4"].map(fat => new_product(fat)))
     expect put_plan(today, [(1, 1_800)]).status() == 200
     _ = (read_gauge(1, 2_900), fill(new_tank("milk", 1_000), 1_000, "5"))
-    _ = manager().put("/tanks/2", `{"name":"Tank 2","kind":"skim","capacity_kg":2100}`)
-    _ = manager().put("/tanks/3", `{"name":"Tank 3","kind":"cream","capacity_kg":80}`)
+    change_tank(2, "skim", 2_100)
+    change_tank(3, "cream", 80)
 
     promised = put_plan(tomorrow, [(2, 1_893)])
     expect is_good(promised) and not is_good(read_plan(today))
@@ -173,7 +180,7 @@ test "the accepted steps come back when a mistaken reading is undone" {
     expect read_plan(today).int_at("steps.0.separation.from_tank_id") == 4
 
     _ = read_gauge(4, 4_990)
-    expect manager().post("/movements/{mistake}/undo", `{"note":"Misread"}`).status() == 201
+    _ = undo(mistake)
     expect read_plan(today).body == accepted.body
   })
 }
@@ -181,8 +188,7 @@ test "the accepted steps come back when a mistaken reading is undone" {
 // Richest first would separate the new milk, and fill the cream tank before it had enough skim.
 test "a plan stays good when the morning's milk goes into another tank" {
   with_dairy(() => {
-    smaller = `{"name":"Tank 3","kind":"cream","capacity_kg":500}`
-    expect manager().put("/tanks/3", smaller).status() == 200
+    change_tank(3, "cream", 500)
     (other, orders) = (new_tank("milk", 20_000), [(new_product("0.05"), 4_400)])
     accepted = put_plan(tomorrow, orders)
 
@@ -197,8 +203,7 @@ test "a plan stays good when the morning's milk goes into another tank" {
 
 test "steps that are kept when a plan is set again still draw on the same tanks" {
   with_dairy(() => {
-    smaller = `{"name":"Tank 3","kind":"cream","capacity_kg":500}`
-    expect manager().put("/tanks/3", smaller).status() == 200
+    change_tank(3, "cream", 500)
     orders = [(2, 7_000)]
     accepted = put_plan(today, orders)
 
@@ -211,8 +216,7 @@ test "steps that are kept when a plan is set again still draw on the same tanks"
 
 test "richer milk in a second silo doesn't get skim refused" {
   with_dairy(() => {
-    smaller = `{"name":"Tank 3","kind":"cream","capacity_kg":500}`
-    expect manager().put("/tanks/3", smaller).status() == 200
+    change_tank(3, "cream", 500)
     (_, skim) = (fill(new_tank("milk", 20_000), 5_000, "5.5"), new_product("0.05"))
     expect refusal_of(skim, 5_000) == short(skim, 500, "room")
 
@@ -508,10 +512,8 @@ test "however short today's plan is, following it leaves tomorrow's as it was sh
   with_morning(morning, none, () => {
     if put_what_can_be_made(today, wishes.0) is none { return }
     _ = (read_gauge(1, 0), read_gauge(4, silos[0].0), read_gauge(5, silos[1].0))
-    for (id, kind, kg) in [(2, "skim", 5 * room_kg.0), (3, "cream", Int(room_kg.1))] {
-      setup = json.object().text("name", kind).text("kind", kind).int("capacity_kg", kg)
-      expect manager().put("/tanks/{id}", setup.finish()).status() == 200
-    }
+    change_tank(2, "skim", 5 * room_kg.0)
+    change_tank(3, "cream", room_kg.1)
 
     if put_what_can_be_made(tomorrow, wishes.1) is some((_, promised)) {
       finish_today(() => expect_tomorrow(promised))
@@ -526,10 +528,7 @@ type Change = gauge(GaugedKg) | sample(MilkFat) | delivery(OrderKg, MilkFat)
 fn make(change: Change) {
   match change {
     :gauge(kg) => _ = read_gauge(1, kg)
-    :sample(fat) => {
-      found = json.encode(Analysis { fat_percent: Percent.units(fat), protein_percent: 3.3 })
-      expect manager().post("/tanks/1/test", found).status() == 201
-    }
+    :sample(fat) => expect test_tank(1, "{Percent.units(fat)}").status() == 201
     :delivery(kg, fat) => _ = fill(1, kg, "{Percent.units(fat)}")
   }
 }
@@ -567,11 +566,7 @@ test "whatever has changed, steps that a read shows as good are kept as accepted
 
 // The silos only take 5,000 kg, so some loads won't fit. Returns each day's deliveries.
 fn expect_loads(drawn: [[DrawnLoad; 2]; 2]) -> List<List<LoadView>> {
-  for id in [4, 5] {
-    setup = json.object().text("name", "Silo {id}").text("kind", "milk").int("capacity_kg", 5_000)
-    expect manager().put("/tanks/{id}", setup.finish()).status() == 200
-  }
-
+  for id in [4, 5] { change_tank(id, "milk", 5_000) }
   List.filled_by(2, at => {
     listed = List.filled_by(2, i => LoadView {
       day: Date { year: 2027, month: 3, day: 1 + at },
@@ -768,13 +763,9 @@ fn with_tight_days(dairy: TightDairy, scene: fn(Wish)) {
 
 // For a while the separator can't use this silo, so reads may find other steps.
 fn read_without(silo: Silo, reads_tomorrow: Bool) {
-  for kind in ["cream", "milk"] {
-    setup = json.object().text("name", "Silo {silo}").text("kind", kind).int("capacity_kg", 5_000)
-    expect manager().put("/tanks/{silo}", setup.finish()).status() == 200
-    if kind == "cream" {
-      _ = read_plan(if reads_tomorrow { tomorrow } else { today })
-    }
-  }
+  change_tank(silo, "cream", 5_000)
+  _ = read_plan(if reads_tomorrow { tomorrow } else { today })
+  change_tank(silo, "milk", 5_000)
 }
 
 test "a list that was shown as good keeps both days good to its end, whatever has been read since" (
@@ -820,10 +811,7 @@ type Slip =
 fn book(slip: Slip) -> Int? {
   reply = match slip {
     :gauge(silo, kg) => return read_gauge(silo, kg)
-    :sample(silo, fat) => manager().post("/tanks/{silo}/test", json.encode(Analysis {
-      fat_percent: Percent.units(fat),
-      protein_percent: 3.3,
-    }))
+    :sample(silo, fat) => test_tank(silo, "{Percent.units(fat)}")
     :batch(silo, kg) => manager()
       .post("/batches", "\{\"product_id\":1,\"draws\":[\{\"tank_id\":{silo},\"kg\":{kg}}]}")
     :unloading(kg, fat) => fill(1, kg, "{Percent.units(fat)}")
@@ -859,7 +847,7 @@ test "once mistakes are undone, each plan that was good is as it was, whoever re
         id
       })
 
-      for id in reverse mistakes { _ = scene.undo(id) }
+      for id in reverse mistakes { _ = undo(id) }
       for at, plan in read_both() {
         if is_good(before[at]) { expect plan.body == before[at].body }
       }
@@ -963,7 +951,7 @@ test "a read doesn't blame old cream on the milk either" {
     _ = fill(3, 100, "40")
     day = each(today, tomorrow)
     expect put_plan(day, [(3, 90), (4, 700)]).status() == 200
-    _ = manager().post("/tanks/3/test", `{"fat_percent":38,"protein_percent":3.3}`)
+    _ = test_tank(3, "38")
     expect read_plan(day).json_at("shortfalls") == short(3, 90, "room")
   })
 }
@@ -981,8 +969,7 @@ test "rich cream in the separator's tank is let down to a target that's past the
 
 test "an order that's larger than the skim tank is made in rounds" {
   with_dairy(() => {
-    smaller = `{"name":"Tank 2","kind":"skim","capacity_kg":900}`
-    expect manager().put("/tanks/2", smaller).status() == 200
+    change_tank(2, "skim", 900)
     plan = put_plan(today, [(new_product("0.05"), 2_250)])
     expect plan.status() == 200 and plan.int_at("steps.size") == 6
     for at, (separated, packed) in [(1_000, 900), (1_000, 900), (500, 450)] {

@@ -5,10 +5,15 @@ import tasks
 import server/scenarios { Reply, wait }
 import ./batches { Draw, NewBatch }
 import ./core/milk { Kg }
-import ./plan_scene { delete_plan, log_all, log_next, log_step, post_step, put_plan, read_plan }
-import ./plan_scene { filled, summary, plain, shortfalls, steps_in }
-import ./scene { allow, fill, hire, manager, new_product, new_tank, today, tomorrow, with_server }
+import ./plan_scene {
+  delete_plan, filled, log_all, log_next, log_step, plain, post_step, put_plan, read_plan,
+  shortfalls, steps_in, summary,
+}
 import ./plan_view { StepView }
+import ./scene {
+  allow, change_tank, fill, hire, manager, new_product, new_tank, today, tomorrow, undo,
+  with_server,
+}
 
 with scenarios
 with keys.Keys, KeyChecks = scene.test_keys()
@@ -107,7 +112,7 @@ test "a plan aims at all that's left of an order, and an undo opens one again" {
     second = pack(whole, 1, 1_005, 1_000)
     expect filled(read_plan(today)) == [true]
       and read_plan(today).json_at("orders.0.made_kg") == "1995.000"
-    expect manager().post("/movements/{second}/undo", `{"note":"Mislabeled"}`).status() == 201
+    _ = undo(second)
     expect filled(read_plan(today)) == [false] and summary(read_plan(today)) == ["pack 1005 from 1"]
   })
 }
@@ -130,7 +135,7 @@ test "with no allowance, a plan asks for the last few kilograms" {
 
     last = pack(whole, 1, 12, 12)
     expect filled(read_plan(today)) == [true]
-    _ = manager().post("/movements/{last}/undo", `{"note":"Not made"}`)
+    _ = undo(last)
     allow(whole, 1)
     expect filled(read_plan(today)) == [true] and summary(read_plan(today)).is_empty()
   })
@@ -143,8 +148,7 @@ const skim = 3
 // The skim tank only takes 900 kg, which is what a tonne of milk gives. Skim's allowance is 5%.
 fn with_small_skim_tank(scene: fn()) {
   with_dairy(() => {
-    smaller = `{"name":"Tank 2","kind":"skim","capacity_kg":900}`
-    expect manager().put("/tanks/2", smaller).status() == 200
+    change_tank(2, "skim", 900)
     allow(new_product("0.05"), 5)
     scene()
   })
@@ -186,7 +190,7 @@ test "a filled order's last batch stays while another order needs the room that 
       log_next(accepted.size - 3)
       expect filled(read_plan(today)) == [true, true] and summary(read_plan(today)).is_empty()
     } else {
-      _ = manager().put("/tanks/2", `{"name":"Tank 2","kind":"skim","capacity_kg":918}`)
+      change_tank(2, "skim", 918)
       expect summary(read_plan(today)) == ["separate 1020 from 1", "pack 102 from 3"]
     }
   })
@@ -434,7 +438,7 @@ fn can_do_without(steps: [StepView], product_id: Int) -> Bool {
     logged.push(reply.int_at("id"))
   }
 
-  for id in reverse logged { _ = scene.undo(id) }
+  for id in reverse logged { _ = undo(id) }
   not is_refused
 }
 

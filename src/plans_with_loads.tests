@@ -4,12 +4,12 @@ import keys
 import tasks
 import server/scenarios { Reply, wait }
 import ./plan_scene { finish_today, log_step, put_plan, read_plan, steps_in, summary }
-import ./plan_view { ShortfallView, StepView }
+import ./plan_view { ShortfallView }
 import ./scene {
-  Expected, deliveries_of, put_deliveries, read_deliveries, statuses, usual_deliveries,
+  Expected, cancel, collect, deliveries_of, enter_test, fill, held, hire, manager, new_product,
+  new_tank, next_day, put_deliveries, read_deliveries, restart, statuses, tested_collection, today,
+  tomorrow, undo, unload_into, usual_deliveries, with_server,
 }
-import ./scene { cancel, collect, enter_test, fill, held, hire, manager, new_product, new_tank }
-import ./scene { next_day, restart, tested_collection, today, tomorrow, unload_into, with_server }
 
 with scenarios
 with keys.Keys, KeyChecks = scene.test_keys()
@@ -242,7 +242,7 @@ test "a plan's loads can come in any order, and an undo brings one back" {
     expect summary(read_plan(today)) == usual_steps[2..]
     expect statuses(today) == ["unloaded", "unloaded"]
 
-    expect manager().post("/movements/{unloading}/undo", `{"note":"Too soon"}`).status() == 201
+    _ = undo(unloading)
     expect statuses(today) == ["tested", "unloaded"]
     expect read_plan(today).body == waiting.body
   })

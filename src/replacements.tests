@@ -3,8 +3,9 @@ import keys
 import tasks
 import server/scenarios { Reply, TestClient }
 import ./plan_scene { put_plan, read_plan }
-import ./scene { today, tomorrow }
-import ./scene { allow, fill, hire, manager, new_product, new_tank, next_day, undo, with_server }
+import ./scene {
+  allow, fill, hire, manager, new_product, new_tank, next_day, today, tomorrow, undo, with_server,
+}
 
 with scenarios
 with keys.Keys, KeyChecks = scene.test_keys()

@@ -33,10 +33,21 @@ pub fn hire(role: Str, name: Str = "someone") -> TestClient {
   with_token("{role} {id}", manager().post("/accounts/{id}/token", "").text_at("token"))
 }
 
+fn tank_body(id: Int, kind: Str, capacity_kg: Int) -> Text {
+  json.object()
+    .text("name", "Tank {id}")
+    .text("kind", kind)
+    .int("capacity_kg", capacity_kg)
+    .finish()
+}
+
 pub fn new_tank(kind: Str, capacity_kg: Int) -> Int {
-  name = "Tank {manager().get("/tanks").int_at("items.size") + 1}"
-  body = json.object().text("name", name).text("kind", kind).int("capacity_kg", capacity_kg)
-  manager().post("/tanks", body.finish()).int_at("id")
+  id = manager().get("/tanks").int_at("items.size") + 1
+  manager().post("/tanks", tank_body(id, kind, capacity_kg)).int_at("id")
+}
+
+pub fn change_tank(id: Int, kind: Str, capacity_kg: Int) {
+  expect manager().put("/tanks/{id}", tank_body(id, kind, capacity_kg)).status() == 200
 }
 
 pub fn new_product(fat_percent: Str) -> Int {
@@ -58,9 +69,16 @@ pub fn collect(farm: Str, kg: Int) -> Int {
 }
 
 // The laboratory finds this much fat, and 3.3% of protein.
+fn analysis(fat_percent: Str) -> Text {
+  `{"protein_percent":3.3,"fat_percent":` + fat_percent + "}"
+}
+
 pub fn enter_test(collection_id: Int, fat_percent: Str) {
-  analysis = `{"protein_percent":3.3,"fat_percent":` + fat_percent + "}"
-  expect manager().post("/collections/{collection_id}/test", analysis).status() == 200
+  expect manager().post("/collections/{collection_id}/test", analysis(fat_percent)).status() == 200
+}
+
+pub fn test_tank(tank_id: Int, fat_percent: Str) -> Reply {
+  manager().post("/tanks/{tank_id}/test", analysis(fat_percent))
 }
 
 pub fn cancel(collection_id: Int) {
