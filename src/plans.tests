@@ -2,23 +2,22 @@ import json
 import keys
 import sql
 import tasks
-import time { Date }
 import server/db { Schema }
 import server/scenarios { Reply, wait }
 import server/test_db
 import ./access { Role }
 import ./batches { NewBatch }
 import ./core/milk { Kg, Percent }
-import ./core/samples { DrawnLoad, LeftoverKg, MilkFat, Morning, OrderKg, SmallKg, usual }
+import ./core/samples { MilkFat, Morning, OrderKg, SmallKg, usual }
 import ./core/schedule { Separator }
+import ./dairies { AllowedUnits, Wish, put_what_can_be_made, with_morning, with_small_last_batches }
 import ./database
 import ./main
 import ./operations { Separation }
 import ./plan_scene {
   Line, delete_plan, expect_tomorrow, filled, finish_today, follow, is_good, log_step, plan_body,
-  post_step, put_plan, read_both, read_plan, shortfalls, steps_in,
+  post_step, put_plan, read_both, read_plan, steps_in,
 }
-import ./plan_view { LoadView, PlanView }
 import ./products
 import ./scene {
   allow, change_tank, fill, hire, manager, new_product, new_tank, next_day, read_gauge, restart,
@@ -403,24 +402,6 @@ test "people who read a plan at once are all shown the steps that are kept" {
 
 // ## Two drawn days
 
-type Wish = (OrderKg, OrderKg, LeftoverKg)
-
-// Puts the plan, cut down by its shortfalls until it's accepted. Returns the orders and the plan.
-fn put_what_can_be_made(day: Str, wish: Wish) -> (List<Line>, Reply)? {
-  var orders: List<Line> = [(1, wish.0), (2, wish.1), (3, wish.2)]
-  loop {
-    orders.retain(order => order.1 > 0)
-    if orders.is_empty() { return none }
-    reply = put_plan(day, orders)
-    if reply.status() == 200 { return (orders, reply) }
-    for found in shortfalls(reply) {
-      for edit order in orders {
-        if order.0 == found.product_id { order.1 -= found.short_kg.units.ceil_div(1_000) }
-      }
-    }
-  }
-}
-
 // Follows the plan, and expects that each order was made in full, within its batches' rounding, and
 // that nothing was lost.
 fn make_in_full(day: Str, orders: [Line], accepted: Reply, meanwhile: fn()) {
@@ -443,21 +424,6 @@ fn make_in_full(day: Str, orders: [Line], accepted: Reply, meanwhile: fn()) {
         + report.int_at("giveaway.{at}.missing_fat_grams")
       <= draws
   }
-}
-
-// The silos are tanks 1, 4 and 5.
-fn with_morning(morning: Morning, room_kg: (SmallKg, SmallKg)?, scene: fn()) {
-  with_server(() => {
-    for tank in [samples.tank_of(1, :milk, 1_500, 3.917)] + morning.tanks(room_kg) {
-      id = new_tank(tank.kind.name, tank.capacity / 1_000)
-      if milk.as_percent(tank.contents.fat, tank.contents.grams) is some(fat) {
-        _ = fill(id, tank.contents.grams / 1_000, "{fat}")
-      }
-    }
-
-    _ = ["3.5", "0.1", "38"].map(fat => new_product(fat))
-    scene()
-  })
 }
 
 test "today's plan and tomorrow's can both be followed, and make just what was ordered" (
@@ -558,182 +524,6 @@ test "whatever has changed, steps that a read shows as good are kept as accepted
     next_day()
     if is_good(second) {
       follow(tomorrow, second, () => {})
-    }
-  })
-}
-
-// ## Two drawn days with deliveries
-
-// The silos only take 5,000 kg, so some loads won't fit. Returns each day's deliveries.
-fn expect_loads(drawn: [[DrawnLoad; 2]; 2]) -> List<List<LoadView>> {
-  for id in [4, 5] { change_tank(id, "milk", 5_000) }
-  List.filled_by(2, at => {
-    listed = List.filled_by(2, i => LoadView {
-      day: Date { year: 2027, month: 3, day: 1 + at },
-      farm: "Farm {i}",
-      kg: milk.kg(drawn[at][i].0 * 1_000),
-      fat_percent: Percent.units(drawn[at][i].1),
-      tank_id: drawn[at][i].2,
-    })
-
-    expect_these(listed)
-    listed
-  })
-}
-
-fn expect_these(listed: [LoadView]) {
-  items = listed.map(
-    load => json.object()
-      .text("farm", load.farm)
-      .put("kg", load.kg)
-      .put("fat_percent", load.fat_percent)
-      .int("tank_id", load.tank_id)
-      .finish()
-  )
-
-  body = "\{\"deliveries\":[{items.join(",")}]}"
-  expect scene.put_deliveries("{listed[0].day}", body).status() == 200
-}
-
-fn loads_in(plan: Reply) -> List<LoadView> {
-  steps_in(plan).filter_map(step => if step is :delivery(load) { some(load) } else { none })
-}
-
-// The books refuse any step that overdraws a tank or overfills one, and any second unloading.
-test "both days' plans can be followed with their loads, and neither counts the other's" (
-  morning: Morning,
-  room_kg: (SmallKg, SmallKg)?,
-  drawn: [[DrawnLoad; 2]; 2],
-  wishes: (Wish, Wish),
-  loses_milk: Bool,
-  is_unloaded_early: Bool,
-) {
-  set_time_limit(5m)
-  with_morning(morning, room_kg, () => {
-    _ = (read_gauge(1, 100), expect_loads(drawn))
-    is_planned = put_what_can_be_made(today, wishes.0) is not none
-    if loses_milk { _ = read_gauge(1, 0) }
-    (_, promised) = put_what_can_be_made(tomorrow, wishes.1) else return
-    if is_planned {
-      expect not loads_in(read_plan(today)).any(load => loads_in(promised).has(load))
-      finish_today(() => expect_tomorrow(promised))
-    }
-
-    // Today's loads have to be collected today, even if they're for tomorrow.
-    for load in loads_in(promised).filter(load => load.day.day == 1).reversed() {
-      id = scene.tested_collection(load.kg.units / 1_000, "{load.fat_percent}", load.farm)
-      if is_unloaded_early {
-        expect scene.unload_into(manager(), id, load.tank_id).status() == 201
-      }
-    }
-
-    rest = read_plan(tomorrow)
-    come = if is_unloaded_early { loads_in(promised).count(load => load.day.day == 1) } else { 0 }
-    expect steps_in(rest) == steps_in(promised)[come..]
-    next_day()
-    follow(tomorrow, rest, () => {})
-  })
-}
-
-test "a refusal's more milk gets the plan accepted, and a kilogram less doesn't" (
-  morning: Morning,
-  room_kg: (SmallKg, SmallKg)?,
-  drawn: [[DrawnLoad; 2]; 2],
-  wishes: (Wish, Wish),
-  is_today: Bool,
-) {
-  set_time_limit(5m)
-  with_morning(morning, room_kg, () => {
-    (day, listed) = ([tomorrow, today][Int(is_today)], expect_loads(drawn)[1 - Int(is_today)])
-    if not is_today { _ = put_what_can_be_made(today, wishes.0) }
-    orders: List<Line> = [(1, 2 * wishes.1.0), (2, wishes.1.1), (3, 1 + wishes.1.2)]
-    refused = put_plan(day, orders)
-    more_kg = json.parse(refused.body).at("more_milk_kg").opt_int() else return
-
-    for (kg, status) in [(more_kg - 1, 409), (more_kg, 200)] {
-      larger = LoadView { ..listed[1], kg: milk.kg(listed[1].kg.units + kg * 1_000) }
-      expect_these([listed[0], larger])
-      expect put_plan(day, orders).status() == status
-    }
-  })
-}
-
-// ## Two drawn days with allowances
-
-// Cuts each order that takes several batches, so that its last is only a kilogram or so.
-fn with_small_last_batches(orders: [Line], plan: Reply) -> List<Line> {
-  orders.map(((id, kg)) => {
-    sizes = steps_in(plan).filter_map(step => {
-      :batch(batch) = step else return none
-      if batch.product_id == id { some(batch.draws.sum(draw => draw.kg.units)) } else { none }
-    })
-
-    (id, if sizes.size > 1 { sizes[..sizes.size - 1].sum() / 1_000 + 1 } else { kg })
-  })
-}
-
-type AllowedUnits = Int where 0 <= it <= 5_000
-
-test "whenever today's orders are filled, both days' good plans stay good" (
-  morning: Morning,
-  room_kg: (SmallKg, SmallKg),
-  wishes: (Wish, Wish),
-  allowed: [AllowedUnits; 3],
-  loses_milk: Bool,
-) {
-  set_time_limit(5m)
-  expect_good_with_allowances(morning, room_kg, wishes, allowed, loses_milk)
-}
-
-// The lean milk takes two rounds or more, and its last batch may make room for the cream's run.
-test "both days' good plans stay good when an order is filled and the skim tank is full" (
-  skim_room: SmallKg,
-  cream_kg: LeftoverKg,
-  later: Wish,
-  loses_milk: Bool,
-) {
-  set_time_limit(5m)
-  morning = Morning { skim: (0, none), cream: (0, none), silos: [(5_000, 4_000), (5_000, 3_500)] }
-  wishes: (Wish, Wish) = ((1, 2_000, cream_kg), later)
-  expect_good_with_allowances(morning, (skim_room, 200), wishes, [0, 5_000, 0], loses_milk)
-}
-
-fn expect_good_with_allowances(
-  morning: Morning,
-  room_kg: (SmallKg, SmallKg),
-  wishes: (Wish, Wish),
-  allowed: [AllowedUnits],
-  loses_milk: Bool,
-) {
-  with_morning(morning, room_kg, () => {
-    for at, units in allowed { allow(at + 1, products.Allowance.units(units)) }
-    (orders, first) = put_what_can_be_made(today, wishes.0) else return
-    _ = put_plan(today, with_small_last_batches(orders, first))
-    if loses_milk { _ = read_gauge(1, 0) }
-    is_promised = put_what_can_be_made(tomorrow, wishes.1) is not none
-
-    var before = read_plan(today)
-    while not steps_in(before).is_empty() {
-      log_step(steps_in(before)[0])
-      plan = read_plan(today)
-      expect is_good(plan) or not is_good(before)
-      expect is_good(read_plan(tomorrow)) == is_promised
-
-      unmet = shortfalls(plan)
-      for order in json.decode<PlanView>(plan.body).orders {
-        least = order.kg.units * (100_000 - allowed[order.product_id - 1])
-        expect order.filled == (order.made_kg.units * 100_000 >= least)
-        if not order.filled { continue }
-        expect not unmet.any(each => each.product_id == order.product_id)
-
-        // Only steps that were already shown may still pack it, and only for a good plan's sake.
-        if steps_in(plan)
-            .any(step => step is :batch(made) and made.product_id == order.product_id) {
-          expect steps_in(plan) == steps_in(before)[1..] and (is_promised or is_good(plan))
-        }
-      }
-
-      before = plan
     }
   })
 }

@@ -5,13 +5,16 @@ import tasks
 import server/scenarios { Reply, wait }
 import ./batches { Draw, NewBatch }
 import ./core/milk { Kg }
+import ./core/samples { LeftoverKg, Morning, SmallKg }
+import ./dairies { AllowedUnits, Wish, put_what_can_be_made, with_morning, with_small_last_batches }
 import ./plan_scene {
-  delete_plan, filled, log_all, log_next, log_step, plain, post_step, put_plan, read_plan,
+  delete_plan, filled, is_good, log_all, log_next, log_step, plain, post_step, put_plan, read_plan,
   shortfalls, steps_in, summary,
 }
-import ./plan_view { StepView }
+import ./plan_view { PlanView, StepView }
+import ./products { Allowance }
 import ./scene {
-  allow, change_tank, fill, hire, manager, new_product, new_tank, today, tomorrow, undo,
+  allow, change_tank, fill, hire, manager, new_product, new_tank, read_gauge, today, tomorrow, undo,
   with_server,
 }
 
@@ -463,5 +466,71 @@ test "a filled order only has a batch if the other steps can't be taken without 
     }
 
     expect read_plan(today).body == shown.body
+  })
+}
+
+// ## Two drawn days with allowances
+
+test "whenever today's orders are filled, both days' good plans stay good" (
+  morning: Morning,
+  room_kg: (SmallKg, SmallKg),
+  wishes: (Wish, Wish),
+  allowed: [AllowedUnits; 3],
+  loses_milk: Bool,
+) {
+  set_time_limit(5m)
+  expect_good_with_allowances(morning, room_kg, wishes, allowed, loses_milk)
+}
+
+// The lean milk takes two rounds or more, and its last batch may make room for the cream's run.
+test "both days' good plans stay good when an order is filled and the skim tank is full" (
+  skim_room: SmallKg,
+  cream_kg: LeftoverKg,
+  later: Wish,
+  loses_milk: Bool,
+) {
+  set_time_limit(5m)
+  morning = Morning { skim: (0, none), cream: (0, none), silos: [(5_000, 4_000), (5_000, 3_500)] }
+  wishes: (Wish, Wish) = ((1, 2_000, cream_kg), later)
+  expect_good_with_allowances(morning, (skim_room, 200), wishes, [0, 5_000, 0], loses_milk)
+}
+
+fn expect_good_with_allowances(
+  morning: Morning,
+  room_kg: (SmallKg, SmallKg),
+  wishes: (Wish, Wish),
+  allowed: [AllowedUnits],
+  loses_milk: Bool,
+) {
+  with_morning(morning, room_kg, () => {
+    for at, units in allowed { allow(at + 1, Allowance.units(units)) }
+    (orders, first) = put_what_can_be_made(today, wishes.0) else return
+    _ = put_plan(today, with_small_last_batches(orders, first))
+    if loses_milk { _ = read_gauge(1, 0) }
+    is_promised = put_what_can_be_made(tomorrow, wishes.1) is not none
+
+    var before = read_plan(today)
+    while not steps_in(before).is_empty() {
+      log_step(steps_in(before)[0])
+      plan = read_plan(today)
+      expect is_good(plan) or not is_good(before)
+      expect is_good(read_plan(tomorrow)) == is_promised
+
+      unmet = shortfalls(plan)
+      for order in json.decode<PlanView>(plan.body).orders {
+        least = order.kg.units * (100_000 - allowed[order.product_id - 1])
+        expect order.filled == (order.made_kg.units * 100_000 >= least)
+        if not order.filled { continue }
+        expect not unmet.any(each => each.product_id == order.product_id)
+
+        // Only steps that were already shown may still pack it, and only for a good plan's sake.
+        if steps_in(plan)
+            .any(step => step is :batch(made) and made.product_id == order.product_id) {
+          expect steps_in(plan) == steps_in(before)[1..] and (is_promised or is_good(plan))
+        }
+      }
+
+      before = plan
+    }
   })
 }

@@ -2,13 +2,19 @@
 import json
 import keys
 import tasks
+import time { Date }
 import server/scenarios { Reply, wait }
-import ./plan_scene { finish_today, log_step, put_plan, read_plan, steps_in, summary }
-import ./plan_view { ShortfallView }
+import ./core/milk { Percent }
+import ./core/samples { DrawnLoad, Morning, SmallKg }
+import ./dairies { Wish, put_what_can_be_made, with_morning }
+import ./plan_scene {
+  Line, expect_tomorrow, finish_today, follow, log_step, put_plan, read_plan, steps_in, summary,
+}
+import ./plan_view { LoadView, ShortfallView }
 import ./scene {
-  Expected, cancel, collect, deliveries_of, enter_test, fill, held, hire, manager, new_product,
-  new_tank, next_day, put_deliveries, read_deliveries, restart, statuses, tested_collection, today,
-  tomorrow, undo, unload_into, usual_deliveries, with_server,
+  Expected, cancel, change_tank, collect, deliveries_of, enter_test, fill, held, hire, manager,
+  new_product, new_tank, next_day, put_deliveries, read_deliveries, read_gauge, restart, statuses,
+  tested_collection, today, tomorrow, undo, unload_into, usual_deliveries, with_server,
 }
 
 with scenarios
@@ -380,5 +386,101 @@ test "people who read both days at once, while a load comes, never see it twice"
     })
 
     expect summary(read_plan(tomorrow)) == promised[1..]
+  })
+}
+
+// ## Two drawn days with deliveries
+
+// The silos only take 5,000 kg, so some loads won't fit. Returns each day's deliveries.
+fn expect_loads(drawn: [[DrawnLoad; 2]; 2]) -> List<List<LoadView>> {
+  for id in [4, 5] { change_tank(id, "milk", 5_000) }
+  List.filled_by(2, at => {
+    listed = List.filled_by(2, i => LoadView {
+      day: Date { year: 2027, month: 3, day: 1 + at },
+      farm: "Farm {i}",
+      kg: milk.kg(drawn[at][i].0 * 1_000),
+      fat_percent: Percent.units(drawn[at][i].1),
+      tank_id: drawn[at][i].2,
+    })
+
+    put_loads(listed)
+    listed
+  })
+}
+
+fn put_loads(listed: [LoadView]) {
+  items = listed.map(
+    load => json.object()
+      .text("farm", load.farm)
+      .put("kg", load.kg)
+      .put("fat_percent", load.fat_percent)
+      .int("tank_id", load.tank_id)
+      .finish()
+  )
+
+  body = "\{\"deliveries\":[{items.join(",")}]}"
+  expect put_deliveries("{listed[0].day}", body).status() == 200
+}
+
+fn loads_in(plan: Reply) -> List<LoadView> {
+  steps_in(plan).filter_map(step => if step is :delivery(load) { some(load) } else { none })
+}
+
+// The books refuse any step that overdraws a tank or overfills one, and any second unloading.
+test "both days' plans can be followed with their loads, and neither counts the other's" (
+  morning: Morning,
+  room_kg: (SmallKg, SmallKg)?,
+  drawn: [[DrawnLoad; 2]; 2],
+  wishes: (Wish, Wish),
+  loses_milk: Bool,
+  is_unloaded_early: Bool,
+) {
+  set_time_limit(5m)
+  with_morning(morning, room_kg, () => {
+    _ = (read_gauge(1, 100), expect_loads(drawn))
+    is_planned = put_what_can_be_made(today, wishes.0) is not none
+    if loses_milk { _ = read_gauge(1, 0) }
+    (_, promised) = put_what_can_be_made(tomorrow, wishes.1) else return
+    if is_planned {
+      expect not loads_in(read_plan(today)).any(load => loads_in(promised).has(load))
+      finish_today(() => expect_tomorrow(promised))
+    }
+
+    // Today's loads have to be collected today, even if they're for tomorrow.
+    for load in loads_in(promised).filter(load => load.day.day == 1).reversed() {
+      id = tested_collection(load.kg.units / 1_000, "{load.fat_percent}", load.farm)
+      if is_unloaded_early {
+        expect unload_into(manager(), id, load.tank_id).status() == 201
+      }
+    }
+
+    rest = read_plan(tomorrow)
+    come = if is_unloaded_early { loads_in(promised).count(load => load.day.day == 1) } else { 0 }
+    expect steps_in(rest) == steps_in(promised)[come..]
+    next_day()
+    follow(tomorrow, rest, () => {})
+  })
+}
+
+test "a refusal's more milk gets the plan accepted, and a kilogram less doesn't" (
+  morning: Morning,
+  room_kg: (SmallKg, SmallKg)?,
+  drawn: [[DrawnLoad; 2]; 2],
+  wishes: (Wish, Wish),
+  is_today: Bool,
+) {
+  set_time_limit(5m)
+  with_morning(morning, room_kg, () => {
+    (day, listed) = ([tomorrow, today][Int(is_today)], expect_loads(drawn)[1 - Int(is_today)])
+    if not is_today { _ = put_what_can_be_made(today, wishes.0) }
+    orders: List<Line> = [(1, 2 * wishes.1.0), (2, wishes.1.1), (3, 1 + wishes.1.2)]
+    refused = put_plan(day, orders)
+    more_kg = json.parse(refused.body).at("more_milk_kg").opt_int() else return
+
+    for (kg, status) in [(more_kg - 1, 409), (more_kg, 200)] {
+      larger = LoadView { ..listed[1], kg: milk.kg(listed[1].kg.units + kg * 1_000) }
+      put_loads([listed[0], larger])
+      expect put_plan(day, orders).status() == status
+    }
   })
 }
