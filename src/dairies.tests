@@ -1,9 +1,10 @@
 // Dairies that the server's tests of plans start from, and orders to draw for them.
 import server/scenarios { Reply }
-import ./core/milk
-import ./core/samples { LeftoverKg, Morning, OrderKg, SmallKg }
-import ./plan_scene { Line, put_plan, shortfalls, steps_in }
-import ./scene { fill, new_product, new_tank, with_server }
+import ./batches { Draw, NewBatch }
+import ./core/milk { Kg, Percent }
+import ./core/samples { LeftoverKg, MilkFat, Morning, OrderKg, SmallKg }
+import ./plan_scene { Line, post_step, put_plan, read_plan, shortfalls, steps_in }
+import ./scene { fill, new_product, new_tank, read_gauge, test_tank, today, with_server }
 
 // ## Drawn dairies
 
@@ -52,4 +53,31 @@ pub fn with_small_last_batches(orders: [Line], plan: Reply) -> List<Line> {
 
     (id, if sizes.size > 1 { sizes[..sizes.size - 1].sum() / 1_000 + 1 } else { kg })
   })
+}
+
+pub type Change =
+  | gauge(OrderKg)
+  | sample(MilkFat)
+  | batch(SmallKg)
+  | unloading(OrderKg, MilkFat)  // Always into tank 1.
+  | next_step                    // Of today's plan.
+
+// Changes what's in the silo. Returns the movement's id, unless there's none.
+pub fn make(change: Change, silo: Int) -> Int? {
+  reply = match change {
+    :gauge(kg) => return read_gauge(silo, kg)
+    :sample(fat) => test_tank(silo, "{Percent.units(fat)}")
+    :batch(kg) => post_step(:batch(NewBatch {
+      product_id: 1,
+      draws: [Draw { tank_id: silo, kg: Kg.units(kg * 1_000) }],
+    }))
+    :unloading(kg, fat) => fill(1, kg, "{Percent.units(fat)}")
+    :next_step => {
+      plan = read_plan(today)
+      if plan.status() == 404 { return none }
+      post_step(try steps_in(plan).first())
+    }
+  }
+
+  if reply.status() == 201 { reply.int_at("id") } else { none }
 }

@@ -10,13 +10,15 @@ import ./batches { NewBatch }
 import ./core/milk { Kg, Percent }
 import ./core/samples { MilkFat, Morning, OrderKg, SmallKg, usual }
 import ./core/schedule { Separator }
-import ./dairies { AllowedUnits, Wish, put_what_can_be_made, with_morning, with_small_last_batches }
+import ./dairies {
+  AllowedUnits, Change, Wish, make, put_what_can_be_made, with_morning, with_small_last_batches,
+}
 import ./database
 import ./main
 import ./operations { Separation }
 import ./plan_scene {
   Line, delete_plan, expect_tomorrow, filled, finish_today, follow, is_good, log_step, plan_body,
-  post_step, put_plan, read_both, read_plan, steps_in,
+  put_plan, read_both, read_plan, steps_in,
 }
 import ./products
 import ./scene {
@@ -487,18 +489,6 @@ test "however short today's plan is, following it leaves tomorrow's as it was sh
   })
 }
 
-type GaugedKg = Int where 1_400 <= it <= 2_000
-type Change = gauge(GaugedKg) | sample(MilkFat) | delivery(OrderKg, MilkFat)
-
-// Changes what's in tank 1.
-fn make(change: Change) {
-  match change {
-    :gauge(kg) => _ = read_gauge(1, kg)
-    :sample(fat) => expect test_tank(1, "{Percent.units(fat)}").status() == 201
-    :delivery(kg, fat) => _ = fill(1, kg, "{Percent.units(fat)}")
-  }
-}
-
 test "whatever has changed, steps that a read shows as good are kept as accepted ones are" (
   morning: Morning,
   room_kg: (SmallKg, SmallKg)?,
@@ -510,7 +500,7 @@ test "whatever has changed, steps that a read shows as good are kept as accepted
   set_time_limit(5m)
   with_morning(morning, room_kg, () => {
     _ = (put_what_can_be_made(today, wishes.0), put_what_can_be_made(tomorrow, wishes.1))
-    make(change)
+    expect make(change, 1) is not none or change is :next_step
     client = hire(reader.name)
     (second, first) = (read_plan(tomorrow, client), read_plan(today, client))
     if not is_good(first) { return }
@@ -590,29 +580,9 @@ test "a list that was shown as good keeps both days good to its end, whatever ha
 
 // ## Two drawn days with mistakes
 
-type Slip =
-  | gauge(Silo, OrderKg)
-  | sample(Silo, MilkFat)
-  | batch(Silo, SmallKg)
-  | unloading(SmallKg, MilkFat)
-  | next_step
-
-// Returns the movement's id, unless it's refused.
-fn book(slip: Slip) -> Int? {
-  reply = match slip {
-    :gauge(silo, kg) => return read_gauge(silo, kg)
-    :sample(silo, fat) => test_tank(silo, "{Percent.units(fat)}")
-    :batch(silo, kg) => manager()
-      .post("/batches", "\{\"product_id\":1,\"draws\":[\{\"tank_id\":{silo},\"kg\":{kg}}]}")
-    :unloading(kg, fat) => fill(1, kg, "{Percent.units(fat)}")
-    :next_step => post_step(try steps_in(read_plan(today)).first())
-  }
-
-  if reply.status() == 201 { reply.int_at("id") } else { none }
-}
-
-// Some real work, and then one or two mistakes. Each says whether the read after it is tomorrow's.
-data Spell { work: Slip?, mistake: (Slip, Bool), another: (Slip, Bool)? }
+// Some real work, and then one or two mistakes.
+data Spell { work: (Change, Silo)?, mistake: Mistake, another: Mistake? }
+data Mistake { change: Change, silo: Silo, reads_tomorrow: Bool }
 
 test "once mistakes are undone, each plan that was good is as it was, whoever read it meanwhile" (
   dairy: TightDairy,
@@ -628,11 +598,11 @@ test "once mistakes are undone, each plan that was good is as it was, whoever re
     _ = put_what_can_be_made(tomorrow, later)
 
     for spell in spells {
-      if spell.work is some(slip) { _ = book(slip) }
+      if spell.work is some((change, silo)) { _ = make(change, silo) }
       before = read_both()
       mistakes = [some(spell.mistake), spell.another].filter_map(drawn => {
-        (slip, reads_tomorrow) = try drawn
-        id = book(slip)
+        Mistake { change, silo, reads_tomorrow } = try drawn
+        id = make(change, silo)
         _ = read_plan(if reads_tomorrow { tomorrow } else { today })
         id
       })
