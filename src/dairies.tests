@@ -2,11 +2,45 @@
 import server/scenarios { Reply }
 import ./batches { Draw, NewBatch }
 import ./core/milk { Kg, Percent }
-import ./core/samples { LeftoverKg, MilkFat, Morning, OrderKg, SmallKg }
-import ./plan_scene { Line, post_step, put_plan, read_plan, shortfalls, steps_in }
-import ./scene { fill, new_product, new_tank, read_gauge, test_tank, today, with_server }
+import ./core/samples { LeftoverKg, MilkFat, Morning, OrderKg, SmallKg, SomeKg }
+import ./plan_scene { Line, post_step, put_plan, read_plan, shortfalls, steps_in, summary }
+import ./scene { fill, new_product, new_tank, read_gauge, test_tank, today, tomorrow, with_server }
+
+// Tank 1 has ten tonnes of milk, which would give one of cream. The products are whole milk,
+// semi-skimmed and cream.
+pub fn with_usual_dairy(scene: fn()) {
+  with_server(() => {
+    _ = (new_tank("milk", 20_000), new_tank("skim", 10_000), new_tank("cream", 2_000))
+    _ = (fill(1, 10_000, "4.045"), ["3.5", "1.7", "40"].map(fat => new_product(fat)))
+    scene()
+  })
+}
+
+// The silos are tanks 1 and 4. Each is given as its kilograms and its percentage of fat.
+pub fn with_silos(skim_kg: Int, cream_kg: Int, silos: [(Int, Str)], scene: fn()) {
+  with_server(() => {
+    _ = (new_tank("milk", 20_000), new_tank("skim", skim_kg), new_tank("cream", cream_kg))
+    _ = new_tank("milk", 20_000)
+    for at, (kg, fat) in silos { _ = fill(1 + 3 * at, kg, fat) }
+    scene()
+  })
+}
+
+// Today's plan separates tank 1. If it separated tank 4, the skim tank would have no room left for
+// tomorrow's.
+pub fn with_two_silos(scene: fn()) {
+  with_silos(3_000, 2_000, [(6_000, "4.8"), (6_000, "3.3")], () => {
+    _ = new_product("12")
+    expect summary(put_plan(today, [(1, 1_000)]))[0] == "separate 1721 from 1"
+    expect summary(put_plan(tomorrow, [(1, 900)]))[0] == "separate 1548 from 1"
+    scene()
+  })
+}
 
 // ## Drawn dairies
+
+// The kilograms that are ordered of each product.
+pub type Wish = (OrderKg, OrderKg, LeftoverKg)
 
 // The silos are tanks 1, 4 and 5.
 pub fn with_morning(morning: Morning, room_kg: (SmallKg, SmallKg)?, scene: fn()) {
@@ -23,7 +57,26 @@ pub fn with_morning(morning: Morning, room_kg: (SmallKg, SmallKg)?, scene: fn())
   })
 }
 
-pub type Wish = (OrderKg, OrderKg, LeftoverKg)
+pub type Silo = Int where 4 <= it <= 5
+
+// The silos differ in richness and the skim tank is small, so it matters which is separated.
+pub data TightDairy {
+  rich: RichFat,
+  lean: LeanFat,
+  skim_room: SmallKg,
+  wish: (OrderKg, OrderKg, SmallKg),
+}
+
+pub type RichFat = Int where 4_500 <= it <= 6_000
+pub type LeanFat = Int where 3_000 <= it <= 4_000
+
+pub fn with_tight_days(dairy: TightDairy, scene: fn(Wish)) {
+  silos: [(SomeKg, MilkFat); 2] = [(5_000, dairy.rich), (5_000, dairy.lean)]
+  morning = Morning { skim: (0, none), cream: (0, none), silos }
+  with_morning(morning, (dairy.skim_room, 200), () => {
+    scene((dairy.wish.0, dairy.wish.1, dairy.wish.2 / 4))
+  })
+}
 
 // Puts the plan, cut down by its shortfalls until it's accepted. Returns the orders and the plan.
 pub fn put_what_can_be_made(day: Str, wish: Wish) -> (List<Line>, Reply)? {

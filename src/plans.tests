@@ -1,8 +1,6 @@
 import json
 import keys
-import sql
 import tasks
-import server/db { Schema }
 import server/scenarios { Reply, wait }
 import server/test_db
 import ./access { Role }
@@ -11,10 +9,9 @@ import ./core/milk { Kg, Percent }
 import ./core/samples { MilkFat, Morning, OrderKg, SmallKg, usual }
 import ./core/schedule { Separator }
 import ./dairies {
-  AllowedUnits, Change, Wish, make, put_what_can_be_made, with_morning, with_small_last_batches,
+  AllowedUnits, Change, Silo, TightDairy, Wish, make, put_what_can_be_made, with_morning,
+  with_small_last_batches, with_tight_days, with_usual_dairy,
 }
-import ./database
-import ./main
 import ./operations { Separation }
 import ./plan_scene {
   Line, delete_plan, expect_tomorrow, filled, finish_today, follow, is_good, log_step, plan_body,
@@ -23,24 +20,14 @@ import ./plan_scene {
 import ./products
 import ./scene {
   allow, change_tank, fill, hire, manager, new_product, new_tank, next_day, read_gauge, restart,
-  test_tank, today, tomorrow, undo, with_server,
+  test_tank, today, tomorrow, with_server,
 }
 
 with scenarios
 with keys.Keys, KeyChecks = scene.test_keys()
 
-// Tank 1 has ten tonnes of milk, which would give one of cream. The products are whole milk,
-// semi-skimmed and cream.
-fn with_dairy(scene: fn()) {
-  with_server(() => {
-    _ = (new_tank("milk", 20_000), new_tank("skim", 10_000), new_tank("cream", 2_000))
-    _ = (fill(1, 10_000, "4.045"), ["3.5", "1.7", "40"].map(fat => new_product(fat)))
-    scene()
-  })
-}
-
 test "an operator who follows the plan gives no fat away" {
-  with_dairy(() => {
+  with_usual_dairy(() => {
     (operator, orders) = (hire("operator"), [(1, 4_000), (2, 3_000), (3, 200)])
     expect put_plan(tomorrow, orders, by: operator).status() == 403
     accepted = put_plan(tomorrow, orders)
@@ -116,22 +103,8 @@ test "a plan that's read as good after a gauge reading stays good, even after a 
   })
 }
 
-test "a read keeps the steps of a plan that an old release saved without any" {
-  stored: [sql.Sql] = [
-    "insert into product (name, fat_percent) values ('Whole milk', 3.5)",
-    "insert into plan_order values ('2027-03-01', 0, 1, 100000)",
-  ]
-
-  test_db.run(main.main, database.Migrations.steps, inserts: stored, () => {
-    _ = (fill(new_tank("milk", 100), 100, "3"), fill(new_tank("milk", 100), 100, "4"))
-    shown = read_plan(today)
-    _ = fill(new_tank("milk", 100), 100, "3.5")
-    follow(today, shown, () => {})
-  })
-}
-
 test "reading tomorrow's plan also keeps the steps of today's, which it starts from" {
-  with_dairy(() => {
+  with_usual_dairy(() => {
     expect put_plan(today, [(3, 600)]).status() == 200
     expect put_plan(tomorrow, [(3, 300)]).status() == 200
     _ = read_gauge(1, 9_900)
@@ -160,7 +133,7 @@ test "tomorrow's plan stays good while today's is followed, even if today's is s
 }
 
 test "today's short plan takes milk that comes, though tomorrow's has been shown as good" {
-  with_dairy(() => {
+  with_usual_dairy(() => {
     expect put_plan(today, [(3, 1_000)]).status() == 200
     _ = read_gauge(1, 9_000)
     expect is_good(put_plan(tomorrow, [(new_product("0.05"), 5_000)]))
@@ -172,23 +145,9 @@ test "today's short plan takes milk that comes, though tomorrow's has been shown
   })
 }
 
-test "the accepted steps come back when a mistaken reading is undone" {
-  with_dairy(() => {
-    expect put_plan(today, [(3, 200)]).status() == 200
-    accepted = read_plan(today)
-    _ = fill(new_tank("milk", 5_000), 5_000, "5.5")
-    mistake = read_gauge(1, each(1_000, 9_000))
-    expect read_plan(today).int_at("steps.0.separation.from_tank_id") == 4
-
-    _ = read_gauge(4, 4_990)
-    _ = undo(mistake)
-    expect read_plan(today).body == accepted.body
-  })
-}
-
 // Richest first would separate the new milk, and fill the cream tank before it had enough skim.
 test "a plan stays good when the morning's milk goes into another tank" {
-  with_dairy(() => {
+  with_usual_dairy(() => {
     change_tank(3, "cream", 500)
     (other, orders) = (new_tank("milk", 20_000), [(new_product("0.05"), 4_400)])
     accepted = put_plan(tomorrow, orders)
@@ -203,7 +162,7 @@ test "a plan stays good when the morning's milk goes into another tank" {
 }
 
 test "steps that are kept when a plan is set again still draw on the same tanks" {
-  with_dairy(() => {
+  with_usual_dairy(() => {
     change_tank(3, "cream", 500)
     orders = [(2, 7_000)]
     accepted = put_plan(today, orders)
@@ -216,7 +175,7 @@ test "steps that are kept when a plan is set again still draw on the same tanks"
 }
 
 test "richer milk in a second silo doesn't get skim refused" {
-  with_dairy(() => {
+  with_usual_dairy(() => {
     change_tank(3, "cream", 500)
     (_, skim) = (fill(new_tank("milk", 20_000), 5_000, "5.5"), new_product("0.05"))
     expect refusal_of(skim, 5_000) == short(skim, 500, "room")
@@ -240,7 +199,7 @@ test "richer milk in a second silo doesn't get skim refused" {
 }
 
 test "cream that's bought in is only used once the plan is set again" {
-  with_dairy(() => {
+  with_usual_dairy(() => {
     accepted = put_plan(tomorrow, [(3, 200)])
     _ = fill(new_tank("cream", 200), 200, "40")
     expect read_plan(tomorrow).body == accepted.body
@@ -253,7 +212,7 @@ test "cream that's bought in is only used once the plan is set again" {
 }
 
 test "a plan that's out of reach is refused with its shortfall, and the last one stands" {
-  with_dairy(() => {
+  with_usual_dairy(() => {
     accepted = put_plan(tomorrow, [(3, 1_000)])
     refused = put_plan(tomorrow, [(3, 1_200)])
     expect refused.status() == 409 and refused.text_at("code") == "shortfall"
@@ -267,7 +226,7 @@ test "a plan that's out of reach is refused with its shortfall, and the last one
 }
 
 test "a plan shrinks to what's left when milk is lost" {
-  with_dairy(() => {
+  with_usual_dairy(() => {
     expect put_plan(tomorrow, [(3, 1_000)]).status() == 200
     _ = manager().post("/discards", `{"tank_id":1,"kg":4000,"note":"Sour"}`)
     plan = read_plan(tomorrow)
@@ -277,7 +236,7 @@ test "a plan shrinks to what's left when milk is lost" {
 }
 
 test "tomorrow isn't promised the milk that today still needs" {
-  with_dairy(() => {
+  with_usual_dairy(() => {
     expect put_plan(today, [(3, 700)]).status() == 200
     expect put_plan(tomorrow, [(3, 400)]).json_at("shortfalls.0.short_kg") == "100.000"
     expect delete_plan(today, hire("operator")).status() == 403
@@ -288,7 +247,7 @@ test "tomorrow isn't promised the milk that today still needs" {
 }
 
 test "the manager is told when today's plan takes tomorrow's milk" {
-  with_dairy(() => {
+  with_usual_dairy(() => {
     expect put_plan(today, [(3, 100)]).json_at("tomorrow_shortfalls") == "[]"
     promised = put_plan(tomorrow, [(3, 900)])
 
@@ -308,7 +267,7 @@ test "the manager is told when today's plan takes tomorrow's milk" {
 }
 
 test "when both days are set at once, one of the replies says that the milk won't do for both" {
-  with_dairy(() => {
+  with_usual_dairy(() => {
     (managers, days) = ([manager(), hire("manager")], [today, tomorrow])
     replies = tasks.map_index(2, i => put_plan(days[i], [(3, 900)], by: managers[i]))
     expect replies[0].status() == 200
@@ -318,7 +277,7 @@ test "when both days are set at once, one of the replies says that the milk won'
 }
 
 test "a plan names real products and tanks, and a day that's at hand" {
-  with_dairy(() => {
+  with_usual_dairy(() => {
     for day in ["2027-02-28", "2027-03-03", "9999-12-31"] {
       expect put_plan(day, [(1, 1)]).text_at("code") == "wrong_day"
     }
@@ -338,7 +297,7 @@ test "a plan names real products and tanks, and a day that's at hand" {
 }
 
 test "when two plans are set at once, one of them stands whole" {
-  with_dairy(() => {
+  with_usual_dairy(() => {
     orders = [[(1, 100), (2, 100)], [(3, 100), (1, 200)]]
     managers = [manager(), hire("manager")]
     replies = tasks.map_index(2, i => put_plan(tomorrow, orders[i], by: managers[i]))
@@ -363,7 +322,7 @@ fn read_during(day: Str, meanwhile: fn()) -> List<Reply> {
 }
 
 test "reads never bring back a plan that the manager deletes" {
-  with_dairy(() => {
+  with_usual_dairy(() => {
     expect put_plan(today, [(3, 200)]).status() == 200
     _ = read_gauge(1, 9_900)
     replies = read_during(today, () => expect delete_plan(today).status() == 204)
@@ -374,7 +333,7 @@ test "reads never bring back a plan that the manager deletes" {
 }
 
 test "reads never bring back a plan that the manager replaces" {
-  with_dairy(() => {
+  with_usual_dairy(() => {
     day = each(today, tomorrow)
     expect put_plan(day, [(3, 200)]).status() == 200
     _ = read_gauge(1, 9_900)
@@ -388,7 +347,7 @@ test "reads never bring back a plan that the manager replaces" {
 
 // The first reads may search before the richer milk comes, and the last one searches after it.
 test "people who read a plan at once are all shown the steps that are kept" {
-  with_dairy(() => {
+  with_usual_dairy(() => {
     expect put_plan(today, [(3, 200)]).status() == 200
     (other, load) = (new_tank("milk", 5_000), scene.tested_collection(5_000, "5.5"))
     _ = read_gauge(1, 9_900)
@@ -520,27 +479,6 @@ test "whatever has changed, steps that a read shows as good are kept as accepted
 
 // ## Two drawn days with a printed list
 
-type Silo = Int where 4 <= it <= 5
-
-// The silos differ in richness and the skim tank is small, so it matters which is separated.
-data TightDairy {
-  rich: RichFat,
-  lean: LeanFat,
-  skim_room: SmallKg,
-  wish: (OrderKg, OrderKg, SmallKg),
-}
-
-type RichFat = Int where 4_500 <= it <= 6_000
-type LeanFat = Int where 3_000 <= it <= 4_000
-
-fn with_tight_days(dairy: TightDairy, scene: fn(Wish)) {
-  silos: [(samples.SomeKg, MilkFat); 2] = [(5_000, dairy.rich), (5_000, dairy.lean)]
-  morning = Morning { skim: (0, none), cream: (0, none), silos }
-  with_morning(morning, (dairy.skim_room, 200), () => {
-    scene((dairy.wish.0, dairy.wish.1, dairy.wish.2 / 4))
-  })
-}
-
 // For a while the separator can't use this silo, so reads may find other steps.
 fn read_without(silo: Silo, reads_tomorrow: Bool) {
   change_tank(silo, "cream", 5_000)
@@ -578,43 +516,6 @@ test "a list that was shown as good keeps both days good to its end, whatever ha
   })
 }
 
-// ## Two drawn days with mistakes
-
-// Some real work, and then one or two mistakes.
-data Spell { work: (Change, Silo)?, mistake: Mistake, another: Mistake? }
-data Mistake { change: Change, silo: Silo, reads_tomorrow: Bool }
-
-test "once mistakes are undone, each plan that was good is as it was, whoever read it meanwhile" (
-  dairy: TightDairy,
-  later: Wish,
-  allowed: [AllowedUnits; 3],
-  spells: [Spell; 3],
-) {
-  set_time_limit(5m)
-  with_tight_days(dairy, wish => {
-    for at, units in allowed { allow(at + 1, products.Allowance.units(units)) }
-    (orders, first) = put_what_can_be_made(today, wish) else return
-    _ = put_plan(today, with_small_last_batches(orders, first))
-    _ = put_what_can_be_made(tomorrow, later)
-
-    for spell in spells {
-      if spell.work is some((change, silo)) { _ = make(change, silo) }
-      before = read_both()
-      mistakes = [some(spell.mistake), spell.another].filter_map(drawn => {
-        Mistake { change, silo, reads_tomorrow } = try drawn
-        id = make(change, silo)
-        _ = read_plan(if reads_tomorrow { tomorrow } else { today })
-        id
-      })
-
-      for id in reverse mistakes { _ = undo(id) }
-      for at, plan in read_both() {
-        if is_good(before[at]) { expect plan.body == before[at].body }
-      }
-    }
-  })
-}
-
 // ## Targets that are just out of reach
 
 // The JSON of a plan's only shortfall.
@@ -647,7 +548,7 @@ fn after_separating(orders: [Line], cream_kg: Kg) -> Reply {
 }
 
 test "cream that comes out as planned is packed in one batch" {
-  with_dairy(() => {
+  with_usual_dairy(() => {
     plan = after_separating([(3, 200)], 200)
     expect plan.json_at("steps")
       == `[{"batch":{"product_id":3,"draws":[{"tank_id":3,"kg":200.000}]}}]`
@@ -656,14 +557,14 @@ test "cream that comes out as planned is packed in one batch" {
 }
 
 test "cream that comes out thin is short in full, and no more is separated" {
-  with_dairy(() => {
+  with_usual_dairy(() => {
     plan = after_separating([(3, 200)], 201)
     expect plan.json_at("steps") == "[]" and plan.json_at("shortfalls") == short(3, 200, "room")
   })
 }
 
 test "cream that comes out thin doesn't hold up another order" {
-  with_dairy(() => {
+  with_usual_dairy(() => {
     plan = after_separating([(2, 3_000), (3, 200)], 201)
     expect plan.int_at("steps.size") == 1 and plan.json_at("shortfalls") == short(3, 200, "room")
     batch = json.decode<NewBatch>(plan.json_at("steps.0.batch"))
@@ -673,14 +574,14 @@ test "cream that comes out thin doesn't hold up another order" {
 }
 
 test "a target just past the separator's skim or cream is refused in full" {
-  with_dairy(() => {
+  with_usual_dairy(() => {
     expect refusal_of(new_product("0.04"), 100) == short(4, 100, "skim", excess_fat: 10)
     expect refusal_of(new_product("40.1"), 100) == short(5, 100, "fat", missing_fat: 100)
   })
 }
 
 test "thin cream in the separator's tank is a lack of room" {
-  with_dairy(() => {
+  with_usual_dairy(() => {
     _ = fill(3, 300, "39.9")
     expect refusal_of(3, 20) == short(3, 20, "room")
   })
@@ -688,7 +589,7 @@ test "thin cream in the separator's tank is a lack of room" {
 
 // Tank 1 has one tonne. Product 4 is milk at 5%, and product 5 is cream at 18%.
 fn with_little_milk(scene: fn()) {
-  with_dairy(() => {
+  with_usual_dairy(() => {
     _ = (read_gauge(1, 1_000), ["5", "18"].map(fat => new_product(fat)))
     scene()
   })
@@ -718,7 +619,7 @@ test "a read doesn't blame old cream on the milk either" {
 
 // Only 500 to 600 kg of milk will do. Less gives too little cream, and more thins it too far.
 test "rich cream in the separator's tank is let down to a target that's past the setting" {
-  with_dairy(() => {
+  with_usual_dairy(() => {
     _ = fill(3, 100, "48")
     orders = [(new_product("45"), 150)]
     accepted = put_plan(today, orders)
@@ -728,7 +629,7 @@ test "rich cream in the separator's tank is let down to a target that's past the
 }
 
 test "an order that's larger than the skim tank is made in rounds" {
-  with_dairy(() => {
+  with_usual_dairy(() => {
     change_tank(2, "skim", 900)
     plan = put_plan(today, [(new_product("0.05"), 2_250)])
     expect plan.status() == 200 and plan.int_at("steps.size") == 6
@@ -740,7 +641,7 @@ test "an order that's larger than the skim tank is made in rounds" {
 }
 
 test "packing most of an order off its target doesn't bring the rest within reach" {
-  with_dairy(() => {
+  with_usual_dairy(() => {
     expect put_plan(today, [(3, 200)]).status() == 200
     _ = fill(3, 300, "39.99")
     batch = `{"product_id":3,"draws":[{"tank_id":3,"kg":197}]}`

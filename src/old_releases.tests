@@ -1,0 +1,54 @@
+// Plans that an earlier release saved.
+import keys
+import sql
+import server/db { Schema }
+import server/scenarios
+import server/test_db
+import ./database
+import ./main
+import ./plan_scene { follow, read_plan, summary }
+import ./scene { fill, new_tank, read_gauge, today, undo }
+
+with scenarios
+with keys.Keys, KeyChecks = scene.test_keys()
+
+test "a read keeps the steps of a plan that an old release saved without any" {
+  stored: [sql.Sql] = [
+    "insert into product (name, fat_percent) values ('Whole milk', 3.5)",
+    "insert into plan_order values ('2027-03-01', 0, 1, 100000)",
+  ]
+
+  test_db.run(main.main, database.Migrations.steps, inserts: stored, () => {
+    _ = (fill(new_tank("milk", 100), 100, "3"), fill(new_tank("milk", 100), 100, "4"))
+    shown = read_plan(today)
+    _ = fill(new_tank("milk", 100), 100, "3.5")
+    follow(today, shown, () => {})
+  })
+}
+
+// The accepted steps drew on a tank that's no longer so. Those that a read found blend two others.
+const old_rows: [sql.Sql] = [
+  "insert into product (name, fat_percent) values ('Whole milk', 3.5)",
+  "insert into plan_order values ('2027-03-01', 0, 1, 100000)",
+  `
+    insert into plan_steps values ('2027-03-01',
+    '{"tanks":[{"id":1,"kind":"milk","capacity":100000,"contents":{"grams":100000,"fat":3500,"protein":0}}],
+      "orders":[{"product_id":1,"grams":100000,"fat_percent":3.5}],"choices":[{"blend":[1,100000]}]}',
+    '{"tanks":[{"id":1,"kind":"milk","capacity":100000,"contents":{"grams":100000,"fat":3000,"protein":0}},
+               {"id":2,"kind":"milk","capacity":100000,"contents":{"grams":100000,"fat":4000,"protein":0}}],
+      "orders":[{"product_id":1,"grams":100000,"fat_percent":3.5}],"choices":[{"blend":[1,100000]}]}')
+    `,
+]
+
+test "steps that an old release's read had found are still shown, and come back after an undo" {
+  test_db.run(main.main, database.Migrations.steps, inserts: old_rows, () => {
+    for fat in ["3", "4", "3.5"] { _ = fill(new_tank("milk", 100), 100, fat) }
+    found = read_plan(today)
+    expect summary(found) == ["pack 50.037 from 1, pack 49.963 from 2"]
+
+    mistake = read_gauge(1, 0)
+    expect summary(read_plan(today)) == ["pack 100 from 3"]
+    _ = undo(mistake)
+    expect read_plan(today).body == found.body
+  })
+}
