@@ -114,5 +114,29 @@ pub fn follow(day: Str, shown: Reply, meanwhile: fn()) {
   }
 }
 
+// Follows the plan, and expects that each order was made in full, within its batches' rounding, and
+// that nothing was lost.
+pub fn make_in_full(day: Str, orders: [Line], accepted: Reply, meanwhile: fn()) {
+  follow(day, accepted, meanwhile)
+  steps = steps_in(accepted)
+  report = manager().get("/report")
+  expect report.json_at("losses") == "[]" and report.int_at("giveaway.size") == orders.size
+  for at in 0..orders.size {
+    id = report.int_at("giveaway.{at}.product_id")
+    draws = steps.sum(step => if step is :batch(batch) and batch.product_id == id {
+      batch.draws.size
+    } else {
+      0
+    })
+
+    expect orders.any(
+      order => order.0 == id and report.json_at("giveaway.{at}.kg") == "{order.1}.000"
+    )
+    expect report.int_at("giveaway.{at}.given_away_fat_grams")
+        + report.int_at("giveaway.{at}.missing_fat_grams")
+      <= draws
+  }
+}
+
 // Tomorrow's plan has to read just as it did.
 pub fn expect_tomorrow(promised: Reply) { expect read_plan(tomorrow).body == promised.body }

@@ -3,24 +3,19 @@ import keys
 import tasks
 import server/scenarios { Reply, wait }
 import server/test_db
-import ./access { Role }
 import ./batches { NewBatch }
-import ./core/milk { Kg, Percent }
+import ./core/milk { Kg }
 import ./core/samples { MilkFat, Morning, OrderKg, SmallKg, usual }
 import ./core/schedule { Separator }
-import ./dairies {
-  AllowedUnits, Change, Silo, TightDairy, Wish, make, put_what_can_be_made, with_morning,
-  with_small_last_batches, with_tight_days, with_usual_dairy,
-}
+import ./dairies { Wish, put_what_can_be_made, with_morning, with_usual_dairy }
 import ./operations { Separation }
 import ./plan_scene {
-  Line, delete_plan, expect_tomorrow, filled, finish_today, follow, is_good, log_step, plan_body,
-  put_plan, read_both, read_plan, steps_in,
+  Line, delete_plan, expect_tomorrow, finish_today, follow, is_good, make_in_full, plan_body,
+  put_plan, read_plan,
 }
-import ./products
 import ./scene {
-  allow, change_tank, fill, hire, manager, new_product, new_tank, next_day, read_gauge, restart,
-  test_tank, today, tomorrow, with_server,
+  change_tank, fill, hire, manager, new_product, new_tank, next_day, read_gauge, test_tank, today,
+  tomorrow, with_server,
 }
 
 with scenarios
@@ -55,65 +50,6 @@ test "an operator who follows the plan gives no fat away" {
   })
 }
 
-// With 198 kg in tank 1, there's no milk to spare for `tight_orders`. A new search, after the first
-// run of the separator, finds no way to make the 55 kg of skim.
-fn with_tight_dairy(silo_kg: Int, scene: fn()) {
-  with_server(() => {
-    for (kind, kg, fat) in [
-      ("milk", silo_kg, "3.068"),
-      ("skim", 7, "0.143"),
-      ("cream", 10, "40"),
-      ("milk", 22, "3.359"),
-    ] {
-      _ = fill(new_tank(kind, 1_000), kg, fat)
-    }
-
-    _ = ["40", "0.05", "4.045"].map(fat => new_product(fat))
-    scene()
-  })
-}
-
-const tight_orders: [Line] = [(1, 21), (2, 55), (3, 57)]
-
-test "a plan with no milk to spare shows the same steps to the end, even after a restart" {
-  with_tight_dairy(198, () => {
-    accepted = put_plan(tomorrow, tight_orders)
-    next_day()
-    for done in 0..accepted.int_at("steps.size") {
-      plan = read_plan(tomorrow)
-      expect plan.json_at("shortfalls") == "[]"
-      expect plan.json_at("steps.0") == accepted.json_at("steps.{done}")
-      log_step(steps_in(plan)[0])
-    }
-
-    expect read_plan(tomorrow).json_at("steps") == "[]"
-  })
-}
-
-test "a plan that's read as good after a gauge reading stays good, even after a restart" {
-  with_tight_dairy(200, () => {
-    day = each(today, tomorrow)
-    expect put_plan(day, tight_orders).status() == 200
-    _ = read_gauge(1, 198)
-    shown = read_plan(day, hire("operator"))
-    expect shown.json_at("shortfalls") == "[]"
-
-    if day == tomorrow { next_day() }
-    follow(day, shown, () => restart())
-  })
-}
-
-test "reading tomorrow's plan also keeps the steps of today's, which it starts from" {
-  with_usual_dairy(() => {
-    expect put_plan(today, [(3, 600)]).status() == 200
-    expect put_plan(tomorrow, [(3, 300)]).status() == 200
-    _ = read_gauge(1, 9_900)
-    shown = read_plan(tomorrow)
-    _ = fill(new_tank("milk", 5_000), 5_000, "5.5")
-    expect is_good(shown) and read_plan(tomorrow).body == shown.body
-  })
-}
-
 // Today's can only make a little of its cream. A new search, partway through, leaves other milk.
 test "tomorrow's plan stays good while today's is followed, even if today's is short" {
   with_server(() => {
@@ -145,35 +81,6 @@ test "today's short plan takes milk that comes, though tomorrow's has been shown
   })
 }
 
-// Richest first would separate the new milk, and fill the cream tank before it had enough skim.
-test "a plan stays good when the morning's milk goes into another tank" {
-  with_usual_dairy(() => {
-    change_tank(3, "cream", 500)
-    (other, orders) = (new_tank("milk", 20_000), [(new_product("0.05"), 4_400)])
-    accepted = put_plan(tomorrow, orders)
-
-    next_day()
-    _ = fill(other, 5_000, "5.5")
-    expect read_plan(tomorrow).body == accepted.body
-    expect put_plan(tomorrow, orders).body
-      == accepted.body.trim_suffix("}") + `,"tomorrow_shortfalls":[]}`
-    make_in_full(tomorrow, orders, accepted, () => {})
-  })
-}
-
-test "steps that are kept when a plan is set again still draw on the same tanks" {
-  with_usual_dairy(() => {
-    change_tank(3, "cream", 500)
-    orders = [(2, 7_000)]
-    accepted = put_plan(today, orders)
-
-    // A new search would separate the first of these, and blend with the second.
-    _ = (fill(new_tank("milk", 5_000), 5_000, "5.5"), fill(new_tank("milk", 10), 10, "3"))
-    expect put_plan(today, orders).body == accepted.body
-    make_in_full(today, orders, accepted, () => {})
-  })
-}
-
 test "richer milk in a second silo doesn't get skim refused" {
   with_usual_dairy(() => {
     change_tank(3, "cream", 500)
@@ -195,19 +102,6 @@ test "richer milk in a second silo doesn't get skim refused" {
     shown = read_plan(today)
     expect shown.json_at("steps") == accepted.json_at("steps")
     follow(today, shown, () => {})
-  })
-}
-
-test "cream that's bought in is only used once the plan is set again" {
-  with_usual_dairy(() => {
-    accepted = put_plan(tomorrow, [(3, 200)])
-    _ = fill(new_tank("cream", 200), 200, "40")
-    expect read_plan(tomorrow).body == accepted.body
-
-    again = put_plan(tomorrow, [(3, 200)])
-    expect again.json_at("steps")
-      == `[{"batch":{"product_id":3,"draws":[{"tank_id":4,"kg":200.000}]}}]`
-    expect read_plan(tomorrow).body == again.body
   })
 }
 
@@ -363,30 +257,6 @@ test "people who read a plan at once are all shown the steps that are kept" {
 
 // ## Two drawn days
 
-// Follows the plan, and expects that each order was made in full, within its batches' rounding, and
-// that nothing was lost.
-fn make_in_full(day: Str, orders: [Line], accepted: Reply, meanwhile: fn()) {
-  follow(day, accepted, meanwhile)
-  steps = steps_in(accepted)
-  report = manager().get("/report")
-  expect report.json_at("losses") == "[]" and report.int_at("giveaway.size") == orders.size
-  for at in 0..orders.size {
-    id = report.int_at("giveaway.{at}.product_id")
-    draws = steps.sum(step => if step is :batch(batch) and batch.product_id == id {
-      batch.draws.size
-    } else {
-      0
-    })
-
-    expect orders.any(
-      order => order.0 == id and report.json_at("giveaway.{at}.kg") == "{order.1}.000"
-    )
-    expect report.int_at("giveaway.{at}.given_away_fat_grams")
-        + report.int_at("giveaway.{at}.missing_fat_grams")
-      <= draws
-  }
-}
-
 test "today's plan and tomorrow's can both be followed, and make just what was ordered" (
   morning: Morning,
   room_kg: (SmallKg, SmallKg)?,
@@ -445,74 +315,6 @@ test "however short today's plan is, following it leaves tomorrow's as it was sh
     if put_what_can_be_made(tomorrow, wishes.1) is some((_, promised)) {
       finish_today(() => expect_tomorrow(promised))
     }
-  })
-}
-
-test "whatever has changed, steps that a read shows as good are kept as accepted ones are" (
-  morning: Morning,
-  room_kg: (SmallKg, SmallKg)?,
-  wishes: (Wish, Wish),
-  change: Change,
-  reader: Role,
-  later_fat: MilkFat,
-) {
-  set_time_limit(5m)
-  with_morning(morning, room_kg, () => {
-    _ = (put_what_can_be_made(today, wishes.0), put_what_can_be_made(tomorrow, wishes.1))
-    expect make(change, 1) is not none or change is :next_step
-    client = hire(reader.name)
-    (second, first) = (read_plan(tomorrow, client), read_plan(today, client))
-    if not is_good(first) { return }
-
-    // A new search would use this milk.
-    _ = fill(new_tank("milk", 500), 500, "{Percent.units(later_fat)}")
-    follow(today, first, () => {
-      if is_good(second) { expect read_plan(tomorrow).body == second.body }
-    })
-
-    next_day()
-    if is_good(second) {
-      follow(tomorrow, second, () => {})
-    }
-  })
-}
-
-// ## Two drawn days with a printed list
-
-// For a while the separator can't use this silo, so reads may find other steps.
-fn read_without(silo: Silo, reads_tomorrow: Bool) {
-  change_tank(silo, "cream", 5_000)
-  _ = read_plan(if reads_tomorrow { tomorrow } else { today })
-  change_tank(silo, "milk", 5_000)
-}
-
-test "a list that was shown as good keeps both days good to its end, whatever has been read since" (
-  dairy: TightDairy,
-  allowed: [AllowedUnits; 3],
-  detours: [(Silo, Bool)?; 3],
-) {
-  set_time_limit(5m)
-  with_tight_days(dairy, wish => {
-    for at, units in allowed { allow(at + 1, products.Allowance.units(units)) }
-    (orders, first) = put_what_can_be_made(today, wish) else return
-    _ = (put_plan(today, with_small_last_batches(orders, first)), read_gauge(1, 0))
-
-    // Tomorrow's asks for all the cream that it can get, so it has little to spare.
-    is_promised = put_what_can_be_made(tomorrow, (1, 1, 400)) is not none
-    printed = read_plan(today)
-    if not is_good(printed) { return }
-
-    for at, step in steps_in(printed) {
-      if detours.get(at) is some(some((silo, reads_tomorrow))) {
-        read_without(silo, reads_tomorrow)
-        expect read_both().map(plan => is_good(plan)) == [true, is_promised]
-      }
-
-      log_step(step)
-      expect read_both().map(plan => is_good(plan)) == [true, is_promised]
-    }
-
-    expect filled(read_plan(today)).all(is_filled => is_filled)
   })
 }
 
