@@ -29,6 +29,13 @@ pub fn put_plan(
 
 pub fn delete_plan(day: Str, by: TestClient = manager()) -> Reply { by.delete("/plans/{day}") }
 
+// The shortfalls of today's plan for just this order, which has to be refused.
+pub fn refusal_of(product_id: Int, kg: Int) -> Text {
+  reply = put_plan(today, [(product_id, kg)])
+  expect reply.status() == 409
+  reply.json_at("shortfalls")
+}
+
 // ## Reading a plan
 
 pub fn read_plan(day: Str, by: TestClient = manager()) -> Reply { by.get("/plans/{day}") }
@@ -53,6 +60,18 @@ pub fn summary(reply: Reply) -> List<Text> {
 
 pub fn shortfalls(reply: Reply) -> List<ShortfallView> {
   json.decode<List<ShortfallView>>(reply.json_at("shortfalls"))
+}
+
+// The JSON of a plan's only shortfall.
+pub fn only_shortfall(
+  product_id: Int,
+  kg: Int,
+  lacks: Str,
+  missing_fat: Int = 0,
+  excess_fat: Int = 0,
+) -> Text {
+  "[\{\"product_id\":{product_id},\"short_kg\":{kg}.000,\"lacks\":\"{lacks}\",\"missing_kg\":0.000,"
+    + "\"missing_fat_grams\":{missing_fat},\"excess_fat_grams\":{excess_fat}}]"
 }
 
 pub fn filled(reply: Reply) -> List<Bool> {
