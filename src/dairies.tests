@@ -26,6 +26,9 @@ pub fn with_silos(skim_kg: Int, cream_kg: Int, silos: [(Int, Str)], scene: fn())
   })
 }
 
+// Tank 1 has ten tonnes of milk, and there's room to separate all of it. There are no products.
+pub fn with_one_silo(scene: fn()) { with_silos(20_000, 2_000, [(10_000, "4.045")], scene) }
+
 // Today's plan separates tank 1. If it separated tank 4, the skim tank would have no room left for
 // tomorrow's.
 pub fn with_two_silos(scene: fn()) {

@@ -16,7 +16,7 @@ import ./plan_scene {
 import ./products
 import ./scene {
   allow, change_tank, fill, hire, manager, new_product, new_tank, next_day, read_gauge, restart,
-  today, tomorrow, with_server,
+  test_tank, today, tomorrow, undo, with_server,
 }
 
 with scenarios
@@ -263,5 +263,44 @@ test "a list that was shown as good keeps both days good to its end, whatever ha
     }
 
     expect filled(read_plan(today)).all(is_filled => is_filled)
+  })
+}
+
+// ## Saved lists
+
+// Each list's id, and digests of what's saved for it.
+fn saved_lists() -> List<Text> {
+  rows = test_db.rows("""
+    select starts_from, left(md5(accepted::text), 8) from plan_steps order by day
+    """)
+    + test_db.rows("""
+      select list.id, starts_from, movement_id, left(md5(record::text), 8), left(md5(outline), 8)
+      from plan_showing shown join plan_list list on (list.day, list.id) = (shown.day, list_id)
+      order by shown.id
+      """)
+
+  rows.map(row => row.map(value => value else "none").join(" "))
+}
+
+// The rows are those that an earlier release wrote. If this one wrote others, it wouldn't know
+// their lists again by their ids or their outlines.
+test "lists are saved as they always were, and come back after a restart and an undo" {
+  with_two_silos(() => {
+    runs: List<Text> = ["separate 1777 from 1", "separate 1599 from 1"]
+    expect test_tank(1, "4.7").status() == 201
+    expect read_both().map(plan => summary(plan)[0]) == runs
+    mistake = read_gauge(1, 0)
+    _ = read_plan(today)
+    expect saved_lists() == [
+      "7988086497913484519 42e4e851",
+      "7988086497913484519 6c2d681b",
+      "942427531942869581 none 3 f6d6be66 25b16484",
+      "9158799045919969046 942427531942869581 3 336dca4b b2130d4c",
+      "344976077912395910 none 4 7e1cd30b 44df0c8f",
+    ]
+
+    restart()
+    _ = (undo(mistake), fill(new_tank("milk", 20_000), 5_000, "5.5"))
+    for at, plan in read_both() { expect is_good(plan) and summary(plan)[0] == runs[at] }
   })
 }

@@ -3,10 +3,10 @@ import keys
 import server/scenarios
 import ./core/samples { MilkFat, Morning, OrderKg, SmallKg, usual }
 import ./core/schedule { Separator }
-import ./dairies { Wish, put_what_can_be_made, with_morning, with_usual_dairy }
+import ./dairies { Wish, put_what_can_be_made, with_morning, with_one_silo, with_usual_dairy }
 import ./plan_scene {
-  delete_plan, expect_tomorrow, finish_today, follow, is_good, make_in_full, only_shortfall,
-  plan_body, put_plan, read_plan, refusal_of,
+  delete_plan, expect_tomorrow, finish_today, follow, is_good, log_all, make_in_full,
+  only_shortfall, plan_body, put_plan, read_plan, refusal_of, shortfalls, summary,
 }
 import ./scene {
   change_tank, fill, hire, manager, new_product, new_tank, next_day, read_gauge, today, tomorrow,
@@ -132,6 +132,30 @@ test "the manager is told when today's plan takes tomorrow's milk" {
 
     expect put_plan(today, [(3, 100)]).json_at("tomorrow_shortfalls") == "[]"
     expect_tomorrow(promised)
+  })
+}
+
+test "tomorrow's order is asked for again if it's packed today" {
+  with_one_silo(() => {
+    accepted = put_plan(tomorrow, [(new_product("4.045"), 6_000)])
+    expect summary(accepted) == ["pack 6000 from 1"]
+    log_all(accepted)
+
+    plan = read_plan(tomorrow)
+    expect plan.json_at("orders.0.made_kg") == "0.000"
+    expect summary(plan) == ["pack 4000 from 1", "short 2000"]
+      and shortfalls(plan)[0].lacks == :milk
+  })
+}
+
+test "deleting today's plan can leave tomorrow's short" {
+  with_one_silo(() => {
+    expect is_good(put_plan(today, [(new_product("0.05"), 4_500)]))
+    expect is_good(put_plan(tomorrow, [(new_product("40"), 500)], separator: none))
+    expect delete_plan(today).status() == 204
+
+    plan = read_plan(tomorrow)
+    expect summary(plan) == ["short 500"] and shortfalls(plan)[0].lacks == :fat
   })
 }
 

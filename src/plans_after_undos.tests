@@ -2,10 +2,12 @@
 import keys
 import server/scenarios { Reply }
 import ./dairies {
-  AllowedUnits, Change, Silo, TightDairy, Wish, make, put_what_can_be_made, with_silos,
-  with_small_last_batches, with_tight_days, with_two_silos, with_usual_dairy,
+  AllowedUnits, Change, Silo, TightDairy, Wish, make, put_what_can_be_made, with_one_silo,
+  with_silos, with_small_last_batches, with_tight_days, with_two_silos, with_usual_dairy,
 }
-import ./plan_scene { is_good, log_step, put_plan, read_both, read_plan, steps_in, summary }
+import ./plan_scene {
+  expect_tomorrow, is_good, log_step, put_plan, read_both, read_plan, shortfalls, steps_in, summary,
+}
 import ./products
 import ./scene {
   allow, deliveries_of, fill, hire, new_product, new_tank, put_deliveries, read_gauge, restart,
@@ -65,8 +67,29 @@ test "steps that a read had found come back too, even after a restart" {
   })
 }
 
+test "the steps from before a mistake win, until a better list from during it is begun" {
+  with_silos(3_000, 2_000, [(6_000, "4.8"), (6_000, "3.3")], () => {
+    expect is_good(put_plan(tomorrow, [(new_product("4.8"), 6_000)], separator: none))
+    accepted = put_plan(today, [(new_product("12"), 1_000)])
+    short = read_plan(tomorrow)
+    expect summary(accepted)[0] == "separate 1721 from 1"
+    expect shortfalls(short).map(each => (each.short_kg, each.lacks)) == [(2_515, :fat)]
+
+    mistake = read_gauge(1, 0)
+    seen = read_plan(today)
+    expect summary(seen)[0] == "separate 2914 from 4"
+    _ = undo(mistake)
+    expect steps_in(read_plan(today)) == steps_in(accepted)
+    expect_tomorrow(short)
+
+    log_step(steps_in(seen)[0])
+    expect is_good(read_plan(today)) and steps_in(read_plan(today)) is [:batch(_)]
+    expect summary(read_plan(tomorrow)) == ["pack 6000 from 1"]
+  })
+}
+
 test "a plan stops waiting for a load once the mistake that made it wait is undone" {
-  with_silos(20_000, 2_000, [(10_000, "4.045")], () => {
+  with_one_silo(() => {
     expected = deliveries_of([("Hill Farm", 5_000, "4.045")], tank_id: 4)
     expect put_deliveries(today, expected).status() == 200
     expect summary(put_plan(today, [(new_product("4.045"), 4_000)])) == ["pack 4000 from 1"]

@@ -4,9 +4,11 @@ import keys
 import server/scenarios { Reply }
 import ./batches { NewBatch }
 import ./core/milk { Kg }
-import ./dairies { with_usual_dairy }
+import ./dairies { with_silos, with_usual_dairy }
 import ./operations { Separation }
-import ./plan_scene { Line, make_in_full, only_shortfall, put_plan, read_plan, refusal_of }
+import ./plan_scene {
+  Line, is_good, make_in_full, only_shortfall, put_plan, read_plan, refusal_of, shortfalls, summary,
+}
 import ./scene { fill, manager, new_product, read_gauge, test_tank, today, tomorrow }
 
 with scenarios
@@ -33,6 +35,22 @@ test "a plan shrinks to what's left when milk is lost" {
     plan = read_plan(tomorrow)
     expect plan.json_at("steps.0.separation.kg") == "6000.000"
     expect plan.json_at("shortfalls.0.short_kg") == "400.000"
+  })
+}
+
+test "orders that are cut by just their shortfalls may need another cut" {
+  with_silos(20_000, 2_000, [(6_000, "3.4")], () => {
+    _ = ["4", "1.7"].map(fat => new_product(fat))
+    first = put_plan(today, [(1, 5_700), (2, 1_600)])
+    expect first.status() == 409
+    expect shortfalls(first).map(each => (each.product_id, each.short_kg)) == [(1, 1_265), (2, 35)]
+
+    second = put_plan(today, [(1, 4_435), (2, 1_565)])
+    expect second.status() == 409
+    expect shortfalls(second).map(each => (each.product_id, each.short_kg)) == [(2, 1)]
+
+    third = put_plan(today, [(1, 4_435), (2, 1_564)])
+    expect is_good(third) and summary(third)[0] == "separate 867 from 1"
   })
 }
 

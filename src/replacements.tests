@@ -2,7 +2,8 @@
 import keys
 import tasks
 import server/scenarios { Reply, TestClient }
-import ./plan_scene { put_plan, read_plan }
+import ./dairies { with_one_silo }
+import ./plan_scene { put_plan, read_plan, summary }
 import ./scene {
   allow, fill, hire, manager, new_product, new_tank, next_day, today, tomorrow, undo, with_server,
 }
@@ -90,6 +91,22 @@ test "only a batch that's been undone can be replaced, and by one batch at a tim
 
     _ = undo(second)
     expect pack(replaces: first).status() == 201
+  })
+}
+
+test "only a batch's own replacements stop it from being replaced" {
+  with_one_silo(() => {
+    expect put_plan(today, [(new_product("4.045"), 2_000)]).status() == 200
+    first = pack(500).int_at("id")
+    _ = undo(first)
+    second = pack(490, replaces: first).int_at("id")
+    _ = undo(second)
+    expect pack(480, replaces: second).status() == 201
+
+    expect pack(100, replaces: first).status() == 201
+    plan = read_plan(today)
+    expect plan.json_at("orders.0.made_kg") == "580.000" and summary(plan) == ["pack 1420 from 1"]
+    for id in [first, second] { expect_refusal(id, 409) }
   })
 }
 

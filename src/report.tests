@@ -1,7 +1,8 @@
 import keys
 import tasks
 import server/scenarios
-import ./scene { fill, held, hire, manager, new_product, new_tank, next_day, with_server }
+import ./dairies { with_one_silo }
+import ./scene { fill, held, hire, manager, new_product, new_tank, next_day, undo, with_server }
 
 with scenarios
 with keys.Keys, KeyChecks = scene.test_keys()
@@ -65,6 +66,36 @@ test "the manager sees where each day's fat went" {
     again = manager().get("/report?to=2027-03-01")
     expect again.json_at("balance") == first.json_at("balance")
     expect again.int_at("giveaway.0.given_away_fat_grams") == 300
+  })
+}
+
+// Separates a tonne, which gives 900 kg of skim.
+fn separate(cream_kg: Int) -> Int {
+  record(
+    "/separations",
+    """
+      \{"from_tank_id":1,"kg":1000,"skim_tank_id":2,"skim_kg":900,"skim_fat_percent":0.05,
+       "cream_tank_id":3,"cream_kg":{cream_kg}}
+      """,
+  )
+}
+
+fn expect_only_loss(kg: Str, fat_grams: Int) {
+  report = manager().get("/report")
+  expect report.int_at("losses.size") == 1 and report.json_at("losses.0.lost.kg") == kg
+  expect report.int_at("losses.0.lost.fat_grams") == fat_grams
+}
+
+test "spilled cream is lost as whole milk, unless it's logged as a discard" {
+  with_one_silo(() => {
+    spilled = separate(cream_kg: 50)
+    expect_only_loss("50.000", 2_023)
+    expect manager().get("/tanks/3").json_at("contents.fat_percent") == "75.954"
+
+    _ = (undo(spilled), separate(cream_kg: 100))
+    _ = record("/discards", `{"tank_id":3,"kg":50,"note":"Spilled"}`)
+    expect_only_loss("50.000", 20_000)
+    expect manager().get("/tanks/3").json_at("contents.fat_percent") == "40.000"
   })
 }
 
