@@ -188,15 +188,18 @@ pub fn separators_for(_manager: Staff<Text>) -> sql.Writable<Separators, sql.Eve
   Separators.rows()
 }
 
-pub type Steps {}
+pub type AcceptedLists {}
 
-Steps is tables.Shared {
+AcceptedLists is tables.Shared {
   name = "plan_steps"
   fixed = ["accepted"]
 }
 
-pub fn steps() -> sql.Rows<Steps> { Steps.rows().read_only() }
-pub fn steps_for(_manager: Staff<Text>) -> sql.Writable<Steps, sql.Everyone> { Steps.rows() }
+pub fn accepted_lists() -> sql.Rows<AcceptedLists> { AcceptedLists.rows().read_only() }
+
+pub fn accepted_lists_for(_manager: Staff<Text>) -> sql.Writable<AcceptedLists, sql.Everyone> {
+  AcceptedLists.rows()
+}
 
 pub type Lists {}
 Lists is tables.Shared { name = "plan_list" }

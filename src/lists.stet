@@ -12,14 +12,14 @@ import server/http { Staff }
 import ./access
 import ./books
 import ./calendar
-import ./core/accepted { Accepted }
+import ./core/step_list { StepList }
 import ./core/outline { Outline, State }
 
-// A list's id follows from what's in it, so it's known before the list is saved.
-// It's withdrawn if all of its showings are.
-pub data Kept { id: Int, record: Accepted, is_withdrawn: Bool = false }
+// A list that the database has, or is about to. Its id follows from what's in it, so it's known
+// before the list is saved. It's withdrawn if all of its showings are.
+pub data KeptList { id: Int, list: StepList, is_withdrawn: Bool = false }
 
-pub fn Kept.new(take record: Accepted) -> Kept { Kept { id: record.id(), record } }
+pub fn KeptList.new(take list: StepList) -> KeptList { KeptList { id: list.id(), list } }
 
 // A list of tomorrow's starts from one of today's, unless today's had no steps left.
 pub data Showing { list_id: Int, starts_from: Int?, is_withdrawn: Bool }
@@ -27,19 +27,19 @@ pub Showing is Row
 
 // A read tries the last shown first, and any that are withdrawn after the rest. Both are in that
 // order.
-pub data History { showings: List<Showing>, lists: List<Kept>, last_movement: Int? }
+pub data History { showings: List<Showing>, lists: List<KeptList>, last_movement: Int? }
 
-pub fn History.find(self, id: Int) -> read Kept? { @lists.first_where(list => list.id == id) }
+pub fn History.find(self, id: Int) -> read KeptList? { @lists.first_where(kept => kept.id == id) }
 
 // Only an old release wrote `found`, which has the last steps that a read had found.
-data KeptSteps is Row {
-  accepted: json.AsText<Accepted>,
-  found: json.AsText<Accepted>?,
+data AcceptedRow is Row {
+  accepted: json.AsText<StepList>,
+  found: json.AsText<StepList>?,
   starts_from: Int?,
 }
 
-data SavedSteps is Row { day: Date, accepted: json.AsText<Accepted>, starts_from: Int? }
-data SavedList is Row { id: Int, record: json.AsText<Accepted> }
+data NewAcceptedRow is Row { day: Date, accepted: json.AsText<StepList>, starts_from: Int? }
+data SavedList is Row { id: Int, record: json.AsText<StepList> }
 
 // It has every showing, but only the first list, the accepted one and any that are `wanted`.
 pub fn history(edit tx: Tx, day: Date, wanted: [Int]) -> History {
@@ -60,7 +60,7 @@ pub fn history(edit tx: Tx, day: Date, wanted: [Int]) -> History {
   var records = Map.of(saved, row => (row.id, row.record.value))
 
   // A plan that was saved before steps were has no row.
-  if tx.one<KeptSteps>("select * from {access.steps()} where day = {day}") is some(put) {
+  if tx.one<AcceptedRow>("select * from {access.accepted_lists()} where day = {day}") is some(put) {
     for record in [put.found?.value, some(put.accepted.value)].filter_map(record => record) {
       showings.push(Showing {
         list_id: record.id(),
@@ -73,9 +73,9 @@ pub fn history(edit tx: Tx, day: Date, wanted: [Int]) -> History {
   }
 
   showings.sort_by(showing => showing.is_withdrawn)
-  lists = showings.filter_map(showing => Kept {
+  lists = showings.filter_map(showing => KeptList {
     id: showing.list_id,
-    record: try records.swap_remove(showing.list_id),
+    list: try records.swap_remove(showing.list_id),
     is_withdrawn: showing.is_withdrawn,
   })
 
@@ -101,24 +101,24 @@ pub fn look_up(edit tx: Tx, lookup: Lookup) -> List<Int> {
 }
 
 // `movement_id` is the last that stood when the list was worked out.
-pub fn show(edit tx: Tx, day: Date, list: Kept, starts_from: Int?, movement_id: Int?) {
+pub fn show(edit tx: Tx, day: Date, kept: KeptList, starts_from: Int?, movement_id: Int?) {
   tx.execute("""
     insert into {access.lists_to_keep()} (day, id, record, outline)
-    values ({day}, {list.id}, {json.AsText(list.record)}, {bytes.encode(list.record.outline())})
+    values ({day}, {kept.id}, {json.AsText(kept.list)}, {bytes.encode(kept.list.outline())})
     on conflict (day, id) do nothing
     """)
 
   tx.execute("""
     insert into {access.showings_to_keep()} (day, list_id, starts_from, movement_id)
-    values ({day}, {list.id}, {starts_from}, {movement_id})
+    values ({day}, {kept.id}, {starts_from}, {movement_id})
     """)
 }
 
 // The day has to have been cleared.
-pub fn accept(manager: Staff<Text>, edit tx: Tx, day: Date, record: Accepted, starts_from: Int?) {
-  tx.insert(access.steps_for(manager), SavedSteps {
+pub fn accept(manager: Staff<Text>, edit tx: Tx, day: Date, list: StepList, starts_from: Int?) {
+  tx.insert(access.accepted_lists_for(manager), NewAcceptedRow {
     day,
-    accepted: json.AsText(record),
+    accepted: json.AsText(list),
     starts_from,
   })
 }
@@ -126,7 +126,7 @@ pub fn accept(manager: Staff<Text>, edit tx: Tx, day: Date, record: Accepted, st
 // Lists take a lot of room, so this also clears those of days that are long over.
 pub fn clear(manager: Staff<Text>, edit tx: Tx, day: Date) {
   over = calendar.day_of(Clock.now() - 48h)
-  tx.execute("delete from {access.steps_for(manager)} where day = {day}")
+  tx.execute("delete from {access.accepted_lists_for(manager)} where day = {day}")
   tx.execute("delete from {access.showings_for(manager)} where day = {day} or day <= {over}")
   tx.execute("delete from {access.lists_for(manager)} where day = {day} or day <= {over}")
 }

@@ -13,7 +13,7 @@ import ./access
 import ./batches
 import ./books
 import ./calendar
-import ./core/accepted { Accepted }
+import ./core/step_list { StepList }
 import ./core/blend { Order }
 import ./core/day_plan { DayPlan }
 import ./core/loads { Load, Supply, times_in }
@@ -25,7 +25,7 @@ import ./core/shortfall
 import ./core/tank { Kind, Tank }
 import ./core/trim { Goal }
 import ./deliveries
-import ./lists { History, Kept, Lookup }
+import ./lists { History, KeptList, Lookup }
 import ./plan_view { PlanView, Progress, ShortfallView }
 import ./products
 import ./wire { PositiveKg }
@@ -50,7 +50,7 @@ pub fn add_routes(edit router: http.Router<Text>) {
 data OrderLine is Row { product_id: Int, kg: PositiveKg }
 type NewOrders = List<OrderLine> where 1 <= it.size <= max_orders
 data NewPlan is Json { orders: NewOrders, separator: Separator? = none }
-data Wanted { orders: List<OrderLine>, separator: Separator?, is_being_set: Bool = false }
+data Wanted { orders: List<OrderLine>, separator: Separator?, is_being_put: Bool = false }
 data AcceptedView is Json { plan: Flat<PlanView>, tomorrow_shortfalls: List<ShortfallView>? }
 
 // If the plan is refused, the day keeps any that it had.
@@ -58,7 +58,7 @@ fn set_plan(manager: Staff<Text>, request: http.Request, day: Date, new: NewPlan
   claim before save(_, _, _, _, saved, _) {
     last work_out(_, _) returned worked
       and worked.view.shortfalls.is_empty()
-      and saved == worked.record
+      and saved == worked.list
   }
 
   if Set.of(new.orders.map(order => order.product_id)).size < new.orders.size {
@@ -68,7 +68,7 @@ fn set_plan(manager: Staff<Text>, request: http.Request, day: Date, new: NewPlan
   var older = List<Int>()
   loop {
     facts = db.snapshot(tx => gather_new(edit tx, day, new, older))
-    Worked { view, record, starts_from, found, lookups, later_shortfalls, more_milk_kg } =
+    Worked { view, list, starts_from, found, lookups, later_shortfalls, more_milk_kg } =
       work_out(request, facts)
     if finds_more(edit older, lookups) { continue }
     if not view.shortfalls.is_empty() { return refusal(view, more_milk_kg) }
@@ -79,7 +79,7 @@ fn set_plan(manager: Staff<Text>, request: http.Request, day: Date, new: NewPlan
       }
 
       keep(edit tx, found)
-      save(manager, edit tx, day, new, record, starts_from)
+      save(manager, edit tx, day, new, list, starts_from)
     }) catch Overtaken(_) {
       continue
     }
@@ -142,8 +142,8 @@ data Work {
   day: Date,
   orders: List<Progress>,
   separator: Separator?,
-  kept: History,
-  is_being_set: Bool,
+  history: History,
+  is_being_put: Bool,
 }
 
 fn Work.left_to_make(self) -> List<Order> { plan_view.left_to_make(@orders) }
@@ -153,28 +153,28 @@ spec fn Work.is_served_by(self, planned: DayPlan, supply: Supply) -> Bool {
   planned.serves(supply, @left_to_make(), @let_off())
 }
 
-fn Work.rest_of(self, list: Kept, supply: Supply) -> DayPlan? {
+fn Work.rest_of(self, kept: KeptList, supply: Supply) -> DayPlan? {
   claim if result is some(planned) { @is_served_by(planned, supply) }
 
-  list.record.resume(supply, @left_to_make(), @separator, @let_off())
+  kept.list.resume(supply, @left_to_make(), @separator, @let_off())
 }
 
 fn Work.rest_of_last(self, supply: Supply) -> DayPlan? {
-  last = try @kept.lists.first()
+  last = try @history.lists.first()
   if last.is_withdrawn { none } else { @rest_of(last, supply) }
 }
 
 // Whether the rest of the list fits, and fills every order.
-spec fn Work.can_finish(self, list: Kept, supply: Supply) -> Bool {
-  @rest_of(list, supply) is some(rest) and rest.is_good()
+spec fn Work.can_finish(self, kept: KeptList, supply: Supply) -> Bool {
+  @rest_of(kept, supply) is some(rest) and rest.is_good()
 }
 
 // Whether someone could be following a good list that stands, or that they've begun.
 spec fn Work.is_followed(self, supply: Supply) -> Bool {
-  @kept.lists.any(
-    list => @rest_of(list, supply) is some(rest)
+  @history.lists.any(
+    kept => @rest_of(kept, supply) is some(rest)
       and rest.is_good()
-      and (not list.is_withdrawn or list.record.is_begun(rest))
+      and (not kept.is_withdrawn or kept.list.is_begun(rest))
   )
 }
 
@@ -183,15 +183,15 @@ spec fn Work.is_followed(self, supply: Supply) -> Bool {
 fn Work.resume(self, supply: Supply) -> DayPlan? {
   claim if result is some(planned) { @is_served_by(planned, supply) }
   claim if result is some(planned) and planned.is_good() {
-    @kept.lists.any(list => @can_finish(list, supply))
+    @history.lists.any(kept => @can_finish(kept, supply))
   }
 
   claim if @is_followed(supply) { result is some(planned) and planned.is_good() }
 
   var short: DayPlan? = none
-  for at, list in @kept.lists {
-    rest = @rest_of(list, supply) else continue
-    if list.is_withdrawn and not list.record.is_begun(rest) { continue }
+  for at, kept in @history.lists {
+    rest = @rest_of(kept, supply) else continue
+    if kept.is_withdrawn and not kept.list.is_begun(rest) { continue }
     if rest.is_good() { return rest }
     if at == 0 { short = rest }
   }
@@ -201,10 +201,10 @@ fn Work.resume(self, supply: Supply) -> DayPlan? {
 
 fn Work.any_good(self, supply: Supply) -> DayPlan? {
   claim if result is some(planned) { @is_served_by(planned, supply) and planned.is_good() }
-  claim (result is not none) == @kept.lists.any(list => @can_finish(list, supply))
+  claim (result is not none) == @history.lists.any(kept => @can_finish(kept, supply))
 
-  for list in @kept.lists {
-    if @rest_of(list, supply) is some(rest) and rest.is_good() { return rest }
+  for kept in @history.lists {
+    if @rest_of(kept, supply) is some(rest) and rest.is_good() { return rest }
   }
 
   none
@@ -219,10 +219,10 @@ fn Work.plan(self, supply: Supply) -> DayPlan {
     result.is_for(supply, @left_to_make())
   }
 
-  if @resume(supply) is some(kept) {
-    if not @is_being_set { return kept }
-    if kept.is_good() {
-      return day_plan.make_again(kept, @left_to_make(), @separator)
+  if @resume(supply) is some(rest) {
+    if not @is_being_put { return rest }
+    if rest.is_good() {
+      return day_plan.make_again(rest, @left_to_make(), @separator)
     }
   }
 
@@ -231,16 +231,16 @@ fn Work.plan(self, supply: Supply) -> DayPlan {
   if found.is_good() { found } else { @any_good(supply) else found }
 }
 
-// Steps that are kept need their old record, which has the tanks that their draws were found in.
-fn Work.record_of(self, planned: DayPlan) -> Accepted {
-  @kept.lists.first_where(
-    list => list.record.ends_as(planned)
-      and @rest_of(list, planned.intake.supply) is some(rest)
+// Steps that are kept need their old list, which has the tanks that their draws were found in.
+fn Work.list_of(self, planned: DayPlan) -> StepList {
+  @history.lists.first_where(
+    kept => kept.list.ends_as(planned)
+      and @rest_of(kept, planned.intake.supply) is some(rest)
       and rest.is_cut == planned.is_cut
       and rest.intake == planned.intake
       and rest.plan.schedule.steps == planned.plan.schedule.steps
-  )?.record
-    else Accepted(
+  )?.list
+    else StepList(
       planned,
       @left_to_make() + @let_off().filter(order => planned.packs(order)),
       @separator,
@@ -249,9 +249,9 @@ fn Work.record_of(self, planned: DayPlan) -> Accepted {
 
 // Whether tomorrow's plan could decide which steps are shown.
 fn Work.has_choices(self) -> Bool {
-  @kept.showings.size > 1
+  @history.showings.size > 1
     or not @let_off().is_empty()
-    or @kept.lists.any(list => list.record.is_cut)
+    or @history.lists.any(kept => kept.list.is_cut)
 }
 
 fn Work.view(self, planned: DayPlan) -> PlanView {
@@ -276,7 +276,7 @@ fn Facts.today(self) -> read Work {
 // Tomorrow's work, if today's steps have to allow for it. A manager who sets today's plan may take
 // its milk.
 fn Facts.tomorrow(self) -> read Work? {
-  if @today().is_being_set { return none }
+  if @today().is_being_put { return none }
   if @earlier is not none { return @work }
   if @later is some(tomorrow) { tomorrow } else { none }
 }
@@ -292,38 +292,38 @@ fn Facts.leaves_enough(self, todays: DayPlan) -> Bool {
 
 // Whether tomorrow's plan has to stay good when these steps are trimmed. Runs that have been kept
 // once also stay for a plan that has changed since.
-fn Facts.protects_tomorrow(self, kept: DayPlan) -> Bool {
-  @is_counted_on(kept)
-    or (kept.is_cut and @tomorrow()?.orders.is_empty() == false and @leaves_enough(kept))
+fn Facts.protects_tomorrow(self, todays: DayPlan) -> Bool {
+  @is_counted_on(todays)
+    or (todays.is_cut and @tomorrow()?.orders.is_empty() == false and @leaves_enough(todays))
 }
 
 // Several of today's lists may fit the tanks, and there's no telling which is being followed. So if
 // the usual one would leave tomorrow's plan short, this takes one that a good plan started from.
-fn Facts.todays_list(self) -> DayPlan {
+fn Facts.todays_untrimmed(self) -> DayPlan {
   claim @today().is_served_by(result, @supply)
   claim if @today().plan(@supply).is_good() { result.is_good() }
 
   usual = @today().plan(@supply)
   if @is_counted_on(usual) { return usual }
-  other = @promised_list(usual.is_good()) else return usual
+  other = @promised_steps(usual.is_good()) else return usual
   if @leaves_enough(@trimmed(usual)) { usual } else { other }
 }
 
 // The rest of a list of today's, if it and one of tomorrow's that started from it both still fit.
 // Two that were withdrawn don't displace what was shown before the mistake, until they're begun.
-fn Facts.promised_list(self, has_to_be_good: Bool) -> DayPlan? {
+fn Facts.promised_steps(self, has_to_be_good: Bool) -> DayPlan? {
   claim if result is some(rest) {
     @today().is_served_by(rest, @supply) and (rest.is_good() or not has_to_be_good)
   }
 
   (today, tomorrow) = (@today(), try @tomorrow())
   was_shown = today.left_to_make().is_empty() or today.resume(@supply) is not none
-  for showing in tomorrow.kept.showings {
-    next = tomorrow.kept.find(showing.list_id) else continue
-    first = today.kept.find(showing.starts_from else continue) else continue
+  for showing in tomorrow.history.showings {
+    next = tomorrow.history.find(showing.list_id) else continue
+    first = today.history.find(showing.starts_from else continue) else continue
     rest = today.rest_of(first, @supply) else continue
     if has_to_be_good and not rest.is_good() { continue }
-    if showing.is_withdrawn and was_shown and not first.record.is_begun(rest) { continue }
+    if showing.is_withdrawn and was_shown and not first.list.is_begun(rest) { continue }
     if tomorrow.rest_of(next, rest.leaves(@tomorrows_loads)) is not none { return rest }
   }
 
@@ -332,19 +332,19 @@ fn Facts.promised_list(self, has_to_be_good: Bool) -> DayPlan? {
 
 // Kept steps may go on packing an order that's been filled. Those are dropped, unless a plan that
 // was shown as good can't stay good without them.
-fn Facts.trimmed(self, kept: DayPlan) -> DayPlan {
-  claim identical(result, kept) or @today().is_served_by(result, kept.intake.supply)
+fn Facts.trimmed(self, todays: DayPlan) -> DayPlan {
+  claim identical(result, todays) or @today().is_served_by(result, todays.intake.supply)
 
   // Dropping steps never leaves a good plan short, today's or tomorrow's.
-  claim if kept.is_good() { result.is_good() }
-  claim if @is_counted_on(kept) and @leaves_enough(kept) { @leaves_enough(result) }
+  claim if todays.is_good() { result.is_good() }
+  claim if @is_counted_on(todays) and @leaves_enough(todays) { @leaves_enough(result) }
 
   today = @today()
-  if not kept.overruns(today.let_off()) { return kept }
+  if not todays.overruns(today.let_off()) { return todays }
 
   goal = Goal { orders: today.left_to_make(), let_off: today.let_off(), separator: today.separator }
-  if not @protects_tomorrow(kept) { return trim.trimmed(kept, goal, _ => 0, _ => true) }
-  trim.trimmed(kept, goal, other => @orders_to_search(other), other => @leaves_enough(other))
+  if not @protects_tomorrow(todays) { return trim.trimmed(todays, goal, _ => 0, _ => true) }
+  trim.trimmed(todays, goal, other => @orders_to_search(other), other => @leaves_enough(other))
 }
 
 fn Facts.orders_to_search(self, todays: DayPlan) -> Int {
@@ -354,7 +354,7 @@ fn Facts.orders_to_search(self, todays: DayPlan) -> Int {
 
 data Worked {
   view: PlanView,
-  record: Accepted,    // What to save if the plan is accepted.
+  list: StepList,      // What to save if the plan is accepted.
   starts_from: Int?,   // The list of today's that it would start from.
   found: List<Found>,  // What has to be kept before `view` is shown.
   lookups: List<Lookup>,
@@ -363,7 +363,7 @@ data Worked {
 }
 
 data Plans {
-  listed: DayPlan,  // Today's, with any steps for filled orders still in it.
+  untrimmed: DayPlan,  // Today's, with any steps for filled orders still in it.
   todays: DayPlan,
   own: DayPlan,  // That of the day that was asked for.
 }
@@ -375,7 +375,7 @@ fn Facts.plans(self) -> Plans {
     result.todays.is_good()
   }
 
-  claim if @is_counted_on(result.listed) and @leaves_enough(result.listed) {
+  claim if @is_counted_on(result.untrimmed) and @leaves_enough(result.untrimmed) {
     @leaves_enough(result.todays)
   }
 
@@ -393,10 +393,10 @@ fn Facts.plans(self) -> Plans {
     }
   }
 
-  listed = @todays_list()
-  todays = @trimmed(listed)
+  untrimmed = @todays_untrimmed()
+  todays = @trimmed(untrimmed)
   own = if @earlier is none { todays } else { @work.plan(todays.leaves(@tomorrows_loads)) }
-  Plans { listed, todays, own }
+  Plans { untrimmed, todays, own }
 }
 
 fn work_out(request: http.Request, facts: Facts) -> Worked {
@@ -419,7 +419,7 @@ fn Facts.worked(self) -> Worked {
   (found, starts_from) = @to_keep(plans)
   Worked {
     view: @work.view(plans.own),
-    record: @work.record_of(plans.own),
+    list: @work.list_of(plans.own),
     starts_from,
     found,
     lookups: @lookups(plans),
@@ -431,18 +431,18 @@ fn Facts.worked(self) -> Worked {
 // What a read of the later work would show, once this plan was accepted.
 fn Facts.later_shortfalls(self, planned: DayPlan) -> List<ShortfallView>? {
   tomorrow = try @later
-  if not planned.is_good() or not @work.is_being_set { return none }
+  if not planned.is_good() or not @work.is_being_put { return none }
   tomorrow.view(tomorrow.plan(planned.leaves(@tomorrows_loads))).shortfalls
 }
 
 fn Facts.more_milk_kg(self, planned: DayPlan) -> Int? {
-  if planned.is_good() or not @work.is_being_set { return none }
+  if planned.is_good() or not @work.is_being_put { return none }
   more_milk.more_kg(planned.intake.supply, try @last_expected, more => @work.loads_would_do(more))
 }
 
 // Whether orders that the tanks alone can't fill would be accepted.
 fn Work.loads_would_do(self, supply: Supply) -> Bool {
-  require @is_being_set
+  require @is_being_put
   claim if @plan(supply) returns planned {
     if not planner.make_plan(supply.tanks, @left_to_make(), @separator).unmet.is_empty() {
       result == planned.is_good()
@@ -462,7 +462,7 @@ fn gather_new(edit tx: Tx, day: Date, new: NewPlan, older: [Int]) -> Facts {
   gather(
     edit tx,
     day,
-    Wanted { orders: new.orders, separator: new.separator, is_being_set: true },
+    Wanted { orders: new.orders, separator: new.separator, is_being_put: true },
     older,
   )
 }
@@ -484,21 +484,21 @@ fn gather(edit tx: Tx, day: Date, wanted: Wanted, older: [Int] = []) -> Facts {
   tanks = tx.all<Tank>("select * from {access.tanks()} order by id")
   earlier = if day > today { some(saved_work(edit tx, today, older)) } else { none }
   work = work_on(edit tx, day, wanted, older)
-  later = if day == today and (wanted.is_being_set or work.has_choices()) {
+  later = if day == today and (wanted.is_being_put or work.has_choices()) {
     some(saved_work(edit tx, tomorrow, older))
   } else {
     none
   }
 
   to_come = deliveries.to_come(edit tx, today)
-  kept = [earlier, some(work), later].filter_map(each => each).flat_map(each => each.kept.lists)
+  kept = [earlier, some(work), later].filter_map(each => each).flat_map(each => each.history.lists)
   Facts {
     supply: Supply {
       tanks,
       loads: to_come.loads.filter(each => each.day <= today),
       unloaded: deliveries.unloaded(
         edit tx,
-        Set.of(kept.flat_map(list => list.record.loads())).keys(),
+        Set.of(kept.flat_map(each => each.list.loads())).keys(),
       ),
     },
     tomorrows_loads: to_come.loads.filter(each => each.day == tomorrow),
@@ -530,8 +530,8 @@ fn work_on(edit tx: Tx, day: Date, wanted: Wanted, older: [Int]) -> Work {
     day,
     orders,
     separator: wanted.separator,
-    kept: lists.history(edit tx, day, older),
-    is_being_set: wanted.is_being_set,
+    history: lists.history(edit tx, day, older),
+    is_being_put: wanted.is_being_put,
   }
 }
 
@@ -541,13 +541,13 @@ fn work_on(edit tx: Tx, day: Date, wanted: Wanted, older: [Int]) -> Work {
 fn Facts.lookups(self, plans: Plans) -> List<Lookup> {
   (today, tomorrow) = (@today(), if @earlier is none { @later } else { some(@work) })
   has_strayed = tomorrow is some(next)
-    and not next.kept.showings.is_empty()
+    and not next.history.showings.is_empty()
     and next.rest_of_last(plans.todays.leaves(@tomorrows_loads)) is none
   if not has_strayed and today.rest_of_last(@supply) is some(rest) and rest.is_good() { return [] }
 
   var found = today.lookups([@supply])
   if has_strayed and tomorrow is some(work) {
-    rests = today.kept.lists.filter_map(list => today.rest_of(list, @supply)) + [plans.todays]
+    rests = today.history.lists.filter_map(kept => today.rest_of(kept, @supply)) + [plans.todays]
     found += work.lookups(rests.map(rest => rest.leaves(@tomorrows_loads)))
   }
 
@@ -555,8 +555,8 @@ fn Facts.lookups(self, plans: Plans) -> List<Lookup> {
 }
 
 fn Work.lookups(self, supplies: [Supply]) -> List<Lookup> {
-  known = @kept.lists.map(list => list.id)
-  if @kept.showings.all(showing => known.has(showing.list_id)) { return [] }
+  known = @history.lists.map(kept => kept.id)
+  if @history.showings.all(showing => known.has(showing.list_id)) { return [] }
   states = supplies.map(supply => State(supply, @left_to_make(), @let_off()))
   [Lookup { day: @day, known, states }]
 }
@@ -572,16 +572,16 @@ fn finds_more(edit older: List<Int>, lookups: [Lookup]) -> Bool {
 // ## Keeping the steps that a read finds
 
 // `work` is as it was when the list was found.
-data Found { work: Work, list: Kept, starts_from: Int? }
+data Found { work: Work, kept: KeptList, starts_from: Int? }
 
 // A good plan's steps are kept. Tomorrow's start from today's, so those are kept with them, even if
 // today's plan is short. This also returns the id of today's list.
 fn Facts.to_keep(self, plans: Plans) -> (List<Found>, Int?) {
-  Plans { listed, todays, own } = plans
-  overran = listed.overruns(@today().let_off())
+  Plans { untrimmed, todays, own } = plans
+  overran = untrimmed.overruns(@today().let_off())
 
   // If a filled order's steps are dropped, tomorrow's have to start from what today's now leave.
-  next = if @later is some(tomorrow) and overran and @protects_tomorrow(listed) {
+  next = if @later is some(tomorrow) and overran and @protects_tomorrow(untrimmed) {
     some(tomorrow.plan(todays.leaves(@tomorrows_loads)))
   } else if not own.is_good() {
     return ([], none)
@@ -591,34 +591,39 @@ fn Facts.to_keep(self, plans: Plans) -> (List<Found>, Int?) {
     some(copy own)
   }
 
-  first = @today().list_of(todays, overran, later_loads: next?.intake.counted else [])
-  var found = @today().to_keep(first, none)
+  first = @today().kept_list_of(todays, overran, later_loads: next?.intake.counted else [])
+  var found = @today().new_showings(first, none)
   if @tomorrow() is some(tomorrow) and next is some(planned) {
-    found += tomorrow.to_keep(tomorrow.list_of(planned), first?.id)
+    found += tomorrow.new_showings(tomorrow.kept_list_of(planned), first?.id)
   }
 
   (found, first?.id)
 }
 
 // It's none if there's nothing to keep.
-fn Work.list_of(self, planned: DayPlan, overran: Bool = false, later_loads: [Load] = []) -> Kept? {
-  record = @record_of(planned).promising(later_loads, planned.intake.supply)
+fn Work.kept_list_of(
+  self,
+  planned: DayPlan,
+  overran: Bool = false,
+  later_loads: [Load] = [],
+) -> KeptList? {
+  list = @list_of(planned).promising(later_loads, planned.intake.supply)
 
   // A new search would find no steps either, unless a filled order's were cut out of a short plan.
-  if planned.plan.schedule.steps.is_empty() and record.loads().is_empty() {
+  if planned.plan.schedule.steps.is_empty() and list.loads().is_empty() {
     if planned.is_good() or not overran { return none }
   }
 
-  Kept(record)
+  KeptList(list)
 }
 
-fn Work.to_keep(self, shown: Kept?, starts_from: Int?) -> List<Found> {
-  list = shown else return []
-  is_last_shown = @kept.showings.first() is some(last)
+fn Work.new_showings(self, shown: KeptList?, starts_from: Int?) -> List<Found> {
+  kept = shown else return []
+  is_last_shown = @history.showings.first() is some(last)
     and not last.is_withdrawn
-    and last.list_id == list.id
+    and last.list_id == kept.id
     and (starts_from is none or last.starts_from == starts_from)
-  if @is_being_set or is_last_shown { [] } else { [Found { work: self, list, starts_from }] }
+  if @is_being_put or is_last_shown { [] } else { [Found { work: self, kept, starts_from }] }
 }
 
 // The plan has moved on since it was worked out, so that has to be done again.
@@ -626,20 +631,20 @@ type Overtaken {}
 
 fn keep(edit tx: Tx, found: [Found]) {
   for each in found {
-    Found { work, list, starts_from } = each
+    Found { work, kept, starts_from } = each
     wanted = load(edit tx, work.day)
     if not work.is_for(wanted) or gather(edit tx, work.day, wanted).overtakes(work) {
       fail Overtaken {}
     }
 
-    lists.show(edit tx, work.day, list, starts_from, work.kept.last_movement)
+    lists.show(edit tx, work.day, kept, starts_from, work.history.last_movement)
   }
 }
 
 // Whether another list has been shown since the work was seen, and may fit the tanks now. Other
 // work doesn't count, or a read might never end.
 fn Facts.overtakes(self, seen: Work) -> Bool {
-  if @work.kept.showings == seen.kept.showings { return false }
+  if @work.history.showings == seen.history.showings { return false }
   supply = @start_without_search() else return true
   @work.rest_of_last(supply) is not none
 }
@@ -682,7 +687,7 @@ fn save(
   edit tx: Tx,
   day: Date,
   new: NewPlan,
-  record: Accepted,
+  list: StepList,
   starts_from: Int?,
 ) {
   _ = clear(manager, edit tx, day)
@@ -692,7 +697,7 @@ fn save(
   })
 
   _ = tx.insert_all(access.orders_for(manager), saved)
-  lists.accept(manager, edit tx, day, record, starts_from)
+  lists.accept(manager, edit tx, day, list, starts_from)
   if new.separator is some(separator) {
     tx.insert(access.separators_for(manager), SavedSeparator { day, separator })
   }

@@ -73,21 +73,22 @@ pub fn make(supply: Supply, orders: [Order], separator: Separator?) -> DayPlan {
 }
 
 // A manager who sets the same plan again gets the use of any milk that has come since. But good
-// steps aren't given up for the planner's second choice, unless that saves waiting.
-pub fn make_again(kept: DayPlan, orders: [Order], separator: Separator?) -> DayPlan {
-  claim identical(result, kept) or result.is_for(kept.intake.supply, orders)
-  claim if kept.is_good() { result.is_good() }
+// steps aren't given up for the planner's second choice, unless that saves waiting. `rest` has
+// what's left of those.
+pub fn make_again(rest: DayPlan, orders: [Order], separator: Separator?) -> DayPlan {
+  claim identical(result, rest) or result.is_for(rest.intake.supply, orders)
+  claim if rest.is_good() { result.is_good() }
 
-  supply = kept.intake.supply
+  supply = rest.intake.supply
   var intake = supply.tanks_alone()
-  if not kept.intake.counted.is_empty() {
+  if not rest.intake.counted.is_empty() {
     alone = make_from(intake, orders, separator)
     if alone.is_good() { return alone }
     intake = supply.with_loads()
   }
 
   plan = planner.plan_with(intake.tanks, orders, separator, :richest)
-  if plan.unmet.is_empty() { DayPlan { intake, plan } } else { kept }
+  if plan.unmet.is_empty() { DayPlan { intake, plan } } else { rest }
 }
 
 pub fn make_from(intake: Intake, orders: [Order], separator: Separator?) -> DayPlan {

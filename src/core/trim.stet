@@ -1,6 +1,6 @@
 // An order may be filled before its last batch. This drops what was only planned for such orders,
 // and keeps whatever a good plan can't do without.
-import ./accepted
+import ./step_list
 import ./blend { Order }
 import ./day_plan { DayPlan }
 import ./loads { Supply }
@@ -16,16 +16,16 @@ pub data Goal { orders: List<Order>, let_off: List<Order>, separator: Separator?
 // `suits` says whether the next day's plan is good after some steps. `orders_to_search` says how
 // many of that day's orders it would have to search for, which is none if kept steps still fit.
 pub fn trimmed(
-  kept: DayPlan,
+  untrimmed: DayPlan,
   goal: Goal,
   orders_to_search: fn(DayPlan) -> Int,
   suits: fn(DayPlan) -> Bool,
 ) -> DayPlan {
-  claim identical(result, kept)
-    or (result.serves(kept.intake.supply, goal.orders, goal.let_off) and suits(result))
-  claim if kept.is_good() { result.is_good() }
+  claim identical(result, untrimmed)
+    or (result.serves(untrimmed.intake.supply, goal.orders, goal.let_off) and suits(result))
+  claim if untrimmed.is_good() { result.is_good() }
 
-  var plan = kept, effort = Effort {}, is_trimmed = true
+  var plan = untrimmed, effort = Effort {}, is_trimmed = true
 
   // One order's batch may only have been needed for another's.
   while is_trimmed {
@@ -150,7 +150,7 @@ fn cuts(plan: DayPlan, left: [Step], goal: Goal) -> List<DayPlan> {
 
 // Takes the steps after the plan's own loads.
 fn replay(plan: DayPlan, steps: [Step], goal: Goal) -> DayPlan? {
-  accepted.replay(plan.intake, steps, goal.orders, goal.separator, goal.let_off)
+  step_list.replay(plan.intake, steps, goal.orders, goal.separator, goal.let_off)
 }
 
 // What one read has tried, so that it doesn't try that again, and how much more it can.

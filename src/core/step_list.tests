@@ -8,17 +8,17 @@ import ./samples {
 }
 
 // These two are for a dairy with no deliveries.
-fn record_of(plan: Plan, orders: [Order]) -> Accepted {
+fn list_of(plan: Plan, orders: [Order]) -> StepList {
   intake = Supply { tanks: plan.schedule.start, loads: [] }.tanks_alone()
-  Accepted(DayPlan { intake, plan }, orders, usual)
+  StepList(DayPlan { intake, plan }, orders, usual)
 }
 
-fn Accepted.resume_on(self, tanks: [Tank], orders: [Order], separator: Separator?) -> Plan? {
+fn StepList.resume_on(self, tanks: [Tank], orders: [Order], separator: Separator?) -> Plan? {
   @resume_by_outline(Supply { tanks: copy tanks, loads: [] }, orders, separator)?.plan
 }
 
 // An outline must never rule out a plan that would be resumed.
-fn Accepted.resume_by_outline(
+fn StepList.resume_by_outline(
   self,
   supply: Supply,
   orders: [Order],
@@ -32,11 +32,11 @@ fn Accepted.resume_by_outline(
 
 // Logs each step of the plan, and expects that it's then read as the very steps that are left.
 fn expect_resumed_to_end(plan: Plan, orders: [Order]) {
-  accepted = json.decode<Accepted>(json.encode(record_of(plan, orders)))
+  list = json.decode<StepList>(json.encode(list_of(plan, orders)))
   steps = plan.schedule.steps
   var tanks = Map.of(plan.schedule.start, tank => (tank.id, tank))
   for at, step in steps {
-    rest = accepted.resume_on(tanks.values(), left_after(orders, steps[..at]), usual)
+    rest = list.resume_on(tanks.values(), left_after(orders, steps[..at]), usual)
     expect rest is some(again) and again.schedule.steps == steps[at..]
     log(edit tanks, step)
   }
@@ -82,7 +82,7 @@ test "a plan keeps its steps through any work that leaves them their milk and th
   plan = make_plan(morning.tanks(room_kg), orders, usual)
   if not plan.unmet.is_empty() { return }
 
-  (accepted, steps) = (record_of(plan, orders), plan.schedule.steps)
+  (list, steps) = (list_of(plan, orders), plan.schedule.steps)
   var tanks = Map.of(plan.schedule.start, tank => (tank.id, tank))
   for at, step in steps {
     // Tanks 6 and 7 are new to the dairy.
@@ -96,7 +96,7 @@ test "a plan keeps its steps through any work that leaves them their milk and th
       }
     }
 
-    rest = accepted.resume_on(tanks.values(), left_after(orders, steps[..at]), usual)
+    rest = list.resume_on(tanks.values(), left_after(orders, steps[..at]), usual)
     expect rest?.schedule.steps.map(each => shown(each)) == steps[at..].map(each => shown(each))
     log(edit tanks, step)
   }
@@ -129,29 +129,27 @@ test "a short plan is resumed to its end, but only while no tank has changed" {
   plan = make_plan(tanks, orders, usual)
   expect_resumed_to_end(plan, orders)
 
-  accepted = record_of(plan, orders)
-  expect accepted.resume_on(tanks, orders, usual)?.unmet == plan.unmet
-  expect accepted.resume_on(plan.schedule.tanks, plan.unmet, usual)?.unmet == plan.unmet
-  expect accepted.resume_on(tanks + [tank_of(4, :milk, 1, 4)], orders, usual) is none
+  list = list_of(plan, orders)
+  expect list.resume_on(tanks, orders, usual)?.unmet == plan.unmet
+  expect list.resume_on(plan.schedule.tanks, plan.unmet, usual)?.unmet == plan.unmet
+  expect list.resume_on(tanks + [tank_of(4, :milk, 1, 4)], orders, usual) is none
 }
 
 test "a plan isn't resumed once the milk, the orders or the separator have changed" {
   (tanks, orders) = ([silo, no_skim, no_cream], [order_of(200, 40)])
-  accepted = record_of(make_plan(tanks, orders, usual), orders)
-  expect accepted.resume_on(tanks.reversed(), orders, usual) is not none
-  expect accepted.resume_on([silo, no_skim, tank_of(3, :cream, 1, 40)], orders, usual) is none
-  expect accepted.resume_on(tanks, [Order { ..orders[0], fat_percent: 39 }], usual) is none
-  expect accepted.resume_on(tanks, orders, Separator { ..usual, cream_fat_percent: 41 }) is none
+  list = list_of(make_plan(tanks, orders, usual), orders)
+  expect list.resume_on(tanks.reversed(), orders, usual) is not none
+  expect list.resume_on([silo, no_skim, tank_of(3, :cream, 1, 40)], orders, usual) is none
+  expect list.resume_on(tanks, [Order { ..orders[0], fat_percent: 39 }], usual) is none
+  expect list.resume_on(tanks, orders, Separator { ..usual, cream_fat_percent: 41 }) is none
 }
 
 test "a plan isn't resumed if its separator has lost its room, or its feed is no longer for milk" {
   (tanks, orders) = ([silo, no_skim, no_cream], [order_of(200, 40)])
-  accepted = record_of(make_plan(tanks, orders, usual), orders)
-  expect accepted.resume_on([silo, tank_of(2, :skim, 1, 1, 1_801), no_cream], orders, usual)
-    is not none
-  expect accepted.resume_on([silo, tank_of(2, :skim, 2, 1, 1_801), no_cream], orders, usual) is none
-  expect accepted.resume_on([Tank { ..silo, kind: :skim }, no_skim, no_cream], orders, usual)
-    is none
+  list = list_of(make_plan(tanks, orders, usual), orders)
+  expect list.resume_on([silo, tank_of(2, :skim, 1, 1, 1_801), no_cream], orders, usual) is not none
+  expect list.resume_on([silo, tank_of(2, :skim, 2, 1, 1_801), no_cream], orders, usual) is none
+  expect list.resume_on([Tank { ..silo, kind: :skim }, no_skim, no_cream], orders, usual) is none
 }
 
 // ## Filled orders
@@ -162,12 +160,11 @@ test "a filled order's last batch is resumed only if just that much is unpacked"
   var now = Map.of(tanks, tank => (tank.id, tank))
   for step in plan.schedule.steps[..2] { log(edit now, step) }
 
-  (accepted, supply) =
-    (record_of(plan, [order_of(918, 0.05)]), Supply { tanks: now.values(), loads: [] })
-  expect accepted.resume_by_outline(supply, [], usual, let_off: [
+  (list, supply) = (list_of(plan, [order_of(918, 0.05)]), Supply { tanks: now.values(), loads: [] })
+  expect list.resume_by_outline(supply, [], usual, let_off: [
     part_of(18, 0.05),
   ])?.plan.schedule.steps == plan.schedule.steps[2..]
-  expect accepted.resume_by_outline(supply, [], usual, let_off: [part_of(19, 0.05)]) is none
+  expect list.resume_by_outline(supply, [], usual, let_off: [part_of(19, 0.05)]) is none
 }
 
 // ## Loads
@@ -191,13 +188,13 @@ test "a plan, good or short, shows the same steps to its end, in whatever order 
   var supply = morning.supply(room_kg, drawn), orders = samples.drawn_orders(wanted)
   if is_cut_down { orders = cut_down(supply.with_loads().tanks, orders) }
   planned = day_plan.make(supply, orders, usual)
-  accepted = json.decode<Accepted>(json.encode(Accepted(planned, orders, usual)))
+  list = json.decode<StepList>(json.encode(StepList(planned, orders, usual)))
   steps = planned.plan.schedule.steps
 
   var awaited = copy planned.intake.counted
   for pick in picks {
     if awaited.is_empty() { break }
-    rest = accepted.resume_by_outline(supply, orders, usual)
+    rest = list.resume_by_outline(supply, orders, usual)
     expect rest?.intake.counted == awaited
     expect rest?.intake.no_room_for() == planned.intake.no_room_for()
     expect rest?.plan.schedule.steps.map(each => shown(each)) == steps.map(each => shown(each))
@@ -207,7 +204,7 @@ test "a plan, good or short, shows the same steps to its end, in whatever order 
   var tanks = Map.of(supply.tanks, tank => (tank.id, tank))
   for at, step in steps {
     now = Supply { ..supply, tanks: tanks.values() }
-    rest = accepted.resume_by_outline(now, left_after(orders, steps[..at]), usual)
+    rest = list.resume_by_outline(now, left_after(orders, steps[..at]), usual)
     expect rest?.intake.counted.is_empty() == true
     expect rest?.plan.schedule.steps.map(each => shown(each))
       == steps[at..].map(each => shown(each))
@@ -219,8 +216,8 @@ test "a plan isn't resumed once a load changes, goes or has no room, though no s
   (needed, spare) = (load_of("Hill", 5_000, 5), load_of("Brook", 100, 3, tank_id: 4))
   (tanks, orders) = ([silo, no_skim, no_cream], [order_of(1_100, 40)])
   supply = Supply { tanks: tanks + [tank_of(4, :milk, 0, 0, 100)], loads: [needed, spare] }
-  accepted = Accepted(day_plan.make(supply, orders, usual), orders, usual)
-  expect accepted.resume_by_outline(supply, orders, usual)?.intake.counted == supply.loads
+  list = StepList(day_plan.make(supply, orders, usual), orders, usual)
+  expect list.resume_by_outline(supply, orders, usual)?.intake.counted == supply.loads
 
   for changed in [
     Supply { ..supply, loads: [needed] },
@@ -229,7 +226,7 @@ test "a plan isn't resumed once a load changes, goes or has no room, though no s
     Supply { ..supply, loads: [needed, Load { ..spare, tank_id: 2 }] },
     Supply { ..supply, tanks: tanks + [tank_of(4, :milk, 1, 3, 100)] },
   ] {
-    expect accepted.resume_by_outline(changed, orders, usual) is none
+    expect list.resume_by_outline(changed, orders, usual) is none
   }
 }
 
@@ -237,9 +234,9 @@ test "only a short plan stops for a load that's added" {
   (kg, is_resumed) = each((1_100, true), (2_000, false))
   supply = Supply { tanks: [silo, no_skim, no_cream], loads: [load_of("Hill", 5_000, 5)] }
   orders = [order_of(kg, 40)]
-  accepted = Accepted(day_plan.make(supply, orders, usual), orders, usual)
+  list = StepList(day_plan.make(supply, orders, usual), orders, usual)
   more = Supply { ..supply, loads: supply.loads + [load_of("Brook", 100, 3)] }
-  expect accepted.resume_by_outline(more, orders, usual)?.intake.counted
+  expect list.resume_by_outline(more, orders, usual)?.intake.counted
     == if is_resumed { some(supply.loads) } else { none }
 }
 
@@ -258,7 +255,7 @@ test "an outline rules a good plan out once a gram has gone from an order, or fr
   plan = make_plan(tanks, orders, usual)
   if not plan.unmet.is_empty() { return }
 
-  found = record_of(plan, orders).outline()
+  found = list_of(plan, orders).outline()
   for at, tank in tanks {
     if tank.contents.grams == 0 { continue }
     var less = copy tanks
@@ -280,10 +277,10 @@ test "a short plan's outline still fits at its end, before and after a promised 
     ([tank_of(1, :milk, 2_000, 4.045, 7_000), no_skim, no_cream], [order_of(300, 40)])
   var supply = Supply { tanks, loads: [load] }
   planned = day_plan.make(supply, orders, usual)
-  accepted = Accepted(planned, orders, usual).promising([load], supply)
+  list = StepList(planned, orders, usual).promising([load], supply)
 
   supply.tanks = planned.plan.schedule.tanks
-  expect accepted.resume_by_outline(supply, planned.plan.unmet, usual) is not none
+  expect list.resume_by_outline(supply, planned.plan.unmet, usual) is not none
   supply.unload(load)
-  expect accepted.resume_by_outline(supply, planned.plan.unmet, usual) is not none
+  expect list.resume_by_outline(supply, planned.plan.unmet, usual) is not none
 }

@@ -1,4 +1,5 @@
-// Keeps a plan good while it's followed.
+// A list of steps, in the form in which it's saved and later resumed. That keeps a plan good while
+// it's followed.
 //
 // The planner's search isn't exhaustive, and a plan with no milk to spare leans on the rounding of
 // its own batches. So a search that starts halfway, or with more milk, may not find the steps that
@@ -23,7 +24,8 @@ import ./tank { Kind, Tank }
 // What was chosen at a step. The rest of the step follows from the tanks, and is worked out again.
 type Choice = separate(tank_id: Int, grams: Grams) | blend(product_id: Int, grams: Grams)
 
-pub type Accepted {
+// Its id is a digest of its JSON, so its fields keep their names and their order.
+pub type StepList {
   tanks: List<Tank>,  // As the counted loads leave them.
   orders: List<Order>,
   separator: Separator?,
@@ -36,12 +38,12 @@ pub type Accepted {
   pub readonly is_cut: Bool = false,
 }
 
-pub Accepted is Json
+pub StepList is Json
 
 // The plan has to be one that the planner found for these very tanks.
-pub fn Accepted.new(planned: DayPlan, orders: [Order], separator: Separator?) -> Accepted {
+pub fn StepList.new(planned: DayPlan, orders: [Order], separator: Separator?) -> StepList {
   DayPlan { intake, plan, is_cut } = planned
-  Accepted {
+  StepList {
     tanks: plan.schedule.start,
     orders: copy orders,
     separator,
@@ -54,34 +56,34 @@ pub fn Accepted.new(planned: DayPlan, orders: [Order], separator: Separator?) ->
   }
 }
 
-pub fn Accepted.id(self) -> Int { outline.id_of(json.encode(self)) }
+pub fn StepList.id(self) -> Int { outline.id_of(json.encode(self)) }
 
-pub fn Accepted.outline(self) -> Outline {
+pub fn StepList.outline(self) -> Outline {
   (steps, stages) = @replayed() else ([], [])
   Outline(steps, stages, @counted, @promised)
 }
 
 // `resume` has to be told which of these have been unloaded.
-pub fn Accepted.loads(self) -> List<Load> { @counted + @promised }
+pub fn StepList.loads(self) -> List<Load> { @counted + @promised }
 
 // To unload one of these is to follow the next day's plan, so it mustn't set off a new search for a
 // short plan, which would take the milk. Any that have already come that way stay promised.
-pub fn Accepted.promising(self, awaited: [Load], supply: Supply) -> Accepted {
+pub fn StepList.promising(self, awaited: [Load], supply: Supply) -> StepList {
   come = @promised_in(supply)
-  Accepted { ..self, promised: @others.filter(load => awaited.has(load) or come.has(load)) }
+  StepList { ..self, promised: @others.filter(load => awaited.has(load) or come.has(load)) }
 }
 
-fn Accepted.promised_in(self, supply: Supply) -> List<Load> {
+fn StepList.promised_in(self, supply: Supply) -> List<Load> {
   @promised.filter(load => supply.unloaded.has(load))
 }
 
 // Whether any of its loads has come, or any step been taken, given what's left of them.
-pub fn Accepted.is_begun(self, rest: DayPlan) -> Bool {
+pub fn StepList.is_begun(self, rest: DayPlan) -> Bool {
   rest.intake.counted.size < @counted.size or rest.plan.schedule.steps.size < @choices.size
 }
 
 // Whether these could be its last steps. It's much quicker to ask than to resume.
-pub fn Accepted.ends_as(self, planned: DayPlan) -> Bool {
+pub fn StepList.ends_as(self, planned: DayPlan) -> Bool {
   steps = planned.plan.schedule.steps
   @choices.last_items(steps.size) == steps.map(step => choice_of(step))
 }
@@ -96,7 +98,7 @@ fn choice_of(step: Step) -> Choice {
 // Returns the rest of the plan, or none if its first steps don't lead to these orders, and to the
 // milk that the rest draw on. `let_off` has what's unpacked of filled orders. None of that is
 // short, but the rest still has any batches for it.
-pub fn Accepted.resume(
+pub fn StepList.resume(
   self,
   supply: Supply,
   orders: [Order],
@@ -108,30 +110,30 @@ pub fn Accepted.resume(
   }
 
   if separator != @separator { return none }
-  record = Accepted { ..self, is_short: @is_still_short(let_off) }
-  intake = try record.loads_left(supply)
+  list = StepList { ..self, is_short: @is_still_short(let_off) }
+  intake = try list.loads_left(supply)
   var plan = Plan { schedule: Schedule(intake.tanks), unmet: orders + let_off }
-  for step in try record.steps_left(intake, orders, let_off) {
+  for step in try list.steps_left(intake, orders, let_off) {
     plan = try with_step(plan, choice_of(step), separator, step.draws())
   }
 
   prove plan.is_for(intake.tanks, orders + let_off)
   plan.let_off(let_off)
-  if plan.unmet.is_empty() != record.is_short {
+  if plan.unmet.is_empty() != list.is_short {
     DayPlan { intake, plan, is_cut: @is_cut }
   } else {
     none
   }
 }
 
-fn Accepted.is_still_short(self, let_off: [Order]) -> Bool {
+fn StepList.is_still_short(self, let_off: [Order]) -> Bool {
   claim if let_off.is_empty() or not @is_short { result == @is_short }
 
   if let_off.is_empty() or not @is_short { return @is_short }
   @orders.any(order => not order.is_among(let_off) and @grams_for(order) < order.grams)
 }
 
-fn Accepted.grams_for(self, order: Order) -> Int {
+fn StepList.grams_for(self, order: Order) -> Int {
   @choices.sum(choice => if choice is :blend(id, grams) and id == order.product_id {
     grams
   } else {
@@ -157,7 +159,7 @@ pub fn replay(
 }
 
 // Each load that was counted has to have come as it was, or else still be on its way and fit.
-fn Accepted.loads_left(self, supply: Supply) -> Intake? {
+fn StepList.loads_left(self, supply: Supply) -> Intake? {
   awaited = @counted.filter(load => not supply.unloaded.has(load))
   intake = if @waits { supply.counting(awaited) } else { supply.tanks_alone() }
   if not awaited.all(load => intake.counted.has(load)) { return none }
@@ -174,7 +176,7 @@ fn has_orders(stage: Stage, orders: [Order], let_off: [Order], rest: [Step]) -> 
 }
 
 // Every step, and each stage at which the plan can be resumed.
-fn Accepted.replayed(self) -> (List<Step>, List<Stage>)? {
+fn StepList.replayed(self) -> (List<Step>, List<Stage>)? {
   var plan = Plan { schedule: Schedule(@tanks), unmet: @orders }, stages = List<Stage>()
   for choice in @choices {
     stages.push(Stage { tanks: plan.schedule.tanks, orders: plan.unmet })
@@ -188,7 +190,7 @@ fn Accepted.replayed(self) -> (List<Step>, List<Stage>)? {
   (plan.schedule.steps, stages)
 }
 
-fn Accepted.steps_left(self, intake: Intake, orders: [Order], let_off: [Order]) -> List<Step>? {
+fn StepList.steps_left(self, intake: Intake, orders: [Order], let_off: [Order]) -> List<Step>? {
   (steps, stages) = try @replayed()
   for at, stage in stages {
     rest = steps[at..]
@@ -200,7 +202,7 @@ fn Accepted.steps_left(self, intake: Intake, orders: [Order], let_off: [Order]) 
   none
 }
 
-fn Accepted.are_as_expected(self, rest: [Step], intake: Intake, expected: [Tank]) -> Bool {
+fn StepList.are_as_expected(self, rest: [Step], intake: Intake, expected: [Tank]) -> Bool {
   ids = Set.of(rest.flat_map(step => step.draws()).map(draw => draw.tank_id))
   if milk_in(intake.tanks, ids) != milk_in(expected, ids) { return false }
   if not @is_short { return true }
@@ -210,7 +212,7 @@ fn Accepted.are_as_expected(self, rest: [Step], intake: Intake, expected: [Tank]
 }
 
 // A load is counted without its protein, so a plan with loads can't say how much to expect.
-fn Accepted.as_compared(self, tanks: [Tank]) -> List<Tank> {
+fn StepList.as_compared(self, tanks: [Tank]) -> List<Tank> {
   var sorted = tanks.sorted_by(tank => tank.id)
   if not @loads().is_empty() {
     for edit tank in sorted { tank.contents.protein = 0 }
