@@ -1,8 +1,5 @@
-// Every list of steps that's been shown for a day since its plan was last put. Someone may be
-// following any of them, so a read only ever adds one.
-//
-// A showing is withdrawn if the last movement before it is undone, since its list may only have
-// been found for that mistake. The showings that stand are then just those from before the mistake.
+// Saves and reads each day's lists of steps. The one that was accepted is in plan_steps, and those
+// that reads have shown are in plan_list and plan_showing. A read only ever adds to them.
 import bytes
 import json
 import sql { Row }
@@ -12,74 +9,56 @@ import server/http { Staff }
 import ./access
 import ./books
 import ./calendar
-import ./core/step_list { StepList }
+import ./core/history { History, KeptList, Showing }
+import ./core/old_releases { LastFound }
 import ./core/outline { Outline, State }
+import ./core/step_list { StepList }
 
-// A list that the database has, or is about to. Its id follows from what's in it, so it's known
-// before the list is saved. It's withdrawn if all of its showings are.
-pub data KeptList { id: Int, list: StepList, is_withdrawn: Bool = false }
+// It has the accepted list, the last that was shown, and any `older` ones with these ids.
+pub fn history_of(edit tx: Tx, day: Date, older: [Int]) -> History {
+  var showings = shown_by_reads(edit tx, day)
+  last =
+    showings.filter(showing => not showing.is_withdrawn).first_items(1).map(each => each.list_id)
+  var by_id = lists_by_id(edit tx, day, last + older)
+  for (showing, list) in take shown_when_put(edit tx, day) {
+    by_id[showing.list_id] = list
+    showings.push(showing)
+  }
 
-pub fn KeptList.new(take list: StepList) -> KeptList { KeptList { id: list.id(), list } }
-
-// A list of tomorrow's starts from one of today's, unless today's had no steps left.
-pub data Showing { list_id: Int, starts_from: Int?, is_withdrawn: Bool }
-pub Showing is Row
-
-// A read tries the last shown first, and any that are withdrawn after the rest. Both are in that
-// order.
-pub data History { showings: List<Showing>, lists: List<KeptList>, last_movement: Int? }
-
-pub fn History.find(self, id: Int) -> read KeptList? { @lists.first_where(kept => kept.id == id) }
-
-// Only an old release wrote `found`, which has the last steps that a read had found.
-data AcceptedRow is Row {
-  accepted: json.AsText<StepList>,
-  found: json.AsText<StepList>?,
-  starts_from: Int?,
+  History(showings, by_id, books.last_standing(edit tx))
 }
 
-data NewAcceptedRow is Row { day: Date, accepted: json.AsText<StepList>, starts_from: Int? }
-data SavedList is Row { id: Int, record: json.AsText<StepList> }
-
-// It has every showing, but only the first list, the accepted one and any that are `wanted`.
-pub fn history(edit tx: Tx, day: Date, wanted: [Int]) -> History {
-  var showings = tx.all<Showing>("""
+fn shown_by_reads(edit tx: Tx, day: Date) -> List<Showing> {
+  tx.all<Showing>("""
     select list_id, starts_from,
       exists (select 1 from {access.movements()} where undoes_id = shown.movement_id) as is_withdrawn
     from {access.showings()} shown where day = {day} order by id desc
     """)
+}
 
-  ids = showings
-    .filter(showing => not showing.is_withdrawn)
-    .first_items(1)
-    .map(last => last.list_id)
+data SavedList is Row { id: Int, record: json.AsText<StepList> }
+
+fn lists_by_id(edit tx: Tx, day: Date, ids: [Int]) -> Map<Int, StepList> {
   saved = tx.all<SavedList>(
-    "select id, record from {access.lists()} where day = {day} and id = any({ids + wanted})"
+    "select id, record from {access.lists()} where day = {day} and id = any({ids})"
   )
 
-  var records = Map.of(saved, row => (row.id, row.record.value))
+  Map.of(saved, row => (row.id, row.record.value))
+}
 
-  // A plan that was saved before steps were has no row.
-  if tx.one<AcceptedRow>("select * from {access.accepted_lists()} where day = {day}") is some(put) {
-    for record in [put.found?.value, some(put.accepted.value)].filter_map(record => record) {
-      showings.push(Showing {
-        list_id: record.id(),
-        starts_from: put.starts_from,
-        is_withdrawn: false,
-      })
+data AcceptedRow is Row {
+  accepted: json.AsText<StepList>,
+  starts_from: Int?,
+  old_release: LastFound,
+}
 
-      records[record.id()] = record
-    }
-  }
-
-  showings.sort_by(showing => showing.is_withdrawn)
-  lists = showings.filter_map(showing => KeptList {
-    id: showing.list_id,
-    list: try records.swap_remove(showing.list_id),
-    is_withdrawn: showing.is_withdrawn,
+// The day's first showing is that of the accepted list, and it's never withdrawn.
+fn shown_when_put(edit tx: Tx, day: Date) -> List<(Showing, StepList)> {
+  row = tx.one<AcceptedRow>("select * from {access.accepted_lists()} where day = {day}")
+    else return []
+  (row.old_release.lists() + [row.accepted.value]).map(list => {
+    (Showing { list_id: list.id(), starts_from: row.starts_from, is_withdrawn: false }, list)
   })
-
-  History { showings, lists, last_movement: books.last_standing(edit tx) }
 }
 
 // A question about the lists that a history left out.
@@ -113,6 +92,8 @@ pub fn show(edit tx: Tx, day: Date, kept: KeptList, starts_from: Int?, movement_
     values ({day}, {kept.id}, {starts_from}, {movement_id})
     """)
 }
+
+data NewAcceptedRow is Row { day: Date, accepted: json.AsText<StepList>, starts_from: Int? }
 
 // The day has to have been cleared.
 pub fn accept(manager: Staff<Text>, edit tx: Tx, day: Date, list: StepList, starts_from: Int?) {

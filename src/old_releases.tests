@@ -1,4 +1,4 @@
-// Plans that an earlier release saved.
+// Plans that an earlier release saved. core/old_releases.stet says when these tests can go.
 import keys
 import sql
 import server/db { Schema }

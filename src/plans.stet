@@ -16,6 +16,7 @@ import ./calendar
 import ./core/step_list { StepList }
 import ./core/blend { Order }
 import ./core/day_plan { DayPlan }
+import ./core/history { History, KeptList }
 import ./core/loads { Load, Supply, times_in }
 import ./core/more_milk
 import ./core/outline { State }
@@ -25,7 +26,7 @@ import ./core/shortfall
 import ./core/tank { Kind, Tank }
 import ./core/trim { Goal }
 import ./deliveries
-import ./lists { History, KeptList, Lookup }
+import ./lists { Lookup }
 import ./plan_view { PlanView, Progress, ShortfallView }
 import ./products
 import ./wire { PositiveKg }
@@ -530,7 +531,7 @@ fn work_on(edit tx: Tx, day: Date, wanted: Wanted, older: [Int]) -> Work {
     day,
     orders,
     separator: wanted.separator,
-    history: lists.history(edit tx, day, older),
+    history: lists.history_of(edit tx, day, older),
     is_being_put: wanted.is_being_put,
   }
 }

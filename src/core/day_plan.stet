@@ -1,6 +1,7 @@
 // Decides whether a day's plan waits for loads.
 import ./blend { Order }
 import ./loads { Intake, Load, Supply }
+import ./old_releases
 import ./planner { Plan }
 import ./schedule { Separator }
 
@@ -27,10 +28,9 @@ pub fn DayPlan.packs(self, order: Order) -> Bool {
   @plan.schedule.steps.any(step => step.packs_any([order]))
 }
 
-// Whether it may separate milk for a batch that it no longer has. An old release didn't note that a
-// list was cut, but only a cut one ends with a run.
+// Whether it may separate milk for a batch that it no longer has.
 pub fn DayPlan.has_spare_runs(self) -> Bool {
-  (@is_cut and @separated_grams() > 0) or @plan.schedule.steps.last() is some(:separate(_))
+  (@is_cut and @separated_grams() > 0) or old_releases.looks_cut(self)
 }
 
 // Whether any of its steps may only be for these filled orders.
