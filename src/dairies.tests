@@ -1,10 +1,13 @@
 // Dairies that the server's tests of plans start from, and orders to draw for them.
 import server/scenarios { Reply }
 import ./batches { Draw, NewBatch }
+import ./core/goal { Allowance }
 import ./core/milk { Kg, Percent }
 import ./core/samples { LeftoverKg, MilkFat, Morning, OrderKg, SmallKg, SomeKg }
 import ./plan_scene { Line, post_step, put_plan, read_plan, shortfalls, steps_in, summary }
-import ./scene { fill, new_product, new_tank, read_gauge, test_tank, today, tomorrow, with_server }
+import ./scene {
+  allow, fill, new_product, new_tank, read_gauge, test_tank, today, tomorrow, with_server,
+}
 
 // Tank 1 has ten tonnes of milk, which would give one of cream. The products are whole milk,
 // semi-skimmed and cream.
@@ -98,6 +101,10 @@ pub fn put_what_can_be_made(day: Str, wish: Wish) -> (List<Line>, Reply)? {
 }
 
 pub type AllowedUnits = Int where 0 <= it <= 5_000
+
+pub fn allow_each(allowed: [AllowedUnits]) {
+  for at, units in allowed { allow(at + 1, Allowance.units(units)) }
+}
 
 // Cuts each order that takes several batches, so that its last is only a kilogram or so.
 pub fn with_small_last_batches(orders: [Line], plan: Reply) -> List<Line> {

@@ -6,14 +6,14 @@ import ./access { Role }
 import ./core/milk { Percent }
 import ./core/samples { MilkFat, Morning, SmallKg }
 import ./dairies {
-  AllowedUnits, Change, Silo, TightDairy, Wish, make, put_what_can_be_made, with_morning,
-  with_silos, with_small_last_batches, with_tight_days, with_two_silos, with_usual_dairy,
+  AllowedUnits, Change, Silo, TightDairy, Wish, allow_each, make, put_what_can_be_made,
+  with_morning, with_silos, with_small_last_batches, with_tight_days, with_two_silos,
+  with_usual_dairy,
 }
 import ./plan_scene {
   Line, filled, follow, is_good, log_all, log_step, make_in_full, put_plan, read_both, read_plan,
   steps_in, summary,
 }
-import ./products
 import ./scene {
   allow, change_tank, fill, hire, manager, new_product, new_tank, next_day, read_gauge, restart,
   test_tank, today, tomorrow, undo, with_server,
@@ -243,7 +243,7 @@ test "a list that was shown as good keeps both days good to its end, whatever ha
 ) {
   set_time_limit(5m)
   with_tight_days(dairy, wish => {
-    for at, units in allowed { allow(at + 1, products.Allowance.units(units)) }
+    allow_each(allowed)
     (orders, first) = put_what_can_be_made(today, wish) else return
     _ = (put_plan(today, with_small_last_batches(orders, first)), read_gauge(1, 0))
 

@@ -1,82 +1,16 @@
 // A plan as callers see it. A separation or a batch has the very request that an operator sends to
 // log it.
 import json { Json }
-import sql { Row }
 import time { Date }
 import ./batches { Draw, NewBatch }
-import ./core/blend { Order }
 import ./core/day_plan { DayPlan }
+import ./core/goal { Progress, left_to_make }
 import ./core/loads { Load }
-import ./core/milk { Grams, Kg, Percent, kg, whole_units }
+import ./core/milk { Kg, Percent, kg }
 import ./core/schedule { Separator, Step }
 import ./core/shortfall { Lack, Shortfall }
 import ./operations { Separation }
-import ./products { Allowance }
 import ./wire { SignedKg }
-
-// An order, and how much of its product has been packed that day.
-pub data Progress {
-  product_id: Int,
-  fat_percent: Percent,
-  allowance: Allowance,
-  grams: Grams,
-  made_grams: Int,
-}
-
-pub Progress is Row
-
-pub fn Progress.is_filled(self) -> Bool {
-  claim result == (@made_grams * 100_000 >= @grams * (100_000 - @allowance.units))
-
-  // No customer is left more than a twentieth short, or short at all of a product with no
-  // allowance.
-  claim if result {
-    20 * @made_grams >= 19 * @grams and (@allowance > 0 or @made_grams >= @grams)
-  }
-
-  @made_grams >= @grams or (@grams - @made_grams) * whole_units <= @grams * @allowance.units
-}
-
-fn Progress.unpacked(self) -> Order? {
-  claim match result {
-    some(left) => left.product_id == @product_id
-      and left.fat_percent == @fat_percent
-      and left.grams > 0
-      and left.grams + @made_grams == @grams
-      and left.is_part == (left.grams < @grams)
-    none => @made_grams >= @grams
-  }
-
-  if @made_grams >= @grams { return none }
-  Order {
-    product_id: @product_id,
-    grams: @grams - @made_grams,
-    fat_percent: @fat_percent,
-    is_part: @made_grams > 0,
-  }
-}
-
-// All that's unpacked of each order that isn't filled.
-pub fn left_to_make(orders: [Progress]) -> List<Order> {
-  claim every order in orders {
-    order.is_filled() or (order.unpacked() is some(left) and result.has(left))
-  }
-
-  claim every left in result {
-    orders.any(order => not order.is_filled() and order.unpacked() == left)
-  }
-
-  orders.filter_map(order => if order.is_filled() { none } else { order.unpacked() })
-}
-
-// The little that's unpacked of each order that only its allowance fills.
-pub fn let_off(orders: [Progress]) -> List<Order> {
-  claim every left in result {
-    orders.any(order => order.is_filled() and order.unpacked() == left)
-  }
-
-  orders.filter_map(order => if order.is_filled() { order.unpacked() } else { none })
-}
 
 pub data OrderView {
   product_id: Int,

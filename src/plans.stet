@@ -14,8 +14,8 @@ import ./batches
 import ./books
 import ./calendar
 import ./core/step_list { StepList }
-import ./core/blend { Order }
 import ./core/day_plan { DayPlan }
+import ./core/goal { Goal, Progress }
 import ./core/history { History, KeptList }
 import ./core/loads { Load, Supply, times_in }
 import ./core/more_milk
@@ -24,10 +24,10 @@ import ./core/planner
 import ./core/schedule { Separator }
 import ./core/shortfall
 import ./core/tank { Kind, Tank }
-import ./core/trim { Goal }
+import ./core/trim
 import ./deliveries
 import ./lists { Lookup }
-import ./plan_view { PlanView, Progress, ShortfallView }
+import ./plan_view { PlanView, ShortfallView }
 import ./products
 import ./wire { PositiveKg }
 
@@ -147,17 +147,12 @@ data Work {
   is_being_put: Bool,
 }
 
-fn Work.left_to_make(self) -> List<Order> { plan_view.left_to_make(@orders) }
-fn Work.let_off(self) -> List<Order> { plan_view.let_off(@orders) }
-
-spec fn Work.is_served_by(self, planned: DayPlan, supply: Supply) -> Bool {
-  planned.serves(supply, @left_to_make(), @let_off())
-}
+fn Work.goal(self) -> Goal { Goal(@orders, @separator) }
 
 fn Work.rest_of(self, kept: KeptList, supply: Supply) -> DayPlan? {
-  claim if result is some(planned) { @is_served_by(planned, supply) }
+  claim if result is some(planned) { planned.serves(supply, @goal()) }
 
-  kept.list.resume(supply, @left_to_make(), @separator, @let_off())
+  kept.list.resume(supply, @goal())
 }
 
 fn Work.rest_of_last(self, supply: Supply) -> DayPlan? {
@@ -182,7 +177,7 @@ spec fn Work.is_followed(self, supply: Supply) -> Bool {
 // The rest of the good list that was last shown, of those that fit. A short one is only resumed
 // until another is shown, and a withdrawn one only if someone has begun it.
 fn Work.resume(self, supply: Supply) -> DayPlan? {
-  claim if result is some(planned) { @is_served_by(planned, supply) }
+  claim if result is some(planned) { planned.serves(supply, @goal()) }
   claim if result is some(planned) and planned.is_good() {
     @history.lists.any(kept => @can_finish(kept, supply))
   }
@@ -201,7 +196,7 @@ fn Work.resume(self, supply: Supply) -> DayPlan? {
 }
 
 fn Work.any_good(self, supply: Supply) -> DayPlan? {
-  claim if result is some(planned) { @is_served_by(planned, supply) and planned.is_good() }
+  claim if result is some(planned) { planned.serves(supply, @goal()) and planned.is_good() }
   claim (result is not none) == @history.lists.any(kept => @can_finish(kept, supply))
 
   for kept in @history.lists {
@@ -212,23 +207,21 @@ fn Work.any_good(self, supply: Supply) -> DayPlan? {
 }
 
 fn Work.plan(self, supply: Supply) -> DayPlan {
-  claim @is_served_by(result, supply)
+  claim result.serves(supply, @goal())
 
   // Whatever else has been shown, a good list that's being followed keeps the plan good.
   claim if @is_followed(supply) { result.is_good() }
   claim if @resume(supply) is none and @any_good(supply) is none {
-    result.is_for(supply, @left_to_make())
+    result.is_for(supply, @goal().orders)
   }
 
   if @resume(supply) is some(rest) {
     if not @is_being_put { return rest }
-    if rest.is_good() {
-      return day_plan.make_again(rest, @left_to_make(), @separator)
-    }
+    if rest.is_good() { return day_plan.make_again(rest, @goal().orders, @separator) }
   }
 
   // A withdrawn list is still better than a shortfall.
-  found = day_plan.make(supply, @left_to_make(), @separator)
+  found = day_plan.make(supply, @goal().orders, @separator)
   if found.is_good() { found } else { @any_good(supply) else found }
 }
 
@@ -243,7 +236,7 @@ fn Work.list_of(self, planned: DayPlan) -> StepList {
   )?.list
     else StepList(
       planned,
-      @left_to_make() + @let_off().filter(order => planned.packs(order)),
+      @goal().orders + @goal().let_off.filter(order => planned.packs(order)),
       @separator,
     )
 }
@@ -251,7 +244,7 @@ fn Work.list_of(self, planned: DayPlan) -> StepList {
 // Whether tomorrow's plan could decide which steps are shown.
 fn Work.has_choices(self) -> Bool {
   @history.showings.size > 1
-    or not @let_off().is_empty()
+    or not @goal().let_off.is_empty()
     or @history.lists.any(kept => kept.list.is_cut)
 }
 
@@ -301,7 +294,7 @@ fn Facts.protects_tomorrow(self, todays: DayPlan) -> Bool {
 // Several of today's lists may fit the tanks, and there's no telling which is being followed. So if
 // the usual one would leave tomorrow's plan short, this takes one that a good plan started from.
 fn Facts.todays_untrimmed(self) -> DayPlan {
-  claim @today().is_served_by(result, @supply)
+  claim result.serves(@supply, @today().goal())
   claim if @today().plan(@supply).is_good() { result.is_good() }
 
   usual = @today().plan(@supply)
@@ -314,11 +307,11 @@ fn Facts.todays_untrimmed(self) -> DayPlan {
 // Two that were withdrawn don't displace what was shown before the mistake, until they're begun.
 fn Facts.promised_steps(self, has_to_be_good: Bool) -> DayPlan? {
   claim if result is some(rest) {
-    @today().is_served_by(rest, @supply) and (rest.is_good() or not has_to_be_good)
+    rest.serves(@supply, @today().goal()) and (rest.is_good() or not has_to_be_good)
   }
 
   (today, tomorrow) = (@today(), try @tomorrow())
-  was_shown = today.left_to_make().is_empty() or today.resume(@supply) is not none
+  was_shown = today.goal().orders.is_empty() or today.resume(@supply) is not none
   for showing in tomorrow.history.showings {
     next = tomorrow.history.find(showing.list_id) else continue
     first = today.history.find(showing.starts_from else continue) else continue
@@ -334,16 +327,14 @@ fn Facts.promised_steps(self, has_to_be_good: Bool) -> DayPlan? {
 // Kept steps may go on packing an order that's been filled. Those are dropped, unless a plan that
 // was shown as good can't stay good without them.
 fn Facts.trimmed(self, todays: DayPlan) -> DayPlan {
-  claim identical(result, todays) or @today().is_served_by(result, todays.intake.supply)
+  claim identical(result, todays) or result.serves(todays.intake.supply, @today().goal())
 
   // Dropping steps never leaves a good plan short, today's or tomorrow's.
   claim if todays.is_good() { result.is_good() }
   claim if @is_counted_on(todays) and @leaves_enough(todays) { @leaves_enough(result) }
 
-  today = @today()
-  if not todays.overruns(today.let_off()) { return todays }
-
-  goal = Goal { orders: today.left_to_make(), let_off: today.let_off(), separator: today.separator }
+  goal = @today().goal()
+  if not todays.overruns(goal.let_off) { return todays }
   if not @protects_tomorrow(todays) { return trim.trimmed(todays, goal, _ => 0, _ => true) }
   trim.trimmed(todays, goal, other => @orders_to_search(other), other => @leaves_enough(other))
 }
@@ -371,7 +362,7 @@ data Plans {
 
 // Tomorrow gets what today's plan will leave, so that no milk is promised twice.
 fn Facts.plans(self) -> Plans {
-  claim @today().is_served_by(result.todays, @supply)
+  claim result.todays.serves(@supply, @today().goal())
   claim if @today().is_followed(@supply) or @today().plan(@supply).is_good() {
     result.todays.is_good()
   }
@@ -381,9 +372,9 @@ fn Facts.plans(self) -> Plans {
   }
 
   claim if @earlier is none {
-    @work.is_served_by(result.own, @supply)
+    result.own.serves(@supply, @work.goal())
   } else {
-    @work.is_served_by(result.own, result.todays.leaves(@tomorrows_loads))
+    result.own.serves(result.todays.leaves(@tomorrows_loads), @work.goal())
   }
 
   // No load is counted by both days, or twice by one.
@@ -408,11 +399,7 @@ fn work_out(request: http.Request, facts: Facts) -> Worked {
 
 fn Facts.worked(self) -> Worked {
   claim result.view.shows(@plans().own) and result.view.reports(@work.orders)
-  claim every i, found in shortfall.shortfalls(
-    @plans().own,
-    @work.left_to_make(),
-    @work.separator,
-  ) {
+  claim every i, found in shortfall.shortfalls(@plans().own, @work.goal().orders, @work.separator) {
     result.view.shortfalls[i].states(found)
   }
 
@@ -445,13 +432,13 @@ fn Facts.more_milk_kg(self, planned: DayPlan) -> Int? {
 fn Work.loads_would_do(self, supply: Supply) -> Bool {
   require @is_being_put
   claim if @plan(supply) returns planned {
-    if not planner.make_plan(supply.tanks, @left_to_make(), @separator).unmet.is_empty() {
+    if not planner.make_plan(supply.tanks, @goal().orders, @separator).unmet.is_empty() {
       result == planned.is_good()
     }
   }
 
   @any_good(supply) is not none
-    or day_plan.make_from(supply.with_loads(), @left_to_make(), @separator).is_good()
+    or day_plan.make_from(supply.with_loads(), @goal().orders, @separator).is_good()
 }
 
 fn gather_new(edit tx: Tx, day: Date, new: NewPlan, older: [Int]) -> Facts {
@@ -558,7 +545,7 @@ fn Facts.lookups(self, plans: Plans) -> List<Lookup> {
 fn Work.lookups(self, supplies: [Supply]) -> List<Lookup> {
   known = @history.lists.map(kept => kept.id)
   if @history.showings.all(showing => known.has(showing.list_id)) { return [] }
-  states = supplies.map(supply => State(supply, @left_to_make(), @let_off()))
+  states = supplies.map(supply => State(supply, @goal()))
   [Lookup { day: @day, known, states }]
 }
 
@@ -579,7 +566,7 @@ data Found { work: Work, kept: KeptList, starts_from: Int? }
 // today's plan is short. This also returns the id of today's list.
 fn Facts.to_keep(self, plans: Plans) -> (List<Found>, Int?) {
   Plans { untrimmed, todays, own } = plans
-  overran = untrimmed.overruns(@today().let_off())
+  overran = untrimmed.overruns(@today().goal().let_off)
 
   // If a filled order's steps are dropped, tomorrow's have to start from what today's now leave.
   next = if @later is some(tomorrow) and overran and @protects_tomorrow(untrimmed) {
@@ -659,7 +646,7 @@ fn Work.is_for(self, wanted: Wanted) -> Bool {
 
 fn Facts.start_without_search(self) -> Supply? {
   today = @earlier else return @supply
-  first = if today.left_to_make().is_empty() {
+  first = if today.goal().orders.is_empty() {
     today.plan(@supply)
   } else {
     try today.resume(@supply)

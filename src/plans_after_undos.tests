@@ -2,16 +2,16 @@
 import keys
 import server/scenarios { Reply }
 import ./dairies {
-  AllowedUnits, Change, Silo, TightDairy, Wish, make, put_what_can_be_made, with_one_silo,
-  with_silos, with_small_last_batches, with_tight_days, with_two_silos, with_usual_dairy,
+  AllowedUnits, Change, Silo, TightDairy, Wish, allow_each, make, put_what_can_be_made,
+  with_one_silo, with_silos, with_small_last_batches, with_tight_days, with_two_silos,
+  with_usual_dairy,
 }
 import ./plan_scene {
   expect_tomorrow, is_good, log_step, put_plan, read_both, read_plan, shortfalls, steps_in, summary,
 }
-import ./products
 import ./scene {
-  allow, deliveries_of, fill, hire, new_product, new_tank, put_deliveries, read_gauge, restart,
-  test_tank, today, tomorrow, undo,
+  deliveries_of, fill, hire, new_product, new_tank, put_deliveries, read_gauge, restart, test_tank,
+  today, tomorrow, undo,
 }
 
 with scenarios
@@ -115,7 +115,7 @@ test "once mistakes are undone, each plan that was good is as it was, whoever re
 ) {
   set_time_limit(5m)
   with_tight_days(dairy, wish => {
-    for at, units in allowed { allow(at + 1, products.Allowance.units(units)) }
+    allow_each(allowed)
     (orders, first) = put_what_can_be_made(today, wish) else return
     _ = put_plan(today, with_small_last_batches(orders, first))
     _ = put_what_can_be_made(tomorrow, later)

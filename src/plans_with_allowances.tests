@@ -6,13 +6,14 @@ import server/scenarios { Reply, wait }
 import ./batches { Draw, NewBatch }
 import ./core/milk { Kg }
 import ./core/samples { LeftoverKg, Morning, SmallKg }
-import ./dairies { AllowedUnits, Wish, put_what_can_be_made, with_morning, with_small_last_batches }
+import ./dairies {
+  AllowedUnits, Wish, allow_each, put_what_can_be_made, with_morning, with_small_last_batches,
+}
 import ./plan_scene {
   delete_plan, filled, is_good, log_all, log_next, log_step, plain, post_step, put_plan, read_plan,
   shortfalls, steps_in, summary,
 }
 import ./plan_view { PlanView, StepView }
-import ./products { Allowance }
 import ./scene {
   allow, change_tank, fill, hire, manager, new_product, new_tank, read_gauge, today, tomorrow, undo,
   with_server,
@@ -503,7 +504,7 @@ fn expect_good_with_allowances(
   loses_milk: Bool,
 ) {
   with_morning(morning, room_kg, () => {
-    for at, units in allowed { allow(at + 1, Allowance.units(units)) }
+    allow_each(allowed)
     (orders, first) = put_what_can_be_made(today, wishes.0) else return
     _ = put_plan(today, with_small_last_batches(orders, first))
     if loses_milk { _ = read_gauge(1, 0) }

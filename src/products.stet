@@ -7,6 +7,7 @@ import server/http { Created, SignedIn, Staff }
 import server/row_ids { Id }
 import server/verbs { Verbs }
 import ./access { Products }
+import ./core/goal { Allowance }
 import ./core/milk { Percent }
 import ./wire { Name, Paging }
 
@@ -15,9 +16,6 @@ pub fn add_routes(edit router: http.Router<Text>) {
   router.change("POST /products", add_product)
   router.change("PUT /products/:id", replace_product)
 }
-
-// How much of an order may be left unpacked, since a little of every batch stays in the pipes.
-pub type Allowance = Decimal(3) where 0 <= it <= 5
 
 pub data Product is Json, Row {
   id: Id<Products>,

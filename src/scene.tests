@@ -5,9 +5,9 @@ import keys { FakeKeys }
 import server/db { Schema }
 import server/scenarios { Reply, TestClient, as_user, kill, start, wait }
 import server/test_db
+import ./core/goal { Allowance }
 import ./database
 import ./main
-import ./products { Allowance }
 
 pub const today: Str = "2027-03-01"
 pub const tomorrow: Str = "2027-03-02"

@@ -1,5 +1,6 @@
 // Decides whether a day's plan waits for loads.
 import ./blend { Order }
+import ./goal { Goal }
 import ./loads { Intake, Load, Supply }
 import ./old_releases
 import ./planner { Plan }
@@ -17,9 +18,9 @@ pub spec fn DayPlan.is_for(self, supply: Supply, orders: [Order]) -> Bool {
 }
 
 // With no order let off, this is just `is_for`.
-pub spec fn DayPlan.serves(self, supply: Supply, orders: [Order], let_off: [Order]) -> Bool {
-  @is_for(supply, orders)
-    or (@intake.supply == supply and @plan.lets_off(@intake.tanks, orders, let_off))
+pub spec fn DayPlan.serves(self, supply: Supply, goal: Goal) -> Bool {
+  @is_for(supply, goal.orders)
+    or (@intake.supply == supply and @plan.lets_off(@intake.tanks, goal.orders, goal.let_off))
 }
 
 pub fn DayPlan.is_good(self) -> Bool { @plan.unmet.is_empty() }

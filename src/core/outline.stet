@@ -7,6 +7,7 @@ import bytes { Bytes }
 import json
 import sha256
 import ./blend { Order }
+import ./goal { Goal }
 import ./loads { Load, Supply }
 import ./schedule { Step }
 import ./tank { Tank }
@@ -53,10 +54,10 @@ pub fn Outline.new(steps: [Step], stages: [Stage], counted: [Load], promised: [L
 // A day's supply and what's unpacked of its orders, ready to be compared with many outlines.
 pub type State { terms: Map<Key, u64>, open: Set<Key>, all_tanks: u64, loads: Map<Int, (Key, u64)> }
 
-pub fn State.new(supply: Supply, orders: [Order], let_off: [Order]) -> State {
+pub fn State.new(supply: Supply, goal: Goal) -> State {
   State {
-    terms: terms_of(supply.tanks, orders + let_off),
-    open: Set.of(orders.map(order => -order.product_id)),
+    terms: terms_of(supply.tanks, goal.unpacked()),
+    open: Set.of(goal.orders.map(order => -order.product_id)),
     all_tanks: total(terms_of(supply.tanks, []).values()),
     loads: Map.of(
       supply.loads,

@@ -14,6 +14,7 @@
 import json { Json }
 import ./blend { Draw, Order, find_blend, repeat_blend }
 import ./day_plan { DayPlan }
+import ./goal { Goal }
 import ./loads { Intake, Load, Supply }
 import ./milk { Grams }
 import ./outline { Outline, Stage }
@@ -95,30 +96,23 @@ fn choice_of(step: Step) -> Choice {
   }
 }
 
-// Returns the rest of the plan, or none if its first steps don't lead to these orders, and to the
-// milk that the rest draw on. `let_off` has what's unpacked of filled orders. None of that is
-// short, but the rest still has any batches for it.
-pub fn StepList.resume(
-  self,
-  supply: Supply,
-  orders: [Order],
-  separator: Separator?,
-  let_off: [Order] = [],
-) -> DayPlan? {
+// Returns the rest of the list, or none if its first steps don't lead to this goal, and to the milk
+// that the rest draw on. The rest still has any batches for filled orders.
+pub fn StepList.resume(self, supply: Supply, goal: Goal) -> DayPlan? {
   claim if result is some(rest) {
-    rest.serves(supply, orders, let_off) and rest.is_good() != @is_still_short(let_off)
+    rest.serves(supply, goal) and rest.is_good() != @is_still_short(goal)
   }
 
-  if separator != @separator { return none }
-  list = StepList { ..self, is_short: @is_still_short(let_off) }
+  if goal.separator != @separator { return none }
+  list = StepList { ..self, is_short: @is_still_short(goal) }
   intake = try list.loads_left(supply)
-  var plan = Plan { schedule: Schedule(intake.tanks), unmet: orders + let_off }
-  for step in try list.steps_left(intake, orders, let_off) {
-    plan = try with_step(plan, choice_of(step), separator, step.draws())
+  var plan = Plan { schedule: Schedule(intake.tanks), unmet: goal.unpacked() }
+  for step in try list.steps_left(intake, goal) {
+    plan = try with_step(plan, choice_of(step), goal.separator, step.draws())
   }
 
-  prove plan.is_for(intake.tanks, orders + let_off)
-  plan.let_off(let_off)
+  prove plan.is_for(intake.tanks, goal.orders + goal.let_off)
+  plan.let_off(goal.let_off)
   if plan.unmet.is_empty() != list.is_short {
     DayPlan { intake, plan, is_cut: @is_cut }
   } else {
@@ -126,11 +120,12 @@ pub fn StepList.resume(
   }
 }
 
-fn StepList.is_still_short(self, let_off: [Order]) -> Bool {
-  claim if let_off.is_empty() or not @is_short { result == @is_short }
+// A short list turns good once every order that it leaves short is filled.
+fn StepList.is_still_short(self, goal: Goal) -> Bool {
+  claim if goal.let_off.is_empty() or not @is_short { result == @is_short }
 
-  if let_off.is_empty() or not @is_short { return @is_short }
-  @orders.any(order => not order.is_among(let_off) and @grams_for(order) < order.grams)
+  if goal.let_off.is_empty() or not @is_short { return @is_short }
+  @orders.any(order => not order.is_among(goal.let_off) and @grams_for(order) < order.grams)
 }
 
 fn StepList.grams_for(self, order: Order) -> Int {
@@ -142,19 +137,16 @@ fn StepList.grams_for(self, order: Order) -> Int {
 }
 
 // Each blend is found again, so that the result can be kept.
-pub fn replay(
-  intake: Intake,
-  steps: [Step],
-  orders: [Order],
-  separator: Separator?,
-  let_off: [Order],
-) -> DayPlan? {
-  claim if result is some(again) { again.serves(intake.supply, orders, let_off) }
+pub fn replay(intake: Intake, steps: [Step], goal: Goal) -> DayPlan? {
+  claim if result is some(again) { again.serves(intake.supply, goal) }
 
-  var plan = Plan { schedule: Schedule(intake.tanks), unmet: orders + let_off }
-  for step in steps { plan = try with_step(plan, choice_of(step), separator, none) }
-  prove plan.is_for(intake.tanks, orders + let_off)
-  plan.let_off(let_off)
+  var plan = Plan { schedule: Schedule(intake.tanks), unmet: goal.unpacked() }
+  for step in steps {
+    plan = try with_step(plan, choice_of(step), goal.separator, none)
+  }
+
+  prove plan.is_for(intake.tanks, goal.orders + goal.let_off)
+  plan.let_off(goal.let_off)
   DayPlan { intake, plan }
 }
 
@@ -169,7 +161,8 @@ fn StepList.loads_left(self, supply: Supply) -> Intake? {
 }
 
 // It only matters how much of a filled order is unpacked if the rest would pack more of it.
-fn has_orders(stage: Stage, orders: [Order], let_off: [Order], rest: [Step]) -> Bool {
+fn has_orders(stage: Stage, goal: Goal, rest: [Step]) -> Bool {
+  Goal { orders, let_off, .. } = goal
   if stage.orders.filter(order => not order.is_among(let_off)) != orders { return false }
   strayed = stage.orders.filter(order => order.is_among(let_off) and not let_off.has(order))
   not rest.any(step => step.packs_any(strayed))
@@ -190,11 +183,11 @@ fn StepList.replayed(self) -> (List<Step>, List<Stage>)? {
   (plan.schedule.steps, stages)
 }
 
-fn StepList.steps_left(self, intake: Intake, orders: [Order], let_off: [Order]) -> List<Step>? {
+fn StepList.steps_left(self, intake: Intake, goal: Goal) -> List<Step>? {
   (steps, stages) = try @replayed()
   for at, stage in stages {
     rest = steps[at..]
-    if has_orders(stage, orders, let_off, rest) and @are_as_expected(rest, intake, stage.tanks) {
+    if has_orders(stage, goal, rest) and @are_as_expected(rest, intake, stage.tanks) {
       return copy rest
     }
   }

@@ -14,20 +14,21 @@ fn list_of(plan: Plan, orders: [Order]) -> StepList {
 }
 
 fn StepList.resume_on(self, tanks: [Tank], orders: [Order], separator: Separator?) -> Plan? {
-  @resume_by_outline(Supply { tanks: copy tanks, loads: [] }, orders, separator)?.plan
+  @resume_by_outline(
+    Supply { tanks: copy tanks, loads: [] },
+    Goal { ..goal_of(orders), separator },
+  )?.plan
 }
 
 // An outline must never rule out a plan that would be resumed.
-fn StepList.resume_by_outline(
-  self,
-  supply: Supply,
-  orders: [Order],
-  separator: Separator?,
-  let_off: [Order] = [],
-) -> DayPlan? {
-  rest = try @resume(supply, orders, separator, let_off)
-  expect @outline().could_fit(outline.State(supply, orders, let_off))
+fn StepList.resume_by_outline(self, supply: Supply, goal: Goal) -> DayPlan? {
+  rest = try @resume(supply, goal)
+  expect @outline().could_fit(outline.State(supply, goal))
   rest
+}
+
+fn goal_of(orders: [Order], let_off: [Order] = []) -> Goal {
+  Goal { orders: copy orders, let_off: copy let_off, separator: usual }
 }
 
 // Logs each step of the plan, and expects that it's then read as the very steps that are left.
@@ -161,10 +162,10 @@ test "a filled order's last batch is resumed only if just that much is unpacked"
   for step in plan.schedule.steps[..2] { log(edit now, step) }
 
   (list, supply) = (list_of(plan, [order_of(918, 0.05)]), Supply { tanks: now.values(), loads: [] })
-  expect list.resume_by_outline(supply, [], usual, let_off: [
+  expect list.resume_by_outline(supply, goal_of([], let_off: [
     part_of(18, 0.05),
-  ])?.plan.schedule.steps == plan.schedule.steps[2..]
-  expect list.resume_by_outline(supply, [], usual, let_off: [part_of(19, 0.05)]) is none
+  ]))?.plan.schedule.steps == plan.schedule.steps[2..]
+  expect list.resume_by_outline(supply, goal_of([], let_off: [part_of(19, 0.05)])) is none
 }
 
 // ## Loads
@@ -194,7 +195,7 @@ test "a plan, good or short, shows the same steps to its end, in whatever order 
   var awaited = copy planned.intake.counted
   for pick in picks {
     if awaited.is_empty() { break }
-    rest = list.resume_by_outline(supply, orders, usual)
+    rest = list.resume_by_outline(supply, goal_of(orders))
     expect rest?.intake.counted == awaited
     expect rest?.intake.no_room_for() == planned.intake.no_room_for()
     expect rest?.plan.schedule.steps.map(each => shown(each)) == steps.map(each => shown(each))
@@ -204,7 +205,7 @@ test "a plan, good or short, shows the same steps to its end, in whatever order 
   var tanks = Map.of(supply.tanks, tank => (tank.id, tank))
   for at, step in steps {
     now = Supply { ..supply, tanks: tanks.values() }
-    rest = list.resume_by_outline(now, left_after(orders, steps[..at]), usual)
+    rest = list.resume_by_outline(now, goal_of(left_after(orders, steps[..at])))
     expect rest?.intake.counted.is_empty() == true
     expect rest?.plan.schedule.steps.map(each => shown(each))
       == steps[at..].map(each => shown(each))
@@ -217,7 +218,7 @@ test "a plan isn't resumed once a load changes, goes or has no room, though no s
   (tanks, orders) = ([silo, no_skim, no_cream], [order_of(1_100, 40)])
   supply = Supply { tanks: tanks + [tank_of(4, :milk, 0, 0, 100)], loads: [needed, spare] }
   list = StepList(day_plan.make(supply, orders, usual), orders, usual)
-  expect list.resume_by_outline(supply, orders, usual)?.intake.counted == supply.loads
+  expect list.resume_by_outline(supply, goal_of(orders))?.intake.counted == supply.loads
 
   for changed in [
     Supply { ..supply, loads: [needed] },
@@ -226,7 +227,7 @@ test "a plan isn't resumed once a load changes, goes or has no room, though no s
     Supply { ..supply, loads: [needed, Load { ..spare, tank_id: 2 }] },
     Supply { ..supply, tanks: tanks + [tank_of(4, :milk, 1, 3, 100)] },
   ] {
-    expect list.resume_by_outline(changed, orders, usual) is none
+    expect list.resume_by_outline(changed, goal_of(orders)) is none
   }
 }
 
@@ -236,14 +237,14 @@ test "only a short plan stops for a load that's added" {
   orders = [order_of(kg, 40)]
   list = StepList(day_plan.make(supply, orders, usual), orders, usual)
   more = Supply { ..supply, loads: supply.loads + [load_of("Brook", 100, 3)] }
-  expect list.resume_by_outline(more, orders, usual)?.intake.counted
+  expect list.resume_by_outline(more, goal_of(orders))?.intake.counted
     == if is_resumed { some(supply.loads) } else { none }
 }
 
 // ## Outlines
 
 fn Outline.fits_tanks(self, tanks: [Tank], orders: [Order]) -> Bool {
-  @could_fit(outline.State(Supply { tanks: copy tanks, loads: [] }, orders, []))
+  @could_fit(outline.State(Supply { tanks: copy tanks, loads: [] }, goal_of(orders)))
 }
 
 test "an outline rules a good plan out once a gram has gone from an order, or from a tank it needs" (
@@ -280,7 +281,7 @@ test "a short plan's outline still fits at its end, before and after a promised 
   list = StepList(planned, orders, usual).promising([load], supply)
 
   supply.tanks = planned.plan.schedule.tanks
-  expect list.resume_by_outline(supply, planned.plan.unmet, usual) is not none
+  expect list.resume_by_outline(supply, goal_of(planned.plan.unmet)) is not none
   supply.unload(load)
-  expect list.resume_by_outline(supply, planned.plan.unmet, usual) is not none
+  expect list.resume_by_outline(supply, goal_of(planned.plan.unmet)) is not none
 }

@@ -1,17 +1,15 @@
 // An order may be filled before its last batch. This drops what was only planned for such orders,
 // and keeps whatever a good plan can't do without.
-import ./step_list
 import ./blend { Order }
 import ./day_plan { DayPlan }
+import ./goal { Goal }
 import ./loads { Supply }
-import ./schedule { Separator, Step }
+import ./schedule { Step }
+import ./step_list { replay }
 
 // A search takes time in proportion to its tanks and its orders. This allows twenty of the largest,
 // which take several seconds, and far more than a smaller dairy can use.
 const max_effort = 20 * 200 * 100
-
-// `let_off` has what's unpacked of the filled orders, and `orders` of the others.
-pub data Goal { orders: List<Order>, let_off: List<Order>, separator: Separator? }
 
 // `suits` says whether the next day's plan is good after some steps. `orders_to_search` says how
 // many of that day's orders it would have to search for, which is none if kept steps still fit.
@@ -22,7 +20,7 @@ pub fn trimmed(
   suits: fn(DayPlan) -> Bool,
 ) -> DayPlan {
   claim identical(result, untrimmed)
-    or (result.serves(untrimmed.intake.supply, goal.orders, goal.let_off) and suits(result))
+    or (result.serves(untrimmed.intake.supply, goal) and suits(result))
   claim if untrimmed.is_good() { result.is_good() }
 
   var plan = untrimmed, effort = Effort {}, is_trimmed = true
@@ -120,7 +118,7 @@ fn filled_grams(plan: DayPlan, let_off: [Order]) -> Int {
 
 // What could take the plan's place, with the best first.
 fn plans_to_try(plan: DayPlan, goal: Goal, trial: Trial, edit effort: Effort) -> List<DayPlan> {
-  claim every other in result { other.serves(plan.intake.supply, goal.orders, goal.let_off) }
+  claim every other in result { other.serves(plan.intake.supply, goal) }
 
   steps = plan.plan.schedule.steps
   left = trial.steps_left(steps)
@@ -132,7 +130,9 @@ fn plans_to_try(plan: DayPlan, goal: Goal, trial: Trial, edit effort: Effort) ->
   staying = still_packed(left, goal.let_off)
   if trial.searches and effort.allows_search(plan, goal.orders + staying) {
     found = day_plan.make(plan.intake.supply, goal.orders + staying, goal.separator)
-    if replay(found, found.plan.schedule.steps, goal) is some(other) { others.insert(0, other) }
+    if replay(found.intake, found.plan.schedule.steps, goal) is some(other) {
+      others.insert(0, other)
+    }
   }
 
   others.sorted_by(other => (other.plan.unmet_grams(), other.intake.counted.size))
@@ -141,16 +141,11 @@ fn plans_to_try(plan: DayPlan, goal: Goal, trial: Trial, edit effort: Effort) ->
 // The steps that are left, with no run after their last batch, and then with every run, since the
 // next day may need what those give.
 fn cuts(plan: DayPlan, left: [Step], goal: Goal) -> List<DayPlan> {
-  claim every cut in result { cut.serves(plan.intake.supply, goal.orders, goal.let_off) }
+  claim every cut in result { cut.serves(plan.intake.supply, goal) }
 
   end = (left.find_last_where(step => step is :blend(_)) else -1) + 1
   ends: List<Int> = if end < left.size { [end, left.size] } else { [end] }
-  ends.filter_map(size => DayPlan { ..try replay(plan, left[..size], goal), is_cut: true })
-}
-
-// Takes the steps after the plan's own loads.
-fn replay(plan: DayPlan, steps: [Step], goal: Goal) -> DayPlan? {
-  step_list.replay(plan.intake, steps, goal.orders, goal.separator, goal.let_off)
+  ends.filter_map(size => DayPlan { ..try replay(plan.intake, left[..size], goal), is_cut: true })
 }
 
 // What one read has tried, so that it doesn't try that again, and how much more it can.
