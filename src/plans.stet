@@ -334,7 +334,7 @@ fn Facts.trimmed(self, todays: DayPlan) -> DayPlan {
   claim if @is_counted_on(todays) and @leaves_enough(todays) { @leaves_enough(result) }
 
   goal = @today().goal()
-  if not todays.overruns(goal.let_off) { return todays }
+  if not trim.has_spare_steps(todays, goal) { return todays }
   if not @protects_tomorrow(todays) { return trim.trimmed(todays, goal, _ => 0, _ => true) }
   trim.trimmed(todays, goal, other => @orders_to_search(other), other => @leaves_enough(other))
 }
@@ -566,10 +566,10 @@ data Found { work: Work, kept: KeptList, starts_from: Int? }
 // today's plan is short. This also returns the id of today's list.
 fn Facts.to_keep(self, plans: Plans) -> (List<Found>, Int?) {
   Plans { untrimmed, todays, own } = plans
-  overran = untrimmed.overruns(@today().goal().let_off)
+  had_spare_steps = trim.has_spare_steps(untrimmed, @today().goal())
 
   // If a filled order's steps are dropped, tomorrow's have to start from what today's now leave.
-  next = if @later is some(tomorrow) and overran and @protects_tomorrow(untrimmed) {
+  next = if @later is some(tomorrow) and had_spare_steps and @protects_tomorrow(untrimmed) {
     some(tomorrow.plan(todays.leaves(@tomorrows_loads)))
   } else if not own.is_good() {
     return ([], none)
@@ -579,7 +579,7 @@ fn Facts.to_keep(self, plans: Plans) -> (List<Found>, Int?) {
     some(copy own)
   }
 
-  first = @today().kept_list_of(todays, overran, later_loads: next?.intake.counted else [])
+  first = @today().kept_list_of(todays, had_spare_steps, later_loads: next?.intake.counted else [])
   var found = @today().new_showings(first, none)
   if @tomorrow() is some(tomorrow) and next is some(planned) {
     found += tomorrow.new_showings(tomorrow.kept_list_of(planned), first?.id)
@@ -592,14 +592,14 @@ fn Facts.to_keep(self, plans: Plans) -> (List<Found>, Int?) {
 fn Work.kept_list_of(
   self,
   planned: DayPlan,
-  overran: Bool = false,
+  had_spare_steps: Bool = false,
   later_loads: [Load] = [],
 ) -> KeptList? {
   list = @list_of(planned).promising(later_loads, planned.intake.supply)
 
   // A new search would find no steps either, unless a filled order's were cut out of a short plan.
   if planned.plan.schedule.steps.is_empty() and list.loads().is_empty() {
-    if planned.is_good() or not overran { return none }
+    if planned.is_good() or not had_spare_steps { return none }
   }
 
   KeptList(list)

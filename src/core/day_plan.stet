@@ -2,7 +2,6 @@
 import ./blend { Order }
 import ./goal { Goal }
 import ./loads { Intake, Load, Supply }
-import ./old_releases
 import ./planner { Plan }
 import ./schedule { Separator }
 
@@ -27,16 +26,6 @@ pub fn DayPlan.is_good(self) -> Bool { @plan.unmet.is_empty() }
 
 pub fn DayPlan.packs(self, order: Order) -> Bool {
   @plan.schedule.steps.any(step => step.packs_any([order]))
-}
-
-// Whether it may separate milk for a batch that it no longer has.
-pub fn DayPlan.has_spare_runs(self) -> Bool {
-  (@is_cut and @separated_grams() > 0) or old_releases.looks_cut(self)
-}
-
-// Whether any of its steps may only be for these filled orders.
-pub fn DayPlan.overruns(self, let_off: [Order]) -> Bool {
-  let_off.any(order => @packs(order)) or (@has_spare_runs() and (@is_cut or not let_off.is_empty()))
 }
 
 pub fn DayPlan.separated_grams(self) -> Int {

@@ -6,6 +6,7 @@
 import json
 import sql { Row }
 import ./day_plan { DayPlan }
+import ./goal { Goal }
 import ./step_list { StepList }
 
 // Those releases only kept the last list that a read had found, beside the accepted one.
@@ -16,7 +17,7 @@ pub fn LastFound.lists(self) -> List<StepList> {
   if @found is some(saved) { [saved.value] } else { [] }
 }
 
-// They didn't mark a list that they'd cut, but only a cut one ends with a run.
-pub fn looks_cut(planned: DayPlan) -> Bool {
-  planned.plan.schedule.steps.last() is some(:separate(_))
+// They didn't mark a list that they'd cut for a filled order, but only a cut one ends with a run.
+pub fn looks_cut(planned: DayPlan, goal: Goal) -> Bool {
+  not goal.let_off.is_empty() and planned.plan.schedule.steps.last() is some(:separate(_))
 }

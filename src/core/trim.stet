@@ -4,12 +4,24 @@ import ./blend { Order }
 import ./day_plan { DayPlan }
 import ./goal { Goal }
 import ./loads { Supply }
+import ./old_releases
 import ./schedule { Step }
 import ./step_list { replay }
 
 // A search takes time in proportion to its tanks and its orders. This allows twenty of the largest,
 // which take several seconds, and far more than a smaller dairy can use.
 const max_effort = 20 * 200 * 100
+
+// Whether there's anything to trim: a batch for a filled order, or a run that may have been for
+// one.
+pub fn has_spare_steps(planned: DayPlan, goal: Goal) -> Bool {
+  goal.let_off.any(order => planned.packs(order)) or has_spare_runs(planned, goal)
+}
+
+// Cutting a batch out leaves the runs as they were, so they may give more than the rest needs.
+fn has_spare_runs(planned: DayPlan, goal: Goal) -> Bool {
+  (planned.is_cut or old_releases.looks_cut(planned, goal)) and planned.separated_grams() > 0
+}
 
 // `suits` says whether the next day's plan is good after some steps. `orders_to_search` says how
 // many of that day's orders it would have to search for, which is none if kept steps still fit.
@@ -122,7 +134,7 @@ fn plans_to_try(plan: DayPlan, goal: Goal, trial: Trial, edit effort: Effort) ->
 
   steps = plan.plan.schedule.steps
   left = trial.steps_left(steps)
-  if left.size == steps.size and not (trial.orders.is_empty() and plan.has_spare_runs()) {
+  if left.size == steps.size and not (trial.orders.is_empty() and has_spare_runs(plan, goal)) {
     return []
   }
 
