@@ -14,9 +14,10 @@ import ./batches
 import ./books
 import ./calendar
 import ./core/step_list { StepList }
+import ./core/day { Day }
 import ./core/day_plan { DayPlan }
-import ./core/goal { Goal, Progress }
-import ./core/history { History, KeptList }
+import ./core/goal { Progress }
+import ./core/history { KeptList }
 import ./core/loads { Load, Supply, times_in }
 import ./core/more_milk
 import ./core/outline { State }
@@ -75,7 +76,7 @@ fn set_plan(manager: Staff<Text>, request: http.Request, day: Date, new: NewPlan
     if not view.shortfalls.is_empty() { return refusal(view, more_milk_kg) }
     db.transaction(tx => {
       // Of two days that are set at once, one has to allow for the other.
-      if facts.other_day() is some(seen) and not seen.is_for(load(edit tx, seen.day)) {
+      if facts.other_day() is some(seen) and not is_for(seen, load(edit tx, seen.date)) {
         fail Overtaken {}
       }
 
@@ -138,138 +139,24 @@ fn drop_plan(manager: Staff<Text>, edit tx: Tx, day: Date) {
 
 // ## Working a plan out
 
-// A day's orders, and how far they've come.
-data Work {
-  day: Date,
-  orders: List<Progress>,
-  separator: Separator?,
-  history: History,
-  is_being_put: Bool,
-}
-
-fn Work.goal(self) -> Goal { Goal(@orders, @separator) }
-
-fn Work.rest_of(self, kept: KeptList, supply: Supply) -> DayPlan? {
-  claim if result is some(planned) { planned.serves(supply, @goal()) }
-
-  kept.list.resume(supply, @goal())
-}
-
-fn Work.rest_of_last(self, supply: Supply) -> DayPlan? {
-  last = try @history.lists.first()
-  if last.is_withdrawn { none } else { @rest_of(last, supply) }
-}
-
-// Whether the rest of the list fits, and fills every order.
-spec fn Work.can_finish(self, kept: KeptList, supply: Supply) -> Bool {
-  @rest_of(kept, supply) is some(rest) and rest.is_good()
-}
-
-// Whether someone could be following a good list that stands, or that they've begun.
-spec fn Work.is_followed(self, supply: Supply) -> Bool {
-  @history.lists.any(
-    kept => @rest_of(kept, supply) is some(rest)
-      and rest.is_good()
-      and (not kept.is_withdrawn or kept.list.is_begun(rest))
-  )
-}
-
-// The rest of the good list that was last shown, of those that fit. A short one is only resumed
-// until another is shown, and a withdrawn one only if someone has begun it.
-fn Work.resume(self, supply: Supply) -> DayPlan? {
-  claim if result is some(planned) { planned.serves(supply, @goal()) }
-  claim if result is some(planned) and planned.is_good() {
-    @history.lists.any(kept => @can_finish(kept, supply))
-  }
-
-  claim if @is_followed(supply) { result is some(planned) and planned.is_good() }
-
-  var short: DayPlan? = none
-  for at, kept in @history.lists {
-    rest = @rest_of(kept, supply) else continue
-    if kept.is_withdrawn and not kept.list.is_begun(rest) { continue }
-    if rest.is_good() { return rest }
-    if at == 0 { short = rest }
-  }
-
-  short
-}
-
-fn Work.any_good(self, supply: Supply) -> DayPlan? {
-  claim if result is some(planned) { planned.serves(supply, @goal()) and planned.is_good() }
-  claim (result is not none) == @history.lists.any(kept => @can_finish(kept, supply))
-
-  for kept in @history.lists {
-    if @rest_of(kept, supply) is some(rest) and rest.is_good() { return rest }
-  }
-
-  none
-}
-
-fn Work.plan(self, supply: Supply) -> DayPlan {
-  claim result.serves(supply, @goal())
-
-  // Whatever else has been shown, a good list that's being followed keeps the plan good.
-  claim if @is_followed(supply) { result.is_good() }
-  claim if @resume(supply) is none and @any_good(supply) is none {
-    result.is_for(supply, @goal().orders)
-  }
-
-  if @resume(supply) is some(rest) {
-    if not @is_being_put { return rest }
-    if rest.is_good() { return day_plan.make_again(rest, @goal().orders, @separator) }
-  }
-
-  // A withdrawn list is still better than a shortfall.
-  found = day_plan.make(supply, @goal().orders, @separator)
-  if found.is_good() { found } else { @any_good(supply) else found }
-}
-
-// Steps that are kept need their old list, which has the tanks that their draws were found in.
-fn Work.list_of(self, planned: DayPlan) -> StepList {
-  @history.lists.first_where(
-    kept => kept.list.ends_as(planned)
-      and @rest_of(kept, planned.intake.supply) is some(rest)
-      and rest.is_cut == planned.is_cut
-      and rest.intake == planned.intake
-      and rest.plan.schedule.steps == planned.plan.schedule.steps
-  )?.list
-    else StepList(
-      planned,
-      @goal().orders + @goal().let_off.filter(order => planned.packs(order)),
-      @separator,
-    )
-}
-
-// Whether tomorrow's plan could decide which steps are shown.
-fn Work.has_choices(self) -> Bool {
-  @history.showings.size > 1
-    or not @goal().let_off.is_empty()
-    or @history.lists.any(kept => kept.list.is_cut)
-}
-
-fn Work.view(self, planned: DayPlan) -> PlanView {
-  plan_view.of(@day, @orders, @separator, planned)
-}
-
 data Facts {
   supply: Supply,  // What today's plan can draw on.
   tomorrows_loads: List<Load>,
   last_expected: Load?,  // On the day of `work`.
-  earlier: Work?,        // Today's, if `work` is tomorrow's.
-  work: Work,
-  later: Work?,  // Tomorrow's, if today's is being set or has steps to choose between.
+  earlier: Day?,         // Today's, if `work` is tomorrow's.
+  work: Day,
+  later: Day?,  // Tomorrow's, if today's is being set or has steps to choose between.
 }
 
-fn Facts.other_day(self) -> Work? { @earlier else @later }
+fn Facts.other_day(self) -> Day? { @earlier else @later }
 
-fn Facts.today(self) -> read Work {
+fn Facts.today(self) -> read Day {
   if @earlier is some(today) { today } else { @work }
 }
 
 // Tomorrow's work, if today's steps have to allow for it. A manager who sets today's plan may take
 // its milk.
-fn Facts.tomorrow(self) -> read Work? {
+fn Facts.tomorrow(self) -> read Day? {
   if @today().is_being_put { return none }
   if @earlier is not none { return @work }
   if @later is some(tomorrow) { tomorrow } else { none }
@@ -406,7 +293,7 @@ fn Facts.worked(self) -> Worked {
   plans = @plans()
   (found, starts_from) = @to_keep(plans)
   Worked {
-    view: @work.view(plans.own),
+    view: view_of(@work, plans.own),
     list: @work.list_of(plans.own),
     starts_from,
     found,
@@ -416,29 +303,20 @@ fn Facts.worked(self) -> Worked {
   }
 }
 
+fn view_of(day: Day, planned: DayPlan) -> PlanView {
+  plan_view.of(day.date, day.orders, day.separator, planned)
+}
+
 // What a read of the later work would show, once this plan was accepted.
 fn Facts.later_shortfalls(self, planned: DayPlan) -> List<ShortfallView>? {
   tomorrow = try @later
   if not planned.is_good() or not @work.is_being_put { return none }
-  tomorrow.view(tomorrow.plan(planned.leaves(@tomorrows_loads))).shortfalls
+  view_of(tomorrow, tomorrow.plan(planned.leaves(@tomorrows_loads))).shortfalls
 }
 
 fn Facts.more_milk_kg(self, planned: DayPlan) -> Int? {
   if planned.is_good() or not @work.is_being_put { return none }
   more_milk.more_kg(planned.intake.supply, try @last_expected, more => @work.loads_would_do(more))
-}
-
-// Whether orders that the tanks alone can't fill would be accepted.
-fn Work.loads_would_do(self, supply: Supply) -> Bool {
-  require @is_being_put
-  claim if @plan(supply) returns planned {
-    if not planner.make_plan(supply.tanks, @goal().orders, @separator).unmet.is_empty() {
-      result == planned.is_good()
-    }
-  }
-
-  @any_good(supply) is not none
-    or day_plan.make_from(supply.with_loads(), @goal().orders, @separator).is_good()
 }
 
 fn gather_new(edit tx: Tx, day: Date, new: NewPlan, older: [Int]) -> Facts {
@@ -497,11 +375,11 @@ fn gather(edit tx: Tx, day: Date, wanted: Wanted, older: [Int] = []) -> Facts {
   }
 }
 
-fn saved_work(edit tx: Tx, day: Date, older: [Int]) -> Work {
+fn saved_work(edit tx: Tx, day: Date, older: [Int]) -> Day {
   work_on(edit tx, day, load(edit tx, day), older)
 }
 
-fn work_on(edit tx: Tx, day: Date, wanted: Wanted, older: [Int]) -> Work {
+fn work_on(edit tx: Tx, day: Date, wanted: Wanted, older: [Int]) -> Day {
   made = batches.made_for(edit tx, day)
   orders = wanted.orders.map(order => {
     product = products.find(edit tx, order.product_id)
@@ -514,8 +392,8 @@ fn work_on(edit tx: Tx, day: Date, wanted: Wanted, older: [Int]) -> Work {
     }
   })
 
-  Work {
-    day,
+  Day {
+    date: day,
     orders,
     separator: wanted.separator,
     history: lists.history_of(edit tx, day, older),
@@ -533,20 +411,20 @@ fn Facts.lookups(self, plans: Plans) -> List<Lookup> {
     and next.rest_of_last(plans.todays.leaves(@tomorrows_loads)) is none
   if not has_strayed and today.rest_of_last(@supply) is some(rest) and rest.is_good() { return [] }
 
-  var found = today.lookups([@supply])
+  var found = lookups_for(today, [@supply])
   if has_strayed and tomorrow is some(work) {
     rests = today.history.lists.filter_map(kept => today.rest_of(kept, @supply)) + [plans.todays]
-    found += work.lookups(rests.map(rest => rest.leaves(@tomorrows_loads)))
+    found += lookups_for(work, rests.map(rest => rest.leaves(@tomorrows_loads)))
   }
 
   found
 }
 
-fn Work.lookups(self, supplies: [Supply]) -> List<Lookup> {
-  known = @history.lists.map(kept => kept.id)
-  if @history.showings.all(showing => known.has(showing.list_id)) { return [] }
-  states = supplies.map(supply => State(supply, @goal()))
-  [Lookup { day: @day, known, states }]
+fn lookups_for(day: Day, supplies: [Supply]) -> List<Lookup> {
+  known = day.history.lists.map(kept => kept.id)
+  if day.history.showings.all(showing => known.has(showing.list_id)) { return [] }
+  states = supplies.map(supply => State(supply, day.goal()))
+  [Lookup { day: day.date, known, states }]
 }
 
 // Adds any lists that could fit, but weren't read. The plan then has to be worked out with them.
@@ -560,7 +438,7 @@ fn finds_more(edit older: List<Int>, lookups: [Lookup]) -> Bool {
 // ## Keeping the steps that a read finds
 
 // `work` is as it was when the list was found.
-data Found { work: Work, kept: KeptList, starts_from: Int? }
+data Found { work: Day, kept: KeptList, starts_from: Int? }
 
 // A good plan's steps are kept. Tomorrow's start from today's, so those are kept with them, even if
 // today's plan is short. This also returns the id of today's list.
@@ -579,23 +457,23 @@ fn Facts.to_keep(self, plans: Plans) -> (List<Found>, Int?) {
     some(copy own)
   }
 
-  first = @today().kept_list_of(todays, had_spare_steps, later_loads: next?.intake.counted else [])
-  var found = @today().new_showings(first, none)
+  first = kept_list_of(@today(), todays, had_spare_steps, later_loads: next?.intake.counted else [])
+  var found = new_showings(@today(), first, none)
   if @tomorrow() is some(tomorrow) and next is some(planned) {
-    found += tomorrow.new_showings(tomorrow.kept_list_of(planned), first?.id)
+    found += new_showings(tomorrow, kept_list_of(tomorrow, planned), first?.id)
   }
 
   (found, first?.id)
 }
 
 // It's none if there's nothing to keep.
-fn Work.kept_list_of(
-  self,
+fn kept_list_of(
+  day: Day,
   planned: DayPlan,
   had_spare_steps: Bool = false,
   later_loads: [Load] = [],
 ) -> KeptList? {
-  list = @list_of(planned).promising(later_loads, planned.intake.supply)
+  list = day.list_of(planned).promising(later_loads, planned.intake.supply)
 
   // A new search would find no steps either, unless a filled order's were cut out of a short plan.
   if planned.plan.schedule.steps.is_empty() and list.loads().is_empty() {
@@ -605,13 +483,13 @@ fn Work.kept_list_of(
   KeptList(list)
 }
 
-fn Work.new_showings(self, shown: KeptList?, starts_from: Int?) -> List<Found> {
+fn new_showings(day: Day, shown: KeptList?, starts_from: Int?) -> List<Found> {
   kept = shown else return []
-  is_last_shown = @history.showings.first() is some(last)
+  is_last_shown = day.history.showings.first() is some(last)
     and not last.is_withdrawn
     and last.list_id == kept.id
     and (starts_from is none or last.starts_from == starts_from)
-  if @is_being_put or is_last_shown { [] } else { [Found { work: self, kept, starts_from }] }
+  if day.is_being_put or is_last_shown { [] } else { [Found { work: day, kept, starts_from }] }
 }
 
 // The plan has moved on since it was worked out, so that has to be done again.
@@ -620,27 +498,27 @@ type Overtaken {}
 fn keep(edit tx: Tx, found: [Found]) {
   for each in found {
     Found { work, kept, starts_from } = each
-    wanted = load(edit tx, work.day)
-    if not work.is_for(wanted) or gather(edit tx, work.day, wanted).overtakes(work) {
+    wanted = load(edit tx, work.date)
+    if not is_for(work, wanted) or gather(edit tx, work.date, wanted).overtakes(work) {
       fail Overtaken {}
     }
 
-    lists.show(edit tx, work.day, kept, starts_from, work.history.last_movement)
+    lists.show(edit tx, work.date, kept, starts_from, work.history.last_movement)
   }
 }
 
 // Whether another list has been shown since the work was seen, and may fit the tanks now. Other
 // work doesn't count, or a read might never end.
-fn Facts.overtakes(self, seen: Work) -> Bool {
+fn Facts.overtakes(self, seen: Day) -> Bool {
   if @work.history.showings == seen.history.showings { return false }
   supply = @start_without_search() else return true
   @work.rest_of_last(supply) is not none
 }
 
 // Whether this is what the manager has asked for.
-fn Work.is_for(self, wanted: Wanted) -> Bool {
-  @separator == wanted.separator
-    and @orders.map(order => (order.product_id, Int(order.grams)))
+fn is_for(day: Day, wanted: Wanted) -> Bool {
+  day.separator == wanted.separator
+    and day.orders.map(order => (order.product_id, Int(order.grams)))
       == wanted.orders.map(order => (order.product_id, order.kg.units))
 }
 
