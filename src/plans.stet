@@ -4,7 +4,6 @@
 import error
 import format { Flat }
 import json { Json }
-import sql { Row }
 import time { Date }
 import server/db { Tx }
 import server/http { SignedIn, Staff }
@@ -28,9 +27,9 @@ import ./core/tank { Kind, Tank }
 import ./core/trim
 import ./deliveries
 import ./lists { Lookup }
+import ./plan_orders { OrderLine, Wanted }
 import ./plan_view { PlanView, ShortfallView }
 import ./products
-import ./wire { PositiveKg }
 
 const max_orders = 100
 
@@ -49,15 +48,13 @@ pub fn add_routes(edit router: http.Router<Text>) {
   router.change("DELETE /plans/:day", drop_plan)
 }
 
-data OrderLine is Row { product_id: Int, kg: PositiveKg }
 type NewOrders = List<OrderLine> where 1 <= it.size <= max_orders
 data NewPlan is Json { orders: NewOrders, separator: Separator? = none }
-data Wanted { orders: List<OrderLine>, separator: Separator?, is_being_put: Bool = false }
 data AcceptedView is Json { plan: Flat<PlanView>, tomorrow_shortfalls: List<ShortfallView>? }
 
 // If the plan is refused, the day keeps any that it had.
 fn set_plan(manager: Staff<Text>, request: http.Request, day: Date, new: NewPlan) -> http.Response {
-  claim before save(_, _, _, _, saved, _) {
+  claim before plan_orders.save(_, _, _, _, saved, _) {
     last work_out(_, _) returned worked
       and worked.view.shortfalls.is_empty()
       and saved == worked.list
@@ -67,21 +64,23 @@ fn set_plan(manager: Staff<Text>, request: http.Request, day: Date, new: NewPlan
     fail error.bad_request("A product is ordered twice.", code: "same_product")
   }
 
+  wanted = Wanted { orders: new.orders, separator: new.separator, is_being_put: true }
   var older = List<Int>()
   loop {
-    facts = db.snapshot(tx => gather_new(edit tx, day, new, older))
+    facts = db.snapshot(tx => gather_new(edit tx, day, wanted, older))
     Worked { view, list, starts_from, found, lookups, later_shortfalls, more_milk_kg } =
       work_out(request, facts)
     if finds_more(edit older, lookups) { continue }
     if not view.shortfalls.is_empty() { return refusal(view, more_milk_kg) }
     db.transaction(tx => {
       // Of two days that are set at once, one has to allow for the other.
-      if facts.other_day() is some(seen) and not is_for(seen, load(edit tx, seen.date)) {
+      if facts.other_day() is some(seen)
+          and not plan_orders.load(edit tx, seen.date).is_same_as(seen) {
         fail Overtaken {}
       }
 
       keep(edit tx, found)
-      save(manager, edit tx, day, new, list, starts_from)
+      plan_orders.save(manager, edit tx, day, wanted, list, starts_from)
     }) catch Overtaken(_) {
       continue
     }
@@ -112,7 +111,7 @@ fn refusal(plan: PlanView, more_milk_kg: Int?) -> http.Response {
 }
 
 fn show_plan(_: SignedIn<Text>, request: http.Request, day: Date) -> PlanView {
-  claim save never called and clear never called
+  claim plan_orders.save never called and plan_orders.clear never called
   claim if succeeds {
     last work_out(_, _) returned worked
       and result == worked.view
@@ -121,7 +120,7 @@ fn show_plan(_: SignedIn<Text>, request: http.Request, day: Date) -> PlanView {
 
   var older = List<Int>()
   loop {
-    facts = db.snapshot(tx => gather(edit tx, day, load(edit tx, day), older))
+    facts = db.snapshot(tx => gather(edit tx, day, plan_orders.load(edit tx, day), older))
     if facts.work.orders.is_empty() { fail error.not_found("That day has no plan.") }
     Worked { view, found, lookups, .. } = work_out(request, facts)
     if finds_more(edit older, lookups) { continue }
@@ -134,7 +133,7 @@ fn show_plan(_: SignedIn<Text>, request: http.Request, day: Date) -> PlanView {
 }
 
 fn drop_plan(manager: Staff<Text>, edit tx: Tx, day: Date) {
-  if not clear(manager, edit tx, day) { fail error.not_found() }
+  if not plan_orders.clear(manager, edit tx, day) { fail error.not_found() }
 }
 
 // ## Working a plan out
@@ -319,18 +318,13 @@ fn Facts.more_milk_kg(self, planned: DayPlan) -> Int? {
   more_milk.more_kg(planned.intake.supply, try @last_expected, more => @work.loads_would_do(more))
 }
 
-fn gather_new(edit tx: Tx, day: Date, new: NewPlan, older: [Int]) -> Facts {
+fn gather_new(edit tx: Tx, day: Date, new: Wanted, older: [Int]) -> Facts {
   if new.separator is some(separator) {
     check_outlet(edit tx, separator.skim_tank_id, :skim)
     check_outlet(edit tx, separator.cream_tank_id, :cream)
   }
 
-  gather(
-    edit tx,
-    day,
-    Wanted { orders: new.orders, separator: new.separator, is_being_put: true },
-    older,
-  )
+  gather(edit tx, day, new, older)
 }
 
 fn check_outlet(edit tx: Tx, tank_id: Int, kind: Kind) {
@@ -376,7 +370,7 @@ fn gather(edit tx: Tx, day: Date, wanted: Wanted, older: [Int] = []) -> Facts {
 }
 
 fn saved_work(edit tx: Tx, day: Date, older: [Int]) -> Day {
-  work_on(edit tx, day, load(edit tx, day), older)
+  work_on(edit tx, day, plan_orders.load(edit tx, day), older)
 }
 
 fn work_on(edit tx: Tx, day: Date, wanted: Wanted, older: [Int]) -> Day {
@@ -498,8 +492,8 @@ type Overtaken {}
 fn keep(edit tx: Tx, found: [Found]) {
   for each in found {
     Found { work, kept, starts_from } = each
-    wanted = load(edit tx, work.date)
-    if not is_for(work, wanted) or gather(edit tx, work.date, wanted).overtakes(work) {
+    wanted = plan_orders.load(edit tx, work.date)
+    if not wanted.is_same_as(work) or gather(edit tx, work.date, wanted).overtakes(work) {
       fail Overtaken {}
     }
 
@@ -515,13 +509,6 @@ fn Facts.overtakes(self, seen: Day) -> Bool {
   @work.rest_of_last(supply) is not none
 }
 
-// Whether this is what the manager has asked for.
-fn is_for(day: Day, wanted: Wanted) -> Bool {
-  day.separator == wanted.separator
-    and day.orders.map(order => (order.product_id, Int(order.grams)))
-      == wanted.orders.map(order => (order.product_id, order.kg.units))
-}
-
 fn Facts.start_without_search(self) -> Supply? {
   today = @earlier else return @supply
   first = if today.goal().orders.is_empty() {
@@ -531,47 +518,4 @@ fn Facts.start_without_search(self) -> Supply? {
   }
 
   first.leaves(@tomorrows_loads)
-}
-
-// ## Saved orders
-
-data SavedOrder is Row { day: Date, position: Int, product_id: Int, grams: Int }
-data SavedSeparator is Row { day: Date, separator: Separator }
-
-// It has no orders if the day has no plan.
-fn load(edit tx: Tx, day: Date) -> Wanted {
-  Wanted {
-    orders: tx.all<OrderLine>("""
-      select product_id, grams * 0.001 as kg from {access.orders()} where day = {day} order by position
-      """),
-    separator: tx.one<Separator>("select * from {access.separators()} where day = {day}"),
-  }
-}
-
-fn save(
-  manager: Staff<Text>,
-  edit tx: Tx,
-  day: Date,
-  new: NewPlan,
-  list: StepList,
-  starts_from: Int?,
-) {
-  _ = clear(manager, edit tx, day)
-  saved = List.filled_by(new.orders.size, position => {
-    order = new.orders[position]
-    SavedOrder { day, position, product_id: order.product_id, grams: order.kg.units }
-  })
-
-  _ = tx.insert_all(access.orders_for(manager), saved)
-  lists.accept(manager, edit tx, day, list, starts_from)
-  if new.separator is some(separator) {
-    tx.insert(access.separators_for(manager), SavedSeparator { day, separator })
-  }
-}
-
-// Returns false if the day had no plan.
-fn clear(manager: Staff<Text>, edit tx: Tx, day: Date) -> Bool {
-  lists.clear(manager, edit tx, day)
-  tx.execute("delete from {access.separators_for(manager)} where day = {day}")
-  tx.execute_and_count("delete from {access.orders_for(manager)} where day = {day}") > 0
 }
