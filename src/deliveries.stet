@@ -121,11 +121,11 @@ fn Tracked.load(self) -> Load {
 
 pub data ToCome {
   loads: List<Load>,     // By day, and then as they're listed.
-  expected: List<Load>,  // Those of them that haven't been collected yet.
+  last_expected: Load?,  // The last of them that hasn't been collected yet.
 }
 
-// The loads of tomorrow or earlier.
-pub fn to_come(edit tx: Tx, today: Date) -> ToCome {
+// The loads of today or earlier, and those of tomorrow.
+pub fn to_come(edit tx: Tx, today: Date) -> (ToCome, ToCome) {
   likely = collections.days_in_tankers(edit tx).keys() + [today, calendar.day_after(today)]
   days = tx.all<Date>(
     "select distinct day from {access.deliveries()} where day = any({likely}) order by day"
@@ -135,9 +135,16 @@ pub fn to_come(edit tx: Tx, today: Date) -> ToCome {
     .flat_map(day => track(edit tx, day, today))
     .filter(each => each.status is :expected | :collected | :tested)
 
+  (
+    loads_of(coming.filter(each => each.day <= today)),
+    loads_of(coming.filter(each => each.day == calendar.day_after(today))),
+  )
+}
+
+fn loads_of(coming: [Tracked]) -> ToCome {
   ToCome {
     loads: coming.map(each => each.load()),
-    expected: coming.filter(each => each.status == :expected).map(each => each.load()),
+    last_expected: coming.last_where(each => each.status == :expected)?.load(),
   }
 }
 

@@ -3,7 +3,8 @@ import time { Date }
 import ./day_plan { DayPlan }
 import ./goal { Goal, Progress }
 import ./history { History, KeptList }
-import ./loads { Supply }
+import ./loads { Load, Supply }
+import ./more_milk
 import ./planner
 import ./schedule { Separator }
 import ./step_list { StepList }
@@ -11,12 +12,15 @@ import ./step_list { StepList }
 // It has no orders if it has no plan.
 pub data Day {
   date: Date,
-  orders: List<Progress>,
-  separator: Separator?,
-  history: History,
-  is_being_put: Bool,  // The orders and the separator are then the new ones.
+  orders: List<Progress> = [],
+  separator: Separator? = none,
+  is_being_put: Bool = false,  // The orders and the separator are then the new ones.
+  history: History = History { showings: [], lists: [], last_movement: none },
+  loads: List<Load> = [],       // Still to come. Today's include any of earlier days.
+  last_expected: Load? = none,  // Of its own deliveries that haven't been collected.
 }
 
+pub fn Day.has_plan(self) -> Bool { not @orders.is_empty() }
 pub fn Day.goal(self) -> Goal { Goal(@orders, @separator) }
 
 // Whether it may have lists to choose between, or steps to trim.
@@ -122,8 +126,32 @@ pub fn Day.list_of(self, planned: DayPlan) -> StepList {
   StepList(planned, orders + let_off.filter(order => planned.packs(order)), separator)
 }
 
+// ## Starting from the day before
+
+pub fn Day.supply_after(self, earlier: DayPlan) -> Supply { earlier.leaves(@loads) }
+pub fn Day.plan_after(self, earlier: DayPlan) -> DayPlan { @plan(@supply_after(earlier)) }
+pub fn Day.is_good_after(self, earlier: DayPlan) -> Bool { @plan_after(earlier).is_good() }
+
+// Whether any of its good lists starts from what these steps leave.
+pub fn Day.counts_on(self, earlier: DayPlan) -> Bool {
+  @any_good(@supply_after(earlier)) is not none
+}
+
+// How many orders it would have to search for after these steps. That's none if a list still fits.
+pub fn Day.orders_to_search(self, earlier: DayPlan) -> Int {
+  if @resume(@supply_after(earlier)) is none { @orders.size } else { 0 }
+}
+
+// ## Refusals
+
+// How much larger the last expected delivery would have to be, if this plan is being refused.
+pub fn Day.more_milk_kg(self, planned: DayPlan) -> Int? {
+  if planned.is_good() or not @is_being_put { return none }
+  more_milk.more_kg(planned.intake.supply, try @last_expected, more => @loads_would_do(more))
+}
+
 // Whether orders that the tanks alone can't fill would be accepted.
-pub fn Day.loads_would_do(self, supply: Supply) -> Bool {
+fn Day.loads_would_do(self, supply: Supply) -> Bool {
   require @is_being_put
   claim if @plan(supply) returns planned {
     if not planner.make_plan(supply.tanks, @goal().orders, @separator).unmet.is_empty() {

@@ -4,6 +4,7 @@
 // A showing is withdrawn if the last movement before it is undone, since its list may only have
 // been found for that mistake. The showings that stand are then just those from before the mistake.
 import sql { Row }
+import ./loads { Load }
 import ./step_list { StepList }
 
 // A list that the database has, or is about to. Its id follows from what's in it, so it's known
@@ -38,3 +39,6 @@ pub fn History.new(
 }
 
 pub fn History.find(self, id: Int) -> read KeptList? { @lists.first_where(kept => kept.id == id) }
+
+// Those that its lists have to be told about, once they're unloaded.
+pub fn History.loads(self) -> List<Load> { @lists.flat_map(kept => kept.list.loads()) }
