@@ -10,8 +10,9 @@ import ./access
 import ./books
 import ./calendar
 import ./core/history { History, KeptList, Showing }
+import ./core/lookups { Lookup }
 import ./core/old_releases { LastFound }
-import ./core/outline { Outline, State }
+import ./core/outline { Outline }
 import ./core/step_list { StepList }
 
 // It has the accepted list, the last that was shown, and any `older` ones with these ids.
@@ -60,9 +61,6 @@ fn shown_when_put(edit tx: Tx, day: Date) -> List<(Showing, StepList)> {
     (Showing { list_id: list.id(), starts_from: row.starts_from, is_withdrawn: false }, list)
   })
 }
-
-// A question about the lists that a history left out.
-pub data Lookup { day: Date, known: List<Int>, states: List<State> }
 
 data SavedOutline is Row { id: Int, outline: List<u8>? }
 

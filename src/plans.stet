@@ -15,19 +15,19 @@ import ./calendar
 import ./core/day { Day }
 import ./core/day_plan { DayPlan }
 import ./core/goal { Progress }
-import ./core/history { KeptList }
-import ./core/loads { Load, Supply }
+import ./core/keeping { NewShowing, ToKeep }
+import ./core/loads { Supply }
+import ./core/lookups { Lookup }
 import ./core/more_milk
-import ./core/outline { State }
 import ./core/planner
 import ./core/schedule { Separator }
 import ./core/shortfall
 import ./core/step_list { StepList }
 import ./core/tank { Kind, Tank }
 import ./core/trim
-import ./core/two_days { Plans, TwoDays, Which }
+import ./core/two_days { TwoDays, Which }
 import ./deliveries { ToCome }
-import ./lists { Lookup }
+import ./lists
 import ./plan_orders { OrderLine, Wanted }
 import ./plan_view { PlanView, ShortfallView }
 import ./products
@@ -69,7 +69,7 @@ fn set_plan(manager: Staff<Text>, request: http.Request, day: Date, new: NewPlan
   var older = List<Int>()
   loop {
     days = db.snapshot(tx => gather_new(edit tx, day, wanted, older))
-    Worked { view, list, starts_from, found, lookups, tomorrow_shortfalls, more_milk_kg } =
+    Worked { view, list, starts_from, showings, lookups, tomorrow_shortfalls, more_milk_kg } =
       work_out(request, days)
     if finds_more(edit older, lookups) { continue }
     if not view.shortfalls.is_empty() { return refusal(view, more_milk_kg) }
@@ -78,7 +78,7 @@ fn set_plan(manager: Staff<Text>, request: http.Request, day: Date, new: NewPlan
       seen = days.other_day()
       if not plan_orders.load(edit tx, seen.date).is_same_as(seen) { fail Overtaken {} }
 
-      keep(edit tx, found)
+      keep(edit tx, showings)
       plan_orders.save(manager, edit tx, day, wanted, list, starts_from)
     }) catch Overtaken(_) {
       continue
@@ -114,17 +114,17 @@ fn show_plan(_: SignedIn<Text>, request: http.Request, day: Date) -> PlanView {
   claim if succeeds {
     last work_out(_, _) returned worked
       and result == worked.view
-      and (worked.found.is_empty() or last keep(_, worked.found) returned _)
+      and (worked.showings.is_empty() or last keep(_, worked.showings) returned _)
   }
 
   var older = List<Int>()
   loop {
     days = db.snapshot(tx => gather(edit tx, day, plan_orders.load(edit tx, day), older))
     if not days.asked_day().has_plan() { fail error.not_found("That day has no plan.") }
-    Worked { view, found, lookups, .. } = work_out(request, days)
+    Worked { view, showings, lookups, .. } = work_out(request, days)
     if finds_more(edit older, lookups) { continue }
-    if not found.is_empty() {
-      db.transaction(tx => keep(edit tx, found)) catch Overtaken(_) { continue }
+    if not showings.is_empty() {
+      db.transaction(tx => keep(edit tx, showings)) catch Overtaken(_) { continue }
     }
 
     return view
@@ -139,9 +139,9 @@ fn drop_plan(manager: Staff<Text>, edit tx: Tx, day: Date) {
 
 data Worked {
   view: PlanView,
-  list: StepList,      // What to save if the plan is accepted.
-  starts_from: Int?,   // The list of today's that it would start from.
-  found: List<Found>,  // What has to be kept before `view` is shown.
+  list: StepList,              // What to save if the plan is accepted.
+  starts_from: Int?,           // The list of today's that it would start from.
+  showings: List<NewShowing>,  // What has to be kept before `view` is shown.
   lookups: List<Lookup>,
   tomorrow_shortfalls: List<ShortfallView>?,
   more_milk_kg: Int?,
@@ -164,13 +164,13 @@ fn worked_out(days: TwoDays) -> Worked {
 
   day = days.asked_day()
   plans = days.plans()
-  (found, starts_from) = to_keep(days, plans)
+  ToKeep { showings, todays_list_id } = take keeping.to_keep(days, plans)
   Worked {
     view: view_of(day, plans.asked),
     list: day.list_of(plans.asked),
-    starts_from,
-    found,
-    lookups: lookups_needed(days, plans),
+    starts_from: todays_list_id,
+    showings,
+    lookups: lookups.needed(days, plans),
     tomorrow_shortfalls: shortfalls_after(days, plans.todays),
     more_milk_kg: day.more_milk_kg(plans.asked),
   }
@@ -262,30 +262,6 @@ fn read_day(edit tx: Tx, date: Date, wanted: Wanted, older: [Int], to_come: ToCo
 
 // ## Looking for older lists
 
-// No other list matters while each day's last one fits.
-fn lookups_needed(days: TwoDays, plans: Plans) -> List<Lookup> {
-  TwoDays { today, tomorrow, .. } = days
-  supply = days.supply()
-  has_strayed = not tomorrow.history.showings.is_empty()
-    and tomorrow.rest_of_last(tomorrow.supply_after(plans.todays)) is none
-  if not has_strayed and today.rest_of_last(supply) is some(rest) and rest.is_good() { return [] }
-
-  var found = lookups_for(today, [supply])
-  if has_strayed {
-    rests = today.history.lists.filter_map(kept => today.rest_of(kept, supply)) + [plans.todays]
-    found += lookups_for(tomorrow, rests.map(rest => tomorrow.supply_after(rest)))
-  }
-
-  found
-}
-
-fn lookups_for(day: Day, supplies: [Supply]) -> List<Lookup> {
-  known = day.history.lists.map(kept => kept.id)
-  if day.history.showings.all(showing => known.has(showing.list_id)) { return [] }
-  states = supplies.map(supply => State(supply, day.goal()))
-  [Lookup { day: day.date, known, states }]
-}
-
 // Adds any lists that could fit, but weren't read. The plan then has to be worked out with them.
 fn finds_more(edit older: List<Int>, lookups: [Lookup]) -> Bool {
   if lookups.is_empty() { return false }
@@ -296,73 +272,18 @@ fn finds_more(edit older: List<Int>, lookups: [Lookup]) -> Bool {
 
 // ## Keeping the steps that a read finds
 
-// `work` is as it was when the list was found.
-data Found { work: Day, kept: KeptList, starts_from: Int? }
-
-// A good plan's steps are kept. Tomorrow's start from today's, so those are kept with them, even if
-// today's plan is short. This also returns the id of today's list.
-fn to_keep(days: TwoDays, plans: Plans) -> (List<Found>, Int?) {
-  TwoDays { today, tomorrow, asked, .. } = days
-  had_spare_steps = trim.has_spare_steps(plans.untrimmed, today.goal())
-
-  // If a filled order's steps are dropped, tomorrow's have to start from what today's now leave.
-  tomorrows = if asked == :today and had_spare_steps and days.protects_tomorrow(plans.untrimmed) {
-    some(tomorrow.plan_after(plans.todays))
-  } else if not plans.asked.is_good() {
-    return ([], none)
-  } else if asked == :tomorrow {
-    some(copy plans.asked)
-  } else {
-    none
-  }
-
-  first = kept_list_of(today, plans.todays, had_spare_steps, tomorrows?.intake.counted else [])
-  var found = new_showings(today, first, none)
-  if tomorrows is some(planned) {
-    found += new_showings(tomorrow, kept_list_of(tomorrow, planned), first?.id)
-  }
-
-  (found, first?.id)
-}
-
-// It's none if there's nothing to keep.
-fn kept_list_of(
-  day: Day,
-  planned: DayPlan,
-  had_spare_steps: Bool = false,
-  later_loads: [Load] = [],
-) -> KeptList? {
-  list = day.list_of(planned).promising(later_loads, planned.intake.supply)
-
-  // A new search would find no steps either, unless a filled order's were cut out of a short plan.
-  if planned.plan.schedule.steps.is_empty() and list.loads().is_empty() {
-    if planned.is_good() or not had_spare_steps { return none }
-  }
-
-  KeptList(list)
-}
-
-fn new_showings(day: Day, shown: KeptList?, starts_from: Int?) -> List<Found> {
-  kept = shown else return []
-  is_last_shown = day.history.showings.first() is some(last)
-    and not last.is_withdrawn
-    and last.list_id == kept.id
-    and (starts_from is none or last.starts_from == starts_from)
-  if day.is_being_put or is_last_shown { [] } else { [Found { work: day, kept, starts_from }] }
-}
-
 // The plan has moved on since it was worked out, so that has to be done again.
 type Overtaken {}
 
-fn keep(edit tx: Tx, found: [Found]) {
-  for each in found {
-    Found { work, kept, starts_from } = each
-    wanted = plan_orders.load(edit tx, work.date)
-    if not wanted.is_same_as(work) or overtakes(gather(edit tx, work.date, wanted), work) {
+fn keep(edit tx: Tx, showings: [NewShowing]) {
+  for each in showings {
+    NewShowing { seen, kept, starts_from } = each
+    wanted = plan_orders.load(edit tx, seen.date)
+    if not wanted.is_same_as(seen) or overtakes(gather(edit tx, seen.date, wanted), seen) {
       fail Overtaken {}
     }
 
-    lists.show(edit tx, work.date, kept, starts_from, work.history.last_movement)
+    lists.show(edit tx, seen.date, kept, starts_from, seen.history.last_movement)
   }
 }
 
