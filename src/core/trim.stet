@@ -1,6 +1,7 @@
 // An order may be filled before its last batch. This drops what was only planned for such orders,
 // and keeps whatever a good plan can't do without.
 import ./blend { Order }
+import ./day { Day }
 import ./day_plan { DayPlan }
 import ./goal { Goal }
 import ./loads { Supply }
@@ -23,19 +24,23 @@ fn has_spare_runs(planned: DayPlan, goal: Goal) -> Bool {
   (planned.is_cut or old_releases.looks_cut(planned, goal)) and planned.separated_grams() > 0
 }
 
-// `suits` says whether the next day's plan is good after some steps. `orders_to_search` says how
-// many of that day's orders it would have to search for, which is none if kept steps still fit.
-pub fn trimmed(
+// If `tomorrow` is given, any change has to leave its plan good.
+pub fn trimmed(untrimmed: DayPlan, goal: Goal, tomorrow: read Day? = none) -> DayPlan {
+  var effort = Effort {}
+  trimmed_within(untrimmed, goal, tomorrow, edit effort)
+}
+
+fn trimmed_within(
   untrimmed: DayPlan,
   goal: Goal,
-  orders_to_search: fn(DayPlan) -> Int,
-  suits: fn(DayPlan) -> Bool,
+  tomorrow: read Day?,
+  edit effort: Effort,
 ) -> DayPlan {
-  claim identical(result, untrimmed)
-    or (result.serves(untrimmed.intake.supply, goal) and suits(result))
+  claim identical(result, untrimmed) or result.serves(untrimmed.intake.supply, goal)
   claim if untrimmed.is_good() { result.is_good() }
+  claim if tomorrow is some(next) { identical(result, untrimmed) or next.is_good_after(result) }
 
-  var plan = untrimmed, effort = Effort {}, is_trimmed = true
+  var plan = untrimmed, is_trimmed = true
 
   // One order's batch may only have been needed for another's.
   while is_trimmed {
@@ -44,13 +49,10 @@ pub fn trimmed(
       for other in plans_to_try(plan, goal, trial, edit effort) {
         if plan.is_good() and not other.is_good() { continue }
         if not is_leaner(other, plan, goal.let_off) { continue }
-        if effort.allows_check(other, orders_to_search(other)) and suits(other) {
-          plan = other
-          is_trimmed = true
-          break
-        }
-
-        effort.refused.push(other.leaves([]))
+        if tomorrow is some(next) and not effort.finds_good(next, other) { continue }
+        plan = other
+        is_trimmed = true
+        break
       }
     }
   }
@@ -164,7 +166,7 @@ fn cuts(plan: DayPlan, left: [Step], goal: Goal) -> List<DayPlan> {
 data Effort {
   left: Int = max_effort,
   searched: List<List<Order>> = [],
-  refused: List<Supply> = [],  // What was left by steps that didn't suit the next day.
+  refused: List<Supply> = [],  // What was left by steps after which tomorrow's plan was short.
 }
 
 fn Effort.allows_search(edit self, plan: DayPlan, orders: [Order]) -> Bool {
@@ -173,8 +175,15 @@ fn Effort.allows_search(edit self, plan: DayPlan, orders: [Order]) -> Bool {
   @spend(plan, orders.size)
 }
 
-fn Effort.allows_check(edit self, plan: DayPlan, orders: Int) -> Bool {
-  not @refused.has(plan.leaves([])) and @spend(plan, orders)
+// Whether tomorrow's plan is good after these steps. It's false if there's too little left to tell.
+fn Effort.finds_good(edit self, tomorrow: Day, todays: DayPlan) -> Bool {
+  claim if result { tomorrow.is_good_after(todays) }
+
+  left = todays.leaves([])
+  if @refused.has(left) or not @spend(todays, tomorrow.orders_to_search(todays)) { return false }
+  if tomorrow.is_good_after(todays) { return true }
+  @refused.push(left)
+  false
 }
 
 fn Effort.spend(edit self, plan: DayPlan, orders: Int) -> Bool {

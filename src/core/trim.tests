@@ -1,3 +1,6 @@
+import time { Date }
+import ./goal { Progress }
+import ./milk { Percent }
 import ./samples { no_cream, no_skim, order_of, part_of, silo, tank_of, usual }
 
 test "a plan is cut to its other orders, with and without its last runs" {
@@ -25,6 +28,20 @@ fn packed_kg(plan: DayPlan) -> List<Int> {
   })
 }
 
+// It has no separator.
+fn tomorrow_with(orders: [Order]) -> Day {
+  Day {
+    date: Date { year: 2027, month: 3, day: 2 },
+    orders: orders.map(order => Progress {
+      product_id: order.product_id,
+      fat_percent: order.fat_percent,
+      allowance: 0,
+      grams: order.grams,
+      made_grams: 0,
+    }),
+  }
+}
+
 test "of a filled order's last batches, only those that are needed stay" {
   skim = part_of(2_700, 0.05)
   supply = Supply { tanks: [silo, tank_of(2, :skim, 0, 0, 900), no_cream], loads: [] }
@@ -33,24 +50,23 @@ test "of a filled order's last batches, only those that are needed stay" {
 
   // The next day needs the cream of two runs, and only one batch has to come between those.
   goal = Goal { orders: [], let_off: [skim], separator: usual }
-  left = trimmed(planned, goal, _ => 0, plan => plan.separated_grams() >= 2_000_000)
+  left = trimmed(planned, goal, tomorrow_with([order_of(200, 40)]))
   expect packed_kg(left) == [900] and left.separated_grams() == 2_000_000
 }
 
 test "however many orders are filled, a read only makes so many of the largest searches" {
-  filled = List.filled_by(100, id => Order { ..order_of(20 + id, 4.045), product_id: id })
+  filled = samples.orders_of(List.filled_by(100, i => (20 + i, Percent.units(4_045))))
   tanks = [silo] + List.filled_by(199, i => tank_of(i + 2, :milk, 0, 0))
   planned = day_plan.make(Supply { tanks, loads: [] }, filled, none)
-  var searches = 0
-  left = trimmed(
+
+  // There's no cream, so every search for tomorrow's steps fails.
+  tomorrow = tomorrow_with(samples.orders_of(List.filled(100, (1, Percent.units(40_000)))))
+  var effort = Effort {}
+  left = trimmed_within(
     planned,
     Goal { orders: [], let_off: filled, separator: none },
-    _ => 100,
-    _ => {
-      searches += 1
-      false
-    },
+    tomorrow,
+    edit effort,
   )
-
-  expect packed_kg(left).size == 100 and searches == 20
+  expect packed_kg(left).size == 100 and effort.refused.size == 20
 }

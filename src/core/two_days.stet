@@ -128,11 +128,6 @@ fn TwoDays.trimmed(self, todays: DayPlan) -> DayPlan {
 
   goal = @today.goal()
   if not trim.has_spare_steps(todays, goal) { return todays }
-  if not @protects_tomorrow(todays) { return trim.trimmed(todays, goal, _ => 0, _ => true) }
-  trim.trimmed(
-    todays,
-    goal,
-    other => @tomorrow.orders_to_search(other),
-    other => @tomorrow.is_good_after(other),
-  )
+  if not @protects_tomorrow(todays) { return trim.trimmed(todays, goal) }
+  trim.trimmed(todays, goal, @tomorrow)
 }
