@@ -53,7 +53,8 @@ data AcceptedRow is Row {
   old_release: LastFound,
 }
 
-// The day's first showing is that of the accepted list, and it's never withdrawn.
+// The day's first showing is that of the accepted list, and it's never withdrawn. The oldest
+// releases saved a plan with no list.
 fn shown_when_put(edit tx: Tx, day: Date) -> List<(Showing, StepList)> {
   row = tx.one<AcceptedRow>("select * from {access.accepted_lists()} where day = {day}")
     else return []

@@ -1,6 +1,6 @@
 // A service that follows fat and protein through a small dairy, and plans its production.
-// NOTES.md lists the rules that must always hold. core/ has the arithmetic, with no I/O,
-// database.stet has the tables, and access.stet says who may do what.
+// NOTES.md lists the rules that must always hold. core/ has the arithmetic and the choice of steps,
+// with no I/O, database.stet has the tables, and access.stet says who may do what.
 
 import cores
 import keys

@@ -524,8 +524,8 @@ fn expect_good_with_allowances(
         if not order.filled { continue }
         expect not unmet.any(each => each.product_id == order.product_id)
 
-        // It may only be packed for a good plan's sake. A new search can move such a batch, but in
-        // these dairies it stays among the steps that were shown.
+        // It's only packed for a good plan's sake. A new search may move such a batch, but none of
+        // these dairies has needed that, so the steps are expected to be the ones that were shown.
         if steps_in(plan)
             .any(step => step is :batch(made) and made.product_id == order.product_id) {
           expect steps_in(plan) == steps_in(before)[1..] and (is_promised or is_good(plan))

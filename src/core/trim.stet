@@ -24,7 +24,7 @@ fn has_spare_runs(planned: DayPlan, goal: Goal) -> Bool {
   (planned.is_cut or old_releases.looks_cut(planned, goal)) and planned.separated_grams() > 0
 }
 
-// If `tomorrow` is given, any change has to leave its plan good.
+// If `tomorrow` is given, any change has to leave its plan good. Otherwise only today's matters.
 pub fn trimmed(untrimmed: DayPlan, goal: Goal, tomorrow: read Day? = none) -> DayPlan {
   var effort = Effort {}
   trimmed_within(untrimmed, goal, tomorrow, edit effort)

@@ -8,7 +8,8 @@ import ./trim
 
 pub type Which = today | tomorrow
 
-// All that a request's plan depends on.
+// All that a request's plan depends on. If today's is being read and has no choices, tomorrow's
+// can't change it, and is taken to have no plan.
 pub data TwoDays {
   tanks: List<Tank>,
   unloaded: List<Load>,  // Those of either day's lists that have come just as they were counted.
