@@ -6,7 +6,7 @@ import ./core/milk { Kg, Percent }
 import ./core/samples { LeftoverKg, MilkFat, Morning, OrderKg, SmallKg, SomeKg }
 import ./plan_scene { Line, post_step, put_plan, read_plan, shortfalls, steps_in, summary }
 import ./scene {
-  allow, fill, new_product, new_tank, read_gauge, test_tank, today, tomorrow, with_server,
+  allow, fill, held, new_product, new_tank, read_gauge, test_tank, today, tomorrow, with_server,
 }
 
 // Tank 1 has ten tonnes of milk, which would give one of cream. The products are whole milk,
@@ -128,6 +128,8 @@ pub type Change =
 // Changes what's in the silo. Returns the movement's id, unless there's none.
 pub fn make(change: Change, silo: Int) -> Int? {
   reply = match change {
+    // A tank that's empty in the books can't be read as holding anything.
+    :gauge(_) if held(silo).0 == "0.000" => return none
     :gauge(kg) => return read_gauge(silo, kg)
     :sample(fat) => test_tank(silo, "{Percent.units(fat)}")
     :batch(kg) => post_step(:batch(NewBatch {
